@@ -1,0 +1,13 @@
+# Notes
+
+## Open questions about the spec
+- **Does unsurveyed space get a margin too?** The spec says that it counts as blocked, and that obstacles are grown. An unsurveyed cube may hold a wire, so it's grown as well, and so is everything outside the map. The two causes are kept apart: `:obstacle` is exactly the grown obstacles, and `:unsurveyed` is the rest of what's blocked.
+- **Where does a landing column end?** The spec has no notion of ground, and a map can't tell a lawn from a treetop. So the caller gives the height to descend to, and the column has to be clear all the way there from the drone's height. The ground has a margin like any obstacle, so that height has to be above the margin.
+
+## Rules that must always hold
+1. A segment that touches a blocked cube, even at one corner, is never called clear.
+2. Space that nobody surveyed is blocked, and that includes everything outside the map.
+3. Growing marks exactly the cubes within the margin along each axis, wherever the bricks' faces fall.
+4. The obstruction that's reported is one that the drone would meet first, and a segment that touches nothing is called clear.
+5. A landing column is clear all the way down, no clear column is nearer, and none is reported only if there is none.
+6. Recording a survey never erases an obstacle, in whatever order things are marked.
