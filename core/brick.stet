@@ -1,0 +1,69 @@
+// A brick is four by four by four cubes in one word. The cube at (x, y, z) is bit x + 4y + 16z.
+
+import ./xyz { Region, Xyz }
+
+pub type Brick = u64
+
+pub type Axis = x | y | z
+
+pub const full: Brick = 0xffff_ffff_ffff_ffff
+
+// Returns the bit of a cube, or of a child in its parent's word, given its position on its own
+// grid.
+pub inline fn bit_of(cube: Xyz) -> Brick {
+  u64(1) << ((cube.x & 3) + 4 * (cube.y & 3) + 16 * (cube.z & 3))
+}
+
+// For each count from 0 to 4, these have that many of the lowest slices across an axis.
+const x_slices: [Brick; 5] = [
+  0,
+  0x1111_1111_1111_1111,
+  0x3333_3333_3333_3333,
+  0x7777_7777_7777_7777,
+  full,
+]
+
+const y_slices: [Brick; 5] = [
+  0,
+  0x000f_000f_000f_000f,
+  0x00ff_00ff_00ff_00ff,
+  0x0fff_0fff_0fff_0fff,
+  full,
+]
+
+const z_slices: [Brick; 5] = [0, 0xffff, 0xffff_ffff, 0xffff_ffff_ffff, full]
+
+// Returns the cubes whose coordinate on the axis is less than the limit.
+pub inline fn below(axis: Axis, limit: Int) -> Brick {
+  claim every bit in 0..64 { has(result, bit) == (coordinate(bit, axis) < limit) } by bits
+
+  count = limit.clamp(0, 4)
+  match axis {
+    :x => x_slices[count]
+    :y => y_slices[count]
+    :z => z_slices[count]
+  }
+}
+
+// Returns the cubes whose coordinate on the axis is from low to high. Those may lie past the brick.
+pub inline fn between(axis: Axis, low: Int, high: Int) -> Brick {
+  below(axis, high + 1) & ~below(axis, low)
+}
+
+// Returns the cubes of the brick at a position that are in a region of cubes.
+pub inline fn overlap(at: Xyz, region: Region) -> Brick {
+  between(:x, region.low.x - 4 * at.x, region.high.x - 4 * at.x)
+    & between(:y, region.low.y - 4 * at.y, region.high.y - 4 * at.y)
+    & between(:z, region.low.z - 4 * at.z, region.high.z - 4 * at.z)
+}
+
+// The claims speak of one cube at a time, in these terms.
+spec fn has(cubes: Brick, bit: Int) -> Bool { 0 <= bit < 64 and (cubes >> bit) & 1 == 1 }
+
+spec fn coordinate(bit: Int, axis: Axis) -> Int {
+  match axis {
+    :x => bit % 4
+    :y => bit / 4 % 4
+    :z => bit / 16
+  }
+}

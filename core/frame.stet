@@ -1,0 +1,77 @@
+// The caller's coordinates, and how they map onto the grid.
+//
+// The grid has a shell of one cube around the map, which is never surveyed. So the map's edge is
+// grown and hit like any other blocked space, and the other modules need no case for it.
+
+import ./grid
+import ./xyz { Region, Xyz }
+
+// With this limit, which is 500 km in millimeters, the products that decide whether a segment
+// touches a cube fit in 64 bits.
+pub const max_coordinate = 500_000_000
+
+// A cube's side, in the caller's unit of length. It's at least 2 so that a cube has a point inside
+// it, for a landing column to pass through.
+pub type CubeSide = Int where 2 <= it <= max_coordinate
+
+pub type Count = Int where it >= 1
+
+// How many cubes a map has along each axis.
+pub data Extent { x: Count, y: Count, z: Count }
+
+// The cube at (0, 0, 0) has its lowest corner at the origin, and z is up.
+pub data Cube { x: Int, y: Int, z: Int }
+
+pub type TooLarge = past_max_coordinate | past_address_space
+
+TooLarge is Shown {
+  fn text(self) -> Text {
+    match self {
+      :past_max_coordinate => "the map reaches past {max_coordinate}, so use a larger unit"
+      :past_address_space => "the map has too many cubes to hold in memory"
+    }
+  }
+}
+
+// Processors address at most 2^48 bytes, and a brick takes 8.
+const max_bricks = 1 << 45
+
+pub type Frame { extent: Extent, side: CubeSide }
+
+pub fn Frame.new(extent: Extent, side: CubeSide) -> Frame {
+  if max(extent.x, max(extent.y, extent.z)) > max_coordinate / side {
+    fail TooLarge.past_max_coordinate
+  }
+
+  frame = Frame { extent, side }
+  size = frame.grid_size()
+  if size.x * size.y > max_bricks / size.z { fail TooLarge.past_address_space }
+  frame
+}
+
+// Returns how many bricks the map and its shell take along each axis.
+pub fn Frame.grid_size(self) -> Xyz {
+  grid.size_for(Xyz { x: @extent.x + 2, y: @extent.y + 2, z: @extent.z + 2 })
+}
+
+// Returns a cube's position on the grid, or none if it's outside the map.
+pub fn Frame.position_of(self, cube: Cube) -> Xyz? {
+  if not (0 <= cube.x < @extent.x and 0 <= cube.y < @extent.y and 0 <= cube.z < @extent.z) {
+    return none
+  }
+
+  Xyz { x: cube.x + 1, y: cube.y + 1, z: cube.z + 1 }
+}
+
+// Returns the part of a box that's in the map, given any two of its opposite corners.
+pub fn Frame.region_of(self, corner: Cube, opposite: Cube) -> Region {
+  x = clipped(corner.x, opposite.x, @extent.x)
+  y = clipped(corner.y, opposite.y, @extent.y)
+  z = clipped(corner.z, opposite.z, @extent.z)
+  Region { low: Xyz { x: x.0, y: y.0, z: z.0 }, high: Xyz { x: x.1, y: y.1, z: z.1 } }
+}
+
+// Returns the first and last grid positions of the cubes from a to b that are in 0..count.
+fn clipped(a: Int, b: Int, count: Count) -> (Int, Int) {
+  (min(a, b).clamp(0, count) + 1, max(a, b).clamp(-1, count - 1) + 1)
+}

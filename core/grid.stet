@@ -1,0 +1,47 @@
+// A set of cubes, as a dense array of bricks.
+
+import ./brick { Brick }
+import ./xyz { Region, Xyz }
+
+// The size counts bricks. They're stored a row along x at a time, and then by y, and then by z.
+pub data Grid { size: Xyz, bricks: List<Brick> }
+
+// Returns how many bricks it takes along each axis to hold a number of cubes.
+pub fn size_for(cubes: Xyz) -> Xyz {
+  Xyz { x: cubes.x.ceil_div(4), y: cubes.y.ceil_div(4), z: cubes.z.ceil_div(4) }
+}
+
+pub fn Grid.filled(size: Xyz, each_brick: Brick) -> Grid {
+  Grid { size, bricks: List.filled(size.x * size.y * size.z, each_brick) }
+}
+
+pub inline fn Grid.index(self, at: Xyz) -> Int { at.x + @size.x * (at.y + @size.y * at.z) }
+
+pub inline fn Grid.brick_at(self, at: Xyz) -> Brick { @bricks[@index(at)] }
+
+pub fn Grid.has(self, cube: Xyz) -> Bool { @brick_at(cube.ancestor(1)) & brick.bit_of(cube) != 0 }
+
+pub fn Grid.add_region(edit self, region: Region) {
+  @change_region(region, (cubes, inside) => cubes | inside)
+}
+
+pub fn Grid.remove_region(edit self, region: Region) {
+  @change_region(region, (cubes, inside) => cubes & ~inside)
+}
+
+// Replaces each brick that the region overlaps, given its cubes and those that are in the region.
+inline fn Grid.change_region(edit self, region: Region, change: fn(Brick, Brick) -> Brick) {
+  if region.is_empty() { return }
+
+  first = region.low.ancestor(1)
+  last = region.high.ancestor(1)
+  for z in first.z..=last.z {
+    for y in first.y..=last.y {
+      for x in first.x..=last.x {
+        at = Xyz { x, y, z }
+        index = @index(at)
+        @bricks[index] = change(@bricks[index], brick.overlap(at, region))
+      }
+    }
+  }
+}

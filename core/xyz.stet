@@ -1,0 +1,16 @@
+// Positions on a grid, and boxes of them. What's counted depends on the grid: cubes, bricks or the
+// nodes of a higher level.
+
+pub data Xyz { x: Int, y: Int, z: Int }
+
+// Both corners are included. It's empty if low is above high on any axis.
+pub data Region { low: Xyz, high: Xyz }
+
+// Returns the position of the ancestor that's `levels` above, where each holds four by four by
+// four.
+pub inline fn Xyz.ancestor(self, levels: Int) -> Xyz {
+  shift = 2 * levels
+  Xyz { x: @x >> shift, y: @y >> shift, z: @z >> shift }
+}
+
+pub fn Region.is_empty(self) -> Bool { @low.x > @high.x or @low.y > @high.y or @low.z > @high.z }

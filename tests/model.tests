@@ -1,0 +1,45 @@
+// A plain version of the package, written from the spec. It keeps a list of boxes where the package
+// has bits, and calls none of the package's code.
+
+import airspace { Cause, Cube, Extent }
+
+// Both corners are included.
+pub data Block { corner: Cube, opposite: Cube }
+
+pub data Model { extent: Extent, side: Int, surveyed: List<Block> = [], occupied: List<Block> = [] }
+
+pub fn cube(x: Int, y: Int, z: Int) -> Cube { Cube { x, y, z } }
+
+fn is_between(n: Int, a: Int, b: Int) -> Bool { a <= n <= b or b <= n <= a }
+
+fn Block.has(self, at: Cube) -> Bool {
+  is_between(at.x, @corner.x, @opposite.x)
+    and is_between(at.y, @corner.y, @opposite.y)
+    and is_between(at.z, @corner.z, @opposite.z)
+}
+
+fn cubes_between(low: Cube, high: Cube) -> List<Cube> {
+  var cubes = List<Cube>()
+  for z in low.z..=high.z {
+    for y in low.y..=high.y {
+      for x in low.x..=high.x { cubes.push(cube(x, y, z)) }
+    }
+  }
+
+  cubes
+}
+
+// Returns the map's cubes, and those that touch it from outside.
+pub fn Model.cubes(self) -> List<Cube> {
+  cubes_between(cube(-1, -1, -1), cube(@extent.x, @extent.y, @extent.z))
+}
+
+fn Model.is_in_map(self, at: Cube) -> Bool {
+  0 <= at.x < @extent.x and 0 <= at.y < @extent.y and 0 <= at.z < @extent.z
+}
+
+pub fn Model.blocked_by(self, at: Cube) -> Cause? {
+  if not @is_in_map(at) { return :unsurveyed }
+  if @occupied.any(block => block.has(at)) { return :obstacle }
+  if @surveyed.any(block => block.has(at)) { none } else { :unsurveyed }
+}
