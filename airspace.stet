@@ -5,9 +5,10 @@ pub module
 import ./core/brick
 import ./core/frame { Frame }
 import ./core/grid { Grid }
+import ./core/growth
+import ./core/xyz { Xyz }
 
 pub type Count = frame.Count
-
 pub type Cube = frame.Cube
 pub type CubeSide = frame.CubeSide
 pub type Extent = frame.Extent
@@ -15,6 +16,11 @@ pub type TooLarge = frame.TooLarge
 
 // Why a cube is blocked. If both apply, it's an obstacle.
 pub type Cause = obstacle | unsurveyed
+
+// How far to keep away along each axis, in cubes.
+pub data Margin { x: Size, y: Size, z: Size }
+
+pub fn Margin.all(cubes: Size) -> Margin { Margin { x: cubes, y: cubes, z: cubes } }
 
 // What's known about a box of space, with no margin.
 pub type Survey { frame: Frame, occupied: Grid, unsurveyed: Grid }
@@ -48,4 +54,25 @@ pub fn Survey.mark_occupied(edit self, corner: Cube, opposite: Cube) {
 pub fn Survey.blocked_by(self, cube: Cube) -> Cause? {
   at = @frame.position_of(cube) else return :unsurveyed
   if @occupied.has(at) { :obstacle } else if @unsurveyed.has(at) { :unsurveyed } else { none }
+}
+
+// A survey with its margin added, which is what flights are checked against. It never changes.
+// `blocked` has every cube of `obstacles`, which is only kept to tell the two causes apart.
+pub type Airspace { frame: Frame, obstacles: Grid, blocked: Grid }
+
+// Blocks every cube that's within the margin of an occupied or unsurveyed one on all three axes.
+// Space outside the map is unsurveyed, so its edges, floor and ceiling get the margin too.
+pub fn Survey.grow(self, margin: Margin) -> Airspace {
+  reach = Xyz { x: margin.x, y: margin.y, z: margin.z }
+  obstacles = growth.grown(@occupied, reach)
+  var blocked = growth.grown(@unsurveyed, reach)
+  blocked.add_all(obstacles)
+  Airspace { frame: @frame, obstacles, blocked }
+}
+
+// Returns why a cube is blocked, or none if it's clear. A cube in a margin has the cause of what
+// the margin is around.
+pub fn Airspace.blocked_by(self, cube: Cube) -> Cause? {
+  at = @frame.position_of(cube) else return :unsurveyed
+  if not @blocked.has(at) { none } else if @obstacles.has(at) { :obstacle } else { :unsurveyed }
 }

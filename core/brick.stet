@@ -57,6 +57,25 @@ pub inline fn overlap(at: Xyz, region: Region) -> Brick {
     & between(:z, region.low.z - 4 * at.z, region.high.z - 4 * at.z)
 }
 
+// Returns how far apart the bits of two neighbors along an axis are.
+pub table stride(axis: Axis) -> Int {
+  :x => 1
+  :y => 4
+  :z => 16
+}
+
+// A move of all of a brick's cubes along one axis. It's worked out once for a whole grid.
+pub type Shift { kept: Brick, rotation: Int }
+
+pub fn Shift.new(axis: Axis, distance: Int) -> Shift {
+  require -4 <= distance <= 4
+
+  Shift { kept: between(axis, -distance, 3 - distance), rotation: (distance * stride(axis)) & 63 }
+}
+
+// The cubes that would leave the brick are dropped first, so nothing wraps around.
+pub inline fn Shift.apply(self, cubes: Brick) -> Brick { (cubes & @kept).rotate_left(@rotation) }
+
 // The claims speak of one cube at a time, in these terms.
 spec fn has(cubes: Brick, bit: Int) -> Bool { 0 <= bit < 64 and (cubes >> bit) & 1 == 1 }
 

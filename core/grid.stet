@@ -19,7 +19,18 @@ pub inline fn Grid.index(self, at: Xyz) -> Int { at.x + @size.x * (at.y + @size.
 
 pub inline fn Grid.brick_at(self, at: Xyz) -> Brick { @bricks[@index(at)] }
 
+pub fn Grid.row(self, y: Int, z: Int) -> [Brick] {
+  start = @index(Xyz { x: 0, y, z })
+  @bricks[start..start + @size.x]
+}
+
 pub fn Grid.has(self, cube: Xyz) -> Bool { @brick_at(cube.ancestor(1)) & brick.bit_of(cube) != 0 }
+
+pub fn Grid.add_all(edit self, other: Grid) {
+  require other.bricks.size == @bricks.size
+
+  for i, cubes in other.bricks { @bricks[i] |= cubes }
+}
 
 pub fn Grid.add_region(edit self, region: Region) {
   @change_region(region, (cubes, inside) => cubes | inside)

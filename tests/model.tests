@@ -1,7 +1,7 @@
 // A plain version of the package, written from the spec. It keeps a list of boxes where the package
 // has bits, and calls none of the package's code.
 
-import airspace { Cause, Cube, Extent }
+import airspace { Cause, Cube, Extent, Margin }
 
 // Both corners are included.
 pub data Block { corner: Cube, opposite: Cube }
@@ -42,4 +42,20 @@ pub fn Model.blocked_by(self, at: Cube) -> Cause? {
   if not @is_in_map(at) { return :unsurveyed }
   if @occupied.any(block => block.has(at)) { return :obstacle }
   if @surveyed.any(block => block.has(at)) { none } else { :unsurveyed }
+}
+
+// Looks at every cube within the margin of this one.
+pub fn Model.blocked_near(self, at: Cube, margin: Margin) -> Cause? {
+  if not @is_in_map(at) { return :unsurveyed }
+
+  var cause: Cause? = none
+  low = cube(at.x - margin.x, at.y - margin.y, at.z - margin.z)
+  high = cube(at.x + margin.x, at.y + margin.y, at.z + margin.z)
+  for near in cubes_between(low, high) {
+    found = @blocked_by(near) else continue
+    if found is :obstacle { return :obstacle }
+    cause = found
+  }
+
+  cause
 }
