@@ -6,12 +6,16 @@ import ./core/brick
 import ./core/frame { Frame }
 import ./core/grid { Grid }
 import ./core/growth
+import ./core/segment { Segment }
+import ./core/wire
 import ./core/xyz { Xyz }
 
+pub type Coordinate = frame.Coordinate
 pub type Count = frame.Count
 pub type Cube = frame.Cube
 pub type CubeSide = frame.CubeSide
 pub type Extent = frame.Extent
+pub type Point = frame.Point
 pub type TooLarge = frame.TooLarge
 
 // Why a cube is blocked. If both apply, it's an obstacle.
@@ -48,6 +52,11 @@ pub fn Survey.mark_surveyed(edit self, corner: Cube, opposite: Cube) {
 // part that lies outside the map is left out, since that's blocked already.
 pub fn Survey.mark_occupied(edit self, corner: Cube, opposite: Cube) {
   @occupied.add_region(@frame.region_of(corner, opposite))
+}
+
+// Records a straight wire, which occupies every cube that it touches, even at a corner.
+pub fn Survey.mark_wire(edit self, from: Point, to: Point) {
+  wire.draw(edit @occupied, Segment(@frame, from, to))
 }
 
 // Returns why a cube is blocked, or none if it's clear.

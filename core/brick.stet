@@ -14,6 +14,11 @@ pub inline fn bit_of(cube: Xyz) -> Brick {
   u64(1) << ((cube.x & 3) + 4 * (cube.y & 3) + 16 * (cube.z & 3))
 }
 
+// Returns the position of the child that a bit of a node's word stands for.
+pub inline fn child_at(node: Xyz, bit: Int) -> Xyz {
+  Xyz { x: 4 * node.x + (bit & 3), y: 4 * node.y + ((bit >> 2) & 3), z: 4 * node.z + (bit >> 4) }
+}
+
 // For each count from 0 to 4, these have that many of the lowest slices across an axis.
 const x_slices: [Brick; 5] = [
   0,

@@ -10,6 +10,11 @@ import ./xyz { Region, Xyz }
 // touches a cube fit in 64 bits.
 pub const max_coordinate = 500_000_000
 
+pub type Coordinate = Int where -max_coordinate <= it <= max_coordinate
+
+// A place, in whole units of the caller's choice, such as millimeters.
+pub data Point { x: Coordinate, y: Coordinate, z: Coordinate }
+
 // A cube's side, in the caller's unit of length. It's at least 2 so that a cube has a point inside
 // it, for a landing column to pass through.
 pub type CubeSide = Int where 2 <= it <= max_coordinate
@@ -36,7 +41,7 @@ TooLarge is Shown {
 // Processors address at most 2^48 bytes, and a brick takes 8.
 const max_bricks = 1 << 45
 
-pub type Frame { extent: Extent, side: CubeSide }
+pub type Frame { extent: Extent, pub readonly side: CubeSide }
 
 pub fn Frame.new(extent: Extent, side: CubeSide) -> Frame {
   if max(extent.x, max(extent.y, extent.z)) > max_coordinate / side {
@@ -74,4 +79,22 @@ pub fn Frame.region_of(self, corner: Cube, opposite: Cube) -> Region {
 // Returns the first and last grid positions of the cubes from a to b that are in 0..count.
 fn clipped(a: Int, b: Int, count: Count) -> (Int, Int) {
   (min(a, b).clamp(0, count) + 1, max(a, b).clamp(-1, count - 1) + 1)
+}
+
+// Returns how far a point is from the grid's lowest corner, along each axis.
+pub fn Frame.on_grid(self, point: Point) -> Xyz {
+  Xyz { x: point.x + @side, y: point.y + @side, z: point.z + @side }
+}
+
+// Returns the cubes of the map and its shell that touch the box between two points.
+pub fn Frame.region_touched(self, a: Point, b: Point) -> Region {
+  x = @touched(a.x, b.x, @extent.x)
+  y = @touched(a.y, b.y, @extent.y)
+  z = @touched(a.z, b.z, @extent.z)
+  Region { low: Xyz { x: x.0, y: y.0, z: z.0 }, high: Xyz { x: x.1, y: y.1, z: z.1 } }
+}
+
+// Does that for one axis. A point on a face touches the cubes on both sides of it.
+inline fn Frame.touched(self, a: Coordinate, b: Coordinate, count: Count) -> (Int, Int) {
+  (max(min(a, b).ceil_div(@side), 0), min(max(a, b).floor_div(@side), count) + 1)
 }

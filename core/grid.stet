@@ -26,6 +26,8 @@ pub fn Grid.row(self, y: Int, z: Int) -> [Brick] {
 
 pub fn Grid.has(self, cube: Xyz) -> Bool { @brick_at(cube.ancestor(1)) & brick.bit_of(cube) != 0 }
 
+pub fn Grid.add_to_brick(edit self, at: Xyz, cubes: Brick) { @bricks[@index(at)] |= cubes }
+
 pub fn Grid.add_all(edit self, other: Grid) {
   require other.bricks.size == @bricks.size
 

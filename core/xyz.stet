@@ -14,3 +14,9 @@ pub inline fn Xyz.ancestor(self, levels: Int) -> Xyz {
 }
 
 pub fn Region.is_empty(self) -> Bool { @low.x > @high.x or @low.y > @high.y or @low.z > @high.z }
+
+// Returns the lowest level at which one node holds the whole region. A brick is a node of level 0.
+pub fn Region.enclosing_level(self) -> Size {
+  differing = (@low.x ^ @high.x) | (@low.y ^ @high.y) | (@low.z ^ @high.z)
+  (differing >> 2).bit_width().ceil_div(2)
+}

@@ -1,7 +1,7 @@
 // A plain version of the package, written from the spec. It keeps a list of boxes where the package
 // has bits, and calls none of the package's code.
 
-import airspace { Cause, Cube, Extent, Margin }
+import airspace { Cause, Cube, Extent, Margin, Point }
 
 // Both corners are included.
 pub data Block { corner: Cube, opposite: Cube }
@@ -9,6 +9,8 @@ pub data Block { corner: Cube, opposite: Cube }
 pub data Model { extent: Extent, side: Int, surveyed: List<Block> = [], occupied: List<Block> = [] }
 
 pub fn cube(x: Int, y: Int, z: Int) -> Cube { Cube { x, y, z } }
+
+pub fn point(x: Int, y: Int, z: Int) -> Point { Point { x, y, z } }
 
 fn is_between(n: Int, a: Int, b: Int) -> Bool { a <= n <= b or b <= n <= a }
 
@@ -34,7 +36,7 @@ pub fn Model.cubes(self) -> List<Cube> {
   cubes_between(cube(-1, -1, -1), cube(@extent.x, @extent.y, @extent.z))
 }
 
-fn Model.is_in_map(self, at: Cube) -> Bool {
+pub fn Model.is_in_map(self, at: Cube) -> Bool {
   0 <= at.x < @extent.x and 0 <= at.y < @extent.y and 0 <= at.z < @extent.z
 }
 
@@ -58,4 +60,34 @@ pub fn Model.blocked_near(self, at: Cube, margin: Margin) -> Cause? {
   }
 
   cause
+}
+
+// A share of the way along a segment. `whole` is positive.
+pub data Time { part: Int, whole: Int }
+
+pub fn Time.is_before(self, other: Time) -> Bool {
+  i128(@part) * other.whole < i128(other.part) * @whole
+}
+
+// Returns when a segment first touches a cube, if it does. It cuts the segment down to the part
+// that's between each pair of faces, which isn't how the package decides.
+pub fn first_touch(from: Point, to: Point, at: Cube, side: Int) -> Time? {
+  var enters = Time { part: 0, whole: 1 }, leaves = Time { part: 1, whole: 1 }
+  axes: [(Int, Int, Int); 3] = [(from.x, to.x, at.x), (from.y, to.y, at.y), (from.z, to.z, at.z)]
+  for (start, end, index) in axes {
+    low = index * side
+    high = low + side
+    if start == end {
+      if low <= start <= high { continue }
+      return none
+    }
+
+    whole = (end - start).abs()
+    near = Time { part: if start < end { low - start } else { start - high }, whole }
+    far = Time { part: if start < end { high - start } else { start - low }, whole }
+    if enters.is_before(near) { enters = near }
+    if far.is_before(leaves) { leaves = far }
+  }
+
+  if leaves.is_before(enters) { none } else { enters }
 }

@@ -1,8 +1,8 @@
 // Small maps for the tests, each with a model that has the same things marked.
 
-import airspace { Cube, Extent, Survey }
+import airspace { Cube, Extent, Point, Survey }
 import random { Rng }
-import ./model { Block, Model, cube }
+import ./model { Block, Model, cube, point }
 
 pub data World { survey: Survey, model: Model }
 
@@ -58,7 +58,8 @@ fn World.mark_occupied(edit self, block: Block) {
 // Obstacles and surveyed boxes are marked in a mixed order.
 pub fn any_world(edit rng: Rng) -> World {
   extent = any_extent(edit rng)
-  side = [2, 3, 4, 10, 1000][rng.below(5)]
+  largest_side = 500_000_000 / max(extent.x, max(extent.y, extent.z))
+  side = [2, 3, 4, 10, 1000, largest_side][rng.below(6)]
   var world = World { survey: Survey.new(extent, side), model: Model { extent, side } }
   for _ in 0..rng.below(16) {
     world.mark_occupied(any_small_block(edit rng, extent))
@@ -73,4 +74,30 @@ pub fn any_world(edit rng: Rng) -> World {
   }
 
   world
+}
+
+// Favors faces, centers and their neighbors, so that segments often graze an edge or a corner.
+fn any_coordinate(edit rng: Rng, count: Int, side: Int) -> Int {
+  if rng.chance(0.02) { return from_to(edit rng, -500_000_000, 500_000_000) }
+
+  in_cube = [0, 0, 0, side / 2, side / 2, 1, side - 1, side, rng.below(side)][rng.below(9)]
+  rng.below(count) * side + in_cube
+}
+
+pub fn any_point(edit rng: Rng, map: Model) -> Point {
+  point(
+    any_coordinate(edit rng, map.extent.x, map.side),
+    any_coordinate(edit rng, map.extent.y, map.side),
+    any_coordinate(edit rng, map.extent.z, map.side),
+  )
+}
+
+// Many of them keep one or more coordinates, as level flights do.
+pub fn any_segment(edit rng: Rng, map: Model) -> (Point, Point) {
+  from = any_point(edit rng, map)
+  var to = any_point(edit rng, map)
+  if rng.chance(0.2) { to.x = from.x }
+  if rng.chance(0.2) { to.y = from.y }
+  if rng.chance(0.2) { to.z = from.z }
+  (from, to)
 }
