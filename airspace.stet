@@ -6,7 +6,9 @@ import ./core/brick
 import ./core/frame { Frame }
 import ./core/grid { Grid }
 import ./core/growth
+import ./core/pyramid { Pyramid }
 import ./core/segment { Segment }
+import ./core/walk
 import ./core/wire
 import ./core/xyz { Xyz }
 
@@ -26,6 +28,10 @@ pub data Margin { x: Size, y: Size, z: Size }
 
 pub fn Margin.all(cubes: Size) -> Margin { Margin { x: cubes, y: cubes, z: cubes } }
 
+// Where a segment is first blocked. The fraction says how far along it that is, from 0 at its start
+// to 1 at its end, and is the nearest F64 to the exact one.
+pub data Obstruction { cube: Cube, cause: Cause, fraction: F64 }
+
 // What's known about a box of space, with no margin.
 pub type Survey { frame: Frame, occupied: Grid, unsurveyed: Grid }
 
@@ -38,6 +44,10 @@ pub fn Survey.new(extent: Extent, cube_side: CubeSide) -> Survey fails TooLarge 
     unsurveyed: Grid.filled(layout.grid_size(), brick.full),
   }
 }
+
+// Returns the cube that holds a point, such as a lidar return. For a point on a face, that's the
+// higher of the two.
+pub fn Survey.cube_at(self, point: Point) -> Cube { @frame.cube_at(point) }
 
 // Records that a box has been surveyed, so that its cubes are clear unless they're marked as
 // occupied, before or after this call. Both corners are included, and may come in any order.
@@ -67,7 +77,7 @@ pub fn Survey.blocked_by(self, cube: Cube) -> Cause? {
 
 // A survey with its margin added, which is what flights are checked against. It never changes.
 // `blocked` has every cube of `obstacles`, which is only kept to tell the two causes apart.
-pub type Airspace { frame: Frame, obstacles: Grid, blocked: Grid }
+pub type Airspace { frame: Frame, obstacles: Grid, blocked: Pyramid }
 
 // Blocks every cube that's within the margin of an occupied or unsurveyed one on all three axes.
 // Space outside the map is unsurveyed, so its edges, floor and ceiling get the margin too.
@@ -76,7 +86,7 @@ pub fn Survey.grow(self, margin: Margin) -> Airspace {
   obstacles = growth.grown(@occupied, reach)
   var blocked = growth.grown(@unsurveyed, reach)
   blocked.add_all(obstacles)
-  Airspace { frame: @frame, obstacles, blocked }
+  Airspace { frame: @frame, obstacles, blocked: Pyramid(blocked) }
 }
 
 // Returns why a cube is blocked, or none if it's clear. A cube in a margin has the cause of what
@@ -84,4 +94,26 @@ pub fn Survey.grow(self, margin: Margin) -> Airspace {
 pub fn Airspace.blocked_by(self, cube: Cube) -> Cause? {
   at = @frame.position_of(cube) else return :unsurveyed
   if not @blocked.has(at) { none } else if @obstacles.has(at) { :obstacle } else { :unsurveyed }
+}
+
+// Returns the first blocked cube that a flight from one point to another would touch, even at a
+// corner, or none if it's clear. If it would touch several at once, this is one of them.
+pub fn Airspace.first_obstruction(self, from: Point, to: Point) -> Obstruction? {
+  // From inside the map, a segment can't get out without meeting the shell.
+  if not @frame.holds(from) {
+    return Obstruction { cube: @frame.cube_at(from), cause: :unsurveyed, fraction: 0.0 }
+  }
+
+  hit = try walk.first_hit(@blocked, Segment(@frame, from, to))
+  cube = frame.cube_of(hit.cube)
+  Obstruction {
+    cube,
+    cause: @blocked_by(cube) else panic("the walk only stops at a blocked cube"),
+    fraction: F64(hit.fraction.part) / F64(hit.fraction.whole),
+  }
+}
+
+// Says whether a segment has no obstruction, without working out which would be first.
+pub fn Airspace.is_clear(self, from: Point, to: Point) -> Bool {
+  @frame.holds(from) and walk.find(@blocked, Segment(@frame, from, to)) is none
 }

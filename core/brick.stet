@@ -62,6 +62,20 @@ pub inline fn overlap(at: Xyz, region: Region) -> Brick {
     & between(:z, region.low.z - 4 * at.z, region.high.z - 4 * at.z)
 }
 
+// Returns the bit of the cube that comes first for a traveler with this heading, by z, then y and
+// then x. No other cube is as early on all three axes.
+pub inline fn first_toward(cubes: Brick, heading: Xyz) -> Int {
+  require cubes != 0
+
+  layer = cubes & (0xffff << (end_bit(cubes, heading.z) & 48))
+  row = layer & (0xf << (end_bit(layer, heading.y) & 60))
+  end_bit(row, heading.x)
+}
+
+inline fn end_bit(cubes: Brick, direction: Int) -> Int {
+  if direction >= 0 { cubes.trailing_zeros() } else { 63 - cubes.leading_zeros() }
+}
+
 // Returns how far apart the bits of two neighbors along an axis are.
 pub table stride(axis: Axis) -> Int {
   :x => 1

@@ -68,6 +68,23 @@ pub fn Frame.position_of(self, cube: Cube) -> Xyz? {
   Xyz { x: cube.x + 1, y: cube.y + 1, z: cube.z + 1 }
 }
 
+// Returns the cube at a position on the grid, which may be in the shell.
+pub fn cube_of(position: Xyz) -> Cube {
+  Cube { x: position.x - 1, y: position.y - 1, z: position.z - 1 }
+}
+
+// Returns the cube that holds a point. For a point on a face, that's the higher of the two.
+pub fn Frame.cube_at(self, point: Point) -> Cube {
+  Cube { x: point.x.floor_div(@side), y: point.y.floor_div(@side), z: point.z.floor_div(@side) }
+}
+
+// Says whether the cube that holds a point is in the map.
+pub fn Frame.holds(self, point: Point) -> Bool {
+  0 <= point.x < @extent.x * @side
+    and 0 <= point.y < @extent.y * @side
+    and 0 <= point.z < @extent.z * @side
+}
+
 // Returns the part of a box that's in the map, given any two of its opposite corners.
 pub fn Frame.region_of(self, corner: Cube, opposite: Cube) -> Region {
   x = clipped(corner.x, opposite.x, @extent.x)

@@ -53,6 +53,31 @@ pub inline fn Segment.children_on_line(self, level: Int, node: Xyz) -> Brick {
     & (crossed_squares(y, :y, z, :z, side) *% 0xf)
 }
 
+// How far along a segment something is, from 0 at its start to 1 at its end.
+pub data Fraction { part: Int, whole: Int }
+
+pub fn Fraction.is_less_than(self, other: Fraction) -> Bool {
+  @part * other.whole < other.part * @whole
+}
+
+// Returns where the segment first meets a cube that it touches, which is where it has reached the
+// cube's near face on every axis.
+pub fn Segment.entry_into(self, cube: Xyz) -> Fraction {
+  var entry = Fraction { part: 0, whole: 1 }
+  for (index, start, delta) in [
+    (cube.x, @start.x, @delta.x),
+    (cube.y, @start.y, @delta.y),
+    (cube.z, @start.z, @delta.z),
+  ] {
+    if delta == 0 { continue }
+    gap = if delta > 0 { index * @side - start } else { start - (index + 1) * @side }
+    face = Fraction { part: gap, whole: delta.abs() }
+    if entry.is_less_than(face) { entry = face }
+  }
+
+  entry
+}
+
 // One axis of a segment, with the offset of a node's lowest corner.
 data Run { offset: Offset, delta: Delta }
 

@@ -1,6 +1,6 @@
 // Small maps for the tests, each with a model that has the same things marked.
 
-import airspace { Cube, Extent, Point, Survey }
+import airspace { Cube, Extent, Margin, Point, Survey }
 import random { Rng }
 import ./model { Block, Model, cube, point }
 
@@ -100,4 +100,10 @@ pub fn any_segment(edit rng: Rng, map: Model) -> (Point, Point) {
   if rng.chance(0.2) { to.y = from.y }
   if rng.chance(0.2) { to.z = from.z }
   (from, to)
+}
+
+// It's usually small, so that some of the map stays clear.
+pub fn any_small_margin(edit rng: Rng) -> Margin {
+  if rng.chance(0.5) { return Margin.all(0) }
+  Margin { x: rng.below(2), y: rng.below(2), z: rng.below(2) }
 }

@@ -1,0 +1,76 @@
+// Finds the first cube of a pyramid that a segment touches.
+//
+// The walk goes down from the smallest node that holds the segment, and only enters children that
+// hold something and are touched. It takes them in the direction of flight, so the first cube that
+// it finds is the first that's met.
+
+import ./brick
+import ./pyramid { Pyramid }
+import ./segment { Fraction, Segment }
+import ./xyz { Region, Xyz }
+
+pub data Hit { cube: Xyz, fraction: Fraction }
+
+pub fn first_hit(blocked: Pyramid, path: Segment) -> Hit? {
+  require not path.bounds.is_empty()
+
+  cube = try find(blocked, path)
+  var first = Hit { cube, fraction: path.entry_into(cube) }
+
+  // A segment that lies in the plane of a face touches the layers on both sides at once, so the
+  // direction of flight doesn't order them. Each layer is then searched by itself.
+  low = path.bounds.low
+  high = path.bounds.high
+  x_layers = layer_count(path.delta.x, low.x, high.x)
+  y_layers = layer_count(path.delta.y, low.y, high.y)
+  z_layers = layer_count(path.delta.z, low.z, high.z)
+  if x_layers * y_layers * z_layers == 1 { return first }
+
+  for z in 0..z_layers {
+    for y in 0..y_layers {
+      for x in 0..x_layers {
+        bounds = Region {
+          low: Xyz { x: low.x + x, y: low.y + y, z: low.z + z },
+          high: Xyz {
+            x: high.x - (x_layers - 1 - x),
+            y: high.y - (y_layers - 1 - y),
+            z: high.z - (z_layers - 1 - z),
+          },
+        }
+
+        found = find(blocked, Segment { ..path, bounds }) else continue
+        fraction = path.entry_into(found)
+        if fraction.is_less_than(first.fraction) { first = Hit { cube: found, fraction } }
+      }
+    }
+  }
+
+  first
+}
+
+// Returns how many layers across an axis a segment touches along its whole length.
+fn layer_count(delta: Int, low: Int, high: Int) -> Int {
+  if delta == 0 { high - low + 1 } else { 1 }
+}
+
+// Returns a cube that's touched, if any is. It's the first unless the segment is in several layers.
+pub fn find(blocked: Pyramid, path: Segment) -> Xyz? {
+  level = path.bounds.enclosing_level()
+  find_in(blocked, path, level, path.bounds.low.ancestor(level + 1))
+}
+
+simd fn find_in(blocked: Pyramid, path: Segment, level: Size, node: Xyz) -> Xyz? {
+  var candidates = blocked.word(level, node) & path.children_in_bounds(level, node)
+  if candidates == 0 { return none }
+
+  candidates &= path.children_on_line(level, node)
+  while candidates != 0 {
+    bit = brick.first_toward(candidates, path.delta)
+    child = brick.child_at(node, bit)
+    if level == 0 { return child }
+    if find_in(blocked, path, level - 1, child) is some(cube) { return cube }
+    candidates ^= u64(1) << bit
+  }
+
+  none
+}
