@@ -6,6 +6,7 @@ import ./core/brick
 import ./core/frame { Frame }
 import ./core/grid { Grid }
 import ./core/growth
+import ./core/landing
 import ./core/pyramid { Pyramid }
 import ./core/segment { Segment }
 import ./core/walk
@@ -22,6 +23,9 @@ pub type TooLarge = frame.TooLarge
 
 // Why a cube is blocked. If both apply, it's an obstacle.
 pub type Cause = obstacle | unsurveyed
+
+// A length, in the same unit as a Point.
+pub type Distance = Int where it >= 0
 
 // How far to keep away along each axis, in cubes.
 pub data Margin { x: Size, y: Size, z: Size }
@@ -116,4 +120,31 @@ pub fn Airspace.first_obstruction(self, from: Point, to: Point) -> Obstruction? 
 // Says whether a segment has no obstruction, without working out which would be first.
 pub fn Airspace.is_clear(self, from: Point, to: Point) -> Bool {
   @frame.holds(from) and walk.find(@blocked, Segment(@frame, from, to)) is none
+}
+
+// Finds the nearest column of cubes that's clear from the drone's height to the height `down_to`,
+// and returns the point in its middle at `down_to`. The ground has a margin like any obstacle, so
+// that height has to be above the margin.
+//
+// Distances are measured over the ground, to a column's middle, and one beyond `reach` isn't taken.
+// A tie goes to the lowest y, and then the lowest x. The way to the column isn't checked.
+pub fn Airspace.nearest_landing(
+  self,
+  from: Point,
+  down_to: Coordinate,
+  reach: Distance = Int.max_value(),
+) -> Point? {
+  landing.nearest(@blocked, @frame, from, down_to, reach, _ => true)
+}
+
+// Does the same among the points that `accept` allows, such as those that the drone can fly to.
+// It's only asked about clear columns, in no set order.
+pub fn Airspace.nearest_landing_where(
+  self,
+  from: Point,
+  down_to: Coordinate,
+  reach: Distance,
+  accept: fn(Point) -> Bool,
+) -> Point? {
+  landing.nearest(@blocked, @frame, from, down_to, reach, accept)
 }

@@ -8,6 +8,8 @@ pub type Axis = x | y | z
 
 pub const full: Brick = 0xffff_ffff_ffff_ffff
 
+pub const bottom_layer: Brick = 0xffff
+
 // Returns the bit of a cube, or of a child in its parent's word, given its position on its own
 // grid.
 pub inline fn bit_of(cube: Xyz) -> Brick {
@@ -60,6 +62,17 @@ pub inline fn overlap(at: Xyz, region: Region) -> Brick {
   between(:x, region.low.x - 4 * at.x, region.high.x - 4 * at.x)
     & between(:y, region.low.y - 4 * at.y, region.high.y - 4 * at.y)
     & between(:z, region.low.z - 4 * at.z, region.high.z - 4 * at.z)
+}
+
+// Returns the four cubes of a column, given its position on the cubes' own grid.
+pub inline fn column_of(x: Int, y: Int) -> Brick {
+  0x0001_0001_0001_0001 << ((x & 3) + 4 * (y & 3))
+}
+
+// Returns the bottom cube of each column that holds anything.
+pub inline fn shadow(cubes: Brick) -> Brick {
+  halved = cubes | (cubes >> 32)
+  (halved | (halved >> 16)) & bottom_layer
 }
 
 // Returns the bit of the cube that comes first for a traveler with this heading, by z, then y and

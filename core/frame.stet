@@ -111,7 +111,28 @@ pub fn Frame.region_touched(self, a: Point, b: Point) -> Region {
   Region { low: Xyz { x: x.0, y: y.0, z: z.0 }, high: Xyz { x: x.1, y: y.1, z: z.1 } }
 }
 
-// Does that for one axis. A point on a face touches the cubes on both sides of it.
+// Returns the lowest and highest layers of the grid that are touched between two heights.
+pub fn Frame.layers_touched(self, a: Coordinate, b: Coordinate) -> (Int, Int) {
+  @touched(a, b, @extent.z)
+}
+
+// Returns the first and last grid positions that are touched along one axis. A point on a face
+// touches the cubes on both sides of it.
 inline fn Frame.touched(self, a: Coordinate, b: Coordinate, count: Count) -> (Int, Int) {
   (max(min(a, b).ceil_div(@side), 0), min(max(a, b).floor_div(@side), count) + 1)
+}
+
+// Returns the nearest point that the map holds.
+pub fn Frame.nearest_in_map(self, point: Point) -> Point {
+  Point {
+    x: point.x.clamp(0, @extent.x * @side - 1),
+    y: point.y.clamp(0, @extent.y * @side - 1),
+    z: point.z.clamp(0, @extent.z * @side - 1),
+  }
+}
+
+// Returns the point at a height in the middle of one of the map's columns. An odd side rounds down.
+pub fn Frame.middle_of_column(self, position: Xyz, height: Coordinate) -> Point {
+  cube = cube_of(position)
+  Point { x: cube.x * @side + @side / 2, y: cube.y * @side + @side / 2, z: height }
 }
