@@ -69,14 +69,24 @@ pub fn Time.is_before(self, other: Time) -> Bool {
   i128(@part) * other.whole < i128(other.part) * @whole
 }
 
-// Returns when a segment first touches a cube, if it does. It cuts the segment down to the part
-// that's between each pair of faces, which isn't how the package decides.
+// Returns when a segment first touches a cube, if it does.
 pub fn first_touch(from: Point, to: Point, at: Cube, side: Int) -> Time? {
+  first_touch_of_block(from, to, Block { corner: at, opposite: at }, side)
+}
+
+// Cuts the segment down to the part that's between each pair of faces, which isn't how the package
+// decides.
+pub fn first_touch_of_block(from: Point, to: Point, block: Block, side: Int) -> Time? {
   var enters = Time { part: 0, whole: 1 }, leaves = Time { part: 1, whole: 1 }
-  axes: [(Int, Int, Int); 3] = [(from.x, to.x, at.x), (from.y, to.y, at.y), (from.z, to.z, at.z)]
-  for (start, end, index) in axes {
-    low = index * side
-    high = low + side
+  axes: [(Int, Int, Int, Int); 3] = [
+    (from.x, to.x, block.corner.x, block.opposite.x),
+    (from.y, to.y, block.corner.y, block.opposite.y),
+    (from.z, to.z, block.corner.z, block.opposite.z),
+  ]
+
+  for (start, end, a, b) in axes {
+    low = min(a, b) * side
+    high = (max(a, b) + 1) * side
     if start == end {
       if low <= start <= high { continue }
       return none

@@ -1,0 +1,49 @@
+// A map with six levels of words is too large to try cube by cube. But a grown box is a box, so
+// segments can be compared with a list of those.
+
+import airspace { Margin }
+import random
+import ./model { Block, cube, first_touch_of_block, point }
+import ./worlds { from_to, open_sky }
+
+test "long segments over a large map agree with a list of boxes" {
+  var rng = random.new(7)
+  side = 4
+  var survey = open_sky(1100, 300, 70, side)
+
+  // The first six boxes are the margins of the map's faces.
+  var grown: List<Block> = [
+    Block { corner: cube(-9, -9, -9), opposite: cube(1, 309, 79) },
+    Block { corner: cube(-9, -9, -9), opposite: cube(1109, 4, 79) },
+    Block { corner: cube(-9, -9, -9), opposite: cube(1109, 309, 0) },
+    Block { corner: cube(1098, -9, -9), opposite: cube(1109, 309, 79) },
+    Block { corner: cube(-9, 295, -9), opposite: cube(1109, 309, 79) },
+    Block { corner: cube(-9, -9, 69), opposite: cube(1109, 309, 79) },
+  ]
+
+  for _ in 0..300 {
+    low = cube(rng.below(1080), rng.below(280), rng.below(60))
+    high = cube(low.x + rng.below(9), low.y + rng.below(9), low.z + rng.below(9))
+    survey.mark_occupied(low, high)
+    grown.push(Block {
+      corner: cube(low.x - 2, low.y - 5, low.z - 1),
+      opposite: cube(high.x + 2, high.y + 5, high.z + 1),
+    })
+  }
+
+  map = survey.grow(Margin { x: 2, y: 5, z: 1 })
+  var clear_count = 0
+  for _ in 0..3000 {
+    from = point(from_to(edit rng, 0, 4400), from_to(edit rng, 0, 1200), from_to(edit rng, 0, 280))
+    height = if rng.chance(0.5) { from.z } else { from_to(edit rng, 0, 280) }
+    to = point(from_to(edit rng, 0, 4400), from_to(edit rng, 0, 1200), height)
+    earliest = grown
+      .filter_map(block => first_touch_of_block(from, to, block, side))
+      .map(time => F64(time.part) / F64(time.whole))
+      .min_by(fraction => fraction)
+    expect map.first_obstruction(from, to)?.fraction == earliest
+    clear_count += Int(earliest is none)
+  }
+
+  expect 500 < clear_count < 2500
+}
