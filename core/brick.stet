@@ -54,11 +54,20 @@ pub inline fn below(axis: Axis, limit: Int) -> Brick {
 
 // Returns the cubes whose coordinate on the axis is from low to high. Those may lie past the brick.
 pub inline fn between(axis: Axis, low: Int, high: Int) -> Brick {
+  claim every bit in 0..64 { has(result, bit) == (low <= coordinate(bit, axis) <= high) }
+
   below(axis, high + 1) & ~below(axis, low)
 }
 
 // Returns the cubes of the brick at a position that are in a region of cubes.
 pub inline fn overlap(at: Xyz, region: Region) -> Brick {
+  claim every bit in 0..64 {
+    has(result, bit)
+      == (region.low.x <= 4 * at.x + coordinate(bit, :x) <= region.high.x
+        and region.low.y <= 4 * at.y + coordinate(bit, :y) <= region.high.y
+        and region.low.z <= 4 * at.z + coordinate(bit, :z) <= region.high.z)
+  }
+
   between(:x, region.low.x - 4 * at.x, region.high.x - 4 * at.x)
     & between(:y, region.low.y - 4 * at.y, region.high.y - 4 * at.y)
     & between(:z, region.low.z - 4 * at.z, region.high.z - 4 * at.z)
@@ -71,6 +80,10 @@ pub inline fn column_of(x: Int, y: Int) -> Brick {
 
 // Returns the bottom cube of each column that holds anything.
 pub inline fn shadow(cubes: Brick) -> Brick {
+  claim every bit in 0..64 {
+    has(result, bit) == (bit < 16 and any z in 0..4 { has(cubes, bit + 16 * z) })
+  } by bits
+
   halved = cubes | (cubes >> 32)
   (halved | (halved >> 16)) & bottom_layer
 }
@@ -79,14 +92,49 @@ pub inline fn shadow(cubes: Brick) -> Brick {
 // then x. No other cube is as early on all three axes.
 pub inline fn first_toward(cubes: Brick, heading: Xyz) -> Int {
   require cubes != 0
+  claim has(cubes, result)
+  claim every bit in 0..64 {
+    if has(cubes, bit) and bit != result {
+      is_later(bit, result, :x, heading.x)
+        or is_later(bit, result, :y, heading.y)
+        or is_later(bit, result, :z, heading.z)
+    }
+  }
 
-  layer = cubes & (0xffff << (end_bit(cubes, heading.z) & 48))
-  row = layer & (0xf << (end_bit(layer, heading.y) & 60))
+  layer = layer_with(cubes, end_bit(cubes, heading.z))
+  row = row_with(layer, end_bit(layer, heading.y))
   end_bit(row, heading.x)
 }
 
+// Returns the lowest bit that's set, or the highest if the direction is negative.
 inline fn end_bit(cubes: Brick, direction: Int) -> Int {
+  require cubes != 0
+  claim has(cubes, result) by bits
+  claim every bit in 0..64 {
+    if has(cubes, bit) {
+      if direction >= 0 { result <= bit } else { bit <= result }
+    }
+  } by bits
+
   if direction >= 0 { cubes.trailing_zeros() } else { 63 - cubes.leading_zeros() }
+}
+
+inline fn layer_with(cubes: Brick, member: Int) -> Brick {
+  require 0 <= member < 64
+  claim every bit in 0..64 {
+    has(result, bit) == (has(cubes, bit) and bit / 16 == member / 16)
+  } by bits
+
+  cubes & (bottom_layer << (member & 48))
+}
+
+inline fn row_with(cubes: Brick, member: Int) -> Brick {
+  require 0 <= member < 64
+  claim every bit in 0..64 {
+    has(result, bit) == (has(cubes, bit) and bit / 4 == member / 4)
+  } by bits
+
+  cubes & (0xf << (member & 60))
 }
 
 // Returns how far apart the bits of two neighbors along an axis are.
@@ -108,6 +156,15 @@ pub fn Shift.new(axis: Axis, distance: Int) -> Shift {
 // The cubes that would leave the brick are dropped first, so nothing wraps around.
 pub inline fn Shift.apply(self, cubes: Brick) -> Brick { (cubes & @kept).rotate_left(@rotation) }
 
+// A shift moves every cube that stays in the brick by exactly its distance, and adds no other.
+pub proof fn shifts_are_exact(cubes: Brick, axis: Axis, distance: Int) {
+  require -4 <= distance <= 4
+  claim every bit in 0..64 {
+    has(Shift(axis, distance).apply(cubes), bit)
+      == (0 <= coordinate(bit, axis) - distance < 4 and has(cubes, bit - distance * stride(axis)))
+  } by bits
+}
+
 // The claims speak of one cube at a time, in these terms.
 spec fn has(cubes: Brick, bit: Int) -> Bool { 0 <= bit < 64 and (cubes >> bit) & 1 == 1 }
 
@@ -116,5 +173,13 @@ spec fn coordinate(bit: Int, axis: Axis) -> Int {
     :x => bit % 4
     :y => bit / 4 % 4
     :z => bit / 16
+  }
+}
+
+spec fn is_later(bit: Int, other: Int, axis: Axis, direction: Int) -> Bool {
+  if direction >= 0 {
+    coordinate(bit, axis) > coordinate(other, axis)
+  } else {
+    coordinate(bit, axis) < coordinate(other, axis)
   }
 }

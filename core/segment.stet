@@ -87,6 +87,9 @@ data Run { offset: Offset, delta: Delta }
 // greatest of its corners' products is at least 0 and the least is at most 0. Those two are the
 // same distance apart in every square.
 inline fn crossed_squares(u: Run, u_axis: Axis, v: Run, v_axis: Axis, side: ChildSide) -> Brick {
+  require Int(u_axis) < Int(v_axis)
+  claim never panics
+
   u_step = side * v.delta
   v_step = -side * u.delta
   spread = u64(u_step.abs() + v_step.abs())

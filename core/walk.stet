@@ -60,14 +60,20 @@ pub fn find(blocked: Pyramid, path: Segment) -> Xyz? {
 }
 
 simd fn find_in(blocked: Pyramid, path: Segment, level: Size, node: Xyz) -> Xyz? {
+  claim terminates
+
   var candidates = blocked.word(level, node) & path.children_in_bounds(level, node)
   if candidates == 0 { return none }
 
   candidates &= path.children_on_line(level, node)
   while candidates != 0 {
+    decreases candidates
+
     bit = brick.first_toward(candidates, path.delta)
     child = brick.child_at(node, bit)
     if level == 0 { return child }
+
+    // allow(deep-input): each call goes down a level, and the largest map has 14.
     if find_in(blocked, path, level - 1, child) is some(cube) { return cube }
     candidates ^= u64(1) << bit
   }

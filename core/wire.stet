@@ -13,10 +13,13 @@ pub fn draw(edit cubes: Grid, wire: Segment) {
 }
 
 fn draw_in(edit cubes: Grid, wire: Segment, level: Size, node: Xyz) {
+  claim terminates
+
   var touched = wire.children_in_bounds(level, node) & wire.children_on_line(level, node)
   if level == 0 { return cubes.add_to_brick(node, touched) }
 
   while touched != 0 {
+    // allow(deep-input): each call goes down a level, and the largest map has 14.
     draw_in(edit cubes, wire, level - 1, brick.child_at(node, touched.trailing_zeros()))
     touched &= touched - 1
   }
