@@ -88,6 +88,34 @@ pub inline fn shadow(cubes: Brick) -> Brick {
   (halved | (halved >> 16)) & bottom_layer
 }
 
+// Pushes a face of sixteen squares through the brick along an axis. The face's squares are numbered
+// like a layer's, by the other two axes in order.
+pub inline fn extruded(squares: Brick, axis: Axis) -> Brick {
+  claim every bit in 0..64 { has(result, bit) == has(squares, square_of(bit, axis)) } by bits
+
+  // Each case spreads the squares over the brick's lowest slice, and copies that by a product.
+  face = squares & bottom_layer
+  halves = (face | (face << 24)) & 0x0000_00ff_0000_00ff
+  rows = (halves | (halves << 12)) & y_slices[1]
+  match axis {
+    :z => face *% 0x0001_0001_0001_0001
+    :y => rows *% 0x1111
+    :x => {
+      pairs = (rows | (rows << 6)) & 0x0303_0303_0303_0303
+      ((pairs | (pairs << 3)) & x_slices[1]) *% 0xf
+    }
+  }
+}
+
+pub inline fn with_bit_if(cubes: Brick, added: Int, is_wanted: Bool) -> Brick {
+  require 0 <= added < 64
+  claim every bit in 0..64 {
+    has(result, bit) == (has(cubes, bit) or (is_wanted and bit == added))
+  } by bits
+
+  cubes | (u64(Int(is_wanted)) << added)
+}
+
 // Returns the bit of the cube that comes first for a traveler with this heading, by z, then y and
 // then x. No other cube is as early on all three axes.
 pub inline fn first_toward(cubes: Brick, heading: Xyz) -> Int {
@@ -166,9 +194,9 @@ pub proof fn shifts_are_exact(cubes: Brick, axis: Axis, distance: Int) {
 }
 
 // The claims speak of one cube at a time, in these terms.
-spec fn has(cubes: Brick, bit: Int) -> Bool { 0 <= bit < 64 and (cubes >> bit) & 1 == 1 }
+pub spec fn has(cubes: Brick, bit: Int) -> Bool { 0 <= bit < 64 and (cubes >> bit) & 1 == 1 }
 
-spec fn coordinate(bit: Int, axis: Axis) -> Int {
+pub spec fn coordinate(bit: Int, axis: Axis) -> Int {
   match axis {
     :x => bit % 4
     :y => bit / 4 % 4
@@ -181,5 +209,13 @@ spec fn is_later(bit: Int, other: Int, axis: Axis, direction: Int) -> Bool {
     coordinate(bit, axis) > coordinate(other, axis)
   } else {
     coordinate(bit, axis) < coordinate(other, axis)
+  }
+}
+
+pub spec fn square_of(bit: Int, axis: Axis) -> Int {
+  match axis {
+    :x => coordinate(bit, :y) + 4 * coordinate(bit, :z)
+    :y => coordinate(bit, :x) + 4 * coordinate(bit, :z)
+    :z => coordinate(bit, :x) + 4 * coordinate(bit, :y)
   }
 }
