@@ -45,18 +45,9 @@ inline fn crossed_squares(u: Run, v: Run, side: ChildSide) -> Brick {
   v_step = -side * u.delta
   spread = u_step.abs() + v_step.abs()
   first = u.offset * v.delta - v.offset * u.delta + max(u_step, 0) + max(v_step, 0)
-  prove every i in 0..4 {
-    every j in 0..4 {
-      is_crossed(u, i, v, j, side) == (0 <= first + i * u_step + j * v_step <= spread)
-    }
-  }
 
   var squares: Brick = 0
   for j in 0..4 {
-    invariant every bit in 0..64 {
-      has(squares, bit) == (bit < 4 * j and is_crossed(u, bit % 4, v, bit / 4, side))
-    }
-
     for i in 0..4 {
       invariant every bit in 0..64 {
         has(squares, bit) == (bit < i + 4 * j and is_crossed(u, bit % 4, v, bit / 4, side))
@@ -121,5 +112,7 @@ pub proof fn no_touch_is_missed(
 
   touched_square_is_crossed(x, coordinate(bit, :x), y, coordinate(bit, :y), side, part, whole)
   touched_square_is_crossed(x, coordinate(bit, :x), z, coordinate(bit, :z), side, part, whole)
+
+  // The prover can find the last of the three views by itself, but the argument needs them all.
   touched_square_is_crossed(y, coordinate(bit, :y), z, coordinate(bit, :z), side, part, whole)
 }
