@@ -11,3 +11,14 @@
 4. The obstruction that's reported is one that the drone would meet first, and a segment that touches nothing is called clear.
 5. A landing column is clear all the way down, no clear column is nearer, and none is reported only if there is none.
 6. Recording a survey never erases an obstacle, in whatever order things are marked.
+
+## Other rules
+- A box's two corners are both included, and may come in any order.
+- The part of a box or a wire that's outside the map is left out. It's blocked anyway, as `:unsurveyed`.
+- A cube that's near both an obstacle and unsurveyed space is reported as `:obstacle`.
+- A segment that starts outside the map is obstructed at its start, by the cube that holds that point.
+- If a segment meets several blocked cubes at the same moment, one of them is reported, and always the same one.
+- A point on a face belongs to the higher cube for `cube_at`, but touches both.
+- A cube's side is at least 2 units, so that a column has a middle that touches no neighbor. With an odd side, the middle rounds down.
+- A landing column's distance is measured over the ground, to its middle. One at exactly the reach is taken, and a tie goes to the lowest y and then the lowest x.
+- If `down_to` is above the drone, the column is checked between the two heights all the same.
