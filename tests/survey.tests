@@ -1,4 +1,4 @@
-import airspace { Extent, Survey }
+import airspace { Extent, Survey, TooLarge }
 import random
 import ./model { cube }
 import ./worlds { any_world, open_sky }
@@ -49,4 +49,9 @@ test "a survey agrees with the model on every cube" (seed: u64) {
   for at in world.model.cubes() {
     expect world.survey.blocked_by(at) == world.model.blocked_by(at)
   }
+}
+
+test "a refusal says what's too large" {
+  expect "{TooLarge.past_max_coordinate}" == "the map reaches past 500000000, so use a larger unit"
+  expect "{TooLarge.past_address_space}" == "the map has too many cubes to hold in memory"
 }
