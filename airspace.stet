@@ -7,8 +7,10 @@ import ./core/frame { Frame }
 import ./core/grid { Grid }
 import ./core/growth
 import ./core/landing
+import ./core/marks { Marks }
 import ./core/pyramid { Pyramid }
 import ./core/segment { Segment }
+import ./core/volume
 import ./core/walk
 import ./core/wire
 import ./core/xyz { Xyz }
@@ -37,15 +39,16 @@ pub fn Margin.all(cubes: Size) -> Margin { Margin { x: cubes, y: cubes, z: cubes
 pub data Obstruction { cube: Cube, cause: Cause, fraction: F64 }
 
 // What's known about a box of space, with no margin.
-pub type Survey { frame: Frame, occupied: Grid, unsurveyed: Grid }
+pub type Survey { frame: Frame, occupied: Marks, unsurveyed: Marks }
 
 // Starts a map in which nothing has been surveyed, so all of it is blocked.
 pub fn Survey.new(extent: Extent, cube_side: CubeSide) -> Survey fails TooLarge {
   layout = Frame.new(extent, cube_side)
+  size = grid.size_for(layout.grid_size())
   Survey {
     frame: layout,
-    occupied: Grid.filled(layout.grid_size(), 0),
-    unsurveyed: Grid.filled(layout.grid_size(), brick.full),
+    occupied: Marks.filled(size, volume.empty),
+    unsurveyed: Marks.filled(size, volume.full),
   }
 }
 
@@ -64,8 +67,13 @@ pub fn Survey.mark_surveyed(edit self, corner: Cube, opposite: Cube) {
 
 // Records an obstacle that fills a box. Both corners are included, and may come in any order. A
 // part that lies outside the map is left out, since that's blocked already.
-pub fn Survey.mark_occupied(edit self, corner: Cube, opposite: Cube) {
-  @occupied.add_region(@frame.region_of(corner, opposite))
+pub inline fn Survey.mark_occupied(edit self, corner: Cube, opposite: Cube) {
+  // Lidar returns come by the million, so a single cube takes a short cut.
+  if corner != opposite {
+    @occupied.add_region(@frame.region_of(corner, opposite))
+  } else if @frame.position_of(corner) is some(at) {
+    @occupied.add_to_brick(at.ancestor(1), brick.bit_of(at))
+  }
 }
 
 // Records a straight wire, which occupies every cube that it touches, even at a corner.
@@ -76,7 +84,13 @@ pub fn Survey.mark_wire(edit self, from: Point, to: Point) {
 // Returns why a cube is blocked, or none if it's clear.
 pub fn Survey.blocked_by(self, cube: Cube) -> Cause? {
   at = @frame.position_of(cube) else return :unsurveyed
-  if @occupied.has(at) { :obstacle } else if @unsurveyed.has(at) { :unsurveyed } else { none }
+  if @occupied.cubes.has(at) {
+    :obstacle
+  } else if @unsurveyed.cubes.has(at) {
+    :unsurveyed
+  } else {
+    none
+  }
 }
 
 // A survey with its margin added, which is what flights are checked against. It never changes.
@@ -87,8 +101,8 @@ pub type Airspace { frame: Frame, obstacles: Grid, blocked: Pyramid }
 // Space outside the map is unsurveyed, so its edges, floor and ceiling get the margin too.
 pub fn Survey.grow(self, margin: Margin) -> Airspace {
   reach = Xyz { x: margin.x, y: margin.y, z: margin.z }
-  obstacles = growth.grown(@occupied, reach)
-  var blocked = growth.grown(@unsurveyed, reach)
+  obstacles = growth.grown(Grid.of(@occupied.cubes, @frame.grid_size()), reach)
+  var blocked = growth.grown(Grid.of(@unsurveyed.cubes, @frame.grid_size()), reach)
   blocked.add_all(obstacles)
   Airspace { frame: @frame, obstacles, blocked: Pyramid(blocked) }
 }

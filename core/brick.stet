@@ -12,9 +12,10 @@ pub const bottom_layer: Brick = 0xffff
 
 // Returns the bit of a cube, or of a child in its parent's word, given its position on its own
 // grid.
-pub inline fn bit_of(cube: Xyz) -> Brick {
-  u64(1) << ((cube.x & 3) + 4 * (cube.y & 3) + 16 * (cube.z & 3))
-}
+pub inline fn bit_of(cube: Xyz) -> Brick { u64(1) << place_of(cube) }
+
+// Returns the number of that bit.
+pub inline fn place_of(cube: Xyz) -> Int { (cube.x & 3) + 4 * (cube.y & 3) + 16 * (cube.z & 3) }
 
 // Returns the position of the child that a bit of a node's word stands for.
 pub inline fn child_at(node: Xyz, bit: Int) -> Xyz {

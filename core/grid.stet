@@ -1,7 +1,8 @@
 // A set of cubes, as a dense array of bricks.
 
 import ./brick { Brick }
-import ./xyz { Region, Xyz }
+import ./volume { Volume }
+import ./xyz { Xyz }
 
 // The size counts bricks. They're stored a row along x at a time, and then by y, and then by z.
 pub data Grid { size: Xyz, bricks: List<Brick> }
@@ -34,27 +35,15 @@ pub fn Grid.add_all(edit self, other: Grid) {
   for i, cubes in other.bricks { @bricks[i] |= cubes }
 }
 
-pub fn Grid.add_region(edit self, region: Region) {
-  @change_region(region, (cubes, inside) => cubes | inside)
-}
-
-pub fn Grid.remove_region(edit self, region: Region) {
-  @change_region(region, (cubes, inside) => cubes & ~inside)
-}
-
-// Replaces each brick that the region overlaps, given its cubes and those that are in the region.
-inline fn Grid.change_region(edit self, region: Region, change: fn(Brick, Brick) -> Brick) {
-  if region.is_empty() { return }
-
-  first = region.low.ancestor(1)
-  last = region.high.ancestor(1)
-  for z in first.z..=last.z {
-    for y in first.y..=last.y {
-      for x in first.x..=last.x {
-        at = Xyz { x, y, z }
-        index = @index(at)
-        @bricks[index] = change(@bricks[index], brick.overlap(at, region))
+pub fn Grid.of(cubes: Volume, size: Xyz) -> Grid {
+  var dense = Grid.filled(size, 0)
+  for z in 0..size.z {
+    for y in 0..size.y {
+      for x in 0..size.x {
+        dense.add_to_brick(Xyz { x, y, z }, cubes.brick_at(Xyz { x, y, z }))
       }
     }
   }
+
+  dense
 }

@@ -1,18 +1,18 @@
-// Adds the cubes that a segment touches to a grid.
+// Adds the cubes that a segment touches to a set.
 
 import ./brick
-import ./grid { Grid }
+import ./marks { Marks }
 import ./segment { Segment }
 import ./xyz { Xyz }
 
-pub fn draw(edit cubes: Grid, wire: Segment) {
+pub fn draw(edit cubes: Marks, wire: Segment) {
   if wire.bounds.is_empty() { return }
 
   level = wire.bounds.enclosing_level()
   draw_in(edit cubes, wire, level, wire.bounds.low.ancestor(level + 1))
 }
 
-fn draw_in(edit cubes: Grid, wire: Segment, level: Size, node: Xyz) {
+fn draw_in(edit cubes: Marks, wire: Segment, level: Size, node: Xyz) {
   claim terminates
 
   var touched = wire.children_in_bounds(level, node) & wire.children_on_line(level, node)

@@ -13,6 +13,22 @@ pub inline fn Xyz.ancestor(self, levels: Int) -> Xyz {
   Xyz { x: @x >> shift, y: @y >> shift, z: @z >> shift }
 }
 
+pub inline fn Xyz.plus(self, other: Xyz) -> Xyz {
+  Xyz { x: @x + other.x, y: @y + other.y, z: @z + other.z }
+}
+
+// Returns the region of this size that starts at the origin.
+pub fn region_of_size(size: Xyz) -> Region {
+  Region {
+    low: Xyz { x: 0, y: 0, z: 0 },
+    high: Xyz { x: size.x - 1, y: size.y - 1, z: size.z - 1 },
+  }
+}
+
+pub fn Region.size(self) -> Xyz {
+  Xyz { x: @high.x - @low.x + 1, y: @high.y - @low.y + 1, z: @high.z - @low.z + 1 }
+}
+
 pub fn Region.is_empty(self) -> Bool { @low.x > @high.x or @low.y > @high.y or @low.z > @high.z }
 
 // Returns the lowest level at which one node holds the whole region. A brick is a node of level 0.

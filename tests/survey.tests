@@ -1,6 +1,7 @@
 import airspace { Extent, Survey, TooLarge }
 import random
 import ./model { cube }
+import ./plain { PlainSurvey }
 import ./worlds { any_world, open_sky }
 
 test "a new map is blocked until it's surveyed" {
@@ -54,4 +55,28 @@ test "a survey agrees with the model on every cube" (seed: u64) {
 test "a refusal says what's too large" {
   expect "{TooLarge.past_max_coordinate}" == "the map reaches past 500000000, so use a larger unit"
   expect "{TooLarge.past_address_space}" == "the map has too many cubes to hold in memory"
+}
+
+// Boxes end at few places, so that many nodes are equal, and fill up or are changed again.
+test "changing one of many equal nodes leaves the others as they were" (seed: u64) {
+  var rng = random.new(seed)
+  extent = Extent { x: 100, y: 40, z: 40 }
+  var survey = Survey.new(extent, 10), plain = PlainSurvey.new(extent, 10)
+  for _ in 0..rng.between(1, 80) {
+    corner = cube(8 * rng.below(13), 8 * rng.below(5), 8 * rng.below(5))
+    var opposite = cube(corner.x + 8 * rng.below(9), corner.y + 7, corner.z + 8 * rng.below(3))
+    if rng.chance(0.3) { opposite = corner }
+    if rng.chance(0.5) {
+      survey.mark_occupied(corner, opposite)
+      plain.mark_occupied(corner, opposite)
+    } else {
+      survey.mark_surveyed(corner, opposite)
+      plain.mark_surveyed(corner, opposite)
+    }
+  }
+
+  for _ in 0..5000 {
+    at = cube(4 * rng.below(25), 4 * rng.below(10), 4 * rng.below(10))
+    expect survey.blocked_by(at) == plain.blocked_by(at)
+  }
 }

@@ -1,0 +1,154 @@
+// A set of cubes that a survey changes, a box or a cube at a time.
+//
+// The same box often falls on many equal nodes, as along a wall or over level ground. Those share
+// the result, which is copied if one of them changes again.
+
+import arrays
+import hint
+import ./brick { Brick }
+import ./volume { Node, NodeId, Volume }
+import ./xyz { Region, Xyz }
+
+// `users` counts the entries of the table and of `recent` that have each id. An id with no users is
+// in `unused`.
+pub type Marks {
+  pub readonly cubes: Volume,
+  users: List<Int>,
+  unused: List<NodeId>,
+  recent: List<Change>,
+}
+
+// What a stroke made of a node.
+data Change { before: NodeId, stroke: Stroke, after: NodeId }
+
+// Adds or erases a box in one node. The box is the first and last cube on each axis, four bits
+// each.
+data Stroke { box: u32, is_adding: Bool }
+
+const most_recent_changes = 4096
+
+// The size counts nodes.
+pub fn Marks.filled(size: Xyz, id: NodeId) -> Marks {
+  cubes = Volume.filled(xyz.region_of_size(size), id)
+  slots = 1 << min(cubes.ids.size, most_recent_changes - 1).bit_width()
+  stroke = Stroke { box: 0, is_adding: false }
+  recent = List.filled(slots, Change { before: volume.empty, stroke, after: volume.empty })
+
+  // The empty and full nodes have two more users than entries, so they're never changed or reused.
+  var users: List<Int> = [2 + 2 * slots, 2]
+  users[id] += cubes.ids.size
+  Marks { cubes, users, unused: [], recent }
+}
+
+pub inline fn Marks.add_to_brick(edit self, at: Xyz, added: Brick) {
+  index = @cubes.index(at.ancestor(1))
+  var id = @cubes.ids[index]
+  if @users[id] > 1 {
+    if @cubes.nodes[id][brick.place_of(at)] & added == added { return }
+    id = @unshare(index)
+  }
+
+  @cubes.nodes[id][brick.place_of(at)] |= added
+}
+
+// Gives an entry its own copy of its node.
+fn Marks.unshare(edit self, index: Int) -> NodeId {
+  hint.no_inline()
+  id = @store(@cubes.nodes[@cubes.ids[index]])
+  @set(index, id)
+  id
+}
+
+pub fn Marks.add_region(edit self, region: Region) { @change_region(region, true) }
+
+pub fn Marks.remove_region(edit self, region: Region) { @change_region(region, false) }
+
+simd fn Marks.change_region(edit self, region: Region, is_adding: Bool) {
+  if region.is_empty() { return }
+
+  goal = if is_adding { volume.full } else { volume.empty }
+  first = region.low.ancestor(2)
+  last = region.high.ancestor(2)
+  for z in first.z..=last.z {
+    z_ends = ends_in_node(z, region.low.z, region.high.z) << 16
+    for y in first.y..=last.y {
+      yz_ends = z_ends | (ends_in_node(y, region.low.y, region.high.y) << 8)
+      row = @cubes.index(Xyz { x: 0, y, z })
+      for x in first.x..=last.x {
+        if @cubes.ids[row + x] == goal { continue }
+        box = yz_ends | ends_in_node(x, region.low.x, region.high.x)
+        if box == whole_node {
+          @set(row + x, goal)
+        } else {
+          @apply(row + x, Stroke { box, is_adding })
+        }
+      }
+    }
+  }
+}
+
+const whole_node: u32 = 0xf0_f0_f0
+
+inline fn ends_in_node(node: Int, low: Int, high: Int) -> u32 {
+  u32(max(low - 16 * node, 0) | (min(high - 16 * node, 15) << 4))
+}
+
+inline fn Marks.apply(edit self, index: Int, stroke: Stroke) {
+  before = @cubes.ids[index]
+  if @users[before] == 1 {
+    stroke.paint(edit @cubes.nodes[before])
+    if volume.uniform_id(@cubes.nodes[before]) is some(id) { @set(index, id) }
+    return
+  }
+
+  hash = ((u64(before) << 24) | u64(stroke.box)) *% 0x9e37_79b9_7f4a_7c15
+  slot = Int(hash >> 40) & (@recent.size - 1)
+  seen = @recent[slot]
+  if seen.before == before and seen.stroke == stroke { return @set(index, seen.after) }
+
+  var painted = copy @cubes.nodes[before]
+  stroke.paint(edit painted)
+  after = volume.uniform_id(painted) else @store(painted)
+  @recent[slot] = Change { before, stroke, after }
+  @users[before] += 1
+  @users[after] += 1
+  @set(index, after)
+  @release(seen.before)
+  @release(seen.after)
+}
+
+inline fn Stroke.paint(self, edit node: Node) {
+  ends = arrays.map([0, 4, 8, 12, 16, 20], shift => Int((@box >> shift) & 15))
+  xs = arrays.map([0, 4, 8, 12], at => brick.between(:x, ends[0] - at, ends[1] - at))
+  ys = arrays.map([0, 4, 8, 12], at => brick.between(:y, ends[2] - at, ends[3] - at))
+  zs = arrays.map([0, 4, 8, 12], at => brick.between(:z, ends[4] - at, ends[5] - at))
+  ink = if @is_adding { brick.full } else { 0 }
+  for row in 0..16 {
+    in_row = ys[row & 3] & zs[row >> 2]
+    for x in 0..4 {
+      node[4 * row + x] ^= (node[4 * row + x] ^ ink) & in_row & xs[x]
+    }
+  }
+}
+
+inline fn Marks.set(edit self, index: Int, id: NodeId) {
+  @users[id] += 1
+  @release(replace(edit @cubes.ids[index], id))
+}
+
+inline fn Marks.release(edit self, id: NodeId) {
+  @users[id] -= 1
+  if @users[id] == 0 { @unused.push(id) }
+}
+
+// Returns the id of a new node, which has no users yet.
+inline fn Marks.store(edit self, node: Node) -> NodeId {
+  if @unused.pop() is some(id) {
+    @cubes.nodes[id] = node
+    return id
+  }
+
+  @cubes.nodes.push(node)
+  @users.push(0)
+  NodeId(@users.size - 1)
+}
