@@ -101,8 +101,8 @@ pub type Airspace { frame: Frame, obstacles: Grid, blocked: Pyramid }
 // Space outside the map is unsurveyed, so its edges, floor and ceiling get the margin too.
 pub fn Survey.grow(self, margin: Margin) -> Airspace {
   reach = Xyz { x: margin.x, y: margin.y, z: margin.z }
-  obstacles = growth.grown(Grid.of(@occupied.cubes, @frame.grid_size()), reach)
-  var blocked = growth.grown(Grid.of(@unsurveyed.cubes, @frame.grid_size()), reach)
+  obstacles = Grid.of(growth.grown_far(@occupied.cubes, reach), @frame.grid_size())
+  var blocked = Grid.of(growth.grown_far(@unsurveyed.cubes, reach), @frame.grid_size())
   blocked.add_all(obstacles)
   Airspace { frame: @frame, obstacles, blocked: Pyramid(blocked) }
 }

@@ -4,7 +4,7 @@ import ./xyz { Region, Xyz }
 
 pub type Brick = u64
 
-pub type Axis = x | y | z
+pub type Axis = xyz.Axis
 
 pub const full: Brick = 0xffff_ffff_ffff_ffff
 

@@ -3,6 +3,8 @@
 
 pub data Xyz { x: Int, y: Int, z: Int }
 
+pub type Axis = x | y | z
+
 // Both corners are included. It's empty if low is above high on any axis.
 pub data Region { low: Xyz, high: Xyz }
 
@@ -17,6 +19,14 @@ pub inline fn Xyz.plus(self, other: Xyz) -> Xyz {
   Xyz { x: @x + other.x, y: @y + other.y, z: @z + other.z }
 }
 
+pub inline fn Xyz.along(self, axis: Axis) -> Int {
+  match axis {
+    :x => @x
+    :y => @y
+    :z => @z
+  }
+}
+
 // Returns the region of this size that starts at the origin.
 pub fn region_of_size(size: Xyz) -> Region {
   Region {
@@ -27,6 +37,27 @@ pub fn region_of_size(size: Xyz) -> Region {
 
 pub fn Region.size(self) -> Xyz {
   Xyz { x: @high.x - @low.x + 1, y: @high.y - @low.y + 1, z: @high.z - @low.z + 1 }
+}
+
+// Returns the region with more on each of its four sides.
+pub fn Region.widened(self, x: Int, y: Int) -> Region {
+  Region { low: @low.plus(Xyz { x: -x, y: -y, z: 0 }), high: @high.plus(Xyz { x, y, z: 0 }) }
+}
+
+// Returns the part that's also in another region.
+pub inline fn Region.within(self, other: Region) -> Region {
+  Region {
+    low: Xyz {
+      x: max(@low.x, other.low.x),
+      y: max(@low.y, other.low.y),
+      z: max(@low.z, other.low.z),
+    },
+    high: Xyz {
+      x: min(@high.x, other.high.x),
+      y: min(@high.y, other.high.y),
+      z: min(@high.z, other.high.z),
+    },
+  }
 }
 
 pub fn Region.is_empty(self) -> Bool { @low.x > @high.x or @low.y > @high.y or @low.z > @high.z }

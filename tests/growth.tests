@@ -70,3 +70,23 @@ test "a grown map agrees with the model on every cube" (seed: u64) {
     expect map.blocked_by(at) == world.model.blocked_near(at, margin)
   }
 }
+
+test "a margin of many nodes is exact on each axis" {
+  axis = each(0..3)
+  size = turned([400, 1, 1], axis)
+  for source in [0, 14, 15, 200, 399] {
+    var survey = open_sky(size[0], size[1], size[2])
+    at = turned([source, 0, 0], axis)
+    survey.mark_occupied(cube(at[0], at[1], at[2]), cube(at[0], at[1], at[2]))
+    for reach in [63, 64, 65, 80, 97, 145, 199, 398, 399] {
+      margin = turned([reach, 0, 0], axis)
+      map = survey.grow(Margin { x: margin[0], y: margin[1], z: margin[2] })
+      for n in 0..400 {
+        probe = turned([n, 0, 0], axis)
+        cause = map.blocked_by(cube(probe[0], probe[1], probe[2]))
+        expect (cause == :obstacle) == ((n - source).abs() <= reach)
+        expect (cause is none) == ((n - source).abs() > reach and reach <= n < 400 - reach)
+      }
+    }
+  }
+}
