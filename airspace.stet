@@ -4,12 +4,12 @@ pub module
 
 import ./core/brick
 import ./core/frame { Frame }
-import ./core/grid { Grid }
-import ./core/growth
+import ./core/grid
 import ./core/landing
 import ./core/marks { Marks }
 import ./core/pyramid { Pyramid }
 import ./core/segment { Segment }
+import ./core/tower
 import ./core/volume
 import ./core/walk
 import ./core/wire
@@ -94,24 +94,27 @@ pub fn Survey.blocked_by(self, cube: Cube) -> Cause? {
 }
 
 // A survey with its margin added, which is what flights are checked against. It never changes.
-// `blocked` has every cube of `obstacles`, which is only kept to tell the two causes apart.
-pub type Airspace { frame: Frame, obstacles: Grid, blocked: Pyramid }
+pub type Airspace { frame: Frame, blocked: Pyramid }
 
 // Blocks every cube that's within the margin of an occupied or unsurveyed one on all three axes.
 // Space outside the map is unsurveyed, so its edges, floor and ceiling get the margin too.
 pub fn Survey.grow(self, margin: Margin) -> Airspace {
   reach = Xyz { x: margin.x, y: margin.y, z: margin.z }
-  obstacles = Grid.of(growth.grown_far(@occupied.cubes, reach), @frame.grid_size())
-  var blocked = Grid.of(growth.grown_far(@unsurveyed.cubes, reach), @frame.grid_size())
-  blocked.add_all(obstacles)
-  Airspace { frame: @frame, obstacles, blocked: Pyramid(blocked) }
+  towers = tower.grown(@occupied.cubes, @unsurveyed.cubes, reach)
+  Airspace { frame: @frame, blocked: Pyramid(@occupied.cubes.size, towers) }
 }
 
 // Returns why a cube is blocked, or none if it's clear. A cube in a margin has the cause of what
 // the margin is around.
 pub fn Airspace.blocked_by(self, cube: Cube) -> Cause? {
   at = @frame.position_of(cube) else return :unsurveyed
-  if not @blocked.has(at) { none } else if @obstacles.has(at) { :obstacle } else { :unsurveyed }
+  if not @blocked.has(at) {
+    none
+  } else if @blocked.is_unsurveyed(at) {
+    :unsurveyed
+  } else {
+    :obstacle
+  }
 }
 
 // Returns the first blocked cube that a flight from one point to another would touch, even at a

@@ -1,7 +1,6 @@
-// A set of cubes, as a dense array of bricks.
+// One level of parent words, as a dense array. Each word is laid out like a brick.
 
 import ./brick { Brick }
-import ./volume { Volume }
 import ./xyz { Xyz }
 
 // The size counts bricks. They're stored a row along x at a time, and then by y, and then by z.
@@ -25,25 +24,4 @@ pub fn Grid.row(self, y: Int, z: Int) -> [Brick] {
   @bricks[start..start + @size.x]
 }
 
-pub fn Grid.has(self, cube: Xyz) -> Bool { @brick_at(cube.ancestor(1)) & brick.bit_of(cube) != 0 }
-
 pub fn Grid.add_to_brick(edit self, at: Xyz, cubes: Brick) { @bricks[@index(at)] |= cubes }
-
-pub fn Grid.add_all(edit self, other: Grid) {
-  require other.bricks.size == @bricks.size
-
-  for i, cubes in other.bricks { @bricks[i] |= cubes }
-}
-
-pub fn Grid.of(cubes: Volume, size: Xyz) -> Grid {
-  var dense = Grid.filled(size, 0)
-  for z in 0..size.z {
-    for y in 0..size.y {
-      for x in 0..size.x {
-        dense.add_to_brick(Xyz { x, y, z }, cubes.brick_at(Xyz { x, y, z }))
-      }
-    }
-  }
-
-  dense
-}

@@ -1,21 +1,61 @@
-// A grid of bricks with levels of parent words above it. A parent's word is laid out like a brick,
-// and has a bit set for each child that holds anything. The top level is one word.
+// The blocked cubes, as bricks with levels of parent words above them. A parent's word is laid out
+// like a brick, and has a bit set for each child that holds anything. The top level is one word.
 
 import ./brick { Brick }
 import ./grid { Grid }
+import ./patch { Patch, RecordId }
+import ./tower { Tower }
 import ./xyz { Xyz }
 
-pub type Pyramid { levels: List<Grid> }
+// The size counts nodes. `ids` has each node's record in its patch, in the order of a Grid, and
+// `upper` has the levels from 2 up.
+pub type Pyramid {
+  size: Xyz,
+  ids: List<RecordId>,
+  patch_counts: Xyz,
+  patches: List<Patch>,
+  upper: List<Grid>,
+}
 
-pub fn Pyramid.new(take cubes: Grid) -> Pyramid {
-  var levels = List<Grid>(), top = cubes
-  while levels.is_empty() or top.bricks.size > 1 {
-    parents = parents_of(top)
-    levels.push(replace(edit top, parents))
+// The towers come in the order of `tower.grown`.
+pub fn Pyramid.new(size: Xyz, take towers: List<Tower>) -> Pyramid {
+  var ids = List.filled(size.x * size.y * size.z, patch.empty), patches = List<Patch>()
+  var top = Grid.filled(grid.size_for(size), 0)
+  for each_tower in take towers {
+    window = each_tower.window
+    width = window.size().x
+    var start = 0
+    for z in 0..size.z {
+      for y in window.low.y..=window.high.y {
+        row = each_tower.ids[start..start + width]
+        start += width
+        at = window.low.x + size.x * (y + size.y * z)
+        ids[at..at + width].copy_from(row)
+        add_children(edit top, Xyz { x: window.low.x, y, z }, row)
+      }
+    }
+
+    patches.append(take each_tower.patches)
   }
 
-  levels.push(top)
-  Pyramid { levels }
+  var upper = List<Grid>()
+  while top.bricks.size > 1 {
+    parents = parents_of(top)
+    upper.push(replace(edit top, parents))
+  }
+
+  upper.push(top)
+  Pyramid { size, ids, patch_counts: tower.patch_counts(size), patches, upper }
+}
+
+// Sets the parents' bits for a row of nodes, which starts at the face of a parent.
+inline fn add_children(edit parents: Grid, first: Xyz, row: [RecordId]) {
+  var held: u64 = 0
+  for x, id in row { held |= u64(Int(id != patch.empty)) << x }
+  for x in 0..row.size by 4 {
+    child = Xyz { ..first, x: first.x + x }
+    parents.add_to_brick(child.ancestor(1), ((held >> x) & 15) << brick.place_of(child))
+  }
 }
 
 fn parents_of(children: Grid) -> Grid {
@@ -32,7 +72,33 @@ fn parents_of(children: Grid) -> Grid {
   parents
 }
 
-// Level 0 has the bricks, and there's always a level 1.
-pub inline fn Pyramid.word(self, level: Int, node: Xyz) -> Brick { @levels[level].brick_at(node) }
+pub inline fn Pyramid.id_of(self, node: Xyz) -> RecordId {
+  @ids[node.x + @size.x * (node.y + @size.y * node.z)]
+}
 
-pub fn Pyramid.has(self, cube: Xyz) -> Bool { @levels[0].has(cube) }
+pub inline fn Pyramid.patch_of(self, node: Xyz) -> read Patch {
+  @patches[(node.z >> 3) + @patch_counts.z * ((node.x >> 4) + @patch_counts.x * (node.y >> 4))]
+}
+
+// Level 0 has the bricks, and there's always a level 1 and a level 2.
+pub inline fn Pyramid.word(self, level: Int, at: Xyz) -> Brick {
+  if level == 0 {
+    node = at.ancestor(1)
+    @patch_of(node).brick(@id_of(node), brick.place_of(at))
+  } else if level == 1 {
+    @patch_of(at).held_bricks(@id_of(at))
+  } else {
+    @upper[level - 2].brick_at(at)
+  }
+}
+
+pub inline fn Pyramid.has(self, cube: Xyz) -> Bool {
+  @word(0, cube.ancestor(1)) & brick.bit_of(cube) != 0
+}
+
+// Says whether a cube is blocked by unsurveyed space, and not by an obstacle.
+pub inline fn Pyramid.is_unsurveyed(self, cube: Xyz) -> Bool {
+  node = cube.ancestor(2)
+  cubes = @patch_of(node).unsurveyed_cubes(@id_of(node), brick.place_of(cube.ancestor(1)))
+  cubes & brick.bit_of(cube) != 0
+}

@@ -1,0 +1,59 @@
+// Grows and packs a map in towers, which are stacks of patches. Each is small enough to stay in the
+// cache while it's built, and needs nothing from the others, so they're built on all cores.
+
+import parallel
+import ./growth { longest_step }
+import ./patch { Patch, RecordId }
+import ./volume { Volume }
+import ./xyz { Region, Xyz }
+
+// `ids` has the record of each node in the window, in the order of a Grid. The patches go upward.
+pub data Tower { window: Region, ids: List<RecordId>, patches: List<Patch> }
+
+// Returns how many patches it takes along each axis to hold a number of nodes.
+pub fn patch_counts(nodes: Xyz) -> Xyz {
+  Xyz {
+    x: nodes.x.ceil_div(patch.width),
+    y: nodes.y.ceil_div(patch.width),
+    z: nodes.z.ceil_div(patch.height),
+  }
+}
+
+// Returns the towers of a grown map, a row along x at a time.
+pub fn grown(occupied: Volume, unsurveyed: Volume, margin: Xyz) -> List<Tower> {
+  last_step = Xyz {
+    x: min(margin.x, longest_step),
+    y: min(margin.y, longest_step),
+    z: min(margin.z, longest_step),
+  }
+
+  if last_step == margin { return grown_by_step(occupied, unsurveyed, margin) }
+
+  // A tower only looks one node past its sides, so the rest of a wide margin comes first.
+  rest = Xyz { x: margin.x - last_step.x, y: margin.y - last_step.y, z: margin.z - last_step.z }
+  grown_by_step(growth.grown_far(occupied, rest), growth.grown_far(unsurveyed, rest), last_step)
+}
+
+fn grown_by_step(occupied: Volume, unsurveyed: Volume, step: Xyz) -> List<Tower> {
+  counts = patch_counts(occupied.size)
+  parallel.filled_by(counts.x * counts.y, i => {
+    low = Xyz { x: i % counts.x * patch.width, y: i / counts.x * patch.width, z: 0 }
+    high = low.plus(Xyz { x: patch.width - 1, y: patch.width - 1, z: occupied.size.z - 1 })
+    Tower.new(occupied, unsurveyed, step, Region { low, high }.within(occupied.region()))
+  })
+}
+
+fn Tower.new(occupied: Volume, unsurveyed: Volume, step: Xyz, window: Region) -> Tower {
+  var ids = List<RecordId>(), patches = List<Patch>()
+  for z in 0..=window.high.z by patch.height {
+    part = Region {
+      low: Xyz { ..window.low, z },
+      high: Xyz { ..window.high, z: min(z + patch.height - 1, window.high.z) },
+    }
+
+    obstacles = growth.grown(occupied, part, step)
+    patches.push(Patch.new(obstacles, growth.grown(unsurveyed, part, step), edit ids))
+  }
+
+  Tower { window, ids, patches }
+}
