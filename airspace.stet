@@ -9,9 +9,9 @@ import ./core/landing
 import ./core/marks { Marks }
 import ./core/pyramid { Pyramid }
 import ./core/segment { Segment }
+import ./core/sweep
 import ./core/tower
 import ./core/volume
-import ./core/walk
 import ./core/wire
 import ./core/xyz { Xyz }
 
@@ -125,7 +125,7 @@ pub fn Airspace.first_obstruction(self, from: Point, to: Point) -> Obstruction? 
     return Obstruction { cube: @frame.cube_at(from), cause: :unsurveyed, fraction: 0.0 }
   }
 
-  hit = try walk.first_hit(@blocked, Segment(@frame, from, to))
+  hit = try sweep.first_hit(@blocked, @frame, from, to)
   cube = frame.cube_of(hit.cube)
   Obstruction {
     cube,
@@ -136,7 +136,7 @@ pub fn Airspace.first_obstruction(self, from: Point, to: Point) -> Obstruction? 
 
 // Says whether a segment has no obstruction, without working out which would be first.
 pub fn Airspace.is_clear(self, from: Point, to: Point) -> Bool {
-  @frame.holds(from) and walk.find(@blocked, Segment(@frame, from, to)) is none
+  @frame.holds(from) and sweep.find(@blocked, @frame, from, to) is none
 }
 
 // Finds the nearest column of cubes that's clear from the drone's height to the height `down_to`,

@@ -41,14 +41,15 @@ TooLarge is Shown {
 // Processors address at most 2^48 bytes, and a brick takes 8.
 const max_bricks = 1 << 45
 
-pub type Frame { extent: Extent, pub readonly side: CubeSide }
+// `reciprocal` is just over 2^63 divided by the side, which saves a division on every coordinate.
+pub type Frame { extent: Extent, pub readonly side: CubeSide, reciprocal: u64 }
 
 pub fn Frame.new(extent: Extent, side: CubeSide) -> Frame {
   if max(extent.x, max(extent.y, extent.z)) > max_coordinate / side {
     fail TooLarge.past_max_coordinate
   }
 
-  frame = Frame { extent, side }
+  frame = Frame { extent, side, reciprocal: (u64(1) << 63) / u64(side) + 1 }
   size = frame.grid_size()
   if size.x * size.y > max_bricks / size.z { fail TooLarge.past_address_space }
   frame
@@ -103,8 +104,32 @@ pub fn Frame.on_grid(self, point: Point) -> Xyz {
   Xyz { x: point.x + @side, y: point.y + @side, z: point.z + @side }
 }
 
+// Returns the same in 2^32ths of a cube, for a point that the map holds. The whole cubes are exact,
+// and the rest is within one, and is 0 just if the point is on a face.
+pub inline fn Frame.in_cubes(self, point: Point) -> Xyz {
+  Xyz { x: @length_in_cubes(point.x), y: @length_in_cubes(point.y), z: @length_in_cubes(point.z) }
+}
+
+inline fn Frame.length_in_cubes(self, length: Coordinate) -> Int {
+  require length >= 0
+
+  Int((u64(length) << 33).mul_high(@reciprocal)) + (1 << 32)
+}
+
 // Returns the cubes of the map and its shell that touch the box between two points.
 pub fn Frame.region_touched(self, a: Point, b: Point) -> Region {
+  if @holds(a) and @holds(b) {
+    (p, q) = (@in_cubes(a), @in_cubes(b))
+    return Region {
+      low: Xyz {
+        x: (min(p.x, q.x) - 1) >> 32,
+        y: (min(p.y, q.y) - 1) >> 32,
+        z: (min(p.z, q.z) - 1) >> 32,
+      },
+      high: Xyz { x: max(p.x, q.x) >> 32, y: max(p.y, q.y) >> 32, z: max(p.z, q.z) >> 32 },
+    }
+  }
+
   x = @touched(a.x, b.x, @extent.x)
   y = @touched(a.y, b.y, @extent.y)
   z = @touched(a.z, b.z, @extent.z)

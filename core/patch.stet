@@ -44,6 +44,40 @@ inline fn brick_in(words: [u64], id: RecordId, bit: Int) -> Brick {
 
 inline fn all_if(word: u64, bit: Int) -> Brick { 0 -% ((word >> bit) & 1) }
 
+// Asks for the start of a record to be loaded into the cache.
+pub inline fn Patch.prefetch(self, id: RecordId) {
+  for line in 0..3 { @blocked.prefetch(4 * Int(id) + 8 * line) }
+}
+
+// The nodes over one tile, from the bottom up. Its ids are `stride` apart.
+pub data Stack { patches: [Patch], ids: [RecordId], stride: Int, height: Int }
+
+// Returns a bit for each of the sixteen layers of a node that holds anything.
+pub inline fn Stack.held_layers(self, z: Int) -> Int {
+  id = @ids[z * @stride]
+  if id == empty { return 0 }
+  if id == full_of_obstacle { return 0xffff }
+
+  words = @patches[z / height].blocked
+  at = 4 * Int(id)
+  var layers = 0
+  for slice in 0..4 {
+    in_slice = brick.bottom_layer << (16 * slice)
+    var cubes = if words[at + 1] & in_slice != 0 { brick.full } else { 0 }
+    if cubes == 0 and words[at] & in_slice != 0 {
+      first = (words[at + 2] <<% (63 - (words[at] & in_slice).trailing_zeros())).count_ones()
+      last = (words[at + 2] <<% (48 - 16 * slice)).count_ones()
+      for stored in words[at + 3 + first..at + 4 + last] { cubes |= stored }
+    }
+
+    for k in 0..4 {
+      layers |= Int((cubes >> (16 * k)) & 0xffff != 0) << (4 * slice + k)
+    }
+  }
+
+  layers
+}
+
 // The nodes of the two causes at one place.
 data Pair { obstacles: NodeId, unsurveyed: NodeId }
 

@@ -4,23 +4,28 @@
 import ./brick { Brick }
 import ./grid { Grid }
 import ./patch { Patch, RecordId }
+import ./skyline { Sky, Skyline }
 import ./tower { Tower }
 import ./xyz { Xyz }
 
 // The size counts nodes. `ids` has each node's record in its patch, in the order of a Grid, and
-// `upper` has the levels from 2 up.
+// `upper` has the levels from 2 up. The squares of `sky` are tiles, and those of `coarse_sky` are
+// four by four tiles.
 pub type Pyramid {
   size: Xyz,
   ids: List<RecordId>,
   patch_counts: Xyz,
   patches: List<Patch>,
   upper: List<Grid>,
+  pub readonly sky: Skyline,
+  pub readonly coarse_sky: Skyline,
 }
 
 // The towers come in the order of `tower.grown`.
 pub fn Pyramid.new(size: Xyz, take towers: List<Tower>) -> Pyramid {
   var ids = List.filled(size.x * size.y * size.z, patch.empty), patches = List<Patch>()
   var top = Grid.filled(grid.size_for(size), 0)
+  var skies = List.filled(size.x * size.y, Sky { floor: 0, ceiling: 0 })
   for each_tower in take towers {
     window = each_tower.window
     width = window.size().x
@@ -35,6 +40,11 @@ pub fn Pyramid.new(size: Xyz, take towers: List<Tower>) -> Pyramid {
       }
     }
 
+    for y in window.low.y..=window.high.y {
+      at = window.low.x + size.x * y
+      skies[at..at + width].copy_from(each_tower.skies.chunk(y - window.low.y, width))
+    }
+
     patches.append(take each_tower.patches)
   }
 
@@ -45,7 +55,9 @@ pub fn Pyramid.new(size: Xyz, take towers: List<Tower>) -> Pyramid {
   }
 
   upper.push(top)
-  Pyramid { size, ids, patch_counts: tower.patch_counts(size), patches, upper }
+  sky = Skyline { width: size.x, squares: skies }
+  coarse_sky = sky.coarser()
+  Pyramid { size, ids, patch_counts: tower.patch_counts(size), patches, upper, sky, coarse_sky }
 }
 
 // Sets the parents' bits for a row of nodes, which starts at the face of a parent.
@@ -78,6 +90,13 @@ pub inline fn Pyramid.id_of(self, node: Xyz) -> RecordId {
 
 pub inline fn Pyramid.patch_of(self, node: Xyz) -> read Patch {
   @patches[(node.z >> 3) + @patch_counts.z * ((node.x >> 4) + @patch_counts.x * (node.y >> 4))]
+}
+
+// Asks for a node to be loaded into the cache, and says whether it holds anything.
+pub inline fn Pyramid.prefetch(self, node: Xyz) -> Bool {
+  id = @id_of(node)
+  @patch_of(node).prefetch(id)
+  id != patch.empty
 }
 
 // Level 0 has the bricks, and there's always a level 1 and a level 2.

@@ -66,3 +66,18 @@ pub fn Segment.entry_into(self, cube: Xyz) -> Fraction {
 
   entry
 }
+
+// Counts the axes on which the segment is moving, and is at one of a cube's faces at that fraction.
+pub fn Segment.faces_met(self, cube: Xyz, at: Fraction) -> Int {
+  var count = 0
+  for (index, start, delta) in [
+    (cube.x, @start.x, @delta.x),
+    (cube.y, @start.y, @delta.y),
+    (cube.z, @start.z, @delta.z),
+  ] {
+    past_face = delta * at.part - (index * @side - start) * at.whole
+    count += Int((delta != 0) & ((past_face == 0) | (past_face == @side * at.whole)))
+  }
+
+  count
+}

@@ -3,12 +3,14 @@
 
 import parallel
 import ./growth { longest_step }
-import ./patch { Patch, RecordId }
+import ./patch { Patch, RecordId, Stack }
+import ./skyline { Sky }
 import ./volume { Volume }
 import ./xyz { Region, Xyz }
 
-// `ids` has the record of each node in the window, in the order of a Grid. The patches go upward.
-pub data Tower { window: Region, ids: List<RecordId>, patches: List<Patch> }
+// `ids` has the record of each node in the window, in the order of a Grid. The patches go upward,
+// and the skies go along x and then y.
+pub data Tower { window: Region, ids: List<RecordId>, patches: List<Patch>, skies: List<Sky> }
 
 // Returns how many patches it takes along each axis to hold a number of nodes.
 pub fn patch_counts(nodes: Xyz) -> Xyz {
@@ -55,5 +57,11 @@ fn Tower.new(occupied: Volume, unsurveyed: Volume, step: Xyz, window: Region) ->
     patches.push(Patch.new(obstacles, growth.grown(unsurveyed, part, step), edit ids))
   }
 
-  Tower { window, ids, patches }
+  size = window.size()
+  tiles = size.x * size.y
+  skies = List.filled_by(tiles, tile => {
+    Sky.over(Stack { patches, ids: ids[tile..], stride: tiles, height: size.z })
+  })
+
+  Tower { window, ids, patches, skies }
 }

@@ -48,6 +48,31 @@ pub fn first_hit(blocked: Pyramid, path: Segment) -> Hit? {
   first
 }
 
+// Returns what `first_hit` would, given a cube from a search that took the nodes in another order.
+// That search has to have ruled out every slab of tiles before the cube's.
+pub fn settle(blocked: Pyramid, path: Segment, cube: Xyz) -> Hit? {
+  low = path.bounds.low
+  high = path.bounds.high
+  layers = layer_count(path.delta.x, low.x, high.x) * layer_count(path.delta.y, low.y, high.y)
+    * layer_count(path.delta.z, low.z, high.z)
+  if layers > 2 { return first_hit(blocked, path) }
+
+  fraction = path.entry_into(cube)
+  if layers == 1 and path.faces_met(cube, fraction) < 2 { return Hit { cube, fraction } }
+
+  // A cube that's met sooner is in the same slab, and one that's met at once is a neighbor.
+  x = stretch(cube.x, path.delta.x, 17)
+  y = stretch(cube.y, path.delta.y, 17)
+  z = stretch(cube.z, path.delta.z, high.z - low.z)
+  near = Region { low: Xyz { x: x.0, y: y.0, z: z.0 }, high: Xyz { x: x.1, y: y.1, z: z.1 } }
+  first_hit(blocked, Segment { ..path, bounds: path.bounds.within(near) })
+}
+
+// Returns the positions along an axis from some way behind one to just ahead of it.
+fn stretch(at: Int, delta: Int, behind: Int) -> (Int, Int) {
+  if delta < 0 { (at - 1, at + behind) } else { (at - behind, at + 1) }
+}
+
 // Returns how many layers across an axis a segment touches along its whole length.
 fn layer_count(delta: Int, low: Int, high: Int) -> Int {
   if delta == 0 { high - low + 1 } else { 1 }
@@ -57,6 +82,30 @@ fn layer_count(delta: Int, low: Int, high: Int) -> Int {
 pub fn find(blocked: Pyramid, path: Segment) -> Xyz? {
   level = path.bounds.enclosing_level()
   find_in(blocked, path, level, path.bounds.low.ancestor(level + 1))
+}
+
+// Does the same for a list of nodes, which come in the direction of flight.
+pub simd fn find_in_nodes(blocked: Pyramid, path: Segment, nodes: [Xyz]) -> Xyz? {
+  for node in nodes {
+    records = blocked.patch_of(node)
+    id = blocked.id_of(node)
+    var bricks = path.children_in_bounds(1, node) & path.children_on_line(1, node)
+    if bricks == 0 { continue }
+
+    bricks &= records.held_bricks(id)
+    while bricks != 0 {
+      bit = brick.first_toward(bricks, path.delta)
+      at = brick.child_at(node, bit)
+      cubes = records.brick(id, bit) & path.children_in_bounds(0, at) & path.children_on_line(0, at)
+      if cubes != 0 {
+        return brick.child_at(at, brick.first_toward(cubes, path.delta))
+      }
+
+      bricks ^= u64(1) << bit
+    }
+  }
+
+  none
 }
 
 simd fn find_in(blocked: Pyramid, path: Segment, level: Size, node: Xyz) -> Xyz? {

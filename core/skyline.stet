@@ -1,0 +1,60 @@
+// Where the open sky is over each tile, which is the footprint of a node. It's small enough to stay
+// in the processor's cache, and most segments need nothing else.
+
+import ./patch { Stack }
+
+// Every cube from `floor` up to but not including `ceiling` is clear.
+pub data Sky { floor: u16, ceiling: u16 }
+
+// Heights take 16 bits, so nothing is known about the nodes above these.
+pub const most_nodes = 4095
+
+pub inline fn Sky.holds(self, lowest: Int, highest: Int) -> Bool {
+  (lowest >= @floor) & (highest < @ceiling)
+}
+
+// Returns the longest run of layers that hold nothing. If there is none, it's the empty one at the
+// top.
+pub inline fn Sky.over(stack: Stack) -> Sky {
+  top = 16 * min(stack.height, most_nodes)
+  var floor = top, ceiling = top, start = 0
+  for z in 0..top / 16 {
+    var layers = stack.held_layers(z)
+    while layers != 0 {
+      end = 16 * z + layers.trailing_zeros()
+      if end - start > ceiling - floor { (floor, ceiling) = (start, end) }
+
+      // Adding the lowest bit carries it through the run of layers that it starts.
+      carried = layers + (1 << layers.trailing_zeros())
+      start = 16 * z + carried.trailing_zeros()
+      layers &= carried
+    }
+  }
+
+  if top - start > ceiling - floor { (floor, ceiling) = (start, top) }
+  Sky { floor: u16(floor), ceiling: u16(ceiling) }
+}
+
+// The sky over each square of a grid, a row along x at a time.
+pub data Skyline { width: Int, squares: List<Sky> }
+
+pub inline fn Skyline.at(self, x: Int, y: Int) -> Sky { @squares[x + @width * y] }
+
+// Returns the sky that each four by four squares have in common.
+pub fn Skyline.coarser(self) -> Skyline {
+  depth = @squares.size / @width
+  width = @width.ceil_div(4)
+  var squares = List.filled(width * depth.ceil_div(4), Sky { floor: 0, ceiling: u16.max_value() })
+  for y in 0..depth {
+    for x in 0..@width {
+      edit common = squares[x / 4 + width * (y / 4)]
+      sky = @at(x, y)
+      common = Sky {
+        floor: max(common.floor, sky.floor),
+        ceiling: min(common.ceiling, sky.ceiling),
+      }
+    }
+  }
+
+  Skyline { width, squares }
+}
