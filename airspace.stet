@@ -135,8 +135,10 @@ pub fn Airspace.first_obstruction(self, from: Point, to: Point) -> Obstruction? 
 }
 
 // Says whether a segment has no obstruction, without working out which would be first.
-pub fn Airspace.is_clear(self, from: Point, to: Point) -> Bool {
-  @frame.holds(from) and sweep.find(@blocked, @frame, from, to) is none
+pub inline fn Airspace.is_clear(self, from: Point, to: Point) -> Bool {
+  @frame.holds(from)
+    and not @blocked.has(@frame.cube_in_grid(from))
+    and sweep.find(@blocked, @frame, from, to) is none
 }
 
 // Finds the nearest column of cubes that's clear from the drone's height to the height `down_to`,

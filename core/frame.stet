@@ -110,6 +110,12 @@ pub inline fn Frame.in_cubes(self, point: Point) -> Xyz {
   Xyz { x: @length_in_cubes(point.x), y: @length_in_cubes(point.y), z: @length_in_cubes(point.z) }
 }
 
+// Returns the grid position of the cube that holds such a point.
+pub inline fn Frame.cube_in_grid(self, point: Point) -> Xyz {
+  at = @in_cubes(point)
+  Xyz { x: at.x >> 32, y: at.y >> 32, z: at.z >> 32 }
+}
+
 inline fn Frame.length_in_cubes(self, length: Coordinate) -> Int {
   require length >= 0
 

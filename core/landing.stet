@@ -1,21 +1,35 @@
 // Finds the nearest column of cubes that's clear between two heights.
 //
-// A stack of bricks answers for its sixteen columns at once. Stacks are tried in square rings
-// around the drone, until a whole ring is further away than the best column so far.
+// A tile answers for its 256 columns at once. Tiles are tried in square rings around the drone,
+// until a whole ring is further away than the best column so far.
 
-import ./brick { Brick }
+import ./brick
 import ./frame { Coordinate, Frame, Point, max_coordinate }
+import ./patch { Storey }
 import ./pyramid { Pyramid }
+import ./terrain { Columns, most_relief }
 import ./xyz { Xyz }
 
 // No two points are this far apart over the ground, and its square fits in an Int.
 const past_every_point = 3 * max_coordinate
 
-// Columns rank by their squared distance, and then by y and x.
-type Rank = (Int, Int, Int)
+// A column, by where its middle is from the drone. It ranks by its squared distance, and then by y
+// and x.
+data Spot { distance: Int, y: Int, x: Int }
+
+inline fn Spot.beats(self, other: Spot) -> Bool {
+  if @distance != other.distance { return @distance < other.distance }
+  (@y, @x) < (other.y, other.x)
+}
+
+// `corner` is the middle of the grid's first column, measured from the drone.
+data Search { from: Point, down_to: Coordinate, lowest: Int, highest: Int, side: Int, corner: Xyz }
+
+// A tile that may have a clear column, and the least squared distance that one could be at.
+data Tile { x: Int, y: Int, distance: Int }
 
 // Returns the point at the height `down_to` in the middle of the best column.
-pub fn nearest(
+pub simd fn nearest(
   blocked: Pyramid,
   layout: Frame,
   from: Point,
@@ -26,39 +40,67 @@ pub fn nearest(
   (lowest, highest) = layout.layers_touched(from.z, down_to)
   if lowest > highest { return none }  // The whole descent is above or below the map.
 
+  side = layout.side
+  corner = Xyz { x: side / 2 - side - from.x, y: side / 2 - side - from.y, z: 0 }
+  search = Search { from, down_to, lowest, highest, side, corner }
+
   // The rings start from the map's nearest point, which is the drone's own if it's over the map.
   center = layout.nearest_in_map(from)
-  position = layout.position_of(layout.cube_at(center)) else panic("the center is in the map")
-  home = position.ancestor(1)
-  size = layout.grid_size()
+  position = layout.cube_in_grid(center)
+  home = position.ancestor(2)
+  size = blocked.size
   last_ring = max(max(home.x, size.x - 1 - home.x), max(home.y, size.y - 1 - home.y))
+  to_map = square(from.x - center.x) + square(from.y - center.y)
+  to_edge = min(min(position.x & 15, ~position.x & 15), min(position.y & 15, ~position.y & 15))
 
-  var best: Point? = none
-  var best_rank: Rank = (square(min(reach, past_every_point)), Int.max_value(), Int.max_value())
-  for ring in 0..=last_ring {
-    gap = 4 * max(ring - 1, 0) * layout.side
-    if squared_distance(from, center) + square(gap) > best_rank.0 { break }
-
-    each_in_ring(home, ring, size, (x, y) => {
-      var columns = clear_columns(blocked, x, y, lowest, highest)
-      while columns != 0 {
-        column = brick.child_at(Xyz { x, y, z: 0 }, columns.trailing_zeros())
-        columns &= columns - 1
-        spot = layout.middle_of_column(column, down_to)
-        rank: Rank = (squared_distance(from, spot), spot.y, spot.x)
-        if rank < best_rank and accept(spot) { (best, best_rank) = (spot, rank) }
-      }
-    })
+  nowhere = Spot {
+    distance: square(min(reach, past_every_point)),
+    y: Int.max_value(),
+    x: Int.max_value(),
   }
 
-  best
+  var best = nowhere, queue = [Tile { x: 0, y: 0, distance: 0 }; 16], count = 0
+  for ring in 0..=last_ring {
+    if ring > 0 and to_map + square((16 * (ring - 1) + to_edge) * side) > best.distance { break }
+
+    each_in_ring(home, ring, size, (x, y) => {
+      if blocked.ground_at(x, y).blocks_all(lowest, highest) { return }
+      distance = square(search.gap(corner.x, x)) + square(search.gap(corner.y, y))
+      if distance > best.distance { return }
+
+      // Reading a relief usually misses the cache, so several are asked for before one is read.
+      blocked.prefetch_relief(x, y)
+      queue[count] = Tile { x, y, distance }
+      count += 1
+      if count == queue.size {
+        best = search.try_tiles(blocked, edit queue, best, accept)
+        count = 0
+      }
+    })
+
+    if count > 0 {
+      best = search.try_tiles(blocked, edit queue[..count], best, accept)
+    }
+
+    count = 0
+  }
+
+  if best == nowhere { none } else { search.point_of(best) }
 }
 
-fn square(n: Int) -> Int { n * n }
+inline fn square(n: Int) -> Int { n * n }
 
-fn squared_distance(a: Point, b: Point) -> Int { square(a.x - b.x) + square(a.y - b.y) }
+// Returns how far the drone is from the middles of a tile's columns, along one axis.
+inline fn Search.gap(self, corner: Int, tile: Int) -> Int {
+  first = corner + 16 * tile * @side
+  max(max(first, -first - 15 * @side), 0)
+}
 
-// Visits the grid's stacks that are `ring` from home along x or y, and no further along the other.
+inline fn Search.point_of(self, spot: Spot) -> Point {
+  Point { x: @from.x + spot.x, y: @from.y + spot.y, z: @down_to }
+}
+
+// Visits the grid's tiles that are `ring` from home along x or y, and no further along the other.
 inline fn each_in_ring(home: Xyz, ring: Int, size: Xyz, visit: fn(Int, Int)) {
   for y in [home.y - ring, home.y + ring][..if ring == 0 { 1 } else { 2 }] {
     if not 0 <= y < size.y { continue }
@@ -71,23 +113,120 @@ inline fn each_in_ring(home: Xyz, ring: Int, size: Xyz, visit: fn(Int, Int)) {
   }
 }
 
-// Returns the columns of a stack that are clear in these layers of cubes, as a brick's bottom
-// layer. It only reads the bricks that their parents say hold something.
-fn clear_columns(blocked: Pyramid, x: Int, y: Int, lowest: Int, highest: Int) -> Brick {
-  stack = brick.column_of(x, y)
-  var clear = brick.bottom_layer
-  for z in (lowest >> 4)..=(highest >> 4) {
-    parent = Xyz { x: x >> 2, y: y >> 2, z }
-    in_range = brick.between(:z, (lowest >> 2) - 4 * z, (highest >> 2) - 4 * z)
-    var bricks = blocked.word(1, parent) & stack & in_range
-    while bricks != 0 {
-      at = brick.child_at(parent, bricks.trailing_zeros())
-      bricks &= bricks - 1
-      cubes = blocked.word(0, at) & brick.between(:z, lowest - 4 * at.z, highest - 4 * at.z)
-      clear &= ~brick.shadow(cubes)
-      if clear == 0 { return 0 }
+// Returns the best column so far, after trying these tiles from the nearest on.
+simd fn Search.try_tiles(
+  self,
+  blocked: Pyramid,
+  edit tiles: [Tile],
+  so_far: Spot,
+  accept: fn(Point) -> Bool,
+) -> Spot {
+  var best = so_far
+  for left in reverse 0..tiles.size {
+    var next = left
+    for i in 0..left {
+      next = if tiles[i].distance < tiles[next].distance { i } else { next }
+    }
+
+    tile = tiles[next]
+    tiles[next] = tiles[left]
+    if tile.distance > best.distance { break }
+
+    var columns = clear_columns(blocked, tile.x, tile.y, @lowest, @highest)
+    first_x = @corner.x + 16 * tile.x * @side
+    first_y = @corner.y + 16 * tile.y * @side
+    (place, spot) = nearest_of(columns, first_x, first_y, @side) else continue
+    if not spot.beats(best) { continue }
+    if accept(@point_of(spot)) {
+      best = spot
+      continue
+    }
+
+    columns[place >> 6] ^= u64(1) << (place & 63)
+    for word in 0..4 {
+      var rest = columns[word]
+      while rest != 0 {
+        bit = rest.trailing_zeros()
+        rest &= rest - 1
+        x = first_x + (bit & 15) * @side
+        y = first_y + (4 * word + (bit >> 4)) * @side
+        other = Spot { distance: square(x) + square(y), y, x }
+        if other.beats(best) and accept(@point_of(other)) { best = other }
+      }
     }
   }
 
-  clear
+  best
+}
+
+// Returns the best of a tile's columns, with its place in the set.
+inline fn nearest_of(columns: Columns, first_x: Int, first_y: Int, side: Int) -> (Int, Spot)? {
+  if columns[0] | columns[1] | columns[2] | columns[3] == 0 { return none }
+
+  // In each row, the best is the last one before the drone or the first one after.
+  var before: u64 = 0
+  for x in 0..16 { before |= u64(Int(first_x + x * side <= 0)) << x }
+
+  var least = Int.max_value(), place = 0
+  for y in 0..16 {
+    row = (columns[y >> 2] >> (16 * (y & 3))) & 0xffff
+    if row == 0 { continue }
+    left = (row & before).bit_width() - 1
+    right = (row & ~before).trailing_zeros()
+    is_left = (left >= 0) & ((right == 64) | (2 * first_x + (left + right) * side >= 0))
+    x = if is_left { left } else { right }
+    distance = square(first_x + x * side) + square(first_y + y * side)
+    place = if distance < least { x + 16 * y } else { place }
+    least = min(least, distance)
+  }
+
+  (
+    place,
+    Spot { distance: least, y: first_y + (place >> 4) * side, x: first_x + (place & 15) * side },
+  )
+}
+
+// Returns the columns of a tile that are clear in these layers of cubes.
+inline fn clear_columns(blocked: Pyramid, x: Int, y: Int, lowest: Int, highest: Int) -> Columns {
+  ground = blocked.ground_at(x, y)
+  sky = blocked.sky.at(x, y)
+  if sky.holds(lowest, highest) { return [u64.max_value(); 4] }
+
+  rise = lowest - Int(ground.base)
+  if 0 <= rise < most_relief and ground.eaves <= highest < sky.ceiling {
+    return terrain.up_to(blocked.relief_at(x, y), rise)
+  }
+
+  clear_in_bricks(blocked, x, y, lowest, highest)
+}
+
+// Does the same for any layers. It only reads the bricks that their parents say hold something.
+simd fn clear_in_bricks(blocked: Pyramid, x: Int, y: Int, lowest: Int, highest: Int) -> Columns {
+  var held: Storey = [0; 16], filled_stacks: u64 = 0
+  for z in (lowest >> 4)..=(highest >> 4) { _ = blocked.prefetch(Xyz { x, y, z }) }
+  for z in reverse (lowest >> 4)..=(highest >> 4) {
+    node = Xyz { x, y, z }
+    id = blocked.id_of(node)
+    if id == patch.empty { continue }
+
+    records = blocked.patch_of(node)
+    in_range = brick.between(:z, (lowest >> 2) - 4 * z, (highest >> 2) - 4 * z)
+    filled_stacks |= brick.shadow(records.full_bricks(id) & in_range)
+    if filled_stacks == brick.bottom_layer { return [0; 4] }
+
+    var bricks = records.held_bricks(id) & in_range & ~brick.extruded(filled_stacks, :z)
+    while bricks != 0 {
+      bit = bricks.trailing_zeros()
+      bricks &= bricks - 1
+      bottom = 16 * z + 4 * (bit >> 4)
+      held[bit & 15] |= records.brick(id, bit)
+        & brick.between(:z, lowest - bottom, highest - bottom)
+    }
+  }
+
+  for k in 0..16 {
+    held[k] = if (filled_stacks >> k) & 1 == 1 { 0 } else { ~brick.shadow(held[k]) }
+  }
+
+  terrain.columns_in(held, 0)
 }

@@ -52,6 +52,25 @@ pub inline fn Patch.prefetch(self, id: RecordId) {
 // The nodes over one tile, from the bottom up. Its ids are `stride` apart.
 pub data Stack { patches: [Patch], ids: [RecordId], stride: Int, height: Int }
 
+// A node's sixteen bricks at one height.
+pub type Storey = [Brick; 16]
+
+// The slices are counted from the bottom of the stack.
+pub inline fn Stack.is_slice_full(self, z: Int) -> Bool {
+  full = @patches[z / 4 / height].full_bricks(@ids[z / 4 * @stride])
+  (full >> (16 * (z & 3))) & brick.bottom_layer == brick.bottom_layer
+}
+
+pub inline fn Stack.slice(self, z: Int) -> Storey {
+  records = @patches[z / 4 / height]
+  id = @ids[z / 4 * @stride]
+  var bricks: Storey = [0; 16]
+  if (records.held_bricks(id) >> (16 * (z & 3))) & brick.bottom_layer == 0 { return bricks }
+
+  for k in 0..16 { bricks[k] = records.brick(id, 16 * (z & 3) + k) }
+  bricks
+}
+
 // Returns a bit for each of the sixteen layers of a node that holds anything.
 pub inline fn Stack.held_layers(self, z: Int) -> Int {
   id = @ids[z * @stride]

@@ -5,20 +5,23 @@ import ./brick { Brick }
 import ./grid { Grid }
 import ./patch { Patch, RecordId }
 import ./skyline { Sky, Skyline }
+import ./terrain { Ground, Relief }
 import ./tower { Tower }
 import ./xyz { Xyz }
 
 // The size counts nodes. `ids` has each node's record in its patch, in the order of a Grid, and
 // `upper` has the levels from 2 up. The squares of `sky` are tiles, and those of `coarse_sky` are
-// four by four tiles.
+// four by four tiles. Each tile has a ground, and each tower a list of reliefs.
 pub type Pyramid {
-  size: Xyz,
+  pub readonly size: Xyz,
   ids: List<RecordId>,
   patch_counts: Xyz,
   patches: List<Patch>,
   upper: List<Grid>,
   pub readonly sky: Skyline,
   pub readonly coarse_sky: Skyline,
+  grounds: List<Ground>,
+  reliefs: List<List<Relief>>,
 }
 
 // The towers come in the order of `tower.grown`.
@@ -26,6 +29,8 @@ pub fn Pyramid.new(size: Xyz, take towers: List<Tower>) -> Pyramid {
   var ids = List.filled(size.x * size.y * size.z, patch.empty), patches = List<Patch>()
   var top = Grid.filled(grid.size_for(size), 0)
   var skies = List.filled(size.x * size.y, Sky { floor: 0, ceiling: 0 })
+  var grounds = List.filled(size.x * size.y, Ground { eaves: 0, base: 0, relief: 0 })
+  var reliefs = List<List<Relief>>()
   for each_tower in take towers {
     window = each_tower.window
     width = window.size().x
@@ -43,8 +48,10 @@ pub fn Pyramid.new(size: Xyz, take towers: List<Tower>) -> Pyramid {
     for y in window.low.y..=window.high.y {
       at = window.low.x + size.x * y
       skies[at..at + width].copy_from(each_tower.skies.chunk(y - window.low.y, width))
+      grounds[at..at + width].copy_from(each_tower.grounds.chunk(y - window.low.y, width))
     }
 
+    reliefs.push(take each_tower.reliefs)
     patches.append(take each_tower.patches)
   }
 
@@ -57,7 +64,17 @@ pub fn Pyramid.new(size: Xyz, take towers: List<Tower>) -> Pyramid {
   upper.push(top)
   sky = Skyline { width: size.x, squares: skies }
   coarse_sky = sky.coarser()
-  Pyramid { size, ids, patch_counts: tower.patch_counts(size), patches, upper, sky, coarse_sky }
+  Pyramid {
+    size,
+    ids,
+    patch_counts: tower.patch_counts(size),
+    patches,
+    upper,
+    sky,
+    coarse_sky,
+    grounds,
+    reliefs,
+  }
 }
 
 // Sets the parents' bits for a row of nodes, which starts at the face of a parent.
@@ -97,6 +114,16 @@ pub inline fn Pyramid.prefetch(self, node: Xyz) -> Bool {
   id = @id_of(node)
   @patch_of(node).prefetch(id)
   id != patch.empty
+}
+
+pub inline fn Pyramid.ground_at(self, x: Int, y: Int) -> Ground { @grounds[x + @size.x * y] }
+
+pub inline fn Pyramid.relief_at(self, x: Int, y: Int) -> read Relief {
+  @reliefs[(x >> 4) + @patch_counts.x * (y >> 4)][@ground_at(x, y).relief]
+}
+
+pub inline fn Pyramid.prefetch_relief(self, x: Int, y: Int) {
+  @reliefs[(x >> 4) + @patch_counts.x * (y >> 4)].prefetch(@ground_at(x, y).relief)
 }
 
 // Level 0 has the bricks, and there's always a level 1 and a level 2.

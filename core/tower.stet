@@ -5,12 +5,20 @@ import parallel
 import ./growth { longest_step }
 import ./patch { Patch, RecordId, Stack }
 import ./skyline { Sky }
+import ./terrain { Ground, Relief }
 import ./volume { Volume }
 import ./xyz { Region, Xyz }
 
 // `ids` has the record of each node in the window, in the order of a Grid. The patches go upward,
-// and the skies go along x and then y.
-pub data Tower { window: Region, ids: List<RecordId>, patches: List<Patch>, skies: List<Sky> }
+// and the skies and grounds go along x and then y.
+pub data Tower {
+  window: Region,
+  ids: List<RecordId>,
+  patches: List<Patch>,
+  skies: List<Sky>,
+  grounds: List<Ground>,
+  reliefs: List<Relief>,
+}
 
 // Returns how many patches it takes along each axis to hold a number of nodes.
 pub fn patch_counts(nodes: Xyz) -> Xyz {
@@ -45,7 +53,7 @@ fn grown_by_step(occupied: Volume, unsurveyed: Volume, step: Xyz) -> List<Tower>
   })
 }
 
-fn Tower.new(occupied: Volume, unsurveyed: Volume, step: Xyz, window: Region) -> Tower {
+simd fn Tower.new(occupied: Volume, unsurveyed: Volume, step: Xyz, window: Region) -> Tower {
   var ids = List<RecordId>(), patches = List<Patch>()
   for z in 0..=window.high.z by patch.height {
     part = Region {
@@ -59,9 +67,19 @@ fn Tower.new(occupied: Volume, unsurveyed: Volume, step: Xyz, window: Region) ->
 
   size = window.size()
   tiles = size.x * size.y
-  skies = List.filled_by(tiles, tile => {
-    Sky.over(Stack { patches, ids: ids[tile..], stride: tiles, height: size.z })
-  })
+  var skies = List<Sky>(), grounds = List<Ground>(), reliefs = Map<Relief, u8>()
+  for tile in 0..tiles {
+    stack = Stack { patches, ids: ids[tile..], stride: tiles, height: size.z }
+    sky = Sky.over(stack)
+    (eaves, base, relief) = terrain.measure(stack, sky.floor)
+    skies.push(sky)
+    next = u8(reliefs.size)
+    grounds.push(Ground {
+      eaves: u16(eaves),
+      base: u16(base),
+      relief: reliefs.get_or_insert(relief, next),
+    })
+  }
 
-  Tower { window, ids, patches, skies }
+  Tower { window, ids, patches, skies, grounds, reliefs: reliefs.keys() }
 }
