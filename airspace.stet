@@ -136,9 +136,7 @@ pub fn Airspace.first_obstruction(self, from: Point, to: Point) -> Obstruction? 
 
 // Says whether a segment has no obstruction, without working out which would be first.
 pub inline fn Airspace.is_clear(self, from: Point, to: Point) -> Bool {
-  @frame.holds(from)
-    and not @blocked.has(@frame.cube_in_grid(from))
-    and sweep.find(@blocked, @frame, from, to) is none
+  not @blocked.has(@frame.cube_in_grid(from)) and sweep.is_clear(@blocked, @frame, from, to)
 }
 
 // Finds the nearest column of cubes that's clear from the drone's height to the height `down_to`,

@@ -17,6 +17,14 @@ pub inline fn bit_of(cube: Xyz) -> Brick { u64(1) << place_of(cube) }
 // Returns the number of that bit.
 pub inline fn place_of(cube: Xyz) -> Int { (cube.x & 3) + 4 * (cube.y & 3) + 16 * (cube.z & 3) }
 
+// Returns the cubes of the brick that a cube is in.
+pub inline fn region_around(cube: Xyz) -> Region {
+  Region {
+    low: Xyz { x: cube.x & ~3, y: cube.y & ~3, z: cube.z & ~3 },
+    high: Xyz { x: cube.x | 3, y: cube.y | 3, z: cube.z | 3 },
+  }
+}
+
 // Returns the position of the child that a bit of a node's word stands for.
 pub inline fn child_at(node: Xyz, bit: Int) -> Xyz {
   Xyz { x: 4 * node.x + (bit & 3), y: 4 * node.y + ((bit >> 2) & 3), z: 4 * node.z + (bit >> 4) }
@@ -106,15 +114,6 @@ pub inline fn extruded(squares: Brick, axis: Axis) -> Brick {
       ((pairs | (pairs << 3)) & x_slices[1]) *% 0xf
     }
   }
-}
-
-pub inline fn with_bit_if(cubes: Brick, added: Int, is_wanted: Bool) -> Brick {
-  require 0 <= added < 64
-  claim every bit in 0..64 {
-    has(result, bit) == (has(cubes, bit) or (is_wanted and bit == added))
-  } by bits
-
-  cubes | (u64(Int(is_wanted)) << added)
 }
 
 // Returns the bit of the cube that comes first for a traveler with this heading, by z, then y and

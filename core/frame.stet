@@ -3,6 +3,7 @@
 // The grid has a shell of one cube around the map, which is never surveyed. So the map's edge is
 // grown and hit like any other blocked space, and the other modules need no case for it.
 
+import hint
 import ./grid
 import ./xyz { Region, Xyz }
 
@@ -42,14 +43,20 @@ TooLarge is Shown {
 const max_bricks = 1 << 45
 
 // `reciprocal` is just over 2^63 divided by the side, which saves a division on every coordinate.
-pub type Frame { extent: Extent, pub readonly side: CubeSide, reciprocal: u64 }
+pub type Frame { extent: Extent, pub readonly side: CubeSide, reciprocal: u64, lengths: [u64; 3] }
 
 pub fn Frame.new(extent: Extent, side: CubeSide) -> Frame {
   if max(extent.x, max(extent.y, extent.z)) > max_coordinate / side {
     fail TooLarge.past_max_coordinate
   }
 
-  frame = Frame { extent, side, reciprocal: (u64(1) << 63) / u64(side) + 1 }
+  frame = Frame {
+    extent,
+    side,
+    reciprocal: (u64(1) << 63) / u64(side) + 1,
+    lengths: [u64(extent.x * side), u64(extent.y * side), u64(extent.z * side)],
+  }
+
   size = frame.grid_size()
   if size.x * size.y > max_bricks / size.z { fail TooLarge.past_address_space }
   frame
@@ -80,10 +87,11 @@ pub fn Frame.cube_at(self, point: Point) -> Cube {
 }
 
 // Says whether the cube that holds a point is in the map.
-pub fn Frame.holds(self, point: Point) -> Bool {
-  0 <= point.x < @extent.x * @side
-    and 0 <= point.y < @extent.y * @side
-    and 0 <= point.z < @extent.z * @side
+pub inline fn Frame.holds(self, point: Point) -> Bool {
+  // A negative coordinate wraps to more than any length, so one comparison tests both ends.
+  (u64.wrap(point.x) < @lengths[0])
+    & (u64.wrap(point.y) < @lengths[1])
+    & (u64.wrap(point.z) < @lengths[2])
 }
 
 // Returns the part of a box that's in the map, given any two of its opposite corners.
@@ -110,20 +118,19 @@ pub inline fn Frame.in_cubes(self, point: Point) -> Xyz {
   Xyz { x: @length_in_cubes(point.x), y: @length_in_cubes(point.y), z: @length_in_cubes(point.z) }
 }
 
-// Returns the grid position of the cube that holds such a point.
+// Returns the grid position of the cube that holds a point. If that's outside the map, this returns
+// a corner of the shell instead, which is blocked too.
 pub inline fn Frame.cube_in_grid(self, point: Point) -> Xyz {
-  at = @in_cubes(point)
-  Xyz { x: at.x >> 32, y: at.y >> 32, z: at.z >> 32 }
+  at = @in_cubes(Point { x: max(point.x, 0), y: max(point.y, 0), z: max(point.z, 0) })
+  Xyz { x: at.x >> 32, y: at.y >> 32, z: at.z >> 32 }.or_origin(@holds(point))
 }
 
 inline fn Frame.length_in_cubes(self, length: Coordinate) -> Int {
-  require length >= 0
-
   Int((u64(length) << 33).mul_high(@reciprocal)) + (1 << 32)
 }
 
 // Returns the cubes of the map and its shell that touch the box between two points.
-pub fn Frame.region_touched(self, a: Point, b: Point) -> Region {
+pub inline fn Frame.region_touched(self, a: Point, b: Point) -> Region {
   if @holds(a) and @holds(b) {
     (p, q) = (@in_cubes(a), @in_cubes(b))
     return Region {
@@ -136,6 +143,11 @@ pub fn Frame.region_touched(self, a: Point, b: Point) -> Region {
     }
   }
 
+  @region_touched_anywhere(a, b)
+}
+
+fn Frame.region_touched_anywhere(self, a: Point, b: Point) -> Region {
+  hint.no_inline()
   x = @touched(a.x, b.x, @extent.x)
   y = @touched(a.y, b.y, @extent.y)
   z = @touched(a.z, b.z, @extent.z)

@@ -3,6 +3,7 @@
 // A tile answers for its 256 columns at once. Tiles are tried in square rings around the drone,
 // until a whole ring is further away than the best column so far.
 
+import masks
 import ./brick
 import ./frame { Coordinate, Frame, Point, max_coordinate }
 import ./patch { Storey }
@@ -143,20 +144,81 @@ simd fn Search.try_tiles(
     }
 
     columns[place >> 6] ^= u64(1) << (place & 63)
-    for word in 0..4 {
-      var rest = columns[word]
-      while rest != 0 {
-        bit = rest.trailing_zeros()
-        rest &= rest - 1
-        x = first_x + (bit & 15) * @side
-        y = first_y + (4 * word + (bit >> 4)) * @side
-        other = Spot { distance: square(x) + square(y), y, x }
-        if other.beats(best) and accept(@point_of(other)) { best = other }
-      }
+    best = @try_columns(columns, first_x, first_y, best, accept)
+  }
+
+  best
+}
+
+// Returns the best column so far, after offering each of these that could beat it.
+simd fn Search.try_columns(
+  self,
+  columns: Columns,
+  first_x: Int,
+  first_y: Int,
+  so_far: Spot,
+  accept: fn(Point) -> Bool,
+) -> Spot {
+  // Columns past the largest coordinate are outside the map, so they're never offered.
+  var xs: [Coordinate; 16] = [0; 16], ys: [Coordinate; 16] = [0; 16]
+  for k in 0..16 {
+    xs[k] = min(@from.x + first_x + k * @side, max_coordinate)
+    ys[k] = min(@from.y + first_y + k * @side, max_coordinate)
+  }
+
+  var best = so_far
+  for word in 0..4 {
+    rows = ys[4 * word..4 * word + 4]
+    var rest = columns[word]
+    while rest != 0 {
+      rest &= @within(best.distance, xs, rows)
+      bit = first_accepted(edit rest, xs, rows, @down_to, accept) else break
+      x = xs[bit & 15] - @from.x
+      y = rows[bit >> 4] - @from.y
+      spot = Spot { distance: square(x) + square(y), y, x }
+      if spot.beats(best) { best = spot }
     }
   }
 
   best
+}
+
+// Returns the columns of four rows that are within a squared distance.
+inline fn Search.within(self, distance: Int, xs: [Coordinate; 16], ys: [Coordinate]) -> u64 {
+  require ys.size == 4
+
+  furthest_x = max(@from.x - xs[0], xs[15] - @from.x)
+  furthest_y = max(@from.y - ys[0], ys[3] - @from.y)
+  if square(furthest_x) + square(furthest_y) <= distance { return u64.max_value() }
+
+  var columns: u64 = 0
+  for row in 0..4 {
+    room = distance - square(ys[row] - @from.y)
+    columns |= u64(masks.bitmask_x16(k => square(xs[k] - @from.x) <= room)) << (16 * row)
+  }
+
+  columns
+}
+
+// Takes columns out of a word until one is accepted, and returns its bit. Nothing that could branch
+// or panic comes before the call, so the compiler can move whatever the calls have in common out of
+// the loop.
+inline fn first_accepted(
+  edit columns: u64,
+  xs: [Coordinate; 16],
+  ys: [Coordinate],
+  z: Coordinate,
+  accept: fn(Point) -> Bool,
+) -> Int? {
+  require ys.size == 4
+
+  while columns != 0 {
+    bit = columns.trailing_zeros()
+    columns &= columns - 1
+    if accept(Point { x: xs[bit & 15], y: ys[(bit >> 4) & 3], z }) { return bit }
+  }
+
+  none
 }
 
 // Returns the best of a tile's columns, with its place in the set.
@@ -203,7 +265,7 @@ inline fn clear_columns(blocked: Pyramid, x: Int, y: Int, lowest: Int, highest: 
 // Does the same for any layers. It only reads the bricks that their parents say hold something.
 simd fn clear_in_bricks(blocked: Pyramid, x: Int, y: Int, lowest: Int, highest: Int) -> Columns {
   var held: Storey = [0; 16], filled_stacks: u64 = 0
-  for z in (lowest >> 4)..=(highest >> 4) { _ = blocked.prefetch(Xyz { x, y, z }) }
+  for z in (lowest >> 4)..=(highest >> 4) { blocked.prefetch(Xyz { x, y, z }) }
   for z in reverse (lowest >> 4)..=(highest >> 4) {
     node = Xyz { x, y, z }
     id = blocked.id_of(node)

@@ -1,5 +1,7 @@
 // Which of a node's sixty-four children a segment's line touches, if it went on forever both ways.
 
+import masks
+import cpu/simd512
 import ./brick { Brick, coordinate, has }
 import ./frame { max_coordinate }
 
@@ -17,7 +19,7 @@ pub type ChildSide = Int where 0 < it <= max_coordinate * 4 / 3
 pub data Run { offset: Offset, delta: Delta }
 
 // Returns the children whose outline the line crosses when it's seen along each of the three axes.
-pub inline fn crossed_children(x: Run, y: Run, z: Run, side: ChildSide) -> Brick {
+pub simd fn crossed_children(x: Run, y: Run, z: Run, side: ChildSide) -> Brick {
   claim never panics
   claim every bit in 0..64 {
     has(result, bit)
@@ -26,6 +28,7 @@ pub inline fn crossed_children(x: Run, y: Run, z: Run, side: ChildSide) -> Brick
         and is_crossed(y, coordinate(bit, :y), z, coordinate(bit, :z), side))
   }
 
+  simd512.enable()
   brick.extruded(crossed_squares(x, y, side), :z)
     & brick.extruded(crossed_squares(x, z, side), :y)
     & brick.extruded(crossed_squares(y, z, side), :x)
@@ -46,20 +49,8 @@ inline fn crossed_squares(u: Run, v: Run, side: ChildSide) -> Brick {
   spread = u_step.abs() + v_step.abs()
   first = u.offset * v.delta - v.offset * u.delta + max(u_step, 0) + max(v_step, 0)
 
-  var squares: Brick = 0
-  for j in 0..4 {
-    for i in 0..4 {
-      invariant every bit in 0..64 {
-        has(squares, bit) == (bit < i + 4 * j and is_crossed(u, bit % 4, v, bit / 4, side))
-      }
-
-      // A negative product wraps to more than any spread, so one comparison tests both ends.
-      greatest = u64.wrap(first + i * u_step + j * v_step)
-      squares = brick.with_bit_if(squares, i + 4 * j, greatest <= u64(spread))
-    }
-  }
-
-  squares
+  // A negative product wraps to more than any spread, so one comparison tests both ends.
+  masks.bitmask_x16(k => u64.wrap(first + (k & 3) * u_step + (k >> 2) * v_step) <= u64(spread))
 }
 
 // Says which side of the line the corner (i, j) is on, by its sign.

@@ -4,7 +4,7 @@
 import ./brick { Brick }
 import ./grid { Grid }
 import ./patch { Patch, RecordId }
-import ./skyline { Sky, Skyline }
+import ./skyline { Skyline }
 import ./terrain { Ground, Relief }
 import ./tower { Tower }
 import ./xyz { Xyz }
@@ -28,7 +28,7 @@ pub type Pyramid {
 pub fn Pyramid.new(size: Xyz, take towers: List<Tower>) -> Pyramid {
   var ids = List.filled(size.x * size.y * size.z, patch.empty), patches = List<Patch>()
   var top = Grid.filled(grid.size_for(size), 0)
-  var skies = List.filled(size.x * size.y, Sky { floor: 0, ceiling: 0 })
+  var skies = List.filled(size.x * size.y, u32(0))
   var grounds = List.filled(size.x * size.y, Ground { eaves: 0, base: 0, relief: 0 })
   var reliefs = List<List<Relief>>()
   for each_tower in take towers {
@@ -109,12 +109,8 @@ pub inline fn Pyramid.patch_of(self, node: Xyz) -> read Patch {
   @patches[(node.z >> 3) + @patch_counts.z * ((node.x >> 4) + @patch_counts.x * (node.y >> 4))]
 }
 
-// Asks for a node to be loaded into the cache, and says whether it holds anything.
-pub inline fn Pyramid.prefetch(self, node: Xyz) -> Bool {
-  id = @id_of(node)
-  @patch_of(node).prefetch(id)
-  id != patch.empty
-}
+// Asks for a node to be loaded into the cache.
+pub inline fn Pyramid.prefetch(self, node: Xyz) { @patch_of(node).prefetch(@id_of(node)) }
 
 pub inline fn Pyramid.ground_at(self, x: Int, y: Int) -> Ground { @grounds[x + @size.x * y] }
 
@@ -139,7 +135,10 @@ pub inline fn Pyramid.word(self, level: Int, at: Xyz) -> Brick {
 }
 
 pub inline fn Pyramid.has(self, cube: Xyz) -> Bool {
-  @word(0, cube.ancestor(1)) & brick.bit_of(cube) != 0
+  // In open sky this reads the first brick instead, which is in the cache. That takes no branch, so
+  // the compiler can move all of it out of a caller's loop over segments from one point.
+  is_under_sky = not @sky.at(cube.x >> 4, cube.y >> 4).holds(cube.z, cube.z)
+  is_under_sky & (@word(0, cube.ancestor(1).or_origin(is_under_sky)) & brick.bit_of(cube) != 0)
 }
 
 // Says whether a cube is blocked by unsurveyed space, and not by an obstacle.

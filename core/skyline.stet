@@ -35,24 +35,29 @@ pub inline fn Sky.over(stack: Stack) -> Sky {
   Sky { floor: u16(floor), ceiling: u16(ceiling) }
 }
 
-// The sky over each square of a grid, a row along x at a time.
-pub data Skyline { width: Int, squares: List<Sky> }
+// The sky over each square of a grid, a row along x at a time. A square has its floor in its low
+// half, so that one load gets both heights.
+pub data Skyline { width: Size, squares: List<u32> }
 
-pub inline fn Skyline.at(self, x: Int, y: Int) -> Sky { @squares[x + @width * y] }
+pub inline fn Sky.packed(self) -> u32 { u32(@floor) | (u32(@ceiling) << 16) }
+
+inline fn unpacked(square: u32) -> Sky {
+  Sky { floor: u16.wrap(square), ceiling: u16(square >> 16) }
+}
+
+pub inline fn Skyline.at(self, x: Int, y: Int) -> Sky { unpacked(@squares[x + @width * y]) }
 
 // Returns the sky that each four by four squares have in common.
 pub fn Skyline.coarser(self) -> Skyline {
   depth = @squares.size / @width
   width = @width.ceil_div(4)
-  var squares = List.filled(width * depth.ceil_div(4), Sky { floor: 0, ceiling: u16.max_value() })
+  everything = Sky { floor: 0, ceiling: u16.max_value() }
+  var squares = List.filled(width * depth.ceil_div(4), everything.packed())
   for y in 0..depth {
     for x in 0..@width {
-      edit common = squares[x / 4 + width * (y / 4)]
-      sky = @at(x, y)
-      common = Sky {
-        floor: max(common.floor, sky.floor),
-        ceiling: min(common.ceiling, sky.ceiling),
-      }
+      edit square = squares[x / 4 + width * (y / 4)]
+      (a, b) = (unpacked(square), @at(x, y))
+      square = Sky { floor: max(a.floor, b.floor), ceiling: min(a.ceiling, b.ceiling) }.packed()
     }
   }
 

@@ -15,7 +15,7 @@ pub data Tower {
   window: Region,
   ids: List<RecordId>,
   patches: List<Patch>,
-  skies: List<Sky>,
+  skies: List<u32>,
   grounds: List<Ground>,
   reliefs: List<Relief>,
 }
@@ -67,12 +67,12 @@ simd fn Tower.new(occupied: Volume, unsurveyed: Volume, step: Xyz, window: Regio
 
   size = window.size()
   tiles = size.x * size.y
-  var skies = List<Sky>(), grounds = List<Ground>(), reliefs = Map<Relief, u8>()
+  var skies = List<u32>(), grounds = List<Ground>(), reliefs = Map<Relief, u8>()
   for tile in 0..tiles {
     stack = Stack { patches, ids: ids[tile..], stride: tiles, height: size.z }
     sky = Sky.over(stack)
     (eaves, base, relief) = terrain.measure(stack, sky.floor)
-    skies.push(sky)
+    skies.push(sky.packed())
     next = u8(reliefs.size)
     grounds.push(Ground {
       eaves: u16(eaves),

@@ -8,6 +8,7 @@ import ./brick
 import ./pyramid { Pyramid }
 import ./segment { Fraction, Segment }
 import ./xyz { Region, Xyz }
+import ./patch
 
 pub data Hit { cube: Xyz, fraction: Fraction }
 
@@ -58,14 +59,36 @@ pub fn settle(blocked: Pyramid, path: Segment, cube: Xyz) -> Hit? {
   if layers > 2 { return first_hit(blocked, path) }
 
   fraction = path.entry_into(cube)
-  if layers == 1 and path.faces_met(cube, fraction) < 2 { return Hit { cube, fraction } }
+  var first = Hit { cube, fraction }
+  if layers == 1 and path.faces_met(cube, fraction) < 2 { return first }
 
   // A cube that's met sooner is in the same slab, and one that's met at once is a neighbor.
   x = stretch(cube.x, path.delta.x, 17)
   y = stretch(cube.y, path.delta.y, 17)
   z = stretch(cube.z, path.delta.z, high.z - low.z)
   near = Region { low: Xyz { x: x.0, y: y.0, z: z.0 }, high: Xyz { x: x.1, y: y.1, z: z.1 } }
-  first_hit(blocked, Segment { ..path, bounds: path.bounds.within(near) })
+  bounds = path.bounds.within(near)
+  if layers == 1 or path.delta.z != 0 or low.z == high.z {
+    return first_hit(blocked, Segment { ..path, bounds })
+  }
+
+  // This is a level flight between two layers. If they share the cube's brick, so does the answer.
+  other = low.z + high.z - cube.z
+  var beside = Region { low: Xyz { ..bounds.low, z: other }, high: Xyz { ..bounds.high, z: other } }
+  if other >> 2 == cube.z >> 2 { beside = beside.within(brick.region_around(cube)) }
+  if find(blocked, Segment { ..path, bounds: beside }) is some(found) {
+    entry = path.entry_into(found)
+    is_first = if other < cube.z {
+      not fraction.is_less_than(entry)
+    } else {
+      entry.is_less_than(fraction)
+    }
+
+    if is_first { first = Hit { cube: found, fraction: entry } }
+  }
+
+  is_tied = path.faces_met(first.cube, first.fraction) + Int(first.fraction.part == 0) >= 2
+  if is_tied { first_hit(blocked, Segment { ..path, bounds }) } else { first }
 }
 
 // Returns the positions along an axis from some way behind one to just ahead of it.
@@ -84,25 +107,26 @@ pub fn find(blocked: Pyramid, path: Segment) -> Xyz? {
   find_in(blocked, path, level, path.bounds.low.ancestor(level + 1))
 }
 
-// Does the same for a list of nodes, which come in the direction of flight.
-pub simd fn find_in_nodes(blocked: Pyramid, path: Segment, nodes: [Xyz]) -> Xyz? {
-  for node in nodes {
-    records = blocked.patch_of(node)
-    id = blocked.id_of(node)
-    var bricks = path.children_in_bounds(1, node) & path.children_on_line(1, node)
-    if bricks == 0 { continue }
+// Does the same in one node of level 1. Every brick on the line is likely to be read, so this works
+// out the masks while it waits for the node.
+pub inline fn find_in_node(blocked: Pyramid, path: Segment, node: Xyz) -> Xyz? {
+  id = blocked.id_of(node)
+  if id == patch.empty { return none }
 
-    bricks &= records.held_bricks(id)
-    while bricks != 0 {
-      bit = brick.first_toward(bricks, path.delta)
-      at = brick.child_at(node, bit)
-      cubes = records.brick(id, bit) & path.children_in_bounds(0, at) & path.children_on_line(0, at)
-      if cubes != 0 {
-        return brick.child_at(at, brick.first_toward(cubes, path.delta))
-      }
+  var bricks = path.children_in_bounds(1, node) & path.children_on_line(1, node)
+  if bricks == 0 { return none }
 
-      bricks ^= u64(1) << bit
+  records = blocked.patch_of(node)
+  bricks &= records.held_bricks(id)
+  while bricks != 0 {
+    bit = brick.first_toward(bricks, path.delta)
+    at = brick.child_at(node, bit)
+    cubes = records.brick(id, bit) & path.children_in_bounds(0, at) & path.children_on_line(0, at)
+    if cubes != 0 {
+      return brick.child_at(at, brick.first_toward(cubes, path.delta))
     }
+
+    bricks ^= u64(1) << bit
   }
 
   none

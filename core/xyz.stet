@@ -19,6 +19,12 @@ pub inline fn Xyz.plus(self, other: Xyz) -> Xyz {
   Xyz { x: @x + other.x, y: @y + other.y, z: @z + other.z }
 }
 
+// Returns the position if it's wanted and the origin if not, without a branch.
+pub inline fn Xyz.or_origin(self, is_wanted: Bool) -> Xyz {
+  kept = -Int(is_wanted)
+  Xyz { x: @x & kept, y: @y & kept, z: @z & kept }
+}
+
 pub inline fn Xyz.along(self, axis: Axis) -> Int {
   match axis {
     :x => @x

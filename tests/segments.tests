@@ -102,3 +102,22 @@ test "the first obstruction agrees with trying every blocked cube" (seed: u64) {
     }
   }
 }
+
+test "a level flight out of the map meets the nearer obstacle, when its layers are in two nodes" {
+  (near, far) = each((14, 15), (15, 14))
+  var survey = open_sky(60, 4, 30)
+  survey.mark_occupied(cube(5, 1, near), cube(5, 1, near))
+  survey.mark_occupied(cube(50, 1, far), cube(50, 1, far))
+  hit = survey.grow(Margin.all(0)).first_obstruction(point(5, 15, 150), point(900, 15, 150))
+  expect hit?.cube == cube(5, 1, near)
+}
+
+test "a map of one or two of the largest cubes can be flown in" {
+  count = each(1, 2)
+  side = 500_000_000 / count
+  map = sky_with([], count, side)
+  expect map.is_clear(point(1, 1, 1), point(side - 1, 5, 9))
+  expect map.first_obstruction(point(5, 5, 4), point(5, 5, 0))?.cube == cube(0, 0, -1)
+  expect map.nearest_landing_where(point(1, 1, 9), 5, Int.max_value(), spot => spot.x > side)
+    == if count == 1 { none } else { point(side + side / 2, side / 2, 5) }
+}

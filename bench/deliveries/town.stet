@@ -15,16 +15,16 @@ pub data Span { corner: Cube, opposite: Cube }
 pub data Leg { from: Point, to: Point }
 
 // The town is `size` cubes square. The ground has one height in each plot of 20 by 20 cubes.
-pub type Town { pub readonly size: Int, ground: List<Int> }
+pub type Town { pub readonly size: Int, ground: List<u8> }
 
 pub fn Town.new(size: Int) -> Town {
   plots = size / 20
   Town { size, ground: List.filled_by(plots * plots, i => hill(F64(i % plots), F64(i / plots))) }
 }
 
-fn hill(x: F64, y: F64) -> Int {
+fn hill(x: F64, y: F64) -> u8 {
   waves = 11.0 * (x / 19.0).sin() * (y / 23.0).cos() + 5.0 * ((x + 2.0 * y) / 17.0).sin()
-  (20.0 + waves).to_int() else panic("a sine is finite")
+  u8((20.0 + waves).to_int() else panic("a sine is finite"))
 }
 
 // Returns the highest layer of ground in a column.
