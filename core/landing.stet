@@ -6,6 +6,7 @@
 import masks
 import ./brick
 import ./frame { Coordinate, Frame, Point, max_coordinate }
+import ./grid
 import ./patch { Storey }
 import ./pyramid { Pyramid }
 import ./terrain { Columns, most_relief }
@@ -29,6 +30,9 @@ data Search { from: Point, down_to: Coordinate, lowest: Int, highest: Int, side:
 // A tile that may have a clear column, and the least squared distance that one could be at.
 data Tile { x: Int, y: Int, distance: Int }
 
+// Reading a tile's relief usually misses the cache, so several are asked for before one is read.
+data Queue { tiles: [Tile; 8] = [Tile { x: 0, y: 0, distance: 0 }; 8], count: Int = 0 }
+
 // Returns the point at the height `down_to` in the middle of the best column.
 pub simd fn nearest(
   blocked: Pyramid,
@@ -50,58 +54,108 @@ pub simd fn nearest(
   position = layout.cube_in_grid(center)
   home = position.ancestor(2)
   size = blocked.size
-  last_ring = max(max(home.x, size.x - 1 - home.x), max(home.y, size.y - 1 - home.y))
   to_map = square(from.x - center.x) + square(from.y - center.y)
-  to_edge = min(min(position.x & 15, ~position.x & 15), min(position.y & 15, ~position.y & 15))
 
-  nowhere = Spot {
+  var best = Spot {
     distance: square(min(reach, past_every_point)),
     y: Int.max_value(),
     x: Int.max_value(),
   }
 
-  var best = nowhere, queue = [Tile { x: 0, y: 0, distance: 0 }; 16], count = 0
-  for ring in 0..=last_ring {
-    if ring > 0 and to_map + square((16 * (ring - 1) + to_edge) * side) > best.distance { break }
+  var queue = Queue {}
+  for ring in 0..=min(near_rings, last_ring(home, size)) {
+    if ring > 0
+        and to_map + square((16 * (ring - 1) + to_edge(position, 16)) * side) > best.distance {
+      return search.landing_at(best)
+    }
 
-    each_in_ring(home, ring, size, (x, y) => {
-      if blocked.ground_at(x, y).blocks_all(lowest, highest) { return }
-      distance = square(search.gap(corner.x, x)) + square(search.gap(corner.y, y))
-      if distance > best.distance { return }
+    each_in_ring(
+      home,
+      ring,
+      size,
+      (x, y) => search.offer(blocked, x, y, edit queue, edit best, accept),
+    )
+    search.try_tiles(blocked, edit queue, edit best, accept)
+  }
 
-      // Reading a relief usually misses the cache, so several are asked for before one is read.
-      blocked.prefetch_relief(x, y)
-      queue[count] = Tile { x, y, distance }
-      count += 1
-      if count == queue.size {
-        best = search.try_tiles(blocked, edit queue, best, accept)
-        count = 0
+  // Further out the rings are of blocks of four by four tiles, which are often blocked as a whole.
+  home_block = home.ancestor(1)
+  blocks = grid.size_for(size)
+  for ring in 0..=last_ring(home_block, blocks) {
+    if ring > 0
+        and to_map + square((64 * (ring - 1) + to_edge(position, 64)) * side) > best.distance {
+      break
+    }
+
+    each_in_ring(home_block, ring, blocks, (block_x, block_y) => {
+      if blocked.coarse_ground_at(block_x, block_y).blocks_all(lowest, highest) { return }
+      if search.distance_to(block_x, block_y, 64) > best.distance { return }
+      for y in 4 * block_y..min(4 * block_y + 4, size.y) {
+        for x in 4 * block_x..min(4 * block_x + 4, size.x) {
+          if max((x - home.x).abs(), (y - home.y).abs()) > near_rings {
+            search.offer(blocked, x, y, edit queue, edit best, accept)
+          }
+        }
       }
     })
 
-    if count > 0 {
-      best = search.try_tiles(blocked, edit queue[..count], best, accept)
-    }
-
-    count = 0
+    search.try_tiles(blocked, edit queue, edit best, accept)
   }
 
-  if best == nowhere { none } else { search.point_of(best) }
+  search.landing_at(best)
 }
+
+// Most searches end within this many rings of tiles.
+const near_rings = 2
 
 inline fn square(n: Int) -> Int { n * n }
 
-// Returns how far the drone is from the middles of a tile's columns, along one axis.
-inline fn Search.gap(self, corner: Int, tile: Int) -> Int {
-  first = corner + 16 * tile * @side
-  max(max(first, -first - 15 * @side), 0)
+inline fn last_ring(home: Xyz, size: Xyz) -> Int {
+  max(max(home.x, size.x - 1 - home.x), max(home.y, size.y - 1 - home.y))
+}
+
+// Returns how many whole cubes there are between a cube and the nearest side of its square.
+inline fn to_edge(cube: Xyz, width: Int) -> Int {
+  last = width - 1
+  min(min(cube.x & last, ~cube.x & last), min(cube.y & last, ~cube.y & last))
+}
+
+// Returns the least squared distance to the middle of a column, in a square that's some cubes wide.
+inline fn Search.distance_to(self, x: Int, y: Int, width: Int) -> Int {
+  first_x = @corner.x + width * x * @side
+  first_y = @corner.y + width * y * @side
+  across = (width - 1) * @side
+  square(max(max(first_x, -first_x - across), 0)) + square(max(max(first_y, -first_y - across), 0))
 }
 
 inline fn Search.point_of(self, spot: Spot) -> Point {
   Point { x: @from.x + spot.x, y: @from.y + spot.y, z: @down_to }
 }
 
-// Visits the grid's tiles that are `ring` from home along x or y, and no further along the other.
+inline fn Search.landing_at(self, best: Spot) -> Point? {
+  if best.x == Int.max_value() { none } else { @point_of(best) }
+}
+
+// Adds a tile to the queue, if it may have a better column.
+inline fn Search.offer(
+  self,
+  blocked: Pyramid,
+  x: Int,
+  y: Int,
+  edit queue: Queue,
+  edit best: Spot,
+  accept: fn(Point) -> Bool,
+) {
+  distance = @distance_to(x, y, 16)
+  if distance > best.distance or blocked.ground_at(x, y).blocks_all(@lowest, @highest) { return }
+
+  blocked.prefetch_relief(x, y)
+  queue.tiles[queue.count] = Tile { x, y, distance }
+  queue.count += 1
+  if queue.count == queue.tiles.size { @try_tiles(blocked, edit queue, edit best, accept) }
+}
+
+// Visits the grid's squares that are `ring` from home along x or y, and no further along the other.
 inline fn each_in_ring(home: Xyz, ring: Int, size: Xyz, visit: fn(Int, Int)) {
   for y in [home.y - ring, home.y + ring][..if ring == 0 { 1 } else { 2 }] {
     if not 0 <= y < size.y { continue }
@@ -114,15 +168,15 @@ inline fn each_in_ring(home: Xyz, ring: Int, size: Xyz, visit: fn(Int, Int)) {
   }
 }
 
-// Returns the best column so far, after trying these tiles from the nearest on.
+// Empties the queue from the nearest tile on, and updates the best column.
 simd fn Search.try_tiles(
   self,
   blocked: Pyramid,
-  edit tiles: [Tile],
-  so_far: Spot,
+  edit queue: Queue,
+  edit best: Spot,
   accept: fn(Point) -> Bool,
-) -> Spot {
-  var best = so_far
+) {
+  edit tiles = queue.tiles[..replace(edit queue.count, 0)]
   for left in reverse 0..tiles.size {
     var next = left
     for i in 0..left {
@@ -146,8 +200,6 @@ simd fn Search.try_tiles(
     columns[place >> 6] ^= u64(1) << (place & 63)
     best = @try_columns(columns, first_x, first_y, best, accept)
   }
-
-  best
 }
 
 // Returns the best column so far, after offering each of these that could beat it.

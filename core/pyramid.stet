@@ -21,6 +21,7 @@ pub type Pyramid {
   pub readonly sky: Skyline,
   pub readonly coarse_sky: Skyline,
   grounds: List<Ground>,
+  coarse_grounds: List<Ground>,
   reliefs: List<List<Relief>>,
 }
 
@@ -72,6 +73,7 @@ pub fn Pyramid.new(size: Xyz, take towers: List<Tower>) -> Pyramid {
     upper,
     sky,
     coarse_sky,
+    coarse_grounds: terrain.coarser(size.x, grounds),
     grounds,
     reliefs,
   }
@@ -113,6 +115,10 @@ pub inline fn Pyramid.patch_of(self, node: Xyz) -> read Patch {
 pub inline fn Pyramid.prefetch(self, node: Xyz) { @patch_of(node).prefetch(@id_of(node)) }
 
 pub inline fn Pyramid.ground_at(self, x: Int, y: Int) -> Ground { @grounds[x + @size.x * y] }
+
+pub inline fn Pyramid.coarse_ground_at(self, x: Int, y: Int) -> Ground {
+  @coarse_grounds[x + @coarse_sky.width * y]
+}
 
 pub inline fn Pyramid.relief_at(self, x: Int, y: Int) -> read Relief {
   @reliefs[(x >> 4) + @patch_counts.x * (y >> 4)][@ground_at(x, y).relief]

@@ -100,7 +100,6 @@ simd fn find_in_tiles(
     rest &= rest - 1
     tile = way.tile(first, lane, slabs.across[lane])
     blocked.prefetch(Xyz { ..tile, z: tops[lane] })
-    blocked.prefetch(Xyz { ..tile, z: bottoms[lane] })
   }
 
   path = Segment(layout, from, to)

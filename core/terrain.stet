@@ -23,6 +23,22 @@ pub inline fn Ground.blocks_all(self, lowest: Int, highest: Int) -> Bool {
   (lowest < @base) & (highest >= @eaves)
 }
 
+// Returns what each four by four tiles have in common, which is only good for `blocks_all`.
+pub fn coarser(width: Size, grounds: [Ground]) -> List<Ground> {
+  depth = grounds.size / width
+  solid = Ground { eaves: 0, base: u16.max_value(), relief: 0 }
+  var blocks = List.filled(width.ceil_div(4) * depth.ceil_div(4), solid)
+  for y in 0..depth {
+    for x, ground in grounds.chunk(y, width) {
+      edit block = blocks[x / 4 + width.ceil_div(4) * (y / 4)]
+      block.eaves = max(block.eaves, ground.eaves)
+      block.base = min(block.base, ground.base)
+    }
+  }
+
+  blocks
+}
+
 // Returns the columns whose top is at most this far above the base.
 pub inline fn up_to(relief: Relief, rise: Int) -> Columns {
   require 0 <= rise < most_relief
