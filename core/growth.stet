@@ -4,6 +4,7 @@
 // in its own bricks and its two neighbors', shifted across their faces.
 
 import arrays
+import masks
 import ./brick { Axis, Brick, Shift }
 import ./volume { Node, NodeId, Volume }
 import ./xyz { Region, Xyz }
@@ -22,10 +23,12 @@ pub fn grown_far(cubes: Volume, margin: Xyz) -> Volume {
   }
 
   var reach = next_steps(Xyz { x: 0, y: 0, z: 0 }, wanted)
-  var current = grown(cubes, cubes.region(), reach)
+  var current = Volume(), next = Volume(), scratch = Volume()
+  grow(cubes, cubes.region(), reach, edit current, edit scratch)
   while reach != wanted {
     steps = next_steps(reach, wanted)
-    current = grown(current, cubes.region(), steps)
+    grow(current, cubes.region(), steps, edit next, edit scratch)
+    swap(edit current, edit next)
     reach = reach.plus(steps)
   }
 
@@ -46,13 +49,14 @@ fn next_step(reach: Int, wanted: Int) -> Int {
   if step <= longest_step { step } else { step.round_down(16) }
 }
 
-// Returns the nodes in a window, grown by steps that are up to `longest_step` or whole nodes.
-pub fn grown(cubes: Volume, window: Region, steps: Xyz) -> Volume {
+// Sets the target to the nodes in a window, grown by steps that are up to `longest_step` or whole
+// nodes.
+pub fn grow(cubes: Volume, window: Region, steps: Xyz, edit target: Volume, edit scratch: Volume) {
   x = steps.x.ceil_div(16)
   y = steps.y.ceil_div(16)
-  along_z = spread(cubes, window.widened(x, y).within(cubes.region()), :z, steps.z)
-  along_y = spread(along_z, window.widened(x, 0).within(cubes.region()), :y, steps.y)
-  spread(along_y, window, :x, steps.x)
+  spread(cubes, window.widened(x, y).within(cubes.region()), :z, steps.z, edit target)
+  spread(target, window.widened(x, 0).within(cubes.region()), :y, steps.y, edit scratch)
+  spread(scratch, window, :x, steps.x, edit target)
 }
 
 // A node's id, between those of its two neighbors along an axis.
@@ -63,50 +67,73 @@ data Outcome { trio: Trio, id: NodeId }
 
 // Grows along one axis. The bricks of the source's nodes have to be ordered by that axis first.
 // Those of the result are ordered by the next, so passes along z, y and x restore their order.
-simd fn spread(source: Volume, window: Region, axis: Axis, step: Int) -> Volume {
-  var target = Volume.filled(window, volume.empty)
+simd fn spread(source: Volume, window: Region, axis: Axis, step: Int, edit target: Volume) {
+  target.reset(window)
   nothing = Trio { before: volume.empty, own: volume.empty, after: volume.empty }
   var recent = [Outcome { trio: nothing, id: volume.empty }; 256]
   var line = [[Brick(0); 16]; 12]
   inflows = arrays.map([-3, -2, -1, 0, 1, 2, 3], distance => Inflow(axis, distance, min(step, 16)))
 
   apart = step.ceil_div(16)
-  count = source.size.along(axis)
-  stride = apart * Xyz { x: 1, y: source.size.x, z: source.size.x * source.size.y }.along(axis)
-  origin = source.origin.along(axis)
-  var index = 0
+  var before = [volume.empty; run], own = [volume.empty; run], after = [volume.empty; run]
   for z in window.low.z..=window.high.z {
     for y in window.low.y..=window.high.y {
-      for x in window.low.x..=window.high.x {
-        at = source.index(Xyz { x, y, z })
-        place = Xyz { x, y, z }.along(axis) - origin
-        trio = Trio {
-          before: if place >= apart { source.ids[at - stride] } else { volume.empty },
-          own: source.ids[at],
-          after: if place + apart < count { source.ids[at + stride] } else { volume.empty },
-        }
+      for x in window.low.x..=window.high.x by run {
+        first = Xyz { x, y, z }
+        count = min(window.high.x - x + 1, run)
+        read_run(source, first.moved(axis, -apart), count, edit before)
+        read_run(source, first, count, edit own)
+        read_run(source, first.moved(axis, apart), count, edit after)
 
-        if trio.own == volume.full {
-          target.ids[index] = volume.full
-        } else if trio.before | trio.own | trio.after != volume.empty {
+        var rest = masks.bitmask_x32(k => before[k] | own[k] | after[k] != volume.empty)
+        start = target.index(first)
+        while rest != 0 {
+          k = rest.trailing_zeros()
+          rest &= rest - 1
+          trio = Trio { before: before[k], own: own[k], after: after[k] }
+          if trio.own == volume.full {
+            target.ids[start + k] = volume.full
+            continue
+          }
+
           hash = ((trio.before *% 31 +% trio.own) *% 1021 +% trio.after) *% 0x9e37_79b1
           edit outcome = recent[hash >> 24]
           if outcome.trio != trio {
+            if k + 2 < count { source.nodes.prefetch(after[k + 2]) }
             lay_out(source.nodes[trio.before], edit line, 0)
             lay_out(source.nodes[trio.own], edit line, 4)
             lay_out(source.nodes[trio.after], edit line, 8)
             outcome = Outcome { trio, id: target.add_node(spread_middle(line, inflows)) }
           }
 
-          target.ids[index] = outcome.id
+          target.ids[start + k] = outcome.id
         }
-
-        index += 1
       }
     }
   }
+}
 
-  target
+// A row of nodes is taken this many at a time.
+const run = 32
+
+// Reads the ids of some nodes along x. The rest of the run is empty, as is any node that's outside.
+inline fn read_run(source: Volume, first: Xyz, count: Int, edit ids: [NodeId; run]) {
+  region = source.region()
+  start = source.index(first)
+  least = region.low.x - first.x
+  most = min(region.high.x - first.x, count - 1)
+  if not (region.low.y <= first.y <= region.high.y and region.low.z <= first.z <= region.high.z) {
+    ids = [volume.empty; run]
+  } else if 0 <= start <= source.ids.size - run {
+    row = source.ids[start..start + run]
+    (low, high) = (i32(least.clamp(0, run)), i32(most.clamp(-1, run)))
+    for k in 0..run {
+      ids[k] = if (low <= i32(k)) & (i32(k) <= high) { row[k] } else { volume.empty }
+    }
+  } else {
+    ids = [volume.empty; run]
+    for k in max(least, 0)..=most { ids[k] = source.ids[start + k] }
+  }
 }
 
 // Three nodes along an axis, as twelve slices of sixteen bricks.
@@ -120,7 +147,9 @@ inline fn lay_out(node: Node, edit line: Line, first: Int) {
 
 // What a brick receives by one shift: that of each brick from `first` to `last` along the axis,
 // counted from itself.
-data Inflow { shift: Shift, first: Int, last: Int }
+data Inflow { shift: Shift, first: Offset, last: Offset }
+
+type Offset = Int where -4 <= it <= 4
 
 fn Inflow.new(axis: Axis, distance: Int, reach: Int) -> Inflow {
   Inflow {
@@ -131,19 +160,23 @@ fn Inflow.new(axis: Axis, distance: Int, reach: Int) -> Inflow {
 }
 
 inline fn spread_middle(line: Line, inflows: [Inflow; 7]) -> Node {
-  var node: Node = [0; 64]
-  for slice in 0..4 {
-    var reached = [Brick(0); 16]
-    for inflow in inflows {
-      var sources = [Brick(0); 16]
-      for other in 4 + slice + inflow.first..=4 + slice + inflow.last {
-        for k in 0..16 { sources[k] |= line[other][k] }
+  var reached = [[Brick(0); 16]; 4]
+  for inflow in inflows {
+    var sources = [[Brick(0); 16]; 4]
+    for offset in inflow.first..=inflow.last {
+      for slice in 0..4 {
+        for k in 0..16 { sources[slice][k] |= line[4 + slice + offset][k] }
       }
-
-      for k in 0..16 { reached[k] |= inflow.shift.apply(sources[k]) }
     }
 
-    for k in 0..16 { node[4 * k + slice] = reached[k] }
+    for slice in 0..4 {
+      for k in 0..16 { reached[slice][k] |= inflow.shift.apply(sources[slice][k]) }
+    }
+  }
+
+  var node: Node = [0; 64]
+  for k in 0..16 {
+    for slice in 0..4 { node[4 * k + slice] = reached[slice][k] }
   }
 
   node

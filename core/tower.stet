@@ -44,16 +44,40 @@ pub fn grown(occupied: Volume, unsurveyed: Volume, margin: Xyz) -> List<Tower> {
   grown_by_step(growth.grown_far(occupied, rest), growth.grown_far(unsurveyed, rest), last_step)
 }
 
+// The towers of a batch take turns with one workspace.
+const most_batches = 32
+
+data Workspace { obstacles: Volume, unsurveyed: Volume, scratch: Volume }
+
 fn grown_by_step(occupied: Volume, unsurveyed: Volume, step: Xyz) -> List<Tower> {
   counts = patch_counts(occupied.size)
-  parallel.filled_by(counts.x * counts.y, i => {
-    low = Xyz { x: i % counts.x * patch.width, y: i / counts.x * patch.width, z: 0 }
-    high = low.plus(Xyz { x: patch.width - 1, y: patch.width - 1, z: occupied.size.z - 1 })
-    Tower.new(occupied, unsurveyed, step, Region { low, high }.within(occupied.region()))
+  total = counts.x * counts.y
+  batches = min(total, most_batches)
+  built = parallel.filled_by(batches, batch => {
+    var space = Workspace { obstacles: Volume(), unsurveyed: Volume(), scratch: Volume() }
+    var towers = List<Tower>()
+    for i in total * batch / batches..total * (batch + 1) / batches {
+      low = Xyz { x: i % counts.x * patch.width, y: i / counts.x * patch.width, z: 0 }
+      high = low.plus(Xyz { x: patch.width - 1, y: patch.width - 1, z: occupied.size.z - 1 })
+      window = Region { low, high }.within(occupied.region())
+      towers.push(Tower.new(occupied, unsurveyed, step, window, edit space))
+    }
+
+    towers
   })
+
+  var towers = List<Tower>()
+  for batch in take built { towers.append(batch) }
+  towers
 }
 
-simd fn Tower.new(occupied: Volume, unsurveyed: Volume, step: Xyz, window: Region) -> Tower {
+simd fn Tower.new(
+  occupied: Volume,
+  unsurveyed: Volume,
+  step: Xyz,
+  window: Region,
+  edit space: Workspace,
+) -> Tower {
   var ids = List<RecordId>(), patches = List<Patch>()
   for z in 0..=window.high.z by patch.height {
     part = Region {
@@ -61,8 +85,9 @@ simd fn Tower.new(occupied: Volume, unsurveyed: Volume, step: Xyz, window: Regio
       high: Xyz { ..window.high, z: min(z + patch.height - 1, window.high.z) },
     }
 
-    obstacles = growth.grown(occupied, part, step)
-    patches.push(Patch.new(obstacles, growth.grown(unsurveyed, part, step), edit ids))
+    growth.grow(occupied, part, step, edit space.obstacles, edit space.scratch)
+    growth.grow(unsurveyed, part, step, edit space.unsurveyed, edit space.scratch)
+    patches.push(Patch.new(space.obstacles, space.unsurveyed, edit ids))
   }
 
   size = window.size()

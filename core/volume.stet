@@ -26,6 +26,19 @@ pub fn Volume.filled(region: Region, id: NodeId) -> Volume {
   }
 }
 
+// Returns a volume of no nodes.
+pub fn Volume.new() -> Volume {
+  Volume.filled(xyz.region_of_size(Xyz { x: 0, y: 0, z: 0 }), empty)
+}
+
+// Makes it an empty volume over another region, and keeps its memory.
+pub fn Volume.reset(edit self, region: Region) {
+  (@origin, @size) = (region.low, region.size())
+  @ids.clear()
+  @ids.grow_to(@size.x * @size.y * @size.z, empty)
+  @nodes.truncate(2)
+}
+
 pub fn Volume.region(self) -> Region {
   Region { low: @origin, high: @origin.plus(@size).plus(Xyz { x: -1, y: -1, z: -1 }) }
 }

@@ -25,11 +25,11 @@ pub inline fn Xyz.or_origin(self, is_wanted: Bool) -> Xyz {
   Xyz { x: @x & kept, y: @y & kept, z: @z & kept }
 }
 
-pub inline fn Xyz.along(self, axis: Axis) -> Int {
+pub inline fn Xyz.moved(self, axis: Axis, distance: Int) -> Xyz {
   match axis {
-    :x => @x
-    :y => @y
-    :z => @z
+    :x => Xyz { ..self, x: @x + distance }
+    :y => Xyz { ..self, y: @y + distance }
+    :z => Xyz { ..self, z: @z + distance }
   }
 }
 
