@@ -3,6 +3,7 @@
 pub module
 
 import ./core/brick
+import ./core/course { Gauge }
 import ./core/frame { Frame }
 import ./core/grid
 import ./core/landing
@@ -101,7 +102,7 @@ pub type Airspace { frame: Frame, blocked: Pyramid }
 pub fn Survey.grow(self, margin: Margin) -> Airspace {
   reach = Xyz { x: margin.x, y: margin.y, z: margin.z }
   towers = tower.grown(@occupied.cubes, @unsurveyed.cubes, reach)
-  Airspace { frame: @frame, blocked: Pyramid(@occupied.cubes.size, towers) }
+  Airspace { frame: @frame, blocked: Pyramid(@occupied.cubes.size, Gauge.of(@frame), towers) }
 }
 
 // Returns why a cube is blocked, or none if it's clear. A cube in a margin has the cause of what

@@ -1,166 +1,224 @@
 // Estimates which squares of a skyline a segment passes over, and at what heights.
 //
 // The segment is cut into slabs along its leading axis, which is x or y, whichever it goes further
-// on. Eight slabs are worked out at once, in floats. The estimates always err on the wide side, so
+// on. Many slabs are worked out at once, in floats. The estimates always err on the wide side, so
 // they can rule a square out, but never decide that a cube is touched.
 
 import masks
 import cpu/simd
+import cpu/simd512
 import ./frame { Frame, Point }
 import ./skyline { Skyline }
 import ./xyz { Xyz }
 
-// The most cubes that a course may go along its leading axis, and up or down.
-const longest = 16_384
-const tallest = 1024
-
-// How far the estimates are widened, in cubes. Every float below is under 2^16, so it rounds by at
-// most 2^-9, and no estimate takes in more than six such errors.
-const slack: F32 = 0.03125
+// The estimates are only fine enough on a grid of up to this many cubes.
+const widest = 32_768
+const tallest = 4096
 
 // A steeper segment would magnify the errors, so it's taken to be at every height in every slab.
-const steepest: F32 = 64.0
+const steepest: F32 = 16.0
 
-// Distances are in cubes, along the leading axis and from the segment's start.
+// What the estimates need to know about a map. `error` is more than they can be off by, in cubes,
+// and `length` is a whole number of blocks that's at least as long as the grid.
+pub type Gauge { cubes_per_unit: F32, error: F32, length: Cubes, top_layer: Cubes }
+
+type Cubes = Int where 0 <= it <= widest
+
+// Returns none if the map isn't suited to estimates.
+pub fn Gauge.of(layout: Frame) -> Gauge? {
+  bricks = layout.grid_size()
+  length = (4 * max(bricks.x, bricks.y)).round_up(64)
+  if length > widest or 4 * bricks.z > tallest { return none }
+
+  // A map of the very largest cubes is a single brick, and is too small to walk by nodes.
+  if layout.side > frame.max_coordinate / 3 { return none }
+
+  // No float below is over this bound, so each step rounds by at most 2^-24 of it. No estimate
+  // takes in more than 16 such errors, and this allows for 32.
+  bound = max(length, 4 * bricks.z) + 1024
+  Gauge {
+    cubes_per_unit: 1.0 / F32(layout.side),
+    error: F32(bound) / F32(1 << 19),
+    length,
+    top_layer: 4 * bricks.z - 1,
+  }
+}
+
+// Cubes and slabs on the leading axis are counted in the direction of flight. If that's backward,
+// they start from the gauge's length. `first` and `last` take in every cube that's touched there.
 pub data Course {
   is_along_x: Bool,
-  step: Int,   // It's 1 if the segment goes forward on the leading axis, and -1 if back.
-  start: Int,  // This is on the leading axis, in 2^32ths of a cube.
-  first: Int,  // These are the first and last cubes that it touches there.
-  last: Int,
+  origin: Cubes,
+  top_layer: Cubes,
+  first: Cubes,
+  last: Cubes,
+  start: F32,
   length: F32,
-  side_origin: Int,  // The drift to the side is measured from this cube.
   side: Drift,
   up: Drift,
 }
 
-// One coordinate is within `slack` of `start + slope * distance`. The side's slack has the sign of
-// its slope.
+// One coordinate is within `slack` of `start + slope * distance`, where the distance is along the
+// leading axis. The side's slack has the sign of its slope.
 pub data Drift { start: F32, slope: F32, slack: F32 }
 
-inline fn cubes(fixed_point: Int) -> F32 { F32(fixed_point) * (1.0 / 4_294_967_296.0) }
+// The map has to hold both points.
+pub inline fn Course.new(gauge: Gauge, layout: Frame, from: Point, to: Point) -> Course {
+  (dx, dy) = (to.x - from.x, to.y - from.y)
+  is_along_x = dx.abs() >= dy.abs()
+  run = if is_along_x { dx } else { dy }
+  side_change = dx + dy - run
+  lead = if is_along_x { from.x } else { from.y }
+  side = from.x + from.y - lead
 
-// Returns none if the segment leaves the map, or is too long or too high to estimate.
-pub inline fn Course.of(layout: Frame, from: Point, to: Point) -> Course? {
-  if not (layout.holds(from) & layout.holds(to)) { return none }
-
-  a = layout.in_cubes(from)
-  b = layout.in_cubes(to)
-  is_along_x = (to.x - from.x).abs() >= (to.y - from.y).abs()
-  start = if is_along_x { a.x } else { a.y }
-  end = if is_along_x { b.x } else { b.y }
-  side_start = a.x + a.y - start
-  side_end = b.x + b.y - end
-  run = (end - start).abs()
-  if (run > longest << 32)
-      | ((b.z - a.z).abs() > tallest << 32)
-      | (max(a.z, b.z) >= highest << 32) {
-    return none
-  }
-
-  length = cubes(run)
-  per_cube = 1.0 / cubes(max(run, 1))
-  rise = cubes(b.z - a.z)
-  is_steep = rise.abs() > steepest * length
-  side_origin = (min(side_start, side_end) - (1 << 32)) >> 38 << 6
-  side_change = cubes(side_end - side_start)
+  // The grid starts one cube before the map.
+  scale = gauge.cubes_per_unit
+  start =
+    scale * F32(if run < 0 { (gauge.length - 1) * layout.side - lead } else { lead + layout.side })
+  length = scale * F32(run.abs())
+  height = scale * F32(from.z + layout.side)
+  per_unit = 1.0 / F32(max(run.abs(), 1))
+  rise = F32(to.z - from.z)
+  slope = rise * per_unit
   Course {
     is_along_x,
-    step: if end < start { -1 } else { 1 },
+    origin: if run < 0 { gauge.length - 1 } else { 0 },
+    top_layer: gauge.top_layer,
+    first: (start - gauge.error).to_int_clamped(0, widest),
+    last: (start + length + gauge.error).to_int_clamped(0, widest),
     start,
-    first: (start - Int(end >= start)) >> 32,
-    last: (end - Int(end < start)) >> 32,
     length,
-    side_origin,
     side: Drift {
-      start: cubes(side_start - (side_origin << 32)),
-      slope: side_change * per_cube,
-      slack: slack.copysign(side_change),
+      start: scale * F32(side + layout.side),
+      slope: F32(side_change) * per_unit,
+      slack: if side_change < 0 { -gauge.error } else { gauge.error },
     },
-    up: if is_steep {
-      Drift { start: cubes(a.z) + 0.5 * rise, slope: 0.0, slack: 0.5 * rise.abs() + slack }
+    up: if (slope.abs() > steepest) | (run == 0) {
+      half = 0.5 * scale * rise
+      Drift { start: height + half, slope: 0.0, slack: half.abs() + gauge.error }
     } else {
-      Drift { start: cubes(a.z), slope: rise * per_cube, slack }
+      Drift { start: height, slope, slack: slope.abs().mul_add(gauge.error, gauge.error) }
     },
   }
 }
 
-const highest = 16 * skyline.most_nodes - 1
+// Where a course is in one slab: the squares to the side where it enters and leaves, and its
+// layers.
+data Span { enters: i32, leaves: i32, lowest: i32, highest: i32 }
 
-// Each of eight slabs has two lanes: one for the square where the segment enters the slab, and one
-// for the square where it leaves. `in_doubt` has a bit for each lane that isn't in open sky, unless
-// it repeats the lane before. `is_too_wide` says that a slab has a third square between those two,
-// as it does if a diagonal goes through their corners.
-pub data Slabs {
-  across: [i32; 16],
-  lowest: [i32; 16],
-  highest: [i32; 16],
-  skies: [u32; 16],
-  in_doubt: u32,
-  is_too_wide: Bool,
+// The squares are 2^shift cubes wide.
+inline fn Course.span(self, slab: i32, shift: Int) -> Span {
+  width = F32(1 << shift)
+  face = F32(slab).mul_add(width, -@start)
+  near = if face > 0.0 { face } else { 0.0 }
+  far = if face + width < @length { face + width } else { @length }
+  up_near = @up.slope.mul_add(near, @up.start)
+  up_far = @up.slope.mul_add(far, @up.start)
+  Span {
+    enters: cube_at(@side.slope.mul_add(near, @side.start - @side.slack)) >> shift,
+    leaves: cube_at(@side.slope.mul_add(far, @side.start + @side.slack)) >> shift,
+    lowest: cube_at((if up_near < up_far { up_near } else { up_far }) - @up.slack),
+    highest: cube_at((if up_near > up_far { up_near } else { up_far }) + @up.slack),
+  }
 }
 
-// A skyline that's wider or deeper than this isn't used, so that a square's index fits in a lane.
-pub const widest = 30_000
+// The slack can take an estimate under the grid, where there's nothing to touch.
+inline fn cube_at(estimate: F32) -> i32 { i32(estimate.to_int_clamped(0, widest)) }
 
-type Stride = Int where -widest <= it <= widest
-type Place = Int where 0 <= it <= widest * widest
+// A diagonal through the corners of squares touches a third, between those two.
+inline fn Span.is_too_wide(self) -> Bool { max(@enters, @leaves) - min(@enters, @leaves) > 1 }
 
-// Looks at up to eight slabs from `first` on, in a skyline whose squares are 2^shift cubes wide.
-pub inline fn Course.slabs(self, sky: Skyline, shift: Int, first: Int, count: Int) -> Slabs {
-  require 1 <= count <= 8, 0 <= shift <= 6
+inline fn is_in_sky(square: u32, lowest: i32, highest: i32) -> Bool {
+  (lowest >= i32(square & 0xffff)) & (highest < i32(square >> 16))
+}
 
+// Returns a slab's position on the grid, for squares of 2^shift cubes.
+inline fn Course.position(self, slab: i32, shift: Int) -> i32 {
+  origin = i32(@origin >> shift)
+  max(slab - origin, origin - slab)
+}
+
+// Returns a bit for each of up to sixteen slabs of blocks, from `first` on, in which the course may
+// leave the open sky.
+pub simd fn Course.doubtful_blocks(self, sky: Skyline, first: Cubes) -> u32 {
+  simd512.enable()
   simd.enable_gathers()
-  width = F32(1 << shift)
-  entry = cubes(@step * (((first + Int(@step < 0)) << (shift + 32)) - @start))
-  along_stride = if @is_along_x { 1 } else { sky.width }
-  across_stride = i32(Stride(sky.width + 1 - along_stride))
-  slab_stride = i32(Stride(@step * along_stride))
-  corner = i32(Place(first * along_stride + (@side_origin >> shift) * Int(across_stride)))
-  last_slab = i32(count - 1)
+  width = i32(Cubes(sky.width))
+  (along, across) = if @is_along_x { (i32(1), width) } else { (width, i32(1)) }
+  last = i32(@last >> 6)
 
-  var across = [i32(0); 16], lowest = [i32(0); 16], tops = [i32(0); 16], turn = [i32(0); 16]
-  var places = [i32(0); 16]
+  var lowest = [i32(0); 16], highest = [i32(0); 16], is_too_wide = [i32(0); 16]
+  var entries = [i32(0); 16], exits = [i32(0); 16]
   for k in 0..16 {
-    slab = min(i32(k >> 1), last_slab)
-    near = F32(slab).mul_add(width, entry)
-    enters = if near > 0.0 { near } else { 0.0 }
-    leaves = if near + width < @length { near + width } else { @length }
-    side_in = whole(@side.slope.mul_add(enters, @side.start - @side.slack)) >> shift
-    side_out = whole(@side.slope.mul_add(leaves, @side.start + @side.slack)) >> shift
-    up_in = @up.slope.mul_add(enters, @up.start)
-    up_out = @up.slope.mul_add(leaves, @up.start)
-    lowest[k] = whole((if up_in < up_out { up_in } else { up_out }) - @up.slack)
-    tops[k] = whole((if up_in > up_out { up_in } else { up_out }) + @up.slack)
-    turn[k] = max(side_out, side_in) - min(side_out, side_in)
-    across[k] = if k & 1 == 0 { side_in } else { side_out }
-    places[k] =
-      corner + slab * slab_stride + (if k & 1 == 0 { side_in } else { side_out }) * across_stride
+    slab = min(i32(first + k), last)
+    span = @span(slab, 6)
+    row = @position(slab, 6) * along
+    (lowest[k], highest[k], is_too_wide[k]) =
+      (span.lowest, span.highest, i32(Int(span.is_too_wide())))
+    (entries[k], exits[k]) = (row + span.enters * across, row + span.leaves * across)
   }
 
-  var skies = [u32(0); 16]
-  for k in 0..16 { skies[k] = sky.squares[places[k]] }
-  outside = masks.bitmask_x16(k => {
-    (lowest[k] < i32(skies[k] & 0xffff)) | (tops[k] >= i32(skies[k] >> 16))
+  var at_entry = [u32(0); 16], at_exit = [u32(0); 16]
+  for k in 0..16 { at_entry[k] = sky.squares[entries[k]] }
+  for k in 0..16 { at_exit[k] = sky.squares[exits[k]] }
+  masks.bitmask_x16(k => {
+    is_clear =
+      is_in_sky(at_entry[k], lowest[k], highest[k]) & is_in_sky(at_exit[k], lowest[k], highest[k])
+    (i32(first + k) <= last) & ((not is_clear) | (is_too_wide[k] != 0))
+  })
+}
+
+// Each of eight slabs has two lanes: one for the tile where the course enters it, and one for the
+// tile where it leaves. `in_doubt` has a bit for each lane in which it may leave the open sky,
+// unless that repeats the lane before. It does so only in the nodes from `bottoms` to `tops`.
+pub data Tiles {
+  slabs: [i32; 16],
+  sides: [i32; 16],
+  bottoms: [i32; 16],
+  tops: [i32; 16],
+  in_doubt: u32,
+}
+
+// Looks at up to eight slabs of tiles, from `first` on. Returns none if one has three tiles.
+pub inline fn Course.tiles(self, sky: Skyline, first: Cubes) -> Tiles? {
+  simd.enable_gathers()
+  width = i32(Cubes(sky.width))
+  (along, across) = if @is_along_x { (i32(1), width) } else { (width, i32(1)) }
+  last = i32(@last >> 4)
+
+  var slabs = [i32(0); 16], sides = [i32(0); 16], lowest = [i32(0); 16], highest = [i32(0); 16]
+  var turns = [i32(0); 16], places = [i32(0); 16], squares = [u32(0); 16]
+  for k in 0..16 {
+    slab = min(i32(first) + i32(k >> 1), last)
+    span = @span(slab, 4)
+    position = @position(slab, 4)
+    side = if k & 1 == 0 { span.enters } else { span.leaves }
+    (slabs[k], sides[k], places[k]) = (position, side, position * along + side * across)
+    (lowest[k], highest[k]) = (span.lowest, span.highest)
+    turns[k] = max(span.enters, span.leaves) - min(span.enters, span.leaves)
+  }
+
+  if masks.bitmask_x16(k => turns[k] > 1) != 0 { return none }
+
+  for k in 0..16 { squares[k] = sky.squares[places[k]] }
+  in_doubt = masks.bitmask_x16(k => {
+    is_new = (i32(first) + i32(k >> 1) <= last) & ((k & 1 == 0) | (turns[k] != 0))
+    is_new & (not is_in_sky(squares[k], lowest[k], highest[k]))
   })
 
-  distinct = masks.bitmask_x16(k => turn[k] != 0) | 0x5555
-  Slabs {
-    across,
-    lowest,
-    highest: tops,
-    skies,
-    in_doubt: u32(outside & distinct) & ((u32(1) << (2 * count)) - 1),
-    is_too_wide: masks.bitmask_x16(k => turn[k] > 1) != 0,
+  var bottoms = [i32(0); 16], tops = [i32(0); 16]
+  for k in 0..16 {
+    (floor, ceiling) = (i32(squares[k] & 0xffff), i32(squares[k] >> 16))
+    bottoms[k] = (if lowest[k] < floor { lowest[k] } else { max(lowest[k], ceiling) }) >> 4
+    tops[k] = min(highest[k], if highest[k] < ceiling { floor - 1 } else { i32(@top_layer) }) >> 4
   }
+
+  Tiles { slabs, sides, bottoms, tops, in_doubt }
 }
 
-// No estimate is negative or reaches 2^16, so the limits only tell the compiler that.
-inline fn whole(estimate: F32) -> i32 { i32(estimate.to_int_clamped(0, 0xffff)) }
-
-// Returns the tile of a lane, given the first of its slabs.
-pub inline fn Course.tile(self, first: Int, lane: Int, across: i32) -> Xyz {
-  slab = first + lane / 2 * @step
-  side = (@side_origin >> 4) + across
-  Xyz { x: if @is_along_x { slab } else { side }, y: if @is_along_x { side } else { slab }, z: 0 }
+// Returns the node at a height over the tile of one lane.
+pub inline fn Course.node(self, tiles: Tiles, lane: Int, z: Int) -> Xyz {
+  (slab, side) = (Int(tiles.slabs[lane]), Int(tiles.sides[lane]))
+  x = if @is_along_x { slab } else { side }
+  Xyz { x, y: slab + side - x, z }
 }

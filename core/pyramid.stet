@@ -2,6 +2,7 @@
 // like a brick, and has a bit set for each child that holds anything. The top level is one word.
 
 import ./brick { Brick }
+import ./course { Gauge }
 import ./grid { Grid }
 import ./patch { Patch, RecordId }
 import ./skyline { Skyline }
@@ -18,6 +19,7 @@ pub type Pyramid {
   patch_counts: Xyz,
   patches: List<Patch>,
   upper: List<Grid>,
+  pub readonly gauge: Gauge?,
   pub readonly sky: Skyline,
   pub readonly coarse_sky: Skyline,
   grounds: List<Ground>,
@@ -26,7 +28,7 @@ pub type Pyramid {
 }
 
 // The towers come in the order of `tower.grown`.
-pub fn Pyramid.new(size: Xyz, take towers: List<Tower>) -> Pyramid {
+pub fn Pyramid.new(size: Xyz, gauge: Gauge?, take towers: List<Tower>) -> Pyramid {
   var ids = List.filled(size.x * size.y * size.z, patch.empty), patches = List<Patch>()
   var top = Grid.filled(grid.size_for(size), 0)
   var skies = List.filled(size.x * size.y, u32(0))
@@ -71,6 +73,7 @@ pub fn Pyramid.new(size: Xyz, take towers: List<Tower>) -> Pyramid {
     patch_counts: tower.patch_counts(size),
     patches,
     upper,
+    gauge,
     sky,
     coarse_sky,
     coarse_grounds: terrain.coarser(size.x, grounds),

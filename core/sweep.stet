@@ -36,33 +36,25 @@ pub fn is_clear(blocked: Pyramid, layout: Frame, from: Point, to: Point) -> Bool
 }
 
 simd fn find(blocked: Pyramid, layout: Frame, from: Point, to: Point) -> Finding {
-  simd512.enable()
-  if max(blocked.size.x, blocked.size.y) > course.widest { return :unsuited }
+  gauge = blocked.gauge else return :unsuited
+  if not layout.holds(to) { return :unsuited }
 
-  // A map of the very largest cubes is a single brick, and is too small to walk by nodes.
-  if layout.side > frame.max_coordinate / 3 { return :unsuited }
+  way = Course(gauge, layout, from, to)
+  var next = way.first >> 4
+  if (way.last >> 4) - next < 8 { return find_in_tiles(blocked, layout, from, to, way, next) }
 
-  way = Course.of(layout, from, to) else return :unsuited
-  if ((way.last >> 4) - (way.first >> 4)).abs() < 8 {
-    return find_in_tiles(blocked, layout, from, to, way, way.first >> 4)
-  }
+  for first in way.first >> 6..=way.last >> 6 by 16 {
+    var blocks = way.doubtful_blocks(blocked.coarse_sky, first)
+    while blocks != 0 {
+      block = first + blocks.trailing_zeros()
+      blocks &= blocks - 1
 
-  count = ((way.last >> 6) - (way.first >> 6)).abs() + 1
-  for done in 0..count by 8 {
-    first = (way.first >> 6) + done * way.step
-    slabs = way.slabs(blocked.coarse_sky, 6, first, min(count - done, 8))
-    if slabs.is_too_wide { return :unsuited }
-
-    var rest = slabs.in_doubt
-    while rest != 0 {
-      n = rest.trailing_zeros() / 2
-      slab = first + n * way.step
-      tile = (way.first >> 4).clamp(4 * slab, 4 * slab + 3)
-      found = find_in_tiles(blocked, layout, from, to, way, tile)
+      // The tiles are taken eight slabs at a time, which may have covered this block already.
+      if next >= 4 * block + 4 { continue }
+      next = max(next, 4 * block)
+      found = find_in_tiles(blocked, layout, from, to, way, next)
       if found is not :clear { return found }
-
-      // Eight slabs of tiles cover the next coarse slab too.
-      rest &= u32.max_value() <<% (2 * n + 4)
+      next += 8
     }
   }
 
@@ -79,37 +71,26 @@ simd fn find_in_tiles(
   first: Int,
 ) -> Finding {
   simd512.enable()
-  slabs = way.slabs(blocked.sky, 4, first, min(((way.last >> 4) - first).abs() + 1, 8))
-  if slabs.is_too_wide { return :unsuited }
-  if slabs.in_doubt == 0 { return :clear }
+  tiles = way.tiles(blocked.sky, first) else return :unsuited
+  if tiles.in_doubt == 0 { return :clear }
 
-  var bottoms = [i32(0); 16], tops = [i32(0); 16]
-  for k in 0..16 {
-    floor = i32(slabs.skies[k] & 0xffff)
-    ceiling = i32(slabs.skies[k] >> 16)
-    lowest = slabs.lowest[k]
-    highest = slabs.highest[k]
-    bottoms[k] = (if lowest < floor { lowest } else { max(lowest, ceiling) }) >> 4
-    tops[k] = (if highest >= ceiling { highest } else { min(highest, floor - 1) }) >> 4
-  }
-
-  // Reading a node usually misses the cache, so they're all asked for before the first is read.
-  var rest = slabs.in_doubt
+  // Reading a node usually misses the cache, so several are asked for before the first is read.
+  var rest = tiles.in_doubt
   while rest != 0 {
-    lane = rest.trailing_zeros() & 15
+    lane = rest.trailing_zeros()
     rest &= rest - 1
-    tile = way.tile(first, lane, slabs.across[lane])
-    blocked.prefetch(Xyz { ..tile, z: tops[lane] })
+    blocked.prefetch(way.node(tiles, lane, tiles.tops[lane]))
   }
 
   path = Segment(layout, from, to)
-  rest = slabs.in_doubt
+  rest = tiles.in_doubt
   while rest != 0 {
-    lane = rest.trailing_zeros() & 15
+    lane = rest.trailing_zeros()
     rest &= rest - 1
-    tile = way.tile(first, lane, slabs.across[lane])
-    for k in 0..=Int(tops[lane]) - bottoms[lane] {
-      node = Xyz { ..tile, z: if path.delta.z < 0 { tops[lane] - k } else { bottoms[lane] + k } }
+    (bottom, top) = (Int(tiles.bottoms[lane]), Int(tiles.tops[lane]))
+    for k in 0..=top - bottom {
+      z = if path.delta.z < 0 { top - k } else { bottom + k }
+      node = way.node(tiles, lane, z)
       if walk.find_in_node(blocked, path, node) is some(cube) { return :touches(cube) }
     }
   }

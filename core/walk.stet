@@ -8,7 +8,6 @@ import ./brick
 import ./pyramid { Pyramid }
 import ./segment { Fraction, Segment }
 import ./xyz { Region, Xyz }
-import ./patch
 
 pub data Hit { cube: Xyz, fraction: Fraction }
 
@@ -107,17 +106,14 @@ pub fn find(blocked: Pyramid, path: Segment) -> Xyz? {
   find_in(blocked, path, level, path.bounds.low.ancestor(level + 1))
 }
 
-// Does the same in one node of level 1. Every brick on the line is likely to be read, so this works
-// out the masks while it waits for the node.
+// Does the same in one node of level 1.
 pub inline fn find_in_node(blocked: Pyramid, path: Segment, node: Xyz) -> Xyz? {
   id = blocked.id_of(node)
-  if id == patch.empty { return none }
-
-  var bricks = path.children_in_bounds(1, node) & path.children_on_line(1, node)
+  records = blocked.patch_of(node)
+  var bricks = records.held_bricks(id) & path.children_in_bounds(1, node)
   if bricks == 0 { return none }
 
-  records = blocked.patch_of(node)
-  bricks &= records.held_bricks(id)
+  bricks &= path.children_on_line(1, node)
   while bricks != 0 {
     bit = brick.first_toward(bricks, path.delta)
     at = brick.child_at(node, bit)
