@@ -85,13 +85,7 @@ pub fn Survey.mark_wire(edit self, from: Point, to: Point) {
 // Returns why a cube is blocked, or none if it's clear.
 pub fn Survey.blocked_by(self, cube: Cube) -> Cause? {
   at = @frame.position_of(cube) else return :unsurveyed
-  if @occupied.cubes.has(at) {
-    :obstacle
-  } else if @unsurveyed.cubes.has(at) {
-    :unsurveyed
-  } else {
-    none
-  }
+  if @occupied.has(at) { :obstacle } else if @unsurveyed.has(at) { :unsurveyed } else { none }
 }
 
 // A survey with its margin added, which is what flights are checked against. It never changes.
@@ -101,8 +95,8 @@ pub type Airspace { frame: Frame, blocked: Pyramid }
 // Space outside the map is unsurveyed, so its edges, floor and ceiling get the margin too.
 pub fn Survey.grow(self, margin: Margin) -> Airspace {
   reach = Xyz { x: margin.x, y: margin.y, z: margin.z }
-  towers = tower.grown(@occupied.cubes, @unsurveyed.cubes, reach)
-  Airspace { frame: @frame, blocked: Pyramid(@occupied.cubes.size, Gauge.of(@frame), towers) }
+  towers = tower.grown(@occupied, @unsurveyed, reach)
+  Airspace { frame: @frame, blocked: Pyramid(@occupied.entries().size, Gauge.of(@frame), towers) }
 }
 
 // Returns why a cube is blocked, or none if it's clear. A cube in a margin has the cause of what

@@ -17,6 +17,9 @@ pub inline fn bit_of(cube: Xyz) -> Brick { u64(1) << place_of(cube) }
 // Returns the number of that bit.
 pub inline fn place_of(cube: Xyz) -> Int { (cube.x & 3) + 4 * (cube.y & 3) + 16 * (cube.z & 3) }
 
+// Returns a full brick if a bit of a word is set, and otherwise an empty one.
+pub inline fn all_if(word: Brick, bit: Int) -> Brick { 0 -% ((word >> bit) & 1) }
+
 // Returns the cubes of the brick that a cube is in.
 pub inline fn region_around(cube: Xyz) -> Region {
   Region {

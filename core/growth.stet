@@ -6,7 +6,7 @@
 import arrays
 import masks
 import ./brick { Axis, Brick, Shift }
-import ./volume { Node, NodeId, Volume }
+import ./volume { Cubes, Node, NodeId, Table, Volume }
 import ./xyz { Region, Xyz }
 
 // One pass sees a node's length to each side.
@@ -14,20 +14,20 @@ pub const longest_step = 16
 
 // Grows all of a volume by any margin. Each round can double the reach so far, so a margin of n
 // takes about log2(n) of them.
-pub fn grown_far(cubes: Volume, margin: Xyz) -> Volume {
+pub fn grown_far(cubes: any Cubes, margin: Xyz) -> Volume {
   // Once the reach spans the volume, more would add nothing.
   wanted = Xyz {
-    x: min(margin.x, 16 * cubes.size.x),
-    y: min(margin.y, 16 * cubes.size.y),
-    z: min(margin.z, 16 * cubes.size.z),
+    x: min(margin.x, 16 * cubes.entries().size.x),
+    y: min(margin.y, 16 * cubes.entries().size.y),
+    z: min(margin.z, 16 * cubes.entries().size.z),
   }
 
-  var reach = next_steps(Xyz { x: 0, y: 0, z: 0 }, wanted)
+  var reach = next_steps(xyz.zero, wanted)
   var current = Volume(), next = Volume(), scratch = Volume()
-  grow(cubes, cubes.region(), reach, edit current, edit scratch)
+  grow(cubes, cubes.entries().region(), reach, edit current, edit scratch)
   while reach != wanted {
     steps = next_steps(reach, wanted)
-    grow(current, cubes.region(), steps, edit next, edit scratch)
+    grow(current, cubes.entries().region(), steps, edit next, edit scratch)
     swap(edit current, edit next)
     reach = reach.plus(steps)
   }
@@ -51,11 +51,17 @@ fn next_step(reach: Int, wanted: Int) -> Int {
 
 // Sets the target to the nodes in a window, grown by steps that are up to `longest_step` or whole
 // nodes.
-pub fn grow(cubes: Volume, window: Region, steps: Xyz, edit target: Volume, edit scratch: Volume) {
+pub fn grow(
+  cubes: any Cubes,
+  window: Region,
+  steps: Xyz,
+  edit target: Volume,
+  edit scratch: Volume,
+) {
   x = steps.x.ceil_div(16)
   y = steps.y.ceil_div(16)
-  spread(cubes, window.widened(x, y).within(cubes.region()), :z, steps.z, edit target)
-  spread(target, window.widened(x, 0).within(cubes.region()), :y, steps.y, edit scratch)
+  spread(cubes, window.widened(x, y).within(cubes.entries().region()), :z, steps.z, edit target)
+  spread(target, window.widened(x, 0).within(cubes.entries().region()), :y, steps.y, edit scratch)
   spread(scratch, window, :x, steps.x, edit target)
 }
 
@@ -67,11 +73,11 @@ data Outcome { trio: Trio, id: NodeId }
 
 // Grows along one axis. The bricks of the source's nodes have to be ordered by that axis first.
 // Those of the result are ordered by the next, so passes along z, y and x restore their order.
-simd fn spread(source: Volume, window: Region, axis: Axis, step: Int, edit target: Volume) {
+simd fn spread(source: any Cubes, window: Region, axis: Axis, step: Int, edit target: Volume) {
   target.reset(window)
   nothing = Trio { before: volume.empty, own: volume.empty, after: volume.empty }
   var recent = [Outcome { trio: nothing, id: volume.empty }; 256]
-  var line = [[Brick(0); 16]; 12]
+  var line = [Brick(0); 192]
   inflows = arrays.map([-3, -2, -1, 0, 1, 2, 3], distance => Inflow(axis, distance, min(step, 16)))
 
   apart = step.ceil_div(16)
@@ -81,32 +87,34 @@ simd fn spread(source: Volume, window: Region, axis: Axis, step: Int, edit targe
       for x in window.low.x..=window.high.x by run {
         first = Xyz { x, y, z }
         count = min(window.high.x - x + 1, run)
-        read_run(source, first.moved(axis, -apart), count, edit before)
-        read_run(source, first, count, edit own)
-        read_run(source, first.moved(axis, apart), count, edit after)
+        read_run(source.entries(), first.moved(axis, -apart), count, edit before)
+        read_run(source.entries(), first, count, edit own)
+        read_run(source.entries(), first.moved(axis, apart), count, edit after)
 
         var rest = masks.bitmask_x32(k => before[k] | own[k] | after[k] != volume.empty)
-        start = target.index(first)
+        if rest == 0 { continue }
+
+        for id in after[..count] { source.prefetch(id) }
+        start = target.places.index(first)
         while rest != 0 {
           k = rest.trailing_zeros()
           rest &= rest - 1
           trio = Trio { before: before[k], own: own[k], after: after[k] }
           if trio.own == volume.full {
-            target.ids[start + k] = volume.full
+            target.places.ids[start + k] = volume.full
             continue
           }
 
           hash = ((trio.before *% 31 +% trio.own) *% 1021 +% trio.after) *% 0x9e37_79b1
           edit outcome = recent[hash >> 24]
           if outcome.trio != trio {
-            if k + 2 < count { source.nodes.prefetch(after[k + 2]) }
-            lay_out(source.nodes[trio.before], edit line, 0)
-            lay_out(source.nodes[trio.own], edit line, 4)
-            lay_out(source.nodes[trio.after], edit line, 8)
+            source.read_node(trio.before, edit line[..64])
+            source.read_node(trio.own, edit line[64..128])
+            source.read_node(trio.after, edit line[128..])
             outcome = Outcome { trio, id: target.add_node(spread_middle(line, inflows)) }
           }
 
-          target.ids[start + k] = outcome.id
+          target.places.ids[start + k] = outcome.id
         }
       }
     }
@@ -117,7 +125,7 @@ simd fn spread(source: Volume, window: Region, axis: Axis, step: Int, edit targe
 const run = 32
 
 // Reads the ids of some nodes along x. The rest of the run is empty, as is any node that's outside.
-inline fn read_run(source: Volume, first: Xyz, count: Int, edit ids: [NodeId; run]) {
+inline fn read_run(source: Table, first: Xyz, count: Int, edit ids: [NodeId; run]) {
   region = source.region()
   start = source.index(first)
   least = region.low.x - first.x
@@ -136,14 +144,8 @@ inline fn read_run(source: Volume, first: Xyz, count: Int, edit ids: [NodeId; ru
   }
 }
 
-// Three nodes along an axis, as twelve slices of sixteen bricks.
-type Line = [[Brick; 16]; 12]
-
-inline fn lay_out(node: Node, edit line: Line, first: Int) {
-  for slice in 0..4 {
-    for k in 0..16 { line[first + slice][k] = node[16 * slice + k] }
-  }
-}
+// Three nodes along an axis, which make twelve slices of sixteen bricks.
+type Line = [Brick; 192]
 
 // What a brick receives by one shift: that of each brick from `first` to `last` along the axis,
 // counted from itself.
@@ -160,24 +162,29 @@ fn Inflow.new(axis: Axis, distance: Int, reach: Int) -> Inflow {
 }
 
 inline fn spread_middle(line: Line, inflows: [Inflow; 7]) -> Node {
-  var reached = [[Brick(0); 16]; 4]
+  // The inflows go in order, so these are the bricks that all of them take.
+  (first, last) = (inflows[6].first, inflows[0].last)
+  var common: Node = [0; 64], reached: Node = [0; 64]
+  add_bricks(edit common, line, first, last)
   for inflow in inflows {
-    var sources = [[Brick(0); 16]; 4]
-    for offset in inflow.first..=inflow.last {
-      for slice in 0..4 {
-        for k in 0..16 { sources[slice][k] |= line[4 + slice + offset][k] }
-      }
-    }
-
-    for slice in 0..4 {
-      for k in 0..16 { reached[slice][k] |= inflow.shift.apply(sources[slice][k]) }
-    }
+    var sources = copy common
+    add_bricks(edit sources, line, inflow.first, min(first - 1, inflow.last))
+    add_bricks(edit sources, line, max(last + 1, inflow.first), inflow.last)
+    for k in 0..64 { reached[k] |= inflow.shift.apply(sources[k]) }
   }
 
   var node: Node = [0; 64]
   for k in 0..16 {
-    for slice in 0..4 { node[4 * k + slice] = reached[slice][k] }
+    for slice in 0..4 { node[4 * k + slice] = reached[16 * slice + k] }
   }
 
   node
+}
+
+// Adds to each brick of the middle node those that are from `first` to `last` along from it.
+inline fn add_bricks(edit node: Node, line: Line, first: Int, last: Int) {
+  for offset in first..=last {
+    others = line[64 + 16 * offset..128 + 16 * offset]
+    for k in 0..64 { node[k] |= others[k] }
+  }
 }

@@ -4,18 +4,20 @@
 // the result, which is copied if one of them changes again.
 
 import arrays
-import hint
 import ./brick { Brick }
-import ./volume { Node, NodeId, Volume }
+import ./store { Store }
+import ./volume { Cubes, Node, NodeId, Table }
 import ./xyz { Region, Xyz }
 
-// `users` counts the entries of the table and of `recent` that have each id. An id with no users is
-// in `unused`.
-pub type Marks {
-  pub readonly cubes: Volume,
-  users: List<Int>,
-  unused: List<NodeId>,
-  recent: List<Change>,
+// The users of a node in the store are the entries of the table and of `recent` that have its id.
+pub type Marks { places: Table, nodes: Store, recent: List<Change> }
+
+pub Marks is Cubes {
+  fn entries(self) -> read Table { @places }
+
+  inline fn read_node(self, id: NodeId, edit node: [Brick]) { @nodes.read_node(id, edit node) }
+
+  inline fn prefetch(self, id: NodeId) { @nodes.prefetch(id) }
 }
 
 // What a stroke made of a node.
@@ -29,32 +31,40 @@ const most_recent_changes = 4096
 
 // The size counts nodes.
 pub fn Marks.filled(size: Xyz, id: NodeId) -> Marks {
-  cubes = Volume.filled(xyz.region_of_size(size), id)
-  slots = 1 << min(cubes.ids.size, most_recent_changes - 1).bit_width()
+  ids = List.filled(size.x * size.y * size.z, id)
+  slots = 1 << min(ids.size, most_recent_changes - 1).bit_width()
   stroke = Stroke { box: 0, is_adding: false }
   recent = List.filled(slots, Change { before: volume.empty, stroke, after: volume.empty })
 
-  // The empty and full nodes have two more users than entries, so they're never changed or reused.
-  var users: List<Int> = [2 + 2 * slots, 2]
-  users[id] += cubes.ids.size
-  Marks { cubes, users, unused: [], recent }
+  var nodes = Store.new()
+  nodes.retain(id, ids.size)
+  nodes.retain(volume.empty, 2 * slots)
+  Marks { places: Table { origin: xyz.zero, size, ids }, nodes, recent }
+}
+
+inline fn Marks.index(self, node: Xyz) -> Int {
+  node.x + @places.size.x * (node.y + @places.size.y * node.z)
+}
+
+pub fn Marks.has(self, cube: Xyz) -> Bool {
+  id = @places.ids[@index(cube.ancestor(2))]
+  @nodes.brick(id, brick.place_of(cube.ancestor(1))) & brick.bit_of(cube) != 0
 }
 
 pub inline fn Marks.add_to_brick(edit self, at: Xyz, added: Brick) {
-  index = @cubes.index(at.ancestor(1))
-  var id = @cubes.ids[index]
-  if @users[id] > 1 {
-    if @cubes.nodes[id][brick.place_of(at)] & added == added { return }
+  index = @index(at.ancestor(1))
+  var id = @places.ids[index]
+  if @nodes.is_shared(id) {
+    if @nodes.brick(id, brick.place_of(at)) & added == added { return }
     id = @unshare(index)
   }
 
-  @cubes.nodes[id][brick.place_of(at)] |= added
+  @nodes.add_to_brick(id, brick.place_of(at), added)
 }
 
 // Gives an entry its own copy of its node.
-fn Marks.unshare(edit self, index: Int) -> NodeId {
-  hint.no_inline()
-  id = @store(@cubes.nodes[@cubes.ids[index]])
+simd fn Marks.unshare(edit self, index: Int) -> NodeId {
+  id = @nodes.add(@nodes.node(@places.ids[index]))
   @set(index, id)
   id
 }
@@ -73,9 +83,9 @@ simd fn Marks.change_region(edit self, region: Region, is_adding: Bool) {
     z_ends = ends_in_node(z, region.low.z, region.high.z) << 16
     for y in first.y..=last.y {
       yz_ends = z_ends | (ends_in_node(y, region.low.y, region.high.y) << 8)
-      row = @cubes.index(Xyz { x: 0, y, z })
+      row = @index(Xyz { x: 0, y, z })
       for x in first.x..=last.x {
-        if @cubes.ids[row + x] == goal { continue }
+        if @places.ids[row + x] == goal { continue }
         box = yz_ends | ends_in_node(x, region.low.x, region.high.x)
         if box == whole_node {
           @set(row + x, goal)
@@ -94,27 +104,24 @@ inline fn ends_in_node(node: Int, low: Int, high: Int) -> u32 {
 }
 
 inline fn Marks.apply(edit self, index: Int, stroke: Stroke) {
-  before = @cubes.ids[index]
-  if @users[before] == 1 {
-    stroke.paint(edit @cubes.nodes[before])
-    if volume.uniform_id(@cubes.nodes[before]) is some(id) { @set(index, id) }
-    return
-  }
-
+  before = @places.ids[index]
   hash = ((u64(before) << 24) | u64(stroke.box)) *% 0x9e37_79b9_7f4a_7c15
   slot = Int(hash >> 40) & (@recent.size - 1)
   seen = @recent[slot]
   if seen.before == before and seen.stroke == stroke { return @set(index, seen.after) }
 
-  var painted = copy @cubes.nodes[before]
+  var painted = @nodes.node(before)
   stroke.paint(edit painted)
-  after = volume.uniform_id(painted) else @store(painted)
-  @recent[slot] = Change { before, stroke, after }
-  @users[before] += 1
-  @users[after] += 1
+  after = volume.uniform_id(painted) else @nodes.add(painted)
+  if @nodes.is_shared(before) {
+    @recent[slot] = Change { before, stroke, after }
+    @nodes.retain(before)
+    @nodes.retain(after)
+    @nodes.release(seen.before)
+    @nodes.release(seen.after)
+  }
+
   @set(index, after)
-  @release(seen.before)
-  @release(seen.after)
 }
 
 inline fn Stroke.paint(self, edit node: Node) {
@@ -132,23 +139,6 @@ inline fn Stroke.paint(self, edit node: Node) {
 }
 
 inline fn Marks.set(edit self, index: Int, id: NodeId) {
-  @users[id] += 1
-  @release(replace(edit @cubes.ids[index], id))
-}
-
-inline fn Marks.release(edit self, id: NodeId) {
-  @users[id] -= 1
-  if @users[id] == 0 { @unused.push(id) }
-}
-
-// Returns the id of a new node, which has no users yet.
-inline fn Marks.store(edit self, node: Node) -> NodeId {
-  if @unused.pop() is some(id) {
-    @cubes.nodes[id] = node
-    return id
-  }
-
-  @cubes.nodes.push(node)
-  @users.push(0)
-  NodeId(@users.size - 1)
+  @nodes.retain(id)
+  @nodes.release(replace(edit @places.ids[index], id))
 }

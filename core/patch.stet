@@ -39,10 +39,8 @@ inline fn brick_in(words: [u64], id: RecordId, bit: Int) -> Brick {
   at = 4 * Int(id)
   header = words[at..at + 4]
   stored = words[at + 3 + (header[2] <<% (63 - bit)).count_ones()]
-  (stored | all_if(header[1], bit)) & all_if(header[0], bit)
+  (stored | brick.all_if(header[1], bit)) & brick.all_if(header[0], bit)
 }
-
-inline fn all_if(word: u64, bit: Int) -> Brick { 0 -% ((word >> bit) & 1) }
 
 // Asks for the start of a record to be loaded into the cache.
 pub inline fn Patch.prefetch(self, id: RecordId) {
@@ -102,14 +100,14 @@ data Pair { obstacles: NodeId, unsurveyed: NodeId }
 
 // Packs two grown volumes over the same nodes, and adds each node's id to a list.
 pub simd fn Patch.new(obstacles: Volume, unsurveyed: Volume, edit ids: List<RecordId>) -> Patch {
-  require obstacles.ids.size == unsurveyed.ids.size
+  require obstacles.places.ids.size == unsurveyed.places.ids.size
 
   var blocked = Packer.new(), causes = Packer.new()
   _ = blocked.add([brick.full; 64], empty)
 
   var recent = [(Pair { obstacles: volume.empty, unsurveyed: volume.empty }, empty); 256]
-  for i, near_obstacle in obstacles.ids {
-    pair = Pair { obstacles: near_obstacle, unsurveyed: unsurveyed.ids[i] }
+  for i, near_obstacle in obstacles.places.ids {
+    pair = Pair { obstacles: near_obstacle, unsurveyed: unsurveyed.places.ids[i] }
     if pair.obstacles == volume.full {
       ids.push(full_of_obstacle)
       continue

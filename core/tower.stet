@@ -6,7 +6,7 @@ import ./growth { longest_step }
 import ./patch { Patch, RecordId, Stack }
 import ./skyline { Sky }
 import ./terrain { Ground, Relief }
-import ./volume { Volume }
+import ./volume { Cubes, Volume }
 import ./xyz { Region, Xyz }
 
 // `ids` has the record of each node in the window, in the order of a Grid. The patches go upward,
@@ -30,7 +30,7 @@ pub fn patch_counts(nodes: Xyz) -> Xyz {
 }
 
 // Returns the towers of a grown map, a row along x at a time.
-pub fn grown(occupied: Volume, unsurveyed: Volume, margin: Xyz) -> List<Tower> {
+pub fn grown(occupied: any Cubes, unsurveyed: any Cubes, margin: Xyz) -> List<Tower> {
   last_step = Xyz {
     x: min(margin.x, longest_step),
     y: min(margin.y, longest_step),
@@ -49,8 +49,8 @@ const most_batches = 32
 
 data Workspace { obstacles: Volume, unsurveyed: Volume, scratch: Volume }
 
-fn grown_by_step(occupied: Volume, unsurveyed: Volume, step: Xyz) -> List<Tower> {
-  counts = patch_counts(occupied.size)
+fn grown_by_step(occupied: any Cubes, unsurveyed: any Cubes, step: Xyz) -> List<Tower> {
+  counts = patch_counts(occupied.entries().size)
   total = counts.x * counts.y
   batches = min(total, most_batches)
   built = parallel.filled_by(batches, batch => {
@@ -58,8 +58,9 @@ fn grown_by_step(occupied: Volume, unsurveyed: Volume, step: Xyz) -> List<Tower>
     var towers = List<Tower>()
     for i in total * batch / batches..total * (batch + 1) / batches {
       low = Xyz { x: i % counts.x * patch.width, y: i / counts.x * patch.width, z: 0 }
-      high = low.plus(Xyz { x: patch.width - 1, y: patch.width - 1, z: occupied.size.z - 1 })
-      window = Region { low, high }.within(occupied.region())
+      high =
+        low.plus(Xyz { x: patch.width - 1, y: patch.width - 1, z: occupied.entries().size.z - 1 })
+      window = Region { low, high }.within(occupied.entries().region())
       towers.push(Tower.new(occupied, unsurveyed, step, window, edit space))
     }
 
@@ -72,8 +73,8 @@ fn grown_by_step(occupied: Volume, unsurveyed: Volume, step: Xyz) -> List<Tower>
 }
 
 simd fn Tower.new(
-  occupied: Volume,
-  unsurveyed: Volume,
+  occupied: any Cubes,
+  unsurveyed: any Cubes,
   step: Xyz,
   window: Region,
   edit space: Workspace,

@@ -12,46 +12,55 @@ pub type NodeId = u32
 pub const empty: NodeId = 0
 pub const full: NodeId = 1
 
-// The table covers `size` nodes from `origin`, a row along x at a time, and then by y, and then by
-// z. Several of its entries may have the same id, which is an index into `nodes`.
-pub data Volume { origin: Xyz, size: Xyz, ids: List<NodeId>, nodes: List<Node> }
+// A table covers `size` nodes from `origin`, a row along x at a time, and then by y, and then by z.
+// Several of its entries may have the same id.
+pub data Table { origin: Xyz, size: Xyz, ids: List<NodeId> }
 
-pub fn Volume.filled(region: Region, id: NodeId) -> Volume {
-  size = region.size()
-  Volume {
-    origin: region.low,
-    size,
-    ids: List.filled(size.x * size.y * size.z, id),
-    nodes: [[0; 64], [brick.full; 64]],
+pub fn Table.region(self) -> Region {
+  Region { low: @origin, high: @origin.plus(@size).plus(Xyz { x: -1, y: -1, z: -1 }) }
+}
+
+pub inline fn Table.index(self, node: Xyz) -> Int {
+  node.x - @origin.x + @size.x * (node.y - @origin.y + @size.y * (node.z - @origin.z))
+}
+
+// A table, and a way to read the nodes that its ids stand for.
+pub trait Cubes {
+  entries(self) -> read Table
+  read_node(self, id: NodeId, edit node: [Brick])
+  prefetch(self, id: NodeId)
+}
+
+// Here an id is an index into `nodes`.
+pub data Volume { places: Table, nodes: List<Node> }
+
+pub Volume is Cubes {
+  fn entries(self) -> read Table { @places }
+
+  inline fn read_node(self, id: NodeId, edit node: [Brick]) {
+    for k in 0..64 { node[k] = @nodes[id][k] }
   }
+
+  // A volume was just written, so it's in the cache.
+  inline fn prefetch(self, _id: NodeId) {}
 }
 
 // Returns a volume of no nodes.
 pub fn Volume.new() -> Volume {
-  Volume.filled(xyz.region_of_size(Xyz { x: 0, y: 0, z: 0 }), empty)
+  Volume {
+    places: Table { origin: xyz.zero, size: xyz.zero, ids: [] },
+    nodes: [[0; 64], [brick.full; 64]],
+  }
 }
 
 // Makes it an empty volume over another region, and keeps its memory.
 pub fn Volume.reset(edit self, region: Region) {
-  (@origin, @size) = (region.low, region.size())
-  @ids.clear()
-  @ids.grow_to(@size.x * @size.y * @size.z, empty)
+  size = region.size()
+  (@places.origin, @places.size) = (region.low, size)
+  @places.ids.clear()
+  @places.ids.grow_to(size.x * size.y * size.z, empty)
   @nodes.truncate(2)
 }
-
-pub fn Volume.region(self) -> Region {
-  Region { low: @origin, high: @origin.plus(@size).plus(Xyz { x: -1, y: -1, z: -1 }) }
-}
-
-pub inline fn Volume.index(self, node: Xyz) -> Int {
-  node.x - @origin.x + @size.x * (node.y - @origin.y + @size.y * (node.z - @origin.z))
-}
-
-pub fn Volume.brick_at(self, at: Xyz) -> Brick {
-  @nodes[@ids[@index(at.ancestor(1))]][brick.place_of(at)]
-}
-
-pub fn Volume.has(self, cube: Xyz) -> Bool { @brick_at(cube.ancestor(1)) & brick.bit_of(cube) != 0 }
 
 // Returns the id for a node's cubes, and only stores it if it's neither empty nor full.
 pub inline fn Volume.add_node(edit self, node: Node) -> NodeId {

@@ -3,6 +3,8 @@
 
 pub data Xyz { x: Int, y: Int, z: Int }
 
+pub const zero = Xyz { x: 0, y: 0, z: 0 }
+
 pub type Axis = x | y | z
 
 // Both corners are included. It's empty if low is above high on any axis.
@@ -30,14 +32,6 @@ pub inline fn Xyz.moved(self, axis: Axis, distance: Int) -> Xyz {
     :x => Xyz { ..self, x: @x + distance }
     :y => Xyz { ..self, y: @y + distance }
     :z => Xyz { ..self, z: @z + distance }
-  }
-}
-
-// Returns the region of this size that starts at the origin.
-pub fn region_of_size(size: Xyz) -> Region {
-  Region {
-    low: Xyz { x: 0, y: 0, z: 0 },
-    high: Xyz { x: size.x - 1, y: size.y - 1, z: size.z - 1 },
   }
 }
 
