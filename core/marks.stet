@@ -69,7 +69,24 @@ simd fn Marks.unshare(edit self, index: Int) -> NodeId {
   id
 }
 
-pub fn Marks.add_region(edit self, region: Region) { @change_region(region, true) }
+// A box of up to this many bricks is quicker to add a brick at a time than a node at a time.
+const few_bricks = 16
+
+pub fn Marks.add_region(edit self, region: Region) {
+  if region.is_empty() { return }
+
+  bricks = Region { low: region.low.ancestor(1), high: region.high.ancestor(1) }
+  size = bricks.size()
+  if size.x * size.y * size.z > few_bricks { return @change_region(region, true) }
+
+  for z in bricks.low.z..=bricks.high.z {
+    for y in bricks.low.y..=bricks.high.y {
+      for x in bricks.low.x..=bricks.high.x {
+        @add_to_brick(Xyz { x, y, z }, brick.overlap(Xyz { x, y, z }, region))
+      }
+    }
+  }
+}
 
 pub fn Marks.remove_region(edit self, region: Region) { @change_region(region, false) }
 

@@ -79,7 +79,10 @@ simd fn Tower.new(
   window: Region,
   edit space: Workspace,
 ) -> Tower {
+  size = window.size()
+  tiles = size.x * size.y
   var ids = List<RecordId>(), patches = List<Patch>()
+  ids.reserve_exact(tiles * size.z)
   for z in 0..=window.high.z by patch.height {
     part = Region {
       low: Xyz { ..window.low, z },
@@ -91,8 +94,6 @@ simd fn Tower.new(
     patches.push(Patch.new(space.obstacles, space.unsurveyed, edit ids))
   }
 
-  size = window.size()
-  tiles = size.x * size.y
   var skies = List<u32>(), grounds = List<Ground>(), reliefs = Map<Relief, u8>()
   for tile in 0..tiles {
     stack = Stack { patches, ids: ids[tile..], stride: tiles, height: size.z }
