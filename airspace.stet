@@ -92,7 +92,8 @@ pub fn Survey.blocked_by(self, cube: Cube) -> Cause? {
 pub type Airspace { frame: Frame, blocked: Pyramid }
 
 // Blocks every cube that's within the margin of an occupied or unsurveyed one on all three axes.
-// Space outside the map is unsurveyed, so its edges, floor and ceiling get the margin too.
+// Space outside the map is unsurveyed, so its edges, floor and ceiling get the margin too. The
+// work is shared among the cores.
 pub fn Survey.grow(self, margin: Margin) -> Airspace {
   reach = Xyz { x: margin.x, y: margin.y, z: margin.z }
   towers = tower.grown(@occupied, @unsurveyed, reach)
@@ -131,6 +132,7 @@ pub fn Airspace.first_obstruction(self, from: Point, to: Point) -> Obstruction? 
 
 // Says whether a segment has no obstruction, without working out which would be first.
 pub inline fn Airspace.is_clear(self, from: Point, to: Point) -> Bool {
+  // A search for a landing in sight may ask about thousands of columns from one blocked point.
   not @blocked.has(@frame.cube_in_grid(from)) and sweep.is_clear(@blocked, @frame, from, to)
 }
 

@@ -85,11 +85,6 @@ pub inline fn overlap(at: Xyz, region: Region) -> Brick {
     & between(:z, region.low.z - 4 * at.z, region.high.z - 4 * at.z)
 }
 
-// Returns the four cubes of a column, given its position on the cubes' own grid.
-pub inline fn column_of(x: Int, y: Int) -> Brick {
-  0x0001_0001_0001_0001 << ((x & 3) + 4 * (y & 3))
-}
-
 // Returns the bottom cube of each column that holds anything.
 pub inline fn shadow(cubes: Brick) -> Brick {
   claim every bit in 0..64 {

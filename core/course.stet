@@ -45,7 +45,8 @@ pub fn Gauge.of(layout: Frame) -> Gauge? {
 }
 
 // Cubes and slabs on the leading axis are counted in the direction of flight. If that's backward,
-// they start from the gauge's length. `first` and `last` take in every cube that's touched there.
+// they start from the far side of the grid, and `origin` is the position of the first. `first` and
+// `last` take in every cube that's touched on that axis.
 pub data Course {
   is_along_x: Bool,
   origin: Cubes,

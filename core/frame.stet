@@ -43,6 +43,7 @@ TooLarge is Shown {
 const max_bricks = 1 << 45
 
 // `reciprocal` is just over 2^63 divided by the side, which saves a division on every coordinate.
+// `lengths` has the map's, along x, y and z.
 pub type Frame { extent: Extent, pub readonly side: CubeSide, reciprocal: u64, lengths: [u64; 3] }
 
 pub fn Frame.new(extent: Extent, side: CubeSide) -> Frame {
@@ -113,8 +114,8 @@ pub fn Frame.on_grid(self, point: Point) -> Xyz {
 }
 
 // Returns the same in 2^32ths of a cube, for a point that the map holds. The whole cubes are exact,
-// and the rest is within one, and is 0 just if the point is on a face.
-pub inline fn Frame.in_cubes(self, point: Point) -> Xyz {
+// and the rest is 0 just if the point is on a face, since it's off by under 1 and a unit is over 8.
+inline fn Frame.in_cubes(self, point: Point) -> Xyz {
   Xyz { x: @length_in_cubes(point.x), y: @length_in_cubes(point.y), z: @length_in_cubes(point.z) }
 }
 
@@ -172,10 +173,4 @@ pub fn Frame.nearest_in_map(self, point: Point) -> Point {
     y: point.y.clamp(0, @extent.y * @side - 1),
     z: point.z.clamp(0, @extent.z * @side - 1),
   }
-}
-
-// Returns the point at a height in the middle of one of the map's columns. An odd side rounds down.
-pub fn Frame.middle_of_column(self, position: Xyz, height: Coordinate) -> Point {
-  cube = cube_of(position)
-  Point { x: cube.x * @side + @side / 2, y: cube.y * @side + @side / 2, z: height }
 }

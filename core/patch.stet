@@ -50,7 +50,7 @@ pub inline fn Patch.prefetch(self, id: RecordId) {
 // The nodes over one tile, from the bottom up. Its ids are `stride` apart.
 pub data Stack { patches: [Patch], ids: [RecordId], stride: Int, height: Int }
 
-// A node's sixteen bricks at one height.
+// A node's sixteen bricks at one height, which make one slice of a stack.
 pub type Storey = [Brick; 16]
 
 // The slices are counted from the bottom of the stack.

@@ -1,5 +1,8 @@
 // The blocked cubes, as bricks with levels of parent words above them. A parent's word is laid out
 // like a brick, and has a bit set for each child that holds anything. The top level is one word.
+//
+// It also keeps what the searches use to pass over most of that: a skyline, and the terrain under
+// it. A tile is the footprint of a node, and a block is four by four tiles.
 
 import ./brick { Brick }
 import ./course { Gauge }
@@ -12,7 +15,7 @@ import ./xyz { Xyz }
 
 // The size counts nodes. `ids` has each node's record in its patch, in the order of a Grid, and
 // `upper` has the levels from 2 up. The squares of `sky` are tiles, and those of `coarse_sky` are
-// four by four tiles. Each tile has a ground, and each tower a list of reliefs.
+// blocks. Each tile has a ground, and each tower a list of reliefs.
 pub type Pyramid {
   pub readonly size: Xyz,
   ids: List<RecordId>,

@@ -106,7 +106,7 @@ pub fn find(blocked: Pyramid, path: Segment) -> Xyz? {
   find_in(blocked, path, level, path.bounds.low.ancestor(level + 1))
 }
 
-// Does the same in one node of level 1.
+// Does the same in one node of level 1, without recursion.
 pub inline fn find_in_node(blocked: Pyramid, path: Segment, node: Xyz) -> Xyz? {
   id = blocked.id_of(node)
   records = blocked.patch_of(node)

@@ -47,3 +47,34 @@ test "long segments over a large map agree with a list of boxes" {
 
   expect 500 < clear_count < 2500
 }
+
+// The skyline is consulted in floats, which are coarsest far from the origin. Each cube here is in
+// a corner of its tile, so a segment that only grazes it from outside has no other reason to stop.
+test "no rounding lets a segment past a corner that it touches, on the longest map" (seed: u64) {
+  var rng = random.new(seed)
+  side = [2, 3, 499, 15_259][rng.below(4)]
+  is_along_x = rng.chance(0.5)
+  extent = if is_along_x { [32_766, 130, 70] } else { [130, 32_766, 70] }
+  at = extent.map(count => 16 * rng.between(1, count / 16 - 1) - rng.between(1, 2))
+  var survey = open_sky(extent[0], extent[1], extent[2], side)
+  survey.mark_occupied(cube(at[0], at[1], at[2]), cube(at[0], at[1], at[2]))
+  map = survey.grow(Margin.all(0))
+  for _ in 0..2000 {
+    // The segment goes through a corner, and ends there or as far beyond as it began before.
+    corner = at.map(n => (n + rng.below(2)) * side)
+    offset = [0, 1, 2].map(axis => {
+      room = min(corner[axis], extent[axis] * side - corner[axis]) - 1
+      rng.between(-room, room) / [1, 1, 30, 1000][rng.below(4)]
+    })
+
+    beyond = rng.below(2)
+    from = point(corner[0] - offset[0], corner[1] - offset[1], corner[2] - offset[2])
+    to = point(
+      corner[0] + beyond * offset[0],
+      corner[1] + beyond * offset[1],
+      corner[2] + beyond * offset[2],
+    )
+    expect map.first_obstruction(from, to)?.cube == cube(at[0], at[1], at[2])
+    expect not map.is_clear(to, from)
+  }
+}

@@ -4,7 +4,7 @@
 
 import airspace { Cause, Cube, CubeSide, Distance, Extent, Margin, Obstruction, Point }
 import /core/brick { Axis, Brick, Shift }
-import /core/frame { Coordinate, Frame, max_coordinate }
+import /core/frame { Coordinate, Count, max_coordinate }
 import /core/line { ChildSide, Run }
 import /core/xyz { Region, Xyz }
 
@@ -57,7 +57,7 @@ pub fn PlainAirspace.first_obstruction(self, from: Point, to: Point) -> Obstruct
   }
 
   hit = try first_hit(@blocked, Segment(@frame, from, to))
-  cube = frame.cube_of(hit.cube)
+  cube = cube_of(hit.cube)
   Obstruction {
     cube,
     cause: @blocked_by(cube) else panic("the walk only stops at a blocked cube"),
@@ -495,7 +495,7 @@ fn each_in_ring(home: Xyz, ring: Int, size: Xyz, visit: fn(Int, Int)) {
 // Returns the columns of a stack that are clear in these layers of cubes, as a brick's bottom
 // layer. It only reads the bricks that their parents say hold something.
 fn clear_columns(blocked: Pyramid, x: Int, y: Int, lowest: Int, highest: Int) -> Brick {
-  stack = brick.column_of(x, y)
+  stack = column_of(x, y)
   var clear = brick.bottom_layer
   for z in (lowest >> 4)..=(highest >> 4) {
     parent = Xyz { x: x >> 2, y: y >> 2, z }
@@ -511,4 +511,95 @@ fn clear_columns(blocked: Pyramid, x: Int, y: Int, lowest: Int, highest: Int) ->
   }
 
   clear
+}
+
+// Returns the four cubes of a column, given its position on the cubes' own grid.
+fn column_of(x: Int, y: Int) -> Brick { 0x0001_0001_0001_0001 << ((x & 3) + 4 * (y & 3)) }
+
+// The grid has a shell of one cube around the map, which is never surveyed.
+type Frame { extent: Extent, side: CubeSide }
+
+fn Frame.new(extent: Extent, side: CubeSide) -> Frame { Frame { extent, side } }
+
+// Returns how many bricks the map and its shell take along each axis.
+fn Frame.grid_size(self) -> Xyz {
+  size_for(Xyz { x: @extent.x + 2, y: @extent.y + 2, z: @extent.z + 2 })
+}
+
+// Returns a cube's position on the grid, or none if it's outside the map.
+fn Frame.position_of(self, cube: Cube) -> Xyz? {
+  if not (0 <= cube.x < @extent.x and 0 <= cube.y < @extent.y and 0 <= cube.z < @extent.z) {
+    return none
+  }
+
+  Xyz { x: cube.x + 1, y: cube.y + 1, z: cube.z + 1 }
+}
+
+// Returns the cube at a position on the grid, which may be in the shell.
+fn cube_of(position: Xyz) -> Cube {
+  Cube { x: position.x - 1, y: position.y - 1, z: position.z - 1 }
+}
+
+// Returns the cube that holds a point. For a point on a face, that's the higher of the two.
+fn Frame.cube_at(self, point: Point) -> Cube {
+  Cube { x: point.x.floor_div(@side), y: point.y.floor_div(@side), z: point.z.floor_div(@side) }
+}
+
+// Says whether the cube that holds a point is in the map.
+fn Frame.holds(self, point: Point) -> Bool {
+  0 <= point.x < @extent.x * @side
+    and 0 <= point.y < @extent.y * @side
+    and 0 <= point.z < @extent.z * @side
+}
+
+// Returns the part of a box that's in the map, given any two of its opposite corners.
+fn Frame.region_of(self, corner: Cube, opposite: Cube) -> Region {
+  x = clipped(corner.x, opposite.x, @extent.x)
+  y = clipped(corner.y, opposite.y, @extent.y)
+  z = clipped(corner.z, opposite.z, @extent.z)
+  Region { low: Xyz { x: x.0, y: y.0, z: z.0 }, high: Xyz { x: x.1, y: y.1, z: z.1 } }
+}
+
+// Returns the first and last grid positions of the cubes from a to b that are in 0..count.
+fn clipped(a: Int, b: Int, count: Count) -> (Int, Int) {
+  (min(a, b).clamp(0, count) + 1, max(a, b).clamp(-1, count - 1) + 1)
+}
+
+// Returns how far a point is from the grid's lowest corner, along each axis.
+fn Frame.on_grid(self, point: Point) -> Xyz {
+  Xyz { x: point.x + @side, y: point.y + @side, z: point.z + @side }
+}
+
+// Returns the cubes of the map and its shell that touch the box between two points.
+fn Frame.region_touched(self, a: Point, b: Point) -> Region {
+  x = @touched(a.x, b.x, @extent.x)
+  y = @touched(a.y, b.y, @extent.y)
+  z = @touched(a.z, b.z, @extent.z)
+  Region { low: Xyz { x: x.0, y: y.0, z: z.0 }, high: Xyz { x: x.1, y: y.1, z: z.1 } }
+}
+
+// Returns the lowest and highest layers of the grid that are touched between two heights.
+fn Frame.layers_touched(self, a: Coordinate, b: Coordinate) -> (Int, Int) {
+  @touched(a, b, @extent.z)
+}
+
+// Returns the first and last grid positions that are touched along one axis. A point on a face
+// touches the cubes on both sides of it.
+fn Frame.touched(self, a: Coordinate, b: Coordinate, count: Count) -> (Int, Int) {
+  (max(min(a, b).ceil_div(@side), 0), min(max(a, b).floor_div(@side), count) + 1)
+}
+
+// Returns the nearest point that the map holds.
+fn Frame.nearest_in_map(self, point: Point) -> Point {
+  Point {
+    x: point.x.clamp(0, @extent.x * @side - 1),
+    y: point.y.clamp(0, @extent.y * @side - 1),
+    z: point.z.clamp(0, @extent.z * @side - 1),
+  }
+}
+
+// Returns the point at a height in the middle of one of the map's columns. An odd side rounds down.
+fn Frame.middle_of_column(self, position: Xyz, height: Coordinate) -> Point {
+  cube = cube_of(position)
+  Point { x: cube.x * @side + @side / 2, y: cube.y * @side + @side / 2, z: height }
 }

@@ -123,6 +123,21 @@ fn any_town(edit rng: Rng) -> Twins {
   town
 }
 
+// These are around the sizes at which the skyline stops being used, or stops being kept.
+fn very_long_town(edit rng: Rng, axis: Int, length: Int) -> Twins {
+  var counts = [5, 5, 5]
+  counts[axis] = length
+  side = [2, 500, 500_000_000 / length][rng.below(3)]
+  var town = Twins.new(Extent { x: counts[0], y: counts[1], z: counts[2] }, side)
+  town.mark_surveyed(cube(0, 0, 0), cube(length, length, length))
+  for _ in 0..60 {
+    at = town.any_cube(edit rng)
+    town.mark_occupied(at, near(edit rng, at, 1))
+  }
+
+  town
+}
+
 fn any_margin(edit rng: Rng) -> Margin {
   var reach = [rng.below(4), rng.below(4), rng.below([1, 8, 18, 120][rng.below(4)])]
   rng.shuffle(edit reach)
@@ -185,4 +200,18 @@ test "landing columns are the ones found before tuning" (seed: u64) {
 
 fn is_favored(spot: Point, side: Int, rarity: Int) -> Bool {
   (spot.x / side * 7 + spot.y / side * 113) % rarity == 0
+}
+
+test "a very long or tall map answers as it did before tuning" {
+  (axis, length) = each((0, 32_766), (1, 32_767), (2, 4094), (2, 4095), (2, 66_000))
+  var rng = random.new(5)
+  town = very_long_town(edit rng, axis, length)
+  tuned = town.tuned.grow(Margin.all(0))
+  plain = town.plain.grow(Margin.all(0))
+  for _ in 0..200 {
+    (from, to) = town.any_segment(edit rng)
+    expect tuned.first_obstruction(from, to) == plain.first_obstruction(from, to)
+    expect tuned.nearest_landing(from, to.z, 40 * town.side)
+      == plain.nearest_landing(from, to.z, 40 * town.side)
+  }
 }
