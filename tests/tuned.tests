@@ -215,3 +215,25 @@ test "a very long or tall map answers as it did before tuning" {
       == plain.nearest_landing(from, to.z, 40 * town.side)
   }
 }
+
+// With a side of 2, every coordinate is on a face or in a middle, so most of these pass through
+// edges. They start near a face between nodes, where the sweep's order isn't the walk's.
+test "a tie between cubes is settled as it was before tuning" (seed: u64) {
+  var rng = random.new(seed)
+  var town = Twins.new(Extent { x: 72, y: 72, z: 24 }, 2)
+  town.mark_surveyed(cube(0, 0, 0), cube(71, 71, 23))
+  junction = cube([15, 19, 63][rng.below(3)], [15, 19, 63][rng.below(3)], [11, 15][rng.below(2)])
+  for _ in 0..150 {
+    at = near(edit rng, junction, 4)
+    town.mark_occupied(at, at)
+  }
+
+  tuned = town.tuned.grow(Margin.all(0))
+  plain = town.plain.grow(Margin.all(0))
+  for _ in 0..1500 {
+    from = town.point_on(edit rng, near(edit rng, junction, 2))
+    way = [0, 1, 2].map(_ => [0, 0, 3, -3, 6, -6][rng.below(6)])
+    to = point(from.x + way[0], from.y + way[1], from.z + way[2])
+    expect tuned.first_obstruction(from, to) == plain.first_obstruction(from, to)
+  }
+}
