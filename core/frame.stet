@@ -3,7 +3,6 @@
 // The grid has a shell of one cube around the map, which is never surveyed. So the map's edge is
 // grown and hit like any other blocked space, and the other modules need no case for it.
 
-import hint
 import ./grid
 import ./xyz { Region, Xyz }
 
@@ -148,7 +147,6 @@ pub inline fn Frame.region_touched(self, a: Point, b: Point) -> Region {
 }
 
 fn Frame.region_touched_anywhere(self, a: Point, b: Point) -> Region {
-  hint.no_inline()
   x = @touched(a.x, b.x, @extent.x)
   y = @touched(a.y, b.y, @extent.y)
   z = @touched(a.z, b.z, @extent.z)

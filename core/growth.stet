@@ -3,7 +3,6 @@
 // A box-shaped margin is the same as growing along each axis in turn. Along one axis, a node takes
 // in its own bricks and its two neighbors', shifted across their faces.
 
-import arrays
 import masks
 import ./brick { Axis, Brick, Shift }
 import ./volume { Cubes, Node, NodeId, Table, Volume }
@@ -78,7 +77,8 @@ simd fn spread(source: any Cubes, window: Region, axis: Axis, step: Int, edit ta
   nothing = Trio { before: volume.empty, own: volume.empty, after: volume.empty }
   var recent = [Outcome { trio: nothing, id: volume.empty }; 256]
   var line = [Brick(0); 192]
-  inflows = arrays.map([-3, -2, -1, 0, 1, 2, 3], distance => Inflow(axis, distance, min(step, 16)))
+  var inflows = [Inflow(axis, 0, 0); 7]
+  for k in 0..7 { inflows[k] = Inflow(axis, k - 3, min(step, longest_step)) }
 
   apart = step.ceil_div(16)
   var before = [volume.empty; run], own = [volume.empty; run], after = [volume.empty; run]

@@ -3,8 +3,7 @@
 // The same box often falls on many equal nodes, as along a wall or over level ground. Those share
 // the result, which is copied if one of them changes again.
 
-import arrays
-import ./brick { Brick }
+import ./brick { Axis, Brick }
 import ./store { Store }
 import ./volume { Cubes, Node, NodeId, Table }
 import ./xyz { Region, Xyz }
@@ -142,10 +141,9 @@ inline fn Marks.apply(edit self, index: Int, stroke: Stroke) {
 }
 
 inline fn Stroke.paint(self, edit node: Node) {
-  ends = arrays.map([0, 4, 8, 12, 16, 20], shift => Int((@box >> shift) & 15))
-  xs = arrays.map([0, 4, 8, 12], at => brick.between(:x, ends[0] - at, ends[1] - at))
-  ys = arrays.map([0, 4, 8, 12], at => brick.between(:y, ends[2] - at, ends[3] - at))
-  zs = arrays.map([0, 4, 8, 12], at => brick.between(:z, ends[4] - at, ends[5] - at))
+  xs = masks_along(:x, @box)
+  ys = masks_along(:y, @box >> 8)
+  zs = masks_along(:z, @box >> 16)
   ink = if @is_adding { brick.full } else { 0 }
   for row in 0..16 {
     in_row = ys[row & 3] & zs[row >> 2]
@@ -153,6 +151,14 @@ inline fn Stroke.paint(self, edit node: Node) {
       node[4 * row + x] ^= (node[4 * row + x] ^ ink) & in_row & xs[x]
     }
   }
+}
+
+// Returns the cubes between two ends, in each of a node's four bricks along an axis.
+inline fn masks_along(axis: Axis, ends: u32) -> [Brick; 4] {
+  (low, high) = (Int(ends & 15), Int((ends >> 4) & 15))
+  var cubes = [Brick(0); 4]
+  for k in 0..4 { cubes[k] = brick.between(axis, low - 4 * k, high - 4 * k) }
+  cubes
 }
 
 inline fn Marks.set(edit self, index: Int, id: NodeId) {

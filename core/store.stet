@@ -1,6 +1,5 @@
 // Nodes that can be changed, and that only take room for their bricks that are partly filled.
 
-import hint
 import masks
 import ./brick { Brick }
 import ./volume { Node, NodeId }
@@ -117,8 +116,7 @@ pub inline fn Store.add_to_brick(edit self, id: NodeId, bit: Int, added: Brick) 
   }
 }
 
-fn Store.insert(edit self, id: NodeId, bit: Int, cubes: Brick) {
-  hint.no_inline()
+simd fn Store.insert(edit self, id: NodeId, bit: Int, cubes: Brick) {
   var entry = @entries[id]
   count = entry.stored.count_ones()
   if count == room_for(entry.stored) {

@@ -3,7 +3,6 @@
 // A long segment is first held against the coarse skyline, and then against the tiles where that
 // leaves a doubt. Where it isn't in a tile's open sky, the nodes there are walked exactly.
 
-import hint
 import cpu/simd512
 import ./course { Course }
 import ./frame { Frame, Point }
@@ -26,8 +25,7 @@ pub inline fn first_hit(blocked: Pyramid, layout: Frame, from: Point, to: Point)
 }
 
 // Says whether a segment from inside the map touches no blocked cube.
-pub fn is_clear(blocked: Pyramid, layout: Frame, from: Point, to: Point) -> Bool {
-  hint.no_inline()
+pub inline fn is_clear(blocked: Pyramid, layout: Frame, from: Point, to: Point) -> Bool {
   match find(blocked, layout, from, to) {
     :clear => true
     :touches(_) => false

@@ -1,7 +1,6 @@
 // How high the columns of a tile reach under its open sky, which settles most landings without
 // reading a brick. A column's top is the layer just above its highest blocked cube there.
 
-import arrays
 import ./brick { Brick }
 import ./patch { Storey, Stack }
 
@@ -51,7 +50,7 @@ pub inline fn up_to(relief: Relief, rise: Int) -> Columns {
     }
   }
 
-  arrays.map(higher, columns => ~columns)
+  [~higher[0], ~higher[1], ~higher[2], ~higher[3]]
 }
 
 // Returns the columns that are in one layer of a slice of bricks.
@@ -130,5 +129,5 @@ inline fn relief_from(shaded: [Storey; 8], base: Int) -> Relief {
     }
   }
 
-  arrays.map([0, 1, 2, 3], place => columns_in(counts, place))
+  [columns_in(counts, 0), columns_in(counts, 1), columns_in(counts, 2), columns_in(counts, 3)]
 }
