@@ -5,8 +5,6 @@
 // they can rule a square out, but never decide that a cube is touched.
 
 import masks
-import cpu/simd
-import cpu/simd512
 import ./frame { Frame, Point }
 import ./skyline { Skyline }
 import ./xyz { Xyz }
@@ -142,8 +140,6 @@ inline fn Course.position(self, slab: i32, shift: Int) -> i32 {
 // Returns a bit for each of up to sixteen slabs of blocks, from `first` on, in which the course may
 // leave the open sky.
 pub simd fn Course.doubtful_blocks(self, sky: Skyline, first: Cubes) -> u32 {
-  simd512.enable()
-  simd.enable_gathers()
   width = i32(Cubes(sky.width))
   (along, across) = if @is_along_x { (i32(1), width) } else { (width, i32(1)) }
   last = i32(@last >> 6)
@@ -182,7 +178,6 @@ pub data Tiles {
 
 // Looks at up to eight slabs of tiles, from `first` on. Returns none if one has three tiles.
 pub inline fn Course.tiles(self, sky: Skyline, first: Cubes) -> Tiles? {
-  simd.enable_gathers()
   width = i32(Cubes(sky.width))
   (along, across) = if @is_along_x { (i32(1), width) } else { (width, i32(1)) }
   last = i32(@last >> 4)

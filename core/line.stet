@@ -1,7 +1,6 @@
 // Which of a node's sixty-four children a segment's line touches, if it went on forever both ways.
 
 import masks
-import cpu/simd512
 import ./brick { Brick, coordinate, has }
 import ./frame { max_coordinate }
 
@@ -28,7 +27,6 @@ pub simd fn crossed_children(x: Run, y: Run, z: Run, side: ChildSide) -> Brick {
         and is_crossed(y, coordinate(bit, :y), z, coordinate(bit, :z), side))
   }
 
-  simd512.enable()
   brick.extruded(crossed_squares(x, y, side), :z)
     & brick.extruded(crossed_squares(x, z, side), :y)
     & brick.extruded(crossed_squares(y, z, side), :x)

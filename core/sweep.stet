@@ -3,7 +3,6 @@
 // A long segment is first held against the coarse skyline, and then against the tiles where that
 // leaves a doubt. Where it isn't in a tile's open sky, the nodes there are walked exactly.
 
-import cpu/simd512
 import ./course { Course }
 import ./frame { Frame, Point }
 import ./pyramid { Pyramid }
@@ -68,7 +67,6 @@ simd fn find_in_tiles(
   way: Course,
   first: Int,
 ) -> Finding {
-  simd512.enable()
   tiles = way.tiles(blocked.sky, first) else return :unsuited
   if tiles.in_doubt == 0 { return :clear }
 
