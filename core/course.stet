@@ -6,7 +6,7 @@
 
 import masks
 import ./frame { Frame, Point }
-import ./skyline { Skyline }
+import ./skyline { Blocks, Skyline }
 import ./xyz { Xyz }
 
 // The estimates are only fine enough on a grid of up to this many cubes.
@@ -21,6 +21,8 @@ const steepest: F32 = 16.0
 pub type Gauge { cubes_per_unit: F32, error: F32, length: Cubes, top_layer: Cubes }
 
 type Cubes = Int where 0 <= it <= widest
+
+type Place = Int where 0 <= it <= widest * widest / 64
 
 // Returns none if the map isn't suited to estimates.
 pub fn Gauge.of(layout: Frame) -> Gauge? {
@@ -124,9 +126,6 @@ inline fn Course.span(self, slab: i32, shift: Int) -> Span {
 // The slack can take an estimate under the grid, where there's nothing to touch.
 inline fn cube_at(estimate: F32) -> i32 { i32(estimate.to_int_clamped(0, widest)) }
 
-// A diagonal through the corners of squares touches a third, between those two.
-inline fn Span.is_too_wide(self) -> Bool { max(@enters, @leaves) - min(@enters, @leaves) > 1 }
-
 inline fn is_in_sky(square: u32, lowest: i32, highest: i32) -> Bool {
   (lowest >= i32(square & 0xffff)) & (highest < i32(square >> 16))
 }
@@ -139,29 +138,27 @@ inline fn Course.position(self, slab: i32, shift: Int) -> i32 {
 
 // Returns a bit for each of up to sixteen slabs of blocks, from `first` on, in which the course may
 // leave the open sky.
-pub simd fn Course.doubtful_blocks(self, sky: Skyline, first: Cubes) -> u32 {
+pub simd fn Course.doubtful_blocks(self, sky: Blocks, first: Cubes) -> u32 {
   width = i32(Cubes(sky.width))
   (along, across) = if @is_along_x { (i32(1), width) } else { (width, i32(1)) }
+  paired = i32(Place(if @is_along_x { 2 * sky.count } else { sky.count }))
   last = i32(@last >> 6)
 
-  var lowest = [i32(0); 16], highest = [i32(0); 16], is_too_wide = [i32(0); 16]
-  var entries = [i32(0); 16], exits = [i32(0); 16]
+  var lowest = [i32(0); 16], highest = [i32(0); 16], turns = [i32(0); 16]
+  var places = [i32(0); 16], squares = [u32(0); 16]
   for k in 0..16 {
     slab = min(i32(first + k), last)
     span = @span(slab, 6)
-    row = @position(slab, 6) * along
-    (lowest[k], highest[k], is_too_wide[k]) =
-      (span.lowest, span.highest, i32(Int(span.is_too_wide())))
-    (entries[k], exits[k]) = (row + span.enters * across, row + span.leaves * across)
+    side = min(span.enters, span.leaves)
+    turn = max(span.enters, span.leaves) - side
+    (lowest[k], highest[k], turns[k]) = (span.lowest, span.highest, turn)
+    places[k] = @position(slab, 6) * along + side * across + if turn == 0 { 0 } else { paired }
   }
 
-  var at_entry = [u32(0); 16], at_exit = [u32(0); 16]
-  for k in 0..16 { at_entry[k] = sky.squares[entries[k]] }
-  for k in 0..16 { at_exit[k] = sky.squares[exits[k]] }
+  for k in 0..16 { squares[k] = sky.squares[places[k]] }
   masks.bitmask_x16(k => {
-    is_clear =
-      is_in_sky(at_entry[k], lowest[k], highest[k]) & is_in_sky(at_exit[k], lowest[k], highest[k])
-    (i32(first + k) <= last) & ((not is_clear) | (is_too_wide[k] != 0))
+    is_clear = is_in_sky(squares[k], lowest[k], highest[k]) & (turns[k] <= 1)
+    (i32(first + k) <= last) & (not is_clear)
   })
 }
 
@@ -176,7 +173,8 @@ pub data Tiles {
   in_doubt: u32,
 }
 
-// Looks at up to eight slabs of tiles, from `first` on. Returns none if one has three tiles.
+// Looks at up to eight slabs of tiles, from `first` on. Returns none if one has three tiles, as it
+// does if a diagonal goes through their corners.
 pub inline fn Course.tiles(self, sky: Skyline, first: Cubes) -> Tiles? {
   width = i32(Cubes(sky.width))
   (along, across) = if @is_along_x { (i32(1), width) } else { (width, i32(1)) }

@@ -8,14 +8,13 @@ import ./brick { Brick }
 import ./course { Gauge }
 import ./grid { Grid }
 import ./patch { Patch, RecordId }
-import ./skyline { Skyline }
+import ./skyline { Blocks, Skyline }
 import ./terrain { Ground, Relief }
 import ./tower { Tower }
 import ./xyz { Xyz }
 
 // The size counts nodes. `ids` has each node's record in its patch, in the order of a Grid, and
-// `upper` has the levels from 2 up. The squares of `sky` are tiles, and those of `coarse_sky` are
-// blocks. Each tile has a ground, and each tower a list of reliefs.
+// `upper` has the levels from 2 up. Each tile has a ground, and each tower a list of reliefs.
 pub type Pyramid {
   pub readonly size: Xyz,
   ids: List<RecordId>,
@@ -24,7 +23,7 @@ pub type Pyramid {
   upper: List<Grid>,
   pub readonly gauge: Gauge?,
   pub readonly sky: Skyline,
-  pub readonly coarse_sky: Skyline,
+  pub readonly coarse_sky: Blocks,
   grounds: List<Ground>,
   coarse_grounds: List<Ground>,
   reliefs: List<List<Relief>>,
@@ -69,7 +68,7 @@ pub fn Pyramid.new(size: Xyz, gauge: Gauge?, take towers: List<Tower>) -> Pyrami
 
   upper.push(top)
   sky = Skyline { width: size.x, squares: skies }
-  coarse_sky = sky.coarser()
+  coarse_sky = Blocks(sky)
   Pyramid {
     size,
     ids,

@@ -47,19 +47,34 @@ inline fn unpacked(square: u32) -> Sky {
 
 pub inline fn Skyline.at(self, x: Int, y: Int) -> Sky { unpacked(@squares[x + @width * y]) }
 
-// Returns the sky that each four by four squares have in common.
-pub fn Skyline.coarser(self) -> Skyline {
-  depth = @squares.size / @width
-  width = @width.ceil_div(4)
-  everything = Sky { floor: 0, ceiling: u16.max_value() }
-  var squares = List.filled(width * depth.ceil_div(4), everything.packed())
+// Returns the sky that two squares have in common.
+fn common(a: u32, b: u32) -> u32 {
+  (one, other) = (unpacked(a), unpacked(b))
+  Sky { floor: max(one.floor, other.floor), ceiling: min(one.ceiling, other.ceiling) }.packed()
+}
+
+// The skyline of `count` blocks of four by four tiles. After those, `squares` has what each block
+// has in common with the next along x, and then with the next along y. So one load answers for a
+// segment that crosses from one to the other.
+pub data Blocks { width: Size, count: Size, squares: List<u32> }
+
+pub fn Blocks.new(tiles: Skyline) -> Blocks {
+  depth = tiles.squares.size / tiles.width
+  width = tiles.width.ceil_div(4)
+  count = width * depth.ceil_div(4)
+  var squares = List.filled(3 * count, Sky { floor: 0, ceiling: u16.max_value() }.packed())
   for y in 0..depth {
-    for x in 0..@width {
-      edit square = squares[x / 4 + width * (y / 4)]
-      (a, b) = (unpacked(square), @at(x, y))
-      square = Sky { floor: max(a.floor, b.floor), ceiling: min(a.ceiling, b.ceiling) }.packed()
+    for x, square in tiles.squares.chunk(y, tiles.width) {
+      edit block = squares[x / 4 + width * (y / 4)]
+      block = common(block, square)
     }
   }
 
-  Skyline { width, squares }
+  // The last along an axis has no next, so its pair is never read.
+  for i in 0..count - 1 { squares[count + i] = common(squares[i], squares[i + 1]) }
+  for i in 0..count - width {
+    squares[2 * count + i] = common(squares[i], squares[i + width])
+  }
+
+  Blocks { width, count, squares }
 }
