@@ -36,7 +36,7 @@ demo/main.stet is a longer example, which also draws its map. Build it with `ste
 | `survey.mark_occupied(corner, opposite)` | Records a box of occupied cubes. |
 | `survey.mark_wire(from, to)` | Occupies every cube that a segment touches. |
 | `survey.cube_at(point)` | Returns the cube that holds a point. |
-| `survey.grow(margin)` | Returns an `Airspace`, which never changes. The margin is in cubes, and may differ on each axis. |
+| `survey.grow(margin)` | Returns an `Airspace`, which never changes. The margin is in cubes, and may differ on each axis. It uses all the cores. |
 | `map.first_obstruction(from, to)` | Returns the first blocked cube, its cause and how far along the segment it is, or none. |
 | `map.is_clear(from, to)` | Says whether there's no obstruction. |
 | `map.nearest_landing(from, down_to, reach)` | Returns the foot of the nearest column that's clear from the drone's height to `down_to`, or none. It doesn't check the way there. |
@@ -49,18 +49,24 @@ demo/main.stet is a longer example, which also draws its map. Build it with `ste
 - **Coordinates go up to ±500,000,000,** which is 500 km in millimeters. A larger one panics, so pass numbers from outside through `Coordinate.of`. A map that reaches further fails with `TooLarge`.
 
 ## Speed and memory
-bench/main.stet times a generated town of 2 km by 2 km by 128 m, in cubes of one meter. Build it with `stet build bench/main.stet -o tmp/bench`, and run `tmp/bench`. These are rough figures for one core of a Xeon server.
+bench/deliveries times a batch of deliveries over a generated town of 2 km by 2 km by 150 m, in half-meter cubes. Build it with `stet build bench/deliveries/main.stet -o tmp/deliveries`, and run `tmp/deliveries`. These are rough figures for a shared Xeon server, where runs differ by a fifth. Growing uses its four cores, and everything else uses one.
 
-| Job | Speed |
+| Job | Time |
 |-|-|
-| Growing 512 million cubes by 2 | 0.3 s |
-| Segments of 20 m, among buildings | 2,500,000 a second |
-| Segments of 200 m, among buildings | 900,000 a second |
-| Segments of 1 km, above most of them | 700,000 a second |
-| Landing columns | 500,000 a second |
-| Searching the whole map, when no column is clear | 300 a second, so give a `reach` |
+| Marking 41,600 boxes, 3,000 wires and 5 million single cubes | 0.2 s |
+| Growing 4.8 billion cubes, twice | 0.15 s, or 0.4 s on one core |
+| 5 million first obstructions | 1.5 s |
+| 5 million checks | 1.4 s |
+| 450,000 landing columns | 0.6 s |
+| 50,000 landing columns in sight of the drone | 0.5 s |
+| All of it | 4.3 s, and a peak of 58 MB |
 
-A `Survey` and an `Airspace` each take two bits a cube, whatever they hold, and growing needs one more while it runs. That town peaks at about 300 MB, and one of 10 km by 10 km at 7 GB. A map that's larger than the machine's memory stops the program.
+bench/main.stet times single kinds of call on a simpler town. There a search of the whole map, when no column is clear, takes 0.2 ms, and it grows with the map's area, so give a `reach`.
+
+- **Memory follows the surfaces in a map.** Empty and full space takes 8 bytes for each 4,096 cubes in a `Survey`, and about 2 in an `Airspace`. That town's survey takes about 25 MB, and each grown map 18 MB. A map that's larger than the machine's memory stops the program.
+- **Mark nearby cubes together,** as a scan gives them. Cubes that are scattered over the whole map take about ten times as long each.
+- **Segments are quickest under one open sky.** For each 16 by 16 columns, the map keeps the tallest band of heights that's clear, and only reads bricks outside it. A segment that leaves the map doesn't use that, and nor does a map of over 32,766 cubes on a side or 4,094 high. Those get the same answers from the parent words alone.
+- **`nearest_landing_where` may ask about every clear column in reach,** if it accepts none.
 
 ## What's proved and what's tested
 These are proved for every input, about one word at a time:
@@ -68,8 +74,12 @@ These are proved for every input, about one word at a time:
 - The mask for a box has exactly the cubes in the box.
 - A shift moves each cube that stays in its brick by exactly its distance, and nothing wraps around.
 - Of a word's cubes, the one that's picked first is one of them, and no other is as early on every axis.
-- Flattening a brick for the landing search marks exactly the columns that hold something.
+- Flattening a brick marks exactly the columns that hold something. A landing search only does that where the heights of columns can't answer.
 
-It's also proved that recording a surveyed box leaves the occupied cubes as they were, and that the walk down through the levels ends.
+It's also proved that recording a surveyed box leaves the occupied cubes as they were, and that the recursive walks down through the levels end.
 
-Joining words into a map is only tested, and so are the package's promises as a whole: that a segment which touches a blocked cube is never called clear, that unsurveyed space is blocked, that margins are exact across brick faces, and that the obstruction is the first and the landing column the nearest. The tests compare generated maps with a plain version that tries every cube (tests/model.tests), on segments that often graze an edge or a corner. They also compare a map of 23 million cubes with a list of boxes. Most indexes and sums are checked at run time.
+Joining words into a map is only tested, and so are the package's promises as a whole: that a segment which touches a blocked cube is never called clear, that unsurveyed space is blocked, that margins are exact across brick faces, and that the obstruction is the first and the landing column the nearest. That includes the shortcuts that most answers come from: the sparse storage, the band of open sky, the estimates in floats that say whether a segment stays in it, and the heights of columns that a landing search reads in place of bricks. Most indexes and sums are checked at run time.
+
+- Small generated maps are compared with a model that tries every cube (tests/model.tests), on segments that often graze an edge or a corner. A map of 23 million cubes is compared with a list of boxes.
+- Larger ones are compared with the package as it was before it was tuned (tests/plain.tests), down to which cube is reported in a tie. So is the whole batch of deliveries, by digests of its answers.
+- Segments through a single corner are tried on the longest map that the estimates are used for.
