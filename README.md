@@ -71,7 +71,7 @@ bench/main.stet times single kinds of call on a simpler town. There a search of 
 ## What's proved and what's tested
 These are proved for every input, about one word at a time:
 - The mask for a line has every cube that the line touches, even at a corner. It's exactly the cubes whose outline the line crosses when seen along all three axes, and its products never overflow. That's given the line's offset from the word's corner, whose range is checked on every call.
-- The mask for a box has exactly the cubes in the box.
+- The mask for a box has exactly the cubes in the box. Marking a large box joins the masks for its three axes by other code, which is only tested.
 - A shift moves each cube that stays in its brick by exactly its distance, and nothing wraps around.
 - Of a word's cubes, the one that's picked first is one of them, and no other is as early on every axis.
 - Flattening a brick marks exactly the columns that hold something. A landing search only does that where the heights of columns can't answer.
