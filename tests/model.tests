@@ -6,6 +6,7 @@ import airspace { Cause, Cube, Extent, Margin, Point }
 // Both corners are included.
 pub data Block { corner: Cube, opposite: Cube }
 
+// A wire is in `occupied` as the single cubes that it touches.
 pub data Model { extent: Extent, side: Int, surveyed: List<Block> = [], occupied: List<Block> = [] }
 
 pub fn cube(x: Int, y: Int, z: Int) -> Cube { Cube { x, y, z } }
@@ -14,7 +15,7 @@ pub fn point(x: Int, y: Int, z: Int) -> Point { Point { x, y, z } }
 
 fn is_between(n: Int, a: Int, b: Int) -> Bool { a <= n <= b or b <= n <= a }
 
-fn Block.has(self, at: Cube) -> Bool {
+pub fn Block.has(self, at: Cube) -> Bool {
   is_between(at.x, @corner.x, @opposite.x)
     and is_between(at.y, @corner.y, @opposite.y)
     and is_between(at.z, @corner.z, @opposite.z)
@@ -38,6 +39,34 @@ pub fn Model.cubes(self) -> List<Cube> {
 
 pub fn Model.is_in_map(self, at: Cube) -> Bool {
   0 <= at.x < @extent.x and 0 <= at.y < @extent.y and 0 <= at.z < @extent.z
+}
+
+pub fn Model.whole(self) -> Block {
+  Block { corner: cube(0, 0, 0), opposite: cube(@extent.x - 1, @extent.y - 1, @extent.z - 1) }
+}
+
+pub fn Model.mark_wire(edit self, from: Point, to: Point) {
+  // A box that the wire touches is halved until it's a single cube.
+  var boxes: List<Block> = [@whole()]
+  while boxes.pop() is some(box) {
+    if first_touch_of_block(from, to, box, @side) is none { continue }
+    (low, high) = (box.corner, box.opposite)
+    if low.x < high.x {
+      x = (low.x + high.x) / 2
+      boxes.push(Block { corner: low, opposite: Cube { ..high, x } })
+      boxes.push(Block { corner: Cube { ..low, x: x + 1 }, opposite: high })
+    } else if low.y < high.y {
+      y = (low.y + high.y) / 2
+      boxes.push(Block { corner: low, opposite: Cube { ..high, y } })
+      boxes.push(Block { corner: Cube { ..low, y: y + 1 }, opposite: high })
+    } else if low.z < high.z {
+      z = (low.z + high.z) / 2
+      boxes.push(Block { corner: low, opposite: Cube { ..high, z } })
+      boxes.push(Block { corner: Cube { ..low, z: z + 1 }, opposite: high })
+    } else {
+      @occupied.push(box)
+    }
+  }
 }
 
 pub fn Model.blocked_by(self, at: Cube) -> Cause? {
