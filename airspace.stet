@@ -77,9 +77,11 @@ pub inline fn Survey.mark_occupied(edit self, corner: Cube, opposite: Cube) {
   }
 }
 
-// Records a straight wire, which occupies every cube that it touches, even at a corner.
+// Records a straight wire, which occupies every cube that it touches, even at a corner. A part
+// that lies outside the map is left out.
 pub fn Survey.mark_wire(edit self, from: Point, to: Point) {
-  wire.draw(edit @occupied, Segment(@frame, from, to))
+  path = Segment(@frame, from, to)
+  wire.draw(edit @occupied, Segment { ..path, bounds: path.bounds.within(@frame.inside_shell()) })
 }
 
 // Returns why a cube is blocked, or none if it's clear.

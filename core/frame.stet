@@ -67,6 +67,11 @@ pub fn Frame.grid_size(self) -> Xyz {
   grid.size_for(Xyz { x: @extent.x + 2, y: @extent.y + 2, z: @extent.z + 2 })
 }
 
+// Returns the positions of the map's own cubes.
+pub fn Frame.inside_shell(self) -> Region {
+  Region { low: Xyz { x: 1, y: 1, z: 1 }, high: Xyz { x: @extent.x, y: @extent.y, z: @extent.z } }
+}
+
 // Returns a cube's position on the grid, or none if it's outside the map.
 pub fn Frame.position_of(self, cube: Cube) -> Xyz? {
   if not (0 <= cube.x < @extent.x and 0 <= cube.y < @extent.y and 0 <= cube.z < @extent.z) {

@@ -1,6 +1,6 @@
 // The package as it was before it was tuned: dense grids, and one walk for every segment. Unlike
 // model.tests, it's quick enough for maps of millions of cubes, and it says which cube is reported
-// in a tie. Leave it as it is when the package changes.
+// in a tie. Leave it as it is when the package changes, unless the two share a bug.
 
 import airspace { Cause, Cube, CubeSide, Distance, Extent, Margin, Obstruction, Point }
 import /core/brick { Axis, Brick, Shift }
@@ -28,7 +28,10 @@ pub fn PlainSurvey.mark_occupied(edit self, corner: Cube, opposite: Cube) {
 }
 
 pub fn PlainSurvey.mark_wire(edit self, from: Point, to: Point) {
-  draw(edit @occupied, Segment(@frame, from, to))
+  path = Segment(@frame, from, to)
+  (x, y, z) = (@frame.extent.x, @frame.extent.y, @frame.extent.z)
+  in_map = Region { low: Xyz { x: 1, y: 1, z: 1 }, high: Xyz { x, y, z } }
+  draw(edit @occupied, Segment { ..path, bounds: path.bounds.within(in_map) })
 }
 
 pub fn PlainSurvey.blocked_by(self, cube: Cube) -> Cause? {

@@ -1,4 +1,4 @@
-import airspace { Cube, Extent, Point }
+import airspace { Cube, Extent, Margin, Point }
 import random
 import ./model { Model, cube, first_touch, point }
 import ./worlds { any_segment, any_world, open_sky }
@@ -49,4 +49,12 @@ test "a wire occupies exactly the cubes that it touches, and erases nothing" (se
         == if is_marked { :obstacle } else { world.survey.blocked_by(at) }
     }
   }
+}
+
+// Each wire runs along the map's side, in the cubes just outside it.
+test "the part of a wire that's outside the map isn't grown as an obstacle" {
+  (y, beside) = each((-5, 0), (85, 7))
+  var survey = open_sky(8, 8, 8)
+  survey.mark_wire(point(5, y, 45), point(75, y, 45))
+  expect survey.grow(Margin.all(1)).blocked_by(cube(4, beside, 4)) == :unsurveyed
 }
