@@ -2,7 +2,7 @@
 // segments can be compared with a list of those.
 
 import airspace { Margin }
-import random
+import random { Rng }
 import ./model { Block, cube, first_touch_of_block, point }
 import ./worlds { from_to, open_sky }
 
@@ -50,11 +50,7 @@ test "long segments over a large map agree with a list of boxes" {
 
 // The skyline is consulted in floats, which are coarsest far from the origin. Each cube here is in
 // a corner of its tile, so a segment that only grazes it from outside has no other reason to stop.
-test "no rounding lets a segment past a corner that it touches, on the longest map" (seed: u64) {
-  var rng = random.new(seed)
-  side = [2, 3, 499, 15_259][rng.below(4)]
-  is_along_x = rng.chance(0.5)
-  extent = if is_along_x { [32_766, 130, 70] } else { [130, 32_766, 70] }
+fn graze_a_cube(edit rng: Rng, extent: [Int; 3], side: Int) {
   at = extent.map(count => 16 * rng.between(1, count / 16 - 1) - rng.between(1, 2))
   var survey = open_sky(extent[0], extent[1], extent[2], side)
   survey.mark_occupied(cube(at[0], at[1], at[2]), cube(at[0], at[1], at[2]))
@@ -77,4 +73,24 @@ test "no rounding lets a segment past a corner that it touches, on the longest m
     expect map.first_obstruction(from, to)?.cube == cube(at[0], at[1], at[2])
     expect not map.is_clear(to, from)
   }
+}
+
+test "no rounding lets a segment past a corner that it touches, on the longest map" (seed: u64) {
+  var rng = random.new(seed)
+  side = [2, 3, 499, 15_259][rng.below(4)]
+  graze_a_cube(edit rng, if rng.chance(0.5) { [32_766, 130, 70] } else { [130, 32_766, 70] }, side)
+}
+
+// Here many segments are steep, which magnifies an error along the ground.
+test "no rounding lets a segment past a corner that it touches, on the tallest map" (seed: u64) {
+  var rng = random.new(seed)
+  side = [2, 3, 499, 122_129][rng.below(4)]
+  graze_a_cube(edit rng, if rng.chance(0.5) { [500, 40, 4094] } else { [40, 500, 4094] }, side)
+}
+
+test "no rounding lets a segment past a corner that it touches, on a map that's both" {
+  set_time_limit(120s)
+  var rng = random.new(8)
+  (extent, side) = each(([32_766, 40, 4094], 15_259), ([40, 32_766, 4094], 3))
+  graze_a_cube(edit rng, extent, side)
 }
