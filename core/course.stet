@@ -4,10 +4,13 @@
 // on. Many slabs are worked out at once, in floats. The estimates always err on the wide side, so
 // they can rule a square out, but never decide that a cube is touched.
 
+part proofs/course, proofs/spans
+
 import masks
-import ./frame { Frame, Point }
+import ./contact { Contact, is_in_layer, is_on_segment }
+import ./frame { CubeSide, Frame, Point }
 import ./skyline { Blocks, Skyline }
-import ./xyz { Xyz }
+import ./xyz { Cell, Xyz }
 
 // The estimates are only fine enough on a grid of up to this many cubes.
 const widest = 32_768
@@ -24,8 +27,19 @@ type Cubes = Int where 0 <= it <= widest
 
 type Place = Int where 0 <= it <= widest * widest / 64
 
+pub spec fn Gauge.suits(self, layout: Frame) -> Bool {
+  identical(@cubes_per_unit, 1.0 / F32(layout.side))
+    and layout.side <= frame.max_coordinate / 3
+    and max(layout.extent.x, layout.extent.y) + 2 <= @length
+    and @length % 64 == 0
+    and layout.extent.z + 1 <= @top_layer < tallest
+    and is_covered(F64(max(@length, @top_layer + 1)) + 500.0, @error)
+}
+
 // Returns none if the map isn't suited to estimates.
 pub fn Gauge.of(layout: Frame) -> Gauge? {
+  claim if result is some(gauge) { gauge.suits(layout) }
+
   bricks = layout.grid_size()
   length = (4 * max(bricks.x, bricks.y)).round_up(64)
   if length > widest or 4 * bricks.z > tallest { return none }
@@ -33,9 +47,10 @@ pub fn Gauge.of(layout: Frame) -> Gauge? {
   // A map of the very largest cubes is a single brick, and is too small to walk by nodes.
   if layout.side > frame.max_coordinate / 3 { return none }
 
-  // No float below is over this bound, so each step rounds by at most 2^-24 of it. No estimate
-  // takes in more than 16 such errors, and this allows for 32.
+  // No float below is over this bound, so each step rounds by at most 2^-24 of it. This allows for
+  // 32 such errors, and `course_covers` proves that no estimate takes in more.
   bound = max(length, 4 * bricks.z) + 1024
+  proof error_covers(bound - 1024)
   Gauge {
     cubes_per_unit: 1.0 / F32(layout.side),
     error: F32(bound) / F32(1 << 19),
@@ -107,6 +122,10 @@ pub inline fn Course.new(gauge: Gauge, layout: Frame, from: Point, to: Point) ->
 // layers.
 data Span { enters: i32, leaves: i32, lowest: i32, highest: i32 }
 
+spec fn Span.has(self, square: Int, layer: Int) -> Bool {
+  min(@enters, @leaves) <= square <= max(@enters, @leaves) and @lowest <= layer <= @highest
+}
+
 // The squares are 2^shift cubes wide.
 inline fn Course.span(self, slab: i32, shift: Int) -> Span {
   width = F32(1 << shift)
@@ -121,6 +140,25 @@ inline fn Course.span(self, slab: i32, shift: Int) -> Span {
     lowest: cube_at((if up_near < up_far { up_near } else { up_far }) - @up.slack),
     highest: cube_at((if up_near > up_far { up_near } else { up_far }) + @up.slack),
   }
+}
+
+// Counts a cube's position on the leading axis in the direction of flight.
+pub spec fn Course.along(self, cube: Cell) -> Int {
+  lead = if @is_along_x { cube.x } else { cube.y }
+  if @origin == 0 { lead } else { @origin - lead }
+}
+
+// Says whether the estimates take in a cube, both in its slab of tiles and in its slab of blocks.
+pub spec fn Course.covers(self, cube: Cell) -> Bool {
+  along = @along(cube)
+  aside = if @is_along_x { cube.y } else { cube.x }
+  (@origin == 0 or @origin % 64 == 63)
+    and cube.x >= 0
+    and cube.y >= 0
+    and 0 <= cube.z <= @top_layer
+    and @first <= along <= @last
+    and @span(i32(along >> 4), 4).has(aside >> 4, cube.z)
+    and @span(i32(along >> 6), 6).has(aside >> 6, cube.z)
 }
 
 // The slack can take an estimate under the grid, where there's nothing to touch.

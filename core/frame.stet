@@ -43,7 +43,16 @@ const max_bricks = 1 << 45
 
 // `reciprocal` is just over 2^63 divided by the side, which saves a division on every coordinate.
 // `lengths` has the map's, along x, y and z.
-pub type Frame { extent: Extent, pub readonly side: CubeSide, reciprocal: u64, lengths: [u64; 3] }
+pub type Frame {
+  pub readonly extent: Extent,
+  pub readonly side: CubeSide,
+  reciprocal: u64,
+  lengths: [u64; 3],
+}
+  claim @lengths[0] == @extent.x * @side <= max_coordinate
+  claim @lengths[1] == @extent.y * @side <= max_coordinate
+  claim @lengths[2] == @extent.z * @side <= max_coordinate
+  claim @reciprocal == (1 << 63) / @side + 1
 
 pub fn Frame.new(extent: Extent, side: CubeSide) -> Frame {
   if max(extent.x, max(extent.y, extent.z)) > max_coordinate / side {
@@ -91,8 +100,16 @@ pub fn Frame.cube_at(self, point: Point) -> Cube {
   Cube { x: point.x.floor_div(@side), y: point.y.floor_div(@side), z: point.z.floor_div(@side) }
 }
 
+pub spec fn Frame.contains(self, point: Point) -> Bool {
+  0 <= point.x < @extent.x * @side
+    and 0 <= point.y < @extent.y * @side
+    and 0 <= point.z < @extent.z * @side
+}
+
 // Says whether the cube that holds a point is in the map.
 pub inline fn Frame.holds(self, point: Point) -> Bool {
+  claim result == @contains(point)
+
   // A negative coordinate wraps to more than any length, so one comparison tests both ends.
   (u64.wrap(point.x) < @lengths[0])
     & (u64.wrap(point.y) < @lengths[1])

@@ -67,3 +67,6 @@ pub fn Region.enclosing_level(self) -> Size {
   differing = (@low.x ^ @high.x) | (@low.y ^ @high.y) | (@low.z ^ @high.z)
   (differing >> 2).bit_width().ceil_div(2)
 }
+
+// A position in a claim, where no sum can overflow.
+pub spec data Cell { x: Int, y: Int, z: Int }
