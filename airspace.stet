@@ -2,7 +2,10 @@
 
 pub module
 
+part core/proofs/airspace
+
 import ./core/brick
+import ./core/contact { Contact, Flight }
 import ./core/course { Gauge }
 import ./core/frame { Frame }
 import ./core/grid
@@ -14,7 +17,7 @@ import ./core/sweep
 import ./core/tower
 import ./core/volume
 import ./core/wire
-import ./core/xyz { Xyz }
+import ./core/xyz { Cell, Xyz }
 
 pub type Coordinate = frame.Coordinate
 pub type Count = frame.Count
@@ -92,6 +95,22 @@ pub fn Survey.blocked_by(self, cube: Cube) -> Cause? {
 
 // A survey with its margin added, which is what flights are checked against. It never changes.
 pub type Airspace { frame: Frame, blocked: Pyramid }
+  claim @blocked.suits(@frame)
+
+// Says whether the shell is blocked, and the parent words and the skyline agree with the bricks.
+spec fn Airspace.is_sound(self) -> Bool { @blocked.is_sound(@frame) }
+
+// The claims take a cube by its position on the grid, which starts one cube before the map.
+spec fn position_of(cube: Cube) -> Cell { Cell { x: cube.x + 1, y: cube.y + 1, z: cube.z + 1 } }
+
+spec fn Airspace.is_blocked(self, at: Cell) -> Bool {
+  not @frame.is_in_map(at) or @blocked.blocks(at)
+}
+
+// Says whether a point of a segment is in a blocked cube, or on a face, an edge or a corner of one.
+spec fn Airspace.obstructs(self, from: Point, to: Point, touch: Contact) -> Bool {
+  Flight.of(@frame, from, to).makes(touch) and @is_blocked(touch.cube)
+}
 
 // Blocks every cube that's within the margin of an occupied or unsurveyed one on all three axes.
 // Space outside the map is unsurveyed, so its edges, floor and ceiling get the margin too. The
@@ -105,6 +124,8 @@ pub fn Survey.grow(self, margin: Margin) -> Airspace {
 // Returns why a cube is blocked, or none if it's clear. A cube in a margin has the cause of what
 // the margin is around.
 pub fn Airspace.blocked_by(self, cube: Cube) -> Cause? {
+  claim if @is_sound() { (result is not none) == @is_blocked(position_of(cube)) }
+
   at = @frame.position_of(cube) else return :unsurveyed
   if not @blocked.has(at) {
     none
@@ -118,12 +139,31 @@ pub fn Airspace.blocked_by(self, cube: Cube) -> Cause? {
 // Returns the first blocked cube that a flight from one point to another would touch, even at a
 // corner, or none if it's clear. If it would touch several at once, this is one of them.
 pub fn Airspace.first_obstruction(self, from: Point, to: Point) -> Obstruction? {
+  spec flight = Flight.of(@frame, from, to)
+
+  // What's reported is a blocked cube that the segment touches, and where it first does.
+  claim if result is some(found) {
+    entry = flight.entry(position_of(found.cube))
+    @obstructs(from, to, entry)
+      and @blocked_by(found.cube) == found.cause
+      and identical(found.fraction, F64(entry.part) / F64(entry.whole))
+  }
+
+  // If it touches any blocked cube, one is reported that it meets no later.
+  claim every touch: Contact {
+    if @is_sound() and @obstructs(from, to, touch) {
+      result is some(found) and flight.entry(position_of(found.cube)).is_no_later_than(touch)
+    }
+  }
+
   // From inside the map, a segment can't get out without meeting the shell.
+  proof @hazards_come_first(from, to)
   if not @frame.holds(from) {
     return Obstruction { cube: @frame.cube_at(from), cause: :unsurveyed, fraction: 0.0 }
   }
 
   hit = try sweep.first_hit(@blocked, @frame, from, to)
+  proof @first_hazard_is_first(from, to, hit.contact())
   cube = frame.cube_of(hit.cube)
   Obstruction {
     cube,
@@ -134,6 +174,13 @@ pub fn Airspace.first_obstruction(self, from: Point, to: Point) -> Obstruction? 
 
 // Says whether a segment has no obstruction, without working out which would be first.
 pub inline fn Airspace.is_clear(self, from: Point, to: Point) -> Bool {
+  // A segment is clear just if it touches no blocked cube, even at a corner.
+  claim if @is_sound() {
+    result == every touch: Contact { not @obstructs(from, to, touch) }
+  }
+
+  proof @hazards_come_first(from, to)
+
   // A search for a landing in sight may ask about thousands of columns from one blocked point.
   not @blocked.has(@frame.cube_in_grid(from)) and sweep.is_clear(@blocked, @frame, from, to)
 }

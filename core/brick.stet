@@ -1,6 +1,6 @@
 // A brick is four by four by four cubes in one word. The cube at (x, y, z) is bit x + 4y + 16z.
 
-import ./xyz { Region, Xyz }
+import ./xyz { Cell, Region, Xyz }
 
 pub type Brick = u64
 
@@ -12,16 +12,35 @@ pub const bottom_layer: Brick = 0xffff
 
 // Returns the bit of a cube, or of a child in its parent's word, given its position on its own
 // grid.
-pub inline fn bit_of(cube: Xyz) -> Brick { u64(1) << place_of(cube) }
+pub inline fn bit_of(cube: Xyz) -> Brick {
+  claim result == u64(1) << cube.cell().place()
+
+  u64(1) << place_of(cube)
+}
 
 // Returns the number of that bit.
-pub inline fn place_of(cube: Xyz) -> Int { (cube.x & 3) + 4 * (cube.y & 3) + 16 * (cube.z & 3) }
+pub inline fn place_of(cube: Xyz) -> Int {
+  claim result == cube.cell().place()
+
+  (cube.x & 3) + 4 * (cube.y & 3) + 16 * (cube.z & 3)
+}
 
 // Returns a full brick if a bit of a word is set, and otherwise an empty one.
-pub inline fn all_if(word: Brick, bit: Int) -> Brick { 0 -% ((word >> bit) & 1) }
+pub inline fn all_if(word: Brick, bit: Int) -> Brick {
+  claim 0 <= bit < 64, result == if has(word, bit) { full } else { 0 }
+
+  0 -% ((word >> bit) & 1)
+}
 
 // Returns the cubes of the brick that a cube is in.
 pub inline fn region_around(cube: Xyz) -> Region {
+  claim every other: Cell {
+    result.has(other) == (other.parent() == cube.cell().parent())
+  }
+
+  prove cube.x & ~3 == 4 * (cube.x >> 2), cube.x | 3 == 4 * (cube.x >> 2) + 3
+  prove cube.y & ~3 == 4 * (cube.y >> 2), cube.y | 3 == 4 * (cube.y >> 2) + 3
+  prove cube.z & ~3 == 4 * (cube.z >> 2), cube.z | 3 == 4 * (cube.z >> 2) + 3
   Region {
     low: Xyz { x: cube.x & ~3, y: cube.y & ~3, z: cube.z & ~3 },
     high: Xyz { x: cube.x | 3, y: cube.y | 3, z: cube.z | 3 },
@@ -30,6 +49,10 @@ pub inline fn region_around(cube: Xyz) -> Region {
 
 // Returns the position of the child that a bit of a node's word stands for.
 pub inline fn child_at(node: Xyz, bit: Int) -> Xyz {
+  claim if 0 <= bit < 64 {
+    result.cell().parent() == node.cell() and result.cell().place() == bit
+  }
+
   Xyz { x: 4 * node.x + (bit & 3), y: 4 * node.y + ((bit >> 2) & 3), z: 4 * node.z + (bit >> 4) }
 }
 
@@ -118,14 +141,7 @@ pub inline fn extruded(squares: Brick, axis: Axis) -> Brick {
 // then x. No other cube is as early on all three axes.
 pub inline fn first_toward(cubes: Brick, heading: Xyz) -> Int {
   require cubes != 0
-  claim has(cubes, result)
-  claim every bit in 0..64 {
-    if has(cubes, bit) and bit != result {
-      is_later(bit, result, :x, heading.x)
-        or is_later(bit, result, :y, heading.y)
-        or is_later(bit, result, :z, heading.z)
-    }
-  }
+  claim is_first_in(cubes, result, heading)
 
   layer = layer_with(cubes, end_bit(cubes, heading.z))
   row = row_with(layer, end_bit(layer, heading.y))
@@ -202,6 +218,16 @@ pub spec fn coordinate(bit: Int, axis: Axis) -> Int {
   }
 }
 
+pub spec fn is_first_in(cubes: Brick, first: Int, heading: Xyz) -> Bool {
+  has(cubes, first) and every bit in 0..64 {
+    if has(cubes, bit) and bit != first {
+      is_later(bit, first, :x, heading.x)
+        or is_later(bit, first, :y, heading.y)
+        or is_later(bit, first, :z, heading.z)
+    }
+  }
+}
+
 spec fn is_later(bit: Int, other: Int, axis: Axis, direction: Int) -> Bool {
   if direction >= 0 {
     coordinate(bit, axis) > coordinate(other, axis)
@@ -216,4 +242,41 @@ pub spec fn square_of(bit: Int, axis: Axis) -> Int {
     :y => coordinate(bit, :x) + 4 * coordinate(bit, :z)
     :z => coordinate(bit, :x) + 4 * coordinate(bit, :y)
   }
+}
+
+// A place has a cell's coordinates within its parent.
+pub proof fn place_has_coordinates(cell: Cell) {
+  claim 0 <= cell.place() < 64
+  claim cell.x == 4 * cell.parent().x + coordinate(cell.place(), :x)
+  claim cell.y == 4 * cell.parent().y + coordinate(cell.place(), :y)
+  claim cell.z == 4 * cell.parent().z + coordinate(cell.place(), :z)
+}
+
+pub proof fn bits_of_both(a: Brick, b: Brick) {
+  claim every bit in 0..64 { has(a & b, bit) == (has(a, bit) and has(b, bit)) } by bits
+}
+
+pub proof fn bits_of_one(cubes: Brick, bit: Int) {
+  require 0 <= bit < 64
+  claim (cubes & (u64(1) << bit) != 0) == has(cubes, bit) by bits
+  claim every other in 0..64 {
+    has(cubes ^ (u64(1) << bit), other) == (has(cubes, other) != (other == bit))
+  } by bits
+
+  claim if has(cubes, bit) { cubes ^ (u64(1) << bit) < cubes } by bits
+}
+
+// The step of a loop that takes a word's bits from the lowest up.
+pub proof fn bits_after_lowest(word: u64) {
+  require word != 0
+
+  spec lowest = word.trailing_zeros()
+  claim has(word, lowest), word & (word - 1) < word by bits
+  claim every bit in 0..64 {
+    if has(word, bit) { lowest <= bit }
+  } by bits
+
+  claim every bit in 0..64 {
+    has(word & (word - 1), bit) == (has(word, bit) and bit != lowest)
+  } by bits
 }

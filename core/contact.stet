@@ -1,7 +1,9 @@
 // What the claims mean when they say that a segment touches a cube. None of this runs.
 
-import ./frame { Frame, Point, max_coordinate }
-import ./xyz { Cell }
+part proofs/contact
+
+import ./frame { Extent, Frame, Point, max_coordinate }
+import ./xyz { Cell, is_past }
 
 // The point that's `part / whole` of the way along a segment, and the position of a cube that it
 // may be in. A segment first meets a cube at its start or at a face, so no whole is longer than it.
@@ -20,17 +22,34 @@ pub spec fn is_in_layer(
   part: Int,
   whole: Int,
 ) -> Bool {
+  opaque
+
   layer * side * whole <= start * whole + part * delta <= (layer + 1) * side * whole
 }
 
-// Says whether the point is in the cube, or on a face, an edge or a corner of it. The grid starts
-// one cube before the map.
-pub spec fn Contact.is_made(self, layout: Frame, from: Point, to: Point) -> Bool {
+// A segment, measured from the lowest corner of a grid of cubes.
+pub spec data Flight { start: Cell, delta: Cell, side: Int }
+
+// The grid starts one cube before the map.
+pub spec fn Flight.of(layout: Frame, from: Point, to: Point) -> Flight {
   side = layout.side
-  is_on_segment(@part, @whole)
-    and is_in_layer(from.x + side, to.x - from.x, side, @cube.x, @part, @whole)
-    and is_in_layer(from.y + side, to.y - from.y, side, @cube.y, @part, @whole)
-    and is_in_layer(from.z + side, to.z - from.z, side, @cube.z, @part, @whole)
+  Flight {
+    start: Cell { x: from.x + side, y: from.y + side, z: from.z + side },
+    delta: Cell { x: to.x - from.x, y: to.y - from.y, z: to.z - from.z },
+    side,
+  }
+}
+
+pub spec fn Flight.is_valid(self) -> Bool {
+  @side > 0 and max(@delta.x.abs(), max(@delta.y.abs(), @delta.z.abs())) <= 2 * max_coordinate
+}
+
+// Says whether the point is in the cube, or on a face, an edge or a corner of it.
+pub spec fn Flight.makes(self, touch: Contact) -> Bool {
+  is_on_segment(touch.part, touch.whole)
+    and is_in_layer(@start.x, @delta.x, @side, touch.cube.x, touch.part, touch.whole)
+    and is_in_layer(@start.y, @delta.y, @side, touch.cube.y, touch.part, touch.whole)
+    and is_in_layer(@start.z, @delta.z, @side, touch.cube.z, touch.part, touch.whole)
 }
 
 pub proof fn layer_is_between_ends(
@@ -43,4 +62,10 @@ pub proof fn layer_is_between_ends(
 ) {
   require is_on_segment(part, whole), is_in_layer(start, delta, side, layer, part, whole)
   claim layer * side <= max(start, start + delta), min(start, start + delta) <= (layer + 1) * side
+}
+
+pub spec fn Contact.is_no_later_than(self, other: Contact) -> Bool {
+  opaque
+
+  @part * other.whole <= other.part * @whole
 }

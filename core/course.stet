@@ -4,13 +4,13 @@
 // on. Many slabs are worked out at once, in floats. The estimates always err on the wide side, so
 // they can rule a square out, but never decide that a cube is touched.
 
-part proofs/course, proofs/spans
+part proofs/course, proofs/lanes, proofs/spans
 
 import masks
-import ./contact { Contact, is_in_layer, is_on_segment }
+import ./contact { Contact, Flight, is_in_layer, is_on_segment }
 import ./frame { CubeSide, Frame, Point }
-import ./skyline { Blocks, Skyline }
-import ./xyz { Cell, Xyz }
+import ./skyline { Blocks, Skyline, is_open }
+import ./xyz { Cell, Xyz, is_past }
 
 // The estimates are only fine enough on a grid of up to this many cubes.
 const widest = 32_768
@@ -80,6 +80,8 @@ pub data Drift { start: F32, slope: F32, slack: F32 }
 
 // The map has to hold both points.
 pub inline fn Course.new(gauge: Gauge, layout: Frame, from: Point, to: Point) -> Course {
+  claim if gauge.suits(layout) { result.follows(Flight.of(layout, from, to).delta) }
+
   (dx, dy) = (to.x - from.x, to.y - from.y)
   is_along_x = dx.abs() >= dy.abs()
   run = if is_along_x { dx } else { dy }
@@ -122,8 +124,9 @@ pub inline fn Course.new(gauge: Gauge, layout: Frame, from: Point, to: Point) ->
 // layers.
 data Span { enters: i32, leaves: i32, lowest: i32, highest: i32 }
 
-spec fn Span.has(self, square: Int, layer: Int) -> Bool {
-  min(@enters, @leaves) <= square <= max(@enters, @leaves) and @lowest <= layer <= @highest
+spec fn Span.has(self, square: Int, layer: Int, is_rising: Bool) -> Bool {
+  @lowest <= layer <= @highest
+    and if is_rising { @enters <= square <= @leaves } else { @leaves <= square <= @enters }
 }
 
 // The squares are 2^shift cubes wide.
@@ -148,23 +151,42 @@ pub spec fn Course.along(self, cube: Cell) -> Int {
   if @origin == 0 { lead } else { @origin - lead }
 }
 
+spec fn Course.aside(self, cube: Cell) -> Int {
+  if @is_along_x { cube.y } else { cube.x }
+}
+
+spec fn Course.span_at(self, slab: Int, shift: Int) -> Span {
+  opaque
+
+  @span(i32(slab.clamp(0, widest)), if shift == 4 { 4 } else { 6 })
+}
+
 // Says whether the estimates take in a cube, both in its slab of tiles and in its slab of blocks.
 pub spec fn Course.covers(self, cube: Cell) -> Bool {
   along = @along(cube)
-  aside = if @is_along_x { cube.y } else { cube.x }
   (@origin == 0 or @origin % 64 == 63)
     and cube.x >= 0
     and cube.y >= 0
     and 0 <= cube.z <= @top_layer
     and @first <= along <= @last
-    and @span(i32(along >> 4), 4).has(aside >> 4, cube.z)
-    and @span(i32(along >> 6), 6).has(aside >> 6, cube.z)
+    and @span_at(along >> 4, 4).has(@aside(cube) >> 4, cube.z, @side.slack > 0.0)
+    and @span_at(along >> 6, 6).has(@aside(cube) >> 6, cube.z, @side.slack > 0.0)
+}
+
+// Says whether it counts slabs and sides in the direction of a heading.
+pub spec fn Course.follows(self, heading: Cell) -> Bool {
+  (run, side_change) = if @is_along_x { (heading.x, heading.y) } else { (heading.y, heading.x) }
+  @is_along_x == (heading.x.abs() >= heading.y.abs())
+    and (@origin == 0) == (run >= 0)
+    and (@side.slack > 0.0) == (side_change >= 0)
 }
 
 // The slack can take an estimate under the grid, where there's nothing to touch.
 inline fn cube_at(estimate: F32) -> i32 { i32(estimate.to_int_clamped(0, widest)) }
 
 inline fn is_in_sky(square: u32, lowest: i32, highest: i32) -> Bool {
+  claim result == (square & 0xffff <= lowest and highest < square >> 16)
+
   (lowest >= i32(square & 0xffff)) & (highest < i32(square >> 16))
 }
 
@@ -177,6 +199,12 @@ inline fn Course.position(self, slab: i32, shift: Int) -> i32 {
 // Returns a bit for each of up to sixteen slabs of blocks, from `first` on, in which the course may
 // leave the open sky.
 pub simd fn Course.doubtful_blocks(self, sky: Blocks, first: Cubes) -> u32 {
+  claim result < 1 << 16
+  claim every cube: Cell {
+    lane = (@along(cube) >> 6) - first
+    if @covers(cube) and not sky.hides(cube) and 0 <= lane < 16 { has_bit(result, lane) }
+  }
+
   width = i32(Cubes(sky.width))
   (along, across) = if @is_along_x { (i32(1), width) } else { (width, i32(1)) }
   paired = i32(Place(if @is_along_x { 2 * sky.count } else { sky.count }))
@@ -185,15 +213,33 @@ pub simd fn Course.doubtful_blocks(self, sky: Blocks, first: Cubes) -> u32 {
   var lowest = [i32(0); 16], highest = [i32(0); 16], turns = [i32(0); 16]
   var places = [i32(0); 16], squares = [u32(0); 16]
   for k in 0..16 {
+    invariant every j in 0..k {
+      @is_block(sky, min(first + j, last), lowest[j], highest[j], turns[j], places[j])
+    }
+
     slab = min(i32(first + k), last)
     span = @span(slab, 6)
     side = min(span.enters, span.leaves)
     turn = max(span.enters, span.leaves) - side
     (lowest[k], highest[k], turns[k]) = (span.lowest, span.highest, turn)
     places[k] = @position(slab, 6) * along + side * across + if turn == 0 { 0 } else { paired }
+    prove @is_block(sky, slab, lowest[k], highest[k], turns[k], places[k]) by {
+      unfold @span_at(slab, 6)
+    }
   }
 
   for k in 0..16 { squares[k] = sky.squares[places[k]] }
+  prove every k in 0..16 { sky.squares.get(places[k]) == squares[k] }
+  prove every cube: Cell {
+    k = (@along(cube) >> 6) - first
+    if @covers(cube) and not sky.hides(cube) and 0 <= k < 16 {
+      turns[k] > 1 or squares[k] & 0xffff > lowest[k] or highest[k] >= squares[k] >> 16
+    }
+  } by {
+    spec j = (@along(cube) >> 6) - first
+    @open_block_hides(sky, cube, lowest[j], highest[j], turns[j], places[j])
+  }
+
   masks.bitmask_x16(k => {
     is_clear = is_in_sky(squares[k], lowest[k], highest[k]) & (turns[k] <= 1)
     (i32(first + k) <= last) & (not is_clear)
@@ -214,6 +260,8 @@ pub data Tiles {
 // Looks at up to eight slabs of tiles, from `first` on. Returns none if one has three tiles, as it
 // does if a diagonal goes through their corners.
 pub inline fn Course.tiles(self, sky: Skyline, first: Cubes) -> Tiles? {
+  claim if result is some(tiles) { @lists(tiles, sky, first) }
+
   width = i32(Cubes(sky.width))
   (along, across) = if @is_along_x { (i32(1), width) } else { (width, i32(1)) }
   last = i32(@last >> 4)
@@ -221,6 +269,18 @@ pub inline fn Course.tiles(self, sky: Skyline, first: Cubes) -> Tiles? {
   var slabs = [i32(0); 16], sides = [i32(0); 16], lowest = [i32(0); 16], highest = [i32(0); 16]
   var turns = [i32(0); 16], places = [i32(0); 16], squares = [u32(0); 16]
   for k in 0..16 {
+    invariant every j in 0..k {
+      @is_tile(
+        min(first + (j >> 1), last),
+        j & 1,
+        slabs[j],
+        sides[j],
+        lowest[j],
+        highest[j],
+        turns[j],
+      ) and places[j] == @index(sky.width, slabs[j], sides[j])
+    }
+
     slab = min(i32(first) + i32(k >> 1), last)
     span = @span(slab, 4)
     position = @position(slab, 4)
@@ -228,11 +288,15 @@ pub inline fn Course.tiles(self, sky: Skyline, first: Cubes) -> Tiles? {
     (slabs[k], sides[k], places[k]) = (position, side, position * along + side * across)
     (lowest[k], highest[k]) = (span.lowest, span.highest)
     turns[k] = max(span.enters, span.leaves) - min(span.enters, span.leaves)
+    prove @is_tile(slab, k & 1, slabs[k], sides[k], lowest[k], highest[k], turns[k]) by {
+      unfold @span_at(slab, 4)
+    }
   }
 
   if masks.bitmask_x16(k => turns[k] > 1) != 0 { return none }
 
   for k in 0..16 { squares[k] = sky.squares[places[k]] }
+  prove every k in 0..16 { sky.squares.get(places[k]) == squares[k] and turns[k] <= 1 }
   in_doubt = masks.bitmask_x16(k => {
     is_new = (i32(first) + i32(k >> 1) <= last) & ((k & 1 == 0) | (turns[k] != 0))
     is_new & (not is_in_sky(squares[k], lowest[k], highest[k]))
@@ -240,16 +304,24 @@ pub inline fn Course.tiles(self, sky: Skyline, first: Cubes) -> Tiles? {
 
   var bottoms = [i32(0); 16], tops = [i32(0); 16]
   for k in 0..16 {
+    invariant every j in 0..k {
+      @are_nodes(squares[j], lowest[j], highest[j], bottoms[j], tops[j])
+    }
+
     (floor, ceiling) = (i32(squares[k] & 0xffff), i32(squares[k] >> 16))
     bottoms[k] = (if lowest[k] < floor { lowest[k] } else { max(lowest[k], ceiling) }) >> 4
     tops[k] = min(highest[k], if highest[k] < ceiling { floor - 1 } else { i32(@top_layer) }) >> 4
   }
 
-  Tiles { slabs, sides, bottoms, tops, in_doubt }
+  tiles = Tiles { slabs, sides, bottoms, tops, in_doubt }
+  proof @lanes_list_tiles(sky, first, tiles, lowest, highest, turns, squares)
+  tiles
 }
 
 // Returns the node at a height over the tile of one lane.
 pub inline fn Course.node(self, tiles: Tiles, lane: Int, z: Int) -> Xyz {
+  claim 0 <= lane < 16, result.cell() == @node_at(tiles, lane, z)
+
   (slab, side) = (Int(tiles.slabs[lane]), Int(tiles.sides[lane]))
   x = if @is_along_x { slab } else { side }
   Xyz { x, y: slab + side - x, z }

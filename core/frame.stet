@@ -4,7 +4,7 @@
 // grown and hit like any other blocked space, and the other modules need no case for it.
 
 import ./grid
-import ./xyz { Region, Xyz }
+import ./xyz { Cell, Region, Xyz }
 
 // With this limit, which is 500 km in millimeters, the products that decide whether a segment
 // touches a cube fit in 64 bits.
@@ -143,17 +143,104 @@ inline fn Frame.in_cubes(self, point: Point) -> Xyz {
 // Returns the grid position of the cube that holds a point. If that's outside the map, this returns
 // a corner of the shell instead, which is blocked too.
 pub inline fn Frame.cube_in_grid(self, point: Point) -> Xyz {
+  claim result.cell()
+    == if @contains(point) {
+      Cell { x: point.x / @side + 1, y: point.y / @side + 1, z: point.z / @side + 1 }
+    } else {
+      Cell { x: 0, y: 0, z: 0 }
+    }
+
   at = @in_cubes(Point { x: max(point.x, 0), y: max(point.y, 0), z: max(point.z, 0) })
   Xyz { x: at.x >> 32, y: at.y >> 32, z: at.z >> 32 }.or_origin(@holds(point))
 }
 
 inline fn Frame.length_in_cubes(self, length: Coordinate) -> Int {
+  claim result >> 32 == length / @side + 1
+  claim (result - 1) >> 32 == length.ceil_div(@side)
+
+  proof if length >= 0 { reciprocal_is_exact(length, @side) }
   Int((u64(length) << 33).mul_high(@reciprocal)) + (1 << 32)
+}
+
+proof fn reciprocal_is_exact(length: Coordinate, side: CubeSide) {
+  require length >= 0
+
+  spec scaled = length * ((1 << 63) / side + 1) / (1 << 31)
+  claim scaled / (1 << 32) == length / side, (scaled % (1 << 32) == 0) == (length % side == 0)
+
+  spec product = length * ((1 << 63) / side + 1)
+  prove length << 63 <= product * side <= (length << 63) + length * side
+  prove scaled * side <= (length << 32) + side - 1, (length << 32) < (scaled + 1) * side
+  prove (length / side) << 32 <= scaled < (length / side + 1) << 32
+}
+
+// Says whether a position is in the map or its shell.
+pub spec fn Frame.is_in_grid(self, cell: Cell) -> Bool {
+  0 <= cell.x <= @extent.x + 1 and 0 <= cell.y <= @extent.y + 1 and 0 <= cell.z <= @extent.z + 1
+}
+
+pub spec fn Frame.is_in_map(self, cell: Cell) -> Bool {
+  1 <= cell.x <= @extent.x and 1 <= cell.y <= @extent.y and 1 <= cell.z <= @extent.z
+}
+
+// Says whether a layer of the grid touches the stretch between two coordinates.
+pub spec fn Frame.is_between(self, layer: Int, a: Int, b: Int) -> Bool {
+  (layer - 1) * @side <= max(a, b) and min(a, b) <= layer * @side
+}
+
+pub spec fn Frame.touches_box(self, cell: Cell, a: Point, b: Point) -> Bool {
+  @is_in_grid(cell)
+    and @is_between(cell.x, a.x, b.x)
+    and @is_between(cell.y, a.y, b.y)
+    and @is_between(cell.z, a.z, b.z)
+}
+
+pub spec fn Frame.first_touched(self, a: Int, b: Int) -> Int { max(min(a, b).ceil_div(@side), 0) }
+
+pub spec fn Frame.last_touched(self, a: Int, b: Int, count: Int) -> Int {
+  min(max(a, b).floor_div(@side), count) + 1
+}
+
+proof fn Frame.ends_are_exact(self, layer: Int, a: Int, b: Int, count: Int) {
+  claim (@first_touched(a, b) <= layer <= @last_touched(a, b, count))
+    == (0 <= layer <= count + 1 and @is_between(layer, a, b))
+}
+
+pub spec fn Frame.is_box(self, region: Region, a: Point, b: Point) -> Bool {
+  region.low.x == @first_touched(a.x, b.x)
+    and region.high.x == @last_touched(a.x, b.x, @extent.x)
+    and region.low.y == @first_touched(a.y, b.y)
+    and region.high.y == @last_touched(a.y, b.y, @extent.y)
+    and region.low.z == @first_touched(a.z, b.z)
+    and region.high.z == @last_touched(a.z, b.z, @extent.z)
+}
+
+pub proof fn Frame.box_is_exact(self, region: Region, a: Point, b: Point, cell: Cell) {
+  require @is_box(region, a, b)
+  claim region.has(cell) == @touches_box(cell, a, b)
+
+  @ends_are_exact(cell.x, a.x, b.x, @extent.x)
+  @ends_are_exact(cell.y, a.y, b.y, @extent.y)
+  @ends_are_exact(cell.z, a.z, b.z, @extent.z)
+}
+
+proof fn Frame.ends_in_map(self, a: Int, b: Int, count: Int) {
+  require 0 <= a < count * @side, 0 <= b < count * @side
+  claim @first_touched(a, b) == min(a.ceil_div(@side), b.ceil_div(@side))
+  claim @last_touched(a, b, count) == max(a / @side, b / @side) + 1
 }
 
 // Returns the cubes of the map and its shell that touch the box between two points.
 pub inline fn Frame.region_touched(self, a: Point, b: Point) -> Region {
+  claim @is_box(result, a, b)
+
   if @holds(a) and @holds(b) {
+    proof {
+      @ends_in_map(a.x, b.x, @extent.x)
+      @ends_in_map(a.y, b.y, @extent.y)
+      @ends_in_map(a.z, b.z, @extent.z)
+    }
+
     (p, q) = (@in_cubes(a), @in_cubes(b))
     return Region {
       low: Xyz {

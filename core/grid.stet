@@ -1,7 +1,7 @@
 // One level of parent words, as a dense array. Each word is laid out like a brick.
 
 import ./brick { Brick }
-import ./xyz { Xyz }
+import ./xyz { Cell, Xyz }
 
 // The size counts bricks. They're stored a row along x at a time, and then by y, and then by z.
 pub data Grid { size: Xyz, bricks: List<Brick> }
@@ -25,3 +25,7 @@ pub fn Grid.row(self, y: Int, z: Int) -> [Brick] {
 }
 
 pub fn Grid.add_to_brick(edit self, at: Xyz, cubes: Brick) { @bricks[@index(at)] |= cubes }
+
+pub spec fn Grid.word_at(self, at: Cell) -> Brick {
+  @bricks.get(at.x + @size.x * (at.y + @size.y * at.z)) else 0
+}

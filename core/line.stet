@@ -57,7 +57,7 @@ spec fn cross(u: Run, i: Int, v: Run, j: Int, side: Int) -> Int {
 }
 
 // A line touches a square unless all four corners are strictly on one side of it.
-spec fn is_crossed(u: Run, i: Int, v: Run, j: Int, side: Int) -> Bool {
+pub spec fn is_crossed(u: Run, i: Int, v: Run, j: Int, side: Int) -> Bool {
   a = cross(u, i, v, j, side)
   b = cross(u, i + 1, v, j, side)
   c = cross(u, i, v, j + 1, side)
@@ -66,7 +66,7 @@ spec fn is_crossed(u: Run, i: Int, v: Run, j: Int, side: Int) -> Bool {
 }
 
 // Says whether the point that's part / whole of the way along is in slice i, or on a face of it.
-spec fn is_in_slice(run: Run, i: Int, side: Int, part: Int, whole: Int) -> Bool {
+pub spec fn is_in_slice(run: Run, i: Int, side: Int, part: Int, whole: Int) -> Bool {
   (run.offset + i * side) * whole <= part * run.delta <= (run.offset + (i + 1) * side) * whole
 }
 

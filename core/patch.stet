@@ -6,7 +6,7 @@
 // for each that's stored. The fourth leads to the cause.
 
 import masks
-import ./brick { Brick }
+import ./brick { Brick, has }
 import ./volume { Node, NodeId, Volume }
 
 // A patch is up to 16 by 16 by 8 nodes. A record takes at most 17 groups of four words, so 16 bits
@@ -22,12 +22,20 @@ const full_of_obstacle: RecordId = 1
 // A record's fourth word is the id of one in `unsurveyed`, for its cubes that are near no obstacle.
 pub type Patch { blocked: List<u64>, unsurveyed: List<u64> }
 
-pub inline fn Patch.held_bricks(self, id: RecordId) -> Brick { @blocked[4 * Int(id)] }
+pub inline fn Patch.held_bricks(self, id: RecordId) -> Brick {
+  claim result == @held(id)
+
+  @blocked[4 * Int(id)]
+}
 
 pub inline fn Patch.full_bricks(self, id: RecordId) -> Brick { @blocked[4 * Int(id) + 1] }
 
 // Returns the brick that a bit of a node's word stands for.
-pub inline fn Patch.brick(self, id: RecordId, bit: Int) -> Brick { brick_in(@blocked, id, bit) }
+pub inline fn Patch.brick(self, id: RecordId, bit: Int) -> Brick {
+  claim result == @cubes(id, bit)
+
+  brick_in(@blocked, id, bit)
+}
 
 // Returns those of its cubes that are blocked only by unsurveyed space.
 pub inline fn Patch.unsurveyed_cubes(self, id: RecordId, bit: Int) -> Brick {
@@ -36,11 +44,30 @@ pub inline fn Patch.unsurveyed_cubes(self, id: RecordId, bit: Int) -> Brick {
 }
 
 inline fn brick_in(words: [u64], id: RecordId, bit: Int) -> Brick {
+  claim result == brick_of(words, 4 * id, bit)
+
   at = 4 * Int(id)
   header = words[at..at + 4]
   stored = words[at + 3 + (header[2] <<% (63 - bit)).count_ones()]
   (stored | brick.all_if(header[1], bit)) & brick.all_if(header[0], bit)
 }
+
+// The claims read records in these terms, which give 0 for anything out of range.
+spec fn word_of(words: [u64], at: Int) -> u64 { words.get(at) else 0 }
+
+spec fn rank(word: u64, bit: Int) -> Int { (word <<% (63 - bit.clamp(0, 63))).count_ones() }
+
+spec fn brick_of(words: [u64], at: Int, bit: Int) -> Brick {
+  opaque
+
+  if not has(word_of(words, at), bit) { return 0 }
+  if has(word_of(words, at + 1), bit) { return brick.full }
+  word_of(words, at + 3 + rank(word_of(words, at + 2), bit))
+}
+
+pub spec fn Patch.held(self, id: Int) -> Brick { word_of(@blocked, 4 * id) }
+
+pub spec fn Patch.cubes(self, id: Int, bit: Int) -> Brick { brick_of(@blocked, 4 * id, bit) }
 
 // Asks for the start of a record to be loaded into the cache.
 pub inline fn Patch.prefetch(self, id: RecordId) {

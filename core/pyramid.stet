@@ -4,14 +4,15 @@
 // It also keeps what the searches use to pass over most of that: a skyline, and the terrain under
 // it. A tile is the footprint of a node, and a block is four by four tiles.
 
-import ./brick { Brick }
+import ./brick { Brick, has }
 import ./course { Gauge }
+import ./frame { Frame }
 import ./grid { Grid }
 import ./patch { Patch, RecordId }
 import ./skyline { Blocks, Skyline }
 import ./terrain { Ground, Relief }
 import ./tower { Tower }
-import ./xyz { Xyz }
+import ./xyz { Cell, Xyz }
 
 // The size counts nodes. `ids` has each node's record in its patch, in the order of a Grid, and
 // `upper` has the levels from 2 up. Each tile has a ground, and each tower a list of reliefs.
@@ -31,6 +32,8 @@ pub type Pyramid {
 
 // The towers come in the order of `tower.grown`.
 pub fn Pyramid.new(size: Xyz, gauge: Gauge?, take towers: List<Tower>) -> Pyramid {
+  claim identical(result.gauge, gauge)
+
   var ids = List.filled(size.x * size.y * size.z, patch.empty), patches = List<Patch>()
   var top = Grid.filled(grid.size_for(size), 0)
   var skies = List.filled(size.x * size.y, u32(0))
@@ -109,10 +112,14 @@ fn parents_of(children: Grid) -> Grid {
 }
 
 pub inline fn Pyramid.id_of(self, node: Xyz) -> RecordId {
+  claim result == @id_at(node.cell())
+
   @ids[node.x + @size.x * (node.y + @size.y * node.z)]
 }
 
 pub inline fn Pyramid.patch_of(self, node: Xyz) -> read Patch {
+  claim @keeps_in(node.cell(), result)
+
   @patches[(node.z >> 3) + @patch_counts.z * ((node.x >> 4) + @patch_counts.x * (node.y >> 4))]
 }
 
@@ -135,6 +142,8 @@ pub inline fn Pyramid.prefetch_relief(self, x: Int, y: Int) {
 
 // Level 0 has the bricks, and there's always a level 1 and a level 2.
 pub inline fn Pyramid.word(self, level: Int, at: Xyz) -> Brick {
+  claim 0 <= level < @level_count(), result == @word_at(level, at.cell())
+
   if level == 0 {
     node = at.ancestor(1)
     @patch_of(node).brick(@id_of(node), brick.place_of(at))
@@ -146,6 +155,10 @@ pub inline fn Pyramid.word(self, level: Int, at: Xyz) -> Brick {
 }
 
 pub inline fn Pyramid.has(self, cube: Xyz) -> Bool {
+  claim result == (@blocks(cube.cell()) and not @sky.hides(cube.cell()))
+
+  proof brick.bits_of_one(@word_at(0, cube.cell().parent()), cube.cell().place())
+
   // In open sky this reads the first brick instead, which is in the cache. That takes no branch, so
   // the compiler can move all of it out of a caller's loop over segments from one point.
   is_under_sky = not @sky.at(cube.x >> 4, cube.y >> 4).holds(cube.z, cube.z)
@@ -157,4 +170,71 @@ pub inline fn Pyramid.is_unsurveyed(self, cube: Xyz) -> Bool {
   node = cube.ancestor(2)
   cubes = @patch_of(node).unsurveyed_cubes(@id_of(node), brick.place_of(cube.ancestor(1)))
   cubes & brick.bit_of(cube) != 0
+}
+
+pub spec fn Pyramid.level_count(self) -> Int { @upper.size + 2 }
+
+pub spec fn Pyramid.id_at(self, node: Cell) -> Int {
+  @ids.get(node.x + @size.x * (node.y + @size.y * node.z)) else 0
+}
+
+pub spec fn Pyramid.patch_index(self, node: Cell) -> Int {
+  (node.z >> 3) + @patch_counts.z * ((node.x >> 4) + @patch_counts.x * (node.y >> 4))
+}
+
+pub spec fn Pyramid.word_at(self, level: Int, at: Cell) -> Brick {
+  opaque
+
+  if level >= 2 { return @upper.get(level - 2)?.word_at(at) else 0 }
+  node = if level == 0 { at.parent() } else { at }
+  records = @patches.get(@patch_index(node)) else return 0
+  if level == 0 { records.cubes(@id_at(node), at.place()) } else { records.held(@id_at(node)) }
+}
+
+// Says whether a cube's bit is set in its brick.
+pub spec fn Pyramid.blocks(self, cube: Cell) -> Bool {
+  has(@word_at(0, cube.parent()), cube.place())
+}
+
+// Says whether the words at every level lead down to a cube.
+pub spec fn Pyramid.leads_to(self, cube: Cell) -> Bool {
+  opaque
+
+  every level in 0..@level_count() {
+    has(@word_at(level, cube.ancestor(level).parent()), cube.ancestor(level).place())
+  }
+}
+
+// Says whether a cube is blocked, and no shortcut would pass over it.
+pub spec fn Pyramid.shows(self, cube: Cell) -> Bool {
+  @leads_to(cube) and not @sky.hides(cube) and not @coarse_sky.hides(cube)
+}
+
+pub spec fn Pyramid.keeps_in(self, node: Cell, records: Patch) -> Bool {
+  @patches.get(@patch_index(node)) is some(own) and identical(own, records)
+}
+
+pub proof fn Pyramid.words_are_in_patch(self, node: Cell, records: Patch) {
+  require @keeps_in(node, records)
+  claim @word_at(1, node) == records.held(@id_at(node))
+  claim every at: Cell {
+    if at.parent() == node { @word_at(0, at) == records.cubes(@id_at(node), at.place()) }
+  } by {
+    unfold @word_at(0, at)
+  }
+
+  unfold @word_at(1, node)
+}
+
+pub spec fn Pyramid.suits(self, layout: Frame) -> Bool {
+  if @gauge is some(gauge) { gauge.suits(layout) }
+}
+
+// Says whether the shell is blocked, and no shortcut passes over a cube of the grid that is.
+pub spec fn Pyramid.is_sound(self, layout: Frame) -> Bool {
+  every cube: Cell {
+    if layout.is_in_grid(cube) {
+      if @blocks(cube) { @shows(cube) } else { layout.is_in_map(cube) }
+    }
+  }
 }

@@ -3,47 +3,104 @@
 // A segment touches a box exactly when their bounding boxes meet and, seen along each of the three
 // axes, its line crosses the box's outline. Each of those four tests gives one mask.
 
-import ./brick { Brick }
+part proofs/segment
+
+import ./brick { Brick, coordinate, has }
+import ./contact { Contact, Flight, gap, is_in_layer, overlap }
 import ./frame { CubeSide, Frame, Point }
 import ./line { ChildSide, Run }
-import ./xyz { Region, Xyz }
+import ./xyz { Cell, Region, Xyz }
 
 // Lengths are measured from the grid's corner. `bounds` has the grid's cubes that the segment's
 // bounding box touches.
 pub data Segment { start: Xyz, delta: Xyz, side: CubeSide, bounds: Region }
 
+pub spec fn Segment.flight(self) -> Flight {
+  Flight { start: @start.cell(), delta: @delta.cell(), side: @side }
+}
+
+// Says whether the bounds have nothing outside the bounding box. A search may narrow them.
+pub spec fn Segment.is_tight(self) -> Bool {
+  @flight().is_valid() and every cube: Cell {
+    if @bounds.has(cube) { @flight().reaches(cube) }
+  }
+}
+
 pub fn Segment.new(layout: Frame, from: Point, to: Point) -> Segment {
+  claim result.flight() == Flight.of(layout, from, to), result.is_tight()
+  claim every cube: Cell {
+    result.bounds.has(cube) == (layout.is_in_grid(cube) and result.flight().reaches(cube))
+  }
+
+  bounds = layout.region_touched(from, to)
+  proof bounds_are_exact(layout, from, to, bounds)
   Segment {
     start: layout.on_grid(from),
     delta: Xyz { x: to.x - from.x, y: to.y - from.y, z: to.z - from.z },
     side: layout.side,
-    bounds: layout.region_touched(from, to),
+    bounds,
   }
 }
 
 // Returns the children of a node that are within the segment's bounds. The nodes of level 0 are
 // bricks, whose children are cubes.
 pub inline fn Segment.children_in_bounds(self, level: Int, node: Xyz) -> Brick {
-  brick.overlap(node, Region {
-    low: @bounds.low.ancestor(level),
-    high: @bounds.high.ancestor(level),
+  claim @is_bounds_mask(level, node, result)
+
+  region = Region { low: @bounds.low.ancestor(level), high: @bounds.high.ancestor(level) }
+  children = brick.overlap(node, region)
+  proof @overlap_is_bounds_mask(level, node, region, children)
+  children
+}
+
+// It has each child with a cube in the bounds, and a brick's has no other cubes.
+pub spec fn Segment.is_bounds_mask(self, level: Int, node: Xyz, mask: Brick) -> Bool {
+  (every cube: Cell {
+    if @bounds.has(cube) and cube.ancestor(level).parent() == node.cell() {
+      has(mask, cube.ancestor(level).place())
+    }
   })
+    and every cube: Cell {
+      if level == 0 and cube.parent() == node.cell() and has(mask, cube.place()) {
+        @bounds.has(cube)
+      }
+    }
 }
 
 // Returns the children of a node that the segment's line touches. Of those in its bounds, these are
 // the ones that the segment touches.
 pub inline fn Segment.children_on_line(self, level: Int, node: Xyz) -> Brick {
+  claim @is_line_mask(level, node, result)
+
   side: ChildSide = @side << (2 * level)
-  line.crossed_children(
-    Run { offset: 4 * side * node.x - @start.x, delta: @delta.x },
-    Run { offset: 4 * side * node.y - @start.y, delta: @delta.y },
-    Run { offset: 4 * side * node.z - @start.z, delta: @delta.z },
-    side,
-  )
+  x = Run { offset: 4 * side * node.x - @start.x, delta: @delta.x }
+  y = Run { offset: 4 * side * node.y - @start.y, delta: @delta.y }
+  z = Run { offset: 4 * side * node.z - @start.z, delta: @delta.z }
+  children = line.crossed_children(x, y, z, side)
+  proof @mask_is_right(level, node, x, y, z, side, children)
+  children
+}
+
+// It has each child that the segment touches, and a brick's has no cube that's off the line.
+pub spec fn Segment.is_line_mask(self, level: Int, node: Xyz, mask: Brick) -> Bool {
+  (every touch: Contact {
+    if @flight().makes(touch) and touch.cube.ancestor(level).parent() == node.cell() {
+      has(mask, touch.cube.ancestor(level).place())
+    }
+  })
+    and every cube: Cell {
+      if level == 0 and cube.parent() == node.cell() and has(mask, cube.place()) {
+        @flight().crosses(cube)
+      }
+    }
 }
 
 // How far along a segment something is, from 0 at its start to 1 at its end.
 pub data Fraction { part: Int, whole: Int }
+
+pub spec fn Fraction.at(self, cube: Xyz) -> Contact {
+  Contact { cube: cube.cell(), part: @part, whole: @whole }
+}
 
 pub fn Fraction.is_less_than(self, other: Fraction) -> Bool {
   @part * other.whole < other.part * @whole
@@ -52,6 +109,8 @@ pub fn Fraction.is_less_than(self, other: Fraction) -> Bool {
 // Returns where the segment first meets a cube that it touches, which is where it has reached the
 // cube's near face on every axis.
 pub fn Segment.entry_into(self, cube: Xyz) -> Fraction {
+  claim result.at(cube) == @flight().entry(cube.cell())
+
   var entry = Fraction { part: 0, whole: 1 }
   for (index, start, delta) in [
     (cube.x, @start.x, @delta.x),

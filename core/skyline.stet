@@ -2,6 +2,7 @@
 // in the processor's cache, and most segments need nothing else.
 
 import ./patch { Stack }
+import ./xyz { Cell }
 
 // Every cube from `floor` up to but not including `ceiling` is clear.
 pub data Sky { floor: u16, ceiling: u16 }
@@ -77,4 +78,25 @@ pub fn Blocks.new(tiles: Skyline) -> Blocks {
   }
 
   Blocks { width, count, squares }
+}
+
+pub spec fn is_open(square: u32, layer: Int) -> Bool { square & 0xffff <= layer < square >> 16 }
+
+pub spec fn is_open_at(squares: [u32], index: Int, layer: Int) -> Bool {
+  squares.get(index) is some(square) and is_open(square, layer)
+}
+
+// Says whether a cube is in its tile's sky, so that a search would pass over it.
+pub spec fn Skyline.hides(self, cube: Cell) -> Bool {
+  is_open_at(@squares, (cube.x >> 4) + @width * (cube.y >> 4), cube.z)
+}
+
+// Says the same of its block's sky, and of each pair that the block is in.
+pub spec fn Blocks.hides(self, cube: Cell) -> Bool {
+  i = (cube.x >> 6) + @width * (cube.y >> 6)
+  is_open_at(@squares, i, cube.z)
+    or is_open_at(@squares, @count + i, cube.z)
+    or is_open_at(@squares, 2 * @count + i, cube.z)
+    or cube.x >= 64 and is_open_at(@squares, @count + i - 1, cube.z)
+    or cube.y >= 64 and is_open_at(@squares, 2 * @count + i - @width, cube.z)
 }

@@ -3,46 +3,110 @@
 // A long segment is first held against the coarse skyline, and then against the tiles where that
 // leaves a doubt. Where it isn't in a tile's open sky, the nodes there are walked exactly.
 
-import ./course { Course }
+part proofs/sweep
+
+import ./brick
+import ./contact { Contact, Flight }
+import ./course { Course, Tiles }
 import ./frame { Frame, Point }
 import ./pyramid { Pyramid }
 import ./segment { Segment }
-import ./walk { Hit }
-import ./xyz { Xyz }
+import ./walk { Hit, is_in_slab_by, is_stop, leads }
+import ./xyz { Cell, Xyz, is_past }
 
 // If a cube is touched, it's a first one unless the segment is in several layers. A segment that
 // isn't suited to the skyline has to be walked from the top of the pyramid.
 type Finding = clear | touches(Xyz) | unsuited
 
+// Says whether a segment touches a cube of the grid that's blocked, and that no shortcut hides.
+pub spec fn is_hazard(blocked: Pyramid, layout: Frame, flight: Flight, touch: Contact) -> Bool {
+  flight.makes(touch) and layout.is_in_grid(touch.cube) and blocked.shows(touch.cube)
+}
+
+pub spec fn is_blocking(blocked: Pyramid, layout: Frame, flight: Flight, cube: Cell) -> Bool {
+  flight.touches(cube) and layout.is_in_grid(cube) and blocked.blocks(cube)
+}
+
 // Returns the first blocked cube that a segment from inside the map touches.
 pub inline fn first_hit(blocked: Pyramid, layout: Frame, from: Point, to: Point) -> Hit? {
-  match find(blocked, layout, from, to) {
-    :clear => none
-    :touches(cube) => walk.settle(blocked, Segment(layout, from, to), cube)
-    :unsuited => walk.first_hit(blocked, Segment(layout, from, to))
+  spec flight = Flight.of(layout, from, to)
+  proved require blocked.suits(layout), layout.contains(from)
+  claim if result is some(hit) {
+    is_blocking(blocked, layout, flight, hit.cube.cell())
+      and hit.contact() == flight.entry(hit.cube.cell())
+  }
+
+  claim every touch: Contact {
+    if blocked.is_sound(layout) and is_hazard(blocked, layout, flight, touch) {
+      result is some(hit) and hit.contact().is_no_later_than(touch)
+    }
+  }
+
+  found = find(blocked, layout, from, to)
+  if found is :clear { return none }
+
+  path = Segment(layout, from, to)
+  proof stops_are_hazards(blocked, layout, path)
+  if found is :touches(cube) {
+    walk.settle(blocked, path, cube)
+  } else {
+    walk.first_hit(blocked, path)
   }
 }
 
 // Says whether a segment from inside the map touches no blocked cube.
 pub inline fn is_clear(blocked: Pyramid, layout: Frame, from: Point, to: Point) -> Bool {
+  spec flight = Flight.of(layout, from, to)
+  proved require blocked.suits(layout)
+  claim result or any cube: Cell { is_blocking(blocked, layout, flight, cube) }
+  claim every touch: Contact {
+    if layout.contains(from) and is_hazard(blocked, layout, flight, touch) { not result }
+  }
+
   match find(blocked, layout, from, to) {
     :clear => true
     :touches(_) => false
-    :unsuited => walk.find(blocked, Segment(layout, from, to)) is none
+    :unsuited => {
+      path = Segment(layout, from, to)
+      proof stops_are_hazards(blocked, layout, path)
+      walk.find(blocked, path) is none
+    }
   }
 }
 
 simd fn find(blocked: Pyramid, layout: Frame, from: Point, to: Point) -> Finding {
+  spec flight = Flight.of(layout, from, to)
+  proved require blocked.suits(layout)
+  claim if result is :touches(cube) { is_blocking(blocked, layout, flight, cube.cell()) }
+  claim every touch: Contact {
+    if layout.contains(from) and is_hazard(blocked, layout, flight, touch) {
+      result.allows_for(touch.cube, flight.delta)
+    }
+  }
+
   gauge = blocked.gauge else return :unsuited
   if not layout.holds(to) { return :unsuited }
 
   way = Course(gauge, layout, from, to)
+  prove every touch: Contact {
+    if layout.contains(from) and flight.makes(touch) { way.covers(touch.cube) }
+  } by {
+    course.course_covers(gauge, layout, from, to, touch)
+  }
+
   var next = way.first >> 4
   if (way.last >> 4) - next < 8 { return find_in_tiles(blocked, layout, from, to, way, next) }
 
   for first in way.first >> 6..=way.last >> 6 by 16 {
+    invariant is_clear_before(blocked, layout, flight, way, max(next, 4 * first))
+
     var blocks = way.doubtful_blocks(blocked.coarse_sky, first)
     while blocks != 0 {
+      invariant is_clear_before(blocked, layout, flight, way, max(next, 4 * first))
+      invariant has_hazards(blocked, layout, flight, way, first, blocks)
+      decreases blocks
+
+      proof brick.bits_after_lowest(blocks)
       block = first + blocks.trailing_zeros()
       blocks &= blocks - 1
 
@@ -67,7 +131,15 @@ simd fn find_in_tiles(
   way: Course,
   first: Int,
 ) -> Finding {
+  spec flight = Flight.of(layout, from, to)
+  proved require way.follows(flight.delta), is_clear_before(blocked, layout, flight, way, first)
+  claim if result is :clear { is_clear_before(blocked, layout, flight, way, first + 8) }
+  claim if result is :touches(cube) {
+    is_first_on_course(blocked, layout, flight, way, cube.cell())
+  }
+
   tiles = way.tiles(blocked.sky, first) else return :unsuited
+  prove is_in_lanes(blocked, layout, flight, way, first, tiles.in_doubt)
   if tiles.in_doubt == 0 { return :clear }
 
   // Reading a node usually misses the cache, so several are asked for before the first is read.
@@ -79,17 +151,61 @@ simd fn find_in_tiles(
   }
 
   path = Segment(layout, from, to)
+  proof stops_are_hazards(blocked, layout, path)
   rest = tiles.in_doubt
   while rest != 0 {
+    invariant is_in_lanes(blocked, layout, flight, way, first, rest)
+    invariant every lane in 0..64 {
+      if has_bit(rest, lane) { has_bit(tiles.in_doubt, lane) }
+    }
+
+    proof brick.bits_after_lowest(rest)
     lane = rest.trailing_zeros()
     rest &= rest - 1
-    (bottom, top) = (Int(tiles.bottoms[lane]), Int(tiles.tops[lane]))
-    for k in 0..=top - bottom {
-      z = if path.delta.z < 0 { top - k } else { bottom + k }
-      node = way.node(tiles, lane, z)
-      if walk.find_in_node(blocked, path, node) is some(cube) { return :touches(cube) }
+    if find_in_lane(blocked, path, way, tiles, lane) is some(cube) {
+      proof lane_has_first(blocked, layout, path, way, tiles, first, lane, cube.cell())
+      return :touches(cube)
     }
   }
 
   :clear
+}
+
+// Searches the nodes over one lane's tile, in the direction of flight.
+inline fn find_in_lane(
+  blocked: Pyramid,
+  path: Segment,
+  way: Course,
+  tiles: Tiles,
+  lane: Int,
+) -> Xyz? {
+  proved require path.is_tight()
+  claim if result is some(cube) {
+    walk.is_found(blocked, path, cube.cell())
+      and cube.cell().ancestor(2) == way.node_at(tiles, lane, cube.z >> 4)
+  }
+
+  claim every touch: Contact {
+    if is_stop(blocked, path, touch) and way.is_listed(tiles, lane, touch.cube) {
+      result is some(cube) and leads(cube.cell(), touch.cube, path.delta.cell())
+    }
+  }
+
+  (bottom, top) = (Int(tiles.bottoms[lane]), Int(tiles.tops[lane]))
+  for k in 0..top - bottom + 1 {
+    invariant every touch: Contact {
+      if is_stop(blocked, path, touch) and way.is_listed(tiles, lane, touch.cube) {
+        if path.delta.z < 0 {
+          touch.cube.z >> 4 <= top - k
+        } else {
+          touch.cube.z >> 4 >= bottom + k
+        }
+      }
+    }
+
+    z = if path.delta.z < 0 { top - k } else { bottom + k }
+    if walk.find_in_node(blocked, path, way.node(tiles, lane, z)) is some(cube) { return cube }
+  }
+
+  none
 }

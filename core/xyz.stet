@@ -13,6 +13,8 @@ pub data Region { low: Xyz, high: Xyz }
 // Returns the position of the ancestor that's `levels` above, where each holds four by four by
 // four.
 pub inline fn Xyz.ancestor(self, levels: Int) -> Xyz {
+  claim 0 <= levels <= 31, result.cell() == @cell().ancestor(levels)
+
   shift = 2 * levels
   Xyz { x: @x >> shift, y: @y >> shift, z: @z >> shift }
 }
@@ -23,6 +25,8 @@ pub inline fn Xyz.plus(self, other: Xyz) -> Xyz {
 
 // Returns the position if it's wanted and the origin if not, without a branch.
 pub inline fn Xyz.or_origin(self, is_wanted: Bool) -> Xyz {
+  claim result == if is_wanted { self } else { zero }
+
   kept = -Int(is_wanted)
   Xyz { x: @x & kept, y: @y & kept, z: @z & kept }
 }
@@ -64,9 +68,57 @@ pub fn Region.is_empty(self) -> Bool { @low.x > @high.x or @low.y > @high.y or @
 
 // Returns the lowest level at which one node holds the whole region. A brick is a node of level 0.
 pub fn Region.enclosing_level(self) -> Size {
+  claim if result <= 30 {
+    @low.cell().ancestor(result + 1) == @high.cell().ancestor(result + 1)
+  }
+
   differing = (@low.x ^ @high.x) | (@low.y ^ @high.y) | (@low.z ^ @high.z)
   (differing >> 2).bit_width().ceil_div(2)
 }
 
 // A position in a claim, where no sum can overflow.
 pub spec data Cell { x: Int, y: Int, z: Int }
+
+pub spec fn Xyz.cell(self) -> Cell { Cell { x: @x, y: @y, z: @z } }
+
+pub spec fn Cell.parent(self) -> Cell { Cell { x: @x >> 2, y: @y >> 2, z: @z >> 2 } }
+
+pub spec fn Cell.ancestor(self, levels: Int) -> Cell {
+  shift = 2 * levels.clamp(0, 31)
+  Cell { x: @x >> shift, y: @y >> shift, z: @z >> shift }
+}
+
+// Returns its bit in its parent's word.
+pub spec fn Cell.place(self) -> Int { @x.floor_mod(4) + 4 * @y.floor_mod(4) + 16 * @z.floor_mod(4) }
+
+pub spec fn Region.has(self, cell: Cell) -> Bool {
+  @low.x <= cell.x <= @high.x and @low.y <= cell.y <= @high.y and @low.z <= cell.z <= @high.z
+}
+
+// Says whether a coordinate is past another, for a traveler in this direction.
+pub spec fn is_past(n: Int, other: Int, direction: Int) -> Bool {
+  if direction >= 0 { n > other } else { n < other }
+}
+
+pub spec fn Cell.is_past(self, other: Cell, heading: Cell) -> Bool {
+  is_past(@x, other.x, heading.x)
+    or is_past(@y, other.y, heading.y)
+    or is_past(@z, other.z, heading.z)
+}
+
+pub proof fn Cell.parent_is_next_ancestor(self, level: Int) {
+  require 0 <= level <= 30
+  claim @ancestor(level).parent() == @ancestor(level + 1)
+}
+
+pub proof fn Cell.ancestors_keep_order(self, other: Cell, level: Int) {
+  spec (mine, theirs) = (@ancestor(level), other.ancestor(level))
+  claim if @x <= other.x { mine.x <= theirs.x }, if @x >= other.x { mine.x >= theirs.x }
+  claim if @y <= other.y { mine.y <= theirs.y }, if @y >= other.y { mine.y >= theirs.y }
+  claim if @z <= other.z { mine.z <= theirs.z }, if @z >= other.z { mine.z >= theirs.z }
+}
+
+// Says whether a search in the direction of flight takes this one no later than another.
+pub spec fn Cell.comes_first(self, other: Cell, heading: Cell) -> Bool {
+  self == other or other.is_past(self, heading)
+}

@@ -318,7 +318,7 @@ proof fn share_is_fraction(part: Part, whole: Part) {
 // No rounding loses a cube that's touched, on any map that the estimates are used for.
 pub proof fn course_covers(gauge: Gauge, layout: Frame, from: Point, to: Point, touch: Contact) {
   require gauge.suits(layout), layout.contains(from), layout.contains(to)
-  require touch.is_made(layout, from, to)
+  require Flight.of(layout, from, to).makes(touch)
 
   spec way = Course(gauge, layout, from, to)
   claim way.covers(touch.cube)
@@ -352,4 +352,6 @@ pub proof fn course_covers(gauge: Gauge, layout: Frame, from: Point, to: Point, 
   trip.fix(lead, run).is_between_first_and_last(way.start, way.length)
   span_has_cube(way, 4, trip.fix(lead, run), trip.fix(aside, run), trip.fix(up, run))
   span_has_cube(way, 6, trip.fix(lead, run), trip.fix(aside, run), trip.fix(up, run))
+  unfold way.span_at(lead.layer >> 4, 4)
+  unfold way.span_at(lead.layer >> 6, 6)
 }

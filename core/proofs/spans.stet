@@ -286,7 +286,7 @@ proof fn span_has_cube(way: Course, shift: Int, lead: Fix, side: Fix, up: Fix) {
   require identical(side.error, lead.error), identical(up.error, lead.error)
 
   spec slab = i32(lead.layer >> shift)
-  claim way.span(slab, shift).has(side.layer >> shift, up.layer)
+  claim way.span(slab, shift).has(side.layer >> shift, up.layer, way.side.slack > 0.0)
 
   spec width = F32(1 << shift)
   spec face = F32(slab).mul_add(width, -way.start)

@@ -1,0 +1,119 @@
+// Why the masks have every child that a segment touches, and no cube that it doesn't.
+
+part of segment
+
+spec fn is_run(run: Run, start: Int, delta: Int, side: Int, node: Int) -> Bool {
+  run.offset == 4 * side * node - start and run.delta == delta
+}
+
+proof fn layer_is_in_slice(
+  run: Run,
+  start: Int,
+  side: Int,
+  shift: Int,
+  layer: Int,
+  node: Int,
+  i: Int,
+  touch: Contact,
+) {
+  require 0 <= shift <= 62, side > 0, touch.whole > 0, layer >> shift == 4 * node + i
+  require run.offset == 4 * (side << shift) * node - start
+  require is_in_layer(start, run.delta, side, layer, touch.part, touch.whole)
+  claim line.is_in_slice(run, i, side << shift, touch.part, touch.whole)
+
+  spec (child, cubes) = (4 * node + i, 1 << shift)
+  prove child * cubes <= layer, layer + 1 <= (child + 1) * cubes
+  prove child * cubes * (side * touch.whole) <= layer * (side * touch.whole)
+  prove (layer + 1) * (side * touch.whole) <= (child + 1) * cubes * (side * touch.whole)
+}
+
+proof fn crossed_squares_overlap(u: Run, i: Int, v: Run, j: Int, side: Int) {
+  require side > 0, line.is_crossed(u, i, v, j, side)
+  claim overlap(
+    gap(-u.offset, u.delta, side, i),
+    u.delta,
+    gap(-v.offset, v.delta, side, j),
+    v.delta,
+    side,
+  )
+
+  cases u.delta >= 0, v.delta >= 0
+}
+
+proof fn Segment.mask_is_right(
+  self,
+  level: Int,
+  node: Xyz,
+  x: Run,
+  y: Run,
+  z: Run,
+  side: ChildSide,
+  mask: Brick,
+) {
+  require 0 <= level <= 31,
+    side == @side << (2 * level),
+    mask == line.crossed_children(x, y, z, side)
+  require is_run(x, @start.x, @delta.x, side, node.x), is_run(y, @start.y, @delta.y, side, node.y)
+  require is_run(z, @start.z, @delta.z, side, node.z)
+  claim every touch: Contact {
+    if @flight().makes(touch) and touch.cube.ancestor(level).parent() == node.cell() {
+      has(mask, touch.cube.ancestor(level).place())
+    }
+  } by {
+    spec (cube, bit) = (touch.cube, touch.cube.ancestor(level).place())
+    brick.place_has_coordinates(cube.ancestor(level))
+    layer_is_in_slice(x, @start.x, @side, 2 * level, cube.x, node.x, coordinate(bit, :x), touch)
+    layer_is_in_slice(y, @start.y, @side, 2 * level, cube.y, node.y, coordinate(bit, :y), touch)
+    layer_is_in_slice(z, @start.z, @side, 2 * level, cube.z, node.z, coordinate(bit, :z), touch)
+    line.no_touch_is_missed(x, y, z, side, bit, touch.part, touch.whole)
+  }
+
+  claim every cube: Cell {
+    if level == 0 and cube.parent() == node.cell() and has(mask, cube.place()) {
+      @flight().crosses(cube)
+    }
+  } by {
+    spec (i, j, k) =
+      (coordinate(cube.place(), :x), coordinate(cube.place(), :y), coordinate(cube.place(), :z))
+    brick.place_has_coordinates(cube)
+    crossed_squares_overlap(x, i, y, j, side)
+    crossed_squares_overlap(x, i, z, k, side)
+    crossed_squares_overlap(y, j, z, k, side)
+    prove @flight().gaps(cube).x == gap(-x.offset, x.delta, side, i)
+    prove @flight().gaps(cube).y == gap(-y.offset, y.delta, side, j)
+    prove @flight().gaps(cube).z == gap(-z.offset, z.delta, side, k)
+    unfold @flight().crosses(cube)
+  }
+}
+
+proof fn bounds_are_exact(layout: Frame, from: Point, to: Point, bounds: Region) {
+  require layout.is_box(bounds, from, to)
+  claim every cube: Cell {
+    bounds.has(cube) == (layout.is_in_grid(cube) and Flight.of(layout, from, to).reaches(cube))
+  } by {
+    layout.box_is_exact(bounds, from, to, cube)
+  }
+}
+
+proof fn Segment.overlap_is_bounds_mask(self, level: Int, node: Xyz, region: Region, mask: Brick) {
+  require region.low.cell() == @bounds.low.cell().ancestor(level)
+  require region.high.cell() == @bounds.high.cell().ancestor(level),
+    mask == brick.overlap(node, region)
+  claim @is_bounds_mask(level, node, mask)
+
+  prove every cube: Cell {
+    if @bounds.has(cube) and cube.ancestor(level).parent() == node.cell() {
+      has(mask, cube.ancestor(level).place())
+    }
+  } by {
+    cube.ancestors_keep_order(@bounds.low.cell(), level)
+    cube.ancestors_keep_order(@bounds.high.cell(), level)
+    brick.place_has_coordinates(cube.ancestor(level))
+  }
+
+  prove every cube: Cell {
+    if level == 0 and cube.parent() == node.cell() and has(mask, cube.place()) { @bounds.has(cube) }
+  } by {
+    brick.place_has_coordinates(cube)
+  }
+}
