@@ -44,9 +44,41 @@ pub data Obstruction { cube: Cube, cause: Cause, fraction: F64 }
 
 // What's known about a box of space, with no margin.
 pub type Survey { frame: Frame, occupied: Marks, unsurveyed: Marks }
+  claim @occupied.is_valid(), @unsurveyed.is_valid()
+  claim covers(@occupied.table(), @frame), covers(@unsurveyed.table(), @frame)
+
+  // Nothing outside the map is ever marked as occupied or surveyed.
+  claim every at: Cell {
+    if not @frame.is_in_map(at) {
+      not @occupied.holds(at) and @unsurveyed.holds(at) == @unsurveyed.table().has(at.ancestor(2))
+    }
+  }
+
+// The claims take a cube by its position on the grid, which starts one cube before the map.
+spec fn position_of(cube: Cube) -> Cell { Cell { x: cube.x + 1, y: cube.y + 1, z: cube.z + 1 } }
+
+spec fn is_in_box(at: Cell, corner: Cube, opposite: Cube) -> Bool {
+  (a, b) = (position_of(corner), position_of(opposite))
+  min(a.x, b.x) <= at.x <= max(a.x, b.x)
+    and min(a.y, b.y) <= at.y <= max(a.y, b.y)
+    and min(a.z, b.z) <= at.z <= max(a.z, b.z)
+}
+
+spec fn Survey.cause_at(self, at: Cell) -> Cause? {
+  if not @frame.is_in_map(at) { return :unsurveyed }
+  if @occupied.holds(at) { :obstacle } else if @unsurveyed.holds(at) { :unsurveyed } else { none }
+}
 
 // Starts a map in which nothing has been surveyed, so all of it is blocked.
 pub fn Survey.new(extent: Extent, cube_side: CubeSide) -> Survey fails TooLarge {
+  claim if succeeds {
+    result.frame.extent == extent and result.frame.side == cube_side
+  }
+
+  claim if succeeds {
+    every at: Cell { result.cause_at(at) == :unsurveyed }
+  }
+
   layout = Frame.new(extent, cube_side)
   size = grid.size_for(layout.grid_size())
   Survey {
@@ -64,7 +96,12 @@ pub fn Survey.cube_at(self, point: Point) -> Cube { @frame.cube_at(point) }
 // occupied, before or after this call. Both corners are included, and may come in any order.
 // Whatever lies outside the map stays unsurveyed.
 pub fn Survey.mark_surveyed(edit self, corner: Cube, opposite: Cube) {
-  claim identical(@occupied, old @occupied)
+  claim identical(@occupied, old @occupied), @frame == old @frame
+  claim every at: Cell {
+    was = (old self).cause_at(at)
+    is_surveyed = @frame.is_in_map(at) and is_in_box(at, corner, opposite)
+    @cause_at(at) == if is_surveyed and was == :unsurveyed { none } else { was }
+  }
 
   @unsurveyed.remove_region(@frame.region_of(corner, opposite))
 }
@@ -72,10 +109,17 @@ pub fn Survey.mark_surveyed(edit self, corner: Cube, opposite: Cube) {
 // Records an obstacle that fills a box. Both corners are included, and may come in any order. A
 // part that lies outside the map is left out, since that's blocked already.
 pub inline fn Survey.mark_occupied(edit self, corner: Cube, opposite: Cube) {
+  claim @frame == old @frame
+  claim every at: Cell {
+    is_marked = @frame.is_in_map(at) and is_in_box(at, corner, opposite)
+    @cause_at(at) == if is_marked { :obstacle } else { (old self).cause_at(at) }
+  }
+
   // Lidar returns come by the million, so a single cube takes a short cut.
   if corner != opposite {
     @occupied.add_region(@frame.region_of(corner, opposite))
   } else if @frame.position_of(corner) is some(at) {
+    proof brick.bit_is_one_cube(at.cell())
     @occupied.add_to_brick(at.ancestor(1), brick.bit_of(at))
   }
 }
@@ -83,12 +127,26 @@ pub inline fn Survey.mark_occupied(edit self, corner: Cube, opposite: Cube) {
 // Records a straight wire, which occupies every cube that it touches, even at a corner. A part
 // that lies outside the map is left out.
 pub fn Survey.mark_wire(edit self, from: Point, to: Point) {
+  claim @frame == old @frame
+  claim every at: Cell {
+    is_marked = @frame.is_in_map(at) and Flight.of(@frame, from, to).touches(at)
+    @cause_at(at) == if is_marked { :obstacle } else { (old self).cause_at(at) }
+  }
+
   path = Segment(@frame, from, to)
+  prove every at: Cell {
+    if path.flight().touches(at) { path.flight().reaches(at) }
+  } by {
+    path.flight().contact_is_reached(path.flight().entry(at))
+  }
+
   wire.draw(edit @occupied, Segment { ..path, bounds: path.bounds.within(@frame.inside_shell()) })
 }
 
 // Returns why a cube is blocked, or none if it's clear.
 pub fn Survey.blocked_by(self, cube: Cube) -> Cause? {
+  claim result == @cause_at(position_of(cube))
+
   at = @frame.position_of(cube) else return :unsurveyed
   if @occupied.has(at) { :obstacle } else if @unsurveyed.has(at) { :unsurveyed } else { none }
 }
@@ -99,9 +157,6 @@ pub type Airspace { frame: Frame, blocked: Pyramid }
 
 // Says whether the shell is blocked, and the parent words and the skyline agree with the bricks.
 spec fn Airspace.is_sound(self) -> Bool { @blocked.is_sound(@frame) }
-
-// The claims take a cube by its position on the grid, which starts one cube before the map.
-spec fn position_of(cube: Cube) -> Cell { Cell { x: cube.x + 1, y: cube.y + 1, z: cube.z + 1 } }
 
 spec fn Airspace.is_blocked(self, at: Cell) -> Bool {
   not @frame.is_in_map(at) or @blocked.blocks(at)

@@ -280,3 +280,19 @@ pub proof fn bits_after_lowest(word: u64) {
     has(word & (word - 1), bit) == (has(word, bit) and bit != lowest)
   } by bits
 }
+
+pub proof fn bits_of_either(a: Brick, b: Brick) {
+  claim every bit in 0..64 { has(a | b, bit) == (has(a, bit) or has(b, bit)) } by bits
+  claim every bit in 0..64 { has(a & ~b, bit) == (has(a, bit) and not has(b, bit)) } by bits
+}
+
+pub proof fn bit_is_one_cube(cube: Cell) {
+  claim every other: Cell {
+    (other.parent() == cube.parent() and has(u64(1) << cube.place(), other.place()))
+      == (other == cube)
+  } by {
+    place_has_coordinates(cube)
+    place_has_coordinates(other)
+    bits_of_one(0, cube.place())
+  }
+}

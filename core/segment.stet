@@ -53,17 +53,15 @@ pub inline fn Segment.children_in_bounds(self, level: Int, node: Xyz) -> Brick {
   children
 }
 
-// It has each child with a cube in the bounds, and a brick's has no other cubes.
+// It has each child with a cube in the bounds, and no other.
 pub spec fn Segment.is_bounds_mask(self, level: Int, node: Xyz, mask: Brick) -> Bool {
   (every cube: Cell {
     if @bounds.has(cube) and cube.ancestor(level).parent() == node.cell() {
       has(mask, cube.ancestor(level).place())
     }
   })
-    and every cube: Cell {
-      if level == 0 and cube.parent() == node.cell() and has(mask, cube.place()) {
-        @bounds.has(cube)
-      }
+    and every child: Cell {
+      if child.parent() == node.cell() and has(mask, child.place()) { @bounds.spans(level, child) }
     }
 }
 

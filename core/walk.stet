@@ -219,7 +219,7 @@ pub fn find(blocked: Pyramid, path: Segment) -> Xyz? {
 
   level = path.bounds.enclosing_level()
   node = path.bounds.low.ancestor(level + 1)
-  proof node_holds_bounds(path.bounds, level)
+  proof path.bounds.is_in_one_node(level)
   find_in(blocked, path, level, node)
 }
 

@@ -122,3 +122,58 @@ pub proof fn Cell.ancestors_keep_order(self, other: Cell, level: Int) {
 pub spec fn Cell.comes_first(self, other: Cell, heading: Cell) -> Bool {
   self == other or other.is_past(self, heading)
 }
+
+// Says whether a loop by z, then y and then x gets to this one before another.
+pub spec fn Cell.is_before(self, other: Cell) -> Bool {
+  @z < other.z or @z == other.z and (@y < other.y or @y == other.y and @x < other.x)
+}
+
+// Returns its index in a box that's stored in that order.
+pub spec fn Cell.index_in(self, size: Cell) -> Int { @x + size.x * (@y + size.y * @z) }
+
+pub spec fn Cell.is_in(self, size: Cell) -> Bool {
+  0 <= @x < size.x and 0 <= @y < size.y and 0 <= @z < size.z
+}
+
+pub proof fn pairs_differ(x: Int, y: Int, other_x: Int, other_y: Int, width: Int) {
+  require 0 <= x < width, 0 <= other_x < width
+  claim (x + width * y < other_x + width * other_y) == (y < other_y or y == other_y and x < other_x)
+}
+
+pub proof fn Cell.indexes_are_in_order(self, other: Cell, size: Cell) {
+  require @is_in(size)
+  claim 0 <= @index_in(size) < size.x * size.y * size.z
+  claim if other.is_in(size) {
+    (@index_in(size) < other.index_in(size)) == @is_before(other)
+  }
+
+  claim if other.is_in(size) { (@index_in(size) == other.index_in(size)) == (self == other) }
+
+  pairs_differ(@y, @z, 0, size.z, size.y)
+  pairs_differ(@x, @y + size.y * @z, 0, size.y * size.z, size.x)
+  if other.is_in(size) {
+    pairs_differ(@y, @z, other.y, other.z, size.y)
+    pairs_differ(other.y, other.z, @y, @z, size.y)
+    pairs_differ(@x, @y + size.y * @z, other.x, other.y + size.y * other.z, size.x)
+    pairs_differ(other.x, other.y + size.y * other.z, @x, @y + size.y * @z, size.x)
+  }
+}
+
+// Says whether a node at some levels above has a part of the region, if that isn't empty.
+pub spec fn Region.spans(self, levels: Int, node: Cell) -> Bool {
+  (first, last) = (@low.cell().ancestor(levels), @high.cell().ancestor(levels))
+  first.x <= node.x <= last.x and first.y <= node.y <= last.y and first.z <= node.z <= last.z
+}
+
+pub proof fn Region.is_in_one_node(self, level: Int) {
+  spec node = @low.cell().ancestor(level + 1)
+
+  require node == @high.cell().ancestor(level + 1)
+
+  claim every cube: Cell {
+    if @has(cube) { cube.ancestor(level + 1) == node }
+  } by {
+    cube.ancestors_keep_order(@low.cell(), level + 1)
+    cube.ancestors_keep_order(@high.cell(), level + 1)
+  }
+}

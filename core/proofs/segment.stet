@@ -112,7 +112,7 @@ proof fn Segment.overlap_is_bounds_mask(self, level: Int, node: Xyz, region: Reg
   }
 
   prove every cube: Cell {
-    if level == 0 and cube.parent() == node.cell() and has(mask, cube.place()) { @bounds.has(cube) }
+    if cube.parent() == node.cell() and has(mask, cube.place()) { @bounds.spans(level, cube) }
   } by {
     brick.place_has_coordinates(cube)
   }

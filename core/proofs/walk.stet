@@ -11,19 +11,6 @@ spec fn has_stops(blocked: Pyramid, path: Segment, level: Int, node: Xyz, childr
   }
 }
 
-proof fn node_holds_bounds(bounds: Region, level: Int) {
-  spec node = bounds.low.cell().ancestor(level + 1)
-
-  require node == bounds.high.cell().ancestor(level + 1)
-
-  claim every cube: Cell {
-    if bounds.has(cube) { cube.ancestor(level + 1) == node }
-  } by {
-    cube.ancestors_keep_order(bounds.low.cell(), level + 1)
-    cube.ancestors_keep_order(bounds.high.cell(), level + 1)
-  }
-}
-
 proof fn stops_are_held(
   blocked: Pyramid,
   path: Segment,
@@ -158,8 +145,7 @@ proof fn one_layer_is_in_order(blocked: Pyramid, path: Segment, cube: Cell) {
 spec fn is_first_so_far(blocked: Pyramid, path: Segment, hit: Hit, next: Cell) -> Bool {
   hit.is_real(blocked, path) and every touch: Contact {
     at = layer_of(path, touch.cube)
-    is_done =
-      at.z < next.z or at.z == next.z and (at.y < next.y or at.y == next.y and at.x < next.x)
+    is_done = at.is_before(next)
     if is_stop(blocked, path, touch) and is_done { hit.contact().is_no_later_than(touch) }
   }
 }

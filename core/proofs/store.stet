@@ -1,0 +1,346 @@
+// Why changing one node, or reusing its id or its run, leaves the other nodes alone.
+
+part of store
+
+// Counts the bits that are set below one.
+spec fn rank(word: u64, bit: Int) -> Int {
+  opaque
+
+  if bit >= 64 { word.count_ones() } else { (word & ((u64(1) << max(bit, 0)) - 1)).count_ones() }
+}
+
+proof fn rank_steps(word: u64, bit: Int) {
+  require 0 <= bit < 64
+  claim rank(word, bit + 1) == rank(word, bit) + Int(has(word, bit))
+
+  unfold rank(word, bit)
+  unfold rank(word, bit + 1)
+}
+
+proof fn rank_grows(word: u64, low: Int, high: Int) {
+  require 0 <= low < high <= 64
+  decreases high - low
+  claim rank(word, low) + Int(has(word, low)) <= rank(word, high)
+
+  rank_steps(word, high - 1)
+  if low < high - 1 { rank_grows(word, low, high - 1) }
+}
+
+// The bits that are set have the ranks from 0 up, in order.
+proof fn ranks_are_in_order(word: u64) {
+  claim every bit in 0..64 {
+    0 <= rank(word, bit) <= word.count_ones() - Int(has(word, bit))
+  } by {
+    rank_grows(word, bit, 64)
+    unfold rank(word, 64)
+    unfold rank(word, bit)
+  }
+
+  claim every high in 0..64 {
+    every low in 0..high { rank(word, low) + Int(has(word, low)) <= rank(word, high) }
+  } by {
+    rank_grows(word, low, high)
+  }
+}
+
+// Says whether `rest` is a word without its lowest bits, of which there are `count`.
+spec fn is_rest(rest: u64, word: u64, count: Int) -> Bool {
+  every bit in 0..64 {
+    has(rest, bit) == (has(word, bit) and rank(word, bit) >= count)
+  }
+}
+
+proof fn some_bit_has_rank(word: u64, count: Int, end: Int) {
+  require 0 <= end <= 64, 0 <= count < rank(word, end)
+  decreases end
+  claim any bit in 0..end { has(word, bit) and rank(word, bit) == count }
+
+  unfold rank(word, 0)
+  rank_steps(word, end - 1)
+  if count < rank(word, end - 1) { some_bit_has_rank(word, count, end - 1) }
+}
+
+proof fn next_bit_has_next_rank(rest: u64, word: u64, count: Int) {
+  require is_rest(rest, word, count), 0 <= count < word.count_ones()
+  claim rest != 0, has(word, rest.trailing_zeros()), rank(word, rest.trailing_zeros()) == count
+  claim every bit in 0..64 {
+    if has(word, bit) and rank(word, bit) == count { bit == rest.trailing_zeros() }
+  }
+
+  claim is_rest(rest & (rest - 1), word, count + 1)
+
+  unfold rank(word, 64)
+  some_bit_has_rank(word, count, 64)
+  prove rest != 0
+  ranks_are_in_order(word)
+  brick.bits_after_lowest(rest)
+}
+
+proof fn ranks_after_insert(word: u64, bit: Int) {
+  require 0 <= bit < 64, not has(word, bit)
+
+  spec next = word | (u64(1) << bit)
+  claim next.count_ones() == word.count_ones() + 1
+  claim every other in 0..64 { has(next, other) == (has(word, other) or other == bit) }
+  claim every other in 0..64 { rank(next, other) == rank(word, other) + Int(other > bit) }
+
+  prove every other in 0..64 { has(next, other) == (has(word, other) or other == bit) } by bits
+  prove every other in 0..64 { rank(next, other) == rank(word, other) + Int(other > bit) } by {
+    rank_after_insert(word, next, bit, other)
+  }
+}
+
+proof fn rank_after_insert(word: u64, next: u64, bit: Int, end: Int) {
+  require 0 <= end < 64, bit >= 0, not has(word, bit)
+  require every other in 0..64 { has(next, other) == (has(word, other) or other == bit) }
+  decreases end
+  claim rank(next, end) == rank(word, end) + Int(end > bit)
+
+  if end == 0 {
+    unfold rank(next, 0)
+    unfold rank(word, 0)
+  } else {
+    rank_after_insert(word, next, bit, end - 1)
+    rank_steps(word, end - 1)
+    rank_steps(next, end - 1)
+  }
+}
+
+spec fn Entry.cubes(self, bricks: [Brick], bit: Int) -> Brick {
+  if has(@stored, bit) { return bricks.get(@start + rank(@stored, bit)) else 0 }
+  if has(@full, bit) { brick.full } else { 0 }
+}
+
+spec fn Entry.room(self) -> Int {
+  opaque
+
+  claim @stored.count_ones() <= result
+
+  count = @stored.count_ones()
+  if count <= 4 {
+    4
+  } else if count <= 8 {
+    8
+  } else if count <= 16 {
+    16
+  } else if count <= 32 {
+    32
+  } else {
+    64
+  }
+}
+
+spec fn room_of_class(class: Int) -> Int { (1 << class.clamp(0, 7)) >> 1 }
+
+spec fn are_apart(start: Int, room: Int, other_start: Int, other_room: Int) -> Bool {
+  start + room <= other_start or other_start + other_room <= start
+}
+
+// The empty and full nodes have no run, and nor does one that's unused.
+spec fn is_clear_of_nodes(entries: [Entry], start: Int, room: Int, except: Int) -> Bool {
+  every id in 2..entries.size {
+    if id != except and entries[id].users > 0 {
+      are_apart(start, room, entries[id].start, entries[id].room())
+    }
+  }
+}
+
+spec fn is_clear_of_spares(spares: [List<Size>; 8], start: Int, room: Int) -> Bool {
+  every class in 0..8 {
+    every i in 0..spares[class].size {
+      are_apart(start, room, spares[class][i], room_of_class(class))
+    }
+  }
+}
+
+spec fn are_spares_apart(spares: [List<Size>; 8], size: Int) -> Bool {
+  every class in 0..8 {
+    every i in 0..spares[class].size {
+      spares[class][i] + room_of_class(class) <= size and every other in 0..8 {
+        every j in 0..spares[other].size {
+          class == other and i == j
+            or are_apart(
+              spares[class][i],
+              room_of_class(class),
+              spares[other][j],
+              room_of_class(other),
+            )
+        }
+      }
+    }
+  }
+}
+
+spec fn Store.is_free(self, start: Int, room: Int, except: Int) -> Bool {
+  0 <= start
+    and start + room <= @bricks.size
+    and is_clear_of_nodes(@entries, start, room, except)
+    and is_clear_of_spares(@spare_runs, start, room)
+}
+
+spec fn Store.has_runs_apart(self) -> Bool {
+  are_spares_apart(@spare_runs, @bricks.size) and every id in 2..@entries.size {
+    if @entries[id].users > 0 { @is_free(@entries[id].start, @entries[id].room(), id) }
+  }
+}
+
+spec fn Store.has_valid_ids(self) -> Bool {
+  @entries.size >= 2
+    and @entries[0].users >= 2
+    and @entries[0].stored == 0
+    and @entries[0].full == 0
+    and @entries[1].users >= 2
+    and @entries[1].stored == 0
+    and @entries[1].full == brick.full
+    and (every entry in @entries { entry.users >= 0 })
+    and (every id in @spare_ids { 2 <= id < @entries.size and @entries[id].users == 0 })
+    and every j in 0..@spare_ids.size {
+      every i in 0..j { @spare_ids[i] != @spare_ids[j] }
+    }
+}
+
+// A node is the same if its run is.
+proof fn runs_keep_nodes(before: Store, after: Store, changed: Int) {
+  require every id in 0..before.entries.size {
+    entry = before.entries[id]
+    if id != changed and entry.users > 0 {
+      after.entries.get(id) is some(now)
+        and now == Entry { ..entry, users: now.users }
+        and every at in entry.start..entry.start + entry.stored.count_ones() {
+          after.bricks.get(at) == before.bricks.get(at)
+        }
+    }
+  }
+
+  require before.has_valid_ids()
+  claim after.keeps_nodes(before, changed)
+
+  prove every id in 0..before.entries.size {
+    if id != changed and before.entries[id].users > 0 {
+      every bit in 0..64 { after.cubes(id, bit) == before.cubes(id, bit) }
+    }
+  } by {
+    ranks_are_in_order(before.entries[id].stored)
+  }
+}
+
+pub proof fn Store.has_uniform_nodes(self) {
+  require @is_valid()
+  claim every bit in 0..64 { @cubes(0, bit) == 0 and @cubes(1, bit) == brick.full }
+  claim every id: Int { @uses(id) >= 0 }
+}
+
+proof fn Entry.grows_into(self, entry: Entry, bit: Int) {
+  require 0 <= bit < 64, not has(@stored, bit), entry.stored == @stored | (u64(1) << bit)
+
+  spec count = @stored.count_ones()
+  claim entry.stored.count_ones() == count + 1, 0 <= rank(entry.stored, bit) <= count
+  claim entry.room() == if count == @room() { 2 * count } else { @room() }
+
+  ranks_are_in_order(@stored)
+  ranks_after_insert(@stored, bit)
+  unfold @room()
+  unfold entry.room()
+}
+
+// Says whether a run has been copied to `start`, with a gap at one place.
+spec fn has_gap(
+  before: [Brick],
+  from: Int,
+  bricks: [Brick],
+  start: Int,
+  count: Int,
+  place: Int,
+) -> Bool {
+  0 <= start <= place <= start + count < bricks.size
+    and 0 <= from <= before.size - count
+    and (every at in start..place { bricks[at] == before[at - start + from] })
+    and every at in place + 1..start + count + 1 { bricks[at] == before[at - start + from - 1] }
+}
+
+proof fn item_has_moved(
+  before: [Brick],
+  from: Int,
+  bricks: [Brick],
+  start: Int,
+  count: Int,
+  place: Int,
+  i: Int,
+) {
+  require has_gap(before, from, bricks, start, count, place), 0 <= i < count
+  claim if start + i < place { bricks.get(start + i) == before.get(from + i) }
+  claim if start + i >= place { bricks.get(start + i + 1) == before.get(from + i) }
+}
+
+// A node's other bricks are as they were, if those after the new one have moved up by one.
+proof fn Entry.has_made_way(self, before: [Brick], entry: Entry, bricks: [Brick], bit: Int) {
+  require 0 <= bit < 64,
+    not has(@stored, bit),
+    entry.stored == @stored | (u64(1) << bit),
+    entry.full == @full
+
+  spec place = entry.start + rank(entry.stored, bit)
+
+  require has_gap(before, @start, bricks, entry.start, @stored.count_ones(), place)
+
+  claim has(entry.stored, bit)
+  claim every other in 0..64 {
+    if other != bit { entry.cubes(bricks, other) == @cubes(before, other) }
+  }
+
+  ranks_are_in_order(@stored)
+  ranks_after_insert(@stored, bit)
+  prove every other in 0..64 {
+    if has(@stored, other) {
+      bricks.get(entry.start + rank(entry.stored, other))
+        == before.get(@start + rank(@stored, other))
+    }
+  } by {
+    if other > bit { rank_grows(@stored, bit, other) } else { rank_grows(@stored, other, bit) }
+    item_has_moved(
+      before,
+      @start,
+      bricks,
+      entry.start,
+      @stored.count_ones(),
+      place,
+      rank(@stored, other),
+    )
+  }
+}
+
+// Says whether a node could take an entry's run, while the others are as they were.
+spec fn Store.has_room_for(self, before: Store, id: Int, entry: Entry) -> Bool {
+  @entries == before.entries
+    and @spare_ids == before.spare_ids
+    and are_spares_apart(@spare_runs, @bricks.size)
+    and @is_free(entry.start, entry.room(), id)
+    and every other in 2..@entries.size {
+      own = @entries[other]
+      if other != id and own.users > 0 {
+        @is_free(own.start, own.room(), other) and every at in own.start..own.start + own.room() {
+          @bricks.get(at) == before.bricks.get(at)
+        }
+      }
+    }
+}
+
+proof fn Store.entry_is_replaced(self, before: Store, moved: Store, id: Int, entry: Entry) {
+  require before.has_valid_ids(),
+    2 <= id < before.entries.size,
+    moved.has_room_for(before, id, entry)
+  require entry.users == before.entries[id].users > 0,
+    @entries == before.entries.with_item_at(id, entry)
+  require @spare_ids == moved.spare_ids,
+    @spare_runs == moved.spare_runs,
+    @bricks.size == moved.bricks.size
+  require every at in 0..@bricks.size {
+    entry.start <= at < entry.start + entry.room() or @bricks[at] == moved.bricks[at]
+  }
+
+  claim @is_valid(), @keeps_nodes(before, id)
+
+  runs_keep_nodes(before, self, id)
+  prove @has_valid_ids()
+  prove @has_runs_apart()
+}
