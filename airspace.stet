@@ -172,6 +172,11 @@ spec fn Airspace.obstructs(self, from: Point, to: Point, touch: Contact) -> Bool
 // work is shared among the cores.
 pub fn Survey.grow(self, margin: Margin) -> Airspace {
   reach = Xyz { x: margin.x, y: margin.y, z: margin.z }
+  proof {
+    @occupied.has_uniform_nodes()
+    @unsurveyed.has_uniform_nodes()
+  }
+
   towers = tower.grown(@occupied, @unsurveyed, reach)
   Airspace { frame: @frame, blocked: Pyramid(@occupied.entries().size, Gauge.of(@frame), towers) }
 }

@@ -207,6 +207,21 @@ pub proof fn shifts_are_exact(cubes: Brick, axis: Axis, distance: Int) {
   } by bits
 }
 
+pub spec fn Shift.is_by(self, axis: Axis, distance: Int) -> Bool {
+  opaque
+
+  -4 <= distance <= 4 and self == Shift(axis, distance)
+}
+
+pub proof fn Shift.is_exact(self, cubes: Brick, axis: Axis, distance: Int, bit: Int) {
+  require @is_by(axis, distance), 0 <= bit < 64
+  claim has(@apply(cubes), bit)
+    == (0 <= coordinate(bit, axis) - distance < 4 and has(cubes, bit - distance * stride(axis)))
+
+  unfold @is_by(axis, distance)
+  shifts_are_exact(cubes, axis, distance)
+}
+
 // The claims speak of one cube at a time, in these terms.
 pub spec fn has(cubes: Brick, bit: Int) -> Bool { 0 <= bit < 64 and (cubes >> bit) & 1 == 1 }
 
@@ -295,4 +310,9 @@ pub proof fn bit_is_one_cube(cube: Cell) {
     place_has_coordinates(other)
     bits_of_one(0, cube.place())
   }
+}
+
+pub proof fn same_bits_are_equal(a: Brick, b: Brick) {
+  require every bit in 0..64 { has(a, bit) == has(b, bit) }
+  claim a == b by bits
 }

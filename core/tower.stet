@@ -7,7 +7,7 @@ import ./patch { Patch, RecordId, Stack }
 import ./skyline { Sky }
 import ./terrain { Ground, Relief }
 import ./volume { Cubes, Volume }
-import ./xyz { Region, Xyz }
+import ./xyz { Cell, Region, Xyz }
 
 // `ids` has the record of each node in the window, in the order of a Grid. The patches go upward,
 // and the skies and grounds go along x and then y.
@@ -29,8 +29,24 @@ pub fn patch_counts(nodes: Xyz) -> Xyz {
   }
 }
 
+// Says whether the two sets are over the same nodes, and a margin is one that they can grow by.
+pub spec fn can_grow(occupied: any Cubes, unsurveyed: any Cubes, margin: Xyz) -> Bool {
+  (table, other) = (occupied.table(), unsurveyed.table())
+  volume.has_uniform_nodes(occupied)
+    and volume.has_uniform_nodes(unsurveyed)
+    and table.origin == xyz.zero
+    and other.origin == xyz.zero
+    and other.size == table.size
+    and not table.is_empty()
+    and margin.x >= 0
+    and margin.y >= 0
+    and margin.z >= 0
+}
+
 // Returns the towers of a grown map, a row along x at a time.
 pub fn grown(occupied: any Cubes, unsurveyed: any Cubes, margin: Xyz) -> List<Tower> {
+  proved require can_grow(occupied, unsurveyed, margin)
+
   last_step = Xyz {
     x: min(margin.x, longest_step),
     y: min(margin.y, longest_step),
@@ -50,26 +66,75 @@ const most_batches = 32
 data Workspace { obstacles: Volume, unsurveyed: Volume, scratch: Volume }
 
 fn grown_by_step(occupied: any Cubes, unsurveyed: any Cubes, step: Xyz) -> List<Tower> {
-  counts = patch_counts(occupied.entries().size)
-  total = counts.x * counts.y
-  batches = min(total, most_batches)
-  built = parallel.filled_by(batches, batch => {
-    var space = Workspace { obstacles: Volume(), unsurveyed: Volume(), scratch: Volume() }
-    var towers = List<Tower>()
-    for i in total * batch / batches..total * (batch + 1) / batches {
-      low = Xyz { x: i % counts.x * patch.width, y: i / counts.x * patch.width, z: 0 }
-      high =
-        low.plus(Xyz { x: patch.width - 1, y: patch.width - 1, z: occupied.entries().size.z - 1 })
-      window = Region { low, high }.within(occupied.entries().region())
-      towers.push(Tower.new(occupied, unsurveyed, step, window, edit space))
-    }
+  proved require can_grow(occupied, unsurveyed, step)
 
-    towers
-  })
+  counts = patch_counts(occupied.entries().size)
+  batches = min(counts.x * counts.y, most_batches)
+  built = parallel.filled_by(batches, batch => batch_of(occupied, unsurveyed, step, batch, batches))
 
   var towers = List<Tower>()
   for batch in take built { towers.append(batch) }
   towers
+}
+
+fn batch_of(
+  occupied: any Cubes,
+  unsurveyed: any Cubes,
+  step: Xyz,
+  batch: Int,
+  batches: Int,
+) -> List<Tower> {
+  proved require can_grow(occupied, unsurveyed, step), 0 <= batch < batches
+
+  size = occupied.entries().size
+  counts = patch_counts(size)
+  total = counts.x * counts.y
+  proof batches_are_in_order(total, batch, batches)
+  var space = Workspace { obstacles: Volume(), unsurveyed: Volume(), scratch: Volume() }
+  var towers = List<Tower>()
+  for i in total * batch / batches..total * (batch + 1) / batches {
+    towers.push(Tower.new(occupied, unsurveyed, step, window_of(i, size), edit space))
+  }
+
+  towers
+}
+
+proof fn batches_are_in_order(total: Int, batch: Int, batches: Int) {
+  require total >= 0, 0 <= batch < batches
+  claim 0 <= total * batch / batches <= total * (batch + 1) / batches <= total
+}
+
+// Returns the nodes of one of the towers over a table.
+inline fn window_of(tower: Int, size: Xyz) -> Region {
+  proved require 0 <= tower < tower_count(size), size.x > 0, size.y > 0, size.z > 0
+  claim is_window(result, size), tower_of(result.low.cell(), size) == tower
+
+  across = patch_counts(size).x
+  low = Xyz { x: tower % across * patch.width, y: tower / across * patch.width, z: 0 }
+  Region {
+    low,
+    high: Xyz {
+      x: min(low.x + patch.width, size.x) - 1,
+      y: min(low.y + patch.width, size.y) - 1,
+      z: size.z - 1,
+    },
+  }
+}
+
+pub spec fn tower_count(size: Xyz) -> Int { size.x.ceil_div(16) * size.y.ceil_div(16) }
+
+pub spec fn tower_of(node: Cell, size: Xyz) -> Int {
+  (node.x >> 4) + size.x.ceil_div(16) * (node.y >> 4)
+}
+
+pub spec fn is_window(window: Region, size: Xyz) -> Bool {
+  (low, high) = (window.low, window.high)
+  low.cell().is_in(size.cell())
+    and low.x % 16 == 0
+    and low.y % 16 == 0
+    and low.z == 0
+    and high.cell()
+      == Cell { x: min(low.x + 16, size.x) - 1, y: min(low.y + 16, size.y) - 1, z: size.z - 1 }
 }
 
 simd fn Tower.new(
@@ -79,6 +144,8 @@ simd fn Tower.new(
   window: Region,
   edit space: Workspace,
 ) -> Tower {
+  proved require can_grow(occupied, unsurveyed, step), is_window(window, occupied.table().size)
+
   size = window.size()
   tiles = size.x * size.y
   var ids = List<RecordId>(), patches = List<Patch>()

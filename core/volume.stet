@@ -57,6 +57,8 @@ pub spec fn Table.offset_of(self, node: Cell) -> Cell {
   Cell { x: node.x - @origin.x, y: node.y - @origin.y, z: node.z - @origin.z }
 }
 
+pub spec fn Table.is_empty(self) -> Bool { @size.x <= 0 or @size.y <= 0 or @size.z <= 0 }
+
 pub spec fn Table.is_whole(self) -> Bool { @ids.size == @size.x * @size.y * @size.z }
 
 pub spec fn Table.has_shape_of(self, other: Table) -> Bool {
@@ -87,7 +89,7 @@ pub proof fn Table.indexes_agree(self, other: Table, node: Cell) {
 }
 
 // Everything outside a table is empty.
-pub spec fn Table.id_of(self, node: Cell) -> Int {
+pub spec fn Table.id_of(self, node: Cell) -> NodeId {
   if @has(node) { @ids.get(@index_of(node)) else empty } else { empty }
 }
 
@@ -119,7 +121,13 @@ pub spec fn holds(cubes: any Cubes, cube: Cell, axis: Axis) -> Bool {
 }
 
 // Here an id is an index into `nodes`.
-pub data Volume { places: Table, nodes: List<Node> }
+pub type Volume { pub places: Table, pub readonly nodes: List<Node> }
+  claim @nodes.size >= 2,
+    every slot in 0..64 { @nodes[0][slot] == 0 and @nodes[1][slot] == brick.full }
+
+pub spec fn Volume.covers(self, region: Region) -> Bool {
+  @places.is_whole() and every node: Cell { @places.has(node) == region.has(node) }
+}
 
 pub Volume is Cubes {
   spec fn table(self) -> Table { @places }
@@ -146,6 +154,10 @@ pub fn Volume.new() -> Volume {
 
 // Makes it an empty volume over another region, and keeps its memory.
 pub fn Volume.reset(edit self, region: Region) {
+  claim if not region.is_empty() { @covers(region) }
+  claim @places.origin == region.low, @places.size == region.size()
+  claim every id in @places.ids { id == empty }
+
   size = region.size()
   (@places.origin, @places.size) = (region.low, size)
   @places.ids.clear()
@@ -155,6 +167,9 @@ pub fn Volume.reset(edit self, region: Region) {
 
 // Returns the id for a node's cubes, and only stores it if it's neither empty nor full.
 pub inline fn Volume.add_node(edit self, node: Node) -> NodeId {
+  claim (old @nodes).is_prefix_of(@nodes), @places == old @places
+  claim result < @nodes.size, every slot in 0..64 { @nodes[result][slot] == node[slot] }
+
   if uniform_id(node) is some(id) { return id }
 
   @nodes.push(node)
@@ -191,4 +206,17 @@ pub proof fn Table.index_moves_along_x(self, other: Table, node: Cell, x: Int) {
 
   unfold @index_of(Cell { ..node, x: node.x + x })
   unfold other.index_of(node)
+}
+
+// Setting one entry leaves the others alone.
+pub proof fn Table.has_set(self, before: Table, node: Cell, id: NodeId) {
+  require before.is_whole(), before.has(node), @has_shape_of(before)
+  require 0 <= before.index_of(node) < @ids.size,
+    @ids == before.ids.with_item_at(before.index_of(node), id)
+  claim every other: Cell {
+    @id_of(other) == if other == node { id } else { before.id_of(other) }
+  } by {
+    before.indexes_differ(node, other)
+    @indexes_agree(before, other)
+  }
 }

@@ -177,3 +177,25 @@ pub proof fn Region.is_in_one_node(self, level: Int) {
     cube.ancestors_keep_order(@high.cell(), level + 1)
   }
 }
+
+pub spec fn Cell.along(self, axis: Axis) -> Int {
+  match axis {
+    :x => @x
+    :y => @y
+    :z => @z
+  }
+}
+
+pub spec fn Cell.moved(self, axis: Axis, distance: Int) -> Cell {
+  match axis {
+    :x => Cell { ..self, x: @x + distance }
+    :y => Cell { ..self, y: @y + distance }
+    :z => Cell { ..self, z: @z + distance }
+  }
+}
+
+pub spec fn Cell.is_within(self, margin: Xyz, other: Cell) -> Bool {
+  (@x - other.x).abs() <= margin.x
+    and (@y - other.y).abs() <= margin.y
+    and (@z - other.z).abs() <= margin.z
+}
