@@ -316,3 +316,11 @@ pub proof fn same_bits_are_equal(a: Brick, b: Brick) {
   require every bit in 0..64 { has(a, bit) == has(b, bit) }
   claim a == b by bits
 }
+
+pub spec fn is_part(part: Brick, cubes: Brick) -> Bool { part & ~cubes == 0 }
+
+pub proof fn bits_of_part(part: Brick, cubes: Brick) {
+  claim is_part(part, cubes) == every bit in 0..64 {
+    if has(part, bit) { has(cubes, bit) }
+  } by bits
+}

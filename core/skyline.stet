@@ -1,6 +1,7 @@
 // Where the open sky is over each tile, which is the footprint of a node. It's small enough to stay
 // in the processor's cache, and most segments need nothing else.
 
+import ./brick { has }
 import ./patch { Stack }
 import ./xyz { Cell }
 
@@ -17,16 +18,35 @@ pub inline fn Sky.holds(self, lowest: Int, highest: Int) -> Bool {
 // Returns the longest run of layers that hold nothing. If there is none, it's the empty one at the
 // top.
 pub inline fn Sky.over(stack: Stack) -> Sky {
+  claim is_clear(stack, result.floor, result.ceiling),
+    result.floor <= result.ceiling <= 16 * max(stack.height, 0)
+
   top = 16 * min(stack.height, most_nodes)
   var floor = top, ceiling = top, start = 0
   for z in 0..top / 16 {
+    invariant is_clear(stack, floor, ceiling), floor <= ceiling <= top
+    invariant is_clear(stack, start, 16 * z), 0 <= start <= 16 * z
+
     var layers = stack.held_layers(z)
     while layers != 0 {
+      invariant is_clear(stack, floor, ceiling), floor <= ceiling <= top
+      invariant layers < 1 << 16, 0 <= start <= 16 * z + 16
+      invariant every bit in 0..64 {
+        if has(layers, bit) { start <= 16 * z + bit }
+      }
+
+      invariant every cube: Cell {
+        if start <= cube.z < 16 * z + 16 and stack.blocks(cube) { has(layers, cube.z - 16 * z) }
+      }
+
+      decreases layers
+
+      proof carry_clears_a_run(layers)
       end = 16 * z + layers.trailing_zeros()
       if end - start > ceiling - floor { (floor, ceiling) = (start, end) }
 
       // Adding the lowest bit carries it through the run of layers that it starts.
-      carried = layers + (1 << layers.trailing_zeros())
+      carried = layers + (u64(1) << layers.trailing_zeros())
       start = 16 * z + carried.trailing_zeros()
       layers &= carried
     }
@@ -36,11 +56,37 @@ pub inline fn Sky.over(stack: Stack) -> Sky {
   Sky { floor: u16(floor), ceiling: u16(ceiling) }
 }
 
+pub spec fn is_clear(stack: Stack, floor: Int, ceiling: Int) -> Bool {
+  every cube: Cell {
+    if floor <= cube.z < ceiling { not stack.blocks(cube) }
+  }
+}
+
+proof fn carry_clears_a_run(layers: u64) {
+  require 0 < layers < 1 << 16
+
+  spec lowest = layers.trailing_zeros()
+  spec carried = layers +% (u64(1) <<% lowest)
+  spec next = carried.trailing_zeros()
+  claim has(layers, lowest), lowest < next <= 16, layers & carried < layers by bits
+  claim every bit in 0..64 {
+    if has(layers, bit) { lowest <= bit }
+  } by bits
+
+  claim every bit in 0..64 {
+    has(layers & carried, bit) == (has(layers, bit) and bit >= next)
+  } by bits
+}
+
 // The sky over each square of a grid, a row along x at a time. A square has its floor in its low
 // half, so that one load gets both heights.
 pub data Skyline { width: Size, squares: List<u32> }
 
-pub inline fn Sky.packed(self) -> u32 { u32(@floor) | (u32(@ceiling) << 16) }
+pub inline fn Sky.packed(self) -> u32 {
+  claim result & 0xffff == @floor, result >> 16 == @ceiling
+
+  u32(@floor) | (u32(@ceiling) << 16)
+}
 
 inline fn unpacked(square: u32) -> Sky {
   Sky { floor: u16.wrap(square), ceiling: u16(square >> 16) }
