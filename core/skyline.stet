@@ -62,6 +62,13 @@ pub spec fn is_clear(stack: Stack, floor: Int, ceiling: Int) -> Bool {
   }
 }
 
+// Says the same of a packed sky.
+pub spec fn is_over(stack: Stack, square: u32) -> Bool {
+  opaque
+
+  is_clear(stack, square & 0xffff, square >> 16)
+}
+
 proof fn carry_clears_a_run(layers: u64) {
   require 0 < layers < 1 << 16
 

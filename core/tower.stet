@@ -1,8 +1,10 @@
 // Grows and packs a map in towers, which are stacks of patches. Each is small enough to stay in the
 // cache while it's built, and needs nothing from the others, so they're built on all cores.
 
+part proofs/tower
+
 import parallel
-import ./growth { longest_step }
+import ./growth { is_near, longest_step }
 import ./patch { Patch, RecordId, Stack }
 import ./skyline { Sky }
 import ./terrain { Ground, Relief }
@@ -46,6 +48,8 @@ pub spec fn can_grow(occupied: any Cubes, unsurveyed: any Cubes, margin: Xyz) ->
 // Returns the towers of a grown map, a row along x at a time.
 pub fn grown(occupied: any Cubes, unsurveyed: any Cubes, margin: Xyz) -> List<Tower> {
   proved require can_grow(occupied, unsurveyed, margin)
+  claim result.size == tower_count(occupied.table().size),
+    are_built(result, 0, occupied, unsurveyed, margin)
 
   last_step = Xyz {
     x: min(margin.x, longest_step),
@@ -57,7 +61,21 @@ pub fn grown(occupied: any Cubes, unsurveyed: any Cubes, margin: Xyz) -> List<To
 
   // A tower only looks one node past its sides, so the rest of a wide margin comes first.
   rest = Xyz { x: margin.x - last_step.x, y: margin.y - last_step.y, z: margin.z - last_step.z }
-  grown_by_step(growth.grown_far(occupied, rest), growth.grown_far(unsurveyed, rest), last_step)
+  far_occupied = growth.grown_far(occupied, rest)
+  far_unsurveyed = growth.grown_far(unsurveyed, rest)
+  towers = grown_by_step(far_occupied, far_unsurveyed, last_step)
+  proof {
+    growth.margins_add_up(far_occupied, occupied, rest, last_step, margin)
+    growth.margins_add_up(far_unsurveyed, unsurveyed, rest, last_step, margin)
+  }
+
+  prove every i in 0..towers.size { towers[i].is_built(i, occupied, unsurveyed, margin) } by {
+    towers[i].has_whole_margin(
+      i, occupied, unsurveyed, far_occupied, far_unsurveyed, last_step, margin,
+    )
+  }
+
+  towers
 }
 
 // The towers of a batch take turns with one workspace.
@@ -66,14 +84,23 @@ const most_batches = 32
 data Workspace { obstacles: Volume, unsurveyed: Volume, scratch: Volume }
 
 fn grown_by_step(occupied: any Cubes, unsurveyed: any Cubes, step: Xyz) -> List<Tower> {
-  proved require can_grow(occupied, unsurveyed, step)
+  proved require can_grow(occupied, unsurveyed, step), is_short(step)
+  claim result.size == tower_count(occupied.table().size),
+    are_built(result, 0, occupied, unsurveyed, step)
 
   counts = patch_counts(occupied.entries().size)
   batches = min(counts.x * counts.y, most_batches)
   built = parallel.filled_by(batches, batch => batch_of(occupied, unsurveyed, step, batch, batches))
 
   var towers = List<Tower>()
-  for batch in take built { towers.append(batch) }
+  proof batches_take_all(occupied.table().size, batches)
+  for _done, batch in take built {
+    invariant towers.size == first_in_batch(occupied.table().size, _done, batches),
+      are_built(towers, 0, occupied, unsurveyed, step)
+
+    towers.append(batch)
+  }
+
   towers
 }
 
@@ -84,24 +111,29 @@ fn batch_of(
   batch: Int,
   batches: Int,
 ) -> List<Tower> {
-  proved require can_grow(occupied, unsurveyed, step), 0 <= batch < batches
+  proved require can_grow(occupied, unsurveyed, step), is_short(step), 0 <= batch < batches
+  spec first = first_in_batch(occupied.table().size, batch, batches)
+  claim first + result.size == first_in_batch(occupied.table().size, batch + 1, batches)
+  claim are_built(result, first, occupied, unsurveyed, step)
 
   size = occupied.entries().size
   counts = patch_counts(size)
   total = counts.x * counts.y
-  proof batches_are_in_order(total, batch, batches)
+  proof {
+    batches_are_in_order(total, batch, batches)
+    unfold first_in_batch(size, batch, batches)
+    unfold first_in_batch(size, batch + 1, batches)
+  }
+
   var space = Workspace { obstacles: Volume(), unsurveyed: Volume(), scratch: Volume() }
   var towers = List<Tower>()
   for i in total * batch / batches..total * (batch + 1) / batches {
+    invariant first + towers.size == i, are_built(towers, first, occupied, unsurveyed, step)
+
     towers.push(Tower.new(occupied, unsurveyed, step, window_of(i, size), edit space))
   }
 
   towers
-}
-
-proof fn batches_are_in_order(total: Int, batch: Int, batches: Int) {
-  require total >= 0, 0 <= batch < batches
-  claim 0 <= total * batch / batches <= total * (batch + 1) / batches <= total
 }
 
 // Returns the nodes of one of the towers over a table.
@@ -144,13 +176,24 @@ simd fn Tower.new(
   window: Region,
   edit space: Workspace,
 ) -> Tower {
-  proved require can_grow(occupied, unsurveyed, step), is_window(window, occupied.table().size)
+  proved require can_grow(occupied, unsurveyed, step),
+    is_window(window, occupied.table().size),
+    is_short(step)
+  claim result.is_built(
+    tower_of(window.low.cell(), occupied.table().size),
+    occupied,
+    unsurveyed,
+    step,
+  )
 
   size = window.size()
   tiles = size.x * size.y
   var ids = List<RecordId>(), patches = List<Patch>()
   ids.reserve_exact(tiles * size.z)
   for z in 0..=window.high.z by patch.height {
+    invariant z == 8 * patches.size, z < size.z + 8, ids.size == min(z, size.z) * tiles
+    invariant is_grown_below(patches, ids, window, z, occupied, unsurveyed, step)
+
     part = Region {
       low: Xyz { ..window.low, z },
       high: Xyz { ..window.high, z: min(z + patch.height - 1, window.high.z) },
@@ -158,13 +201,33 @@ simd fn Tower.new(
 
     growth.grow(occupied, part, step, edit space.obstacles, edit space.scratch)
     growth.grow(unsurveyed, part, step, edit space.unsurveyed, edit space.scratch)
-    patches.push(Patch.new(space.obstacles, space.unsurveyed, edit ids))
+    proof {
+      growth.short_step_is_margin(space.obstacles, occupied, step)
+      growth.short_step_is_margin(space.unsurveyed, unsurveyed, step)
+    }
+
+    records = Patch.new(space.obstacles, space.unsurveyed, edit ids)
+    prove every node: Cell {
+      if part.has(node) {
+        0 <= index_in(window, node) < ids.size
+          and is_grown_node(records, ids[index_in(window, node)], node, occupied, unsurveyed, step)
+      }
+    } by {
+      patch_has_node(records, ids, space, window, z, node, occupied, unsurveyed, step)
+    }
+
+    patches.push(records)
   }
 
+  prove ids.size == size.z * tiles, tiles == tiles_in(window), patches.size == size.z.ceil_div(8)
   var skies = List<u32>(), grounds = List<Ground>(), reliefs = Map<Relief, u8>()
   for tile in 0..tiles {
+    invariant skies.size == tile, grounds.size == tile
+    invariant every i in 0..tile { skyline.is_over(stack_in(patches, ids, window, i), skies[i]) }
+
     stack = Stack { patches, ids: ids[tile..], stride: tiles, height: size.z }
     sky = Sky.over(stack)
+    proof unfold skyline.is_over(stack_in(patches, ids, window, tile), sky.packed())
     (eaves, base, relief) = terrain.measure(stack, sky.floor)
     skies.push(sky.packed())
     next = u8(reliefs.size)
@@ -175,5 +238,12 @@ simd fn Tower.new(
     })
   }
 
-  Tower { window, ids, patches, skies, grounds, reliefs: reliefs.keys() }
+  built = Tower { window, ids, patches, skies, grounds, reliefs: reliefs.keys() }
+  proof unfold built.is_built(
+    tower_of(window.low.cell(), occupied.table().size),
+    occupied,
+    unsurveyed,
+    step,
+  )
+  built
 }

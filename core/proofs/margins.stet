@@ -258,3 +258,62 @@ proof fn wider_margin_adds_nothing(target: Volume, cubes: any Cubes, wanted: Xyz
     unfold is_near(cubes, cube, margin)
   }
 }
+
+// Says whether the same cubes of a table are within one margin of one set and another of another.
+pub spec fn is_same_nearness(far: Volume, step: Xyz, cubes: any Cubes, margin: Xyz) -> Bool {
+  every cube: Cell {
+    if cubes.table().has(cube.ancestor(2)) {
+      is_near(far, cube, step) == is_near(cubes, cube, margin)
+    }
+  }
+}
+
+pub proof fn margins_add_up(far: Volume, cubes: any Cubes, rest: Xyz, step: Xyz, margin: Xyz) {
+  require is_grown(far, cubes, rest), is_sum(margin, rest, step)
+  require far.places.origin == cubes.table().origin, far.places.size == cubes.table().size
+  claim is_same_nearness(far, step, cubes, margin)
+
+  prove every cube: Cell {
+    every other: Cell {
+      if cubes.table().has(cube.ancestor(2))
+          and volume.holds(cubes, other, :z)
+          and cube.is_within(margin, other) {
+        is_near(far, cube, step)
+      }
+    }
+  } by {
+    spec stone = Cell {
+      x: stepping_stone(cube.x, other.x, rest.x, step.x),
+      y: stepping_stone(cube.y, other.y, rest.y, step.y),
+      z: stepping_stone(cube.z, other.z, rest.z, step.z),
+    }
+
+    unfold is_near(cubes, stone, rest)
+    unfold is_near(far, cube, step)
+    prove stone.is_within(rest, other),
+      is_near(cubes, stone, rest),
+      far.places.has(stone.ancestor(2))
+    prove volume.holds(far, stone, :z), cube.is_within(step, stone)
+  }
+
+  prove every cube: Cell {
+    every stone: Cell {
+      if volume.holds(far, stone, :z) and cube.is_within(step, stone) {
+        is_near(cubes, cube, margin)
+      }
+    }
+  } by {
+    unfold is_near(cubes, stone, rest)
+    unfold is_near(cubes, cube, margin)
+    prove is_near(cubes, stone, rest)
+  }
+
+  prove every cube: Cell {
+    if cubes.table().has(cube.ancestor(2)) {
+      is_near(far, cube, step) == is_near(cubes, cube, margin)
+    }
+  } by {
+    unfold is_near(far, cube, step)
+    unfold is_near(cubes, cube, margin)
+  }
+}

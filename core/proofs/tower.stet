@@ -1,0 +1,255 @@
+// What a tower holds, in terms of the cubes that it was grown from.
+
+part of tower
+
+// Says whether a record has every cube of a node that's near an obstacle or near unsurveyed space,
+// and knows those that are only near the second.
+pub spec fn is_grown_node(
+  records: Patch,
+  id: Int,
+  node: Cell,
+  occupied: any Cubes,
+  unsurveyed: any Cubes,
+  margin: Xyz,
+) -> Bool {
+  opaque
+
+  records.is_valid(id) and every cube: Cell {
+    if cube.ancestor(2) == node {
+      (is_known, is_unknown) = (is_near(occupied, cube, margin), is_near(unsurveyed, cube, margin))
+      records.blocks(id, cube) == (is_known or is_unknown)
+        and records.is_unsurveyed(id, cube) == (is_unknown and not is_known)
+    }
+  }
+}
+
+pub spec fn width_of(window: Region) -> Int { window.high.x - window.low.x + 1 }
+
+pub spec fn tiles_in(window: Region) -> Int {
+  width_of(window) * (window.high.y - window.low.y + 1)
+}
+
+pub spec fn tile_in(window: Region, node: Cell) -> Int {
+  opaque
+
+  node.x - window.low.x + width_of(window) * (node.y - window.low.y)
+}
+
+pub spec fn index_in(window: Region, node: Cell) -> Int {
+  opaque
+
+  tile_in(window, node) + node.z * tiles_in(window)
+}
+
+pub proof fn node_is_in_tile(window: Region, node: Cell) {
+  require window.has(node)
+  claim 0 <= tile_in(window, node) < tiles_in(window)
+  claim index_in(window, node) == tile_in(window, node) + node.z * tiles_in(window)
+
+  unfold tile_in(window, node)
+  unfold index_in(window, node)
+  xyz.pairs_differ(
+    node.x - window.low.x,
+    node.y - window.low.y,
+    0,
+    window.high.y - window.low.y + 1,
+    width_of(window),
+  )
+}
+
+pub spec fn Tower.id_at(self, node: Cell) -> Int { @ids.get(index_in(@window, node)) else 0 }
+
+pub spec fn stack_in(patches: [Patch], ids: [RecordId], window: Region, tile: Int) -> Stack {
+  Stack {
+    patches,
+    ids: ids[tile.clamp(0, ids.size)..],
+    stride: tiles_in(window),
+    height: window.high.z + 1,
+  }
+}
+
+pub spec fn Tower.stack_at(self, tile: Int) -> Stack { stack_in(@patches, @ids, @window, tile) }
+
+// Says whether a tower is one of those over a table, and its sky is clear.
+pub spec fn Tower.is_valid(self, size: Xyz) -> Bool {
+  tiles = tiles_in(@window)
+  is_window(@window, size)
+    and @ids.size == size.z * tiles
+    and @patches.size == size.z.ceil_div(8)
+    and @skies.size == tiles
+    and @grounds.size == tiles
+    and every tile in 0..tiles { skyline.is_over(@stack_at(tile), @skies[tile]) }
+}
+
+spec fn is_grown_below(
+  patches: [Patch],
+  ids: [RecordId],
+  window: Region,
+  top: Int,
+  occupied: any Cubes,
+  unsurveyed: any Cubes,
+  margin: Xyz,
+) -> Bool {
+  every node: Cell {
+    if window.has(node) and node.z < top {
+      0 <= index_in(window, node) < ids.size
+        and 0 <= node.z >> 3 < patches.size
+        and is_grown_node(
+          patches[node.z >> 3],
+          ids[index_in(window, node)],
+          node,
+          occupied,
+          unsurveyed,
+          margin,
+        )
+    }
+  }
+}
+
+pub spec fn Tower.is_grown(self, occupied: any Cubes, unsurveyed: any Cubes, margin: Xyz) -> Bool {
+  is_grown_below(@patches, @ids, @window, @window.high.z + 1, occupied, unsurveyed, margin)
+}
+
+// Says whether a tower is the one with this number, and has the grown cubes of its window.
+pub spec fn Tower.is_built(
+  self,
+  number: Int,
+  occupied: any Cubes,
+  unsurveyed: any Cubes,
+  margin: Xyz,
+) -> Bool {
+  opaque
+
+  size = occupied.table().size
+  @is_valid(size)
+    and tower_of(@window.low.cell(), size) == number
+    and @is_grown(occupied, unsurveyed, margin)
+}
+
+pub spec fn are_built(
+  towers: [Tower],
+  first: Int,
+  occupied: any Cubes,
+  unsurveyed: any Cubes,
+  margin: Xyz,
+) -> Bool {
+  every i in 0..towers.size { towers[i].is_built(first + i, occupied, unsurveyed, margin) }
+}
+
+proof fn patch_has_node(
+  records: Patch,
+  ids: [RecordId],
+  space: Workspace,
+  window: Region,
+  z: Int,
+  node: Cell,
+  occupied: any Cubes,
+  unsurveyed: any Cubes,
+  step: Xyz,
+) {
+  spec table = space.obstacles.places
+  spec start = z * tiles_in(window)
+
+  require table.origin.cell() == Cell { ..window.low.cell(), z },
+    table.size.x == width_of(window),
+    table.size.y == window.high.y - window.low.y + 1
+  require table.is_whole(), table.has(node), space.unsurveyed.places.has_shape_of(table)
+  require growth.is_grown(space.obstacles, occupied, step),
+    growth.is_grown(space.unsurveyed, unsurveyed, step)
+  require start >= 0, ids.size == start + table.ids.size
+  require every i in start..ids.size {
+    records.stores(ids[i], space.obstacles, space.unsurveyed, i - start)
+  }
+
+  claim 0 <= index_in(window, node) < ids.size
+  claim is_grown_node(records, ids[index_in(window, node)], node, occupied, unsurveyed, step)
+
+  table.indexes_differ(node, node)
+  prove index_in(window, node) == start + table.index_of(node) by {
+    unfold table.index_of(node)
+    unfold index_in(window, node)
+    unfold tile_in(window, node)
+  }
+
+  spec id = ids[index_in(window, node)]
+  records.has_cubes(id, space.obstacles, space.unsurveyed, Cell {
+    x: 16 * node.x,
+    y: 16 * node.y,
+    z: 16 * node.z,
+  })
+
+  prove every cube: Cell {
+    if cube.ancestor(2) == node {
+      (is_known, is_unknown) = (is_near(occupied, cube, step), is_near(unsurveyed, cube, step))
+      records.blocks(id, cube) == (is_known or is_unknown)
+        and records.is_unsurveyed(id, cube) == (is_unknown and not is_known)
+    }
+  } by {
+    records.has_cubes(id, space.obstacles, space.unsurveyed, cube)
+  }
+
+  unfold is_grown_node(records, id, node, occupied, unsurveyed, step)
+}
+
+spec fn is_short(step: Xyz) -> Bool { max(step.x, max(step.y, step.z)) <= longest_step }
+
+// A tower that was grown by the last step from the rest of a margin is grown by all of it.
+proof fn Tower.has_whole_margin(
+  self,
+  number: Int,
+  occupied: any Cubes,
+  unsurveyed: any Cubes,
+  far_occupied: Volume,
+  far_unsurveyed: Volume,
+  step: Xyz,
+  margin: Xyz,
+) {
+  require can_grow(occupied, unsurveyed, margin),
+    @is_built(number, far_occupied, far_unsurveyed, step)
+  require far_occupied.places.size == occupied.table().size
+  require growth.is_same_nearness(far_occupied, step, occupied, margin),
+    growth.is_same_nearness(far_unsurveyed, step, unsurveyed, margin)
+  claim @is_built(number, occupied, unsurveyed, margin)
+
+  unfold @is_built(number, far_occupied, far_unsurveyed, step)
+  unfold @is_built(number, occupied, unsurveyed, margin)
+  prove every node: Cell {
+    if @window.has(node) {
+      0 <= index_in(@window, node) < @ids.size
+        and 0 <= node.z >> 3 < @patches.size
+        and is_grown_node(
+          @patches[node.z >> 3],
+          @ids[index_in(@window, node)],
+          node,
+          occupied,
+          unsurveyed,
+          margin,
+        )
+    }
+  } by {
+    prove 0 <= index_in(@window, node) < @ids.size
+    spec (records, id) = (@patches[node.z >> 3], @id_at(node))
+    unfold is_grown_node(records, id, node, far_occupied, far_unsurveyed, step)
+    unfold is_grown_node(records, id, node, occupied, unsurveyed, margin)
+  }
+}
+
+spec fn first_in_batch(size: Xyz, batch: Int, batches: Int) -> Int {
+  opaque
+
+  if batches > 0 { tower_count(size) * batch / batches } else { 0 }
+}
+
+proof fn batches_are_in_order(total: Int, batch: Int, batches: Int) {
+  require total >= 0, 0 <= batch < batches
+  claim 0 <= total * batch / batches <= total * (batch + 1) / batches <= total
+}
+
+proof fn batches_take_all(size: Xyz, batches: Int) {
+  require batches > 0
+  claim first_in_batch(size, 0, batches) == 0,
+    first_in_batch(size, batches, batches) == tower_count(size)
+
+  unfold first_in_batch(size, 0, batches)
+  unfold first_in_batch(size, batches, batches)
+}
