@@ -9,6 +9,7 @@ import ./core/contact { Contact, Flight }
 import ./core/course { Gauge }
 import ./core/frame { Frame }
 import ./core/grid
+import ./core/growth
 import ./core/landing
 import ./core/marks { Marks }
 import ./core/pyramid { Pyramid }
@@ -155,8 +156,13 @@ pub fn Survey.blocked_by(self, cube: Cube) -> Cause? {
 pub type Airspace { frame: Frame, blocked: Pyramid }
   claim @blocked.suits(@frame)
 
-// Says whether the shell is blocked, and the parent words and the skyline agree with the bricks.
-spec fn Airspace.is_sound(self) -> Bool { @blocked.is_sound(@frame) }
+  // The shell is blocked, and the parent words and the skyline agree with the bricks.
+  claim @blocked.is_sound(@frame)
+
+spec fn Airspace.cause_at(self, at: Cell) -> Cause? {
+  if not @is_blocked(at) { return none }
+  if not @frame.is_in_map(at) or @blocked.is_unknown(at) { :unsurveyed } else { :obstacle }
+}
 
 spec fn Airspace.is_blocked(self, at: Cell) -> Bool {
   not @frame.is_in_map(at) or @blocked.blocks(at)
@@ -167,10 +173,33 @@ spec fn Airspace.obstructs(self, from: Point, to: Point, touch: Contact) -> Bool
   Flight.of(@frame, from, to).makes(touch) and @is_blocked(touch.cube)
 }
 
+spec fn Survey.has_near(self, at: Cell, margin: Margin, cause: Cause) -> Bool {
+  any other: Cell {
+    @cause_at(other) == cause
+      and (at.x - other.x).abs() <= margin.x
+      and (at.y - other.y).abs() <= margin.y
+      and (at.z - other.z).abs() <= margin.z
+  }
+}
+
 // Blocks every cube that's within the margin of an occupied or unsurveyed one on all three axes.
 // Space outside the map is unsurveyed, so its edges, floor and ceiling get the margin too. The
 // work is shared among the cores.
 pub fn Survey.grow(self, margin: Margin) -> Airspace {
+  claim result.frame == @frame
+  claim every at: Cell {
+    result.cause_at(at)
+      == if not @frame.is_in_map(at) {
+        :unsurveyed
+      } else if @has_near(at, margin, :obstacle) {
+        :obstacle
+      } else if @has_near(at, margin, :unsurveyed) {
+        :unsurveyed
+      } else {
+        none
+      }
+  }
+
   reach = Xyz { x: margin.x, y: margin.y, z: margin.z }
   proof {
     @occupied.has_uniform_nodes()
@@ -178,13 +207,29 @@ pub fn Survey.grow(self, margin: Margin) -> Airspace {
   }
 
   towers = tower.grown(@occupied, @unsurveyed, reach)
-  Airspace { frame: @frame, blocked: Pyramid(@occupied.entries().size, Gauge.of(@frame), towers) }
+  spec all = towers
+  prove every i in 0..all.size {
+    all[i].is_valid(@occupied.table().size)
+      and tower.tower_of(all[i].window.low.cell(), @occupied.table().size) == i
+  } by {
+    unfold all[i].is_built(i, @occupied, @unsurveyed, reach)
+  }
+
+  blocked = Pyramid(@occupied.entries().size, Gauge.of(@frame), towers)
+  prove every at: Cell {
+    if @frame.is_in_grid(at) { @is_grown_at(blocked, margin, at) }
+  } by {
+    blocked.is_grown_at(all, @occupied, @unsurveyed, reach, at)
+    @sets_have_causes(at, margin, reach)
+  }
+
+  Airspace { frame: @frame, blocked }
 }
 
 // Returns why a cube is blocked, or none if it's clear. A cube in a margin has the cause of what
 // the margin is around.
 pub fn Airspace.blocked_by(self, cube: Cube) -> Cause? {
-  claim if @is_sound() { (result is not none) == @is_blocked(position_of(cube)) }
+  claim result == @cause_at(position_of(cube))
 
   at = @frame.position_of(cube) else return :unsurveyed
   if not @blocked.has(at) {
@@ -205,13 +250,13 @@ pub fn Airspace.first_obstruction(self, from: Point, to: Point) -> Obstruction? 
   claim if result is some(found) {
     entry = flight.entry(position_of(found.cube))
     @obstructs(from, to, entry)
-      and @blocked_by(found.cube) == found.cause
+      and @cause_at(position_of(found.cube)) == found.cause
       and identical(found.fraction, F64(entry.part) / F64(entry.whole))
   }
 
   // If it touches any blocked cube, one is reported that it meets no later.
   claim every touch: Contact {
-    if @is_sound() and @obstructs(from, to, touch) {
+    if @obstructs(from, to, touch) {
       result is some(found) and flight.entry(position_of(found.cube)).is_no_later_than(touch)
     }
   }
@@ -235,9 +280,7 @@ pub fn Airspace.first_obstruction(self, from: Point, to: Point) -> Obstruction? 
 // Says whether a segment has no obstruction, without working out which would be first.
 pub inline fn Airspace.is_clear(self, from: Point, to: Point) -> Bool {
   // A segment is clear just if it touches no blocked cube, even at a corner.
-  claim if @is_sound() {
-    result == every touch: Contact { not @obstructs(from, to, touch) }
-  }
+  claim result == every touch: Contact { not @obstructs(from, to, touch) }
 
   proof @hazards_come_first(from, to)
 

@@ -4,15 +4,19 @@
 // It also keeps what the searches use to pass over most of that: a skyline, and the terrain under
 // it. A tile is the footprint of a node, and a block is four by four tiles.
 
+part proofs/pyramid
+
 import ./brick { Brick, has }
 import ./course { Gauge }
 import ./frame { Frame }
 import ./grid { Grid }
+import ./growth
 import ./patch { Patch, RecordId }
 import ./skyline { Blocks, Skyline }
 import ./terrain { Ground, Relief }
-import ./tower { Tower }
-import ./xyz { Cell, Xyz }
+import ./tower { Tower, tower_of }
+import ./volume { Cubes }
+import ./xyz { Cell, Region, Xyz }
 
 // The size counts nodes. `ids` has each node's record in its patch, in the order of a Grid, and
 // `upper` has the levels from 2 up. Each tile has a ground, and each tower a list of reliefs.
@@ -32,52 +36,62 @@ pub type Pyramid {
 
 // The towers come in the order of `tower.grown`.
 pub fn Pyramid.new(size: Xyz, gauge: Gauge?, take towers: List<Tower>) -> Pyramid {
-  claim identical(result.gauge, gauge)
+  proved require are_towers(towers, size), grid.is_small(size)
+  claim identical(result.gauge, gauge), result.size == size
+  claim every node: Cell {
+    if node.is_in(size.cell()) { result.takes_from(old towers, node) }
+  }
 
+  claim every cube: Cell {
+    if cube.ancestor(2).is_in(size.cell()) and result.blocks(cube) { result.shows(cube) }
+  }
+
+  spec all = towers
   var ids = List.filled(size.x * size.y * size.z, patch.empty), patches = List<Patch>()
   var top = Grid.filled(grid.size_for(size), 0)
   var skies = List.filled(size.x * size.y, u32(0))
   var grounds = List.filled(size.x * size.y, Ground { eaves: 0, base: 0, relief: 0 })
   var reliefs = List<List<Relief>>()
-  for each_tower in take towers {
-    window = each_tower.window
-    width = window.size().x
-    var start = 0
-    for z in 0..size.z {
-      for y in window.low.y..=window.high.y {
-        row = each_tower.ids[start..start + width]
-        start += width
-        at = window.low.x + size.x * (y + size.y * z)
-        ids[at..at + width].copy_from(row)
-        add_children(edit top, Xyz { x: window.low.x, y, z }, row)
+  for _done, each_tower in take towers {
+    invariant ids.size == size.x * size.y * size.z,
+      skies.size == size.x * size.y,
+      grounds.size == size.x * size.y
+    invariant top.size == grid.size_for(size),
+      top.is_whole(),
+      patches.size == size.z.ceil_div(8) * _done
+    invariant every node: Cell {
+      if node.is_in(size.cell()) and 0 <= tower_of(node, size) < _done {
+        from = all[tower_of(node, size)]
+        from.window.has(node)
+          and has_id(ids, top, size, from, node)
+          and has_patch(patches, size, from, node)
+          and has_tile(skies, size, from.window, from.skies, node)
       }
     }
 
-    for y in window.low.y..=window.high.y {
-      at = window.low.x + size.x * y
-      skies[at..at + width].copy_from(each_tower.skies.chunk(y - window.low.y, width))
-      grounds[at..at + width].copy_from(each_tower.grounds.chunk(y - window.low.y, width))
-    }
-
+    window = each_tower.window
+    proof window_has_its_nodes(window, size)
+    copy_ids(edit ids, edit top, size, each_tower)
+    copy_tiles(edit skies, size, window, each_tower.skies)
+    copy_tiles(edit grounds, size, window, each_tower.grounds)
     reliefs.push(take each_tower.reliefs)
     patches.append(take each_tower.patches)
+    prove every node: Cell {
+      if window.has(node) { has_patch(patches, size, all[_done], node) }
+    } by {
+      unfold patch_place(node, size)
+    }
   }
 
-  var upper = List<Grid>()
-  while top.bricks.size > 1 {
-    parents = parents_of(top)
-    upper.push(replace(edit top, parents))
-  }
-
-  upper.push(top)
   sky = Skyline { width: size.x, squares: skies }
   coarse_sky = Blocks(sky)
-  Pyramid {
+  spec first = top
+  built = Pyramid {
     size,
     ids,
     patch_counts: tower.patch_counts(size),
     patches,
-    upper,
+    upper: grid.levels_from(top),
     gauge,
     sky,
     coarse_sky,
@@ -85,30 +99,121 @@ pub fn Pyramid.new(size: Xyz, gauge: Gauge?, take towers: List<Tower>) -> Pyrami
     grounds,
     reliefs,
   }
+
+  prove every node: Cell {
+    if node.is_in(size.cell()) { built.takes_from(all, node) }
+  } by {
+    node_has_a_tower(node, size)
+    unfold patch_place(node, size)
+    unfold grid.index_of(node, size)
+  }
+
+  prove every cube: Cell {
+    if cube.ancestor(2).is_in(size.cell()) and built.blocks(cube) { built.shows(cube) }
+  } by {
+    spec node = cube.ancestor(2)
+    node_has_a_tower(node, size)
+    prove built.takes_from(all, node)
+    built.has_cubes_of(all[tower_of(node, size)], cube)
+    built.sky_is_clear(all[tower_of(node, size)], cube)
+    prove built.id_at(node) == patch.empty or first.shows(node)
+    built.words_lead_to(cube)
+  }
+
+  built
+}
+
+// Puts a tower's ids among the map's, and sets the parents' bits for those that aren't empty.
+inline fn copy_ids(edit ids: [RecordId], edit parents: Grid, size: Xyz, from: Tower) {
+  proved require from.is_valid(size), ids.size == size.x * size.y * size.z
+  claim parents.includes(old parents)
+  claim every node: Cell {
+    if from.window.has(node) { has_id(ids, parents, size, from, node) }
+  }
+
+  claim every node: Cell {
+    if node.is_in(size.cell()) and not from.window.has(node) {
+      grid.is_same_at(ids, old ids, node, size)
+    }
+  }
+
+  window = from.window
+  width = window.size().x
+  var start = 0
+  for z in 0..size.z {
+    invariant parents.includes(old parents), start == z * tower.tiles_in(window)
+    invariant has_ids_before(ids, old ids, parents, size, from, window.low.y, z)
+
+    for y in window.low.y..=window.high.y {
+      invariant parents.includes(old parents),
+        start == z * tower.tiles_in(window) + width * (y - window.low.y)
+      invariant has_ids_before(ids, old ids, parents, size, from, y, z)
+
+      first = Xyz { x: window.low.x, y, z }
+      row = from.ids[start..start + width]
+      prove every node: Cell {
+        if window.has(node) and node.y == y and node.z == z {
+          tower.index_in(window, node) == start + node.x - first.x
+        }
+      } by {
+        unfold tower.index_in(window, node)
+        unfold tower.tile_in(window, node)
+      }
+
+      start += width
+      grid.copy_row(edit ids, size, first, row)
+      add_children(edit parents, first, row)
+    }
+  }
+}
+
+// Puts what a tower has for each of its tiles among the map's.
+inline fn copy_tiles<T: Plain>(edit tiles: [T], size: Xyz, window: Region, from: [T]) {
+  proved require tower.is_window(window, size), tiles.size == size.x * size.y
+  claim has_tiles_before(tiles, old tiles, size, window, from, window.high.y + 1)
+
+  width = window.size().x
+  for y in window.low.y..=window.high.y {
+    invariant has_tiles_before(tiles, old tiles, size, window, from, y)
+
+    start = width * (y - window.low.y)
+    prove every node: Cell {
+      if node.y == y { tower.tile_in(window, node) == start + node.x - window.low.x }
+    } by {
+      unfold tower.tile_in(window, node)
+    }
+
+    grid.copy_row(
+      edit tiles,
+      Xyz { ..size, z: 1 },
+      Xyz { x: window.low.x, y, z: 0 },
+      from[start..start + width],
+    )
+  }
 }
 
 // Sets the parents' bits for a row of nodes, which starts at the face of a parent.
 inline fn add_children(edit parents: Grid, first: Xyz, row: [RecordId]) {
+  proved require first.x % 4 == 0, row.size <= patch.width
+  claim parents.includes(old parents), shows_row(parents, first, row, row.size)
+
   var held: u64 = 0
-  for x, id in row { held |= u64(Int(id != patch.empty)) << x }
+  for x, id in row {
+    invariant every i in 0..x { row[i] == patch.empty or has(held, i) }
+
+    proof bit_is_added(held, x, id != patch.empty)
+    held |= u64(Int(id != patch.empty)) << x
+  }
+
   for x in 0..row.size by 4 {
+    invariant parents.includes(old parents),
+      shows_row(parents, first, row, min(x, row.size)),
+      x % 4 == 0
+
     child = Xyz { ..first, x: first.x + x }
+    proof four_are_moved(held, x, child.cell())
     parents.add_to_brick(child.ancestor(1), ((held >> x) & 15) << brick.place_of(child))
   }
-}
-
-fn parents_of(children: Grid) -> Grid {
-  var parents = Grid.filled(grid.size_for(children.size), 0)
-  for z in 0..children.size.z {
-    for y in 0..children.size.y {
-      for x, word in children.row(y, z) {
-        child = Xyz { x, y, z }
-        parents.add_to_brick(child.ancestor(1), if word == 0 { 0 } else { brick.bit_of(child) })
-      }
-    }
-  }
-
-  parents
 }
 
 pub inline fn Pyramid.id_of(self, node: Xyz) -> RecordId {
@@ -167,9 +272,17 @@ pub inline fn Pyramid.has(self, cube: Xyz) -> Bool {
 
 // Says whether a cube is blocked by unsurveyed space, and not by an obstacle.
 pub inline fn Pyramid.is_unsurveyed(self, cube: Xyz) -> Bool {
+  claim result == @is_unknown(cube.cell())
+
   node = cube.ancestor(2)
   cubes = @patch_of(node).unsurveyed_cubes(@id_of(node), brick.place_of(cube.ancestor(1)))
+  proof brick.bits_of_one(cubes, cube.cell().place())
   cubes & brick.bit_of(cube) != 0
+}
+
+pub spec fn Pyramid.is_unknown(self, cube: Cell) -> Bool {
+  node = cube.ancestor(2)
+  @patches.get(@patch_index(node)) is some(records) and records.is_unsurveyed(@id_at(node), cube)
 }
 
 pub spec fn Pyramid.level_count(self) -> Int { @upper.size + 2 }

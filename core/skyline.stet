@@ -103,6 +103,8 @@ pub inline fn Skyline.at(self, x: Int, y: Int) -> Sky { unpacked(@squares[x + @w
 
 // Returns the sky that two squares have in common.
 fn common(a: u32, b: u32) -> u32 {
+  claim is_part(result, a), is_part(result, b)
+
   (one, other) = (unpacked(a), unpacked(b))
   Sky { floor: max(one.floor, other.floor), ceiling: min(one.ceiling, other.ceiling) }.packed()
 }
@@ -113,24 +115,85 @@ fn common(a: u32, b: u32) -> u32 {
 pub data Blocks { width: Size, count: Size, squares: List<u32> }
 
 pub fn Blocks.new(tiles: Skyline) -> Blocks {
+  spec size = Cell { x: tiles.width, y: tiles.squares.size / max(tiles.width, 1), z: 1 }
+  claim result.width == tiles.width.ceil_div(4)
+  claim every cube: Cell {
+    if Cell { ..cube.ancestor(2), z: 0 }.is_in(size) and result.hides(cube) { tiles.hides(cube) }
+  }
+
   depth = tiles.squares.size / tiles.width
   width = tiles.width.ceil_div(4)
   count = width * depth.ceil_div(4)
-  var squares = List.filled(3 * count, Sky { floor: 0, ceiling: u16.max_value() }.packed())
+  var squares = List.filled(count, Sky { floor: 0, ceiling: u16.max_value() }.packed())
   for y in 0..depth {
+    invariant squares.size == count, are_merged(squares, tiles, size, Cell { x: 0, y, z: 0 })
+
     for x, square in tiles.squares.chunk(y, tiles.width) {
+      invariant squares.size == count, are_merged(squares, tiles, size, Cell { x, y, z: 0 })
+
       edit block = squares[x / 4 + width * (y / 4)]
       block = common(block, square)
     }
   }
 
-  // The last along an axis has no next, so its pair is never read.
-  for i in 0..count - 1 { squares[count + i] = common(squares[i], squares[i + 1]) }
+  // The last along an axis has no next, so its pair has no sky.
+  spec singles = squares
+  squares.grow_by(2 * count, Sky { floor: 0, ceiling: 0 }.packed())
+  for i in 0..count - 1 {
+    invariant are_pairs(squares, singles, width)
+
+    squares[count + i] = common(squares[i], squares[i + 1])
+  }
+
   for i in 0..count - width {
+    invariant are_pairs(squares, singles, width)
+
     squares[2 * count + i] = common(squares[i], squares[i + width])
   }
 
-  Blocks { width, count, squares }
+  blocks = Blocks { width, count, squares }
+  prove every cube: Cell {
+    if Cell { ..cube.ancestor(2), z: 0 }.is_in(size) and blocks.hides(cube) { tiles.hides(cube) }
+  } by {
+    spec tile = Cell { ..cube.ancestor(2), z: 0 }
+    prove is_merged(singles, tiles, tile),
+      (cube.x >> 6) + width * (cube.y >> 6) == block_of(tile, tiles)
+  }
+
+  blocks
+}
+
+spec fn is_part(square: u32, other: u32) -> Bool {
+  square >> 16 == 0 or square & 0xffff >= other & 0xffff and square >> 16 <= other >> 16
+}
+
+spec fn block_of(tile: Cell, tiles: Skyline) -> Int {
+  (tile.x >> 2) + tiles.width.ceil_div(4) * (tile.y >> 2)
+}
+
+spec fn is_merged(squares: [u32], tiles: Skyline, tile: Cell) -> Bool {
+  (block, own) = (block_of(tile, tiles), tile.x + tiles.width * tile.y)
+  0 <= block < squares.size
+    and 0 <= own < tiles.squares.size
+    and is_part(squares[block], tiles.squares[own])
+}
+
+spec fn are_merged(squares: [u32], tiles: Skyline, size: Cell, next: Cell) -> Bool {
+  every tile: Cell {
+    if tile.is_in(size) and tile.is_before(next) { is_merged(squares, tiles, tile) }
+  }
+}
+
+spec fn are_pairs(squares: [u32], singles: [u32], width: Int) -> Bool {
+  count = singles.size
+  squares.size == 3 * count and every i in 0..squares.size {
+    if i < count {
+      squares[i] == singles[i]
+    } else {
+      (own, step) = if i < 2 * count { (i - count, 1) } else { (i - 2 * count, width) }
+      is_part(squares[i], singles[own]) and is_part(squares[i], singles.get(own + step) else 0)
+    }
+  }
 }
 
 pub spec fn is_open(square: u32, layer: Int) -> Bool { square & 0xffff <= layer < square >> 16 }

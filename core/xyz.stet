@@ -111,6 +111,11 @@ pub proof fn Cell.parent_is_next_ancestor(self, level: Int) {
   claim @ancestor(level).parent() == @ancestor(level + 1)
 }
 
+pub proof fn Cell.ancestors_add_up(self, level: Int) {
+  require 0 <= level <= 29
+  claim @ancestor(2).ancestor(level) == @ancestor(level + 2)
+}
+
 pub proof fn Cell.ancestors_keep_order(self, other: Cell, level: Int) {
   spec (mine, theirs) = (@ancestor(level), other.ancestor(level))
   claim if @x <= other.x { mine.x <= theirs.x }, if @x >= other.x { mine.x >= theirs.x }

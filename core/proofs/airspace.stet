@@ -34,7 +34,7 @@ proof fn Airspace.hazards_come_first(self, from: Point, to: Point) {
   }
 
   claim every touch: Contact {
-    if @is_sound() and @frame.contains(from) and @obstructs(from, to, touch) {
+    if @frame.contains(from) and @obstructs(from, to, touch) {
       sooner = @in_grid(flight, touch)
       sweep.is_hazard(@blocked, @frame, flight, sooner) and sooner.is_no_later_than(touch)
     }
@@ -50,15 +50,59 @@ proof fn Airspace.first_hazard_is_first(self, from: Point, to: Point, first: Con
 
   require first.whole > 0, @frame.contains(from)
   require every touch: Contact {
-    if @is_sound() and sweep.is_hazard(@blocked, @frame, flight, touch) {
-      first.is_no_later_than(touch)
-    }
+    if sweep.is_hazard(@blocked, @frame, flight, touch) { first.is_no_later_than(touch) }
   }
 
   claim every touch: Contact {
-    if @is_sound() and @obstructs(from, to, touch) { first.is_no_later_than(touch) }
+    if @obstructs(from, to, touch) { first.is_no_later_than(touch) }
   } by {
     @hazards_come_first(from, to)
     contact.no_later_is_transitive(first, @in_grid(flight, touch), touch)
   }
+}
+
+spec fn Survey.is_grown_at(self, blocked: Pyramid, margin: Margin, at: Cell) -> Bool {
+  (is_known, is_unknown) = (@has_near(at, margin, :obstacle), @has_near(at, margin, :unsurveyed))
+  if not @frame.is_in_map(at) { return blocked.blocks(at) }
+  blocked.blocks(at) == (is_known or is_unknown)
+    and blocked.is_unknown(at) == (is_unknown and not is_known)
+}
+
+// All of space outside the map is unsurveyed, but the set only has as much of it as its nodes hold.
+// That's enough, since the shell is nearer.
+proof fn Survey.sets_have_causes(self, at: Cell, margin: Margin, reach: Xyz) {
+  require @frame.is_in_grid(at), reach.cell() == Cell { x: margin.x, y: margin.y, z: margin.z }
+
+  spec (is_known, is_unknown) =
+    (growth.is_near(@occupied, at, reach), growth.is_near(@unsurveyed, at, reach))
+  claim is_known == @has_near(at, margin, :obstacle)
+  claim if not is_known { is_unknown == @has_near(at, margin, :unsurveyed) }
+  claim @frame.is_in_map(at) or is_unknown
+
+  unfold growth.is_near(@occupied, at, reach)
+  unfold growth.is_near(@unsurveyed, at, reach)
+  prove every other: Cell {
+    @occupied.holds(other) == volume.holds(@occupied, other, :z)
+      and @unsurveyed.holds(other) == volume.holds(@unsurveyed, other, :z)
+  } by {
+    unfold @occupied.holds(other)
+    unfold @unsurveyed.holds(other)
+  }
+
+  prove every other: Cell {
+    if @cause_at(other) == :unsurveyed and at.is_within(reach, other) { is_unknown }
+  } by {
+    spec extent = @frame.extent
+    spec nearer = Cell {
+      x: other.x.clamp(0, extent.x + 1),
+      y: other.y.clamp(0, extent.y + 1),
+      z: other.z.clamp(0, extent.z + 1),
+    }
+
+    prove @unsurveyed.holds(nearer),
+      volume.holds(@unsurveyed, nearer, :z),
+      at.is_within(reach, nearer)
+  }
+
+  prove if not @frame.is_in_map(at) { @cause_at(at) == :unsurveyed and at.is_within(reach, at) }
 }

@@ -1,0 +1,235 @@
+// Why a pyramid has the cubes of its towers, and why no shortcut passes over one.
+
+part of pyramid
+
+spec fn patch_place(node: Cell, size: Xyz) -> Int {
+  opaque
+
+  (node.z >> 3) + size.z.ceil_div(8) * tower_of(node, size)
+}
+
+spec fn tile_under(node: Cell) -> Cell { Cell { ..node, z: 0 } }
+
+// Says whether the ids have a tower's for a node, and the parent has a bit for it unless it's
+// empty.
+spec fn has_id(ids: [RecordId], top: Grid, size: Xyz, from: Tower, node: Cell) -> Bool {
+  ids.get(grid.index_of(node, size)) == from.id_at(node)
+    and (from.id_at(node) == patch.empty or top.shows(node))
+}
+
+spec fn has_patch(patches: [Patch], size: Xyz, from: Tower, node: Cell) -> Bool {
+  0 <= patch_place(node, size) < patches.size
+    and 0 <= node.z >> 3 < from.patches.size
+    and identical(patches[patch_place(node, size)], from.patches[node.z >> 3])
+}
+
+spec fn has_tile<T>(tiles: [T], size: Xyz, window: Region, from: [T], node: Cell) -> Bool {
+  (at, own) = (grid.index_of(tile_under(node), Xyz { ..size, z: 1 }), tower.tile_in(window, node))
+  0 <= at < tiles.size and 0 <= own < from.size and identical(tiles[at], from[own])
+}
+
+pub spec fn are_towers(towers: [Tower], size: Xyz) -> Bool {
+  towers.size == tower.tower_count(size) and every i in 0..towers.size {
+    towers[i].is_valid(size) and tower_of(towers[i].window.low.cell(), size) == i
+  }
+}
+
+// Says whether a node has the record that its tower has for it.
+pub spec fn Pyramid.takes_from(self, towers: [Tower], node: Cell) -> Bool {
+  towers.get(tower_of(node, @size)) is some(from)
+    and from.window.has(node)
+    and @id_at(node) == from.id_at(node)
+    and from.patches.get(node.z >> 3) is some(records)
+    and @keeps_in(node, records)
+}
+
+proof fn window_has_its_nodes(window: Region, size: Xyz) {
+  require tower.is_window(window, size)
+  claim every node: Cell {
+    window.has(node)
+      == (node.is_in(size.cell()) and tower_of(node, size) == tower_of(window.low.cell(), size))
+  } by {
+    if node.is_in(size.cell()) {
+      xyz.pairs_differ(
+        node.x >> 4,
+        node.y >> 4,
+        window.low.x >> 4,
+        window.low.y >> 4,
+        size.x.ceil_div(16),
+      )
+      xyz.pairs_differ(
+        window.low.x >> 4,
+        window.low.y >> 4,
+        node.x >> 4,
+        node.y >> 4,
+        size.x.ceil_div(16),
+      )
+    }
+  }
+}
+
+proof fn node_has_a_tower(node: Cell, size: Xyz) {
+  require node.is_in(size.cell())
+  claim 0 <= tower_of(node, size) < tower.tower_count(size)
+
+  xyz.pairs_differ(node.x >> 4, node.y >> 4, 0, size.y.ceil_div(16), size.x.ceil_div(16))
+}
+
+proof fn Pyramid.has_cubes_of(self, from: Tower, cube: Cell) {
+  spec node = cube.ancestor(2)
+  spec tile = tower.tile_in(from.window, node)
+
+  require from.is_valid(@size), from.window.has(node), @id_at(node) == from.id_at(node)
+  require from.patches.get(node.z >> 3) is some(records) and @keeps_in(node, records)
+
+  claim 0 <= tile < tower.tiles_in(from.window), @blocks(cube) == from.stack_at(tile).blocks(cube)
+
+  tower.node_is_in_tile(from.window, node)
+  unfold from.stack_at(tile).blocks(cube)
+  unfold @word_at(0, cube.parent())
+}
+
+proof fn Pyramid.words_lead_to(self, cube: Cell) {
+  spec node = cube.ancestor(2)
+
+  require @blocks(cube), 1 <= @upper.size <= 20
+  require if @id_at(node) != patch.empty {
+    every i in 0..@upper.size { @upper[i].shows(node.ancestor(i)) }
+  }
+
+  claim @leads_to(cube)
+
+  unfold @word_at(0, cube.parent())
+  unfold @word_at(1, node)
+  if @patches.get(@patch_index(node)) is some(records) { records.word_has_bricks(@id_at(node)) }
+  prove @id_at(node) != patch.empty
+  prove every level in 0..@level_count() {
+    has(@word_at(level, cube.ancestor(level).parent()), cube.ancestor(level).place())
+  } by {
+    if level >= 2 {
+      cube.ancestors_add_up(level - 2)
+      unfold @word_at(level, cube.ancestor(level).parent())
+      prove @upper[level - 2].shows(node.ancestor(level - 2))
+    }
+  }
+
+  unfold @leads_to(cube)
+}
+
+proof fn Pyramid.sky_is_clear(self, from: Tower, cube: Cell) {
+  spec node = cube.ancestor(2)
+  spec tile = tower.tile_in(from.window, node)
+
+  require from.is_valid(@size), from.window.has(node), @sky.width == @size.x
+  require has_tile(@sky.squares, @size, from.window, from.skies, node),
+    from.stack_at(tile).blocks(cube)
+
+  claim not @sky.hides(cube)
+
+  unfold grid.index_of(tile_under(node), Xyz { ..@size, z: 1 })
+  unfold skyline.is_over(from.stack_at(tile), from.skies[tile])
+}
+
+pub proof fn Pyramid.is_grown_at(
+  self,
+  towers: [Tower],
+  occupied: any Cubes,
+  unsurveyed: any Cubes,
+  margin: Xyz,
+  cube: Cell,
+) {
+  spec node = cube.ancestor(2)
+  spec (is_known, is_unknown) =
+    (growth.is_near(occupied, cube, margin), growth.is_near(unsurveyed, cube, margin))
+
+  require tower.are_built(towers, 0, occupied, unsurveyed, margin),
+    @takes_from(towers, node),
+    occupied.table().size == @size
+
+  claim @blocks(cube) == (is_known or is_unknown),
+    @is_unknown(cube) == (is_unknown and not is_known)
+
+  spec number = tower_of(node, @size)
+  spec from = towers[number]
+  unfold from.is_built(number, occupied, unsurveyed, margin)
+  prove 0 <= tower.index_in(from.window, node) < from.ids.size
+  unfold tower.is_grown_node(
+    from.patches[node.z >> 3],
+    from.id_at(node),
+    node,
+    occupied,
+    unsurveyed,
+    margin,
+  )
+  unfold @word_at(0, cube.parent())
+}
+
+spec fn has_ids_before(
+  ids: [RecordId],
+  old_ids: [RecordId],
+  top: Grid,
+  size: Xyz,
+  from: Tower,
+  y: Int,
+  z: Int,
+) -> Bool {
+  every node: Cell {
+    if from.window.has(node) and (node.z < z or node.z == z and node.y < y) {
+      has_id(ids, top, size, from, node)
+    } else if node.is_in(size.cell()) {
+      grid.is_same_at(ids, old_ids, node, size)
+    }
+  }
+}
+
+spec fn has_tiles_before<T>(
+  tiles: [T],
+  old_tiles: [T],
+  size: Xyz,
+  window: Region,
+  from: [T],
+  y: Int,
+) -> Bool {
+  every node: Cell {
+    if window.has(node) and node.y < y {
+      has_tile(tiles, size, window, from, node)
+    } else if node.is_in(size.cell()) {
+      grid.is_same_at(tiles, old_tiles, tile_under(node), Xyz { ..size, z: 1 })
+    }
+  }
+}
+
+spec fn shows_row(parents: Grid, first: Xyz, row: [RecordId], count: Int) -> Bool {
+  every node: Cell {
+    i = node.x - first.x
+    if node.y == first.y and node.z == first.z and 0 <= i < min(count, row.size) {
+      row[i] == patch.empty or parents.shows(node)
+    }
+  }
+}
+
+proof fn bit_is_added(held: u64, x: Int, is_set: Bool) {
+  require 0 <= x < 16
+  claim every i in 0..16 {
+    has(held | (u64(Int(is_set)) << x), i) == (has(held, i) or i == x and is_set)
+  } by bits
+}
+
+proof fn four_are_moved(held: u64, x: Int, child: Cell) {
+  require 0 <= x <= 12, child.x % 4 == 0
+
+  spec place = child.place()
+  claim every node: Cell {
+    i = node.x - child.x
+    if node.y == child.y and node.z == child.z and 0 <= i < 4 and has(held, x + i) {
+      node.parent() == child.parent() and has(((held >> x) & 15) <<% place, node.place())
+    }
+  } by {
+    one_is_moved(held, x, place, node.x - child.x)
+  }
+}
+
+proof fn one_is_moved(held: u64, x: Int, place: Int, i: Int) {
+  require 0 <= x <= 12, 0 <= place <= 60, 0 <= i < 4
+  claim has(((held >> x) & 15) <<% place, place + i) == has(held, x + i) by bits
+}
