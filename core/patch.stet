@@ -124,13 +124,35 @@ pub spec fn Stack.blocks(self, cube: Cell) -> Bool {
 // A node's sixteen bricks at one height, which make one slice of a stack.
 pub type Storey = [Brick; 16]
 
+pub spec fn Stack.is_valid(self) -> Bool {
+  every z in 0..@height {
+    @patches.get(z >> 3) is some(records) and records.is_valid(@ids.get(z * @stride) else 0)
+  }
+}
+
 // The slices are counted from the bottom of the stack.
+pub spec fn Stack.is_slice(self, bricks: Storey, z: Int) -> Bool {
+  every cube: Cell {
+    if cube.z >> 2 == z {
+      @blocks(cube) == has(bricks[cube.parent().place() % 16], cube.place())
+    }
+  }
+}
+
 pub inline fn Stack.is_slice_full(self, z: Int) -> Bool {
+  proved require 0 <= z < 4 * @height, @is_valid()
+  claim if result { @is_slice([brick.full; 16], z) }
+
+  proof @has_slice(z)
   full = @patches[z / 4 / height].full_bricks(@ids[z / 4 * @stride])
   (full >> (16 * (z & 3))) & brick.bottom_layer == brick.bottom_layer
 }
 
 pub inline fn Stack.slice(self, z: Int) -> Storey {
+  proved require 0 <= z < 4 * @height, @is_valid()
+  claim @is_slice(result, z)
+
+  proof @has_slice(z)
   records = @patches[z / 4 / height]
   id = @ids[z / 4 * @stride]
   var bricks: Storey = [0; 16]

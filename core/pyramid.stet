@@ -13,7 +13,7 @@ import ./grid { Grid }
 import ./growth
 import ./patch { Patch, RecordId }
 import ./skyline { Blocks, Skyline }
-import ./terrain { Ground, Relief }
+import ./terrain { Ground, Relief, Shaft }
 import ./tower { Tower, tower_of }
 import ./volume { Cubes }
 import ./xyz { Cell, Region, Xyz }
@@ -46,6 +46,8 @@ pub fn Pyramid.new(size: Xyz, gauge: Gauge?, take towers: List<Tower>) -> Pyrami
     if cube.ancestor(2).is_in(size.cell()) and result.blocks(cube) { result.shows(cube) }
   }
 
+  claim result.has_terrain()
+
   spec all = towers
   var ids = List.filled(size.x * size.y * size.z, patch.empty), patches = List<Patch>()
   var top = Grid.filled(grid.size_for(size), 0)
@@ -66,8 +68,11 @@ pub fn Pyramid.new(size: Xyz, gauge: Gauge?, take towers: List<Tower>) -> Pyrami
           and has_id(ids, top, size, from, node)
           and has_patch(patches, size, from, node)
           and has_tile(skies, size, from.window, from.skies, node)
+          and has_tile(grounds, size, from.window, from.grounds, node)
       }
     }
+
+    invariant reliefs.size == _done, every i in 0.._done { reliefs[i] == all[i].reliefs }
 
     window = each_tower.window
     proof window_has_its_nodes(window, size)
@@ -83,6 +88,7 @@ pub fn Pyramid.new(size: Xyz, gauge: Gauge?, take towers: List<Tower>) -> Pyrami
     }
   }
 
+  prove grounds.size / size.x == size.y
   sky = Skyline { width: size.x, squares: skies }
   coarse_sky = Blocks(sky)
   spec first = top
@@ -120,6 +126,17 @@ pub fn Pyramid.new(size: Xyz, gauge: Gauge?, take towers: List<Tower>) -> Pyrami
     built.words_lead_to(cube)
   }
 
+  prove every shaft: Shaft {
+    if built.has_shaft(shaft) { built.tells(shaft) }
+  } by {
+    spec node = Cell { x: shaft.x >> 4, y: shaft.y >> 4, z: 0 }
+    node_has_a_tower(node, size)
+    prove node.is_in(size.cell()),
+      terrain.is_merged(built.coarse_grounds, built.grounds, size.x, node)
+    built.terrain_is_exact(all, shaft)
+  }
+
+  proof unfold built.has_terrain()
   built
 }
 
@@ -231,13 +248,21 @@ pub inline fn Pyramid.patch_of(self, node: Xyz) -> read Patch {
 // Asks for a node to be loaded into the cache.
 pub inline fn Pyramid.prefetch(self, node: Xyz) { @patch_of(node).prefetch(@id_of(node)) }
 
-pub inline fn Pyramid.ground_at(self, x: Int, y: Int) -> Ground { @grounds[x + @size.x * y] }
+pub inline fn Pyramid.ground_at(self, x: Int, y: Int) -> Ground {
+  claim result == @ground_of(x, y)
+
+  @grounds[x + @size.x * y]
+}
 
 pub inline fn Pyramid.coarse_ground_at(self, x: Int, y: Int) -> Ground {
+  claim result == @coarse_ground_of(x, y)
+
   @coarse_grounds[x + @coarse_sky.width * y]
 }
 
 pub inline fn Pyramid.relief_at(self, x: Int, y: Int) -> read Relief {
+  claim result == @relief_of(x, y)
+
   @reliefs[(x >> 4) + @patch_counts.x * (y >> 4)][@ground_at(x, y).relief]
 }
 
@@ -349,5 +374,49 @@ pub spec fn Pyramid.is_sound(self, layout: Frame) -> Bool {
     if layout.is_in_grid(cube) {
       if @blocks(cube) { @shows(cube) } else { layout.is_in_map(cube) }
     }
+  }
+}
+
+pub spec fn Pyramid.ground_of(self, x: Int, y: Int) -> Ground? { @grounds.get(x + @size.x * y) }
+
+pub spec fn Pyramid.coarse_ground_of(self, x: Int, y: Int) -> Ground? {
+  @coarse_grounds.get(x + @coarse_sky.width * y)
+}
+
+pub spec fn Pyramid.relief_of(self, x: Int, y: Int) -> Relief? {
+  ground = @ground_of(x, y) else return none
+  reliefs = @reliefs.get((x >> 4) + @patch_counts.x * (y >> 4)) else return none
+  reliefs.get(ground.relief)
+}
+
+pub spec fn Pyramid.has_shaft(self, shaft: Shaft) -> Bool {
+  0 <= shaft.x < 16 * @size.x
+    and 0 <= shaft.y < 16 * @size.y
+    and 0 <= shaft.lowest <= shaft.highest < 16 * @size.z
+}
+
+pub spec fn Pyramid.is_clear(self, shaft: Shaft) -> Bool {
+  opaque
+
+  every z in shaft.lowest..=shaft.highest { not @blocks(Cell { x: shaft.x, y: shaft.y, z }) }
+}
+
+// Says whether the sky, the ground and the relief are all right about a shaft.
+pub spec fn Pyramid.tells(self, shaft: Shaft) -> Bool {
+  (x, y, is_clear) = (shaft.x >> 4, shaft.y >> 4, @is_clear(shaft))
+  sky = @sky.squares.get(x + @sky.width * y) else return false
+  ground = @ground_of(x, y) else return false
+  coarse = @coarse_ground_of(x >> 2, y >> 2) else return false
+  relief = @relief_of(x, y) else return false
+  ground.tells(relief, sky >> 16, shaft, is_clear)
+    and (if coarse.covers(shaft) { not is_clear })
+    and (if shaft.lowest >= sky & 0xffff and shaft.highest < sky >> 16 { is_clear })
+}
+
+pub spec fn Pyramid.has_terrain(self) -> Bool {
+  opaque
+
+  every shaft: Shaft {
+    if @has_shaft(shaft) { @tells(shaft) }
   }
 }

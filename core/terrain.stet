@@ -1,8 +1,12 @@
 // How high the columns of a tile reach under its open sky, which settles most landings without
 // reading a brick. A column's top is the layer just above its highest blocked cube there.
 
-import ./brick { Brick }
+part proofs/terrain
+
+import ./brick { Brick, has }
 import ./patch { Storey, Stack }
+import ./skyline
+import ./xyz { Cell }
 
 // A set of a tile's columns. The column at (x, y) is bit x + 16 * (y % 4) of word y / 4.
 pub type Columns = [u64; 4]
@@ -24,11 +28,17 @@ pub inline fn Ground.blocks_all(self, lowest: Int, highest: Int) -> Bool {
 
 // Returns what each four by four tiles have in common, which is only good for `blocks_all`.
 pub fn coarser(width: Size, grounds: [Ground]) -> List<Ground> {
+  claim are_merged(result, grounds, width, Cell { x: 0, y: grounds.size / max(width, 1), z: 0 })
+
   depth = grounds.size / width
   solid = Ground { eaves: 0, base: u16.max_value(), relief: 0 }
   var blocks = List.filled(width.ceil_div(4) * depth.ceil_div(4), solid)
   for y in 0..depth {
+    invariant are_merged(blocks, grounds, width, Cell { x: 0, y, z: 0 })
+
     for x, ground in grounds.chunk(y, width) {
+      invariant are_merged(blocks, grounds, width, Cell { x, y, z: 0 })
+
       edit block = blocks[x / 4 + width.ceil_div(4) * (y / 4)]
       block.eaves = max(block.eaves, ground.eaves)
       block.base = min(block.base, ground.base)
@@ -41,6 +51,11 @@ pub fn coarser(width: Size, grounds: [Ground]) -> List<Ground> {
 // Returns the columns whose top is at most this far above the base.
 pub inline fn up_to(relief: Relief, rise: Int) -> Columns {
   require 0 <= rise < most_relief
+  claim every word in 0..4 {
+    every bit in 0..64 {
+      has(result[word], bit) == (count_in(relief, word, bit) <= rise)
+    }
+  } by bits
 
   var higher: Columns = [0; 4]
   for place in 0..4 {
@@ -55,6 +70,13 @@ pub inline fn up_to(relief: Relief, rise: Int) -> Columns {
 
 // Returns the columns that are in one layer of a slice of bricks.
 pub inline fn columns_in(bricks: Storey, layer: Int) -> Columns {
+  proved require 0 <= layer < 4
+  claim every k in 0..16 {
+    every square in 0..16 {
+      has_square(result, k, square) == has(bricks[k], 16 * layer + square)
+    }
+  } by bits
+
   var columns: Columns = [0; 4]
   for y in 0..4 {
     var squares: u64 = 0
@@ -77,13 +99,31 @@ inline fn exchanged(word: u64, bits: u64, distance: Int) -> u64 {
 
 // Measures a tile from the floor of its sky down, and returns its eaves, base and relief.
 pub inline fn measure(stack: Stack, floor: Int) -> (Int, Int, Relief) {
+  proved require 0 <= floor <= 16 * stack.height, stack.is_valid()
+  claim is_measured(stack, floor, result.0, result.1, result.2) by {
+    unfold is_measured(stack, floor, result.0, result.1, result.2)
+  }
+
   var eaves: Int? = none, base: Int? = none, relief: Relief = [[0; 4]; 4]
   var above: Storey = [0; 16]
 
   // These are the cubes at or under a blocked one, in the last eight slices.
   var shaded: [Storey; 8] = [[0; 16]; 8]
+  proof measure_starts_blank(stack, floor, floor.ceil_div(4))
   for z in reverse 0..floor.ceil_div(4) {
+    invariant eaves is none or base is none,
+      are_cuts(above, stack, floor, z),
+      are_solid(stack, floor, eaves else (4 * z))
+    invariant if base is some(lowest_top) {
+      4 * z < floor
+        and are_above(stack, floor, lowest_top)
+        and is_relief(relief, stack, floor, lowest_top)
+    } else {
+      are_shades(shaded, stack, floor, z)
+    }
+
     if base is not none and stack.is_slice_full(z) {
+      proof full_slice_is_solid(stack, floor, z)
       above = [brick.full; 16]
       continue
     }
@@ -91,22 +131,46 @@ pub inline fn measure(stack: Stack, floor: Int) -> (Int, Int, Relief) {
     bricks = stack.slice(z)
     under_sky = brick.below(:z, floor - 4 * z)
     var overhung: Brick = 0, all_shaded = brick.full
+    spec (was_above, was_shaded) = (above, shaded)
     for k in 0..16 {
+      invariant every i in k..16 { above[i] == was_above[i] }
+      invariant every slot in 0..8 {
+        if slot != z & 7 { shaded[slot] == was_shaded[slot] }
+      }
+
+      invariant every i in 0..k {
+        is_cut(above[i], stack, floor, i, z)
+          and has_overhung(overhung, above[i], was_above[i])
+          and brick.is_part(all_shaded, shaded[z & 7][i])
+          and (base is not none or is_shade(shaded[z & 7][i], stack, floor, i, z))
+      }
+
       cubes = bricks[k] & under_sky
       overhung |= ~cubes & ((cubes >> 16) | (above[k] <<% 48))
       above[k] = cubes
 
-      var shade = cubes | (shaded[(z + 1) & 7][k] <<% 48)
-      shade |= shade >> 16
-      shade |= shade >> 32
+      shade = shade_of(cubes, shaded[(z + 1) & 7][k])
+      proof {
+        slice_is_cut(bricks, under_sky, stack, floor, k, z)
+        if base is none {
+          shade_falls(shade, cubes, shaded[(z + 1) & 7][k], stack, floor, k, z)
+        }
+      }
+
       shaded[z & 7][k] = shade
       all_shaded &= shade
+    }
+
+    proof if eaves is none {
+      no_overhang_is_solid(overhung, above, was_above, stack, floor, z)
     }
 
     if eaves is none and overhung != 0 { eaves = 4 * z + overhung.bit_width().ceil_div(16) }
     if base is none and all_shaded & brick.bottom_layer == brick.bottom_layer {
       lowest_top = 4 * z + (~all_shaded).trailing_zeros() / 16
+      proof base_is_shaded(all_shaded, shaded[z & 7], stack, floor, z)
       (base, relief) = (lowest_top, relief_from(shaded, lowest_top))
+      proof counts_are_relief(relief, shaded, stack, floor, lowest_top, z)
     }
 
     if eaves is not none and base is not none { break }
@@ -115,19 +179,77 @@ pub inline fn measure(stack: Stack, floor: Int) -> (Int, Int, Relief) {
   (eaves else 0, base else panic("the shell blocks the bottom layer"), relief)
 }
 
+// Returns the cubes of a brick that are at or under a blocked one, given those of the brick above.
+inline fn shade_of(cubes: Brick, over: Brick) -> Brick {
+  claim is_cast(result, cubes, over) by bits
+
+  var shade = cubes | (over <<% 48)
+  shade |= shade >> 16
+  shade | (shade >> 32)
+}
+
 // Counts the layers that each column is shaded in. Those are its lowest ones, so a bit of the count
 // flips at each multiple of its value.
 inline fn relief_from(shaded: [Storey; 8], base: Int) -> Relief {
-  var counts: Storey = [0; 16]
-  for rise in 1..=most_relief {
-    layer = base + rise - 1
-    flipped = brick.below(:z, rise.trailing_zeros() + 1)
-    for k in 0..16 {
-      var columns = (shaded[(layer >> 2) & 7][k] >> (16 * (layer & 3))) & brick.bottom_layer
-      columns |= columns << 16
-      counts[k] ^= (columns | (columns << 32)) & flipped
+  claim every k in 0..16 {
+    every square in 0..16 {
+      every count in 0..=most_relief {
+        if is_run(shaded, base, k, square, count) { rise_in(result, k, square) == count }
+      }
     }
   }
 
-  [columns_in(counts, 0), columns_in(counts, 1), columns_in(counts, 2), columns_in(counts, 3)]
+  var counts: Storey = [0; 16]
+  prove every k in 0..16 { is_counted(0, shaded, base, k, 0) } by {
+    unfold is_counted(0, shaded, base, k, 0)
+  }
+
+  for rise in 1..=most_relief {
+    invariant every k in 0..16 { is_counted(counts[k], shaded, base, k, rise - 1) }
+
+    layer = base + rise - 1
+    flipped = brick.below(:z, rise.trailing_zeros() + 1)
+    for k in 0..16 {
+      invariant every i in 0..16 {
+        is_counted(counts[i], shaded, base, i, if i < k { rise } else { rise - 1 })
+      }
+
+      spec before = counts[k]
+      columns = through_brick(shaded[(layer >> 2) & 7][k], layer & 3)
+      counts[k] ^= columns & flipped
+      proof one_more_is_counted(before, columns, flipped, shaded, base, k, rise)
+    }
+  }
+
+  relief = [
+    columns_in(counts, 0),
+    columns_in(counts, 1),
+    columns_in(counts, 2),
+    columns_in(counts, 3),
+  ]
+  prove every k in 0..16 {
+    every square in 0..16 {
+      every count in 0..=most_relief {
+        if is_run(shaded, base, k, square, count) { rise_in(relief, k, square) == count }
+      }
+    }
+  } by {
+    unfold is_counted(counts[k], shaded, base, k, most_relief)
+    prove has_square(relief[0], k, square) == has(counts[k], square),
+      has_square(relief[1], k, square) == has(counts[k], square + 16)
+    prove has_square(relief[2], k, square) == has(counts[k], square + 32),
+      has_square(relief[3], k, square) == has(counts[k], square + 48)
+  }
+
+  relief
+}
+
+// Returns a brick with one of this one's layers in all four.
+inline fn through_brick(cubes: Brick, layer: Int) -> Brick {
+  proved require 0 <= layer < 4
+  claim every bit in 0..64 { has(result, bit) == has(cubes, 16 * layer + bit % 16) } by bits
+
+  var columns = (cubes >> (16 * layer)) & brick.bottom_layer
+  columns |= columns << 16
+  columns | (columns << 32)
 }

@@ -4,6 +4,7 @@
 part proofs/tower
 
 import parallel
+import ./grid
 import ./growth { is_near, longest_step }
 import ./patch { Patch, RecordId, Stack }
 import ./skyline { Sky }
@@ -39,7 +40,7 @@ pub spec fn can_grow(occupied: any Cubes, unsurveyed: any Cubes, margin: Xyz) ->
     and table.origin == xyz.zero
     and other.origin == xyz.zero
     and other.size == table.size
-    and not table.is_empty()
+    and grid.is_small(table.size)
     and margin.x >= 0
     and margin.y >= 0
     and margin.z >= 0
@@ -220,10 +221,14 @@ simd fn Tower.new(
   }
 
   prove ids.size == size.z * tiles, tiles == tiles_in(window), patches.size == size.z.ceil_div(8)
+  proof stacks_are_valid(patches, ids, window, occupied, unsurveyed, step)
   var skies = List<u32>(), grounds = List<Ground>(), reliefs = Map<Relief, u8>()
   for tile in 0..tiles {
     invariant skies.size == tile, grounds.size == tile
-    invariant every i in 0..tile { skyline.is_over(stack_in(patches, ids, window, i), skies[i]) }
+    invariant every i in 0..reliefs.size { reliefs.entry_list()[i].value == i }
+    invariant every i in 0..tile {
+      has_outline(stack_in(patches, ids, window, i), skies[i], grounds[i], reliefs.keys())
+    }
 
     stack = Stack { patches, ids: ids[tile..], stride: tiles, height: size.z }
     sky = Sky.over(stack)

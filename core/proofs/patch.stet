@@ -279,3 +279,34 @@ proof fn slice_is_in_run(words: [u64], at: Int, slice: Int, cubes: Brick) {
     brick.bits_of_part(words[i], cubes)
   }
 }
+
+proof fn layer_has_bits(word: Brick, layer: Int) {
+  require 0 <= layer < 4
+
+  spec bits = (word >> (16 * layer)) & brick.bottom_layer
+  claim every bit in 16 * layer..16 * layer + 16 {
+    (bits != 0 or not has(word, bit)) and (bits != brick.bottom_layer or has(word, bit))
+  } by bits
+}
+
+proof fn Stack.has_slice(self, z: Int) {
+  require 0 <= z < 4 * @height, @is_valid()
+
+  spec (records, id) = (@patches[z >> 5], @ids.get((z >> 2) * @stride) else 0)
+  spec first = 16 * (z % 4)
+  claim every cube: Cell {
+    if cube.z >> 2 == z {
+      bricks = records.cubes(id, first + cube.parent().place() % 16)
+      @blocks(cube) == has(bricks, cube.place())
+        and ((records.held(id) >> first) & brick.bottom_layer != 0 or bricks == 0)
+        and ((records.full(id) >> first) & brick.bottom_layer != brick.bottom_layer
+          or bricks == brick.full)
+    }
+  } by {
+    unfold @blocks(cube)
+    prove cube.parent().place() == first + cube.parent().place() % 16
+    records.word_has_bricks(id)
+    layer_has_bits(records.held(id), z % 4)
+    layer_has_bits(records.full(id), z % 4)
+  }
+}

@@ -233,3 +233,50 @@ proof fn one_is_moved(held: u64, x: Int, place: Int, i: Int) {
   require 0 <= x <= 12, 0 <= place <= 60, 0 <= i < 4
   claim has(((held >> x) & 15) <<% place, place + i) == has(held, x + i) by bits
 }
+
+proof fn Pyramid.terrain_is_exact(self, towers: [Tower], shaft: Shaft) {
+  spec node = Cell { x: shaft.x >> 4, y: shaft.y >> 4, z: 0 }
+  spec number = tower_of(node, @size)
+
+  require @has_shaft(shaft),
+    0 <= number < min(towers.size, @reliefs.size),
+    towers[number].is_valid(@size)
+  require every other: Cell {
+    if other.is_in(@size.cell()) { @takes_from(towers, other) }
+  }
+
+  require @sky.width == @size.x,
+    @coarse_sky.width == @size.x.ceil_div(4),
+    @patch_counts.x == @size.x.ceil_div(16)
+  require has_tile(@sky.squares, @size, towers[number].window, towers[number].skies, node)
+  require has_tile(@grounds, @size, towers[number].window, towers[number].grounds, node)
+  require @reliefs[number] == towers[number].reliefs,
+    terrain.is_merged(@coarse_grounds, @grounds, @size.x, node)
+
+  claim @tells(shaft)
+
+  spec from = towers[number]
+  spec tile = tower.tile_in(from.window, node)
+  spec (stack, sky, ground) = (from.stack_at(tile), from.skies[tile], from.grounds[tile])
+  prove every z in shaft.lowest..=shaft.highest {
+    @blocks(Cell { x: shaft.x, y: shaft.y, z }) == stack.blocks(Cell { x: shaft.x, y: shaft.y, z })
+  } by {
+    spec cube = Cell { x: shaft.x, y: shaft.y, z }
+    prove @takes_from(towers, cube.ancestor(2))
+    @has_cubes_of(from, cube)
+    unfold tower.tile_in(from.window, node)
+    unfold tower.tile_in(from.window, cube.ancestor(2))
+  }
+
+  unfold grid.index_of(node, Xyz { ..@size, z: 1 })
+  unfold skyline.is_over(stack, sky)
+  unfold @is_clear(shaft)
+  ground.is_exact(
+    from.reliefs[ground.relief],
+    stack,
+    sky & 0xffff,
+    sky >> 16,
+    shaft,
+    @is_clear(shaft),
+  )
+}

@@ -70,15 +70,24 @@ pub spec fn stack_in(patches: [Patch], ids: [RecordId], window: Region, tile: In
 
 pub spec fn Tower.stack_at(self, tile: Int) -> Stack { stack_in(@patches, @ids, @window, tile) }
 
-// Says whether a tower is one of those over a table, and its sky is clear.
+pub spec fn has_outline(stack: Stack, sky: u32, ground: Ground, reliefs: [Relief]) -> Bool {
+  skyline.is_over(stack, sky)
+    and ground.relief < reliefs.size
+    and terrain.is_measured(stack, sky & 0xffff, ground.eaves, ground.base, reliefs[ground.relief])
+}
+
+// Says whether a tower is one of those over a table, and knows its sky and its ground.
 pub spec fn Tower.is_valid(self, size: Xyz) -> Bool {
   tiles = tiles_in(@window)
   is_window(@window, size)
+    and grid.is_small(size)
     and @ids.size == size.z * tiles
     and @patches.size == size.z.ceil_div(8)
     and @skies.size == tiles
     and @grounds.size == tiles
-    and every tile in 0..tiles { skyline.is_over(@stack_at(tile), @skies[tile]) }
+    and every tile in 0..tiles {
+      has_outline(@stack_at(tile), @skies[tile], @grounds[tile], @reliefs)
+    }
 }
 
 spec fn is_grown_below(
@@ -252,4 +261,45 @@ proof fn batches_take_all(size: Xyz, batches: Int) {
 
   unfold first_in_batch(size, 0, batches)
   unfold first_in_batch(size, batches, batches)
+}
+
+proof fn stacks_are_valid(
+  patches: [Patch],
+  ids: [RecordId],
+  window: Region,
+  occupied: any Cubes,
+  unsurveyed: any Cubes,
+  margin: Xyz,
+) {
+  require is_grown_below(patches, ids, window, window.high.z + 1, occupied, unsurveyed, margin),
+    window.low.z == 0,
+    0 < width_of(window) <= 16,
+    0 <= window.high.y - window.low.y < 16,
+    0 <= window.high.z < 1 << 32
+  claim every tile in 0..tiles_in(window) { stack_in(patches, ids, window, tile).is_valid() } by {
+    spec stack = stack_in(patches, ids, window, tile)
+    prove every z in 0..stack.height {
+      patches.get(z >> 3) is some(records)
+        and records.is_valid(stack.ids.get(z * stack.stride) else 0)
+    } by {
+      spec node = Cell {
+        x: window.low.x + tile % width_of(window),
+        y: window.low.y + tile / width_of(window),
+        z,
+      }
+
+      unfold tile_in(window, node)
+      prove window.has(node), tile_in(window, node) == tile
+      node_is_in_tile(window, node)
+      prove 0 <= index_in(window, node) < ids.size
+      unfold is_grown_node(
+        patches[z >> 3],
+        ids[index_in(window, node)],
+        node,
+        occupied,
+        unsurveyed,
+        margin,
+      )
+    }
+  }
 }
