@@ -157,7 +157,7 @@ pub type Airspace { frame: Frame, blocked: Pyramid }
   claim @blocked.suits(@frame)
 
   // The shell is blocked, and the parent words and the skyline agree with the bricks.
-  claim @blocked.is_sound(@frame)
+  claim @blocked.is_sound(@frame), landing.can_search(@blocked, @frame)
 
 spec fn Airspace.cause_at(self, at: Cell) -> Cause? {
   if not @is_blocked(at) { return none }
@@ -217,10 +217,25 @@ pub fn Survey.grow(self, margin: Margin) -> Airspace {
 
   blocked = Pyramid(@occupied.entries().size, Gauge.of(@frame), towers)
   prove every at: Cell {
-    if @frame.is_in_grid(at) { @is_grown_at(blocked, margin, at) }
+    if at.ancestor(2).is_in(blocked.size.cell()) { @is_grown_at(blocked, margin, at) }
   } by {
     blocked.is_grown_at(all, @occupied, @unsurveyed, reach, at)
     @sets_have_causes(at, margin, reach)
+  }
+
+  prove every node: Cell {
+    if node.is_in(blocked.size.cell()) { blocked.is_valid_at(node) }
+  } by {
+    blocked.is_grown_at(all, @occupied, @unsurveyed, reach, Cell {
+      x: 16 * node.x,
+      y: 16 * node.y,
+      z: 16 * node.z,
+    })
+  }
+
+  proof {
+    unfold blocked.has_valid_records()
+    unfold landing.can_search(blocked, @frame)
   }
 
   Airspace { frame: @frame, blocked }

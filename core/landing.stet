@@ -3,14 +3,16 @@
 // A tile answers for its 256 columns at once. Tiles are tried in square rings around the drone,
 // until a whole ring is further away than the best column so far.
 
+part proofs/columns
+
 import masks
-import ./brick
+import ./brick { Brick, has }
 import ./frame { Coordinate, Frame, Point, max_coordinate }
 import ./grid
-import ./patch { Storey }
+import ./patch { Patch, Storey }
 import ./pyramid { Pyramid }
-import ./terrain { Columns, most_relief }
-import ./xyz { Xyz }
+import ./terrain { Columns, Shaft, most_relief }
+import ./xyz { Cell, Xyz }
 
 // No two points are this far apart over the ground, and its square fits in an Int.
 const past_every_point = 3 * max_coordinate
@@ -302,6 +304,13 @@ inline fn nearest_of(columns: Columns, first_x: Int, first_y: Int, side: Int) ->
 
 // Returns the columns of a tile that are clear in these layers of cubes.
 inline fn clear_columns(blocked: Pyramid, x: Int, y: Int, lowest: Int, highest: Int) -> Columns {
+  spec stretch = Stretch { x, y, lowest, highest }
+  claim if stretch.is_in(blocked) and blocked.has_terrain() and blocked.has_valid_records() {
+    stretch.is_exact(blocked, result)
+  }
+
+  proof if stretch.is_in(blocked) and blocked.has_terrain() { stretch.is_told(blocked) }
+  prove every bit in 0..64 { has(u64.max_value(), bit) } by bits
   ground = blocked.ground_at(x, y)
   sky = blocked.sky.at(x, y)
   if sky.holds(lowest, highest) { return [u64.max_value(); 4] }
@@ -316,31 +325,104 @@ inline fn clear_columns(blocked: Pyramid, x: Int, y: Int, lowest: Int, highest: 
 
 // Does the same for any layers. It only reads the bricks that their parents say hold something.
 simd fn clear_in_bricks(blocked: Pyramid, x: Int, y: Int, lowest: Int, highest: Int) -> Columns {
+  spec stretch = Stretch { x, y, lowest, highest }
+  spec is_valid = stretch.is_in(blocked) and blocked.has_valid_records()
+  claim if is_valid { stretch.is_exact(blocked, result) }
+
   var held: Storey = [0; 16], filled_stacks: u64 = 0
+  proof stretch.starts_blank(blocked)
   for z in (lowest >> 4)..=(highest >> 4) { blocked.prefetch(Xyz { x, y, z }) }
   for z in reverse (lowest >> 4)..=(highest >> 4) {
+    invariant if is_valid { stretch.has_filled(blocked, filled_stacks) }
+    invariant stretch.is_noted(blocked, held, filled_stacks, z + 1, 0),
+      every k in 0..16 { stretch.has_held(blocked, k, held[k]) }
+
     node = Xyz { x, y, z }
     id = blocked.id_of(node)
+    proof if id == patch.empty { stretch.empty_node_is_clear(blocked, z) }
     if id == patch.empty { continue }
 
     records = blocked.patch_of(node)
     in_range = brick.between(:z, (lowest >> 2) - 4 * z, (highest >> 2) - 4 * z)
-    filled_stacks |= brick.shadow(records.full_bricks(id) & in_range)
+    full = records.full_bricks(id) & in_range
+    proof {
+      brick.bits_of_both(records.full(id), in_range)
+      brick.bits_of_either(filled_stacks, brick.shadow(full))
+      if is_valid {
+        blocked.record_is_valid(node.cell(), records)
+        stretch.full_bricks_fill(blocked, records, z, full)
+      }
+    }
+
+    filled_stacks |= brick.shadow(full)
+    prove if is_valid { stretch.has_filled(blocked, filled_stacks) }
+    prove every bit in 0..16 { has(brick.bottom_layer, bit) } by bits
     if filled_stacks == brick.bottom_layer { return [0; 4] }
 
     var bricks = records.held_bricks(id) & in_range & ~brick.extruded(filled_stacks, :z)
+    proof {
+      stretch.node_has_cubes(blocked, records, z)
+      brick.bits_of_both(records.held(id), in_range)
+      brick.bits_of_either(records.held(id) & in_range, brick.extruded(filled_stacks, :z))
+    }
+
     while bricks != 0 {
+      invariant stretch.is_noted(blocked, held, filled_stacks, z, bricks),
+        every k in 0..16 { stretch.has_held(blocked, k, held[k]) }
+      decreases bricks
+
+      proof brick.bits_after_lowest(bricks)
       bit = bricks.trailing_zeros()
       bricks &= bricks - 1
       bottom = 16 * z + 4 * (bit >> 4)
-      held[bit & 15] |= records.brick(id, bit)
-        & brick.between(:z, lowest - bottom, highest - bottom)
+      layers = brick.between(:z, lowest - bottom, highest - bottom)
+      proof stretch.brick_is_held(blocked, records, z, bit, held[bit & 15], layers)
+      held[bit & 15] |= records.brick(id, bit) & layers
     }
   }
 
-  for k in 0..16 {
-    held[k] = if (filled_stacks >> k) & 1 == 1 { 0 } else { ~brick.shadow(held[k]) }
+  columns = unshadowed(held, filled_stacks)
+  prove every column: Column {
+    if is_valid and column.is_in(x, y) {
+      terrain.has_column(columns, column.x, column.y) == stretch.is_clear(blocked, column)
+    }
+  } by {
+    stretch.notes_are_exact(blocked, held, filled_stacks, column)
   }
 
-  terrain.columns_in(held, 0)
+  columns
+}
+
+// Returns the columns that have none of these cubes, and aren't in a filled stack of bricks.
+inline fn unshadowed(held: Storey, filled_stacks: u64) -> Columns {
+  claim every column: Column {
+    terrain.has_column(result, column.x, column.y)
+      == not (has(filled_stacks, column.stack()) or column.is_hit(held[column.stack()]))
+  }
+
+  var clear: Storey = [0; 16]
+  for k in 0..16 {
+    invariant every i in 0..k { is_unshadowed(clear[i], held[i], has(filled_stacks, i)) }
+
+    clear[k] = if (filled_stacks >> k) & 1 == 1 { 0 } else { ~brick.shadow(held[k]) }
+    prove is_unshadowed(clear[k], held[k], has(filled_stacks, k)) by {
+      prove every bit in 0..64 {
+        has(~brick.shadow(held[k]), bit) != has(brick.shadow(held[k]), bit)
+      } by bits
+
+      unfold is_unshadowed(clear[k], held[k], has(filled_stacks, k))
+    }
+  }
+
+  columns = terrain.columns_in(clear, 0)
+  prove every column: Column {
+    terrain.has_column(columns, column.x, column.y)
+      == not (has(filled_stacks, column.stack()) or column.is_hit(held[column.stack()]))
+  } by {
+    spec k = column.stack()
+    unfold is_unshadowed(clear[k], held[k], has(filled_stacks, k))
+    prove terrain.has_square(columns, k, column.square()) == has(clear[k], column.square())
+  }
+
+  columns
 }

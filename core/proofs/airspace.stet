@@ -71,12 +71,16 @@ spec fn Survey.is_grown_at(self, blocked: Pyramid, margin: Margin, at: Cell) -> 
 // All of space outside the map is unsurveyed, but the set only has as much of it as its nodes hold.
 // That's enough, since the shell is nearer.
 proof fn Survey.sets_have_causes(self, at: Cell, margin: Margin, reach: Xyz) {
-  require @frame.is_in_grid(at), reach.cell() == Cell { x: margin.x, y: margin.y, z: margin.z }
+  require @occupied.table().has(at.ancestor(2)),
+    reach.cell() == Cell { x: margin.x, y: margin.y, z: margin.z }
 
   spec (is_known, is_unknown) =
     (growth.is_near(@occupied, at, reach), growth.is_near(@unsurveyed, at, reach))
   claim is_known == @has_near(at, margin, :obstacle)
-  claim if not is_known { is_unknown == @has_near(at, margin, :unsurveyed) }
+  claim if @frame.is_in_map(at) and not is_known {
+    is_unknown == @has_near(at, margin, :unsurveyed)
+  }
+
   claim @frame.is_in_map(at) or is_unknown
 
   unfold growth.is_near(@occupied, at, reach)
@@ -90,7 +94,9 @@ proof fn Survey.sets_have_causes(self, at: Cell, margin: Margin, reach: Xyz) {
   }
 
   prove every other: Cell {
-    if @cause_at(other) == :unsurveyed and at.is_within(reach, other) { is_unknown }
+    if @frame.is_in_map(at) and @cause_at(other) == :unsurveyed and at.is_within(reach, other) {
+      is_unknown
+    }
   } by {
     spec extent = @frame.extent
     spec nearer = Cell {
@@ -104,5 +110,7 @@ proof fn Survey.sets_have_causes(self, at: Cell, margin: Margin, reach: Xyz) {
       at.is_within(reach, nearer)
   }
 
-  prove if not @frame.is_in_map(at) { @cause_at(at) == :unsurveyed and at.is_within(reach, at) }
+  prove if not @frame.is_in_map(at) {
+    @unsurveyed.holds(at) and volume.holds(@unsurveyed, at, :z) and at.is_within(reach, at)
+  }
 }

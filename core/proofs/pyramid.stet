@@ -146,7 +146,8 @@ pub proof fn Pyramid.is_grown_at(
     @takes_from(towers, node),
     occupied.table().size == @size
 
-  claim @blocks(cube) == (is_known or is_unknown),
+  claim @is_valid_at(node),
+    @blocks(cube) == (is_known or is_unknown),
     @is_unknown(cube) == (is_unknown and not is_known)
 
   spec number = tower_of(node, @size)
@@ -279,4 +280,34 @@ proof fn Pyramid.terrain_is_exact(self, towers: [Tower], shaft: Shaft) {
     shaft,
     @is_clear(shaft),
   )
+}
+
+pub spec fn Pyramid.is_valid_at(self, node: Cell) -> Bool {
+  @patches.get(@patch_index(node)) is some(records) and records.is_valid(@id_at(node))
+}
+
+pub spec fn Pyramid.has_valid_records(self) -> Bool {
+  opaque
+
+  every node: Cell {
+    if node.is_in(@size.cell()) { @is_valid_at(node) }
+  }
+}
+
+pub proof fn Pyramid.record_is_valid(self, node: Cell, records: Patch) {
+  require @has_valid_records(), node.is_in(@size.cell()), @keeps_in(node, records)
+  claim records.is_valid(@id_at(node))
+
+  unfold @has_valid_records()
+  prove @is_valid_at(node)
+}
+
+pub proof fn Pyramid.empty_node_is_clear(self, cube: Cell) {
+  require @id_at(cube.ancestor(2)) == patch.empty
+  claim not @blocks(cube)
+
+  unfold @word_at(0, cube.parent())
+  if @patches.get(@patch_index(cube.ancestor(2))) is some(records) {
+    records.word_has_bricks(patch.empty)
+  }
 }

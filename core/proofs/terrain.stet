@@ -74,7 +74,7 @@ spec fn are_solid(stack: Stack, floor: Int, from: Int) -> Bool {
   }
 }
 
-spec fn has_square(columns: Columns, k: Int, square: Int) -> Bool {
+pub spec fn has_square(columns: Columns, k: Int, square: Int) -> Bool {
   has(columns.get(k / 4) else 0, 4 * (k % 4) + square % 4 + 16 * (square / 4))
 }
 

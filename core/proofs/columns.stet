@@ -1,0 +1,269 @@
+// Why a tile's clear columns are just those that have no blocked cube in the layers.
+
+part of landing
+
+// A column of the grid.
+pub spec data Column { x: Int, y: Int }
+
+spec fn Column.is_in(self, x: Int, y: Int) -> Bool { @x >> 4 == x and @y >> 4 == y }
+
+// These are its brick in a slice, and its square in a layer of that brick.
+spec fn Column.stack(self) -> Int { @x.floor_mod(16) / 4 + 4 * (@y.floor_mod(16) / 4) }
+
+spec fn Column.square(self) -> Int { @x.floor_mod(4) + 4 * @y.floor_mod(4) }
+
+spec fn Column.is_hit(self, cubes: Brick) -> Bool {
+  square = @square()
+  has(cubes, square)
+    or has(cubes, square + 16)
+    or has(cubes, square + 32)
+    or has(cubes, square + 48)
+}
+
+// The layers of one tile that a search asks about.
+spec data Stretch { x: Int, y: Int, lowest: Int, highest: Int }
+
+spec fn Stretch.is_in(self, blocked: Pyramid) -> Bool {
+  0 <= @x < blocked.size.x
+    and 0 <= @y < blocked.size.y
+    and 0 <= @lowest <= @highest < 16 * blocked.size.z
+}
+
+spec fn Stretch.is_clear(self, blocked: Pyramid, column: Column) -> Bool {
+  blocked.is_clear(Shaft { x: column.x, y: column.y, lowest: @lowest, highest: @highest })
+}
+
+spec fn Stretch.has_blocked(self, blocked: Pyramid, cube: Cell) -> Bool {
+  opaque
+
+  cube.x >> 4 == @x and cube.y >> 4 == @y and @lowest <= cube.z <= @highest and blocked.blocks(cube)
+}
+
+spec fn Stretch.is_exact(self, blocked: Pyramid, columns: Columns) -> Bool {
+  every column: Column {
+    if column.is_in(@x, @y) {
+      terrain.has_column(columns, column.x, column.y) == @is_clear(blocked, column)
+    }
+  }
+}
+
+spec fn Stretch.has_filled(self, blocked: Pyramid, stacks: u64) -> Bool {
+  every column: Column {
+    if column.is_in(@x, @y) and has(stacks, column.stack()) { not @is_clear(blocked, column) }
+  }
+}
+
+spec fn Stretch.has_held(self, blocked: Pyramid, k: Int, cubes: Brick) -> Bool {
+  opaque
+
+  every column: Column {
+    if column.is_in(@x, @y) and column.stack() == k and column.is_hit(cubes) {
+      not @is_clear(blocked, column)
+    }
+  }
+}
+
+// Says whether each blocked cube from a node up has been noted, unless its brick is still to come.
+spec fn Stretch.is_noted(
+  self,
+  blocked: Pyramid,
+  held: Storey,
+  stacks: u64,
+  z: Int,
+  rest: Brick,
+) -> Bool {
+  every cube: Cell {
+    if @has_blocked(blocked, cube) and cube.z >> 4 >= z {
+      bit = cube.parent().place()
+      has(stacks, bit % 16)
+        or has(held[bit % 16], cube.place())
+        or cube.z >> 4 == z and has(rest, bit)
+    }
+  }
+}
+
+spec fn Stretch.node_at(self, z: Int) -> Cell { Cell { x: @x, y: @y, z } }
+
+proof fn Stretch.starts_blank(self, blocked: Pyramid) {
+  claim every k in 0..16 { @has_held(blocked, k, 0) } by { unfold @has_held(blocked, k, 0) }
+  claim every cube: Cell {
+    if @has_blocked(blocked, cube) { @lowest <= cube.z <= @highest }
+  } by {
+    unfold @has_blocked(blocked, cube)
+  }
+}
+
+proof fn Stretch.empty_node_is_clear(self, blocked: Pyramid, z: Int) {
+  require blocked.id_at(@node_at(z)) == patch.empty
+  claim every cube: Cell {
+    if cube.z >> 4 == z { not @has_blocked(blocked, cube) }
+  } by {
+    unfold @has_blocked(blocked, cube)
+    if cube.ancestor(2) == @node_at(z) { blocked.empty_node_is_clear(cube) }
+  }
+}
+
+proof fn Stretch.node_has_cubes(self, blocked: Pyramid, records: Patch, z: Int) {
+  require blocked.keeps_in(@node_at(z), records)
+
+  spec id = blocked.id_at(@node_at(z))
+  claim every cube: Cell {
+    if cube.z >> 4 == z and @has_blocked(blocked, cube) {
+      @lowest <= cube.z <= @highest
+        and has(records.held(id), cube.parent().place())
+        and records.blocks(id, cube)
+    }
+  } by {
+    unfold @has_blocked(blocked, cube)
+    blocked.words_are_in_patch(@node_at(z), records)
+    records.word_has_bricks(id)
+  }
+}
+
+proof fn Stretch.cube_blocks_column(
+  self,
+  blocked: Pyramid,
+  records: Patch,
+  column: Column,
+  layer: Int,
+) {
+  spec node = @node_at(layer >> 4)
+  spec cubes = records.cubes(blocked.id_at(node), column.stack() + 16 * (layer.floor_mod(16) / 4))
+
+  require blocked.keeps_in(node, records), column.is_in(@x, @y)
+
+  claim if @lowest <= layer <= @highest and has(cubes, column.square() + 16 * layer.floor_mod(4)) {
+    not @is_clear(blocked, column)
+  }
+
+  spec cube = Cell { x: column.x, y: column.y, z: layer }
+  blocked.words_are_in_patch(node, records)
+  prove cube.parent().parent() == node, cube.place() == column.square() + 16 * layer.floor_mod(4)
+  prove cube.parent().place() == column.stack() + 16 * (layer.floor_mod(16) / 4)
+  prove blocked.blocks(cube) == has(cubes, cube.place())
+  unfold blocked.is_clear(Shaft { x: column.x, y: column.y, lowest: @lowest, highest: @highest })
+}
+
+proof fn Stretch.full_bricks_fill(self, blocked: Pyramid, records: Patch, z: Int, full: Brick) {
+  spec id = blocked.id_at(@node_at(z))
+
+  require blocked.keeps_in(@node_at(z), records), records.is_valid(id), @lowest <= @highest
+  require every bit in 0..64 {
+    if has(full, bit) {
+      has(records.full(id), bit) and @lowest >> 2 <= 4 * z + bit / 16 <= @highest >> 2
+    }
+  }
+
+  claim every column: Column {
+    every slice in 0..4 {
+      if column.is_in(@x, @y) and has(full, column.stack() + 16 * slice) {
+        not @is_clear(blocked, column)
+      }
+    }
+  } by {
+    records.word_has_bricks(id)
+    prove every bit in 0..64 { has(brick.full, bit) } by bits
+    @cube_blocks_column(blocked, records, column, max(16 * z + 4 * slice, @lowest))
+  }
+}
+
+proof fn Stretch.brick_is_held(
+  self,
+  blocked: Pyramid,
+  records: Patch,
+  z: Int,
+  bit: Int,
+  before: Brick,
+  layers: Brick,
+) {
+  spec cubes = records.cubes(blocked.id_at(@node_at(z)), bit)
+  spec bottom = 16 * z + 4 * (bit / 16)
+
+  require blocked.keeps_in(@node_at(z), records),
+    0 <= bit < 64,
+    @has_held(blocked, bit % 16, before)
+  require every place in 0..64 {
+    has(layers, place) == (@lowest <= bottom + place / 16 <= @highest)
+  }
+
+  spec after = before | (cubes & layers)
+  claim @has_held(blocked, bit % 16, after)
+  claim every place in 0..64 {
+    has(after, place) == (has(before, place) or has(cubes, place) and has(layers, place))
+  }
+
+  brick.bits_of_both(cubes, layers)
+  brick.bits_of_either(before, cubes & layers)
+  unfold @has_held(blocked, bit % 16, before)
+  prove every column: Column {
+    if column.is_in(@x, @y) and column.stack() == bit % 16 and column.is_hit(after) {
+      not @is_clear(blocked, column)
+    }
+  } by {
+    @cube_blocks_column(blocked, records, column, bottom)
+    @cube_blocks_column(blocked, records, column, bottom + 1)
+    @cube_blocks_column(blocked, records, column, bottom + 2)
+    @cube_blocks_column(blocked, records, column, bottom + 3)
+  }
+
+  unfold @has_held(blocked, bit % 16, after)
+}
+
+proof fn Stretch.notes_are_exact(
+  self,
+  blocked: Pyramid,
+  held: Storey,
+  stacks: u64,
+  column: Column,
+) {
+  require column.is_in(@x, @y), @is_noted(blocked, held, stacks, @lowest >> 4, 0)
+  require @has_filled(blocked, stacks), @has_held(blocked, column.stack(), held[column.stack()])
+  claim @is_clear(blocked, column)
+    == not (has(stacks, column.stack()) or column.is_hit(held[column.stack()]))
+
+  unfold @has_held(blocked, column.stack(), held[column.stack()])
+  prove every z in @lowest..=@highest {
+    if blocked.blocks(Cell { x: column.x, y: column.y, z }) {
+      has(stacks, column.stack()) or column.is_hit(held[column.stack()])
+    }
+  } by {
+    spec cube = Cell { x: column.x, y: column.y, z }
+    unfold @has_blocked(blocked, cube)
+    prove @has_blocked(blocked, cube), cube.parent().place() % 16 == column.stack()
+    prove cube.place() == column.square() + 16 * z.floor_mod(4)
+  }
+
+  unfold blocked.is_clear(Shaft { x: column.x, y: column.y, lowest: @lowest, highest: @highest })
+}
+
+proof fn Stretch.is_told(self, blocked: Pyramid) {
+  require @is_in(blocked), blocked.has_terrain()
+  claim every column: Column {
+    if column.is_in(@x, @y) {
+      blocked.tells(Shaft { x: column.x, y: column.y, lowest: @lowest, highest: @highest })
+    }
+  }
+
+  unfold blocked.has_terrain()
+}
+
+spec fn is_unshadowed(clear: Brick, held: Brick, is_filled: Bool) -> Bool {
+  opaque
+
+  every column: Column {
+    has(clear, column.square()) == not (is_filled or column.is_hit(held))
+  }
+}
+
+// Says whether the nodes hold the map and its shell, and whatever else they hold is blocked.
+pub spec fn can_search(blocked: Pyramid, layout: Frame) -> Bool {
+  opaque
+
+  (size, extent) = (blocked.size.cell(), layout.extent)
+  size == Cell { x: (extent.x + 17) / 16, y: (extent.y + 17) / 16, z: (extent.z + 17) / 16 }
+    and blocked.has_terrain()
+    and blocked.has_valid_records()
+    and every cube: Cell {
+      if cube.ancestor(2).is_in(size) and not layout.is_in_map(cube) { blocked.blocks(cube) }
+    }
+}
