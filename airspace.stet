@@ -303,6 +303,32 @@ pub inline fn Airspace.is_clear(self, from: Point, to: Point) -> Bool {
   not @blocked.has(@frame.cube_in_grid(from)) and sweep.is_clear(@blocked, @frame, from, to)
 }
 
+spec fn ground_distance(a: Point, b: Point) -> Int {
+  (b.x - a.x) * (b.x - a.x) + (b.y - a.y) * (b.y - a.y)
+}
+
+spec fn is_better(from: Point, spot: Point, other: Point) -> Bool {
+  opaque
+
+  (own, theirs) = (ground_distance(from, spot), ground_distance(from, other))
+  own < theirs or own == theirs and (spot.y < other.y or spot.y == other.y and spot.x < other.x)
+}
+
+// Says whether a point is in the middle of a column in reach, and no cube of that column that
+// touches the drone's height, the point's, or any between them is blocked.
+spec fn Airspace.is_landing(self, from: Point, down_to: Int, reach: Int, spot: Point) -> Bool {
+  opaque
+
+  side = @frame.side
+  spot.x.floor_mod(side) == side / 2
+    and spot.y.floor_mod(side) == side / 2
+    and spot.z == down_to
+    and ground_distance(from, spot) <= reach * reach
+    and every z: Int {
+      if @frame.is_between(z, from.z, down_to) { not @is_blocked(Cell { ..@start_of(spot), z }) }
+    }
+}
+
 // Finds the nearest column of cubes that's clear from the drone's height to the height `down_to`,
 // and returns the point in its middle at `down_to`. The ground has a margin like any obstacle, so
 // that height has to be above the margin.
@@ -315,7 +341,14 @@ pub fn Airspace.nearest_landing(
   down_to: Coordinate,
   reach: Distance = Int.max_value(),
 ) -> Point? {
-  landing.nearest(@blocked, @frame, from, down_to, reach, _ => true)
+  claim if result is some(found) { @is_landing(from, down_to, reach, found) }
+  claim every spot: Point {
+    if @is_landing(from, down_to, reach, spot) {
+      result is some(found) and not is_better(from, spot, found)
+    }
+  }
+
+  @nearest_landing_where(from, down_to, reach, _ => true)
 }
 
 // Does the same among the points that `accept` allows, such as those that the drone can fly to.
@@ -327,5 +360,13 @@ pub fn Airspace.nearest_landing_where(
   reach: Distance,
   accept: fn(Point) -> Bool,
 ) -> Point? {
+  claim if result is some(found) { @is_landing(from, down_to, reach, found) and accept(found) }
+  claim every spot: Point {
+    if @is_landing(from, down_to, reach, spot) and accept(spot) {
+      result is some(found) and not is_better(from, spot, found)
+    }
+  }
+
+  proof @landings_are_descents(from, down_to, reach)
   landing.nearest(@blocked, @frame, from, down_to, reach, accept)
 }

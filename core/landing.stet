@@ -3,7 +3,7 @@
 // A tile answers for its 256 columns at once. Tiles are tried in square rings around the drone,
 // until a whole ring is further away than the best column so far.
 
-part proofs/columns
+part proofs/columns, proofs/landing
 
 import masks
 import ./brick { Brick, has }
@@ -22,12 +22,27 @@ const past_every_point = 3 * max_coordinate
 data Spot { distance: Int, y: Int, x: Int }
 
 inline fn Spot.beats(self, other: Spot) -> Bool {
+  claim result == @rank().beats(other.rank())
+
   if @distance != other.distance { return @distance < other.distance }
   (@y, @x) < (other.y, other.x)
 }
 
-// `corner` is the middle of the grid's first column, measured from the drone.
-data Search { from: Point, down_to: Coordinate, lowest: Int, highest: Int, side: Int, corner: Xyz }
+// `corner` is the middle of the grid's first column, measured from the drone, and `home` is the
+// tile that the search starts from.
+data Search {
+  from: Point,
+  down_to: Coordinate,
+  lowest: Int,
+  highest: Int,
+  side: Int,
+  corner: Xyz,
+  home: Xyz,
+}
+
+// A grid of tiles or of blocks, which are `width` cubes wide, and the one in the middle of the
+// rings.
+data Rings { home: Xyz, size: Xyz, width: Int }
 
 // A tile that may have a clear column, and the least squared distance that one could be at.
 data Tile { x: Int, y: Int, distance: Int }
@@ -44,18 +59,27 @@ pub simd fn nearest(
   reach: Int,
   accept: fn(Point) -> Bool,
 ) -> Point? {
+  proved require can_search(blocked, layout), reach >= 0
+  spec descent = Descent { layout, from, down_to, reach }
+  claim if result is some(spot) { descent.ends_at(blocked, spot) and accept(spot) }
+  claim every spot: Point {
+    if descent.ends_at(blocked, spot) and accept(spot) {
+      result is some(found) and not is_nearer(from, spot, found)
+    }
+  }
+
+  proof descent.needs_a_layer(blocked)
   (lowest, highest) = layout.layers_touched(from.z, down_to)
   if lowest > highest { return none }  // The whole descent is above or below the map.
 
   side = layout.side
   corner = Xyz { x: side / 2 - side - from.x, y: side / 2 - side - from.y, z: 0 }
-  search = Search { from, down_to, lowest, highest, side, corner }
 
   // The rings start from the map's nearest point, which is the drone's own if it's over the map.
   center = layout.nearest_in_map(from)
   position = layout.cube_in_grid(center)
   home = position.ancestor(2)
-  size = blocked.size
+  search = Search { from, down_to, lowest, highest, side, corner, home }
   to_map = square(from.x - center.x) + square(from.y - center.y)
 
   var best = Spot {
@@ -64,66 +88,81 @@ pub simd fn nearest(
     x: Int.max_value(),
   }
 
+  spec limit = best
+  proof search.is_descent(blocked, descent, limit)
   var queue = Queue {}
-  for ring in 0..=min(near_rings, last_ring(home, size)) {
-    if ring > 0
-        and to_map + square((16 * (ring - 1) + to_edge(position, 16)) * side) > best.distance {
+  tiles = Rings { home, size: blocked.size, width: 16 }
+  for ring in 0..=min(near_rings, last_ring(home, tiles.size)) {
+    invariant queue.count == 0,
+      search.improves(blocked, best, limit, accept),
+      search.has_tried(blocked, tiles, ring, best, accept)
+
+    if ring > 0 and to_map + square(tiles.gap_to(ring, position) * side) > best.distance {
+      proof {
+        search.ring_is_far(blocked, layout, tiles, ring, position, center)
+        search.best_is_nearest(blocked, descent, best, limit, accept)
+      }
+
       return search.landing_at(best)
     }
 
-    each_in_ring(
-      home,
-      ring,
-      size,
-      (x, y) => search.offer(blocked, x, y, edit queue, edit best, accept),
-    )
-    search.try_tiles(blocked, edit queue, edit best, accept)
+    search.try_ring(blocked, tiles, ring, edit queue, edit best, accept)
   }
 
   // Further out the rings are of blocks of four by four tiles, which are often blocked as a whole.
-  home_block = home.ancestor(1)
-  blocks = grid.size_for(size)
-  for ring in 0..=last_ring(home_block, blocks) {
-    if ring > 0
-        and to_map + square((64 * (ring - 1) + to_edge(position, 64)) * side) > best.distance {
+  blocks = Rings { home: home.ancestor(1), size: grid.size_for(tiles.size), width: 64 }
+  for ring in 0..=last_ring(blocks.home, blocks.size) {
+    invariant queue.count == 0,
+      search.improves(blocked, best, limit, accept),
+      search.has_tried(blocked, blocks, ring, best, accept)
+    invariant search.has_tried(blocked, tiles, near_rings + 1, best, accept)
+
+    if ring > 0 and to_map + square(blocks.gap_to(ring, position) * side) > best.distance {
+      proof search.ring_is_far(blocked, layout, blocks, ring, position, center)
       break
     }
 
-    each_in_ring(home_block, ring, blocks, (block_x, block_y) => {
-      if blocked.coarse_ground_at(block_x, block_y).blocks_all(lowest, highest) { return }
-      if search.distance_to(block_x, block_y, 64) > best.distance { return }
-      for y in 4 * block_y..min(4 * block_y + 4, size.y) {
-        for x in 4 * block_x..min(4 * block_x + 4, size.x) {
-          if max((x - home.x).abs(), (y - home.y).abs()) > near_rings {
-            search.offer(blocked, x, y, edit queue, edit best, accept)
-          }
-        }
-      }
-    })
-
-    search.try_tiles(blocked, edit queue, edit best, accept)
+    search.try_ring(blocked, blocks, ring, edit queue, edit best, accept)
   }
 
+  proof search.best_is_nearest(blocked, descent, best, limit, accept)
   search.landing_at(best)
 }
 
 // Most searches end within this many rings of tiles.
 const near_rings = 2
 
-inline fn square(n: Int) -> Int { n * n }
+inline fn square(n: Int) -> Int {
+  claim result == squared(n)
+
+  proof unfold squared(n)
+  n * n
+}
 
 inline fn last_ring(home: Xyz, size: Xyz) -> Int {
   max(max(home.x, size.x - 1 - home.x), max(home.y, size.y - 1 - home.y))
 }
 
-// Returns how many whole cubes there are between a cube and the nearest side of its square.
-inline fn to_edge(cube: Xyz, width: Int) -> Int {
-  last = width - 1
-  min(min(cube.x & last, ~cube.x & last), min(cube.y & last, ~cube.y & last))
+// Returns how many whole cubes there are between one in the home square and the nearest of a ring.
+inline fn Rings.gap_to(self, ring: Int, cube: Xyz) -> Int {
+  proved require @width == 16 or @width == 64
+  claim result == @gap(ring, cube)
+
+  last = @width - 1
+  @width * (ring - 1) + min(min(cube.x & last, ~cube.x & last), min(cube.y & last, ~cube.y & last))
 }
 
 // Returns the least squared distance to the middle of a column, in a square that's some cubes wide.
 inline fn Search.distance_to(self, x: Int, y: Int, width: Int) -> Int {
+  proved require width == 16 or width == 64, @side > 0
+  claim every column: Column {
+    if column.is_under(x, y, width) { result <= @rank_of(column).distance }
+  } by {
+    unfold @rank_of(column)
+    gap_is_least(@corner.x, x, width, @side, column.x)
+    gap_is_least(@corner.y, y, width, @side, column.y)
+  }
+
   first_x = @corner.x + width * x * @side
   first_y = @corner.y + width * y * @side
   across = (width - 1) * @side
@@ -148,25 +187,120 @@ inline fn Search.offer(
   edit best: Spot,
   accept: fn(Point) -> Bool,
 ) {
+  proved require 0 <= x < blocked.size.x, 0 <= y < blocked.size.y
+  proved require @suits(blocked), @are_tiles(blocked, queue.tiles, queue.count)
+  spec start = Progress { queue: old queue, best: old best }
+  claim @follows(blocked, Progress { queue, best }, start, accept)
+  claim every column: Column {
+    if column.is_in(x, y) {
+      @is_settled(blocked, column, Progress { queue, best }, accept)
+    }
+  }
+
+  proof @ground_is_right(blocked, x, y)
   distance = @distance_to(x, y, 16)
   if distance > best.distance or blocked.ground_at(x, y).blocks_all(@lowest, @highest) { return }
 
   blocked.prefetch_relief(x, y)
   queue.tiles[queue.count] = Tile { x, y, distance }
   queue.count += 1
+  proof @tile_is_queued(blocked, start, Progress { queue, best }, accept)
   if queue.count == queue.tiles.size { @try_tiles(blocked, edit queue, edit best, accept) }
 }
 
-// Visits the grid's squares that are `ring` from home along x or y, and no further along the other.
-inline fn each_in_ring(home: Xyz, ring: Int, size: Xyz, visit: fn(Int, Int)) {
-  for y in [home.y - ring, home.y + ring][..if ring == 0 { 1 } else { 2 }] {
-    if not 0 <= y < size.y { continue }
-    for x in max(home.x - ring, 0)..min(home.x + ring + 1, size.x) { visit(x, y) }
+// Does that for a tile, or for those of a block's that aren't near home.
+inline fn Search.offer_square(
+  self,
+  blocked: Pyramid,
+  rings: Rings,
+  at: Xyz,
+  edit queue: Queue,
+  edit best: Spot,
+  accept: fn(Point) -> Bool,
+) {
+  proved require rings.cover(blocked), 0 <= at.x < rings.size.x, 0 <= at.y < rings.size.y
+  proved require @suits(blocked), @are_tiles(blocked, queue.tiles, queue.count)
+  spec start = Progress { queue: old queue, best: old best }
+  claim @follows(blocked, Progress { queue, best }, start, accept)
+  claim every column: Column {
+    if column.is_under(at.x, at.y, rings.width) and @is_due(blocked, rings, column) {
+      @is_settled(blocked, column, Progress { queue, best }, accept)
+    }
   }
 
-  for x in [home.x - ring, home.x + ring] {
+  if rings.width == 16 {
+    return @offer(blocked, at.x, at.y, edit queue, edit best, accept)
+  }
+
+  proof @ground_is_right(blocked, at.x, at.y)
+  if blocked.coarse_ground_at(at.x, at.y).blocks_all(@lowest, @highest) { return }
+  if @distance_to(at.x, at.y, 64) > best.distance { return }
+  for y in 4 * at.y..min(4 * at.y + 4, blocked.size.y) {
+    invariant @follows(blocked, Progress { queue, best }, start, accept),
+      @has_offered_tiles(blocked, rings, at, 4 * at.x, y, Progress { queue, best }, accept)
+
+    for x in 4 * at.x..min(4 * at.x + 4, blocked.size.x) {
+      invariant @follows(blocked, Progress { queue, best }, start, accept),
+        @has_offered_tiles(blocked, rings, at, x, y, Progress { queue, best }, accept)
+
+      if max((x - @home.x).abs(), (y - @home.y).abs()) > near_rings {
+        @offer(blocked, x, y, edit queue, edit best, accept)
+      }
+    }
+  }
+}
+
+// Tries the squares that are `ring` from home along x or y, and no further along the other.
+inline fn Search.try_ring(
+  self,
+  blocked: Pyramid,
+  rings: Rings,
+  ring: Int,
+  edit queue: Queue,
+  edit best: Spot,
+  accept: fn(Point) -> Bool,
+) {
+  proved require @suits(blocked), rings.cover(blocked), ring >= 0, queue.count == 0
+  claim queue.count == 0, @improves(blocked, best, old best, accept)
+  claim every column: Column {
+    if @is_due(blocked, rings, column) and rings.ring_of(column) == ring {
+      @is_beaten(blocked, column, best, accept)
+    }
+  }
+
+  spec start = Progress { queue, best }
+  (home, size) = (rings.home, rings.size)
+  for _side, y in [home.y - ring, home.y + ring][..if ring == 0 { 1 } else { 2 }] {
+    invariant @follows(blocked, Progress { queue, best }, start, accept),
+      @has_offered(blocked, rings, ring, _side, 0, Progress { queue, best }, accept)
+
+    if not 0 <= y < size.y { continue }
+    for x in max(home.x - ring, 0)..min(home.x + ring + 1, size.x) {
+      invariant @follows(blocked, Progress { queue, best }, start, accept),
+        @has_offered(blocked, rings, ring, _side, x, Progress { queue, best }, accept)
+
+      @offer_square(blocked, rings, Xyz { x, y, z: 0 }, edit queue, edit best, accept)
+    }
+  }
+
+  for _side, x in [home.x - ring, home.x + ring] {
+    invariant @follows(blocked, Progress { queue, best }, start, accept),
+      @has_offered(blocked, rings, ring, 2 + _side, 0, Progress { queue, best }, accept)
+
     if not 0 <= x < size.x { continue }
-    for y in max(home.y - ring + 1, 0)..min(home.y + ring, size.y) { visit(x, y) }
+    for y in max(home.y - ring + 1, 0)..min(home.y + ring, size.y) {
+      invariant @follows(blocked, Progress { queue, best }, start, accept),
+        @has_offered(blocked, rings, ring, 2 + _side, y, Progress { queue, best }, accept)
+
+      @offer_square(blocked, rings, Xyz { x, y, z: 0 }, edit queue, edit best, accept)
+    }
+  }
+
+  @try_tiles(blocked, edit queue, edit best, accept)
+  prove every column: Column {
+    if @is_due(blocked, rings, column) and rings.ring_of(column) == ring {
+      @is_beaten(blocked, column, best, accept)
+    }
   }
 }
 
@@ -178,33 +312,109 @@ simd fn Search.try_tiles(
   edit best: Spot,
   accept: fn(Point) -> Bool,
 ) {
+  proved require @suits(blocked), @are_tiles(blocked, queue.tiles, queue.count)
+  spec start = Progress { queue: old queue, best: old best }
+  claim @follows(blocked, Progress { queue, best }, start, accept)
+  claim queue.count == 0
+
   edit tiles = queue.tiles[..replace(edit queue.count, 0)]
   for left in reverse 0..tiles.size {
+    invariant @improves(blocked, best, start.best, accept), @are_tiles(blocked, tiles, left)
+    invariant every column: Column {
+      if is_among(column, start.queue.tiles, start.queue.count) {
+        @is_beaten(blocked, column, best, accept) or is_among(column, tiles, left)
+      }
+    }
+
     var next = left
     for i in 0..left {
+      invariant 0 <= next <= left,
+        tiles[next].distance <= tiles[left].distance,
+        every j in 0..i { tiles[next].distance <= tiles[j].distance }
+
       next = if tiles[i].distance < tiles[next].distance { i } else { next }
     }
 
     tile = tiles[next]
-    tiles[next] = tiles[left]
     if tile.distance > best.distance { break }
 
-    var columns = clear_columns(blocked, tile.x, tile.y, @lowest, @highest)
-    first_x = @corner.x + 16 * tile.x * @side
-    first_y = @corner.y + 16 * tile.y * @side
-    (place, spot) = nearest_of(columns, first_x, first_y, @side) else continue
-    if not spot.beats(best) { continue }
-    if accept(@point_of(spot)) {
-      best = spot
-      continue
-    }
+    spec had = tiles
+    tiles[next] = tiles[left]
+    proof rest_are_left(had, tiles, next, left)
+    best = @try_tile(blocked, tile, best, accept)
+  }
 
-    columns[place >> 6] ^= u64(1) << (place & 63)
-    best = @try_columns(columns, first_x, first_y, best, accept)
+  prove every column: Column {
+    if @is_settled(blocked, column, start, accept) {
+      @is_settled(blocked, column, Progress { queue, best }, accept)
+    }
   }
 }
 
-// Returns the best column so far, after offering each of these that could beat it.
+// Returns the best column so far, after offering those of a tile that could beat it.
+inline fn Search.try_tile(
+  self,
+  blocked: Pyramid,
+  tile: Tile,
+  best: Spot,
+  accept: fn(Point) -> Bool,
+) -> Spot {
+  proved require @suits(blocked), @is_tile(blocked, tile)
+  claim @improves(blocked, result, best, accept)
+  claim every column: Column {
+    if column.is_in(tile.x, tile.y) { @is_beaten(blocked, column, result, accept) }
+  }
+
+  proof unfold @suits(blocked)
+  columns = clear_columns(blocked, tile.x, tile.y, @lowest, @highest)
+  first_x = @corner.x + 16 * tile.x * @side
+  first_y = @corner.y + 16 * tile.y * @side
+  prove every place in 0..256 {
+    if has_place(columns, place) {
+      @is_clear(blocked, tile.column_at(place))
+        and @rank_of(tile.column_at(place)) == rank_at(first_x, first_y, @side, place)
+    }
+  } by {
+    @column_has_place(columns, tile, tile.column_at(place))
+  }
+
+  found = @best_of(columns, first_x, first_y, best, accept)
+  prove every column: Column {
+    if column.is_in(tile.x, tile.y) { @is_beaten(blocked, column, found, accept) }
+  } by {
+    @column_has_place(columns, tile, column)
+  }
+
+  found
+}
+
+// Most tiles' nearest column settles it.
+inline fn Search.best_of(
+  self,
+  columns: Columns,
+  first_x: Int,
+  first_y: Int,
+  best: Spot,
+  accept: fn(Point) -> Bool,
+) -> Spot {
+  proved require @side > 0, @can_reach_all(columns, first_x, first_y)
+  claim @is_best_of(result, best, columns, first_x, first_y, accept)
+
+  (place, spot) = nearest_of(columns, first_x, first_y, @side) else return best
+  if not spot.beats(best) { return best }
+  if accept(@point_of(spot)) { return spot }
+
+  var rest = columns
+  proof brick.bits_of_one(columns[place >> 6], place & 63)
+  rest[place >> 6] ^= u64(1) << (place & 63)
+  prove every other in 0..256 {
+    has_place(rest, other) == (has_place(columns, other) and other != place)
+  }
+
+  @try_columns(rest, first_x, first_y, best, accept)
+}
+
+// Does the same by offering each of these that could beat it.
 simd fn Search.try_columns(
   self,
   columns: Columns,
@@ -213,23 +423,53 @@ simd fn Search.try_columns(
   so_far: Spot,
   accept: fn(Point) -> Bool,
 ) -> Spot {
+  proved require @can_reach_all(columns, first_x, first_y)
+  claim @is_best_of(result, so_far, columns, first_x, first_y, accept)
+
   // Columns past the largest coordinate are outside the map, so they're never offered.
   var xs: [Coordinate; 16] = [0; 16], ys: [Coordinate; 16] = [0; 16]
   for k in 0..16 {
+    invariant are_spaced(xs, @from.x + first_x, @side, k),
+      are_spaced(ys, @from.y + first_y, @side, k)
+
     xs[k] = min(@from.x + first_x + k * @side, max_coordinate)
     ys[k] = min(@from.y + first_y + k * @side, max_coordinate)
   }
 
   var best = so_far
+  proof @places_are_points(columns, first_x, first_y, xs, ys)
   for word in 0..4 {
+    invariant @is_one_of(best, so_far, columns, first_x, first_y, accept)
+    invariant every place in 0..64 * word {
+      @is_passed(columns, first_x, first_y, place, best, accept)
+    }
+
     rows = ys[4 * word..4 * word + 4]
     var rest = columns[word]
     while rest != 0 {
-      rest &= @within(best.distance, xs, rows)
-      bit = first_accepted(edit rest, xs, rows, @down_to, accept) else break
+      invariant @is_one_of(best, so_far, columns, first_x, first_y, accept)
+      invariant every bit in 0..64 {
+        if has(rest, bit) { has_place(columns, 64 * word + bit) }
+      }
+
+      invariant every place in 0..64 * word + 64 {
+        has(rest, place - 64 * word) or @is_passed(columns, first_x, first_y, place, best, accept)
+      }
+
+      decreases rest
+
+      near = @within(best.distance, xs, rows)
+      proof brick.bits_of_both(rest, near)
+      rest &= near
+      spec had = rest
+      accepted = first_accepted(edit rest, xs, rows, @down_to, accept)
+      proof brick.bits_of_part(rest, had)
+      bit = accepted else break
       x = xs[bit & 15] - @from.x
       y = rows[bit >> 4] - @from.y
       spot = Spot { distance: square(x) + square(y), y, x }
+      prove has_place(columns, 64 * word + bit),
+        spot.rank() == rank_at(first_x, first_y, @side, 64 * word + bit)
       if spot.beats(best) { best = spot }
     }
   }
@@ -240,15 +480,35 @@ simd fn Search.try_columns(
 // Returns the columns of four rows that are within a squared distance.
 inline fn Search.within(self, distance: Int, xs: [Coordinate; 16], ys: [Coordinate]) -> u64 {
   require ys.size == 4
+  claim every bit in 0..64 {
+    if squared(xs[bit % 16] - @from.x) + squared(ys[bit / 16] - @from.y) <= distance {
+      has(result, bit)
+    }
+  }
 
+  prove every bit in 0..64 { has(u64.max_value(), bit) } by bits
   furthest_x = max(@from.x - xs[0], xs[15] - @from.x)
   furthest_y = max(@from.y - ys[0], ys[3] - @from.y)
   if square(furthest_x) + square(furthest_y) <= distance { return u64.max_value() }
 
   var columns: u64 = 0
   for row in 0..4 {
+    invariant every bit in 0..16 * row {
+      if squared(xs[bit % 16] - @from.x) + squared(ys[bit / 16] - @from.y) <= distance {
+        has(columns, bit)
+      }
+    }
+
     room = distance - square(ys[row] - @from.y)
-    columns |= u64(masks.bitmask_x16(k => square(xs[k] - @from.x) <= room)) << (16 * row)
+    near = u64(masks.bitmask_x16(k => square(xs[k] - @from.x) <= room))
+    prove every k in 0..16 {
+      if squared(xs[k] - @from.x) <= room { has(near, k) }
+    } by {
+      unfold squared(xs[k] - @from.x)
+    }
+
+    proof row_is_added(columns, near, row)
+    columns |= near << (16 * row)
   }
 
   columns
@@ -265,8 +525,36 @@ inline fn first_accepted(
   accept: fn(Point) -> Bool,
 ) -> Int? {
   require ys.size == 4
+  claim brick.is_part(columns, old columns)
+  claim if result is some(bit) {
+    has(old columns, bit)
+      and columns < old columns
+      and accept(Point { x: xs[bit % 16], y: ys[bit / 16], z })
+  } else {
+    columns == 0
+  }
+
+  claim every bit in 0..64 {
+    if has(old columns, bit) and not has(columns, bit) and result != bit {
+      not accept(Point { x: xs[bit % 16], y: ys[bit / 16], z })
+    }
+  }
 
   while columns != 0 {
+    invariant columns <= old columns, brick.is_part(columns, old columns)
+    invariant every bit in 0..64 {
+      if has(old columns, bit) and not has(columns, bit) {
+        not accept(Point { x: xs[bit % 16], y: ys[bit / 16], z })
+      }
+    }
+
+    decreases columns
+
+    proof {
+      brick.bits_after_lowest(columns)
+      brick.bits_of_part(columns, old columns)
+    }
+
     bit = columns.trailing_zeros()
     columns &= columns - 1
     if accept(Point { x: xs[bit & 15], y: ys[(bit >> 4) & 3], z }) { return bit }
@@ -277,29 +565,112 @@ inline fn first_accepted(
 
 // Returns the best of a tile's columns, with its place in the set.
 inline fn nearest_of(columns: Columns, first_x: Int, first_y: Int, side: Int) -> (Int, Spot)? {
+  proved require side > 0,
+    every place in 0..256 {
+      if has_place(columns, place) { rank_at(first_x, first_y, side, place).is_near() }
+    }
+
+  claim if result is some((place, spot)) {
+    is_best_before(columns, first_x, first_y, side, place, 256)
+      and spot.rank() == rank_at(first_x, first_y, side, place)
+  } else {
+    every place in 0..256 { not has_place(columns, place) }
+  }
+
   if columns[0] | columns[1] | columns[2] | columns[3] == 0 { return none }
 
-  // In each row, the best is the last one before the drone or the first one after.
   var before: u64 = 0
-  for x in 0..16 { before |= u64(Int(first_x + x * side <= 0)) << x }
+  for x in 0..16 {
+    invariant is_split(before, first_x, side, x)
+
+    proof {
+      unfold offset(first_x, x, side)
+      bit_is_added(before, x, first_x + x * side <= 0)
+    }
+
+    before |= u64(Int(first_x + x * side <= 0)) << x
+  }
 
   var least = Int.max_value(), place = 0
   for y in 0..16 {
+    invariant if least == Int.max_value() {
+      every other in 0..16 * y { not has_place(columns, other) }
+    } else {
+      is_best_before(columns, first_x, first_y, side, place, 16 * y)
+        and least == rank_at(first_x, first_y, side, place).distance
+    }
+
     row = (columns[y >> 2] >> (16 * (y & 3))) & 0xffff
+    proof row_has_places(columns, y, row)
     if row == 0 { continue }
-    left = (row & before).bit_width() - 1
-    right = (row & ~before).trailing_zeros()
-    is_left = (left >= 0) & ((right == 64) | (2 * first_x + (left + right) * side >= 0))
-    x = if is_left { left } else { right }
+    x = nearest_in_row(row, before, first_x, side)
     distance = square(first_x + x * side) + square(first_y + y * side)
+    prove distance == rank_at(first_x, first_y, side, x + 16 * y).distance by {
+      unfold rank_at(first_x, first_y, side, x + 16 * y)
+      unfold offset(first_x, x, side)
+      unfold offset(first_y, y, side)
+    }
+
+    prove every other in 16 * y..16 * y + 16 {
+      if has_place(columns, other) {
+        not rank_at(first_x, first_y, side, other)
+          .beats(rank_at(first_x, first_y, side, x + 16 * y))
+      }
+    } by {
+      nearer_is_better(first_x, first_y, side, y, x, other - 16 * y)
+    }
+
+    prove has_place(columns, x + 16 * y)
+    proof if least != Int.max_value() { rows_keep_order(first_x, first_y, side, place, x + 16 * y) }
     place = if distance < least { x + 16 * y } else { place }
     least = min(least, distance)
+  }
+
+  proof {
+    set_has_a_place(columns)
+    place_has_rank(first_x, first_y, side, place)
   }
 
   (
     place,
     Spot { distance: least, y: first_y + (place >> 4) * side, x: first_x + (place & 15) * side },
   )
+}
+
+// The best of a row is the last one before the drone or the first one after.
+inline fn nearest_in_row(row: u64, before: u64, first_x: Int, side: Int) -> Int {
+  proved require 0 < row < 1 << 16, side > 0, is_split(before, first_x, side, 16)
+  claim 0 <= result < 16, has(row, result)
+  claim every other in 0..16 {
+    (own, theirs) = (offset(first_x, result, side).abs(), offset(first_x, other, side).abs())
+    if has(row, other) { own < theirs or own == theirs and result <= other }
+  }
+
+  left = (row & before).bit_width() - 1
+  right = (row & ~before).trailing_zeros()
+  proof {
+    brick.bits_of_both(row, before)
+    brick.bits_of_either(row, before)
+    ends_of_word(row)
+    ends_of_word(row & before)
+    ends_of_word(row & ~before)
+    offsets_keep_order(first_x, left, right, side)
+  }
+
+  prove every other in 0..16 {
+    (offset(first_x, left, side) <= offset(first_x, other, side)) == (left <= other)
+      and (offset(first_x, other, side) <= offset(first_x, right, side)) == (other <= right)
+      and (offset(first_x, other, side) <= offset(first_x, left, side)) == (other <= left)
+      and (offset(first_x, right, side) <= offset(first_x, other, side)) == (right <= other)
+  } by {
+    offsets_keep_order(first_x, left, other, side)
+    offsets_keep_order(first_x, other, left, side)
+    offsets_keep_order(first_x, right, other, side)
+    offsets_keep_order(first_x, other, right, side)
+  }
+
+  is_left = (left >= 0) & ((right == 64) | (2 * first_x + (left + right) * side >= 0))
+  if is_left { left } else { right }
 }
 
 // Returns the columns of a tile that are clear in these layers of cubes.

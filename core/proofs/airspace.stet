@@ -114,3 +114,33 @@ proof fn Survey.sets_have_causes(self, at: Cell, margin: Margin, reach: Xyz) {
     @unsurveyed.holds(at) and volume.holds(@unsurveyed, at, :z) and at.is_within(reach, at)
   }
 }
+
+proof fn distances_agree(from: Point, spot: Point) {
+  claim landing.distance_between(from, spot) == ground_distance(from, spot)
+
+  unfold landing.squared(spot.x - from.x)
+  unfold landing.squared(spot.y - from.y)
+}
+
+proof fn Airspace.landings_are_descents(self, from: Point, down_to: Coordinate, reach: Int) {
+  spec descent = landing.Descent { layout: @frame, from, down_to, reach }
+  claim every spot: Point {
+    @is_landing(from, down_to, reach, spot) == descent.ends_at(@blocked, spot)
+  } by {
+    distances_agree(from, spot)
+    unfold landing.squared(reach)
+    unfold @is_landing(from, down_to, reach, spot)
+    unfold descent.ends_at(@blocked, spot)
+    unfold descent.is_clear_in(@blocked, descent.column_of(spot))
+  }
+
+  claim every spot: Point {
+    every other: Point {
+      is_better(from, spot, other) == landing.is_nearer(from, spot, other)
+    }
+  } by {
+    distances_agree(from, spot)
+    distances_agree(from, other)
+    unfold is_better(from, spot, other)
+  }
+}

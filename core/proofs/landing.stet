@@ -1,0 +1,827 @@
+// Why the search finds the best column, though it passes over most of them.
+
+part of landing
+
+// A Spot, where nothing can overflow.
+spec data Rank { distance: Int, y: Int, x: Int }
+
+spec fn Spot.rank(self) -> Rank { Rank { distance: @distance, y: @y, x: @x } }
+
+spec fn Rank.beats(self, other: Rank) -> Bool {
+  @distance < other.distance
+    or @distance == other.distance and (@y < other.y or @y == other.y and @x < other.x)
+}
+
+pub spec fn squared(n: Int) -> Int {
+  opaque
+
+  n * n
+}
+
+spec fn offset(first: Int, count: Int, side: Int) -> Int {
+  opaque
+
+  first + count * side
+}
+
+spec fn rank_of(x: Int, y: Int) -> Rank { Rank { distance: squared(x) + squared(y), y, x } }
+
+// A column of a tile also goes by its place in a set.
+spec fn rank_at(first_x: Int, first_y: Int, side: Int, place: Int) -> Rank {
+  opaque
+
+  rank_of(offset(first_x, place % 16, side), offset(first_y, place / 16, side))
+}
+
+spec fn has_place(columns: Columns, place: Int) -> Bool {
+  0 <= place < 256 and has(columns[place / 64], place % 64)
+}
+
+spec fn Rank.is_near(self) -> Bool { 0 <= @distance <= 8 * max_coordinate * max_coordinate }
+
+proof fn squares_keep_order(a: Int, b: Int) {
+  claim squared(a) >= 0, (squared(a) <= squared(b)) == (a.abs() <= b.abs())
+
+  unfold squared(a)
+  unfold squared(b)
+}
+
+proof fn offsets_keep_order(first: Int, a: Int, b: Int, side: Int) {
+  require side > 0
+  claim (offset(first, a, side) <= offset(first, b, side)) == (a <= b)
+  claim offset(first, a, side) + offset(first, b, side) == 2 * first + (a + b) * side
+
+  unfold offset(first, a, side)
+  unfold offset(first, b, side)
+}
+
+proof fn place_has_rank(first_x: Int, first_y: Int, side: Int, place: Int) {
+  require place >= 0
+
+  spec (x, y) = (first_x + place % 16 * side, first_y + place / 16 * side)
+  claim rank_at(first_x, first_y, side, place) == Rank { distance: x * x + y * y, y, x }
+
+  unfold rank_at(first_x, first_y, side, place)
+  unfold offset(first_x, place % 16, side)
+  unfold offset(first_y, place / 16, side)
+  unfold squared(x)
+  unfold squared(y)
+}
+
+proof fn row_has_places(columns: Columns, y: Int, row: u64) {
+  require 0 <= y < 16, row == (columns[y / 4] >> (16 * (y % 4))) & 0xffff
+  claim row < 1 << 16
+  claim every place in 16 * y..16 * y + 16 { has_place(columns, place) == has(row, place - 16 * y) }
+
+  part_has_bits(columns[y / 4], y % 4)
+}
+
+proof fn part_has_bits(word: u64, part: Int) {
+  require 0 <= part < 4
+  claim every bit in 16 * part..16 * part + 16 {
+    has(word, bit) == has((word >> (16 * part)) & 0xffff, bit - 16 * part)
+  } by bits
+}
+
+proof fn ends_of_word(word: u64) {
+  claim word == 0 or has(word, word.trailing_zeros()) and has(word, word.bit_width() - 1) by bits
+  claim every bit in 0..64 {
+    if has(word, bit) { word.trailing_zeros() <= bit < word.bit_width() }
+  } by bits
+
+  claim if word == 0 { word.trailing_zeros() == 64 and word.bit_width() == 0 } by bits
+}
+
+proof fn nearer_is_better(first_x: Int, first_y: Int, side: Int, y: Int, x: Int, other: Int) {
+  require 0 <= x < 16, 0 <= other < 16, 0 <= y, side > 0
+
+  spec (own, theirs) = (offset(first_x, x, side).abs(), offset(first_x, other, side).abs())
+
+  require own < theirs or own == theirs and x <= other
+
+  claim not rank_at(first_x, first_y, side, 16 * y + other)
+    .beats(rank_at(first_x, first_y, side, 16 * y + x))
+
+  unfold rank_at(first_x, first_y, side, 16 * y + other)
+  unfold rank_at(first_x, first_y, side, 16 * y + x)
+  squares_keep_order(offset(first_x, x, side), offset(first_x, other, side))
+  squares_keep_order(offset(first_x, other, side), offset(first_x, x, side))
+  offsets_keep_order(first_x, x, other, side)
+}
+
+proof fn rows_keep_order(first_x: Int, first_y: Int, side: Int, place: Int, later: Int) {
+  require side > 0, 0 <= place, place / 16 < later / 16
+  claim rank_at(first_x, first_y, side, place).y < rank_at(first_x, first_y, side, later).y
+
+  unfold rank_at(first_x, first_y, side, place)
+  unfold rank_at(first_x, first_y, side, later)
+  offsets_keep_order(first_y, later / 16, place / 16, side)
+}
+
+spec fn is_split(before: u64, first_x: Int, side: Int, count: Int) -> Bool {
+  every x in 0..64 {
+    has(before, x) == (x < count and offset(first_x, x, side) <= 0)
+  }
+}
+
+spec fn is_best_before(
+  columns: Columns,
+  first_x: Int,
+  first_y: Int,
+  side: Int,
+  place: Int,
+  end: Int,
+) -> Bool {
+  has_place(columns, place) and place < end and every other in 0..end {
+    if has_place(columns, other) {
+      not rank_at(first_x, first_y, side, other).beats(rank_at(first_x, first_y, side, place))
+    }
+  }
+}
+
+spec fn Search.rank_of(self, column: Column) -> Rank {
+  opaque
+
+  rank_of(offset(@corner.x, column.x, @side), offset(@corner.y, column.y, @side))
+}
+
+pub spec fn is_coordinate(n: Int) -> Bool { -max_coordinate <= n <= max_coordinate }
+
+spec fn Search.can_reach(self, rank: Rank) -> Bool {
+  is_coordinate(@from.x + rank.x) and is_coordinate(@from.y + rank.y) and rank.is_near()
+}
+
+spec fn Search.accepts(self, rank: Rank, accept: fn(Point) -> Bool) -> Bool {
+  @can_reach(rank) and accept(Point { x: @from.x + rank.x, y: @from.y + rank.y, z: @down_to })
+}
+
+spec fn Search.is_clear(self, blocked: Pyramid, column: Column) -> Bool {
+  shaft = Shaft { x: column.x, y: column.y, lowest: @lowest, highest: @highest }
+  blocked.has_shaft(shaft) and blocked.is_clear(shaft)
+}
+
+spec fn Search.is_open(self, blocked: Pyramid, column: Column, accept: fn(Point) -> Bool) -> Bool {
+  @is_clear(blocked, column) and @accepts(@rank_of(column), accept)
+}
+
+spec fn Search.suits(self, blocked: Pyramid) -> Bool {
+  opaque
+
+  @side > 0
+    and 0 <= @lowest <= @highest < 16 * blocked.size.z
+    and blocked.has_terrain()
+    and blocked.has_valid_records()
+    and every column: Column {
+      if @is_clear(blocked, column) { @can_reach(@rank_of(column)) }
+    }
+}
+
+spec fn Search.is_beaten(
+  self,
+  blocked: Pyramid,
+  column: Column,
+  best: Spot,
+  accept: fn(Point) -> Bool,
+) -> Bool {
+  not (@is_open(blocked, column, accept) and @rank_of(column).beats(best.rank()))
+}
+
+// Says whether the best is what it was, or an open column that beats that.
+spec fn Search.improves(
+  self,
+  blocked: Pyramid,
+  best: Spot,
+  was: Spot,
+  accept: fn(Point) -> Bool,
+) -> Bool {
+  best == was
+    or best.rank().beats(was.rank()) and any column: Column {
+      @is_open(blocked, column, accept) and @rank_of(column) == best.rank()
+    }
+}
+
+spec fn is_among(column: Column, tiles: [Tile], count: Int) -> Bool {
+  any i in 0..min(count, tiles.size) { column.is_in(tiles[i].x, tiles[i].y) }
+}
+
+spec fn Search.is_tile(self, blocked: Pyramid, tile: Tile) -> Bool {
+  0 <= tile.x < blocked.size.x and 0 <= tile.y < blocked.size.y and every column: Column {
+    if column.is_in(tile.x, tile.y) { tile.distance <= @rank_of(column).distance }
+  }
+}
+
+spec fn Search.are_tiles(self, blocked: Pyramid, tiles: [Tile], count: Int) -> Bool {
+  every i in 0..min(count, tiles.size) { @is_tile(blocked, tiles[i]) }
+}
+
+// How far a search has got.
+spec data Progress { queue: Queue, best: Spot }
+
+spec fn Search.is_settled(
+  self,
+  blocked: Pyramid,
+  column: Column,
+  now: Progress,
+  accept: fn(Point) -> Bool,
+) -> Bool {
+  @is_beaten(blocked, column, now.best, accept)
+    or is_among(column, now.queue.tiles, now.queue.count)
+}
+
+spec fn Search.follows(
+  self,
+  blocked: Pyramid,
+  now: Progress,
+  was: Progress,
+  accept: fn(Point) -> Bool,
+) -> Bool {
+  @improves(blocked, now.best, was.best, accept)
+    and @are_tiles(blocked, now.queue.tiles, now.queue.count)
+    and every column: Column {
+      if @is_settled(blocked, column, was, accept) { @is_settled(blocked, column, now, accept) }
+    }
+}
+
+spec fn Column.place(self) -> Int { @x.floor_mod(16) + 16 * @y.floor_mod(16) }
+
+spec fn Tile.column_at(self, place: Int) -> Column {
+  Column { x: 16 * @x + place % 16, y: 16 * @y + place / 16 }
+}
+
+proof fn Search.column_has_place(self, columns: Columns, tile: Tile, column: Column) {
+  require column.is_in(tile.x, tile.y)
+
+  spec (first_x, first_y) = (@corner.x + 16 * tile.x * @side, @corner.y + 16 * tile.y * @side)
+  claim @rank_of(column) == rank_at(first_x, first_y, @side, column.place())
+  claim terrain.has_column(columns, column.x, column.y) == has_place(columns, column.place())
+
+  unfold @rank_of(column)
+  unfold rank_at(first_x, first_y, @side, column.place())
+  offsets_add_up(@corner.x, tile.x, column.x.floor_mod(16), @side)
+  offsets_add_up(@corner.y, tile.y, column.y.floor_mod(16), @side)
+}
+
+proof fn offsets_add_up(corner: Int, tile: Int, count: Int, side: Int) {
+  claim offset(corner, 16 * tile + count, side) == offset(corner + 16 * tile * side, count, side)
+
+  unfold offset(corner, 16 * tile + count, side)
+  unfold offset(corner + 16 * tile * side, count, side)
+}
+
+proof fn gap_is_least(corner: Int, square: Int, width: Int, side: Int, column: Int) {
+  require side > 0, width * square <= column < width * square + width
+
+  spec first = corner + width * square * side
+  spec gap = max(max(first, -first - (width - 1) * side), 0)
+  claim gap * gap <= squared(offset(corner, column, side))
+
+  offsets_keep_order(corner, width * square, column, side)
+  offsets_keep_order(corner, column, width * square + width - 1, side)
+  unfold offset(corner, width * square, side)
+  unfold offset(corner, width * square + width - 1, side)
+  squares_keep_order(gap, offset(corner, column, side))
+  unfold squared(gap)
+}
+
+spec fn Column.is_under(self, x: Int, y: Int, width: Int) -> Bool {
+  if width == 16 { @is_in(x, y) } else { @x >> 6 == x and @y >> 6 == y }
+}
+
+spec fn Rings.square_of(self, column: Column) -> Column {
+  if @width == 16 {
+    Column { x: column.x >> 4, y: column.y >> 4 }
+  } else {
+    Column { x: column.x >> 6, y: column.y >> 6 }
+  }
+}
+
+spec fn Rings.ring_of(self, column: Column) -> Int {
+  at = @square_of(column)
+  max((at.x - @home.x).abs(), (at.y - @home.y).abs())
+}
+
+// The rings of blocks leave out the tiles that came first.
+spec fn Search.is_due(self, blocked: Pyramid, rings: Rings, column: Column) -> Bool {
+  @is_clear(blocked, column)
+    and (rings.width == 16
+      or max(((column.x >> 4) - @home.x).abs(), ((column.y >> 4) - @home.y).abs()) > near_rings)
+}
+
+spec fn Rings.cover(self, blocked: Pyramid) -> Bool {
+  if @width == 16 { return @size == blocked.size }
+  @width == 64 and @size.x == blocked.size.x.ceil_div(4) and @size.y == blocked.size.y.ceil_div(4)
+}
+
+// Says whether a column's square is one of the first of a ring. Its two rows come first, and then
+// what's left of its two sides.
+spec fn Rings.is_offered(self, column: Column, ring: Int, sides: Int, next: Int) -> Bool {
+  at = @square_of(column)
+  side = if at.y == @home.y - ring {
+    0
+  } else if at.y == @home.y + ring {
+    1
+  } else if at.x == @home.x - ring {
+    2
+  } else {
+    3
+  }
+
+  @ring_of(column) == ring
+    and (side < sides or side == sides and (if side < 2 { at.x } else { at.y }) < next)
+}
+
+spec fn Search.has_offered(
+  self,
+  blocked: Pyramid,
+  rings: Rings,
+  ring: Int,
+  sides: Int,
+  next: Int,
+  now: Progress,
+  accept: fn(Point) -> Bool,
+) -> Bool {
+  every column: Column {
+    if @is_due(blocked, rings, column) and rings.is_offered(column, ring, sides, next) {
+      @is_settled(blocked, column, now, accept)
+    }
+  }
+}
+
+spec fn Search.has_tried(
+  self,
+  blocked: Pyramid,
+  rings: Rings,
+  ring: Int,
+  best: Spot,
+  accept: fn(Point) -> Bool,
+) -> Bool {
+  every column: Column {
+    if @is_due(blocked, rings, column) and rings.ring_of(column) < ring {
+      @is_beaten(blocked, column, best, accept)
+    }
+  }
+}
+
+spec fn Search.has_offered_tiles(
+  self,
+  blocked: Pyramid,
+  rings: Rings,
+  block: Xyz,
+  x: Int,
+  y: Int,
+  now: Progress,
+  accept: fn(Point) -> Bool,
+) -> Bool {
+  every column: Column {
+    is_done = column.y >> 4 < y or column.y >> 4 == y and column.x >> 4 < x
+    if is_done and column.is_under(block.x, block.y, 64) and @is_due(blocked, rings, column) {
+      @is_settled(blocked, column, now, accept)
+    }
+  }
+}
+
+proof fn Search.ground_is_right(self, blocked: Pyramid, x: Int, y: Int) {
+  require @suits(blocked)
+  claim @side > 0
+  claim every column: Column {
+    if @is_clear(blocked, column) {
+      shaft = Shaft { x: column.x, y: column.y, lowest: @lowest, highest: @highest }
+      not (column.is_in(x, y) and blocked.ground_of(x, y) is some(ground) and ground.covers(shaft))
+        and not (column.is_under(x, y, 64)
+          and blocked.coarse_ground_of(x, y) is some(coarse)
+          and coarse.covers(shaft))
+    }
+  } by {
+    prove blocked.tells(Shaft { x: column.x, y: column.y, lowest: @lowest, highest: @highest })
+  }
+
+  unfold @suits(blocked)
+  unfold blocked.has_terrain()
+}
+
+proof fn Search.tile_is_queued(
+  self,
+  blocked: Pyramid,
+  was: Progress,
+  now: Progress,
+  accept: fn(Point) -> Bool,
+) {
+  spec last = was.queue.count
+
+  require 0 <= last < 8, now.queue.count == last + 1, now.best == was.best
+  require every i in 0..last { now.queue.tiles[i] == was.queue.tiles[i] }
+
+  claim every column: Column {
+    if @is_settled(blocked, column, was, accept)
+        or column.is_in(now.queue.tiles[last].x, now.queue.tiles[last].y) {
+      @is_settled(blocked, column, now, accept)
+    }
+  }
+}
+
+proof fn rest_are_left(had: [Tile], tiles: [Tile], next: Int, left: Int) {
+  require 0 <= next <= left < had.size, tiles.size == had.size
+  require every i in 0..had.size {
+    tiles[i] == if i == next { had[left] } else { had[i] }
+  }
+
+  claim every column: Column {
+    if is_among(column, had, left + 1) {
+      column.is_in(had[next].x, had[next].y) or is_among(column, tiles, left)
+    }
+  } by {
+    prove tiles[next] == had[left]
+  }
+}
+
+spec fn Search.can_reach_all(self, columns: Columns, first_x: Int, first_y: Int) -> Bool {
+  every place in 0..256 {
+    if has_place(columns, place) { @can_reach(rank_at(first_x, first_y, @side, place)) }
+  }
+}
+
+spec fn Search.is_one_of(
+  self,
+  best: Spot,
+  was: Spot,
+  columns: Columns,
+  first_x: Int,
+  first_y: Int,
+  accept: fn(Point) -> Bool,
+) -> Bool {
+  best == was
+    or best.rank().beats(was.rank()) and @accepts(best.rank(), accept) and any place in 0..256 {
+      has_place(columns, place) and rank_at(first_x, first_y, @side, place) == best.rank()
+    }
+}
+
+spec fn Search.is_passed(
+  self,
+  columns: Columns,
+  first_x: Int,
+  first_y: Int,
+  place: Int,
+  best: Spot,
+  accept: fn(Point) -> Bool,
+) -> Bool {
+  rank = rank_at(first_x, first_y, @side, place)
+  not (has_place(columns, place) and rank.beats(best.rank()) and @accepts(rank, accept))
+}
+
+spec fn Search.is_best_of(
+  self,
+  best: Spot,
+  was: Spot,
+  columns: Columns,
+  first_x: Int,
+  first_y: Int,
+  accept: fn(Point) -> Bool,
+) -> Bool {
+  @is_one_of(best, was, columns, first_x, first_y, accept)
+    and every place in 0..256 { @is_passed(columns, first_x, first_y, place, best, accept) }
+}
+
+spec fn are_spaced(middles: [Coordinate; 16], first: Int, side: Int, count: Int) -> Bool {
+  every k in 0..min(count, 16) { middles[k] == min(first + k * side, max_coordinate) }
+}
+
+proof fn Search.places_are_points(
+  self,
+  columns: Columns,
+  first_x: Int,
+  first_y: Int,
+  xs: [Coordinate; 16],
+  ys: [Coordinate; 16],
+) {
+  require @can_reach_all(columns, first_x, first_y)
+  require are_spaced(xs, @from.x + first_x, @side, 16), are_spaced(ys, @from.y + first_y, @side, 16)
+  claim every place in 0..256 {
+    if has_place(columns, place) {
+      rank_at(first_x, first_y, @side, place)
+        == rank_of(xs[place % 16] - @from.x, ys[place / 16] - @from.y)
+    }
+  } by {
+    unfold rank_at(first_x, first_y, @side, place)
+    unfold offset(first_x, place % 16, @side)
+    unfold offset(first_y, place / 16, @side)
+  }
+}
+
+proof fn bit_is_added(word: u64, x: Int, is_set: Bool) {
+  require 0 <= x < 16
+  claim every i in 0..64 {
+    has(word | (u64(Int(is_set)) << x), i) == (has(word, i) or i == x and is_set)
+  } by bits
+}
+
+proof fn row_is_added(columns: u64, near: u64, row: Int) {
+  require 0 <= row < 4
+  claim every bit in 0..64 {
+    if has(columns, bit) or has(near, bit - 16 * row) { has(columns | (near <<% (16 * row)), bit) }
+  } by bits
+}
+
+proof fn set_has_a_place(columns: Columns) {
+  require columns[0] | columns[1] | columns[2] | columns[3] != 0
+  claim any place in 0..256 { has_place(columns, place) }
+
+  spec word = if columns[0] != 0 {
+    0
+  } else if columns[1] != 0 {
+    1
+  } else if columns[2] != 0 {
+    2
+  } else {
+    3
+  }
+
+  ends_of_word(columns[word])
+  prove has_place(columns, 64 * word + columns[word].trailing_zeros())
+}
+
+// What a search is for, in the caller's terms.
+pub spec data Descent { layout: Frame, from: Point, down_to: Coordinate, reach: Int }
+
+pub spec fn distance_between(from: Point, spot: Point) -> Int {
+  squared(spot.x - from.x) + squared(spot.y - from.y)
+}
+
+pub spec fn is_nearer(from: Point, spot: Point, other: Point) -> Bool {
+  rank_of(spot.x - from.x, spot.y - from.y).beats(rank_of(other.x - from.x, other.y - from.y))
+}
+
+pub spec fn Descent.is_clear_in(self, blocked: Pyramid, column: Column) -> Bool {
+  opaque
+
+  every z: Int {
+    cube = Cell { x: column.x, y: column.y, z }
+    if @layout.is_between(z, @from.z, @down_to) {
+      @layout.is_in_map(cube) and not blocked.blocks(cube)
+    }
+  }
+}
+
+pub spec fn Descent.column_of(self, spot: Point) -> Column {
+  Column { x: spot.x.floor_div(@layout.side) + 1, y: spot.y.floor_div(@layout.side) + 1 }
+}
+
+pub spec fn Descent.ends_at(self, blocked: Pyramid, spot: Point) -> Bool {
+  opaque
+
+  side = @layout.side
+  spot.x.floor_mod(side) == side / 2
+    and spot.y.floor_mod(side) == side / 2
+    and spot.z == @down_to
+    and distance_between(@from, spot) <= squared(@reach)
+    and @is_clear_in(blocked, @column_of(spot))
+}
+
+spec fn Descent.lowest(self) -> Int { @layout.first_touched(@from.z, @down_to) }
+
+spec fn Descent.highest(self) -> Int { @layout.last_touched(@from.z, @down_to, @layout.extent.z) }
+
+proof fn Descent.clear_is_in_map(self, blocked: Pyramid, column: Column) {
+  require can_search(blocked, @layout)
+
+  spec shaft = Shaft { x: column.x, y: column.y, lowest: @lowest(), highest: @highest() }
+  claim @is_clear_in(blocked, column) == (blocked.has_shaft(shaft) and blocked.is_clear(shaft))
+  claim if @is_clear_in(blocked, column) {
+    @layout.is_in_map(Cell { x: column.x, y: column.y, z: 1 })
+  }
+
+  spec (side, top) = (@layout.side, @layout.extent.z + 1)
+  spec (first, last) =
+    (min(@from.z, @down_to).ceil_div(side), max(@from.z, @down_to).floor_div(side) + 1)
+  prove every z: Int {
+    @layout.is_between(z, @from.z, @down_to) == (first <= z <= last)
+  } by {
+    layer_is_between(z, min(@from.z, @down_to), max(@from.z, @down_to), side)
+  }
+
+  prove first <= last
+  unfold can_search(blocked, @layout)
+  unfold @is_clear_in(blocked, column)
+  unfold blocked.is_clear(shaft)
+  prove @layout.is_between(first, @from.z, @down_to), @layout.is_between(last, @from.z, @down_to)
+  prove if blocked.has_shaft(shaft) and blocked.is_clear(shaft) {
+    @layout.is_in_map(Cell { x: column.x, y: column.y, z: shaft.lowest })
+      and @layout.is_in_map(Cell { x: column.x, y: column.y, z: shaft.highest })
+  }
+}
+
+proof fn layer_is_between(z: Int, low: Int, high: Int, side: Int) {
+  require side > 0
+  claim ((z - 1) * side <= high) == (z <= high.floor_div(side) + 1),
+    (low <= z * side) == (low.ceil_div(side) <= z)
+}
+
+proof fn Descent.needs_a_layer(self, blocked: Pyramid) {
+  require can_search(blocked, @layout)
+  claim every spot: Point {
+    if @ends_at(blocked, spot) { @lowest() <= @highest() }
+  } by {
+    unfold @ends_at(blocked, spot)
+    @clear_is_in_map(blocked, @column_of(spot))
+  }
+}
+
+spec fn Search.is_on(self, layout: Frame) -> Bool {
+  middle = @side / 2 - @side
+  @side == layout.side and @corner.x == middle - @from.x and @corner.y == middle - @from.y
+}
+
+spec fn Search.is_for(self, descent: Descent, limit: Spot) -> Bool {
+  @is_on(descent.layout)
+    and @from == descent.from
+    and @down_to == descent.down_to
+    and @lowest == descent.lowest()
+    and @highest == descent.highest()
+    and @lowest <= @highest
+    and descent.reach >= 0
+    and limit.rank() == Rank {
+      distance: squared(min(descent.reach, past_every_point)),
+      y: Int.max_value(),
+      x: Int.max_value(),
+    }
+}
+
+spec fn Search.is_in_map(self, blocked: Pyramid, layout: Frame) -> Bool {
+  every column: Column {
+    if @is_clear(blocked, column) { layout.is_in_map(Cell { x: column.x, y: column.y, z: 1 }) }
+  }
+}
+
+proof fn middle_is_in_map(from: Int, column: Int, count: Int, side: Int) {
+  require side >= 2, 1 <= column <= count
+
+  spec middle = from + offset(side / 2 - side - from, column, side)
+  claim middle == (column - 1) * side + side / 2, 0 <= middle < count * side
+  claim middle.floor_mod(side) == side / 2, middle.floor_div(side) + 1 == column
+
+  unfold offset(side / 2 - side - from, column, side)
+}
+
+proof fn Search.column_has_middle(self, layout: Frame, column: Column) {
+  require @is_on(layout), layout.is_in_map(Cell { x: column.x, y: column.y, z: 1 })
+
+  spec rank = @rank_of(column)
+  spec (x, y) = (@from.x + rank.x, @from.y + rank.y)
+  claim @can_reach(rank), rank == rank_of(rank.x, rank.y)
+  claim x.floor_mod(@side) == @side / 2, x.floor_div(@side) + 1 == column.x
+  claim y.floor_mod(@side) == @side / 2, y.floor_div(@side) + 1 == column.y
+
+  unfold @rank_of(column)
+  middle_is_in_map(@from.x, column.x, layout.extent.x, @side)
+  middle_is_in_map(@from.y, column.y, layout.extent.y, @side)
+  squares_keep_order(rank.x, 2 * max_coordinate)
+  squares_keep_order(rank.y, 2 * max_coordinate)
+  unfold squared(2 * max_coordinate)
+}
+
+proof fn Search.is_descent(self, blocked: Pyramid, descent: Descent, limit: Spot) {
+  require @is_for(descent, limit), can_search(blocked, descent.layout)
+  claim @suits(blocked), @is_in_map(blocked, descent.layout)
+
+  prove every column: Column {
+    if @is_clear(blocked, column) {
+      @can_reach(@rank_of(column))
+        and descent.layout.is_in_map(Cell { x: column.x, y: column.y, z: 1 })
+    }
+  } by {
+    descent.clear_is_in_map(blocked, column)
+    @column_has_middle(descent.layout, column)
+  }
+
+  unfold can_search(blocked, descent.layout)
+  unfold @suits(blocked)
+}
+
+spec fn Rings.gap(self, ring: Int, cube: Xyz) -> Int {
+  if @width == 16 {
+    return 16 * (ring - 1)
+      + min(to_edge(cube.x.floor_mod(16), 16), to_edge(cube.y.floor_mod(16), 16))
+  }
+
+  64 * (ring - 1) + min(to_edge(cube.x.floor_mod(64), 64), to_edge(cube.y.floor_mod(64), 64))
+}
+
+spec fn to_edge(n: Int, width: Int) -> Int { min(n, width - 1 - n) }
+
+// Along one axis, the way to a column goes by the map's nearest point, and then over whole cubes.
+proof fn axis_is_far(from: Int, column: Int, count: Int, side: Int, gap: Int) {
+  require side >= 2, 1 <= column <= count, gap >= 0
+
+  spec center = from.clamp(0, count * side - 1)
+  spec to_column = squared(offset(side / 2 - side - from, column, side))
+  claim squared(from - center) <= to_column
+  claim if (column - (center / side + 1)).abs() > gap {
+    squared(from - center) + squared(gap * side) <= to_column
+  }
+
+  spec middle = (column - 1) * side + side / 2
+  middle_is_in_map(from, column, count, side)
+  prove squared(from - center) + squared(middle - center) <= squared(middle - from) by {
+    unfold squared(from - center)
+    unfold squared(middle - center)
+    unfold squared(middle - from)
+  }
+
+  prove if (column - (center / side + 1)).abs() > gap { (middle - center).abs() >= gap * side }
+  squares_keep_order(gap * side, middle - center)
+  squares_keep_order(middle - center, 0)
+}
+
+proof fn Search.ring_is_far(
+  self,
+  blocked: Pyramid,
+  layout: Frame,
+  rings: Rings,
+  ring: Int,
+  position: Xyz,
+  center: Point,
+) {
+  require @is_on(layout),
+    @is_in_map(blocked, layout),
+    ring > 0,
+    rings.width == 16 or rings.width == 64
+  require center.x == @from.x.clamp(0, layout.extent.x * @side - 1),
+    center.y == @from.y.clamp(0, layout.extent.y * @side - 1)
+  require position.x == center.x / @side + 1, position.y == center.y / @side + 1
+  require rings.ring_of(Column { x: position.x, y: position.y }) == 0
+
+  spec gap = rings.gap(ring, position)
+  claim every column: Column {
+    if @is_clear(blocked, column) and rings.ring_of(column) >= ring {
+      squared(@from.x - center.x) + squared(@from.y - center.y) + squared(gap * @side)
+        <= @rank_of(column).distance
+    }
+  } by {
+    unfold @rank_of(column)
+    prove (column.x - position.x).abs() > gap or (column.y - position.y).abs() > gap
+    axis_is_far(@from.x, column.x, layout.extent.x, @side, gap)
+    axis_is_far(@from.y, column.y, layout.extent.y, @side, gap)
+  }
+}
+
+proof fn Search.point_has_column(self, descent: Descent, spot: Point) {
+  require @is_on(descent.layout),
+    spot.x.floor_mod(@side) == @side / 2,
+    spot.y.floor_mod(@side) == @side / 2
+
+  spec column = descent.column_of(spot)
+  claim @rank_of(column) == rank_of(spot.x - @from.x, spot.y - @from.y)
+
+  unfold @rank_of(column)
+  unfold offset(@corner.x, column.x, @side)
+  unfold offset(@corner.y, column.y, @side)
+}
+
+proof fn Search.best_is_nearest(
+  self,
+  blocked: Pyramid,
+  descent: Descent,
+  best: Spot,
+  limit: Spot,
+  accept: fn(Point) -> Bool,
+) {
+  require @is_for(descent, limit), can_search(blocked, descent.layout)
+
+  spec is_done = @improves(blocked, best, limit, accept)
+    and every column: Column { @is_beaten(blocked, column, best, accept) }
+  claim if is_done and best != limit {
+    @accepts(best.rank(), accept)
+      and best.rank() == rank_of(best.x, best.y)
+      and descent.ends_at(blocked, Point { x: @from.x + best.x, y: @from.y + best.y, z: @down_to })
+  }
+
+  claim every spot: Point {
+    if is_done and descent.ends_at(blocked, spot) and accept(spot) {
+      best != limit and not rank_of(spot.x - @from.x, spot.y - @from.y).beats(best.rank())
+    }
+  } by {
+    unfold descent.ends_at(blocked, spot)
+    spec column = descent.column_of(spot)
+    descent.clear_is_in_map(blocked, column)
+    @column_has_middle(descent.layout, column)
+    @point_has_column(descent, spot)
+    prove @is_open(blocked, column, accept), @is_beaten(blocked, column, best, accept)
+  }
+
+  unfold squared(past_every_point)
+  squares_keep_order(min(descent.reach, past_every_point), descent.reach)
+  prove every column: Column {
+    if @is_open(blocked, column, accept)
+        and @rank_of(column) == best.rank()
+        and best.rank().beats(limit.rank()) {
+      best.rank() == rank_of(best.x, best.y) and descent.ends_at(blocked, Point {
+        x: @from.x + best.x,
+        y: @from.y + best.y,
+        z: @down_to,
+      })
+    }
+  } by {
+    descent.clear_is_in_map(blocked, column)
+    @column_has_middle(descent.layout, column)
+    unfold descent.ends_at(blocked, Point { x: @from.x + best.x, y: @from.y + best.y, z: @down_to })
+  }
+}
