@@ -97,6 +97,7 @@ pub fn Survey.cube_at(self, point: Point) -> Cube { @frame.cube_at(point) }
 // occupied, before or after this call. Both corners are included, and may come in any order.
 // Whatever lies outside the map stays unsurveyed.
 pub fn Survey.mark_surveyed(edit self, corner: Cube, opposite: Cube) {
+  claim terminates
   claim identical(@occupied, old @occupied), @frame == old @frame
   claim every at: Cell {
     was = (old self).cause_at(at)
@@ -110,6 +111,7 @@ pub fn Survey.mark_surveyed(edit self, corner: Cube, opposite: Cube) {
 // Records an obstacle that fills a box. Both corners are included, and may come in any order. A
 // part that lies outside the map is left out, since that's blocked already.
 pub inline fn Survey.mark_occupied(edit self, corner: Cube, opposite: Cube) {
+  claim terminates
   claim @frame == old @frame
   claim every at: Cell {
     is_marked = @frame.is_in_map(at) and is_in_box(at, corner, opposite)
@@ -128,6 +130,7 @@ pub inline fn Survey.mark_occupied(edit self, corner: Cube, opposite: Cube) {
 // Records a straight wire, which occupies every cube that it touches, even at a corner. A part
 // that lies outside the map is left out.
 pub fn Survey.mark_wire(edit self, from: Point, to: Point) {
+  claim terminates
   claim @frame == old @frame
   claim every at: Cell {
     is_marked = @frame.is_in_map(at) and Flight.of(@frame, from, to).touches(at)
@@ -276,6 +279,8 @@ pub fn Airspace.first_obstruction(self, from: Point, to: Point) -> Obstruction? 
     }
   }
 
+  claim terminates
+
   // From inside the map, a segment can't get out without meeting the shell.
   proof @hazards_come_first(from, to)
   if not @frame.holds(from) {
@@ -296,6 +301,7 @@ pub fn Airspace.first_obstruction(self, from: Point, to: Point) -> Obstruction? 
 pub inline fn Airspace.is_clear(self, from: Point, to: Point) -> Bool {
   // A segment is clear just if it touches no blocked cube, even at a corner.
   claim result == every touch: Contact { not @obstructs(from, to, touch) }
+  claim terminates
 
   proof @hazards_come_first(from, to)
 
@@ -347,6 +353,8 @@ pub fn Airspace.nearest_landing(
       result is some(found) and not is_better(from, spot, found)
     }
   }
+
+  claim terminates
 
   @nearest_landing_where(from, down_to, reach, _ => true)
 }

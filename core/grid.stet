@@ -37,6 +37,7 @@ pub fn Grid.add_to_brick(edit self, at: Xyz, cubes: Brick) {
 // Returns a level and all those above it, up to one that's a single word.
 pub fn levels_from(take first: Grid) -> List<Grid> {
   proved require is_small(first.size), first.is_whole()
+  claim terminates
   claim 1 <= result.size <= 17, leads_down(result, old first)
 
   spec start = first

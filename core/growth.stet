@@ -37,6 +37,7 @@ pub fn grown_far(cubes: any Cubes, margin: Xyz) -> Volume {
   proved require margin.x >= 0, margin.y >= 0, margin.z >= 0
   claim result.places.origin == cubes.table().origin, result.places.size == cubes.table().size
   claim is_grown(result, cubes, margin)
+  claim terminates
 
   // Once the reach spans the volume, more would add nothing.
   wanted = Xyz {

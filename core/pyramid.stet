@@ -47,6 +47,7 @@ pub fn Pyramid.new(size: Xyz, gauge: Gauge?, take towers: List<Tower>) -> Pyrami
   }
 
   claim result.has_terrain()
+  claim terminates
 
   spec all = towers
   var ids = List.filled(size.x * size.y * size.z, patch.empty), patches = List<Patch>()

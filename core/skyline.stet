@@ -18,6 +18,7 @@ pub inline fn Sky.holds(self, lowest: Int, highest: Int) -> Bool {
 // Returns the longest run of layers that hold nothing. If there is none, it's the empty one at the
 // top.
 pub inline fn Sky.over(stack: Stack) -> Sky {
+  claim terminates
   claim is_clear(stack, result.floor, result.ceiling),
     result.floor <= result.ceiling <= 16 * max(stack.height, 0)
 

@@ -113,6 +113,8 @@ fn batch_of(
   batches: Int,
 ) -> List<Tower> {
   proved require can_grow(occupied, unsurveyed, step), is_short(step), 0 <= batch < batches
+  claim terminates
+
   spec first = first_in_batch(occupied.table().size, batch, batches)
   claim first + result.size == first_in_batch(occupied.table().size, batch + 1, batches)
   claim are_built(result, first, occupied, unsurveyed, step)

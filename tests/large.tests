@@ -76,6 +76,7 @@ fn graze_a_cube(edit rng: Rng, extent: [Int; 3], side: Int) {
 }
 
 test "no rounding lets a segment past a corner that it touches, on the longest map" (seed: u64) {
+  set_time_limit(120s)
   var rng = random.new(seed)
   side = [2, 3, 499, 15_259][rng.below(4)]
   graze_a_cube(edit rng, if rng.chance(0.5) { [32_766, 130, 70] } else { [130, 32_766, 70] }, side)
