@@ -248,6 +248,7 @@ pub fn Survey.grow(self, margin: Margin) -> Airspace {
 // the margin is around.
 pub fn Airspace.blocked_by(self, cube: Cube) -> Cause? {
   claim result == @cause_at(position_of(cube))
+  claim never panics
 
   at = @frame.position_of(cube) else return :unsurveyed
   if not @blocked.has(at) {
@@ -280,6 +281,7 @@ pub fn Airspace.first_obstruction(self, from: Point, to: Point) -> Obstruction? 
   }
 
   claim terminates
+  claim never panics except ["deep recursion"]
 
   // From inside the map, a segment can't get out without meeting the shell.
   proof @hazards_come_first(from, to)
@@ -301,6 +303,7 @@ pub fn Airspace.first_obstruction(self, from: Point, to: Point) -> Obstruction? 
 pub inline fn Airspace.is_clear(self, from: Point, to: Point) -> Bool {
   // A segment is clear just if it touches no blocked cube, even at a corner.
   claim result == every touch: Contact { not @obstructs(from, to, touch) }
+  claim never panics except ["deep recursion"]
   claim terminates
 
   proof @hazards_come_first(from, to)

@@ -32,7 +32,8 @@ pub spec fn Gauge.suits(self, layout: Frame) -> Bool {
     and layout.side <= frame.max_coordinate / 3
     and max(layout.extent.x, layout.extent.y) + 2 <= @length
     and @length % 64 == 0
-    and layout.extent.z + 1 <= @top_layer < tallest
+    and layout.extent.z + 1 <= @top_layer < min(tallest, layout.extent.z + 5)
+    and @top_layer % 4 == 3
     and is_covered(F64(max(@length, @top_layer + 1)) + 500.0, @error)
 }
 
@@ -80,7 +81,9 @@ pub data Drift { start: F32, slope: F32, slack: F32 }
 
 // The map has to hold both points.
 pub inline fn Course.new(gauge: Gauge, layout: Frame, from: Point, to: Point) -> Course {
-  claim if gauge.suits(layout) { result.follows(Flight.of(layout, from, to).delta) }
+  proved require gauge.suits(layout)
+  claim result.follows(Flight.of(layout, from, to).delta)
+  claim never panics
 
   (dx, dy) = (to.x - from.x, to.y - from.y)
   is_along_x = dx.abs() >= dy.abs()
@@ -199,12 +202,18 @@ inline fn Course.position(self, slab: i32, shift: Int) -> i32 {
 // Returns a bit for each of up to sixteen slabs of blocks, from `first` on, in which the course may
 // leave the open sky.
 pub simd fn Course.doubtful_blocks(self, sky: Blocks, first: Cubes) -> u32 {
+  proved require @stays_over(sky.width, sky.count / max(sky.width, 1), 6),
+    sky.squares.size == 3 * sky.count,
+    first >= @first >> 6
+  claim never panics
   claim result < 1 << 16
   claim every cube: Cell {
     lane = (@along(cube) >> 6) - first
     if @covers(cube) and not sky.hides(cube) and 0 <= lane < 16 { has_bit(result, lane) }
   }
 
+  spec depth = sky.count / max(sky.width, 1)
+  prove sky.count < 2049 * 2048
   width = i32(Cubes(sky.width))
   (along, across) = if @is_along_x { (i32(1), width) } else { (width, i32(1)) }
   paired = i32(Place(if @is_along_x { 2 * sky.count } else { sky.count }))
@@ -217,7 +226,10 @@ pub simd fn Course.doubtful_blocks(self, sky: Blocks, first: Cubes) -> u32 {
       @is_block(sky, min(first + j, last), lowest[j], highest[j], turns[j], places[j])
     }
 
+    invariant every j in 0..k { 0 <= places[j] < sky.squares.size }
+
     slab = min(i32(first + k), last)
+    proof @slab_is_over(sky.width, depth, 6, slab)
     span = @span(slab, 6)
     side = min(span.enters, span.leaves)
     turn = max(span.enters, span.leaves) - side
@@ -260,7 +272,14 @@ pub data Tiles {
 // Looks at up to eight slabs of tiles, from `first` on. Returns none if one has three tiles, as it
 // does if a diagonal goes through their corners.
 pub inline fn Course.tiles(self, sky: Skyline, first: Cubes) -> Tiles? {
+  spec depth = sky.squares.size / max(sky.width, 1)
+  proved require @stays_over(sky.width, depth, 4), first >= @first >> 4
   claim if result is some(tiles) { @lists(tiles, sky, first) }
+  claim if result is some(tiles) {
+    every lane in 0..16 { @is_over(tiles, lane, sky, depth) }
+  }
+
+  claim never panics
 
   width = i32(Cubes(sky.width))
   (along, across) = if @is_along_x { (i32(1), width) } else { (width, i32(1)) }
@@ -281,7 +300,15 @@ pub inline fn Course.tiles(self, sky: Skyline, first: Cubes) -> Tiles? {
       ) and places[j] == @index(sky.width, slabs[j], sides[j])
     }
 
+    invariant every j in 0..k {
+      @has_square(sky.width, depth, slabs[j], sides[j])
+        and 0 <= places[j] < sky.squares.size
+        and 0 <= lowest[j] <= widest
+        and 0 <= highest[j] <= widest
+    }
+
     slab = min(i32(first) + i32(k >> 1), last)
+    proof @slab_is_over(sky.width, depth, 4, slab)
     span = @span(slab, 4)
     position = @position(slab, 4)
     side = if k & 1 == 0 { span.enters } else { span.leaves }
@@ -320,7 +347,9 @@ pub inline fn Course.tiles(self, sky: Skyline, first: Cubes) -> Tiles? {
 
 // Returns the node at a height over the tile of one lane.
 pub inline fn Course.node(self, tiles: Tiles, lane: Int, z: Int) -> Xyz {
-  claim 0 <= lane < 16, result.cell() == @node_at(tiles, lane, z)
+  proved require 0 <= lane < 16
+  claim result.cell() == @node_at(tiles, lane, z)
+  claim never panics
 
   (slab, side) = (Int(tiles.slabs[lane]), Int(tiles.sides[lane]))
   x = if @is_along_x { slab } else { side }

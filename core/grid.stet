@@ -39,6 +39,8 @@ pub fn levels_from(take first: Grid) -> List<Grid> {
   proved require is_small(first.size), first.is_whole()
   claim terminates
   claim 1 <= result.size <= 17, leads_down(result, old first)
+  claim are_levels(result, (old first).size),
+    result[result.size - 1].size.cell() == Cell { x: 1, y: 1, z: 1 }
 
   spec start = first
   spec last = Cell { x: first.size.x - 1, y: first.size.y - 1, z: first.size.z - 1 }
@@ -46,7 +48,10 @@ pub fn levels_from(take first: Grid) -> List<Grid> {
   while top.bricks.size > 1 {
     spec corner = last.ancestor(levels.size)
 
-    invariant levels.size <= 16, top.is_whole(), leads_down(levels, start)
+    invariant levels.size <= 16,
+      top.is_whole(),
+      leads_down(levels, start),
+      are_levels(levels, start.size)
     invariant top.size.cell() == Cell { x: corner.x + 1, y: corner.y + 1, z: corner.z + 1 }
     invariant every child: Cell {
       if child.parent().is_in(start.size.cell()) and start.shows(child) {
@@ -69,6 +74,7 @@ pub fn levels_from(take first: Grid) -> List<Grid> {
     levels.push(replace(edit top, parents))
   }
 
+  prove top.size.x >= 1, top.size.y >= 1, top.size.z >= 1, top.size.x * top.size.y * top.size.z <= 1
   levels.push(top)
   levels
 }
@@ -161,6 +167,27 @@ spec fn shows_before(parents: Grid, children: Grid, next: Cell) -> Bool {
       parents.shows(child)
     }
   }
+}
+
+pub spec fn are_levels(levels: [Grid], size: Xyz) -> Bool {
+  every i in 0..levels.size {
+    corner = Cell { x: size.x - 1, y: size.y - 1, z: size.z - 1 }.ancestor(i)
+    levels[i].is_whole()
+      and levels[i].size.cell() == Cell { x: corner.x + 1, y: corner.y + 1, z: corner.z + 1 }
+  }
+}
+
+// Says whether an index is in a box, and so is each sum on the way to it.
+pub proof fn index_is_in_range(at: Cell, size: Cell) {
+  require at.is_in(size)
+  claim 0
+    <= size.y * at.z
+    <= at.y + size.y * at.z
+    <= size.x * (at.y + size.y * at.z)
+    <= at.index_in(size)
+    < size.x * size.y * size.z
+
+  at.indexes_are_in_order(at, size)
 }
 
 // Says whether each bit of the first level has its ancestors' bits set in all the levels.

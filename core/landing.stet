@@ -676,11 +676,10 @@ inline fn nearest_in_row(row: u64, before: u64, first_x: Int, side: Int) -> Int 
 // Returns the columns of a tile that are clear in these layers of cubes.
 inline fn clear_columns(blocked: Pyramid, x: Int, y: Int, lowest: Int, highest: Int) -> Columns {
   spec stretch = Stretch { x, y, lowest, highest }
-  claim if stretch.is_in(blocked) and blocked.has_terrain() and blocked.has_valid_records() {
-    stretch.is_exact(blocked, result)
-  }
+  proved require stretch.is_in(blocked), blocked.has_terrain()
+  claim stretch.is_exact(blocked, result)
 
-  proof if stretch.is_in(blocked) and blocked.has_terrain() { stretch.is_told(blocked) }
+  proof stretch.is_told(blocked)
   prove every bit in 0..64 { has(u64.max_value(), bit) } by bits
   ground = blocked.ground_at(x, y)
   sky = blocked.sky.at(x, y)
@@ -697,14 +696,14 @@ inline fn clear_columns(blocked: Pyramid, x: Int, y: Int, lowest: Int, highest: 
 // Does the same for any layers. It only reads the bricks that their parents say hold something.
 simd fn clear_in_bricks(blocked: Pyramid, x: Int, y: Int, lowest: Int, highest: Int) -> Columns {
   spec stretch = Stretch { x, y, lowest, highest }
-  spec is_valid = stretch.is_in(blocked) and blocked.has_valid_records()
-  claim if is_valid { stretch.is_exact(blocked, result) }
+  proved require stretch.is_in(blocked)
+  claim stretch.is_exact(blocked, result)
 
   var held: Storey = [0; 16], filled_stacks: u64 = 0
   proof stretch.starts_blank(blocked)
   for z in (lowest >> 4)..=(highest >> 4) { blocked.prefetch(Xyz { x, y, z }) }
   for z in reverse (lowest >> 4)..=(highest >> 4) {
-    invariant if is_valid { stretch.has_filled(blocked, filled_stacks) }
+    invariant stretch.has_filled(blocked, filled_stacks)
     invariant stretch.is_noted(blocked, held, filled_stacks, z + 1, 0),
       every k in 0..16 { stretch.has_held(blocked, k, held[k]) }
 
@@ -719,14 +718,11 @@ simd fn clear_in_bricks(blocked: Pyramid, x: Int, y: Int, lowest: Int, highest: 
     proof {
       brick.bits_of_both(records.full(id), in_range)
       brick.bits_of_either(filled_stacks, brick.shadow(full))
-      if is_valid {
-        blocked.record_is_valid(node.cell(), records)
-        stretch.full_bricks_fill(blocked, records, z, full)
-      }
+      stretch.full_bricks_fill(blocked, records, z, full)
     }
 
     filled_stacks |= brick.shadow(full)
-    prove if is_valid { stretch.has_filled(blocked, filled_stacks) }
+    prove stretch.has_filled(blocked, filled_stacks)
     prove every bit in 0..16 { has(brick.bottom_layer, bit) } by bits
     if filled_stacks == brick.bottom_layer { return [0; 4] }
 
@@ -754,7 +750,7 @@ simd fn clear_in_bricks(blocked: Pyramid, x: Int, y: Int, lowest: Int, highest: 
 
   columns = unshadowed(held, filled_stacks)
   prove every column: Column {
-    if is_valid and column.is_in(x, y) {
+    if column.is_in(x, y) {
       terrain.has_column(columns, column.x, column.y) == stretch.is_clear(blocked, column)
     }
   } by {

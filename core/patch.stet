@@ -28,7 +28,9 @@ pub type Patch { blocked: List<u64>, unsurveyed: List<u64> }
   claim @held(empty) == 0
 
 pub inline fn Patch.held_bricks(self, id: RecordId) -> Brick {
+  proved require @is_valid(id)
   claim result == @held(id)
+  claim never panics
 
   @blocked[4 * Int(id)]
 }
@@ -41,7 +43,9 @@ pub inline fn Patch.full_bricks(self, id: RecordId) -> Brick {
 
 // Returns the brick that a bit of a node's word stands for.
 pub inline fn Patch.brick(self, id: RecordId, bit: Int) -> Brick {
+  proved require @is_valid(id), 0 <= bit < 64
   claim result == @cubes(id, bit)
+  claim never panics
 
   brick_in(@blocked, id, bit)
 }
@@ -59,6 +63,7 @@ inline fn brick_in(words: [u64], id: RecordId, bit: Int) -> Brick {
 
   at = 4 * Int(id)
   header = words[at..at + 4]
+  proof if 0 <= bit < 64 { shifted_count_is_less(header[2], bit) }
   stored = words[at + 3 + (header[2] <<% (63 - bit)).count_ones()]
   proof if 0 <= bit < 64 { ranks.shifted_count_is_rank(header[2], bit) }
   (stored | brick.all_if(header[1], bit)) & brick.all_if(header[0], bit)
@@ -98,7 +103,7 @@ pub spec fn Patch.is_unsurveyed(self, id: Int, cube: Cell) -> Bool {
   has(@unknown(id, cube.parent().place()), cube.place())
 }
 
-pub spec fn Patch.is_valid(self, id: Int) -> Bool { @full(id) & ~@held(id) == 0 }
+pub spec fn Patch.is_valid(self, id: Int) -> Bool { is_linked(@blocked, @unsurveyed, id) }
 
 // Says whether a record has the cubes of two nodes, and knows those that are only in the second.
 pub spec fn Patch.stores(self, id: Int, obstacles: Volume, unsurveyed: Volume, index: Int) -> Bool {

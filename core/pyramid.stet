@@ -46,7 +46,7 @@ pub fn Pyramid.new(size: Xyz, gauge: Gauge?, take towers: List<Tower>) -> Pyrami
     if cube.ancestor(2).is_in(size.cell()) and result.blocks(cube) { result.shows(cube) }
   }
 
-  claim result.has_terrain()
+  claim result.has_terrain(), result.has_shape()
   claim terminates
 
   spec all = towers
@@ -137,7 +137,23 @@ pub fn Pyramid.new(size: Xyz, gauge: Gauge?, take towers: List<Tower>) -> Pyrami
     built.terrain_is_exact(all, shaft)
   }
 
-  proof unfold built.has_terrain()
+  prove every tile: Cell {
+    if tile.is_in(size.cell()) {
+      (built.sky.squares.get(tile.x + size.x * tile.y) else 0) & 0xffff <= 16 * size.z
+    }
+  } by {
+    node_has_a_tower(tile, size)
+    spec from = all[tower_of(tile, size)]
+    spec own = tower.tile_in(from.window, tile)
+    unfold grid.index_of(tile_under(tile), Xyz { ..size, z: 1 })
+    unfold skyline.is_over(from.stack_at(own), from.skies[own])
+  }
+
+  proof {
+    unfold built.has_terrain()
+    unfold built.has_shape()
+  }
+
   built
 }
 
@@ -235,19 +251,29 @@ inline fn add_children(edit parents: Grid, first: Xyz, row: [RecordId]) {
 }
 
 pub inline fn Pyramid.id_of(self, node: Xyz) -> RecordId {
+  proved require @has_node(node.cell())
   claim result == @id_at(node.cell())
+  claim never panics
 
+  proof @node_is_stored(node.cell())
   @ids[node.x + @size.x * (node.y + @size.y * node.z)]
 }
 
 pub inline fn Pyramid.patch_of(self, node: Xyz) -> read Patch {
-  claim @keeps_in(node.cell(), result)
+  proved require @has_node(node.cell())
+  claim @keeps_in(node.cell(), result), result.is_valid(@id_at(node.cell()))
+  claim never panics
 
+  proof @node_is_stored(node.cell())
   @patches[(node.z >> 3) + @patch_counts.z * ((node.x >> 4) + @patch_counts.x * (node.y >> 4))]
 }
 
 // Asks for a node to be loaded into the cache.
-pub inline fn Pyramid.prefetch(self, node: Xyz) { @patch_of(node).prefetch(@id_of(node)) }
+pub inline fn Pyramid.prefetch(self, node: Xyz) {
+  proved require @has_node(node.cell())
+
+  @patch_of(node).prefetch(@id_of(node))
+}
 
 pub inline fn Pyramid.ground_at(self, x: Int, y: Int) -> Ground {
   claim result == @ground_of(x, y)
@@ -273,8 +299,11 @@ pub inline fn Pyramid.prefetch_relief(self, x: Int, y: Int) {
 
 // Level 0 has the bricks, and there's always a level 1 and a level 2.
 pub inline fn Pyramid.word(self, level: Int, at: Xyz) -> Brick {
-  claim 0 <= level < @level_count(), result == @word_at(level, at.cell())
+  proved require @has_word(level, at.cell())
+  claim result == @word_at(level, at.cell())
+  claim never panics
 
+  proof if level >= 2 { @word_is_stored(level, at.cell()) }
   if level == 0 {
     node = at.ancestor(1)
     @patch_of(node).brick(@id_of(node), brick.place_of(at))
@@ -286,8 +315,11 @@ pub inline fn Pyramid.word(self, level: Int, at: Xyz) -> Brick {
 }
 
 pub inline fn Pyramid.has(self, cube: Xyz) -> Bool {
+  proved require @has_node(cube.cell().ancestor(2))
   claim result == (@blocks(cube.cell()) and not @sky.hides(cube.cell()))
+  claim never panics
 
+  proof @node_is_stored(cube.cell().ancestor(2))
   proof brick.bits_of_one(@word_at(0, cube.cell().parent()), cube.cell().place())
 
   // In open sky this reads the first brick instead, which is in the cache. That takes no branch, so
@@ -298,7 +330,9 @@ pub inline fn Pyramid.has(self, cube: Xyz) -> Bool {
 
 // Says whether a cube is blocked by unsurveyed space, and not by an obstacle.
 pub inline fn Pyramid.is_unsurveyed(self, cube: Xyz) -> Bool {
+  proved require @has_node(cube.cell().ancestor(2))
   claim result == @is_unknown(cube.cell())
+  claim never panics
 
   node = cube.ancestor(2)
   cubes = @patch_of(node).unsurveyed_cubes(@id_of(node), brick.place_of(cube.ancestor(1)))
@@ -366,7 +400,11 @@ pub proof fn Pyramid.words_are_in_patch(self, node: Cell, records: Patch) {
 }
 
 pub spec fn Pyramid.suits(self, layout: Frame) -> Bool {
-  if @gauge is some(gauge) { gauge.suits(layout) }
+  extent = layout.extent
+  @is_whole()
+    and @size.cell()
+      == Cell { x: (extent.x + 17) / 16, y: (extent.y + 17) / 16, z: (extent.z + 17) / 16 }
+    and if @gauge is some(gauge) { gauge.suits(layout) }
 }
 
 // Says whether the shell is blocked, and no shortcut passes over a cube of the grid that is.

@@ -7,7 +7,7 @@ part proofs/segment
 
 import ./brick { Brick, coordinate, has }
 import ./contact { Contact, Flight, gap, is_in_layer, overlap }
-import ./frame { CubeSide, Frame, Point }
+import ./frame { CubeSide, Frame, Point, max_coordinate }
 import ./line { ChildSide, Run }
 import ./xyz { Cell, Region, Xyz }
 
@@ -26,14 +26,39 @@ pub spec fn Segment.is_tight(self) -> Bool {
   }
 }
 
+// Says whether its ends are coordinates, and its bounds are on the grid of the largest map.
+pub spec fn Segment.is_in_range(self) -> Bool {
+  (low, high) = (@bounds.low, @bounds.high)
+  @flight().is_valid()
+    and -max_coordinate <= min(@start.x, min(@start.y, @start.z))
+    and max(@start.x, max(@start.y, @start.z)) <= 2 * max_coordinate
+    and 0 <= min(low.x, min(low.y, low.z))
+    and max(high.x, max(high.y, high.z)) <= max_coordinate / @side + 1
+}
+
+// Says whether the children of a level's nodes are short enough to be tested against the line.
+pub spec fn Segment.can_split(self, level: Int) -> Bool {
+  0 <= level <= 14 and @side << (2 * level) <= max_coordinate * 4 / 3
+}
+
 pub fn Segment.new(layout: Frame, from: Point, to: Point) -> Segment {
   claim result.flight() == Flight.of(layout, from, to), result.is_tight()
+  claim result.is_in_range(),
+    layout.is_in_grid(result.bounds.high.cell()) or result.bounds.is_empty()
+  claim if layout.contains(from) { not result.bounds.is_empty() }
+  claim never panics
   claim every cube: Cell {
     result.bounds.has(cube) == (layout.is_in_grid(cube) and result.flight().reaches(cube))
   }
 
   bounds = layout.region_touched(from, to)
-  proof bounds_are_exact(layout, from, to, bounds)
+  proof {
+    bounds_are_exact(layout, from, to, bounds)
+    ends_are_in_range(layout, from.x, to.x, layout.extent.x)
+    ends_are_in_range(layout, from.y, to.y, layout.extent.y)
+    ends_are_in_range(layout, from.z, to.z, layout.extent.z)
+  }
+
   Segment {
     start: layout.on_grid(from),
     delta: Xyz { x: to.x - from.x, y: to.y - from.y, z: to.z - from.z },
@@ -45,7 +70,12 @@ pub fn Segment.new(layout: Frame, from: Point, to: Point) -> Segment {
 // Returns the children of a node that are within the segment's bounds. The nodes of level 0 are
 // bricks, whose children are cubes.
 pub inline fn Segment.children_in_bounds(self, level: Int, node: Xyz) -> Brick {
+  proved require @is_in_range(),
+    not @bounds.is_empty(),
+    0 <= level <= 14,
+    node.cell().is_in(Cell { x: 1 << 32, y: 1 << 32, z: 1 << 32 })
   claim @is_bounds_mask(level, node, result)
+  claim never panics
 
   region = Region { low: @bounds.low.ancestor(level), high: @bounds.high.ancestor(level) }
   children = brick.overlap(node, region)
@@ -68,8 +98,11 @@ pub spec fn Segment.is_bounds_mask(self, level: Int, node: Xyz, mask: Brick) -> 
 // Returns the children of a node that the segment's line touches. Of those in its bounds, these are
 // the ones that the segment touches.
 pub inline fn Segment.children_on_line(self, level: Int, node: Xyz) -> Brick {
+  proved require @is_in_range(), @can_split(level), @bounds.spans(level + 1, node.cell())
   claim @is_line_mask(level, node, result)
+  claim never panics
 
+  proof @node_is_near(level, node)
   side: ChildSide = @side << (2 * level)
   x = Run { offset: 4 * side * node.x - @start.x, delta: @delta.x }
   y = Run { offset: 4 * side * node.y - @start.y, delta: @delta.y }
@@ -101,14 +134,27 @@ pub spec fn Fraction.at(self, cube: Xyz) -> Contact {
 }
 
 pub fn Fraction.is_less_than(self, other: Fraction) -> Bool {
+  proved require @is_in_range(), other.is_in_range()
+  claim never panics
+
+  proof {
+    product_is_small(@part, other.whole)
+    product_is_small(other.part, @whole)
+  }
+
   @part * other.whole < other.part * @whole
 }
 
 // Returns where the segment first meets a cube that it touches, which is where it has reached the
 // cube's near face on every axis.
 pub fn Segment.entry_into(self, cube: Xyz) -> Fraction {
+  proved require @is_in_range(), @bounds.has(cube.cell())
   claim result.at(cube) == @flight().entry(cube.cell())
 
+  claim result.is_in_range()
+  claim never panics
+
+  proof @cube_is_near(cube)
   var entry = Fraction { part: 0, whole: 1 }
   for (index, start, delta) in [
     (cube.x, @start.x, @delta.x),
@@ -126,6 +172,11 @@ pub fn Segment.entry_into(self, cube: Xyz) -> Fraction {
 
 // Counts the axes on which the segment is moving, and is at one of a cube's faces at that fraction.
 pub fn Segment.faces_met(self, cube: Xyz, at: Fraction) -> Int {
+  proved require @is_in_range(), @bounds.has(cube.cell()), at.is_in_range()
+  claim 0 <= result <= 3
+  claim never panics
+
+  proof @cube_is_near(cube)
   var count = 0
   for (index, start, delta) in [
     (cube.x, @start.x, @delta.x),

@@ -67,7 +67,7 @@ pub spec fn is_clear(stack: Stack, floor: Int, ceiling: Int) -> Bool {
 pub spec fn is_over(stack: Stack, square: u32) -> Bool {
   opaque
 
-  is_clear(stack, square & 0xffff, square >> 16)
+  is_clear(stack, square & 0xffff, square >> 16) and square & 0xffff <= 16 * max(stack.height, 0)
 }
 
 proof fn carry_clears_a_run(layers: u64) {
@@ -117,7 +117,7 @@ pub data Blocks { width: Size, count: Size, squares: List<u32> }
 
 pub fn Blocks.new(tiles: Skyline) -> Blocks {
   spec size = Cell { x: tiles.width, y: tiles.squares.size / max(tiles.width, 1), z: 1 }
-  claim result.width == tiles.width.ceil_div(4)
+  claim result.has_shape(size)
   claim every cube: Cell {
     if Cell { ..cube.ancestor(2), z: 0 }.is_in(size) and result.hides(cube) { tiles.hides(cube) }
   }
@@ -216,4 +216,19 @@ pub spec fn Blocks.hides(self, cube: Cell) -> Bool {
     or is_open_at(@squares, 2 * @count + i, cube.z)
     or cube.x >= 64 and is_open_at(@squares, @count + i - 1, cube.z)
     or cube.y >= 64 and is_open_at(@squares, 2 * @count + i - @width, cube.z)
+}
+
+// These say whether there's a square for each tile or block of a number of nodes.
+pub spec fn Skyline.has_shape(self, size: Cell) -> Bool {
+  @width == size.x and @squares.size == size.x * size.y and every tile: Cell {
+    if tile.is_in(size) {
+      (@squares.get(tile.x + @width * tile.y) else 0) & 0xffff <= 16 * size.z
+    }
+  }
+}
+
+pub spec fn Blocks.has_shape(self, size: Cell) -> Bool {
+  @width == size.x.ceil_div(4)
+    and @count == @width * size.y.ceil_div(4)
+    and @squares.size == 3 * @count
 }

@@ -31,6 +31,7 @@ pub spec fn is_blocking(blocked: Pyramid, layout: Frame, flight: Flight, cube: C
 pub inline fn first_hit(blocked: Pyramid, layout: Frame, from: Point, to: Point) -> Hit? {
   spec flight = Flight.of(layout, from, to)
   proved require blocked.suits(layout), layout.contains(from)
+  claim never panics except ["deep recursion"]
   claim if result is some(hit) {
     is_blocking(blocked, layout, flight, hit.cube.cell())
       and hit.contact() == flight.entry(hit.cube.cell())
@@ -57,10 +58,11 @@ pub inline fn first_hit(blocked: Pyramid, layout: Frame, from: Point, to: Point)
 // Says whether a segment from inside the map touches no blocked cube.
 pub inline fn is_clear(blocked: Pyramid, layout: Frame, from: Point, to: Point) -> Bool {
   spec flight = Flight.of(layout, from, to)
-  proved require blocked.suits(layout)
+  proved require blocked.suits(layout), layout.contains(from)
+  claim never panics except ["deep recursion"]
   claim result or any cube: Cell { is_blocking(blocked, layout, flight, cube) }
   claim every touch: Contact {
-    if layout.contains(from) and is_hazard(blocked, layout, flight, touch) { not result }
+    if is_hazard(blocked, layout, flight, touch) { not result }
   }
 
   match find(blocked, layout, from, to) {
@@ -76,12 +78,11 @@ pub inline fn is_clear(blocked: Pyramid, layout: Frame, from: Point, to: Point) 
 
 simd fn find(blocked: Pyramid, layout: Frame, from: Point, to: Point) -> Finding {
   spec flight = Flight.of(layout, from, to)
-  proved require blocked.suits(layout)
+  proved require blocked.suits(layout), layout.contains(from)
+  claim never panics
   claim if result is :touches(cube) { is_blocking(blocked, layout, flight, cube.cell()) }
   claim every touch: Contact {
-    if layout.contains(from) and is_hazard(blocked, layout, flight, touch) {
-      result.allows_for(touch.cube, flight.delta)
-    }
+    if is_hazard(blocked, layout, flight, touch) { result.allows_for(touch.cube, flight.delta) }
   }
 
   gauge = blocked.gauge else return :unsuited
@@ -89,21 +90,28 @@ simd fn find(blocked: Pyramid, layout: Frame, from: Point, to: Point) -> Finding
 
   way = Course(gauge, layout, from, to)
   prove every touch: Contact {
-    if layout.contains(from) and flight.makes(touch) { way.covers(touch.cube) }
+    if flight.makes(touch) { way.covers(touch.cube) }
   } by {
     course.course_covers(gauge, layout, from, to, touch)
+  }
+
+  proof {
+    course.course_stays_over(gauge, layout, from, to)
+    blocked.skies_have_shape()
   }
 
   var next = way.first >> 4
   if (way.last >> 4) - next < 8 { return find_in_tiles(blocked, layout, from, to, way, next) }
 
   for first in way.first >> 6..=way.last >> 6 by 16 {
-    invariant is_clear_before(blocked, layout, flight, way, max(next, 4 * first))
+    invariant is_clear_before(blocked, layout, flight, way, max(next, 4 * first)),
+      way.first >> 4 <= next <= 3000
 
     var blocks = way.doubtful_blocks(blocked.coarse_sky, first)
     while blocks != 0 {
-      invariant is_clear_before(blocked, layout, flight, way, max(next, 4 * first))
-      invariant has_hazards(blocked, layout, flight, way, first, blocks)
+      invariant is_clear_before(blocked, layout, flight, way, max(next, 4 * first)),
+        way.first >> 4 <= next <= 3000
+      invariant has_hazards(blocked, layout, flight, way, first, blocks), blocks < 1 << 16
       decreases blocks
 
       proof brick.bits_after_lowest(blocks)
@@ -133,18 +141,39 @@ simd fn find_in_tiles(
 ) -> Finding {
   spec flight = Flight.of(layout, from, to)
   proved require way.follows(flight.delta), is_clear_before(blocked, layout, flight, way, first)
+  proved require blocked.suits(layout),
+    layout.contains(from),
+    layout.side <= frame.max_coordinate / 3
+  proved require way.stays_over(blocked.size.x, blocked.size.y, 4),
+    way.top_layer >> 4 < blocked.size.z,
+    way.first >> 4 <= first <= 3000
+  claim never panics
   claim if result is :clear { is_clear_before(blocked, layout, flight, way, first + 8) }
   claim if result is :touches(cube) {
     is_first_on_course(blocked, layout, flight, way, cube.cell())
   }
 
+  proof blocked.skies_have_shape()
   tiles = way.tiles(blocked.sky, first) else return :unsuited
+  prove every lane in 0..64 {
+    if has_bit(tiles.in_doubt, lane) { is_stored(blocked, way, tiles, lane) }
+  } by {
+    prove lane < 16,
+      way.is_over(tiles, lane, blocked.sky, blocked.size.y),
+      way.node_at(tiles, lane, 0).is_in(blocked.size.cell())
+  }
+
   prove is_in_lanes(blocked, layout, flight, way, first, tiles.in_doubt)
   if tiles.in_doubt == 0 { return :clear }
 
   // Reading a node usually misses the cache, so several are asked for before the first is read.
   var rest = tiles.in_doubt
   while rest != 0 {
+    invariant every lane in 0..64 {
+      if has_bit(rest, lane) { has_bit(tiles.in_doubt, lane) }
+    }
+
+    proof brick.bits_after_lowest(rest)
     lane = rest.trailing_zeros()
     rest &= rest - 1
     blocked.prefetch(way.node(tiles, lane, tiles.tops[lane]))
@@ -179,7 +208,10 @@ inline fn find_in_lane(
   tiles: Tiles,
   lane: Int,
 ) -> Xyz? {
-  proved require path.is_tight()
+  proved require walk.can_walk(blocked, path),
+    path.can_split(1),
+    is_stored(blocked, way, tiles, lane)
+  claim never panics
   claim if result is some(cube) {
     walk.is_found(blocked, path, cube.cell())
       and cube.cell().ancestor(2) == way.node_at(tiles, lane, cube.z >> 4)

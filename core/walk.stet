@@ -14,6 +14,14 @@ import ./xyz { Cell, Region, Xyz, is_past }
 
 pub data Hit { cube: Xyz, fraction: Fraction }
 
+// Says whether a segment's bounds have a cube, and the pyramid has all of them.
+pub spec fn can_walk(blocked: Pyramid, path: Segment) -> Bool {
+  path.is_tight()
+    and path.is_in_range()
+    and not path.bounds.is_empty()
+    and blocked.has_node(path.bounds.high.cell().ancestor(2))
+}
+
 // Says whether a search has to stop at a contact, or before it.
 pub spec fn is_stop(blocked: Pyramid, path: Segment, touch: Contact) -> Bool {
   path.flight().makes(touch) and path.bounds.has(touch.cube) and blocked.shows(touch.cube)
@@ -60,7 +68,9 @@ pub spec fn is_in_first_slab(blocked: Pyramid, path: Segment, cube: Cell) -> Boo
 pub spec fn Hit.contact(self) -> Contact { @fraction.at(@cube) }
 
 pub spec fn Hit.is_real(self, blocked: Pyramid, path: Segment) -> Bool {
-  is_found(blocked, path, @cube.cell()) and @contact() == path.flight().entry(@cube.cell())
+  is_found(blocked, path, @cube.cell())
+    and @fraction.is_in_range()
+    and @contact() == path.flight().entry(@cube.cell())
 }
 
 // Says whether an answer is a blocked cube that's touched, and no stop comes before it.
@@ -74,8 +84,9 @@ pub spec fn is_first_hit(blocked: Pyramid, path: Segment, answer: Hit?) -> Bool 
 
 pub fn first_hit(blocked: Pyramid, path: Segment) -> Hit? {
   require not path.bounds.is_empty()
-  proved require path.is_tight()
+  proved require can_walk(blocked, path)
   claim is_first_hit(blocked, path, result)
+  claim never panics except ["deep recursion"]
 
   cube = try find(blocked, path)
   var first = Hit { cube, fraction: path.entry_into(cube) }
@@ -84,6 +95,7 @@ pub fn first_hit(blocked: Pyramid, path: Segment) -> Hit? {
   // direction of flight doesn't order them. Each layer is then searched by itself.
   low = path.bounds.low
   high = path.bounds.high
+  proof layers_are_two_at_most(path)
   x_layers = layer_count(path.delta.x, low.x, high.x)
   y_layers = layer_count(path.delta.y, low.y, high.y)
   z_layers = layer_count(path.delta.z, low.z, high.z)
@@ -130,12 +142,14 @@ pub fn first_hit(blocked: Pyramid, path: Segment) -> Hit? {
 // Returns what `first_hit` would, given a cube from a search that took the nodes in another order.
 // That search has to have ruled out every slab of tiles before the cube's.
 pub fn settle(blocked: Pyramid, path: Segment, cube: Xyz) -> Hit? {
-  proved require path.is_tight(), is_in_first_slab(blocked, path, cube.cell())
+  proved require can_walk(blocked, path), is_in_first_slab(blocked, path, cube.cell())
   claim if result is some(hit) { hit.is_real(blocked, path) }
   claim if blocked.shows(cube.cell()) { is_first_hit(blocked, path, result) }
+  claim never panics except ["deep recursion"]
 
   low = path.bounds.low
   high = path.bounds.high
+  proof layers_are_two_at_most(path)
   layers = layer_count(path.delta.x, low.x, high.x) * layer_count(path.delta.y, low.y, high.y)
     * layer_count(path.delta.z, low.z, high.z)
   if layers > 2 { return first_hit(blocked, path) }
@@ -169,10 +183,15 @@ pub fn settle(blocked: Pyramid, path: Segment, cube: Xyz) -> Hit? {
 // Holds a hit of a level flight between two layers against the other layer.
 inline fn first_in_two_layers(blocked: Pyramid, path: Segment, narrow: Segment, hit: Hit) -> Hit {
   spec own = hit.cube.cell()
-  proved require path.is_tight(), hit.is_real(blocked, path), is_in_first_slab(blocked, path, own)
-  proved require has_sooner_stops(blocked, path, own, narrow), narrow.bounds.has(own)
+  proved require can_walk(blocked, path),
+    hit.is_real(blocked, path),
+    is_in_first_slab(blocked, path, own)
+  proved require has_sooner_stops(blocked, path, own, narrow),
+    narrow.bounds.has(own),
+    can_walk(blocked, narrow)
   proved require layer_of(path, path.bounds.high.cell()) == Cell { x: 0, y: 0, z: 1 }
   claim is_first_hit(blocked, path, result)
+  claim never panics except ["deep recursion"]
 
   // If the two layers share the cube's brick, so does the answer.
   (cube, near) = (hit.cube, narrow.bounds)
@@ -209,7 +228,7 @@ fn layer_count(delta: Int, low: Int, high: Int) -> Int {
 
 // Returns a cube that's touched, if any is. It's the first unless the segment is in several layers.
 pub fn find(blocked: Pyramid, path: Segment) -> Xyz? {
-  proved require path.is_tight()
+  proved require can_walk(blocked, path)
   claim if result is some(cube) { is_found(blocked, path, cube.cell()) }
   claim every touch: Contact {
     if is_stop(blocked, path, touch) {
@@ -217,7 +236,14 @@ pub fn find(blocked: Pyramid, path: Segment) -> Xyz? {
     }
   }
 
+  claim never panics except ["deep recursion"]
+
   level = path.bounds.enclosing_level()
+  proof {
+    path.top_can_split(level)
+    level_is_stored(blocked, path.bounds.high.cell(), level)
+  }
+
   node = path.bounds.low.ancestor(level + 1)
   proof path.bounds.is_in_one_node(level)
   find_in(blocked, path, level, node)
@@ -225,8 +251,9 @@ pub fn find(blocked: Pyramid, path: Segment) -> Xyz? {
 
 // Does the same in one node of level 1, without recursion.
 pub inline fn find_in_node(blocked: Pyramid, path: Segment, node: Xyz) -> Xyz? {
-  proved require path.is_tight()
+  proved require can_walk(blocked, path), blocked.has_node(node.cell()), path.can_split(1)
   claim terminates
+  claim never panics
   claim if result is some(cube) {
     is_found(blocked, path, cube.cell()) and cube.cell().ancestor(2) == node.cell()
   }
@@ -237,6 +264,7 @@ pub inline fn find_in_node(blocked: Pyramid, path: Segment, node: Xyz) -> Xyz? {
     }
   }
 
+  proof blocked.skies_have_shape()
   id = blocked.id_of(node)
   records = blocked.patch_of(node)
   proof blocked.words_are_in_patch(node.cell(), records)
@@ -246,11 +274,18 @@ pub inline fn find_in_node(blocked: Pyramid, path: Segment, node: Xyz) -> Xyz? {
   proof stops_are_held(blocked, path, 1, node, held, in_bounds)
   if bricks == 0 { return none }
 
+  proof {
+    brick.bits_after_lowest(bricks)
+    brick.bits_of_both(held, in_bounds)
+    path.parent_is_spanned(1, brick.child_at(node, bricks.trailing_zeros()).cell())
+  }
+
   on_line = path.children_on_line(1, node)
   proof stops_are_on_line(blocked, path, 1, node, held, in_bounds, on_line)
+  proof brick.bits_of_both(bricks, on_line)
   bricks &= on_line
   while bricks != 0 {
-    invariant has_stops(blocked, path, 1, node, bricks)
+    invariant has_stops(blocked, path, 1, node, bricks), is_subset(bricks, in_bounds)
     decreases bricks
 
     bit = brick.first_toward(bricks, path.delta)
@@ -269,7 +304,10 @@ pub inline fn find_in_node(blocked: Pyramid, path: Segment, node: Xyz) -> Xyz? {
 }
 
 inline fn first_in_brick(blocked: Pyramid, path: Segment, at: Xyz, held: Brick) -> Xyz? {
-  proved require path.is_tight(), held == blocked.word_at(0, at.cell())
+  proved require can_walk(blocked, path),
+    held == blocked.word_at(0, at.cell()),
+    path.bounds.spans(1, at.cell())
+  claim never panics
   claim if result is some(cube) {
     is_found(blocked, path, cube.cell()) and cube.cell().parent() == at.cell()
   }
@@ -280,6 +318,7 @@ inline fn first_in_brick(blocked: Pyramid, path: Segment, at: Xyz, held: Brick) 
     }
   }
 
+  proof path.node_is_near(0, at)
   in_bounds = path.children_in_bounds(0, at)
   on_line = path.children_on_line(0, at)
   cubes = held & in_bounds & on_line
@@ -293,8 +332,12 @@ inline fn first_in_brick(blocked: Pyramid, path: Segment, at: Xyz, held: Brick) 
 }
 
 simd fn find_in(blocked: Pyramid, path: Segment, level: Size, node: Xyz) -> Xyz? {
-  proved require path.is_tight(), level <= 30
+  proved require can_walk(blocked, path),
+    level < blocked.level_count(),
+    path.can_split(level),
+    path.bounds.spans(level + 1, node.cell())
   claim terminates
+  claim never panics except ["deep recursion"]
   claim if result is some(cube) {
     is_found(blocked, path, cube.cell()) and cube.cell().ancestor(level + 1) == node.cell()
   }
@@ -305,6 +348,11 @@ simd fn find_in(blocked: Pyramid, path: Segment, level: Size, node: Xyz) -> Xyz?
     }
   }
 
+  proof {
+    path.node_is_near(level, node)
+    path.bounds.high.cell().ancestors_keep_order(blocked.last_cube(), level + 1)
+  }
+
   held = blocked.word(level, node)
   in_bounds = path.children_in_bounds(level, node)
   var candidates = held & in_bounds
@@ -313,9 +361,14 @@ simd fn find_in(blocked: Pyramid, path: Segment, level: Size, node: Xyz) -> Xyz?
 
   on_line = path.children_on_line(level, node)
   proof stops_are_on_line(blocked, path, level, node, held, in_bounds, on_line)
+  proof {
+    brick.bits_of_both(held, in_bounds)
+    brick.bits_of_both(candidates, on_line)
+  }
+
   candidates &= on_line
   while candidates != 0 {
-    invariant has_stops(blocked, path, level, node, candidates)
+    invariant has_stops(blocked, path, level, node, candidates), is_subset(candidates, in_bounds)
     invariant level > 0 or candidates == held & in_bounds & on_line
     decreases candidates
 

@@ -10,7 +10,10 @@ pub spec fn is_on(wire: Segment, cube: Cell) -> Bool {
 }
 
 pub fn draw(edit cubes: Marks, wire: Segment) {
-  proved require cubes.is_valid(), cubes.has_room_for(wire.bounds), wire.is_tight()
+  proved require cubes.is_valid(),
+    cubes.has_room_for(wire.bounds),
+    wire.is_tight(),
+    wire.is_in_range()
   claim cubes.follows(old cubes)
   claim every cube: Cell {
     cubes.holds(cube) == ((old cubes).holds(cube) or is_on(wire, cube))
@@ -20,16 +23,24 @@ pub fn draw(edit cubes: Marks, wire: Segment) {
 
   level = wire.bounds.enclosing_level()
   node = wire.bounds.low.ancestor(level + 1)
-  proof wire.bounds.is_in_one_node(level)
+  proof {
+    wire.top_can_split(level)
+    wire.bounds.is_in_one_node(level)
+  }
+
   draw_in(edit cubes, wire, level, node)
 }
 
 fn draw_in(edit cubes: Marks, wire: Segment, level: Size, node: Xyz) {
   proved require cubes.is_valid(), cubes.has_room_for(wire.bounds), wire.is_tight()
-  proved require level <= 30, not wire.bounds.is_empty(), wire.bounds.spans(level + 1, node.cell())
+  proved require wire.is_in_range(),
+    wire.can_split(level),
+    not wire.bounds.is_empty(),
+    wire.bounds.spans(level + 1, node.cell())
   claim terminates
   claim has_drawn(cubes, old cubes, wire, level, node, 0)
 
+  proof wire.node_is_near(level, node)
   in_bounds = wire.children_in_bounds(level, node)
   on_line = wire.children_on_line(level, node)
   var touched = in_bounds & on_line

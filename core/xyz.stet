@@ -68,12 +68,49 @@ pub fn Region.is_empty(self) -> Bool { @low.x > @high.x or @low.y > @high.y or @
 
 // Returns the lowest level at which one node holds the whole region. A brick is a node of level 0.
 pub fn Region.enclosing_level(self) -> Size {
+  require @low.x | @low.y | @low.z | @high.x | @high.y | @high.z >= 0
   claim if result <= 30 {
     @low.cell().ancestor(result + 1) == @high.cell().ancestor(result + 1)
   }
 
+  claim result == 0
+    or result <= 31 and @low.cell().ancestor(result) != @high.cell().ancestor(result)
+  claim never panics
+
   differing = (@low.x ^ @high.x) | (@low.y ^ @high.y) | (@low.z ^ @high.z)
-  (differing >> 2).bit_width().ceil_div(2)
+  level = (differing >> 2).bit_width().ceil_div(2)
+  prove level <= 31,
+    level == 0 or differing >> (2 * level) != 0,
+    level == 31 or differing >> (2 * level + 2) == 0
+  proof {
+    @corners_differ(differing, level)
+    if level <= 30 { @corners_differ(differing, level + 1) }
+  }
+
+  level
+}
+
+proof fn Region.corners_differ(self, differing: Int, level: Int) {
+  spec (x, y, z) = (@low.x ^ @high.x, @low.y ^ @high.y, @low.z ^ @high.z)
+
+  require @low.x | @low.y | @low.z | @high.x | @high.y | @high.z >= 0,
+    differing == x | y | z,
+    0 <= level <= 31
+
+  claim (differing >> (2 * level) == 0)
+    == (@low.cell().ancestor(level) == @high.cell().ancestor(level))
+
+  high_bits_are_joined(x, y, 2 * level)
+  high_bits_are_joined(x | y, z, 2 * level)
+  high_bits_are_joined(@low.x, @high.x, 2 * level)
+  high_bits_are_joined(@low.y, @high.y, 2 * level)
+  high_bits_are_joined(@low.z, @high.z, 2 * level)
+}
+
+proof fn high_bits_are_joined(a: Int, b: Int, shift: Int) {
+  require 0 <= shift < 64, 0 <= a <= Int.max_value(), 0 <= b <= Int.max_value()
+  claim ((a | b) >> shift == 0) == (a >> shift == 0 and b >> shift == 0) by bits
+  claim ((a ^ b) >> shift == 0) == (a >> shift == b >> shift) by bits
 }
 
 // A position in a claim, where no sum can overflow.

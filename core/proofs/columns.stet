@@ -24,7 +24,8 @@ spec fn Column.is_hit(self, cubes: Brick) -> Bool {
 spec data Stretch { x: Int, y: Int, lowest: Int, highest: Int }
 
 spec fn Stretch.is_in(self, blocked: Pyramid) -> Bool {
-  0 <= @x < blocked.size.x
+  blocked.is_whole()
+    and 0 <= @x < blocked.size.x
     and 0 <= @y < blocked.size.y
     and 0 <= @lowest <= @highest < 16 * blocked.size.z
 }
@@ -262,7 +263,7 @@ pub spec fn can_search(blocked: Pyramid, layout: Frame) -> Bool {
   (size, extent) = (blocked.size.cell(), layout.extent)
   size == Cell { x: (extent.x + 17) / 16, y: (extent.y + 17) / 16, z: (extent.z + 17) / 16 }
     and blocked.has_terrain()
-    and blocked.has_valid_records()
+    and blocked.is_whole()
     and every cube: Cell {
       if cube.ancestor(2).is_in(size) and not layout.is_in_map(cube) { blocked.blocks(cube) }
     }

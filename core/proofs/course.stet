@@ -355,3 +355,220 @@ pub proof fn course_covers(gauge: Gauge, layout: Frame, from: Point, to: Point, 
   unfold way.span_at(lead.layer >> 4, 4)
   unfold way.span_at(lead.layer >> 6, 6)
 }
+
+proof fn Trip.end_is_close(self, leg: Leg, count: Cubes) {
+  require @is_valid(),
+    count + 2 <= @most,
+    0 <= leg.start <= (count + 1) * @side,
+    0 <= leg.start + leg.change <= (count + 1) * @side
+  claim 0.0 <= @cubes(leg.start), F64(@cubes(leg.start)) <= F64(count) + 1.01
+  claim -1e-6 <= F64(leg.start) / F64(@side) + F64(leg.change) / F64(@side) <= F64(count) + 1.001
+
+  prove (count + 1) * @side <= @most * @side <= widest * @side
+
+  @cubes_are_close(leg.start)
+  quotient_is_under(leg.start, @side, count + 1)
+  quotient_is_under(leg.start + leg.change, @side, count + 1)
+}
+
+proof fn quotient_is_under(n: Length, side: CubeSide, count: Cubes) {
+  require n <= count * side
+  claim 0.0 <= F64(n) / F64(side) <= F64(count) + 1e-6
+}
+
+// Says whether a drift is under a count of cubes and a bit, from one end of a course to the other.
+spec fn Drift.stays_under(self, length: F32, count: Cubes) -> Bool {
+  0.0 <= length <= 40_000.0
+    and @slope.abs() <= 1.001
+    and @slack.abs() <= 0.07
+    and 0.0 <= F64(@start) <= F64(count) + 1.01
+    and F64(@start) + F64(@slope) * F64(length) <= F64(count) + 1.05
+}
+
+proof fn Trip.side_stays_under(self, drift: Drift, leg: Leg, run: Part, count: Cubes) {
+  require @is_valid(),
+    identical(@share, 1.0),
+    count + 2 <= @most,
+    leg.change.abs() <= run <= @most * @side
+  require 0 <= leg.start <= (count + 1) * @side, 0 <= leg.start + leg.change <= (count + 1) * @side
+  require identical(drift.start, @cubes(leg.start)),
+    identical(drift.slope, slope_of(leg.change, run)),
+    drift.slack.abs() <= 0.07
+  claim drift.stays_under(@cubes(run), count)
+
+  prove (count + 1) * @side <= @most * @side
+
+  @end_is_close(leg, count)
+  @cubes_are_close(run)
+  slope_is_gentle(leg.change, run)
+  @drift_is_close(leg, run)
+}
+
+proof fn Drift.estimate_is_under(self, length: F32, count: Cubes, at: F32, start: F32) {
+  require @stays_under(length, count), -0.3 <= at, F64(at) <= F64(length) + 0.3
+  require -1.0 <= start <= 40_000.0, F64(start) <= F64(@start) + 0.08
+  claim layer_of(@slope.mul_add(at, start)) <= count + 1
+
+  spec estimate = @slope.mul_add(at, start)
+  prove F64(@slope) * F64(at) <= 0.31
+      or F64(@slope) * F64(at) <= F64(@slope) * F64(length) + 0.31 by {
+    cases @slope >= 0.0
+  }
+
+  prove F64(estimate) <= F64(@slope) * F64(at) + F64(start) + 0.01 by { cases estimate >= 0.0 }
+  prove estimate.abs() <= 1e6, F64(estimate) <= F64(count) + 1.5
+}
+
+proof fn Drift.ends_are_under(self, length: F32, count: Cubes, face: F32, next: F32) {
+  require @stays_under(length, count), F64(face) <= F64(length) + 0.2, next >= -0.2
+  claim layer_of(@slope.mul_add(near_end(face), @start - @slack)) <= count + 1
+  claim layer_of(@slope.mul_add(far_end(next, length), @start + @slack)) <= count + 1
+
+  @estimate_is_under(length, count, near_end(face), @start - @slack)
+  @estimate_is_under(length, count, far_end(next, length), @start + @slack)
+}
+
+proof fn faces_are_near(start: F32, length: F32, error: F32, slab: F32, width: F32) {
+  require 0.0 <= start <= 40_000.0,
+    0.0 <= length <= 40_000.0,
+    0.0 <= error <= 0.07,
+    16.0 <= width <= 64.0,
+    0.0 <= slab <= 4096.0
+  require F64(slab) * F64(width) <= F64(start) + F64(length) + 0.1,
+    F64(slab) * F64(width) + F64(width) >= F64(start) - 0.1
+
+  spec face = slab.mul_add(width, -start)
+  claim F64(face) <= F64(length) + 0.2, face + width >= -0.2, face.abs() <= 1e5
+
+  prove (F64(face) - (F64(slab) * F64(width) - F64(start))).abs() <= 0.01 by { cases face >= 0.0 }
+}
+
+proof fn ends_are_near(start: F32, length: F32, error: F32) {
+  require 0.0 <= start <= 40_000.0,
+    0.0 <= length <= 40_000.0,
+    0.0 <= error <= 0.07,
+    F64(start) + F64(length) <= 32_768.5
+
+  spec (first, last) = (layer_of(start - error), layer_of(start + length + error))
+  claim 0 <= first <= last <= widest,
+    F64(first) + 1.0 >= F64(start) - 0.09,
+    F64(last) <= F64(start) + F64(length) + 0.09
+
+  prove start - error <= start <= start + length <= start + length + error
+  layers_keep_order(start - error, start + length + error)
+}
+
+proof fn layers_keep_order(a: F32, b: F32) {
+  require -1e6 <= a <= b <= 1e6
+  claim layer_of(a) <= layer_of(b)
+
+  layer_is_between(b, layer_of(a))
+  prove layer_of(a) == 0 or F64(a) >= F64(layer_of(a))
+}
+
+proof fn slab_is_between(slab: Cubes, position: F64, first: Cubes, last: Cubes) {
+  require position == F64(slab)
+  claim if first / 16 <= slab <= last / 16 {
+    position * 16.0 <= F64(last) + 1e-6 and position * 16.0 + 16.0 >= F64(first) + 0.999
+  }
+
+  claim if first / 64 <= slab <= last / 64 {
+    position * 64.0 <= F64(last) + 1e-6 and position * 64.0 + 64.0 >= F64(first) + 0.999
+  }
+}
+
+proof fn Course.side_is_under(self, error: F32, count: Cubes, slab: i32, shift: Int) {
+  require shift == 4 or shift == 6,
+    @first >> shift <= slab <= @last >> shift,
+    @side.stays_under(@length, count)
+  require 0.0 <= @start <= 40_000.0, 0.0 <= error <= 0.07
+  require F64(@first) + 1.0 >= F64(@start) - 0.09, F64(@last) <= F64(@start) + F64(@length) + 0.09
+
+  spec span = @span(slab, shift)
+  claim 0 <= span.enters <= (count + 1) >> shift, 0 <= span.leaves <= (count + 1) >> shift
+
+  spec width = F32(1 << shift)
+  spec face = F32(slab).mul_add(width, -@start)
+  cases shift == 4
+  slab_is_exact(slab)
+  if shift == 4 { prove identical(width, F32(16.0)) } else { prove identical(width, F32(64.0)) }
+  slab_is_between(Int(slab), F64(F32(slab)), @first, @last)
+  prove F64(F32(slab)) * F64(width) <= F64(@last) + 0.001,
+    F64(F32(slab)) * F64(width) + F64(width) >= F64(@first) + 0.998
+  faces_are_near(@start, @length, error, F32(slab), width)
+  @side.ends_are_under(@length, count, face, face + width)
+}
+
+proof fn Trip.lead_is_within(self, start: Length, run: Part, low: Cubes, high: Cubes) {
+  require @is_valid(), low * @side <= start, start + run <= high * @side, high < @most
+
+  spec (cubes, length) = (@cubes(start), @cubes(run))
+  spec (first, last) = (layer_of(cubes - @error), layer_of(cubes + length + @error))
+  claim 0.0 <= cubes <= 40_000.0, low - 1 <= first <= last <= high
+  claim F64(first) + 1.0 >= F64(cubes) - 0.09, F64(last) <= F64(cubes) + F64(length) + 0.09
+
+  prove high * @side <= @most * @side <= widest * @side
+  @cubes_are_close(start)
+  @cubes_are_close(run)
+  quotient_is_under(start + run, @side, high)
+  prove F64(start) / F64(@side) >= F64(low) - 1e-6
+  prove F64(start) / F64(@side) + F64(run) / F64(@side) <= F64(high) + 1e-5
+  prove F64(cubes) + F64(length) <= F64(high) + 0.03, F64(cubes) >= F64(low) - 0.02
+  ends_are_near(cubes, length, @error)
+  prove F64(first) > F64(low) - 1.5, F64(last) < F64(high) + 0.5
+}
+
+// No estimate is off the grid, so each has a square in the skyline.
+pub proof fn course_stays_over(gauge: Gauge, layout: Frame, from: Point, to: Point) {
+  require gauge.suits(layout), layout.contains(from), layout.contains(to)
+
+  spec way = Course(gauge, layout, from, to)
+  spec (side, extent) = (layout.side, layout.extent)
+  spec (width, depth) = ((extent.x + 17) / 16, (extent.y + 17) / 16)
+  claim way.stays_over(width, depth, 4), way.stays_over(width.ceil_div(4), depth.ceil_div(4), 6)
+  claim way.top_layer >> 4 < (extent.z + 17) / 16
+
+  spec trip = Trip {
+    side,
+    most: max(gauge.length, gauge.top_layer + 1),
+    error: gauge.error,
+    share: 1.0,
+  }
+
+  prove (max(extent.x, extent.y) + 2) * side
+    <= gauge.length * side
+    <= trip.most * side
+    <= widest * side
+
+  spec x = Leg { start: from.x + side, change: to.x - from.x, layer: 0 }
+  spec y = Leg { start: from.y + side, change: to.y - from.y, layer: 0 }
+  spec (forward, aside) = if way.is_along_x { (x, y) } else { (y, x) }
+  spec (ahead, across) = if way.is_along_x { (extent.x, extent.y) } else { (extent.y, extent.x) }
+  spec run = forward.change.abs()
+  cases way.is_along_x, forward.change < 0
+  if forward.change < 0 {
+    trip.lead_is_within(
+      gauge.length * side - forward.start,
+      run,
+      gauge.length - 1 - ahead,
+      gauge.length - 1,
+    )
+  } else {
+    trip.lead_is_within(forward.start, run, 1, ahead + 1)
+  }
+
+  trip.side_stays_under(way.side, aside, run, across)
+  prove every slab in way.first >> 4..=way.last >> 4 {
+    way.is_slab_over(width, depth, 4, slab)
+  } by {
+    way.side_is_under(gauge.error, across, i32(slab), 4)
+    unfold way.span_at(slab, 4)
+  }
+
+  prove every slab in way.first >> 6..=way.last >> 6 {
+    way.is_slab_over(width.ceil_div(4), depth.ceil_div(4), 6, slab)
+  } by {
+    way.side_is_under(gauge.error, across, i32(slab), 6)
+    unfold way.span_at(slab, 6)
+  }
+}

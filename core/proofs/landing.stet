@@ -170,7 +170,7 @@ spec fn Search.suits(self, blocked: Pyramid) -> Bool {
   @side > 0
     and 0 <= @lowest <= @highest < 16 * blocked.size.z
     and blocked.has_terrain()
-    and blocked.has_valid_records()
+    and blocked.is_whole()
     and every column: Column {
       if @is_clear(blocked, column) { @can_reach(@rank_of(column)) }
     }

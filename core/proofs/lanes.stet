@@ -205,3 +205,50 @@ pub proof fn Course.later_lanes_are_past(
   prove @is_lane(tiles, first, lane)
   cases first + (lane >> 1) == @along(cube) >> 4
 }
+
+spec fn Course.has_square(self, width: Int, depth: Int, position: Int, side: Int) -> Bool {
+  0 <= position < (if @is_along_x { width } else { depth })
+    and 0 <= side < (if @is_along_x { depth } else { width })
+}
+
+// Says whether the estimates for a slab are on a skyline with this many squares.
+spec fn Course.is_slab_over(self, width: Int, depth: Int, shift: Int, slab: Int) -> Bool {
+  (span, position) = (@span_at(slab, shift), @slab_position(slab, shift))
+  @has_square(width, depth, position, span.enters)
+    and @has_square(width, depth, position, span.leaves)
+}
+
+pub spec fn Course.stays_over(self, width: Int, depth: Int, shift: Int) -> Bool {
+  (first, last) = if shift == 4 { (@first >> 4, @last >> 4) } else { (@first >> 6, @last >> 6) }
+  0 < width <= 2048
+    and 0 < depth <= 2048
+    and @first <= @last
+    and every slab in first..=last { @is_slab_over(width, depth, shift, slab) }
+}
+
+proof fn Course.slab_is_over(self, width: Int, depth: Int, shift: Int, slab: i32) {
+  require shift == 4 or shift == 6,
+    @stays_over(width, depth, shift),
+    @first >> shift <= slab <= @last >> shift
+
+  spec (span, position) = (@span(slab, shift), @slab_position(slab, shift))
+  claim @has_square(width, depth, position, span.enters),
+    @has_square(width, depth, position, span.leaves)
+  claim 0 <= @index(width, position, span.enters) < width * depth,
+    0 <= @index(width, position, span.leaves) < width * depth
+
+  unfold @span_at(slab, shift)
+  prove @is_slab_over(width, depth, shift, slab)
+}
+
+// Says whether a lane's tile is on the skyline, and its nodes end under its sky or with the grid.
+pub spec fn Course.is_over(self, tiles: Tiles, lane: Int, sky: Skyline, depth: Int) -> Bool {
+  tile = @node_at(tiles, lane, 0)
+  floor = (sky.squares.get(tile.x + sky.width * tile.y) else 0) & 0xffff
+  0 <= lane < 16
+    and 0 <= tile.x < sky.width
+    and 0 <= tile.y < depth
+    and if has_bit(tiles.in_doubt, lane) {
+      0 <= tiles.bottoms[lane] and 0 <= tiles.tops[lane] <= max(floor - 1, @top_layer) >> 4
+    }
+}

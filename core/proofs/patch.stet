@@ -63,6 +63,19 @@ spec fn is_whole(words: [u64], at: Int) -> Bool {
     and brick.is_part(word_of(words, at + 1), word_of(words, at))
 }
 
+// Says whether a record is all there, and so is the one for its cause.
+spec fn is_linked(blocked: [u64], causes: [u64], id: Int) -> Bool {
+  link = word_of(blocked, 4 * id + 3)
+  is_whole(blocked, 4 * id) and (link == 0 or link <= 0xffff and is_whole(causes, 4 * link))
+}
+
+proof fn shifted_count_is_less(word: u64, bit: Int) {
+  require 0 <= bit < 64
+  claim (word <<% (63 - bit)).count_ones() <= word.count_ones()
+
+  ranks.shifted_count_is_rank(word, bit)
+}
+
 spec fn is_record(words: [u64], at: Int, node: Node) -> Bool {
   is_whole(words, at) and every bit in 0..64 { brick_of(words, at, bit) == node[bit] }
 }
@@ -114,8 +127,7 @@ spec fn is_pair(
 ) -> Bool {
   opaque
 
-  link = word_of(blocked, 4 * id + 3)
-  is_whole(blocked, 4 * id) and (link == 0 or is_whole(causes, 4 * link)) and every bit in 0..64 {
+  is_linked(blocked, causes, id) and every bit in 0..64 {
     (known, unknown) =
       (obstacles.brick_of(pair.obstacles, bit), unsurveyed.brick_of(pair.unsurveyed, bit))
     brick_of(blocked, 4 * id, bit) == known | unknown

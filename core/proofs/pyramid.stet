@@ -294,14 +294,6 @@ pub spec fn Pyramid.has_valid_records(self) -> Bool {
   }
 }
 
-pub proof fn Pyramid.record_is_valid(self, node: Cell, records: Patch) {
-  require @has_valid_records(), node.is_in(@size.cell()), @keeps_in(node, records)
-  claim records.is_valid(@id_at(node))
-
-  unfold @has_valid_records()
-  prove @is_valid_at(node)
-}
-
 pub proof fn Pyramid.empty_node_is_clear(self, cube: Cell) {
   require @id_at(cube.ancestor(2)) == patch.empty
   claim not @blocks(cube)
@@ -310,4 +302,96 @@ pub proof fn Pyramid.empty_node_is_clear(self, cube: Cell) {
   if @patches.get(@patch_index(cube.ancestor(2))) is some(records) {
     records.word_has_bricks(patch.empty)
   }
+}
+
+// Says whether each list is as long as the size calls for.
+pub spec fn Pyramid.has_shape(self) -> Bool {
+  opaque
+
+  grid.is_small(@size)
+    and @ids.size == @size.x * @size.y * @size.z
+    and @patch_counts == tower.patch_counts(@size)
+    and @sky.has_shape(@size.cell())
+    and @coarse_sky.has_shape(@size.cell())
+    and 1 <= @upper.size <= 17
+    and grid.are_levels(@upper, grid.size_for(@size))
+    and @upper[@upper.size - 1].size.cell() == Cell { x: 1, y: 1, z: 1 }
+}
+
+pub spec fn Pyramid.is_whole(self) -> Bool { @has_shape() and @has_valid_records() }
+
+pub spec fn Pyramid.has_node(self, node: Cell) -> Bool { @is_whole() and node.is_in(@size.cell()) }
+
+pub spec fn Pyramid.last_cube(self) -> Cell {
+  Cell { x: 16 * @size.x - 1, y: 16 * @size.y - 1, z: 16 * @size.z - 1 }
+}
+
+pub spec fn Pyramid.has_word(self, level: Int, at: Cell) -> Bool {
+  last = @last_cube().ancestor(level + 1)
+  @is_whole()
+    and 0 <= level < @level_count()
+    and 0 <= at.x <= last.x
+    and 0 <= at.y <= last.y
+    and 0 <= at.z <= last.z
+}
+
+proof fn Pyramid.node_is_stored(self, node: Cell) {
+  require @has_node(node)
+
+  spec (row, tower) = (node.y + @size.y * node.z, (node.x >> 4) + @patch_counts.x * (node.y >> 4))
+  claim 0 <= @size.y * node.z <= row <= @size.x * row <= node.x + @size.x * row < @ids.size
+  claim 0 <= @patch_counts.x * (node.y >> 4) <= tower <= @patch_counts.z * tower, @is_valid_at(node)
+  claim 0 <= @sky.width * node.y <= node.x + @sky.width * node.y < @sky.squares.size
+
+  unfold @has_shape()
+  unfold @has_valid_records()
+  grid.index_is_in_range(node, @size.cell())
+  xyz.pairs_differ(node.x, node.y, 0, @size.y, @size.x)
+}
+
+proof fn Pyramid.level_has_size(self, level: Int) {
+  require @has_shape(), 2 <= level < @level_count()
+
+  spec (words, last) = (@upper[level - 2], @last_cube().ancestor(level + 1))
+  claim words.is_whole(), words.size.cell() == Cell { x: last.x + 1, y: last.y + 1, z: last.z + 1 }
+
+  unfold @has_shape()
+  spec size = grid.size_for(@size)
+  spec corner = Cell { x: size.x - 1, y: size.y - 1, z: size.z - 1 }
+  prove corner == @last_cube().ancestor(3)
+  prove @last_cube().ancestor(3).ancestor(level - 2) == last
+}
+
+proof fn Pyramid.word_is_stored(self, level: Int, at: Cell) {
+  require @has_word(level, at), level >= 2
+
+  spec words = @upper[level - 2]
+  spec row = at.y + words.size.y * at.z
+  claim 0
+    <= words.size.y * at.z
+    <= row
+    <= words.size.x * row
+    <= at.x + words.size.x * row
+    < words.bricks.size
+
+  @level_has_size(level)
+  grid.index_is_in_range(at, words.size.cell())
+}
+
+pub proof fn Pyramid.top_holds_all(self) {
+  require @has_shape()
+  claim 3 <= @level_count() <= 19,
+    @last_cube().ancestor(@level_count()) == Cell { x: 0, y: 0, z: 0 }
+
+  unfold @has_shape()
+  @level_has_size(@level_count() - 1)
+}
+
+pub proof fn Pyramid.skies_have_shape(self) {
+  require @has_shape()
+  claim grid.is_small(@size), @sky.has_shape(@size.cell()), @sky.squares.size / @size.x == @size.y
+  claim @coarse_sky.has_shape(@size.cell()),
+    @coarse_sky.count / @coarse_sky.width == @size.y.ceil_div(4)
+
+  unfold @has_shape()
 }

@@ -117,3 +117,75 @@ proof fn Segment.overlap_is_bounds_mask(self, level: Int, node: Xyz, region: Reg
     brick.place_has_coordinates(cube)
   }
 }
+
+pub spec fn Fraction.is_in_range(self) -> Bool {
+  @part.abs() <= 4 * max_coordinate and 0 < @whole <= 2 * max_coordinate
+}
+
+proof fn product_is_small(part: Int, whole: Int) {
+  require part.abs() <= 4 * max_coordinate, 0 < whole <= 2 * max_coordinate
+  claim (part * whole).abs() <= 8 * max_coordinate * max_coordinate
+}
+
+proof fn ends_are_in_range(layout: Frame, a: Int, b: Int, count: Int) {
+  require count >= 1, count * layout.side <= max_coordinate
+
+  spec (first, last) = (layout.first_touched(a, b), layout.last_touched(a, b, count))
+  claim last <= count + 1 <= max_coordinate / layout.side + 1
+  claim if 0 <= a < count * layout.side { first <= last }
+}
+
+proof fn Segment.cube_is_near(self, cube: Xyz) {
+  require @is_in_range(), @bounds.has(cube.cell())
+  claim 0 <= cube.x * @side <= 2 * max_coordinate,
+    0 <= cube.y * @side <= 2 * max_coordinate,
+    0 <= cube.z * @side <= 2 * max_coordinate
+}
+
+// The lowest level that holds the bounds has children that are no longer than they are.
+pub proof fn Segment.top_can_split(self, level: Int) {
+  spec high = @bounds.high.cell()
+
+  require @is_in_range(), not @bounds.is_empty(), 0 <= level <= 31
+  require level == 0 or @bounds.low.cell().ancestor(level) != high.ancestor(level)
+
+  claim @can_split(level), level == 0 or 1 << (2 * level) <= max(high.x, max(high.y, high.z))
+
+  spec most = max(high.x, max(high.y, high.z))
+  if level > 0 {
+    prove 4 <= 1 << (2 * level) <= most
+    prove most * @side <= max_coordinate + @side, 3 * @side <= max_coordinate
+    prove level <= 14
+    prove @side << (2 * level) <= most * @side
+  }
+}
+
+pub proof fn Segment.parent_is_spanned(self, level: Int, child: Cell) {
+  require 0 <= level <= 30, @bounds.spans(level, child)
+  claim @bounds.spans(level + 1, child.parent())
+
+  @bounds.low.cell().parent_is_next_ancestor(level)
+  @bounds.high.cell().parent_is_next_ancestor(level)
+}
+
+proof fn corner_is_near(node: Int, high: Int, side: CubeSide, level: Int) {
+  require 0 <= level <= 14, 0 <= node <= high >> (2 * level + 2), high <= max_coordinate / side + 1
+  claim node <= max_coordinate, 0 <= 4 * (side << (2 * level)) * node <= 2 * max_coordinate
+
+  prove node << (2 * level + 2) <= high
+  prove 4 * (side << (2 * level)) * node == side * (node << (2 * level + 2))
+  prove side * high <= 2 * max_coordinate
+}
+
+pub proof fn Segment.node_is_near(self, level: Int, node: Xyz) {
+  require @is_in_range(), 0 <= level <= 14, @bounds.spans(level + 1, node.cell())
+
+  spec side = @side << (2 * level)
+  claim 0 <= node.x <= max_coordinate, 0 <= 4 * side * node.x <= 2 * max_coordinate
+  claim 0 <= node.y <= max_coordinate, 0 <= 4 * side * node.y <= 2 * max_coordinate
+  claim 0 <= node.z <= max_coordinate, 0 <= 4 * side * node.z <= 2 * max_coordinate
+
+  corner_is_near(node.x, @bounds.high.x, @side, level)
+  corner_is_near(node.y, @bounds.high.y, @side, level)
+  corner_is_near(node.z, @bounds.high.z, @side, level)
+}

@@ -131,3 +131,10 @@ proof fn lane_has_first(
     }
   }
 }
+
+// Says whether the pyramid has the nodes of a lane.
+spec fn is_stored(blocked: Pyramid, way: Course, tiles: Tiles, lane: Int) -> Bool {
+  0 <= lane < 16
+    and tiles.bottoms[lane] >= 0
+    and blocked.has_node(way.node_at(tiles, lane, tiles.tops[lane]))
+}

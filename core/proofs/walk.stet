@@ -322,3 +322,31 @@ proof fn few_layers(last: Cell) {
 
   claim last.x + last.y + last.z == count - 1
 }
+
+spec fn is_subset(children: Brick, others: Brick) -> Bool {
+  every bit in 0..64 {
+    if has(children, bit) { has(others, bit) }
+  }
+}
+
+proof fn level_is_stored(blocked: Pyramid, high: Cell, level: Int) {
+  require blocked.has_node(high.ancestor(2)),
+    0 <= level <= 14,
+    level == 0 or 1 << (2 * level) <= max(high.x, max(high.y, high.z))
+  claim level < blocked.level_count()
+
+  blocked.top_holds_all()
+  high.ancestors_keep_order(blocked.last_cube(), blocked.level_count())
+  prove high.ancestor(blocked.level_count()) == Cell { x: 0, y: 0, z: 0 }
+  prove max(high.x, max(high.y, high.z)) < 1 << (2 * blocked.level_count())
+}
+
+proof fn layers_are_two_at_most(path: Segment) {
+  require path.is_tight(), not path.bounds.is_empty()
+
+  spec last = layer_of(path, path.bounds.high.cell())
+  claim last.is_in(Cell { x: 2, y: 2, z: 2 })
+
+  prove path.flight().reaches(path.bounds.low.cell()),
+    path.flight().reaches(path.bounds.high.cell())
+}
