@@ -358,6 +358,7 @@ pub fn Airspace.nearest_landing(
   }
 
   claim terminates
+  claim never panics
 
   @nearest_landing_where(from, down_to, reach, _ => true)
 }

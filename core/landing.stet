@@ -89,7 +89,11 @@ pub simd fn nearest(
   }
 
   spec limit = best
-  proof search.is_descent(blocked, descent, limit)
+  proof {
+    unfold can_search(blocked, layout)
+    search.is_descent(blocked, descent, limit)
+  }
+
   var queue = Queue {}
   tiles = Rings { home, size: blocked.size, width: 16 }
   for ring in 0..=min(near_rings, last_ring(home, tiles.size)) {
@@ -97,6 +101,7 @@ pub simd fn nearest(
       search.improves(blocked, best, limit, accept),
       search.has_tried(blocked, tiles, ring, best, accept)
 
+    proof if ring > 0 { search.span_is_short(blocked, tiles.gap(ring, position)) }
     if ring > 0 and to_map + square(tiles.gap_to(ring, position) * side) > best.distance {
       proof {
         search.ring_is_far(blocked, layout, tiles, ring, position, center)
@@ -117,6 +122,7 @@ pub simd fn nearest(
       search.has_tried(blocked, blocks, ring, best, accept)
     invariant search.has_tried(blocked, tiles, near_rings + 1, best, accept)
 
+    proof if ring > 0 { search.span_is_short(blocked, blocks.gap(ring, position)) }
     if ring > 0 and to_map + square(blocks.gap_to(ring, position) * side) > best.distance {
       proof search.ring_is_far(blocked, layout, blocks, ring, position, center)
       break
@@ -133,7 +139,9 @@ pub simd fn nearest(
 const near_rings = 2
 
 inline fn square(n: Int) -> Int {
-  claim result == squared(n)
+  proved require n.abs() <= past_every_point
+  claim result == squared(n), 0 <= result <= past_every_point * past_every_point
+  claim never panics
 
   proof unfold squared(n)
   n * n
@@ -145,8 +153,9 @@ inline fn last_ring(home: Xyz, size: Xyz) -> Int {
 
 // Returns how many whole cubes there are between one in the home square and the nearest of a ring.
 inline fn Rings.gap_to(self, ring: Int, cube: Xyz) -> Int {
-  proved require @width == 16 or @width == 64
-  claim result == @gap(ring, cube)
+  proved require @width == 16 or @width == 64, 0 < ring <= max_coordinate
+  claim result == @gap(ring, cube), 0 <= result <= @width * ring
+  claim never panics
 
   last = @width - 1
   @width * (ring - 1) + min(min(cube.x & last, ~cube.x & last), min(cube.y & last, ~cube.y & last))
@@ -154,7 +163,8 @@ inline fn Rings.gap_to(self, ring: Int, cube: Xyz) -> Int {
 
 // Returns the least squared distance to the middle of a column, in a square that's some cubes wide.
 inline fn Search.distance_to(self, x: Int, y: Int, width: Int) -> Int {
-  proved require width == 16 or width == 64, @side > 0
+  proved require width == 16 or width == 64, @has_corner(width * x, width * y)
+  claim never panics
   claim every column: Column {
     if column.is_under(x, y, width) { result <= @rank_of(column).distance }
   } by {
@@ -188,7 +198,10 @@ inline fn Search.offer(
   accept: fn(Point) -> Bool,
 ) {
   proved require 0 <= x < blocked.size.x, 0 <= y < blocked.size.y
-  proved require @suits(blocked), @are_tiles(blocked, queue.tiles, queue.count)
+  proved require @suits(blocked),
+    @are_tiles(blocked, queue.tiles, queue.count),
+    0 <= queue.count < 8,
+    best.distance >= 0
   spec start = Progress { queue: old queue, best: old best }
   claim @follows(blocked, Progress { queue, best }, start, accept)
   claim every column: Column {
@@ -198,6 +211,7 @@ inline fn Search.offer(
   }
 
   proof @ground_is_right(blocked, x, y)
+  proof @corner_is_near(blocked, 16 * x, 16 * y)
   distance = @distance_to(x, y, 16)
   if distance > best.distance or blocked.ground_at(x, y).blocks_all(@lowest, @highest) { return }
 
@@ -219,7 +233,10 @@ inline fn Search.offer_square(
   accept: fn(Point) -> Bool,
 ) {
   proved require rings.cover(blocked), 0 <= at.x < rings.size.x, 0 <= at.y < rings.size.y
-  proved require @suits(blocked), @are_tiles(blocked, queue.tiles, queue.count)
+  proved require @suits(blocked),
+    @are_tiles(blocked, queue.tiles, queue.count),
+    0 <= queue.count < 8,
+    best.distance >= 0
   spec start = Progress { queue: old queue, best: old best }
   claim @follows(blocked, Progress { queue, best }, start, accept)
   claim every column: Column {
@@ -232,7 +249,11 @@ inline fn Search.offer_square(
     return @offer(blocked, at.x, at.y, edit queue, edit best, accept)
   }
 
-  proof @ground_is_right(blocked, at.x, at.y)
+  proof {
+    @ground_is_right(blocked, at.x, at.y)
+    @corner_is_near(blocked, 64 * at.x, 64 * at.y)
+  }
+
   if blocked.coarse_ground_at(at.x, at.y).blocks_all(@lowest, @highest) { return }
   if @distance_to(at.x, at.y, 64) > best.distance { return }
   for y in 4 * at.y..min(4 * at.y + 4, blocked.size.y) {
@@ -260,7 +281,12 @@ inline fn Search.try_ring(
   edit best: Spot,
   accept: fn(Point) -> Bool,
 ) {
-  proved require @suits(blocked), rings.cover(blocked), ring >= 0, queue.count == 0
+  proved require @suits(blocked),
+    rings.cover(blocked),
+    0 <= ring <= max_coordinate,
+    queue.count == 0,
+    best.distance >= 0
+  proved require rings.home.cell().is_in(rings.size.cell())
   claim queue.count == 0, @improves(blocked, best, old best, accept)
   claim every column: Column {
     if @is_due(blocked, rings, column) and rings.ring_of(column) == ring {
@@ -269,6 +295,7 @@ inline fn Search.try_ring(
   }
 
   spec start = Progress { queue, best }
+  proof @corner_is_near(blocked, 0, 0)
   (home, size) = (rings.home, rings.size)
   for _side, y in [home.y - ring, home.y + ring][..if ring == 0 { 1 } else { 2 }] {
     invariant @follows(blocked, Progress { queue, best }, start, accept),
@@ -312,7 +339,10 @@ simd fn Search.try_tiles(
   edit best: Spot,
   accept: fn(Point) -> Bool,
 ) {
-  proved require @suits(blocked), @are_tiles(blocked, queue.tiles, queue.count)
+  proved require @suits(blocked),
+    @are_tiles(blocked, queue.tiles, queue.count),
+    0 <= queue.count <= 8,
+    best.distance >= 0
   spec start = Progress { queue: old queue, best: old best }
   claim @follows(blocked, Progress { queue, best }, start, accept)
   claim queue.count == 0
@@ -359,13 +389,17 @@ inline fn Search.try_tile(
   best: Spot,
   accept: fn(Point) -> Bool,
 ) -> Spot {
-  proved require @suits(blocked), @is_tile(blocked, tile)
+  proved require @suits(blocked), @is_tile(blocked, tile), best.distance >= 0
   claim @improves(blocked, result, best, accept)
   claim every column: Column {
     if column.is_in(tile.x, tile.y) { @is_beaten(blocked, column, result, accept) }
   }
 
-  proof unfold @suits(blocked)
+  proof {
+    unfold @suits(blocked)
+    @corner_is_near(blocked, 16 * tile.x, 16 * tile.y)
+  }
+
   columns = clear_columns(blocked, tile.x, tile.y, @lowest, @highest)
   first_x = @corner.x + 16 * tile.x * @side
   first_y = @corner.y + 16 * tile.y * @side
@@ -397,7 +431,7 @@ inline fn Search.best_of(
   best: Spot,
   accept: fn(Point) -> Bool,
 ) -> Spot {
-  proved require @side > 0, @can_reach_all(columns, first_x, first_y)
+  proved require @can_reach_all(columns, first_x, first_y), best.distance >= 0
   claim @is_best_of(result, best, columns, first_x, first_y, accept)
 
   (place, spot) = nearest_of(columns, first_x, first_y, @side) else return best
@@ -423,7 +457,7 @@ simd fn Search.try_columns(
   so_far: Spot,
   accept: fn(Point) -> Bool,
 ) -> Spot {
-  proved require @can_reach_all(columns, first_x, first_y)
+  proved require @can_reach_all(columns, first_x, first_y), so_far.distance >= 0
   claim @is_best_of(result, so_far, columns, first_x, first_y, accept)
 
   // Columns past the largest coordinate are outside the map, so they're never offered.
@@ -480,6 +514,8 @@ simd fn Search.try_columns(
 // Returns the columns of four rows that are within a squared distance.
 inline fn Search.within(self, distance: Int, xs: [Coordinate; 16], ys: [Coordinate]) -> u64 {
   require ys.size == 4
+  proved require distance >= 0
+  claim never panics
   claim every bit in 0..64 {
     if squared(xs[bit % 16] - @from.x) + squared(ys[bit / 16] - @from.y) <= distance {
       has(result, bit)
@@ -565,7 +601,8 @@ inline fn first_accepted(
 
 // Returns the best of a tile's columns, with its place in the set.
 inline fn nearest_of(columns: Columns, first_x: Int, first_y: Int, side: Int) -> (Int, Spot)? {
-  proved require side > 0,
+  proved require first_x.abs() <= past_every_point, first_y.abs() <= past_every_point
+  proved require 0 < side <= max_coordinate,
     every place in 0..256 {
       if has_place(columns, place) { rank_at(first_x, first_y, side, place).is_near() }
     }
@@ -576,6 +613,8 @@ inline fn nearest_of(columns: Columns, first_x: Int, first_y: Int, side: Int) ->
   } else {
     every place in 0..256 { not has_place(columns, place) }
   }
+
+  claim never panics
 
   if columns[0] | columns[1] | columns[2] | columns[3] == 0 { return none }
 
@@ -604,6 +643,8 @@ inline fn nearest_of(columns: Columns, first_x: Int, first_y: Int, side: Int) ->
     proof row_has_places(columns, y, row)
     if row == 0 { continue }
     x = nearest_in_row(row, before, first_x, side)
+    prove has_place(columns, x + 16 * y)
+    proof place_has_rank(first_x, first_y, side, x + 16 * y)
     distance = square(first_x + x * side) + square(first_y + y * side)
     prove distance == rank_at(first_x, first_y, side, x + 16 * y).distance by {
       unfold rank_at(first_x, first_y, side, x + 16 * y)
@@ -620,7 +661,6 @@ inline fn nearest_of(columns: Columns, first_x: Int, first_y: Int, side: Int) ->
       nearer_is_better(first_x, first_y, side, y, x, other - 16 * y)
     }
 
-    prove has_place(columns, x + 16 * y)
     proof if least != Int.max_value() { rows_keep_order(first_x, first_y, side, place, x + 16 * y) }
     place = if distance < least { x + 16 * y } else { place }
     least = min(least, distance)
@@ -639,7 +679,11 @@ inline fn nearest_of(columns: Columns, first_x: Int, first_y: Int, side: Int) ->
 
 // The best of a row is the last one before the drone or the first one after.
 inline fn nearest_in_row(row: u64, before: u64, first_x: Int, side: Int) -> Int {
-  proved require 0 < row < 1 << 16, side > 0, is_split(before, first_x, side, 16)
+  proved require 0 < row < 1 << 16,
+    0 < side <= max_coordinate,
+    first_x.abs() <= past_every_point,
+    is_split(before, first_x, side, 16)
+  claim never panics
   claim 0 <= result < 16, has(row, result)
   claim every other in 0..16 {
     (own, theirs) = (offset(first_x, result, side).abs(), offset(first_x, other, side).abs())
@@ -678,8 +722,13 @@ inline fn clear_columns(blocked: Pyramid, x: Int, y: Int, lowest: Int, highest: 
   spec stretch = Stretch { x, y, lowest, highest }
   proved require stretch.is_in(blocked), blocked.has_terrain()
   claim stretch.is_exact(blocked, result)
+  claim never panics
 
-  proof stretch.is_told(blocked)
+  proof {
+    stretch.is_told(blocked)
+    blocked.node_is_stored(stretch.node_at(0))
+  }
+
   prove every bit in 0..64 { has(u64.max_value(), bit) } by bits
   ground = blocked.ground_at(x, y)
   sky = blocked.sky.at(x, y)
@@ -698,7 +747,9 @@ simd fn clear_in_bricks(blocked: Pyramid, x: Int, y: Int, lowest: Int, highest: 
   spec stretch = Stretch { x, y, lowest, highest }
   proved require stretch.is_in(blocked)
   claim stretch.is_exact(blocked, result)
+  claim never panics
 
+  proof blocked.skies_have_shape()
   var held: Storey = [0; 16], filled_stacks: u64 = 0
   proof stretch.starts_blank(blocked)
   for z in (lowest >> 4)..=(highest >> 4) { blocked.prefetch(Xyz { x, y, z }) }

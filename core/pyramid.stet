@@ -276,24 +276,37 @@ pub inline fn Pyramid.prefetch(self, node: Xyz) {
 }
 
 pub inline fn Pyramid.ground_at(self, x: Int, y: Int) -> Ground {
+  proved require @has_node(Cell { x, y, z: 0 }), @has_terrain()
   claim result == @ground_of(x, y)
+  claim never panics
 
+  proof @tile_is_stored(x, y)
   @grounds[x + @size.x * y]
 }
 
 pub inline fn Pyramid.coarse_ground_at(self, x: Int, y: Int) -> Ground {
+  proved require @has_node(Cell { x: 4 * x, y: 4 * y, z: 0 }), @has_terrain()
   claim result == @coarse_ground_of(x, y)
+  claim never panics
 
+  proof @tile_is_stored(4 * x, 4 * y)
   @coarse_grounds[x + @coarse_sky.width * y]
 }
 
 pub inline fn Pyramid.relief_at(self, x: Int, y: Int) -> read Relief {
+  proved require @has_node(Cell { x, y, z: 0 }), @has_terrain()
   claim result == @relief_of(x, y)
+  claim never panics
 
+  proof @tile_is_stored(x, y)
   @reliefs[(x >> 4) + @patch_counts.x * (y >> 4)][@ground_at(x, y).relief]
 }
 
 pub inline fn Pyramid.prefetch_relief(self, x: Int, y: Int) {
+  proved require @has_node(Cell { x, y, z: 0 }), @has_terrain()
+  claim never panics
+
+  proof @tile_is_stored(x, y)
   @reliefs[(x >> 4) + @patch_counts.x * (y >> 4)].prefetch(@ground_at(x, y).relief)
 }
 

@@ -51,6 +51,7 @@ pub fn coarser(width: Size, grounds: [Ground]) -> List<Ground> {
 // Returns the columns whose top is at most this far above the base.
 pub inline fn up_to(relief: Relief, rise: Int) -> Columns {
   require 0 <= rise < most_relief
+  claim never panics
   claim every word in 0..4 {
     every bit in 0..64 {
       has(result[word], bit) == (count_in(relief, word, bit) <= rise)
@@ -71,6 +72,7 @@ pub inline fn up_to(relief: Relief, rise: Int) -> Columns {
 // Returns the columns that are in one layer of a slice of bricks.
 pub inline fn columns_in(bricks: Storey, layer: Int) -> Columns {
   proved require 0 <= layer < 4
+  claim never panics
   claim every k in 0..16 {
     every square in 0..16 {
       has_square(result, k, square) == has(bricks[k], 16 * layer + square)

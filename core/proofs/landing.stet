@@ -37,7 +37,10 @@ spec fn has_place(columns: Columns, place: Int) -> Bool {
   0 <= place < 256 and has(columns[place / 64], place % 64)
 }
 
-spec fn Rank.is_near(self) -> Bool { 0 <= @distance <= 8 * max_coordinate * max_coordinate }
+spec fn Rank.is_near(self) -> Bool {
+  0 <= @distance <= 8 * max_coordinate * max_coordinate
+    and max(@x.abs(), @y.abs()) <= 2 * max_coordinate
+}
 
 proof fn squares_keep_order(a: Int, b: Int) {
   claim squared(a) >= 0, (squared(a) <= squared(b)) == (a.abs() <= b.abs())
@@ -167,7 +170,8 @@ spec fn Search.is_open(self, blocked: Pyramid, column: Column, accept: fn(Point)
 spec fn Search.suits(self, blocked: Pyramid) -> Bool {
   opaque
 
-  @side > 0
+  @has_corner(16 * blocked.size.x - 16, 16 * blocked.size.y - 16)
+    and @home.cell().is_in(blocked.size.cell())
     and 0 <= @lowest <= @highest < 16 * blocked.size.z
     and blocked.has_terrain()
     and blocked.is_whole()
@@ -236,6 +240,7 @@ spec fn Search.follows(
   accept: fn(Point) -> Bool,
 ) -> Bool {
   @improves(blocked, now.best, was.best, accept)
+    and 0 <= now.queue.count < 8
     and @are_tiles(blocked, now.queue.tiles, now.queue.count)
     and every column: Column {
       if @is_settled(blocked, column, was, accept) { @is_settled(blocked, column, now, accept) }
@@ -435,9 +440,12 @@ proof fn rest_are_left(had: [Tile], tiles: [Tile], next: Int, left: Int) {
 }
 
 spec fn Search.can_reach_all(self, columns: Columns, first_x: Int, first_y: Int) -> Bool {
-  every place in 0..256 {
-    if has_place(columns, place) { @can_reach(rank_at(first_x, first_y, @side, place)) }
-  }
+  0 < @side <= max_coordinate
+    and is_in_reach(@from.x + first_x)
+    and is_in_reach(@from.y + first_y)
+    and every place in 0..256 {
+      if has_place(columns, place) { @can_reach(rank_at(first_x, first_y, @side, place)) }
+    }
 }
 
 spec fn Search.is_one_of(
@@ -679,7 +687,9 @@ proof fn Search.column_has_middle(self, layout: Frame, column: Column) {
 }
 
 proof fn Search.is_descent(self, blocked: Pyramid, descent: Descent, limit: Spot) {
-  require @is_for(descent, limit), can_search(blocked, descent.layout)
+  require @is_for(descent, limit),
+    can_search(blocked, descent.layout),
+    @home.cell().is_in(blocked.size.cell())
   claim @suits(blocked), @is_in_map(blocked, descent.layout)
 
   prove every column: Column {
@@ -693,7 +703,14 @@ proof fn Search.is_descent(self, blocked: Pyramid, descent: Descent, limit: Spot
   }
 
   unfold can_search(blocked, descent.layout)
+  last_tile_is_near(descent.layout.extent.x, 16 * blocked.size.x - 16, @side)
+  last_tile_is_near(descent.layout.extent.y, 16 * blocked.size.y - 16, @side)
   unfold @suits(blocked)
+}
+
+proof fn last_tile_is_near(count: Int, corner: Int, side: Int) {
+  require side >= 2, 0 <= corner <= count + 1, count * side <= max_coordinate
+  claim corner <= max_coordinate, 0 <= corner * side <= max_coordinate + side
 }
 
 spec fn Rings.gap(self, ring: Int, cube: Xyz) -> Int {
@@ -824,4 +841,36 @@ proof fn Search.best_is_nearest(
     @column_has_middle(descent.layout, column)
     unfold descent.ends_at(blocked, Point { x: @from.x + best.x, y: @from.y + best.y, z: @down_to })
   }
+}
+
+// Says whether a coordinate is in the largest map or its shell.
+spec fn is_in_reach(n: Int) -> Bool { -max_coordinate <= n <= 2 * max_coordinate }
+
+// Says whether the columns from the grid's corner to this one are near enough that nothing
+// overflows.
+spec fn Search.has_corner(self, x: Int, y: Int) -> Bool {
+  0 < @side <= max_coordinate
+    and @from.x + @corner.x == @side / 2 - @side
+    and @from.y + @corner.y == @side / 2 - @side
+    and 0 <= x <= max_coordinate
+    and 0 <= y <= max_coordinate
+    and 0 <= x * @side <= max_coordinate + @side
+    and 0 <= y * @side <= max_coordinate + @side
+}
+
+proof fn Search.corner_is_near(self, blocked: Pyramid, x: Int, y: Int) {
+  require @suits(blocked), 0 <= x <= 16 * blocked.size.x - 16, 0 <= y <= 16 * blocked.size.y - 16
+  claim @has_corner(x, y),
+    max(blocked.size.x, blocked.size.y) <= max_coordinate,
+    @home.cell().is_in(blocked.size.cell())
+  claim blocked.is_whole(), blocked.has_terrain()
+
+  unfold @suits(blocked)
+}
+
+proof fn Search.span_is_short(self, blocked: Pyramid, cubes: Int) {
+  require @suits(blocked), 0 <= cubes <= 16 * max(blocked.size.x, blocked.size.y) - 16
+  claim 0 <= cubes * @side <= 2 * max_coordinate
+
+  unfold @suits(blocked)
 }

@@ -335,7 +335,7 @@ pub spec fn Pyramid.has_word(self, level: Int, at: Cell) -> Bool {
     and 0 <= at.z <= last.z
 }
 
-proof fn Pyramid.node_is_stored(self, node: Cell) {
+pub proof fn Pyramid.node_is_stored(self, node: Cell) {
   require @has_node(node)
 
   spec (row, tower) = (node.y + @size.y * node.z, (node.x >> 4) + @patch_counts.x * (node.y >> 4))
@@ -394,4 +394,16 @@ pub proof fn Pyramid.skies_have_shape(self) {
     @coarse_sky.count / @coarse_sky.width == @size.y.ceil_div(4)
 
   unfold @has_shape()
+}
+
+proof fn Pyramid.tile_is_stored(self, x: Int, y: Int) {
+  require @has_node(Cell { x, y, z: 0 }), @has_terrain()
+  claim @ground_of(x, y) is not none,
+    @coarse_ground_of(x >> 2, y >> 2) is not none,
+    @relief_of(x, y) is not none
+  claim @patch_counts.x >= 0
+
+  unfold @has_terrain()
+  unfold @has_shape()
+  prove @tells(Shaft { x: 16 * x, y: 16 * y, lowest: 0, highest: 0 })
 }
