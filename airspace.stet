@@ -372,9 +372,12 @@ pub fn Airspace.nearest_landing_where(
   reach: Distance,
   accept: fn(Point) -> Bool,
 ) -> Point? {
-  claim if result is some(found) { @is_landing(from, down_to, reach, found) and accept(found) }
+  claim if result is some(found) {
+    @is_landing(from, down_to, reach, found) and landing.is_accepted(found, accept)
+  }
+
   claim every spot: Point {
-    if @is_landing(from, down_to, reach, spot) and accept(spot) {
+    if @is_landing(from, down_to, reach, spot) and landing.is_accepted(spot, accept) {
       result is some(found) and not is_better(from, spot, found)
     }
   }

@@ -61,9 +61,9 @@ pub simd fn nearest(
 ) -> Point? {
   proved require can_search(blocked, layout), reach >= 0
   spec descent = Descent { layout, from, down_to, reach }
-  claim if result is some(spot) { descent.ends_at(blocked, spot) and accept(spot) }
+  claim if result is some(spot) { descent.ends_at(blocked, spot) and is_accepted(spot, accept) }
   claim every spot: Point {
-    if descent.ends_at(blocked, spot) and accept(spot) {
+    if descent.ends_at(blocked, spot) and is_accepted(spot, accept) {
       result is some(found) and not is_nearer(from, spot, found)
     }
   }
@@ -565,14 +565,14 @@ inline fn first_accepted(
   claim if result is some(bit) {
     has(old columns, bit)
       and columns < old columns
-      and accept(Point { x: xs[bit % 16], y: ys[bit / 16], z })
+      and is_accepted(Point { x: xs[bit % 16], y: ys[bit / 16], z }, accept)
   } else {
     columns == 0
   }
 
   claim every bit in 0..64 {
     if has(old columns, bit) and not has(columns, bit) and result != bit {
-      not accept(Point { x: xs[bit % 16], y: ys[bit / 16], z })
+      not is_accepted(Point { x: xs[bit % 16], y: ys[bit / 16], z }, accept)
     }
   }
 
@@ -580,7 +580,7 @@ inline fn first_accepted(
     invariant columns <= old columns, brick.is_part(columns, old columns)
     invariant every bit in 0..64 {
       if has(old columns, bit) and not has(columns, bit) {
-        not accept(Point { x: xs[bit % 16], y: ys[bit / 16], z })
+        not is_accepted(Point { x: xs[bit % 16], y: ys[bit / 16], z }, accept)
       }
     }
 

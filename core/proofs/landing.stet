@@ -154,8 +154,14 @@ spec fn Search.can_reach(self, rank: Rank) -> Bool {
   is_coordinate(@from.x + rank.x) and is_coordinate(@from.y + rank.y) and rank.is_near()
 }
 
+// A caller's function may panic on a point that the search never offers it.
+pub spec fn is_accepted(spot: Point, accept: fn(Point) -> Bool) -> Bool {
+  not (if accept(spot) returns is_taken { not is_taken })
+}
+
 spec fn Search.accepts(self, rank: Rank, accept: fn(Point) -> Bool) -> Bool {
-  @can_reach(rank) and accept(Point { x: @from.x + rank.x, y: @from.y + rank.y, z: @down_to })
+  @can_reach(rank)
+    and is_accepted(Point { x: @from.x + rank.x, y: @from.y + rank.y, z: @down_to }, accept)
 }
 
 spec fn Search.is_clear(self, blocked: Pyramid, column: Column) -> Bool {
@@ -812,7 +818,7 @@ proof fn Search.best_is_nearest(
   }
 
   claim every spot: Point {
-    if is_done and descent.ends_at(blocked, spot) and accept(spot) {
+    if is_done and descent.ends_at(blocked, spot) and is_accepted(spot, accept) {
       best != limit and not rank_of(spot.x - @from.x, spot.y - @from.y).beats(best.rank())
     }
   } by {
