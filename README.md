@@ -69,17 +69,21 @@ bench/main.stet times single kinds of call on a simpler town. There a search of 
 - **`nearest_landing_where` may ask about every clear column in reach,** if it accepts none.
 
 ## What's proved and what's tested
-These are proved for every input, about one word at a time:
-- The mask for a line has every cube that the line touches, even at a corner. It's exactly the cubes whose outline the line crosses when seen along all three axes, and its products never overflow. That's given the line's offset from the word's corner, whose range is checked on every call.
-- The mask for a box has exactly the cubes in the box. Marking a large box joins the masks for its three axes by other code, which is only tested.
-- A shift moves each cube that stays in its brick by exactly its distance, and nothing wraps around.
-- Of a word's cubes, the one that's picked first is one of them, and no other is as early on every axis.
-- Flattening a brick marks exactly the columns that hold something. A landing search only does that where the heights of columns can't answer.
+The claims are on the calls in airspace.stet, and the longer arguments are in core/proofs/. These are proved for every map, margin and point, through all the shortcuts: the shared nodes, the packed records, the parent words, the band of open sky, the estimates in floats and the heights of columns.
 
-It's also proved that recording a surveyed box leaves the occupied cubes as they were, and that the recursive walks down through the levels end.
+- **Marking.** A new survey is all unsurveyed. Each mark changes just the cubes of the map that are in its box, or that its wire touches. Recording a surveyed box never erases an obstacle, and everything outside the map stays unsurveyed.
+- **Growing.** A cube of the map is an obstacle just if an occupied cube is within the margin on all three axes. Otherwise it's unsurveyed just if an unsurveyed cube is, and that includes the space outside the map. Otherwise it's clear. `blocked_by` gives those answers.
+- **Segments.** `is_clear` is true just if the segment touches no blocked cube, even at a corner. Otherwise `first_obstruction` reports a blocked cube that it touches, with its cause and where it first does, and no blocked cube is touched sooner.
+- **Landings.** The point that's returned is in the middle of a column that's in reach, and clear between the two heights. No such column is nearer, a tie goes to the lowest y and then x, and none is returned only if there is none. `nearest_landing_where` does the same among the points that `accept` allows.
+- **A query always answers.** `is_clear`, `first_obstruction` and `nearest_landing` always end, and they and an `Airspace`'s `blocked_by` never panic. The one exception is running out of stack, in a recursion that the first two take at most 15 calls deep. `stet add` still counts their guards and loops, since it doesn't use the claims.
 
-Joining words into a map is only tested, and so are the package's promises as a whole: that a segment which touches a blocked cube is never called clear, that unsurveyed space is blocked, that margins are exact across brick faces, and that the obstruction is the first and the landing column the nearest. That includes the shortcuts that most answers come from: the sparse storage, the band of open sky, the estimates in floats that say whether a segment stays in it, and the heights of columns that a landing search reads in place of bricks. Most indexes and sums are checked at run time.
+The proofs stop here:
+- **Marking and growing aren't proved to be free of panics.** Their indexes and sums are checked at run time, and their claims are about the calls that return. Each of their loops is proved to end.
+- **`nearest_landing_where` is only proved for an `accept` that changes nothing and uses no ports,** and for the calls that return. That it only asks about clear columns is tested.
+- **These are only tested:** which maps `Survey.new` refuses, `cube_at`, which cube is reported when several are met at once, and the speed.
 
-- Small generated maps are compared with a model that tries every cube (tests/model.tests), on segments that often graze an edge or a corner. A map of 23 million cubes is compared with a list of boxes.
-- Larger ones are compared with the package as it was before it was tuned (tests/plain.tests), down to which cube is reported in a tie. So is the whole batch of deliveries, by digests of its answers.
-- Segments through a single corner are tried on the longest map that the estimates are used for.
+The tests check the same promises by other means.
+- Small generated maps, with wires, are compared with a model that tries every cube (tests/model.tests), on segments that often graze an edge or a corner.
+- Towns with wide margins and wires, and very long or tall maps, are compared with a list of boxes that shares no code with the package (tests/boxes.tests). That includes landings far away, and points at the ends of their range.
+- Segments through a single corner are tried on the longest and the tallest maps that the estimates are used for.
+- Towns are also compared with the package as it was before it was tuned (tests/plain.tests), down to which cube is reported in a tie. So is the whole batch of deliveries, by digests of its answers.
