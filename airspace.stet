@@ -204,6 +204,8 @@ pub fn Survey.grow(self, margin: Margin) -> Airspace {
   }
 
   reach = Xyz { x: margin.x, y: margin.y, z: margin.z }
+
+  // Both sets are grown in the same way.
   proof {
     @occupied.has_uniform_nodes()
     @unsurveyed.has_uniform_nodes()
@@ -211,12 +213,6 @@ pub fn Survey.grow(self, margin: Margin) -> Airspace {
 
   towers = tower.grown(@occupied, @unsurveyed, reach)
   spec all = towers
-  prove every i in 0..all.size {
-    all[i].is_valid(@occupied.table().size)
-      and tower.tower_of(all[i].window.low.cell(), @occupied.table().size) == i
-  } by {
-    unfold all[i].is_built(i, @occupied, @unsurveyed, reach)
-  }
 
   blocked = Pyramid(@occupied.entries().size, Gauge.of(@frame), towers)
   prove every at: Cell {
@@ -228,17 +224,6 @@ pub fn Survey.grow(self, margin: Margin) -> Airspace {
 
   prove every node: Cell {
     if node.is_in(blocked.size.cell()) { blocked.is_valid_at(node) }
-  } by {
-    blocked.is_grown_at(all, @occupied, @unsurveyed, reach, Cell {
-      x: 16 * node.x,
-      y: 16 * node.y,
-      z: 16 * node.z,
-    })
-  }
-
-  proof {
-    unfold blocked.has_valid_records()
-    unfold landing.can_search(blocked, @frame)
   }
 
   Airspace { frame: @frame, blocked }

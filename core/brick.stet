@@ -218,7 +218,6 @@ pub proof fn Shift.is_exact(self, cubes: Brick, axis: Axis, distance: Int, bit: 
   claim has(@apply(cubes), bit)
     == (0 <= coordinate(bit, axis) - distance < 4 and has(cubes, bit - distance * stride(axis)))
 
-  unfold @is_by(axis, distance)
   shifts_are_exact(cubes, axis, distance)
 }
 

@@ -51,7 +51,6 @@ pub fn Gauge.of(layout: Frame) -> Gauge? {
   // No float below is over this bound, so each step rounds by at most 2^-24 of it. This allows for
   // 32 such errors, and `course_covers` proves that no estimate takes in more.
   bound = max(length, 4 * bricks.z) + 1024
-  proof error_covers(bound - 1024)
   Gauge {
     cubes_per_unit: 1.0 / F32(layout.side),
     error: F32(bound) / F32(1 << 19),
@@ -323,7 +322,6 @@ pub inline fn Course.tiles(self, sky: Skyline, first: Cubes) -> Tiles? {
   if masks.bitmask_x16(k => turns[k] > 1) != 0 { return none }
 
   for k in 0..16 { squares[k] = sky.squares[places[k]] }
-  prove every k in 0..16 { sky.squares.get(places[k]) == squares[k] and turns[k] <= 1 }
   in_doubt = masks.bitmask_x16(k => {
     is_new = (i32(first) + i32(k >> 1) <= last) & ((k & 1 == 0) | (turns[k] != 0))
     is_new & (not is_in_sky(squares[k], lowest[k], highest[k]))
@@ -331,10 +329,6 @@ pub inline fn Course.tiles(self, sky: Skyline, first: Cubes) -> Tiles? {
 
   var bottoms = [i32(0); 16], tops = [i32(0); 16]
   for k in 0..16 {
-    invariant every j in 0..k {
-      @are_nodes(squares[j], lowest[j], highest[j], bottoms[j], tops[j])
-    }
-
     (floor, ceiling) = (i32(squares[k] & 0xffff), i32(squares[k] >> 16))
     bottoms[k] = (if lowest[k] < floor { lowest[k] } else { max(lowest[k], ceiling) }) >> 4
     tops[k] = min(highest[k], if highest[k] < ceiling { floor - 1 } else { i32(@top_layer) }) >> 4

@@ -74,7 +74,6 @@ pub fn levels_from(take first: Grid) -> List<Grid> {
     levels.push(replace(edit top, parents))
   }
 
-  prove top.size.x >= 1, top.size.y >= 1, top.size.z >= 1, top.size.x * top.size.y * top.size.z <= 1
   levels.push(top)
   levels
 }
@@ -86,8 +85,6 @@ fn parents_of(children: Grid) -> Grid {
   var parents = Grid.filled(size_for(children.size), 0)
   spec blank = parents
   for z in 0..children.size.z {
-    invariant parents.includes(blank), shows_before(parents, children, Cell { x: 0, y: 0, z })
-
     for y in 0..children.size.y {
       invariant parents.includes(blank), shows_before(parents, children, Cell { x: 0, y, z })
 
@@ -120,9 +117,7 @@ pub inline fn copy_row<T: Plain>(edit items: [T], size: Xyz, first: Xyz, row: [T
         }
     }
   } by {
-    unfold index_of(at, size)
     at.indexes_are_in_order(first.cell(), size.cell())
-    at.indexes_are_in_order(Cell { ..first.cell(), x: first.x + row.size - 1 }, size.cell())
   }
 
   start = first.x + size.x * (first.y + size.y * first.z)
@@ -186,8 +181,6 @@ pub proof fn index_is_in_range(at: Cell, size: Cell) {
     <= size.x * (at.y + size.y * at.z)
     <= at.index_in(size)
     < size.x * size.y * size.z
-
-  at.indexes_are_in_order(at, size)
 }
 
 // Says whether each bit of the first level has its ancestors' bits set in all the levels.

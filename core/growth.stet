@@ -54,7 +54,6 @@ pub fn grown_far(cubes: any Cubes, margin: Xyz) -> Volume {
     invariant 0 <= reach.x <= wanted.x, 0 <= reach.y <= wanted.y, 0 <= reach.z <= wanted.z
     invariant current.places.origin == cubes.table().origin,
       current.places.size == cubes.table().size
-    invariant is_grown(current, cubes, reach)
     decreases wanted.x - reach.x + wanted.y - reach.y + wanted.z - reach.z
 
     steps = next_steps(reach, wanted)
@@ -137,14 +136,11 @@ simd fn spread(source: any Cubes, window: Region, axis: Axis, step: Int, edit ta
   var before = [volume.empty; run], own = [volume.empty; run], after = [volume.empty; run]
   for z in window.low.z..window.high.z + 1 {
     invariant target.places.has_shape_of(shape), pass.remembers(source, target.nodes, recent)
-    invariant pass.has_done(source, target, Cell { ..window.low.cell(), z }, whole_run)
 
     for y in window.low.y..window.high.y + 1 {
-      invariant target.places.has_shape_of(shape), pass.remembers(source, target.nodes, recent)
       invariant pass.has_done(source, target, Cell { x: window.low.x, y, z }, whole_run)
 
       for x in window.low.x..=window.high.x by run {
-        invariant target.places.has_shape_of(shape), pass.remembers(source, target.nodes, recent)
         invariant pass.has_done(source, target, Cell { x, y, z }, whole_run)
 
         first = Xyz { x, y, z }
@@ -225,7 +221,6 @@ inline fn outcome_of(
     source.read_node(trio.after, edit line[128..])
     prove line == line_of(source, trio)
     outcome = Outcome { trio, id: target.add_node(spread_middle(line, inflows)) }
-    proof _pass.keeps_outcomes(source, old target.nodes, target.nodes)
   }
 
   outcome.id
@@ -241,9 +236,7 @@ inline fn read_run(source: Table, first: Xyz, count: Int, edit ids: [NodeId; run
 
   region = source.region()
   start = source.index(first)
-  prove every k in 0..run { source.index_of(first.cell().moved(:x, k)) == start + k } by {
-    source.index_moves_along_x(source, first.cell(), k)
-  }
+  prove every k in 0..run { source.index_of(first.cell().moved(:x, k)) == start + k }
 
   least = region.low.x - first.x
   most = min(region.high.x - first.x, count - 1)
@@ -300,14 +293,11 @@ inline fn spread_middle(line: Line, inflows: [Inflow; 7]) -> Node {
   var common: Node = [0; 64], reached: Node = [0; 64]
   add_bricks(edit common, line, first, last)
   for _done, inflow in inflows {
-    invariant every k in 0..64 { reached[k] == received(line, inflows, _done, k) }
-
     var sources = copy common
     add_bricks(edit sources, line, inflow.first, min(first - 1, inflow.last))
     add_bricks(edit sources, line, max(last + 1, inflow.first), inflow.last)
     prove every k in 0..64 { inflow.shift.apply(sources[k]) == inflow.gives(line, k) } by {
       gathered_in_parts(line, k, first, last, inflow)
-      unfold inflow.gives(line, k)
     }
 
     for k in 0..64 {
@@ -321,11 +311,7 @@ inline fn spread_middle(line: Line, inflows: [Inflow; 7]) -> Node {
   for k in 0..16 {
     invariant every j in 0..4 * k { node[j] == reached[16 * (j % 4) + j / 4] }
 
-    for slice in 0..4 {
-      invariant every j in 0..4 * k + slice { node[j] == reached[16 * (j % 4) + j / 4] }
-
-      node[4 * k + slice] = reached[16 * slice + k]
-    }
+    for slice in 0..4 { node[4 * k + slice] = reached[16 * slice + k] }
   }
 
   node

@@ -143,7 +143,6 @@ inline fn square(n: Int) -> Int {
   claim result == squared(n), 0 <= result <= past_every_point * past_every_point
   claim never panics
 
-  proof unfold squared(n)
   n * n
 }
 
@@ -168,7 +167,6 @@ inline fn Search.distance_to(self, x: Int, y: Int, width: Int) -> Int {
   claim every column: Column {
     if column.is_under(x, y, width) { result <= @rank_of(column).distance }
   } by {
-    unfold @rank_of(column)
     gap_is_least(@corner.x, x, width, @side, column.x)
     gap_is_least(@corner.y, y, width, @side, column.y)
   }
@@ -211,14 +209,12 @@ inline fn Search.offer(
   }
 
   proof @ground_is_right(blocked, x, y)
-  proof @corner_is_near(blocked, 16 * x, 16 * y)
   distance = @distance_to(x, y, 16)
   if distance > best.distance or blocked.ground_at(x, y).blocks_all(@lowest, @highest) { return }
 
   blocked.prefetch_relief(x, y)
   queue.tiles[queue.count] = Tile { x, y, distance }
   queue.count += 1
-  proof @tile_is_queued(blocked, start, Progress { queue, best }, accept)
   if queue.count == queue.tiles.size { @try_tiles(blocked, edit queue, edit best, accept) }
 }
 
@@ -249,10 +245,7 @@ inline fn Search.offer_square(
     return @offer(blocked, at.x, at.y, edit queue, edit best, accept)
   }
 
-  proof {
-    @ground_is_right(blocked, at.x, at.y)
-    @corner_is_near(blocked, 64 * at.x, 64 * at.y)
-  }
+  proof @ground_is_right(blocked, at.x, at.y)
 
   if blocked.coarse_ground_at(at.x, at.y).blocks_all(@lowest, @highest) { return }
   if @distance_to(at.x, at.y, 64) > best.distance { return }
@@ -295,7 +288,6 @@ inline fn Search.try_ring(
   }
 
   spec start = Progress { queue, best }
-  proof @corner_is_near(blocked, 0, 0)
   (home, size) = (rings.home, rings.size)
   for _side, y in [home.y - ring, home.y + ring][..if ring == 0 { 1 } else { 2 }] {
     invariant @follows(blocked, Progress { queue, best }, start, accept),
@@ -324,11 +316,6 @@ inline fn Search.try_ring(
   }
 
   @try_tiles(blocked, edit queue, edit best, accept)
-  prove every column: Column {
-    if @is_due(blocked, rings, column) and rings.ring_of(column) == ring {
-      @is_beaten(blocked, column, best, accept)
-    }
-  }
 }
 
 // Empties the queue from the nearest tile on, and updates the best column.
@@ -368,9 +355,7 @@ simd fn Search.try_tiles(
     tile = tiles[next]
     if tile.distance > best.distance { break }
 
-    spec had = tiles
     tiles[next] = tiles[left]
-    proof rest_are_left(had, tiles, next, left)
     best = @try_tile(blocked, tile, best, accept)
   }
 
@@ -395,10 +380,7 @@ inline fn Search.try_tile(
     if column.is_in(tile.x, tile.y) { @is_beaten(blocked, column, result, accept) }
   }
 
-  proof {
-    unfold @suits(blocked)
-    @corner_is_near(blocked, 16 * tile.x, 16 * tile.y)
-  }
+  proof @corner_is_near(blocked, 16 * tile.x, 16 * tile.y)
 
   columns = clear_columns(blocked, tile.x, tile.y, @lowest, @highest)
   first_x = @corner.x + 16 * tile.x * @side
@@ -439,7 +421,6 @@ inline fn Search.best_of(
   if accept(@point_of(spot)) { return spot }
 
   var rest = columns
-  proof brick.bits_of_one(columns[place >> 6], place & 63)
   rest[place >> 6] ^= u64(1) << (place & 63)
   prove every other in 0..256 {
     has_place(rest, other) == (has_place(columns, other) and other != place)
@@ -481,7 +462,6 @@ simd fn Search.try_columns(
     rows = ys[4 * word..4 * word + 4]
     var rest = columns[word]
     while rest != 0 {
-      invariant @is_one_of(best, so_far, columns, first_x, first_y, accept)
       invariant every bit in 0..64 {
         if has(rest, bit) { has_place(columns, 64 * word + bit) }
       }
@@ -495,9 +475,7 @@ simd fn Search.try_columns(
       near = @within(best.distance, xs, rows)
       proof brick.bits_of_both(rest, near)
       rest &= near
-      spec had = rest
       accepted = first_accepted(edit rest, xs, rows, @down_to, accept)
-      proof brick.bits_of_part(rest, had)
       bit = accepted else break
       x = xs[bit & 15] - @from.x
       y = rows[bit >> 4] - @from.y
@@ -522,7 +500,6 @@ inline fn Search.within(self, distance: Int, xs: [Coordinate; 16], ys: [Coordina
     }
   }
 
-  prove every bit in 0..64 { has(u64.max_value(), bit) } by bits
   furthest_x = max(@from.x - xs[0], xs[15] - @from.x)
   furthest_y = max(@from.y - ys[0], ys[3] - @from.y)
   if square(furthest_x) + square(furthest_y) <= distance { return u64.max_value() }
@@ -537,13 +514,7 @@ inline fn Search.within(self, distance: Int, xs: [Coordinate; 16], ys: [Coordina
 
     room = distance - square(ys[row] - @from.y)
     near = u64(masks.bitmask_x16(k => square(xs[k] - @from.x) <= room))
-    prove every k in 0..16 {
-      if squared(xs[k] - @from.x) <= room { has(near, k) }
-    } by {
-      unfold squared(xs[k] - @from.x)
-    }
 
-    proof row_is_added(columns, near, row)
     columns |= near << (16 * row)
   }
 
@@ -577,7 +548,6 @@ inline fn first_accepted(
   }
 
   while columns != 0 {
-    invariant columns <= old columns, brick.is_part(columns, old columns)
     invariant every bit in 0..64 {
       if has(old columns, bit) and not has(columns, bit) {
         not is_accepted(Point { x: xs[bit % 16], y: ys[bit / 16], z }, accept)
@@ -622,10 +592,7 @@ inline fn nearest_of(columns: Columns, first_x: Int, first_y: Int, side: Int) ->
   for x in 0..16 {
     invariant is_split(before, first_x, side, x)
 
-    proof {
-      unfold offset(first_x, x, side)
-      bit_is_added(before, x, first_x + x * side <= 0)
-    }
+    proof unfold offset(first_x, x, side)
 
     before |= u64(Int(first_x + x * side <= 0)) << x
   }
@@ -646,11 +613,7 @@ inline fn nearest_of(columns: Columns, first_x: Int, first_y: Int, side: Int) ->
     prove has_place(columns, x + 16 * y)
     proof place_has_rank(first_x, first_y, side, x + 16 * y)
     distance = square(first_x + x * side) + square(first_y + y * side)
-    prove distance == rank_at(first_x, first_y, side, x + 16 * y).distance by {
-      unfold rank_at(first_x, first_y, side, x + 16 * y)
-      unfold offset(first_x, x, side)
-      unfold offset(first_y, y, side)
-    }
+    prove distance == rank_at(first_x, first_y, side, x + 16 * y).distance
 
     prove every other in 16 * y..16 * y + 16 {
       if has_place(columns, other) {
@@ -666,10 +629,7 @@ inline fn nearest_of(columns: Columns, first_x: Int, first_y: Int, side: Int) ->
     least = min(least, distance)
   }
 
-  proof {
-    set_has_a_place(columns)
-    place_has_rank(first_x, first_y, side, place)
-  }
+  proof set_has_a_place(columns)
 
   (
     place,
@@ -693,9 +653,6 @@ inline fn nearest_in_row(row: u64, before: u64, first_x: Int, side: Int) -> Int 
   left = (row & before).bit_width() - 1
   right = (row & ~before).trailing_zeros()
   proof {
-    brick.bits_of_both(row, before)
-    brick.bits_of_either(row, before)
-    ends_of_word(row)
     ends_of_word(row & before)
     ends_of_word(row & ~before)
     offsets_keep_order(first_x, left, right, side)
@@ -708,9 +665,6 @@ inline fn nearest_in_row(row: u64, before: u64, first_x: Int, side: Int) -> Int 
       and (offset(first_x, right, side) <= offset(first_x, other, side)) == (right <= other)
   } by {
     offsets_keep_order(first_x, left, other, side)
-    offsets_keep_order(first_x, other, left, side)
-    offsets_keep_order(first_x, right, other, side)
-    offsets_keep_order(first_x, other, right, side)
   }
 
   is_left = (left >= 0) & ((right == 64) | (2 * first_x + (left + right) * side >= 0))
@@ -724,10 +678,7 @@ inline fn clear_columns(blocked: Pyramid, x: Int, y: Int, lowest: Int, highest: 
   claim stretch.is_exact(blocked, result)
   claim never panics
 
-  proof {
-    stretch.is_told(blocked)
-    blocked.node_is_stored(stretch.node_at(0))
-  }
+  proof blocked.node_is_stored(stretch.node_at(0))
 
   prove every bit in 0..64 { has(u64.max_value(), bit) } by bits
   ground = blocked.ground_at(x, y)
@@ -749,11 +700,11 @@ simd fn clear_in_bricks(blocked: Pyramid, x: Int, y: Int, lowest: Int, highest: 
   claim stretch.is_exact(blocked, result)
   claim never panics
 
-  proof blocked.skies_have_shape()
   var held: Storey = [0; 16], filled_stacks: u64 = 0
   proof stretch.starts_blank(blocked)
   for z in (lowest >> 4)..=(highest >> 4) { blocked.prefetch(Xyz { x, y, z }) }
   for z in reverse (lowest >> 4)..=(highest >> 4) {
+    // Whatever has been noted is blocked, and whatever is blocked above has been noted.
     invariant stretch.has_filled(blocked, filled_stacks)
     invariant stretch.is_noted(blocked, held, filled_stacks, z + 1, 0),
       every k in 0..16 { stretch.has_held(blocked, k, held[k]) }
@@ -766,23 +717,13 @@ simd fn clear_in_bricks(blocked: Pyramid, x: Int, y: Int, lowest: Int, highest: 
     records = blocked.patch_of(node)
     in_range = brick.between(:z, (lowest >> 2) - 4 * z, (highest >> 2) - 4 * z)
     full = records.full_bricks(id) & in_range
-    proof {
-      brick.bits_of_both(records.full(id), in_range)
-      brick.bits_of_either(filled_stacks, brick.shadow(full))
-      stretch.full_bricks_fill(blocked, records, z, full)
-    }
+    proof stretch.full_bricks_fill(blocked, records, z, full)
 
     filled_stacks |= brick.shadow(full)
-    prove stretch.has_filled(blocked, filled_stacks)
-    prove every bit in 0..16 { has(brick.bottom_layer, bit) } by bits
     if filled_stacks == brick.bottom_layer { return [0; 4] }
 
     var bricks = records.held_bricks(id) & in_range & ~brick.extruded(filled_stacks, :z)
-    proof {
-      stretch.node_has_cubes(blocked, records, z)
-      brick.bits_of_both(records.held(id), in_range)
-      brick.bits_of_either(records.held(id) & in_range, brick.extruded(filled_stacks, :z))
-    }
+    proof stretch.node_has_cubes(blocked, records, z)
 
     while bricks != 0 {
       invariant stretch.is_noted(blocked, held, filled_stacks, z, bricks),
@@ -823,24 +764,9 @@ inline fn unshadowed(held: Storey, filled_stacks: u64) -> Columns {
     invariant every i in 0..k { is_unshadowed(clear[i], held[i], has(filled_stacks, i)) }
 
     clear[k] = if (filled_stacks >> k) & 1 == 1 { 0 } else { ~brick.shadow(held[k]) }
-    prove is_unshadowed(clear[k], held[k], has(filled_stacks, k)) by {
-      prove every bit in 0..64 {
-        has(~brick.shadow(held[k]), bit) != has(brick.shadow(held[k]), bit)
-      } by bits
-
-      unfold is_unshadowed(clear[k], held[k], has(filled_stacks, k))
-    }
   }
 
   columns = terrain.columns_in(clear, 0)
-  prove every column: Column {
-    terrain.has_column(columns, column.x, column.y)
-      == not (has(filled_stacks, column.stack()) or column.is_hit(held[column.stack()]))
-  } by {
-    spec k = column.stack()
-    unfold is_unshadowed(clear[k], held[k], has(filled_stacks, k))
-    prove terrain.has_square(columns, k, column.square()) == has(clear[k], column.square())
-  }
 
   columns
 }

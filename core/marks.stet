@@ -274,10 +274,7 @@ inline fn Marks.acquire(edit self, node: Node) -> NodeId {
   claim @is_valid_with(result), @keeps_entries(old self, -1), @places == old @places
   claim every slot in 0..64 { @nodes.cubes(result, slot) == node[slot] }
 
-  proof {
-    @has_live_nodes(-1)
-    @nodes.has_uniform_nodes()
-  }
+  proof @has_live_nodes(-1)
 
   id = volume.uniform_id(node) else return @nodes.add(node)
   @nodes.retain(id)
@@ -344,7 +341,6 @@ inline fn Marks.set(edit self, index: Int, id: NodeId) {
   proved require @is_valid_with(-1), id < 2 or @nodes.uses(id) > 0
   claim @is_valid_with(-1), @has_replaced(old self, index, id)
 
-  proof @has_live_nodes(-1)
   @nodes.retain(id)
   @put(index, id)
 }
@@ -355,6 +351,5 @@ inline fn Marks.put(edit self, index: Int, id: NodeId) {
   claim @is_valid_with(-1), @has_replaced(old self, index, id), @places.ids.get(index) == id
   claim @nodes.has_added_uses(old @nodes, (old @places.ids).get(index) else 0, -1)
 
-  proof @has_live_nodes(id)
   @nodes.release(replace(edit @places.ids[index], id))
 }

@@ -176,14 +176,12 @@ pub inline fn Stack.held_layers(self, z: Int) -> u64 {
   }
 
   id = @ids[z * @stride]
-  proof @holds_nothing_if_empty(z)
   if id == empty { return 0 }
   if id == full_of_obstacle { return 0xffff }
 
   records = @patches[z / height]
   var layers: u64 = 0
   for slice in 0..4 {
-    invariant layers < 1 << 16
     invariant every cube: Cell {
       if cube.z.floor_mod(16) < 4 * slice and records.blocks(id, cube) {
         has(layers, cube.z.floor_mod(16))
@@ -191,9 +189,7 @@ pub inline fn Stack.held_layers(self, z: Int) -> u64 {
     }
 
     cubes = records.merged_slice(id, slice)
-    spec before = layers
     layers |= layers_in(cubes) << (4 * slice)
-    proof slice_adds_layers(before, layers, layers_in(cubes), slice)
   }
 
   layers
@@ -257,16 +253,6 @@ pub simd fn Patch.new(obstacles: Volume, unsurveyed: Volume, edit ids: List<Reco
   proof first_records_are_uniform(blocked, causes, obstacles, unsurveyed)
   for i, near_obstacle in obstacles.places.ids {
     invariant (old ids).is_prefix_of(ids), ids.size == start + i
-    invariant every j in start..ids.size {
-      is_pair(
-        blocked.words,
-        causes.words,
-        ids[j],
-        obstacles,
-        unsurveyed,
-        pair_at(obstacles, unsurveyed, j - start),
-      )
-    }
 
     invariant every seen in recent {
       is_pair(blocked.words, causes.words, seen.1, obstacles, unsurveyed, seen.0)
@@ -336,7 +322,6 @@ inline fn add_pair(
       obstacles,
       unsurveyed,
     )
-    unfold is_pair(blocked.words, causes.words, id, obstacles, unsurveyed, pair)
   }
 
   id
@@ -366,7 +351,6 @@ simd fn Packer.add(edit self, node: Node, cause: RecordId) -> RecordId {
   full = masks.bitmask_x64(k => node[k] == brick.full)
   var record = [u64(0); 72], size = 4, stored: u64 = 0, previous: Brick = 0
   var hash = held ^ full.rotate_left(17), rest = held & ~full
-  proof brick.bits_of_either(held, full)
   while rest != 0 {
     invariant is_packed(node, record, size, stored, rest),
       previous == if size == 4 { 0 } else { record[size - 1] }

@@ -112,15 +112,12 @@ pub fn Pyramid.new(size: Xyz, gauge: Gauge?, take towers: List<Tower>) -> Pyrami
   } by {
     node_has_a_tower(node, size)
     unfold patch_place(node, size)
-    unfold grid.index_of(node, size)
   }
 
   prove every cube: Cell {
     if cube.ancestor(2).is_in(size.cell()) and built.blocks(cube) { built.shows(cube) }
   } by {
     spec node = cube.ancestor(2)
-    node_has_a_tower(node, size)
-    prove built.takes_from(all, node)
     built.has_cubes_of(all[tower_of(node, size)], cube)
     built.sky_is_clear(all[tower_of(node, size)], cube)
     prove built.id_at(node) == patch.empty or first.shows(node)
@@ -142,7 +139,6 @@ pub fn Pyramid.new(size: Xyz, gauge: Gauge?, take towers: List<Tower>) -> Pyrami
       (built.sky.squares.get(tile.x + size.x * tile.y) else 0) & 0xffff <= 16 * size.z
     }
   } by {
-    node_has_a_tower(tile, size)
     spec from = all[tower_of(tile, size)]
     spec own = tower.tile_in(from.window, tile)
     unfold grid.index_of(tile_under(tile), Xyz { ..size, z: 1 })
@@ -175,7 +171,6 @@ inline fn copy_ids(edit ids: [RecordId], edit parents: Grid, size: Xyz, from: To
   width = window.size().x
   var start = 0
   for z in 0..size.z {
-    invariant parents.includes(old parents), start == z * tower.tiles_in(window)
     invariant has_ids_before(ids, old ids, parents, size, from, window.low.y, z)
 
     for y in window.low.y..=window.high.y {
@@ -191,7 +186,6 @@ inline fn copy_ids(edit ids: [RecordId], edit parents: Grid, size: Xyz, from: To
         }
       } by {
         unfold tower.index_in(window, node)
-        unfold tower.tile_in(window, node)
       }
 
       start += width
@@ -213,8 +207,6 @@ inline fn copy_tiles<T: Plain>(edit tiles: [T], size: Xyz, window: Region, from:
     start = width * (y - window.low.y)
     prove every node: Cell {
       if node.y == y { tower.tile_in(window, node) == start + node.x - window.low.x }
-    } by {
-      unfold tower.tile_in(window, node)
     }
 
     grid.copy_row(
@@ -235,7 +227,6 @@ inline fn add_children(edit parents: Grid, first: Xyz, row: [RecordId]) {
   for x, id in row {
     invariant every i in 0..x { row[i] == patch.empty or has(held, i) }
 
-    proof bit_is_added(held, x, id != patch.empty)
     held |= u64(Int(id != patch.empty)) << x
   }
 
@@ -405,11 +396,7 @@ pub proof fn Pyramid.words_are_in_patch(self, node: Cell, records: Patch) {
   claim @word_at(1, node) == records.held(@id_at(node))
   claim every at: Cell {
     if at.parent() == node { @word_at(0, at) == records.cubes(@id_at(node), at.place()) }
-  } by {
-    unfold @word_at(0, at)
   }
-
-  unfold @word_at(1, node)
 }
 
 pub spec fn Pyramid.suits(self, layout: Frame) -> Bool {

@@ -33,13 +33,10 @@ pub proof fn ranks_are_in_order(word: u64) {
   } by {
     rank_grows(word, bit, 64)
     unfold rank(word, 64)
-    unfold rank(word, bit)
   }
 
   claim every high in 0..64 {
     every low in 0..high { rank(word, low) + Int(has(word, low)) <= rank(word, high) }
-  } by {
-    rank_grows(word, low, high)
   }
 }
 
@@ -55,7 +52,6 @@ proof fn some_bit_has_rank(word: u64, count: Int, end: Int) {
   decreases end
   claim any bit in 0..end { has(word, bit) and rank(word, bit) == count }
 
-  unfold rank(word, 0)
   rank_steps(word, end - 1)
   if count < rank(word, end - 1) { some_bit_has_rank(word, count, end - 1) }
 }
@@ -69,9 +65,7 @@ pub proof fn next_bit_has_next_rank(rest: u64, word: u64, count: Int) {
 
   claim is_rest(rest & (rest - 1), word, count + 1)
 
-  unfold rank(word, 64)
   some_bit_has_rank(word, count, 64)
-  prove rest != 0
   ranks_are_in_order(word)
   brick.bits_after_lowest(rest)
 }
@@ -84,7 +78,6 @@ pub proof fn ranks_after_insert(word: u64, bit: Int) {
   claim every other in 0..64 { has(next, other) == (has(word, other) or other == bit) }
   claim every other in 0..64 { rank(next, other) == rank(word, other) + Int(other > bit) }
 
-  prove every other in 0..64 { has(next, other) == (has(word, other) or other == bit) } by bits
   prove every other in 0..64 { rank(next, other) == rank(word, other) + Int(other > bit) } by {
     rank_after_insert(word, next, bit, other)
   }
@@ -96,10 +89,7 @@ proof fn rank_after_insert(word: u64, next: u64, bit: Int, end: Int) {
   decreases end
   claim rank(next, end) == rank(word, end) + Int(end > bit)
 
-  if end == 0 {
-    unfold rank(next, 0)
-    unfold rank(word, 0)
-  } else {
+  if end == 0 {} else {
     rank_after_insert(word, next, bit, end - 1)
     rank_steps(word, end - 1)
     rank_steps(next, end - 1)
@@ -120,9 +110,7 @@ pub proof fn rank_is_count(word: u64, end: Int) {
   decreases 64 - end
   claim rank(word, end) == word.count_ones()
 
-  if end == 64 {
-    unfold rank(word, 64)
-  } else {
+  if end == 64 {} else {
     rank_is_count(word, end + 1)
     rank_steps(word, end)
   }
@@ -136,7 +124,5 @@ pub proof fn ranks_never_fall(word: u64) {
   } by {
     if low < high { rank_grows(word, low, high) }
     if high < 64 { rank_grows(word, high, 64) }
-    unfold rank(word, 64)
-    unfold rank(word, low)
   }
 }

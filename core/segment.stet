@@ -56,7 +56,6 @@ pub fn Segment.new(layout: Frame, from: Point, to: Point) -> Segment {
     bounds_are_exact(layout, from, to, bounds)
     ends_are_in_range(layout, from.x, to.x, layout.extent.x)
     ends_are_in_range(layout, from.y, to.y, layout.extent.y)
-    ends_are_in_range(layout, from.z, to.z, layout.extent.z)
   }
 
   Segment {

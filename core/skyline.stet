@@ -25,7 +25,6 @@ pub inline fn Sky.over(stack: Stack) -> Sky {
   top = 16 * min(stack.height, most_nodes)
   var floor = top, ceiling = top, start = 0
   for z in 0..top / 16 {
-    invariant is_clear(stack, floor, ceiling), floor <= ceiling <= top
     invariant is_clear(stack, start, 16 * z), 0 <= start <= 16 * z
 
     var layers = stack.held_layers(z)
@@ -140,11 +139,7 @@ pub fn Blocks.new(tiles: Skyline) -> Blocks {
   // The last along an axis has no next, so its pair has no sky.
   spec singles = squares
   squares.grow_by(2 * count, Sky { floor: 0, ceiling: 0 }.packed())
-  for i in 0..count - 1 {
-    invariant are_pairs(squares, singles, width)
-
-    squares[count + i] = common(squares[i], squares[i + 1])
-  }
+  for i in 0..count - 1 { squares[count + i] = common(squares[i], squares[i + 1]) }
 
   for i in 0..count - width {
     invariant are_pairs(squares, singles, width)

@@ -251,9 +251,6 @@ simd fn Store.insert(edit self, id: NodeId, bit: Int, cubes: Brick) {
   entry.stored |= u64(1) << bit
   proof before.grows_into(entry, bit)
   prove @has_room_for(old self, id, entry)
-  prove every at in entry.start..entry.start + count {
-    @bricks.get(at) == (old @bricks).get(at - entry.start + before.start)
-  }
 
   spec moved = self
   place = entry.place_of(bit)

@@ -157,10 +157,6 @@ simd fn find_in_tiles(
   tiles = way.tiles(blocked.sky, first) else return :unsuited
   prove every lane in 0..64 {
     if has_bit(tiles.in_doubt, lane) { is_stored(blocked, way, tiles, lane) }
-  } by {
-    prove lane < 16,
-      way.is_over(tiles, lane, blocked.sky, blocked.size.y),
-      way.node_at(tiles, lane, 0).is_in(blocked.size.cell())
   }
 
   prove is_in_lanes(blocked, layout, flight, way, first, tiles.in_doubt)
@@ -169,11 +165,6 @@ simd fn find_in_tiles(
   // Reading a node usually misses the cache, so several are asked for before the first is read.
   var rest = tiles.in_doubt
   while rest != 0 {
-    invariant every lane in 0..64 {
-      if has_bit(rest, lane) { has_bit(tiles.in_doubt, lane) }
-    }
-
-    proof brick.bits_after_lowest(rest)
     lane = rest.trailing_zeros()
     rest &= rest - 1
     blocked.prefetch(way.node(tiles, lane, tiles.tops[lane]))

@@ -34,8 +34,6 @@ pub fn coarser(width: Size, grounds: [Ground]) -> List<Ground> {
   solid = Ground { eaves: 0, base: u16.max_value(), relief: 0 }
   var blocks = List.filled(width.ceil_div(4) * depth.ceil_div(4), solid)
   for y in 0..depth {
-    invariant are_merged(blocks, grounds, width, Cell { x: 0, y, z: 0 })
-
     for x, ground in grounds.chunk(y, width) {
       invariant are_merged(blocks, grounds, width, Cell { x, y, z: 0 })
 
@@ -202,9 +200,6 @@ inline fn relief_from(shaded: [Storey; 8], base: Int) -> Relief {
   }
 
   var counts: Storey = [0; 16]
-  prove every k in 0..16 { is_counted(0, shaded, base, k, 0) } by {
-    unfold is_counted(0, shaded, base, k, 0)
-  }
 
   for rise in 1..=most_relief {
     invariant every k in 0..16 { is_counted(counts[k], shaded, base, k, rise - 1) }
@@ -237,10 +232,6 @@ inline fn relief_from(shaded: [Storey; 8], base: Int) -> Relief {
     }
   } by {
     unfold is_counted(counts[k], shaded, base, k, most_relief)
-    prove has_square(relief[0], k, square) == has(counts[k], square),
-      has_square(relief[1], k, square) == has(counts[k], square + 16)
-    prove has_square(relief[2], k, square) == has(counts[k], square + 32),
-      has_square(relief[3], k, square) == has(counts[k], square + 48)
   }
 
   relief

@@ -65,6 +65,8 @@ pub fn grown(occupied: any Cubes, unsurveyed: any Cubes, margin: Xyz) -> List<To
   far_occupied = growth.grown_far(occupied, rest)
   far_unsurveyed = growth.grown_far(unsurveyed, rest)
   towers = grown_by_step(far_occupied, far_unsurveyed, last_step)
+
+  // For each set, the last step from the rest of the margin makes all of it.
   proof {
     growth.margins_add_up(far_occupied, occupied, rest, last_step, margin)
     growth.margins_add_up(far_unsurveyed, unsurveyed, rest, last_step, margin)
@@ -122,11 +124,7 @@ fn batch_of(
   size = occupied.entries().size
   counts = patch_counts(size)
   total = counts.x * counts.y
-  proof {
-    batches_are_in_order(total, batch, batches)
-    unfold first_in_batch(size, batch, batches)
-    unfold first_in_batch(size, batch + 1, batches)
-  }
+  proof batches_are_in_order(total, batch, batches)
 
   var space = Workspace { obstacles: Volume(), unsurveyed: Volume(), scratch: Volume() }
   var towers = List<Tower>()
@@ -195,6 +193,8 @@ simd fn Tower.new(
   ids.reserve_exact(tiles * size.z)
   for z in 0..=window.high.z by patch.height {
     invariant z == 8 * patches.size, z < size.z + 8, ids.size == min(z, size.z) * tiles
+
+    // The patches so far have every node under z.
     invariant is_grown_below(patches, ids, window, z, occupied, unsurveyed, step)
 
     part = Region {
@@ -246,11 +246,5 @@ simd fn Tower.new(
   }
 
   built = Tower { window, ids, patches, skies, grounds, reliefs: reliefs.keys() }
-  proof unfold built.is_built(
-    tower_of(window.low.cell(), occupied.table().size),
-    occupied,
-    unsurveyed,
-    step,
-  )
   built
 }

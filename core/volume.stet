@@ -72,20 +72,12 @@ pub proof fn Table.indexes_differ(self, node: Cell, other: Cell) {
     0 <= @index_of(other) < @ids.size and (@index_of(node) == @index_of(other)) == (node == other)
   }
 
-  unfold @index_of(node)
-  unfold @index_of(other)
   @offset_of(node).indexes_are_in_order(@offset_of(other), @size.cell())
-  if @has(other) {
-    @offset_of(other).indexes_are_in_order(@offset_of(node), @size.cell())
-  }
 }
 
 pub proof fn Table.indexes_agree(self, other: Table, node: Cell) {
   require @has_shape_of(other)
   claim @index_of(node) == other.index_of(node)
-
-  unfold @index_of(node)
-  unfold other.index_of(node)
 }
 
 // Everything outside a table is empty.
@@ -185,10 +177,6 @@ pub inline fn uniform_id(node: Node) -> NodeId? {
 
   var in_any: Brick = 0, in_all = brick.full
   for _done, cubes in node {
-    invariant if in_any == 0 {
-      every k in 0.._done { node[k] == 0 }
-    }
-
     invariant if in_all == brick.full {
       every k in 0.._done { node[k] == brick.full }
     }
@@ -203,9 +191,6 @@ pub inline fn uniform_id(node: Node) -> NodeId? {
 pub proof fn Table.index_moves_along_x(self, other: Table, node: Cell, x: Int) {
   require @has_shape_of(other)
   claim @index_of(Cell { ..node, x: node.x + x }) == other.index_of(node) + x
-
-  unfold @index_of(Cell { ..node, x: node.x + x })
-  unfold other.index_of(node)
 }
 
 // Setting one entry leaves the others alone.
@@ -217,6 +202,5 @@ pub proof fn Table.has_set(self, before: Table, node: Cell, id: NodeId) {
     @id_of(other) == if other == node { id } else { before.id_of(other) }
   } by {
     before.indexes_differ(node, other)
-    @indexes_agree(before, other)
   }
 }

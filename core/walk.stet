@@ -154,7 +154,6 @@ pub fn settle(blocked: Pyramid, path: Segment, cube: Xyz) -> Hit? {
     * layer_count(path.delta.z, low.z, high.z)
   if layers > 2 { return first_hit(blocked, path) }
 
-  proof few_layers(layer_of(path, high.cell()))
   fraction = path.entry_into(cube)
   var first = Hit { cube, fraction }
   if layers == 1 and path.faces_met(cube, fraction) < 2 {
@@ -349,7 +348,6 @@ simd fn find_in(blocked: Pyramid, path: Segment, level: Size, node: Xyz) -> Xyz?
   }
 
   proof {
-    path.node_is_near(level, node)
     path.bounds.high.cell().ancestors_keep_order(blocked.last_cube(), level + 1)
   }
 
@@ -361,10 +359,6 @@ simd fn find_in(blocked: Pyramid, path: Segment, level: Size, node: Xyz) -> Xyz?
 
   on_line = path.children_on_line(level, node)
   proof stops_are_on_line(blocked, path, level, node, held, in_bounds, on_line)
-  proof {
-    brick.bits_of_both(held, in_bounds)
-    brick.bits_of_both(candidates, on_line)
-  }
 
   candidates &= on_line
   while candidates != 0 {

@@ -90,9 +90,7 @@ proof fn masks_have_wire(wire: Segment, level: Int, node: Xyz, in_bounds: Brick,
       if is_on(wire, cube) { is_set } else { level > 0 or not is_set }
     }
   } by {
-    brick.bits_of_both(in_bounds, on_line)
     cube.parent_is_next_ancestor(level)
-    prove wire.flight().entry(cube).cube == cube
     if wire.bounds.has(cube) and wire.flight().crosses(cube) { wire.flight().entry_is_made(cube) }
   }
 
@@ -111,7 +109,5 @@ proof fn child_has_its_cubes(level: Int, child: Cell) {
         and cube.ancestor(level).place() == child.place())
   } by {
     cube.parent_is_next_ancestor(level)
-    brick.place_has_coordinates(cube.ancestor(level))
-    brick.place_has_coordinates(child)
   }
 }

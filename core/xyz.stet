@@ -79,9 +79,6 @@ pub fn Region.enclosing_level(self) -> Size {
 
   differing = (@low.x ^ @high.x) | (@low.y ^ @high.y) | (@low.z ^ @high.z)
   level = (differing >> 2).bit_width().ceil_div(2)
-  prove level <= 31,
-    level == 0 or differing >> (2 * level) != 0,
-    level == 31 or differing >> (2 * level + 2) == 0
   proof {
     @corners_differ(differing, level)
     if level <= 30 { @corners_differ(differing, level + 1) }
@@ -190,15 +187,6 @@ pub proof fn Cell.indexes_are_in_order(self, other: Cell, size: Cell) {
   }
 
   claim if other.is_in(size) { (@index_in(size) == other.index_in(size)) == (self == other) }
-
-  pairs_differ(@y, @z, 0, size.z, size.y)
-  pairs_differ(@x, @y + size.y * @z, 0, size.y * size.z, size.x)
-  if other.is_in(size) {
-    pairs_differ(@y, @z, other.y, other.z, size.y)
-    pairs_differ(other.y, other.z, @y, @z, size.y)
-    pairs_differ(@x, @y + size.y * @z, other.x, other.y + size.y * other.z, size.x)
-    pairs_differ(other.x, other.y + size.y * other.z, @x, @y + size.y * @z, size.x)
-  }
 }
 
 // Says whether a node at some levels above has a part of the region, if that isn't empty.
@@ -215,7 +203,6 @@ pub proof fn Region.is_in_one_node(self, level: Int) {
   claim every cube: Cell {
     if @has(cube) { cube.ancestor(level + 1) == node }
   } by {
-    cube.ancestors_keep_order(@low.cell(), level + 1)
     cube.ancestors_keep_order(@high.cell(), level + 1)
   }
 }

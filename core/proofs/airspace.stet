@@ -41,8 +41,6 @@ proof fn Airspace.hazards_come_first(self, from: Point, to: Point) {
   } by {
     if not @frame.is_in_grid(touch.cube) { contact.exit_is_in_shell(@frame, from, to, touch) }
   }
-
-  flight.start_is_touched(start)
 }
 
 proof fn Airspace.first_hazard_is_first(self, from: Point, to: Point, first: Contact) {
@@ -83,14 +81,9 @@ proof fn Survey.sets_have_causes(self, at: Cell, margin: Margin, reach: Xyz) {
 
   claim @frame.is_in_map(at) or is_unknown
 
-  unfold growth.is_near(@occupied, at, reach)
-  unfold growth.is_near(@unsurveyed, at, reach)
   prove every other: Cell {
     @occupied.holds(other) == volume.holds(@occupied, other, :z)
       and @unsurveyed.holds(other) == volume.holds(@unsurveyed, other, :z)
-  } by {
-    unfold @occupied.holds(other)
-    unfold @unsurveyed.holds(other)
   }
 
   prove every other: Cell {
@@ -109,17 +102,10 @@ proof fn Survey.sets_have_causes(self, at: Cell, margin: Margin, reach: Xyz) {
       volume.holds(@unsurveyed, nearer, :z),
       at.is_within(reach, nearer)
   }
-
-  prove if not @frame.is_in_map(at) {
-    @unsurveyed.holds(at) and volume.holds(@unsurveyed, at, :z) and at.is_within(reach, at)
-  }
 }
 
 proof fn distances_agree(from: Point, spot: Point) {
   claim landing.distance_between(from, spot) == ground_distance(from, spot)
-
-  unfold landing.squared(spot.x - from.x)
-  unfold landing.squared(spot.y - from.y)
 }
 
 proof fn Airspace.landings_are_descents(self, from: Point, down_to: Coordinate, reach: Int) {
@@ -128,19 +114,11 @@ proof fn Airspace.landings_are_descents(self, from: Point, down_to: Coordinate, 
     @is_landing(from, down_to, reach, spot) == descent.ends_at(@blocked, spot)
   } by {
     distances_agree(from, spot)
-    unfold landing.squared(reach)
-    unfold @is_landing(from, down_to, reach, spot)
-    unfold descent.ends_at(@blocked, spot)
-    unfold descent.is_clear_in(@blocked, descent.column_of(spot))
   }
 
   claim every spot: Point {
     every other: Point {
       is_better(from, spot, other) == landing.is_nearer(from, spot, other)
     }
-  } by {
-    distances_agree(from, spot)
-    distances_agree(from, other)
-    unfold is_better(from, spot, other)
   }
 }

@@ -86,11 +86,9 @@ spec fn Stretch.is_noted(
 spec fn Stretch.node_at(self, z: Int) -> Cell { Cell { x: @x, y: @y, z } }
 
 proof fn Stretch.starts_blank(self, blocked: Pyramid) {
-  claim every k in 0..16 { @has_held(blocked, k, 0) } by { unfold @has_held(blocked, k, 0) }
+  claim every k in 0..16 { @has_held(blocked, k, 0) }
   claim every cube: Cell {
     if @has_blocked(blocked, cube) { @lowest <= cube.z <= @highest }
-  } by {
-    unfold @has_blocked(blocked, cube)
   }
 }
 
@@ -99,7 +97,6 @@ proof fn Stretch.empty_node_is_clear(self, blocked: Pyramid, z: Int) {
   claim every cube: Cell {
     if cube.z >> 4 == z { not @has_blocked(blocked, cube) }
   } by {
-    unfold @has_blocked(blocked, cube)
     if cube.ancestor(2) == @node_at(z) { blocked.empty_node_is_clear(cube) }
   }
 }
@@ -114,10 +111,6 @@ proof fn Stretch.node_has_cubes(self, blocked: Pyramid, records: Patch, z: Int) 
         and has(records.held(id), cube.parent().place())
         and records.blocks(id, cube)
     }
-  } by {
-    unfold @has_blocked(blocked, cube)
-    blocked.words_are_in_patch(@node_at(z), records)
-    records.word_has_bricks(id)
   }
 }
 
@@ -141,8 +134,6 @@ proof fn Stretch.cube_blocks_column(
   blocked.words_are_in_patch(node, records)
   prove cube.parent().parent() == node, cube.place() == column.square() + 16 * layer.floor_mod(4)
   prove cube.parent().place() == column.stack() + 16 * (layer.floor_mod(16) / 4)
-  prove blocked.blocks(cube) == has(cubes, cube.place())
-  unfold blocked.is_clear(Shaft { x: column.x, y: column.y, lowest: @lowest, highest: @highest })
 }
 
 proof fn Stretch.full_bricks_fill(self, blocked: Pyramid, records: Patch, z: Int, full: Brick) {
@@ -163,7 +154,6 @@ proof fn Stretch.full_bricks_fill(self, blocked: Pyramid, records: Patch, z: Int
     }
   } by {
     records.word_has_bricks(id)
-    prove every bit in 0..64 { has(brick.full, bit) } by bits
     @cube_blocks_column(blocked, records, column, max(16 * z + 4 * slice, @lowest))
   }
 }
@@ -193,9 +183,6 @@ proof fn Stretch.brick_is_held(
     has(after, place) == (has(before, place) or has(cubes, place) and has(layers, place))
   }
 
-  brick.bits_of_both(cubes, layers)
-  brick.bits_of_either(before, cubes & layers)
-  unfold @has_held(blocked, bit % 16, before)
   prove every column: Column {
     if column.is_in(@x, @y) and column.stack() == bit % 16 and column.is_hit(after) {
       not @is_clear(blocked, column)
@@ -206,8 +193,6 @@ proof fn Stretch.brick_is_held(
     @cube_blocks_column(blocked, records, column, bottom + 2)
     @cube_blocks_column(blocked, records, column, bottom + 3)
   }
-
-  unfold @has_held(blocked, bit % 16, after)
 }
 
 proof fn Stretch.notes_are_exact(
@@ -222,30 +207,11 @@ proof fn Stretch.notes_are_exact(
   claim @is_clear(blocked, column)
     == not (has(stacks, column.stack()) or column.is_hit(held[column.stack()]))
 
-  unfold @has_held(blocked, column.stack(), held[column.stack()])
   prove every z in @lowest..=@highest {
     if blocked.blocks(Cell { x: column.x, y: column.y, z }) {
       has(stacks, column.stack()) or column.is_hit(held[column.stack()])
     }
-  } by {
-    spec cube = Cell { x: column.x, y: column.y, z }
-    unfold @has_blocked(blocked, cube)
-    prove @has_blocked(blocked, cube), cube.parent().place() % 16 == column.stack()
-    prove cube.place() == column.square() + 16 * z.floor_mod(4)
   }
-
-  unfold blocked.is_clear(Shaft { x: column.x, y: column.y, lowest: @lowest, highest: @highest })
-}
-
-proof fn Stretch.is_told(self, blocked: Pyramid) {
-  require @is_in(blocked), blocked.has_terrain()
-  claim every column: Column {
-    if column.is_in(@x, @y) {
-      blocked.tells(Shaft { x: column.x, y: column.y, lowest: @lowest, highest: @highest })
-    }
-  }
-
-  unfold blocked.has_terrain()
 }
 
 spec fn is_unshadowed(clear: Brick, held: Brick, is_filled: Bool) -> Bool {

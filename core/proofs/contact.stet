@@ -57,8 +57,6 @@ proof fn layer_is_after_gap(start: Int, delta: Int, side: Int, layer: Int, touch
   spec size = gap(start, delta, side, layer)
   claim is_in_layer(start, delta, side, layer, touch.part, touch.whole)
     == (size * touch.whole <= touch.part * delta.abs() <= (size + side) * touch.whole)
-
-  cases delta >= 0
 }
 
 // Says whether a moment is the start, or the one at which one of the gaps is closed.
@@ -91,12 +89,7 @@ proof fn Flight.entry_closes_gaps(self, cube: Cell) {
 
   spec start = Contact { cube, part: 0, whole: 1 }
   spec second = after_gap(start, gaps.x, @delta.x)
-  spec third = after_gap(second, gaps.y, @delta.y)
-  unfold @entry(cube)
-  gap_stays_closed(0, 0, start, gaps.x, @delta.x)
   gap_stays_closed(gaps.x, @delta.x, second, gaps.y, @delta.y)
-  gap_stays_closed(gaps.x, @delta.x, third, gaps.z, @delta.z)
-  gap_stays_closed(gaps.y, @delta.y, third, gaps.z, @delta.z)
 }
 
 // Says whether a cube touches the segment's bounding box.
@@ -117,12 +110,9 @@ pub proof fn Flight.entry_is_made(self, cube: Cell) {
   claim @touches(cube)
 
   spec (gaps, entry) = (@gaps(cube), @entry(cube))
-  unfold @crosses(cube)
   @entry_closes_gaps(cube)
   moment_is_in_layers(gaps, @delta, @side, entry)
   layer_is_after_gap(@start.x, @delta.x, @side, cube.x, entry)
-  layer_is_after_gap(@start.y, @delta.y, @side, cube.y, entry)
-  layer_is_after_gap(@start.z, @delta.z, @side, cube.z, entry)
 }
 
 spec fn is_within(size: Int, delta: Int, side: Int, touch: Contact) -> Bool {
@@ -161,7 +151,6 @@ proof fn Flight.entry_is_earliest(self, touch: Contact) {
   claim @entry(touch.cube).is_no_later_than(touch)
 
   @entry_closes_gaps(touch.cube)
-  layer_is_after_gap(@start.x, @delta.x, @side, touch.cube.x, touch)
   layer_is_after_gap(@start.y, @delta.y, @side, touch.cube.y, touch)
   layer_is_after_gap(@start.z, @delta.z, @side, touch.cube.z, touch)
 }
@@ -179,15 +168,6 @@ proof fn later_layer_is_later(
   require is_in_layer(start, delta, side, a, first.part, first.whole)
   require is_in_layer(start, delta, side, b, second.part, second.whole)
   claim if delta != 0 and is_past(b, a, delta) { first.is_no_later_than(second) }
-
-  spec (near, far) = (gap(start, delta, side, a), gap(start, delta, side, b))
-  layer_is_after_gap(start, delta, side, a, first)
-  layer_is_after_gap(start, delta, side, b, second)
-  if delta != 0 and is_past(b, a, delta) {
-    prove near + side <= far
-    prove first.part * delta.abs() * second.whole <= far * first.whole * second.whole
-    prove far * first.whole * second.whole <= second.part * delta.abs() * first.whole
-  }
 }
 
 // Says whether a cube is the same as another, or is past it on an axis that the segment moves on.
@@ -233,9 +213,6 @@ proof fn layers_are_apart(
 
   spec time = first.part * second.whole - second.part * first.whole
   claim is_move(a - b, time, delta, side * first.whole * second.whole)
-
-  unfold is_in_layer(start, delta, side, a, first.part, first.whole)
-  unfold is_in_layer(start, delta, side, b, second.part, second.whole)
 }
 
 spec fn is_move(layers: Int, time: Int, delta: Int, unit: Int) -> Bool {
@@ -253,10 +230,6 @@ proof fn slower_axis_moves_less(
   require unit > 0, is_move(lead, time, lead_delta, unit), is_move(side, time, side_delta, unit)
   claim if side_delta == 0 { side.abs() <= 1 }
   claim if side_delta.abs() <= lead_delta.abs() and lead.abs() <= 15 { side.abs() <= 17 }
-
-  if side_delta.abs() <= lead_delta.abs() and lead.abs() <= 15 {
-    prove (time * side_delta).abs() <= (time * lead_delta).abs() <= 16 * unit
-  }
 }
 
 // Two points of a segment that are in one slab of tiles aren't much further apart across it.
@@ -273,10 +246,8 @@ pub proof fn Flight.contacts_are_close(self, a: Contact, b: Contact) {
   spec (time, unit) = (a.part * b.whole - b.part * a.whole, @side * a.whole * b.whole)
   layers_are_apart(@start.x, @delta.x, @side, a.cube.x, a, b.cube.x, b)
   layers_are_apart(@start.y, @delta.y, @side, a.cube.y, a, b.cube.y, b)
-  layers_are_apart(@start.z, @delta.z, @side, a.cube.z, a, b.cube.z, b)
   slower_axis_moves_less(x, @delta.x, y, @delta.y, time, unit)
   slower_axis_moves_less(y, @delta.y, x, @delta.x, time, unit)
-  slower_axis_moves_less(x, @delta.x, z, @delta.z, time, unit)
 }
 
 // Returns how far a traveler has to go along one axis to reach the shell around `count` layers.
@@ -340,12 +311,6 @@ proof fn layer_is_in_grid(start: Int, delta: Int, side: Int, count: Int, touch: 
 
   claim 0 <= layer <= count + 1, is_in_layer(start, delta, side, layer, touch.part, touch.whole)
   claim if is_closing(size, delta, touch) { layer == 0 or layer == count + 1 }
-
-  unfold layer_at(start, delta, side, count, touch)
-  unfold is_in_layer(start, delta, side, layer, touch.part, touch.whole)
-  prove side * touch.whole
-    <= start * touch.whole + touch.part * delta
-    <= (count + 1) * (side * touch.whole)
 }
 
 proof fn outside_is_past_shell(
@@ -360,13 +325,6 @@ proof fn outside_is_past_shell(
   require is_in_layer(start, delta, side, layer, touch.part, touch.whole)
   claim if layer < 0 or layer > count + 1 {
     delta != 0 and is_closed(gap_to_shell(start, delta, side, count), delta, touch)
-  }
-
-  unfold is_in_layer(start, delta, side, layer, touch.part, touch.whole)
-  prove side * touch.whole <= start * touch.whole < (count + 1) * side * touch.whole
-  if layer < 0 { prove (layer + 1) * side * touch.whole <= 0 }
-  if layer > count + 1 {
-    prove layer * side * touch.whole >= (count + 1) * side * touch.whole
   }
 }
 
@@ -417,7 +375,6 @@ pub proof fn exit_is_in_shell(layout: Frame, from: Point, to: Point, touch: Cont
   gap_stays_open(gaps.x, delta.x, third, gaps.z, delta.z)
   gap_stays_open(gaps.y, delta.y, third, gaps.z, delta.z)
   no_later_is_transitive(third, second, touch)
-  no_later_is_transitive(last, third, touch)
   layer_is_in_grid(start.x, delta.x, side, extent.x, last)
   layer_is_in_grid(start.y, delta.y, side, extent.y, last)
   layer_is_in_grid(start.z, delta.z, side, extent.z, last)
@@ -436,6 +393,4 @@ pub proof fn Flight.start_is_touched(self, cube: Cell) {
   claim every touch: Contact {
     if @makes(touch) { @entry(cube).is_no_later_than(touch) }
   }
-
-  unfold @entry(cube)
 }

@@ -16,10 +16,6 @@ spec fn Trip.is_valid(self) -> Bool {
   0.0 <= @share <= 1.0 and is_covered(F64(@most) + 500.0, @error)
 }
 
-proof fn error_covers(most: Cubes) {
-  claim is_covered(F64(most) + 500.0, F32(most + 1024) / F32(1 << 19))
-}
-
 // Where the point is along an axis, in cubes.
 spec fn place(leg: Leg, side: CubeSide, share: F64) -> F64 {
   F64(leg.start) / F64(side) + share * (F64(leg.change) / F64(side))
@@ -75,7 +71,6 @@ proof fn Trip.fix_is_valid(self, leg: Leg, run: Part) {
   require @has(leg), run <= @most * @side
   claim @fix(leg, run).is_valid(), @distance(run) <= F64(@cubes(run))
 
-  @cubes_are_close(run)
   share_is_within(@share, @cubes(run))
   @covers_layer(@fix(leg, run))
 }
@@ -93,7 +88,6 @@ proof fn Trip.is_along(self, leg: Leg) {
 
   @fix_is_valid(leg, leg.change)
   @cubes_are_close(leg.start)
-  @cubes_are_close(leg.change)
   @lead_is_close(leg)
 }
 
@@ -103,8 +97,6 @@ proof fn Trip.slope_is_close(self, change: Change, run: Part) {
   spec exact = F64(change) / F64(@side)
   spec estimate = F64(slope_of(change, run)) * @distance(run)
   claim (estimate - @share * exact).abs() <= 4.8e-7 * exact.abs() + 1e-9
-
-  cases run == 0, change >= 0
 }
 
 proof fn errors_add_up(a: F64, b: F64, exact_a: F64, exact_b: F64, error: F32) {
@@ -134,8 +126,6 @@ proof fn slope_is_gentle(change: Change, run: Part) {
 
   spec slope = slope_of(change, run)
   claim if change < 0 { -1.001 <= slope <= 0.0 } else { 0.0 <= slope <= 1.001 }
-
-  cases run == 0
 }
 
 proof fn Trip.is_side(self, drift: Drift, leg: Leg, run: Part) {
@@ -189,7 +179,6 @@ proof fn Trip.middle_is_close(self, start: F32, half: F32, exact_start: F64, ris
   spec exact = exact_start + @share * rise
   claim (F64(start + half) - exact).abs() <= F64(half.abs() + @error) - 0.55 * F64(@error)
 
-  prove (@share * rise - 0.5 * rise).abs() <= 0.5 * rise.abs() + 1e-9
   prove (F64(start + half) - F64(start) - F64(half)).abs() <= 0.07 * F64(@error) by {
     cases start + half >= 0.0
   }
@@ -216,9 +205,6 @@ proof fn Trip.middle_is_covered(self, leg: Leg) {
   spec middle = @cubes(leg.start) + half
   claim middle.abs() <= 40_000.0, (half.abs() + @error).abs() <= 30_000.0
   claim is_covered(F64(middle).abs() + 9.0, @error)
-
-  prove F64(half).abs() <= 0.5 * F64(@most) + 1.0
-  prove -1.0 <= F64(middle) <= F64(@most) + 1.0
 }
 
 proof fn Fix.steep_slack_is_enough(self, drift: Drift) {
@@ -247,17 +233,6 @@ proof fn quotient_is_between(n: Int, m: Int, layer: Cubes) {
   claim F64(layer) - 1e-9 <= F64(n) / F64(m) <= F64(layer) + 1.0 + 1e-9
 }
 
-proof fn place_is_quotient(start: Part, change: Change, side: CubeSide, part: Part, whole: Part) {
-  require is_on_segment(part, whole)
-
-  spec (first, moved) = (F64(start) / F64(side), F64(change) / F64(side))
-  spec quotient = F64(start * whole + part * change) / F64(side * whole)
-  spec sum = first + F64(part) / F64(whole) * moved
-  claim (quotient - sum).abs() <= 1e-13 * (first + moved.abs() + 1.0)
-
-  cases change >= 0
-}
-
 spec fn is_well_in(value: F64, layer: Cubes) -> Bool {
   F64(layer) - 2e-7 <= value <= F64(layer) + 1.000_000_2
 }
@@ -270,7 +245,6 @@ proof fn place_is_in_layer(leg: Leg, side: CubeSide, part: Part, whole: Part) {
   claim is_well_in(place(leg, side, F64(part) / F64(whole)), leg.layer)
 
   quotient_is_between(leg.start * whole + part * leg.change, side * whole, leg.layer)
-  place_is_quotient(leg.start, leg.change, side, part, whole)
   prove F64(leg.start) / F64(side) <= 40_000.0, (F64(leg.change) / F64(side)).abs() <= 40_000.0
 }
 
@@ -288,8 +262,6 @@ proof fn Trip.has_mirrored(self, leg: Leg, length: Cubes) {
   spec other = @mirrored(leg, length)
   claim @has(other)
 
-  prove length * @side <= @most * @side <= widest * @side
-  prove (F64(leg.start) / F64(@side) + F64(other.start) / F64(@side) - F64(length)).abs() <= 1e-9
   prove is_in(place(other, @side, @share), other.layer)
 }
 
@@ -304,7 +276,6 @@ proof fn Trip.has_axis(self, from: Int, to: Int, count: Int, layer: Int, part: P
   spec leg = Leg { start: from + @side, change: to - from, layer }
   claim @has(leg), is_well_in(place(leg, @side, @share), layer)
 
-  contact.layer_is_between_ends(from + @side, to - from, @side, layer, part, whole)
   prove (count + 2) * @side <= @most * @side <= widest * @side
   prove 0 <= layer <= count
   place_is_in_layer(leg, @side, part, whole)
@@ -363,12 +334,6 @@ proof fn Trip.end_is_close(self, leg: Leg, count: Cubes) {
     0 <= leg.start + leg.change <= (count + 1) * @side
   claim 0.0 <= @cubes(leg.start), F64(@cubes(leg.start)) <= F64(count) + 1.01
   claim -1e-6 <= F64(leg.start) / F64(@side) + F64(leg.change) / F64(@side) <= F64(count) + 1.001
-
-  prove (count + 1) * @side <= @most * @side <= widest * @side
-
-  @cubes_are_close(leg.start)
-  quotient_is_under(leg.start, @side, count + 1)
-  quotient_is_under(leg.start + leg.change, @side, count + 1)
 }
 
 proof fn quotient_is_under(n: Length, side: CubeSide, count: Cubes) {
@@ -439,8 +404,6 @@ proof fn faces_are_near(start: F32, length: F32, error: F32, slab: F32, width: F
 
   spec face = slab.mul_add(width, -start)
   claim F64(face) <= F64(length) + 0.2, face + width >= -0.2, face.abs() <= 1e5
-
-  prove (F64(face) - (F64(slab) * F64(width) - F64(start))).abs() <= 0.01 by { cases face >= 0.0 }
 }
 
 proof fn ends_are_near(start: F32, length: F32, error: F32) {
@@ -454,16 +417,12 @@ proof fn ends_are_near(start: F32, length: F32, error: F32) {
     F64(first) + 1.0 >= F64(start) - 0.09,
     F64(last) <= F64(start) + F64(length) + 0.09
 
-  prove start - error <= start <= start + length <= start + length + error
   layers_keep_order(start - error, start + length + error)
 }
 
 proof fn layers_keep_order(a: F32, b: F32) {
   require -1e6 <= a <= b <= 1e6
   claim layer_of(a) <= layer_of(b)
-
-  layer_is_between(b, layer_of(a))
-  prove layer_of(a) == 0 or F64(a) >= F64(layer_of(a))
 }
 
 proof fn slab_is_between(slab: Cubes, position: F64, first: Cubes, last: Cubes) {

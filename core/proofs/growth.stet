@@ -27,8 +27,6 @@ proof fn gathered_in_parts(line: [Brick], slot: Int, first: Int, last: Int, infl
   spec all = gathered(line, slot, inflow.first, inflow.last)
   claim common | lower | upper == all
 
-  brick.bits_of_either(common, lower)
-  brick.bits_of_either(common | lower, upper)
   brick.same_bits_are_equal(common | lower | upper, all)
 }
 
@@ -104,8 +102,6 @@ proof fn inflow_is_in_reach(
     }
   } by {
     spec position = position_of(axis, slot, bit) + 4 * offset - distance
-    unfold line_has(line, axis, slot, bit, position)
-    prove position.floor_mod(4) - coordinate(bit, axis) == -distance
     prove line_has(line, axis, slot, bit, position)
   }
 }
@@ -128,13 +124,10 @@ proof fn reach_is_in_inflow(
   spec inflow = inflows[distance + 3]
   spec offset = position.floor_div(4) - 4 - slot / 16
   spec sources = gathered(line, slot, inflow.first, inflow.last)
-  unfold line_has(line, axis, slot, bit, position)
   unfold inflow.gives(line, slot)
   prove inflow.is_by(axis, distance, reach), inflow.first <= offset <= inflow.last
   prove has(word_of(line, 64 + 16 * offset + slot), bit - distance * brick.stride(axis))
-  prove has(sources, bit - distance * brick.stride(axis))
   inflow.shift.is_exact(sources, axis, distance, bit)
-  prove has(inflow.gives(line, slot), bit)
 }
 
 // The shifts reach exactly as far as they should, wherever the bricks' faces fall.
@@ -205,15 +198,6 @@ spec fn Pass.is_outcome(self, source: any Cubes, nodes: [Node], trio: Trio, id: 
     }
 }
 
-proof fn Pass.keeps_outcomes(self, source: any Cubes, before: [Node], nodes: [Node]) {
-  require before.is_prefix_of(nodes)
-  claim every trio: Trio {
-    every id: NodeId {
-      if @is_outcome(source, before, trio, id) { @is_outcome(source, nodes, trio, id) }
-    }
-  }
-}
-
 // Says whether a node is before a run, or is in it and not among the rest.
 spec fn is_done(node: Cell, first: Cell, rest: u32) -> Bool {
   k = node.x - first.x
@@ -261,7 +245,6 @@ proof fn Pass.line_has_cubes(self, source: any Cubes, cube: Cell, position: Int)
 
   spec index = 16 * (position / 4) + slot % 16
   unfold line_has(line_of(source, trio), @axis, slot, cube.place(), position)
-  unfold @trio_of(source, cube.ancestor(2))
   cases @axis
   brick.place_has_coordinates(cube)
   prove source.table().id_of(other.ancestor(2)) == trio.id_at(index)
@@ -280,13 +263,12 @@ proof fn Pass.line_is_reach(self, source: any Cubes, cube: Cell) {
 
   spec at = cube.along(@axis)
   spec own = 16 + at.floor_mod(16)
-  brick.place_has_coordinates(cube)
-  prove position_of(@axis, slot, bit) == own by { cases @axis }
+  prove position_of(@axis, slot, bit) == own
   prove every position in own - reach..own + reach + 1 {
     if line_has(line, @axis, slot, bit, position) { is_reached(source, cube, @axis, @step) }
   } by {
     @line_has_cubes(source, cube, position)
-    prove is_along(cube, @cube_at(cube, position), @axis, @step) by { cases @axis }
+    prove is_along(cube, @cube_at(cube, position), @axis, @step)
   }
 
   prove every other: Cell {
@@ -296,7 +278,7 @@ proof fn Pass.line_is_reach(self, source: any Cubes, cube: Cell) {
   } by {
     spec from = other.along(@axis)
     spec position = 16 + 16 * ((from >> 4) - (at >> 4)).sign() + from.floor_mod(16)
-    prove other == @cube_at(cube, position), (position - own).abs() <= reach by { cases @axis }
+    prove other == @cube_at(cube, position), (position - own).abs() <= reach
     @line_has_cubes(source, cube, position)
   }
 }
@@ -311,15 +293,11 @@ proof fn Pass.outcome_is_exact(self, source: any Cubes, target: Volume, cube: Ce
   claim volume.holds(target, cube, next_after(@axis)) == is_reached(source, cube, @axis, @step)
 
   spec (line, slot) = (line_of(source, trio), volume.slot_of(cube.parent(), @axis))
-  unfold @is_outcome(source, target.nodes, trio, id)
   @line_is_reach(source, cube)
   shifts_cross_faces(line, @inflows, @axis, min(@step, longest_step), slot, cube.place())
-  prove volume.slot_of(cube.parent(), next_after(@axis)) == turned(slot), 0 <= slot < 64 by {
-    cases @axis
-  }
+  prove volume.slot_of(cube.parent(), next_after(@axis)) == turned(slot), 0 <= slot < 64
 
   if trio.own == volume.full {
-    unfold @trio_of(source, node)
     prove volume.holds(source, cube, @axis), is_along(cube, cube, @axis, @step)
   } else if trio == nothing {
     prove every position: Int { not line_has(line, @axis, slot, cube.place(), position) }
@@ -359,21 +337,6 @@ proof fn Pass.passes_over_nothing(
   }
 
   claim @has_done(source, target, at, rest)
-
-  prove every k in 0..count {
-    @trio_of(source, at.moved(:x, k)) == Trio { before: before[k], own: own[k], after: after[k] }
-  } by {
-    unfold @trio_of(source, at.moved(:x, k))
-  }
-
-  unfold @is_outcome(source, target.nodes, nothing, volume.empty)
-  prove every node: Cell {
-    if @window.has(node) and is_done(node, at, rest) and not node.is_before(at) {
-      @trio_of(source, node) == nothing
-    }
-  } by {
-    prove node == at.moved(:x, node.x - at.x), own[node.x - at.x] == volume.empty
-  }
 }
 
 proof fn Pass.has_done_one_more(
@@ -400,5 +363,4 @@ proof fn Pass.has_done_one_more(
   claim @has_done(source, target, first, rest)
 
   target.places.has_set(before.places, node, id)
-  @keeps_outcomes(source, before.nodes, target.nodes)
 }

@@ -44,18 +44,12 @@ spec fn Rank.is_near(self) -> Bool {
 
 proof fn squares_keep_order(a: Int, b: Int) {
   claim squared(a) >= 0, (squared(a) <= squared(b)) == (a.abs() <= b.abs())
-
-  unfold squared(a)
-  unfold squared(b)
 }
 
 proof fn offsets_keep_order(first: Int, a: Int, b: Int, side: Int) {
   require side > 0
   claim (offset(first, a, side) <= offset(first, b, side)) == (a <= b)
   claim offset(first, a, side) + offset(first, b, side) == 2 * first + (a + b) * side
-
-  unfold offset(first, a, side)
-  unfold offset(first, b, side)
 }
 
 proof fn place_has_rank(first_x: Int, first_y: Int, side: Int, place: Int) {
@@ -63,27 +57,12 @@ proof fn place_has_rank(first_x: Int, first_y: Int, side: Int, place: Int) {
 
   spec (x, y) = (first_x + place % 16 * side, first_y + place / 16 * side)
   claim rank_at(first_x, first_y, side, place) == Rank { distance: x * x + y * y, y, x }
-
-  unfold rank_at(first_x, first_y, side, place)
-  unfold offset(first_x, place % 16, side)
-  unfold offset(first_y, place / 16, side)
-  unfold squared(x)
-  unfold squared(y)
 }
 
 proof fn row_has_places(columns: Columns, y: Int, row: u64) {
   require 0 <= y < 16, row == (columns[y / 4] >> (16 * (y % 4))) & 0xffff
   claim row < 1 << 16
   claim every place in 16 * y..16 * y + 16 { has_place(columns, place) == has(row, place - 16 * y) }
-
-  part_has_bits(columns[y / 4], y % 4)
-}
-
-proof fn part_has_bits(word: u64, part: Int) {
-  require 0 <= part < 4
-  claim every bit in 16 * part..16 * part + 16 {
-    has(word, bit) == has((word >> (16 * part)) & 0xffff, bit - 16 * part)
-  } by bits
 }
 
 proof fn ends_of_word(word: u64) {
@@ -105,20 +84,12 @@ proof fn nearer_is_better(first_x: Int, first_y: Int, side: Int, y: Int, x: Int,
   claim not rank_at(first_x, first_y, side, 16 * y + other)
     .beats(rank_at(first_x, first_y, side, 16 * y + x))
 
-  unfold rank_at(first_x, first_y, side, 16 * y + other)
-  unfold rank_at(first_x, first_y, side, 16 * y + x)
-  squares_keep_order(offset(first_x, x, side), offset(first_x, other, side))
   squares_keep_order(offset(first_x, other, side), offset(first_x, x, side))
-  offsets_keep_order(first_x, x, other, side)
 }
 
 proof fn rows_keep_order(first_x: Int, first_y: Int, side: Int, place: Int, later: Int) {
   require side > 0, 0 <= place, place / 16 < later / 16
   claim rank_at(first_x, first_y, side, place).y < rank_at(first_x, first_y, side, later).y
-
-  unfold rank_at(first_x, first_y, side, place)
-  unfold rank_at(first_x, first_y, side, later)
-  offsets_keep_order(first_y, later / 16, place / 16, side)
 }
 
 spec fn is_split(before: u64, first_x: Int, side: Int, count: Int) -> Bool {
@@ -266,17 +237,12 @@ proof fn Search.column_has_place(self, columns: Columns, tile: Tile, column: Col
   claim @rank_of(column) == rank_at(first_x, first_y, @side, column.place())
   claim terrain.has_column(columns, column.x, column.y) == has_place(columns, column.place())
 
-  unfold @rank_of(column)
-  unfold rank_at(first_x, first_y, @side, column.place())
   offsets_add_up(@corner.x, tile.x, column.x.floor_mod(16), @side)
   offsets_add_up(@corner.y, tile.y, column.y.floor_mod(16), @side)
 }
 
 proof fn offsets_add_up(corner: Int, tile: Int, count: Int, side: Int) {
   claim offset(corner, 16 * tile + count, side) == offset(corner + 16 * tile * side, count, side)
-
-  unfold offset(corner, 16 * tile + count, side)
-  unfold offset(corner + 16 * tile * side, count, side)
 }
 
 proof fn gap_is_least(corner: Int, square: Int, width: Int, side: Int, column: Int) {
@@ -286,12 +252,7 @@ proof fn gap_is_least(corner: Int, square: Int, width: Int, side: Int, column: I
   spec gap = max(max(first, -first - (width - 1) * side), 0)
   claim gap * gap <= squared(offset(corner, column, side))
 
-  offsets_keep_order(corner, width * square, column, side)
   offsets_keep_order(corner, column, width * square + width - 1, side)
-  unfold offset(corner, width * square, side)
-  unfold offset(corner, width * square + width - 1, side)
-  squares_keep_order(gap, offset(corner, column, side))
-  unfold squared(gap)
 }
 
 spec fn Column.is_under(self, x: Int, y: Int, width: Int) -> Bool {
@@ -402,46 +363,6 @@ proof fn Search.ground_is_right(self, blocked: Pyramid, x: Int, y: Int) {
           and blocked.coarse_ground_of(x, y) is some(coarse)
           and coarse.covers(shaft))
     }
-  } by {
-    prove blocked.tells(Shaft { x: column.x, y: column.y, lowest: @lowest, highest: @highest })
-  }
-
-  unfold @suits(blocked)
-  unfold blocked.has_terrain()
-}
-
-proof fn Search.tile_is_queued(
-  self,
-  blocked: Pyramid,
-  was: Progress,
-  now: Progress,
-  accept: fn(Point) -> Bool,
-) {
-  spec last = was.queue.count
-
-  require 0 <= last < 8, now.queue.count == last + 1, now.best == was.best
-  require every i in 0..last { now.queue.tiles[i] == was.queue.tiles[i] }
-
-  claim every column: Column {
-    if @is_settled(blocked, column, was, accept)
-        or column.is_in(now.queue.tiles[last].x, now.queue.tiles[last].y) {
-      @is_settled(blocked, column, now, accept)
-    }
-  }
-}
-
-proof fn rest_are_left(had: [Tile], tiles: [Tile], next: Int, left: Int) {
-  require 0 <= next <= left < had.size, tiles.size == had.size
-  require every i in 0..had.size {
-    tiles[i] == if i == next { had[left] } else { had[i] }
-  }
-
-  claim every column: Column {
-    if is_among(column, had, left + 1) {
-      column.is_in(had[next].x, had[next].y) or is_among(column, tiles, left)
-    }
-  } by {
-    prove tiles[next] == had[left]
   }
 }
 
@@ -514,43 +435,12 @@ proof fn Search.places_are_points(
       rank_at(first_x, first_y, @side, place)
         == rank_of(xs[place % 16] - @from.x, ys[place / 16] - @from.y)
     }
-  } by {
-    unfold rank_at(first_x, first_y, @side, place)
-    unfold offset(first_x, place % 16, @side)
-    unfold offset(first_y, place / 16, @side)
   }
-}
-
-proof fn bit_is_added(word: u64, x: Int, is_set: Bool) {
-  require 0 <= x < 16
-  claim every i in 0..64 {
-    has(word | (u64(Int(is_set)) << x), i) == (has(word, i) or i == x and is_set)
-  } by bits
-}
-
-proof fn row_is_added(columns: u64, near: u64, row: Int) {
-  require 0 <= row < 4
-  claim every bit in 0..64 {
-    if has(columns, bit) or has(near, bit - 16 * row) { has(columns | (near <<% (16 * row)), bit) }
-  } by bits
 }
 
 proof fn set_has_a_place(columns: Columns) {
   require columns[0] | columns[1] | columns[2] | columns[3] != 0
   claim any place in 0..256 { has_place(columns, place) }
-
-  spec word = if columns[0] != 0 {
-    0
-  } else if columns[1] != 0 {
-    1
-  } else if columns[2] != 0 {
-    2
-  } else {
-    3
-  }
-
-  ends_of_word(columns[word])
-  prove has_place(columns, 64 * word + columns[word].trailing_zeros())
 }
 
 // What a search is for, in the caller's terms.
@@ -612,10 +502,6 @@ proof fn Descent.clear_is_in_map(self, blocked: Pyramid, column: Column) {
     layer_is_between(z, min(@from.z, @down_to), max(@from.z, @down_to), side)
   }
 
-  prove first <= last
-  unfold can_search(blocked, @layout)
-  unfold @is_clear_in(blocked, column)
-  unfold blocked.is_clear(shaft)
   prove @layout.is_between(first, @from.z, @down_to), @layout.is_between(last, @from.z, @down_to)
   prove if blocked.has_shaft(shaft) and blocked.is_clear(shaft) {
     @layout.is_in_map(Cell { x: column.x, y: column.y, z: shaft.lowest })
@@ -634,7 +520,6 @@ proof fn Descent.needs_a_layer(self, blocked: Pyramid) {
   claim every spot: Point {
     if @ends_at(blocked, spot) { @lowest() <= @highest() }
   } by {
-    unfold @ends_at(blocked, spot)
     @clear_is_in_map(blocked, @column_of(spot))
   }
 }
@@ -671,8 +556,6 @@ proof fn middle_is_in_map(from: Int, column: Int, count: Int, side: Int) {
   spec middle = from + offset(side / 2 - side - from, column, side)
   claim middle == (column - 1) * side + side / 2, 0 <= middle < count * side
   claim middle.floor_mod(side) == side / 2, middle.floor_div(side) + 1 == column
-
-  unfold offset(side / 2 - side - from, column, side)
 }
 
 proof fn Search.column_has_middle(self, layout: Frame, column: Column) {
@@ -689,7 +572,6 @@ proof fn Search.column_has_middle(self, layout: Frame, column: Column) {
   middle_is_in_map(@from.y, column.y, layout.extent.y, @side)
   squares_keep_order(rank.x, 2 * max_coordinate)
   squares_keep_order(rank.y, 2 * max_coordinate)
-  unfold squared(2 * max_coordinate)
 }
 
 proof fn Search.is_descent(self, blocked: Pyramid, descent: Descent, limit: Spot) {
@@ -708,10 +590,8 @@ proof fn Search.is_descent(self, blocked: Pyramid, descent: Descent, limit: Spot
     @column_has_middle(descent.layout, column)
   }
 
-  unfold can_search(blocked, descent.layout)
   last_tile_is_near(descent.layout.extent.x, 16 * blocked.size.x - 16, @side)
   last_tile_is_near(descent.layout.extent.y, 16 * blocked.size.y - 16, @side)
-  unfold @suits(blocked)
 }
 
 proof fn last_tile_is_near(count: Int, corner: Int, side: Int) {
@@ -742,12 +622,7 @@ proof fn axis_is_far(from: Int, column: Int, count: Int, side: Int, gap: Int) {
   }
 
   spec middle = (column - 1) * side + side / 2
-  middle_is_in_map(from, column, count, side)
-  prove squared(from - center) + squared(middle - center) <= squared(middle - from) by {
-    unfold squared(from - center)
-    unfold squared(middle - center)
-    unfold squared(middle - from)
-  }
+  prove squared(from - center) + squared(middle - center) <= squared(middle - from)
 
   prove if (column - (center / side + 1)).abs() > gap { (middle - center).abs() >= gap * side }
   squares_keep_order(gap * side, middle - center)
@@ -779,8 +654,6 @@ proof fn Search.ring_is_far(
         <= @rank_of(column).distance
     }
   } by {
-    unfold @rank_of(column)
-    prove (column.x - position.x).abs() > gap or (column.y - position.y).abs() > gap
     axis_is_far(@from.x, column.x, layout.extent.x, @side, gap)
     axis_is_far(@from.y, column.y, layout.extent.y, @side, gap)
   }
@@ -795,8 +668,6 @@ proof fn Search.point_has_column(self, descent: Descent, spot: Point) {
   claim @rank_of(column) == rank_of(spot.x - @from.x, spot.y - @from.y)
 
   unfold @rank_of(column)
-  unfold offset(@corner.x, column.x, @side)
-  unfold offset(@corner.y, column.y, @side)
 }
 
 proof fn Search.best_is_nearest(
@@ -830,7 +701,6 @@ proof fn Search.best_is_nearest(
     prove @is_open(blocked, column, accept), @is_beaten(blocked, column, best, accept)
   }
 
-  unfold squared(past_every_point)
   squares_keep_order(min(descent.reach, past_every_point), descent.reach)
   prove every column: Column {
     if @is_open(blocked, column, accept)
@@ -845,7 +715,6 @@ proof fn Search.best_is_nearest(
   } by {
     descent.clear_is_in_map(blocked, column)
     @column_has_middle(descent.layout, column)
-    unfold descent.ends_at(blocked, Point { x: @from.x + best.x, y: @from.y + best.y, z: @down_to })
   }
 }
 
@@ -870,13 +739,9 @@ proof fn Search.corner_is_near(self, blocked: Pyramid, x: Int, y: Int) {
     max(blocked.size.x, blocked.size.y) <= max_coordinate,
     @home.cell().is_in(blocked.size.cell())
   claim blocked.is_whole(), blocked.has_terrain()
-
-  unfold @suits(blocked)
 }
 
 proof fn Search.span_is_short(self, blocked: Pyramid, cubes: Int) {
   require @suits(blocked), 0 <= cubes <= 16 * max(blocked.size.x, blocked.size.y) - 16
   claim 0 <= cubes * @side <= 2 * max_coordinate
-
-  unfold @suits(blocked)
 }

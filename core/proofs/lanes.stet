@@ -47,10 +47,7 @@ proof fn Course.open_block_hides(
     sky.hides(cube)
   }
 
-  unfold @is_block(sky, @along(cube) >> 6, lowest, highest, turn, at)
   prove @slab_position(@along(cube) >> 6, 6) == (if @is_along_x { cube.x } else { cube.y }) >> 6
-  spec span = @span_at(@along(cube) >> 6, 6)
-  cases @is_along_x, turn == 0, min(span.enters, span.leaves) == @aside(cube) >> 6
 }
 
 // Says whether these are the numbers for one of the two lanes of a slab of tiles.
@@ -203,7 +200,6 @@ pub proof fn Course.later_lanes_are_past(
   }
 
   prove @is_lane(tiles, first, lane)
-  cases first + (lane >> 1) == @along(cube) >> 4
 }
 
 spec fn Course.has_square(self, width: Int, depth: Int, position: Int, side: Int) -> Bool {
@@ -236,9 +232,6 @@ proof fn Course.slab_is_over(self, width: Int, depth: Int, shift: Int, slab: i32
     @has_square(width, depth, position, span.leaves)
   claim 0 <= @index(width, position, span.enters) < width * depth,
     0 <= @index(width, position, span.leaves) < width * depth
-
-  unfold @span_at(slab, shift)
-  prove @is_slab_over(width, depth, shift, slab)
 }
 
 // Says whether a lane's tile is on the skyline, and its nodes end under its sky or with the grid.

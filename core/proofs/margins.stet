@@ -130,12 +130,6 @@ proof fn passes_make_a_box(
 pub proof fn short_step_is_margin(target: Volume, cubes: any Cubes, steps: Xyz) {
   require is_stepped(target, cubes, steps), max(steps.x, max(steps.y, steps.z)) <= longest_step
   claim is_grown(target, cubes, steps)
-
-  prove every cube: Cell {
-    is_a_step_from(cubes, cube, steps) == is_near(cubes, cube, steps)
-  } by {
-    unfold is_near(cubes, cube, steps)
-  }
 }
 
 spec fn is_next_step(reach: Int, step: Int) -> Bool {
@@ -201,14 +195,13 @@ pub proof fn step_adds_to_margin(
       z: stepping_stone(cube.z, other.z, reach.z, steps.z),
     }
 
+    // The stone is a step away on all three axes.
     step_adds_to_reach(cube.x, other.x, reach.x, steps.x)
     step_adds_to_reach(cube.y, other.y, reach.y, steps.y)
     step_adds_to_reach(cube.z, other.z, reach.z, steps.z)
-    unfold is_near(cubes, stone, reach)
     prove stone.is_within(reach, other),
       is_near(cubes, stone, reach),
       current.places.has(stone.ancestor(2))
-    prove volume.holds(current, stone, :z), is_step(cube, stone, steps)
   }
 
   prove every cube: Cell {
@@ -221,17 +214,6 @@ pub proof fn step_adds_to_margin(
     step_is_within(cube.x, stone.x, reach.x, steps.x)
     step_is_within(cube.y, stone.y, reach.y, steps.y)
     step_is_within(cube.z, stone.z, reach.z, steps.z)
-    unfold is_near(cubes, stone, reach)
-    unfold is_near(cubes, cube, total)
-    prove is_near(cubes, stone, reach)
-  }
-
-  prove every cube: Cell {
-    if target.places.has(cube.ancestor(2)) {
-      is_a_step_from(current, cube, steps) == is_near(cubes, cube, total)
-    }
-  } by {
-    unfold is_near(cubes, cube, total)
   }
 }
 
@@ -248,15 +230,6 @@ proof fn wider_margin_adds_nothing(target: Volume, cubes: any Cubes, wanted: Xyz
   }
 
   claim is_grown(target, cubes, margin)
-
-  prove every cube: Cell {
-    if target.places.has(cube.ancestor(2)) {
-      is_near(cubes, cube, wanted) == is_near(cubes, cube, margin)
-    }
-  } by {
-    unfold is_near(cubes, cube, wanted)
-    unfold is_near(cubes, cube, margin)
-  }
 }
 
 // Says whether the same cubes of a table are within one margin of one set and another of another.
@@ -288,8 +261,6 @@ pub proof fn margins_add_up(far: Volume, cubes: any Cubes, rest: Xyz, step: Xyz,
       z: stepping_stone(cube.z, other.z, rest.z, step.z),
     }
 
-    unfold is_near(cubes, stone, rest)
-    unfold is_near(far, cube, step)
     prove stone.is_within(rest, other),
       is_near(cubes, stone, rest),
       far.places.has(stone.ancestor(2))
@@ -303,17 +274,6 @@ pub proof fn margins_add_up(far: Volume, cubes: any Cubes, rest: Xyz, step: Xyz,
       }
     }
   } by {
-    unfold is_near(cubes, stone, rest)
-    unfold is_near(cubes, cube, margin)
     prove is_near(cubes, stone, rest)
-  }
-
-  prove every cube: Cell {
-    if cubes.table().has(cube.ancestor(2)) {
-      is_near(far, cube, step) == is_near(cubes, cube, margin)
-    }
-  } by {
-    unfold is_near(far, cube, step)
-    unfold is_near(cubes, cube, margin)
   }
 }

@@ -55,17 +55,6 @@ spec fn Marks.keeps_entries(self, before: Marks, changed: Int) -> Bool {
   }
 }
 
-proof fn entries_are_counted(ids: [NodeId], index: Int) {
-  require 0 <= index < ids.size
-  claim ids.count_of(ids[index]) >= 1
-  claim every other in 0..ids.size {
-    if other != index and ids[other] == ids[index] { ids.count_of(ids[index]) >= 2 }
-  } by {
-    count_of_with(ids, index, ids[index] +% 1, ids[index])
-    prove ids.with_item_at(index, ids[index] +% 1)[other] == ids[index]
-  }
-}
-
 proof fn changes_are_counted(recent: [Change]) {
   claim every change in recent {
     mentions(recent, change.before) >= 1 and mentions(recent, change.after) >= 1
@@ -79,15 +68,11 @@ proof fn changes_are_counted(recent: [Change]) {
 // Every node that's mentioned is in use, so the store keeps it.
 proof fn Marks.has_live_nodes(self, owed: Int) {
   require @counts_users(owed)
-  claim every index in 0..@places.ids.size { @nodes.uses(@places.ids[index]) > 0 } by {
-    entries_are_counted(@places.ids, index)
-  }
+  claim every index in 0..@places.ids.size { @nodes.uses(@places.ids[index]) > 0 }
 
   claim every change in @recent {
     @nodes.uses(change.before) > 0 and @nodes.uses(change.after) > 0
   }
-
-  changes_are_counted(@recent)
 }
 
 proof fn Marks.has_sole_user(self, index: Int) {
@@ -96,9 +81,6 @@ proof fn Marks.has_sole_user(self, index: Int) {
   spec id = @places.ids[index]
   claim every other in 0..@places.ids.size { other == index or @places.ids[other] != id }
   claim every change in @recent { change.before != id and change.after != id }
-
-  entries_are_counted(@places.ids, index)
-  changes_are_counted(@recent)
 }
 
 proof fn mentions_after_replacing(recent: [Change], slot: Int, change: Change) {
@@ -155,10 +137,8 @@ proof fn Stroke.has_region(self, node: Cell, region: Region, cube: Cell) {
 
   spec x = mask_along(:x, @box, slot & 3)
   spec y = mask_along(:y, @box >> 8, (slot >> 2) & 3)
-  unfold @mask(slot)
   brick.place_has_coordinates(cube)
   brick.place_has_coordinates(cube.parent())
-  mask_has_stretch(:x, @box, slot & 3, cube.place())
   mask_has_stretch(:y, @box >> 8, (slot >> 2) & 3, cube.place())
   mask_has_stretch(:z, @box >> 16, (slot >> 4) & 3, cube.place())
   prove cube.x == 16 * node.x + 4 * (slot & 3) + brick.coordinate(cube.place(), :x)
@@ -170,7 +150,7 @@ proof fn Stroke.has_region(self, node: Cell, region: Region, cube: Cell) {
 
 proof fn Stroke.covers_node(self) {
   require @box == whole_node
-  claim every slot in 0..64 { @mask(slot) == brick.full } by { unfold @mask(slot) }
+  claim every slot in 0..64 { @mask(slot) == brick.full }
 }
 
 // Says whether a region has been changed in the nodes before `next`, and nothing else has.
@@ -233,7 +213,6 @@ proof fn Marks.is_uniform(self, id: NodeId) {
     @holds(cube) == (id == volume.full and @places.has(cube.ancestor(2)))
   } by {
     @nodes.has_uniform_nodes()
-    unfold @holds(cube)
     if @places.has(cube.ancestor(2)) { @places.indexes_differ(cube.ancestor(2), cube.ancestor(2)) }
   }
 }

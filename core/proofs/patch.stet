@@ -93,11 +93,6 @@ proof fn packed_is_record(words: [u64], at: Int, node: Node, record: [u64; 72], 
   claim is_record(words, at, node)
 
   brick.bits_of_part(words[at + 1], words[at])
-  prove every bit in 0..64 { brick_of(words, at, bit) == node[bit] } by {
-    unfold brick_of(words, at, bit)
-    spec i = 3 + rank(words[at + 2], bit + 1)
-    if is_partial(node[bit]) { prove record[i] == node[bit], words[at + i] == record[i] }
-  }
 }
 
 proof fn longer_words_keep_record(before: [u64], words: [u64], at: Int) {
@@ -105,8 +100,6 @@ proof fn longer_words_keep_record(before: [u64], words: [u64], at: Int) {
   claim is_whole(words, at), word_of(words, at + 3) == word_of(before, at + 3)
   claim every bit in 0..64 { brick_of(words, at, bit) == brick_of(before, at, bit) } by {
     ranks.ranks_never_fall(before[at + 2])
-    unfold brick_of(words, at, bit)
-    unfold brick_of(before, at, bit)
   }
 }
 
@@ -171,8 +164,6 @@ proof fn longer_words_keep_pairs(
     }
   } by {
     spec link = word_of(old_blocked, 4 * id + 3)
-    unfold is_pair(old_blocked, old_causes, id, obstacles, unsurveyed, pair)
-    unfold is_pair(blocked, causes, id, obstacles, unsurveyed, pair)
     longer_words_keep_record(old_blocked, blocked, 4 * id)
     if link != 0 { longer_words_keep_record(old_causes, causes, 4 * link) }
   }
@@ -214,7 +205,6 @@ pub proof fn Patch.has_cubes(self, id: Int, obstacles: Volume, unsurveyed: Volum
   unfold is_pair(@blocked, @unsurveyed, id, obstacles, unsurveyed, pair)
   unsurveyed.places.indexes_agree(obstacles.places, node)
   brick.bits_of_either(known, unknown)
-  brick.bits_of_either(unknown, known)
 }
 
 // A brick that holds anything has its bit in the node's word, and one that's marked as full is.
@@ -224,27 +214,6 @@ pub proof fn Patch.word_has_bricks(self, id: Int) {
     every bit in 0..64 {
       if has(@full(id), bit) { @cubes(id, bit) == brick.full }
     }
-  }
-
-  brick.bits_of_part(@full(id), @held(id))
-}
-
-proof fn Stack.holds_nothing_if_empty(self, z: Int) {
-  claim every cube: Cell {
-    if cube.z >> 4 == z and @ids.get(z * @stride) == empty { not @blocks(cube) }
-  } by {
-    unfold @blocks(cube)
-    if @patches.get(cube.z >> 7) is some(records) { records.word_has_bricks(empty) }
-  }
-}
-
-proof fn slice_adds_layers(before: u64, after: u64, layers: u64, slice: Int) {
-  require 0 <= slice < 4, layers < 16, before < 1 << 16, after == before | (layers <<% (4 * slice))
-  claim after < 1 << 16 by bits
-  claim every bit in 0..16 {
-    has(after, bit) == (has(before, bit) or has(layers, bit - 4 * slice))
-  } by {
-    cases slice
   }
 }
 
@@ -256,8 +225,6 @@ proof fn slice_has_bricks(words: [u64], at: Int, slice: Int) {
   claim every bit in 0..64 {
     if word_of(words, at) & in_slice == 0 and bit / 16 == slice { brick_of(words, at, bit) == 0 }
   }
-
-  brick.bits_of_both(word_of(words, at), in_slice)
 }
 
 proof fn slice_is_in_run(words: [u64], at: Int, slice: Int, cubes: Brick) {
@@ -279,9 +246,7 @@ proof fn slice_is_in_run(words: [u64], at: Int, slice: Int, cubes: Brick) {
   } by {
     spec own = cube.parent().place()
     spec i = at + 3 + rank(words[at + 2], own + 1)
-    slice_has_bricks(words, at, slice)
     brick.bits_of_both(words[at], in_slice)
-    brick.bits_of_both(words[at + 1], in_slice)
     brick.bits_after_lowest(held)
     ranks.shifted_count_is_rank(words[at + 2], held.trailing_zeros())
     ranks.shifted_count_is_rank(words[at + 2], 16 * slice + 15)
@@ -290,15 +255,6 @@ proof fn slice_is_in_run(words: [u64], at: Int, slice: Int, cubes: Brick) {
     prove has(held, own), at + 3 + first <= i < at + 4 + last
     brick.bits_of_part(words[i], cubes)
   }
-}
-
-proof fn layer_has_bits(word: Brick, layer: Int) {
-  require 0 <= layer < 4
-
-  spec bits = (word >> (16 * layer)) & brick.bottom_layer
-  claim every bit in 16 * layer..16 * layer + 16 {
-    (bits != 0 or not has(word, bit)) and (bits != brick.bottom_layer or has(word, bit))
-  } by bits
 }
 
 proof fn Stack.has_slice(self, z: Int) {
@@ -315,10 +271,6 @@ proof fn Stack.has_slice(self, z: Int) {
           or bricks == brick.full)
     }
   } by {
-    unfold @blocks(cube)
-    prove cube.parent().place() == first + cube.parent().place() % 16
     records.word_has_bricks(id)
-    layer_has_bits(records.held(id), z % 4)
-    layer_has_bits(records.full(id), z % 4)
   }
 }

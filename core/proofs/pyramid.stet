@@ -48,31 +48,12 @@ proof fn window_has_its_nodes(window: Region, size: Xyz) {
   claim every node: Cell {
     window.has(node)
       == (node.is_in(size.cell()) and tower_of(node, size) == tower_of(window.low.cell(), size))
-  } by {
-    if node.is_in(size.cell()) {
-      xyz.pairs_differ(
-        node.x >> 4,
-        node.y >> 4,
-        window.low.x >> 4,
-        window.low.y >> 4,
-        size.x.ceil_div(16),
-      )
-      xyz.pairs_differ(
-        window.low.x >> 4,
-        window.low.y >> 4,
-        node.x >> 4,
-        node.y >> 4,
-        size.x.ceil_div(16),
-      )
-    }
   }
 }
 
 proof fn node_has_a_tower(node: Cell, size: Xyz) {
   require node.is_in(size.cell())
   claim 0 <= tower_of(node, size) < tower.tower_count(size)
-
-  xyz.pairs_differ(node.x >> 4, node.y >> 4, 0, size.y.ceil_div(16), size.x.ceil_div(16))
 }
 
 proof fn Pyramid.has_cubes_of(self, from: Tower, cube: Cell) {
@@ -86,7 +67,6 @@ proof fn Pyramid.has_cubes_of(self, from: Tower, cube: Cell) {
 
   tower.node_is_in_tile(from.window, node)
   unfold from.stack_at(tile).blocks(cube)
-  unfold @word_at(0, cube.parent())
 }
 
 proof fn Pyramid.words_lead_to(self, cube: Cell) {
@@ -99,21 +79,15 @@ proof fn Pyramid.words_lead_to(self, cube: Cell) {
 
   claim @leads_to(cube)
 
-  unfold @word_at(0, cube.parent())
-  unfold @word_at(1, node)
-  if @patches.get(@patch_index(node)) is some(records) { records.word_has_bricks(@id_at(node)) }
   prove @id_at(node) != patch.empty
   prove every level in 0..@level_count() {
     has(@word_at(level, cube.ancestor(level).parent()), cube.ancestor(level).place())
   } by {
     if level >= 2 {
       cube.ancestors_add_up(level - 2)
-      unfold @word_at(level, cube.ancestor(level).parent())
       prove @upper[level - 2].shows(node.ancestor(level - 2))
     }
   }
-
-  unfold @leads_to(cube)
 }
 
 proof fn Pyramid.sky_is_clear(self, from: Tower, cube: Cell) {
@@ -126,7 +100,6 @@ proof fn Pyramid.sky_is_clear(self, from: Tower, cube: Cell) {
 
   claim not @sky.hides(cube)
 
-  unfold grid.index_of(tile_under(node), Xyz { ..@size, z: 1 })
   unfold skyline.is_over(from.stack_at(tile), from.skies[tile])
 }
 
@@ -152,7 +125,6 @@ pub proof fn Pyramid.is_grown_at(
 
   spec number = tower_of(node, @size)
   spec from = towers[number]
-  unfold from.is_built(number, occupied, unsurveyed, margin)
   prove 0 <= tower.index_in(from.window, node) < from.ids.size
   unfold tower.is_grown_node(
     from.patches[node.z >> 3],
@@ -162,7 +134,6 @@ pub proof fn Pyramid.is_grown_at(
     unsurveyed,
     margin,
   )
-  unfold @word_at(0, cube.parent())
 }
 
 spec fn has_ids_before(
@@ -207,13 +178,6 @@ spec fn shows_row(parents: Grid, first: Xyz, row: [RecordId], count: Int) -> Boo
       row[i] == patch.empty or parents.shows(node)
     }
   }
-}
-
-proof fn bit_is_added(held: u64, x: Int, is_set: Bool) {
-  require 0 <= x < 16
-  claim every i in 0..16 {
-    has(held | (u64(Int(is_set)) << x), i) == (has(held, i) or i == x and is_set)
-  } by bits
 }
 
 proof fn four_are_moved(held: u64, x: Int, child: Cell) {
@@ -265,13 +229,9 @@ proof fn Pyramid.terrain_is_exact(self, towers: [Tower], shaft: Shaft) {
     spec cube = Cell { x: shaft.x, y: shaft.y, z }
     prove @takes_from(towers, cube.ancestor(2))
     @has_cubes_of(from, cube)
-    unfold tower.tile_in(from.window, node)
-    unfold tower.tile_in(from.window, cube.ancestor(2))
   }
 
   unfold grid.index_of(node, Xyz { ..@size, z: 1 })
-  unfold skyline.is_over(stack, sky)
-  unfold @is_clear(shaft)
   ground.is_exact(
     from.reliefs[ground.relief],
     stack,
@@ -297,11 +257,6 @@ pub spec fn Pyramid.has_valid_records(self) -> Bool {
 pub proof fn Pyramid.empty_node_is_clear(self, cube: Cell) {
   require @id_at(cube.ancestor(2)) == patch.empty
   claim not @blocks(cube)
-
-  unfold @word_at(0, cube.parent())
-  if @patches.get(@patch_index(cube.ancestor(2))) is some(records) {
-    records.word_has_bricks(patch.empty)
-  }
 }
 
 // Says whether each list is as long as the size calls for.
@@ -342,11 +297,6 @@ pub proof fn Pyramid.node_is_stored(self, node: Cell) {
   claim 0 <= @size.y * node.z <= row <= @size.x * row <= node.x + @size.x * row < @ids.size
   claim 0 <= @patch_counts.x * (node.y >> 4) <= tower <= @patch_counts.z * tower, @is_valid_at(node)
   claim 0 <= @sky.width * node.y <= node.x + @sky.width * node.y < @sky.squares.size
-
-  unfold @has_shape()
-  unfold @has_valid_records()
-  grid.index_is_in_range(node, @size.cell())
-  xyz.pairs_differ(node.x, node.y, 0, @size.y, @size.x)
 }
 
 proof fn Pyramid.level_has_size(self, level: Int) {
@@ -355,7 +305,6 @@ proof fn Pyramid.level_has_size(self, level: Int) {
   spec (words, last) = (@upper[level - 2], @last_cube().ancestor(level + 1))
   claim words.is_whole(), words.size.cell() == Cell { x: last.x + 1, y: last.y + 1, z: last.z + 1 }
 
-  unfold @has_shape()
   spec size = grid.size_for(@size)
   spec corner = Cell { x: size.x - 1, y: size.y - 1, z: size.z - 1 }
   prove corner == @last_cube().ancestor(3)
@@ -375,7 +324,6 @@ proof fn Pyramid.word_is_stored(self, level: Int, at: Cell) {
     < words.bricks.size
 
   @level_has_size(level)
-  grid.index_is_in_range(at, words.size.cell())
 }
 
 pub proof fn Pyramid.top_holds_all(self) {
@@ -383,7 +331,6 @@ pub proof fn Pyramid.top_holds_all(self) {
   claim 3 <= @level_count() <= 19,
     @last_cube().ancestor(@level_count()) == Cell { x: 0, y: 0, z: 0 }
 
-  unfold @has_shape()
   @level_has_size(@level_count() - 1)
 }
 
@@ -392,8 +339,6 @@ pub proof fn Pyramid.skies_have_shape(self) {
   claim grid.is_small(@size), @sky.has_shape(@size.cell()), @sky.squares.size / @size.x == @size.y
   claim @coarse_sky.has_shape(@size.cell()),
     @coarse_sky.count / @coarse_sky.width == @size.y.ceil_div(4)
-
-  unfold @has_shape()
 }
 
 proof fn Pyramid.tile_is_stored(self, x: Int, y: Int) {
@@ -403,7 +348,5 @@ proof fn Pyramid.tile_is_stored(self, x: Int, y: Int) {
     @relief_of(x, y) is not none
   claim @patch_counts.x >= 0
 
-  unfold @has_terrain()
-  unfold @has_shape()
   prove @tells(Shaft { x: 16 * x, y: 16 * y, lowest: 0, highest: 0 })
 }

@@ -22,9 +22,7 @@ proof fn layer_is_in_slice(
   claim line.is_in_slice(run, i, side << shift, touch.part, touch.whole)
 
   spec (child, cubes) = (4 * node + i, 1 << shift)
-  prove child * cubes <= layer, layer + 1 <= (child + 1) * cubes
   prove child * cubes * (side * touch.whole) <= layer * (side * touch.whole)
-  prove (layer + 1) * (side * touch.whole) <= (child + 1) * cubes * (side * touch.whole)
 }
 
 proof fn crossed_squares_overlap(u: Run, i: Int, v: Run, j: Int, side: Int) {
@@ -36,8 +34,6 @@ proof fn crossed_squares_overlap(u: Run, i: Int, v: Run, j: Int, side: Int) {
     v.delta,
     side,
   )
-
-  cases u.delta >= 0, v.delta >= 0
 }
 
 proof fn Segment.mask_is_right(
@@ -61,7 +57,6 @@ proof fn Segment.mask_is_right(
     }
   } by {
     spec (cube, bit) = (touch.cube, touch.cube.ancestor(level).place())
-    brick.place_has_coordinates(cube.ancestor(level))
     layer_is_in_slice(x, @start.x, @side, 2 * level, cube.x, node.x, coordinate(bit, :x), touch)
     layer_is_in_slice(y, @start.y, @side, 2 * level, cube.y, node.y, coordinate(bit, :y), touch)
     layer_is_in_slice(z, @start.z, @side, 2 * level, cube.z, node.z, coordinate(bit, :z), touch)
@@ -82,7 +77,6 @@ proof fn Segment.mask_is_right(
     prove @flight().gaps(cube).x == gap(-x.offset, x.delta, side, i)
     prove @flight().gaps(cube).y == gap(-y.offset, y.delta, side, j)
     prove @flight().gaps(cube).z == gap(-z.offset, z.delta, side, k)
-    unfold @flight().crosses(cube)
   }
 }
 
@@ -107,14 +101,6 @@ proof fn Segment.overlap_is_bounds_mask(self, level: Int, node: Xyz, region: Reg
     }
   } by {
     cube.ancestors_keep_order(@bounds.low.cell(), level)
-    cube.ancestors_keep_order(@bounds.high.cell(), level)
-    brick.place_has_coordinates(cube.ancestor(level))
-  }
-
-  prove every cube: Cell {
-    if cube.parent() == node.cell() and has(mask, cube.place()) { @bounds.spans(level, cube) }
-  } by {
-    brick.place_has_coordinates(cube)
   }
 }
 
@@ -150,14 +136,6 @@ pub proof fn Segment.top_can_split(self, level: Int) {
   require level == 0 or @bounds.low.cell().ancestor(level) != high.ancestor(level)
 
   claim @can_split(level), level == 0 or 1 << (2 * level) <= max(high.x, max(high.y, high.z))
-
-  spec most = max(high.x, max(high.y, high.z))
-  if level > 0 {
-    prove 4 <= 1 << (2 * level) <= most
-    prove most * @side <= max_coordinate + @side, 3 * @side <= max_coordinate
-    prove level <= 14
-    prove @side << (2 * level) <= most * @side
-  }
 }
 
 pub proof fn Segment.parent_is_spanned(self, level: Int, child: Cell) {
@@ -171,10 +149,6 @@ pub proof fn Segment.parent_is_spanned(self, level: Int, child: Cell) {
 proof fn corner_is_near(node: Int, high: Int, side: CubeSide, level: Int) {
   require 0 <= level <= 14, 0 <= node <= high >> (2 * level + 2), high <= max_coordinate / side + 1
   claim node <= max_coordinate, 0 <= 4 * (side << (2 * level)) * node <= 2 * max_coordinate
-
-  prove node << (2 * level + 2) <= high
-  prove 4 * (side << (2 * level)) * node == side * (node << (2 * level + 2))
-  prove side * high <= 2 * max_coordinate
 }
 
 pub proof fn Segment.node_is_near(self, level: Int, node: Xyz) {

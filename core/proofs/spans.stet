@@ -180,9 +180,6 @@ proof fn Fix.low_end_is_under(self, slope: F32, at: F32, start: F32) {
     or slope <= 0.0 and F64(at) >= @distance - 0.33 * F64(@error)
   claim @is_under(slope.mul_add(at, start), slope, start)
 
-  prove F64(slope) * F64(at)
-    <= F64(slope) * @distance + 0.335 * F64(@error) * F64(slope).abs() + 1e-8
-
   cases slope.mul_add(at, start) >= 0.0
 }
 
@@ -192,9 +189,6 @@ proof fn Fix.high_end_is_over(self, slope: F32, at: F32, start: F32) {
   require slope <= 0.0 and F64(at) <= @distance + 0.33 * F64(@error)
     or slope >= 0.0 and F64(at) >= @distance - 0.33 * F64(@error)
   claim @is_over(slope.mul_add(at, start), slope, start)
-
-  prove F64(slope) * F64(at)
-    >= F64(slope) * @distance - 0.335 * F64(@error) * F64(slope).abs() - 1e-8
 
   cases slope.mul_add(at, start) >= 0.0
 }
@@ -272,7 +266,6 @@ proof fn Fix.height_is_spanned(self, drift: Drift, near: F32, far: F32) {
 
   prove up_near.abs() <= 1e6, up_far.abs() <= 1e6
   spec (low_end, high_end) = if drift.slope >= 0.0 { (near, far) } else { (far, near) }
-  cases drift.slope >= 0.0
   @low_end_is_under(drift.slope, low_end, drift.start)
   @high_end_is_over(drift.slope, high_end, drift.start)
   @bottom_is_under(drift, drift.slope.mul_add(low_end, drift.start), bottom)

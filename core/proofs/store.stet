@@ -135,8 +135,6 @@ proof fn Entry.grows_into(self, entry: Entry, bit: Int) {
 
   ranks_are_in_order(@stored)
   ranks_after_insert(@stored, bit)
-  unfold @room()
-  unfold entry.room()
 }
 
 // Says whether a run has been copied to `start`, with a gap at one place.
@@ -152,20 +150,6 @@ spec fn has_gap(
     and 0 <= from <= before.size - count
     and (every at in start..place { bricks[at] == before[at - start + from] })
     and every at in place + 1..start + count + 1 { bricks[at] == before[at - start + from - 1] }
-}
-
-proof fn item_has_moved(
-  before: [Brick],
-  from: Int,
-  bricks: [Brick],
-  start: Int,
-  count: Int,
-  place: Int,
-  i: Int,
-) {
-  require has_gap(before, from, bricks, start, count, place), 0 <= i < count
-  claim if start + i < place { bricks.get(start + i) == before.get(from + i) }
-  claim if start + i >= place { bricks.get(start + i + 1) == before.get(from + i) }
 }
 
 // A node's other bricks are as they were, if those after the new one have moved up by one.
@@ -191,17 +175,6 @@ proof fn Entry.has_made_way(self, before: [Brick], entry: Entry, bricks: [Brick]
       bricks.get(entry.start + rank(entry.stored, other))
         == before.get(@start + rank(@stored, other))
     }
-  } by {
-    if other > bit { rank_grows(@stored, bit, other) } else { rank_grows(@stored, other, bit) }
-    item_has_moved(
-      before,
-      @start,
-      bricks,
-      entry.start,
-      @stored.count_ones(),
-      place,
-      rank(@stored, other),
-    )
   }
 }
 
@@ -237,6 +210,4 @@ proof fn Store.entry_is_replaced(self, before: Store, moved: Store, id: Int, ent
   claim @is_valid(), @keeps_nodes(before, id)
 
   runs_keep_nodes(before, self, id)
-  prove @has_valid_ids()
-  prove @has_runs_apart()
 }

@@ -27,7 +27,6 @@ proof fn top_is_highest(stack: Stack, floor: Int, k: Int, square: Int) {
   claim 0 <= top <= floor, top == 0 or is_blocked(stack, k, square, top - 1)
   claim every layer in top..floor { not is_blocked(stack, k, square, layer) }
 
-  unfold top_of(stack, floor, k, square)
   if floor > 0 { top_is_highest(stack, floor - 1, k, square) }
 }
 
@@ -99,36 +98,20 @@ spec fn is_relief(relief: Relief, stack: Stack, floor: Int, base: Int) -> Bool {
   }
 }
 
-proof fn sky_is_blank(stack: Stack, floor: Int, k: Int, z: Int) {
-  require 0 <= floor <= 4 * z
-  claim is_cut(0, stack, floor, k, z), is_shade(0, stack, floor, k, z)
-
-  prove every square in 0..16 { top_of(stack, floor, k, square) <= floor } by {
-    top_is_highest(stack, floor, k, square)
-  }
-
-  unfold is_cut(0, stack, floor, k, z)
-  unfold is_shade(0, stack, floor, k, z)
-}
-
 proof fn measure_starts_blank(stack: Stack, floor: Int, z: Int) {
   require 0 <= floor <= 4 * z
   claim are_cuts([0; 16], stack, floor, z),
     are_shades([[0; 16]; 8], stack, floor, z),
     are_solid(stack, floor, 4 * z)
 
-  prove every k in 0..16 { is_cut(0, stack, floor, k, z) } by { sky_is_blank(stack, floor, k, z) }
   prove every slot in 0..8 {
     every k in 0..16 { is_shade(0, stack, floor, k, z + (slot - z).floor_mod(8)) }
-  } by {
-    sky_is_blank(stack, floor, k, z + (slot - z).floor_mod(8))
   }
 
   prove every k in 0..16 {
     every square in 0..16 { is_solid(stack, floor, k, square, 4 * z) }
   } by {
     top_is_highest(stack, floor, k, square)
-    unfold is_solid(stack, floor, k, square, 4 * z)
   }
 }
 
@@ -136,23 +119,6 @@ proof fn slice_is_cut(bricks: Storey, under_sky: Brick, stack: Stack, floor: Int
   require 0 <= k < 16, stack.is_slice(bricks, z)
   require every bit in 0..64 { has(under_sky, bit) == (bit / 16 < floor - 4 * z) }
   claim is_cut(bricks[k] & under_sky, stack, floor, k, z)
-
-  brick.bits_of_both(bricks[k], under_sky)
-  prove every bit in 0..64 {
-    has(bricks[k], bit) == is_blocked(stack, k, bit % 16, 4 * z + bit / 16)
-  } by {
-    spec cube = Cell {
-      x: 4 * (k % 4) + bit % 4,
-      y: 4 * (k / 4) + bit % 16 / 4,
-      z: 4 * z + bit / 16,
-    }
-
-    unfold is_blocked(stack, k, bit % 16, cube.z)
-    prove cube.z >> 2 == z, cube.place() == bit, cube.parent().place() % 16 == k
-    prove stack.blocks(cube) == has(bricks[k], bit)
-  }
-
-  unfold is_cut(bricks[k] & under_sky, stack, floor, k, z)
 }
 
 proof fn full_slice_is_solid(stack: Stack, floor: Int, z: Int) {
@@ -161,19 +127,6 @@ proof fn full_slice_is_solid(stack: Stack, floor: Int, z: Int) {
     4 * z + 4 <= floor,
     are_solid(stack, floor, 4 * z + 4)
   claim are_cuts([brick.full; 16], stack, floor, z), are_solid(stack, floor, 4 * z)
-
-  prove every bit in 0..64 { has(brick.full, bit) } by bits
-  prove every k in 0..16 { is_cut(brick.full, stack, floor, k, z) } by {
-    slice_is_cut([brick.full; 16], brick.full, stack, floor, k, z)
-  }
-
-  prove every k in 0..16 {
-    every square in 0..16 { is_solid(stack, floor, k, square, 4 * z) }
-  } by {
-    cut_has_column(brick.full, stack, floor, k, square, z)
-    unfold is_solid(stack, floor, k, square, 4 * z)
-    unfold is_solid(stack, floor, k, square, 4 * z + 4)
-  }
 }
 
 proof fn cut_has_column(cubes: Brick, stack: Stack, floor: Int, k: Int, square: Int, z: Int) {
@@ -182,8 +135,6 @@ proof fn cut_has_column(cubes: Brick, stack: Stack, floor: Int, k: Int, square: 
   claim has(cubes, square + 16) == (4 * z + 1 < floor and is_blocked(stack, k, square, 4 * z + 1))
   claim has(cubes, square + 32) == (4 * z + 2 < floor and is_blocked(stack, k, square, 4 * z + 2))
   claim has(cubes, square + 48) == (4 * z + 3 < floor and is_blocked(stack, k, square, 4 * z + 3))
-
-  unfold is_cut(cubes, stack, floor, k, z)
 }
 
 spec fn is_cast(shade: Brick, cubes: Brick, over: Brick) -> Bool {
@@ -213,16 +164,11 @@ proof fn shade_falls(
     floor >= 0
   claim is_shade(shade, stack, floor, k, z)
 
-  unfold is_shade(over, stack, floor, k, z + 1)
   prove every bit in 0..64 {
     has(shade, bit) == (4 * z + bit / 16 < top_of(stack, floor, k, bit % 16))
   } by {
-    cut_has_column(cubes, stack, floor, k, bit % 16, z)
     top_is_highest(stack, floor, k, bit % 16)
-    prove has(over, bit % 16) == (4 * z + 4 < top_of(stack, floor, k, bit % 16))
   }
-
-  unfold is_shade(shade, stack, floor, k, z)
 }
 
 // Says whether a brick has every clear cube that's just under a blocked one.
@@ -249,11 +195,9 @@ proof fn no_overhang_is_solid(
     every square in 0..16 { is_solid(stack, floor, k, square, 4 * z + layers) }
   } by {
     cut_has_column(cubes[k], stack, floor, k, square, z)
-    cut_has_column(above[k], stack, floor, k, square, z + 1)
     top_is_highest(stack, floor, k, square)
     column_has_no_overhang(overhung, cubes[k], above[k], square)
     unfold is_solid(stack, floor, k, square, 4 * z + layers)
-    unfold is_solid(stack, floor, k, square, 4 * z + 4)
   }
 }
 
@@ -267,17 +211,12 @@ proof fn column_has_no_overhang(overhung: Brick, cubes: Brick, above: Brick, squ
   claim if width == 0 and has(cubes, square + 16) { has(cubes, square) }
 
   spec own = ~cubes & ((cubes >> 16) | (above <<% 48))
-  prove every bit in 0..64 {
-    has(own, bit) == (not has(cubes, bit) and (has(cubes, bit + 16) or has(above, bit - 48)))
-  } by bits
 
   prove every bit in 0..64 {
     if has(overhung, bit) { bit < width }
   } by bits
 
   brick.bits_of_part(own, overhung)
-  prove if width <= 48 { not has(own, square + 48) }, if width <= 32 { not has(own, square + 32) }
-  prove if width <= 16 { not has(own, square + 16) }, if width == 0 { not has(own, square) }
 }
 
 spec fn are_above(stack: Stack, floor: Int, base: Int) -> Bool {
@@ -297,13 +236,6 @@ proof fn base_is_shaded(all_shaded: Brick, shades: Storey, stack: Stack, floor: 
 
   prove 1 <= layers <= 4 by bits
   prove every square in 0..16 { has(all_shaded, 16 * (layers - 1) + square) } by bits
-  prove every k in 0..16 {
-    every square in 0..16 { 4 * z + layers <= top_of(stack, floor, k, square) }
-  } by {
-    unfold is_shade(shades[k], stack, floor, k, z)
-    brick.bits_of_part(all_shaded, shades[k])
-    prove has(shades[k], 16 * (layers - 1) + square)
-  }
 }
 
 spec fn count_of(counts: Brick, square: Int) -> Int {
@@ -347,11 +279,6 @@ proof fn flip_adds_one(counts: Brick, columns: Brick, flipped: Brick, square: In
   claim count_of(counts ^ (columns & flipped), square)
     == count_of(counts, square) + Int(has(columns, square))
 
-  prove every bit in 0..64 {
-    has(counts ^ (columns & flipped), bit)
-      == (has(counts, bit) != (has(columns, bit) and has(flipped, bit)))
-  } by bits
-
   prove u64(rise).trailing_zeros()
     == if rise % 2 == 1 {
       0
@@ -385,18 +312,13 @@ proof fn one_more_is_counted(
   spec after = counts ^ (columns & flipped)
   claim is_counted(after, shaded, base, k, rise)
 
-  unfold is_counted(counts, shaded, base, k, rise - 1)
   prove every square in 0..16 {
     every count in 0..=most_relief {
       if is_run(shaded, base, k, square, count) { count_of(after, square) == min(count, rise) }
     }
   } by {
-    unfold is_run(shaded, base, k, square, count)
-    prove is_shaded_at(shaded, k, square, base + rise - 1) == (rise <= count)
     flip_adds_one(counts, columns, flipped, square, rise)
   }
-
-  unfold is_counted(after, shaded, base, k, rise)
 }
 
 proof fn counts_are_relief(
@@ -432,14 +354,10 @@ proof fn counts_are_relief(
       spec slot = (layer >> 2).floor_mod(8)
       prove z + (slot - z).floor_mod(8) == layer >> 2,
         is_shade(shaded[slot][k], stack, floor, k, layer >> 2)
-      unfold is_shade(shaded[slot][k], stack, floor, k, layer >> 2)
     }
 
     unfold is_run(shaded, base, k, square, min(top - base, most_relief))
-    prove is_run(shaded, base, k, square, min(top - base, most_relief))
   }
-
-  unfold is_relief(relief, stack, floor, base)
 }
 
 pub spec fn is_measured(stack: Stack, floor: Int, eaves: Int, base: Int, relief: Relief) -> Bool {
@@ -502,19 +420,12 @@ pub proof fn Ground.is_exact(
       Cell { x: shaft.x, y: shaft.y, z },
       Cell { x: 4 * (k % 4) + square % 4, y: 4 * (k / 4) + square / 4, z },
     )
-    prove own.x == shaft.x.floor_mod(16), own.y == shaft.y.floor_mod(16)
     prove cube.place() == own.place(), cube.parent().place() == own.parent().place()
-    unfold is_blocked(stack, k, square, z)
-    unfold stack.blocks(cube)
-    unfold stack.blocks(own)
   }
 
   spec top = top_of(stack, floor, k, square)
-  unfold is_measured(stack, floor, @eaves, @base, relief)
-  unfold is_relief(relief, stack, floor, @base)
   unfold is_solid(stack, floor, k, square, @eaves)
   top_is_highest(stack, floor, k, square)
-  prove rise_of(relief, shaft.x, shaft.y) == rise_in(relief, k, square), @base <= top
   prove if shaft.lowest < top and shaft.highest >= @eaves {
     stack.blocks(Cell { x: shaft.x, y: shaft.y, z: min(top - 1, shaft.highest) })
   }

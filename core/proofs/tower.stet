@@ -45,16 +45,6 @@ pub proof fn node_is_in_tile(window: Region, node: Cell) {
   require window.has(node)
   claim 0 <= tile_in(window, node) < tiles_in(window)
   claim index_in(window, node) == tile_in(window, node) + node.z * tiles_in(window)
-
-  unfold tile_in(window, node)
-  unfold index_in(window, node)
-  xyz.pairs_differ(
-    node.x - window.low.x,
-    node.y - window.low.y,
-    0,
-    window.high.y - window.low.y + 1,
-    width_of(window),
-  )
 }
 
 pub spec fn Tower.id_at(self, node: Cell) -> Int { @ids.get(index_in(@window, node)) else 0 }
@@ -174,18 +164,9 @@ proof fn patch_has_node(
   claim is_grown_node(records, ids[index_in(window, node)], node, occupied, unsurveyed, step)
 
   table.indexes_differ(node, node)
-  prove index_in(window, node) == start + table.index_of(node) by {
-    unfold table.index_of(node)
-    unfold index_in(window, node)
-    unfold tile_in(window, node)
-  }
+  prove index_in(window, node) == start + table.index_of(node)
 
   spec id = ids[index_in(window, node)]
-  records.has_cubes(id, space.obstacles, space.unsurveyed, Cell {
-    x: 16 * node.x,
-    y: 16 * node.y,
-    z: 16 * node.z,
-  })
 
   prove every cube: Cell {
     if cube.ancestor(2) == node {
@@ -196,8 +177,6 @@ proof fn patch_has_node(
   } by {
     records.has_cubes(id, space.obstacles, space.unsurveyed, cube)
   }
-
-  unfold is_grown_node(records, id, node, occupied, unsurveyed, step)
 }
 
 spec fn is_short(step: Xyz) -> Bool { max(step.x, max(step.y, step.z)) <= longest_step }
@@ -221,26 +200,6 @@ proof fn Tower.has_whole_margin(
   claim @is_built(number, occupied, unsurveyed, margin)
 
   unfold @is_built(number, far_occupied, far_unsurveyed, step)
-  unfold @is_built(number, occupied, unsurveyed, margin)
-  prove every node: Cell {
-    if @window.has(node) {
-      0 <= index_in(@window, node) < @ids.size
-        and 0 <= node.z >> 3 < @patches.size
-        and is_grown_node(
-          @patches[node.z >> 3],
-          @ids[index_in(@window, node)],
-          node,
-          occupied,
-          unsurveyed,
-          margin,
-        )
-    }
-  } by {
-    prove 0 <= index_in(@window, node) < @ids.size
-    spec (records, id) = (@patches[node.z >> 3], @id_at(node))
-    unfold is_grown_node(records, id, node, far_occupied, far_unsurveyed, step)
-    unfold is_grown_node(records, id, node, occupied, unsurveyed, margin)
-  }
 }
 
 spec fn first_in_batch(size: Xyz, batch: Int, batches: Int) -> Int {
@@ -258,9 +217,6 @@ proof fn batches_take_all(size: Xyz, batches: Int) {
   require batches > 0
   claim first_in_batch(size, 0, batches) == 0,
     first_in_batch(size, batches, batches) == tower_count(size)
-
-  unfold first_in_batch(size, 0, batches)
-  unfold first_in_batch(size, batches, batches)
 }
 
 proof fn stacks_are_valid(
@@ -289,17 +245,6 @@ proof fn stacks_are_valid(
       }
 
       unfold tile_in(window, node)
-      prove window.has(node), tile_in(window, node) == tile
-      node_is_in_tile(window, node)
-      prove 0 <= index_in(window, node) < ids.size
-      unfold is_grown_node(
-        patches[z >> 3],
-        ids[index_in(window, node)],
-        node,
-        occupied,
-        unsurveyed,
-        margin,
-      )
     }
   }
 }

@@ -112,8 +112,6 @@ proof fn other_children_are_later(
 pub proof fn past_ancestors_are_past(cube: Cell, level: Int, heading: Cell) {
   claim every other: Cell {
     if other.ancestor(level).is_past(cube.ancestor(level), heading) { other.is_past(cube, heading) }
-  } by {
-    other.ancestors_keep_order(cube, level)
   }
 }
 
@@ -173,17 +171,6 @@ proof fn layer_is_exact(path: Segment, layer: Segment, at: Cell) {
   claim layer.is_tight(), is_one_layer(layer)
 }
 
-proof fn earlier_is_first(a: Contact, b: Contact) {
-  require a.whole > 0, b.whole > 0
-  claim every touch: Contact {
-    if a.part * b.whole <= b.part * a.whole and touch.whole > 0 and b.is_no_later_than(touch) {
-      a.is_no_later_than(touch)
-    }
-  } by {
-    contact.no_later_is_transitive(a, b, touch)
-  }
-}
-
 // Whichever of two hits is kept, it's no later than anything that the other one is.
 proof fn hits_are_ordered(a: Hit, b: Hit) {
   require a.fraction.whole > 0, b.fraction.whole > 0
@@ -191,9 +178,6 @@ proof fn hits_are_ordered(a: Hit, b: Hit) {
   spec (early, late) = (a.fraction.part * b.fraction.whole, b.fraction.part * a.fraction.whole)
   claim if early <= late { is_ahead_of(a.contact(), b.contact()) }
   claim if late <= early { is_ahead_of(b.contact(), a.contact()) }
-
-  earlier_is_first(a.contact(), b.contact())
-  earlier_is_first(b.contact(), a.contact())
 }
 
 spec fn is_ahead_of(a: Contact, b: Contact) -> Bool {
@@ -267,13 +251,11 @@ proof fn narrow_search_is_enough(
 
   spec entry = path.flight().entry(cube)
   if blocked.shows(cube) {
-    prove is_stop(blocked, narrow, entry)
     if answer is some(hit) {
       prove every touch: Contact {
         if is_stop(blocked, path, touch) { hit.contact().is_no_later_than(touch) }
       } by {
         contact.no_later_is_transitive(hit.contact(), entry, touch)
-        if narrow.bounds.has(touch.cube) { prove is_stop(blocked, narrow, touch) }
       }
     }
   }
@@ -315,14 +297,6 @@ proof fn sooner_stops_are_beside(
   }
 }
 
-proof fn few_layers(last: Cell) {
-  spec count = (last.x + 1) * (last.y + 1) * (last.z + 1)
-
-  require last.x >= 0, last.y >= 0, last.z >= 0, count <= 2
-
-  claim last.x + last.y + last.z == count - 1
-}
-
 spec fn is_subset(children: Brick, others: Brick) -> Bool {
   every bit in 0..64 {
     if has(children, bit) { has(others, bit) }
@@ -334,11 +308,6 @@ proof fn level_is_stored(blocked: Pyramid, high: Cell, level: Int) {
     0 <= level <= 14,
     level == 0 or 1 << (2 * level) <= max(high.x, max(high.y, high.z))
   claim level < blocked.level_count()
-
-  blocked.top_holds_all()
-  high.ancestors_keep_order(blocked.last_cube(), blocked.level_count())
-  prove high.ancestor(blocked.level_count()) == Cell { x: 0, y: 0, z: 0 }
-  prove max(high.x, max(high.y, high.z)) < 1 << (2 * blocked.level_count())
 }
 
 proof fn layers_are_two_at_most(path: Segment) {
