@@ -1,0 +1,21 @@
+// A survey's memory has to follow the surfaces in its map, and not the space that they enclose.
+
+import airspace { Extent, Survey }
+import bytes
+import ./model { cube }
+
+fn memory_of(survey: Survey) -> Int { bytes.memory_size(survey) else panic("it's plain data") }
+
+// The tower fills 64 nodes exactly, since the grid starts one cube before the map.
+test "a solid that's marked a cube at a time only takes memory for the face that's being marked" {
+  var survey = Survey.new(Extent { x: 40, y: 40, z: 1100 }, 10)
+  when_new = memory_of(survey)
+  for z in 15..15 + 64 * 16 {
+    for y in 15..31 {
+      for x in 15..31 { survey.mark_occupied(cube(x, y, z), cube(x, y, z)) }
+    }
+  }
+
+  // The face is in one node, which has 512 bytes of bricks.
+  expect memory_of(survey) - when_new <= 1024
+}
