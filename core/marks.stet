@@ -128,8 +128,11 @@ inline fn Marks.add_to_entry(edit self, index: Int, slot: Int, added: Brick) {
   }
 
   var id = @places.ids[index]
+  held = @nodes.brick(id, slot)
+  if held == brick.full { return }
+  if held | added == brick.full { return @fill_brick(index, slot) }
   if @nodes.is_shared(id) {
-    if @nodes.brick(id, slot) & added == added { return }
+    if held & added == added { return }
     id = @unshare(index)
   }
 
@@ -139,6 +142,21 @@ inline fn Marks.add_to_entry(edit self, index: Int, slot: Int, added: Brick) {
   }
 
   @nodes.add_to_brick(id, slot, added)
+}
+
+// Stores the node afresh, since a full brick takes no room, and nor does a full node.
+simd fn Marks.fill_brick(edit self, index: Int, slot: Int) {
+  proved require @is_valid_with(-1), 0 <= slot < 64
+  claim @is_valid_with(-1), @keeps_entries(old self, index)
+  claim every other in 0..64 {
+    @brick_at(index, other)
+      == if other == slot { brick.full } else { (old self).brick_at(index, other) }
+  }
+
+  var node = @nodes.node(@places.ids[index])
+  node[slot] = brick.full
+  id = @acquire(node)
+  @put(index, id)
 }
 
 // Gives an entry its own copy of its node.
