@@ -71,7 +71,8 @@ bench/main.stet times single kinds of call on a simpler town. There a search of 
 ## What's proved and what's tested
 The claims are on the calls in airspace.stet, and the longer arguments are in core/proofs/. These are proved for every map, margin and point, through all the shortcuts: the shared nodes, the packed records, the parent words, the band of open sky, the estimates in floats and the heights of columns.
 
-- **Marking.** A new survey is all unsurveyed. Each mark changes just the cubes of the map that are in its box, or that its wire touches. Recording a surveyed box never erases an obstacle, and everything outside the map stays unsurveyed.
+- **Starting.** `Survey.new` refuses a map just if it reaches past 500,000,000, or if it has over 2^45 bricks, counting a layer of cubes around it. A new survey is all unsurveyed, and `cube_at` returns the cube that holds a point.
+- **Marking.** Each mark changes just the cubes of the map that are in its box, or that its wire touches. Recording a surveyed box never erases an obstacle, and everything outside the map stays unsurveyed.
 - **Growing.** A cube of the map is an obstacle just if an occupied cube is within the margin on all three axes. Otherwise it's unsurveyed just if an unsurveyed cube is, and that includes the space outside the map. Otherwise it's clear. `blocked_by` gives those answers.
 - **Segments.** `is_clear` is true just if the segment touches no blocked cube, even at a corner. Otherwise `first_obstruction` reports a blocked cube that it touches, with its cause and where it first does, and no blocked cube is touched sooner.
 - **Landings.** The point that's returned is in the middle of a column that's in reach, and clear between the two heights. No such column is nearer, a tie goes to the lowest y and then x, and none is returned only if there is none. `nearest_landing_where` does the same among the points that `accept` allows.
@@ -80,7 +81,7 @@ The claims are on the calls in airspace.stet, and the longer arguments are in co
 The proofs stop here:
 - **Marking and growing aren't proved to be free of panics.** Their indexes and sums are checked at run time, and their claims are about the calls that return. Each of their loops is proved to end.
 - **`nearest_landing_where` is only proved for an `accept` that changes nothing and uses no ports,** and for the calls that return. That it only asks about clear columns is tested.
-- **These are only tested:** which maps `Survey.new` refuses, `cube_at`, which cube is reported when several are met at once, and the speed.
+- **These are only tested:** which cube is reported when several are met at once, the speed, and that a survey's empty and full space is never stored.
 
 The tests check the same promises by other means.
 - Small generated maps, with wires, are compared with a model that tries every cube (tests/model.tests), on segments that often graze an edge or a corner.

@@ -65,6 +65,13 @@ spec fn is_in_box(at: Cell, corner: Cube, opposite: Cube) -> Bool {
     and min(a.z, b.z) <= at.z <= max(a.z, b.z)
 }
 
+// A cube holds the points on its lower faces, and not those on its higher ones.
+spec fn is_in_cube(point: Point, cube: Cube, side: Int) -> Bool {
+  cube.x * side <= point.x < (cube.x + 1) * side
+    and cube.y * side <= point.y < (cube.y + 1) * side
+    and cube.z * side <= point.z < (cube.z + 1) * side
+}
+
 spec fn Survey.cause_at(self, at: Cell) -> Cause? {
   if not @frame.is_in_map(at) { return :unsurveyed }
   if @occupied.holds(at) { :obstacle } else if @unsurveyed.holds(at) { :unsurveyed } else { none }
@@ -72,6 +79,17 @@ spec fn Survey.cause_at(self, at: Cell) -> Cause? {
 
 // Starts a map in which nothing has been surveyed, so all of it is blocked.
 pub fn Survey.new(extent: Extent, cube_side: CubeSide) -> Survey fails TooLarge {
+  // A map is only refused for its length, or for the number of bricks in it and its shell.
+  spec length = max(extent.x, max(extent.y, extent.z)) * cube_side
+  spec bricks = ((extent.x + 5) / 4) * ((extent.y + 5) / 4) * ((extent.z + 5) / 4)
+  claim if length > 500_000_000 {
+    fails :past_max_coordinate
+  } else if bricks > 1 << 45 {
+    fails :past_address_space
+  } else {
+    succeeds
+  }
+
   claim if succeeds {
     result.frame.extent == extent and result.frame.side == cube_side
   }
@@ -91,7 +109,12 @@ pub fn Survey.new(extent: Extent, cube_side: CubeSide) -> Survey fails TooLarge 
 
 // Returns the cube that holds a point, such as a lidar return. For a point on a face, that's the
 // higher of the two.
-pub fn Survey.cube_at(self, point: Point) -> Cube { @frame.cube_at(point) }
+pub fn Survey.cube_at(self, point: Point) -> Cube {
+  claim is_in_cube(point, result, @frame.side)
+  claim never panics
+
+  @frame.cube_at(point)
+}
 
 // Records that a box has been surveyed, so that its cubes are clear unless they're marked as
 // occupied, before or after this call. Both corners are included, and may come in any order.
