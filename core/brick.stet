@@ -91,7 +91,8 @@ pub inline fn below(axis: Axis, limit: Int) -> Brick {
 pub inline fn between(axis: Axis, low: Int, high: Int) -> Brick {
   claim every bit in 0..64 { has(result, bit) == (low <= coordinate(bit, axis) <= high) }
 
-  below(axis, high + 1) & ~below(axis, low)
+  // Claims call this too, and would have to assume that it returns if the sum could overflow.
+  below(axis, min(high, 3) + 1) & ~below(axis, low)
 }
 
 // Returns the cubes of the brick at a position that are in a region of cubes.
