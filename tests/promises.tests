@@ -94,6 +94,33 @@ test "a landing in a town is the nearest column that no box is in" (seed: u64) {
   }
 }
 
+// The proofs only cover an `accept` that changes nothing. This one refuses the first columns that
+// it's asked about, so the answer has to be the nearest of the rest.
+test "an accept that keeps state is only asked about clear columns in reach" (seed: u64) {
+  var rng = random.new(seed)
+  town = any_town(edit rng)
+  margin = any_margin(edit rng)
+  map = town.tuned.grow(margin)
+  from = town.point_on(edit rng, town.any_cube(edit rng))
+  down_to = town.point_on(edit rng, town.any_cube(edit rng)).z
+  reach = rng.below(60 * town.side)
+  in_reach = Boxes(town.model, margin)
+    .clear_spots(from.z, down_to)
+    .filter(spot => distance_squared(from, spot) <= reach * reach)
+
+  refusals = [0, 1, 300, 100_000][rng.below(4)]
+  var asked = List<Point>()
+  found = map.nearest_landing_where(from, down_to, reach, spot => {
+    asked.push(spot)
+    asked.size > refusals
+  })
+
+  expect Set.of(in_reach).has_all(Set.of(asked))
+  refused = Set.of(asked.first_items(refusals))
+  expect found
+    == in_reach.filter(spot => not refused.has(spot)).min_by(spot => distance_squared(from, spot))
+}
+
 // Under a roof with few holes, the search has to go through rings of blocks in every direction.
 test "a landing far away is the nearest of a roof's few holes" (seed: u64) {
   var rng = random.new(seed)
