@@ -3,6 +3,7 @@
 ## Open questions about the spec
 - **Does unsurveyed space get a margin too?** The spec says that it counts as blocked, and that obstacles are grown. An unsurveyed cube may hold a wire, so it's grown as well, and so is everything outside the map. The two causes are kept apart: `:obstacle` is exactly the grown obstacles, and `:unsurveyed` is the rest of what's blocked.
 - **Where does a landing column end?** The spec has no notion of ground, and a map can't tell a lawn from a treetop. So the caller gives the height to descend to, and the column has to be clear all the way there from the drone's height. The ground has a margin like any obstacle, so that height has to be above the margin.
+- **Should a map that won't fit in memory be refused?** The spec gives no largest map. `Survey.new` only refuses one that would take terabytes, so 500 km by 500 km by 150 m in one-meter cubes, which needs 78 GB, stops the program on a smaller machine. A limit that the caller passes in would turn that into a failure that it can catch.
 
 ## Rules that must always hold
 1. A segment that touches a blocked cube, even at one corner, is never called clear.

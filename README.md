@@ -36,7 +36,7 @@ demo/main.stet is a longer example, which also draws its map. Build it with `ste
 | `survey.mark_occupied(corner, opposite)` | Records a box of occupied cubes. |
 | `survey.mark_wire(from, to)` | Occupies every cube that a segment touches. |
 | `survey.cube_at(point)` | Returns the cube that holds a point. |
-| `survey.grow(margin)` | Returns an `Airspace`, which never changes. The margin is in cubes, and may differ on each axis. It uses all the cores. |
+| `survey.grow(margin)` | Returns an `Airspace`, which never changes. The margin is in cubes, and may differ on each axis. It uses all the cores for the first 16 cubes of that. |
 | `map.first_obstruction(from, to)` | Returns the first blocked cube, its cause and how far along the segment it is, or none. |
 | `map.is_clear(from, to)` | Says whether there's no obstruction. |
 | `map.nearest_landing(from, down_to, reach)` | Returns the foot of the nearest column that's clear from the drone's height to `down_to`, or none. It doesn't check the way there. |
@@ -64,6 +64,7 @@ bench/deliveries times a batch of deliveries over a generated town of 2 km by 2 
 bench/main.stet times single kinds of call on a simpler town. There a search of the whole map, when no column is clear, takes 0.2 ms, and it grows with the map's area, so give a `reach`.
 
 - **Memory follows the surfaces in a map.** Empty and full space takes 8 bytes for each 4,096 cubes in a `Survey`, and about 2 in an `Airspace`. That town's survey takes about 25 MB, and each grown map 18 MB. A map that's larger than the machine's memory stops the program.
+- **A margin of over 16 cubes costs more.** The rest of it is grown on one core, in unpacked copies of the whole map. On that town, growing then takes up to 0.5 s, and the peak is 140 to 230 MB.
 - **Mark nearby cubes together,** as a scan gives them. Cubes that are scattered over the whole map take about ten times as long each.
 - **Segments are quickest under one open sky.** For each 16 by 16 columns, the map keeps the tallest band of heights that's clear, and only reads bricks outside it. A segment that leaves the map doesn't use that, and nor does a map of over 32,766 cubes on a side or 4,094 high. Those get the same answers from the parent words alone.
 - **`nearest_landing_where` may ask about every clear column in reach,** if it accepts none.
@@ -80,11 +81,12 @@ The claims are on the calls in airspace.stet, and the longer arguments are in co
 
 The proofs stop here:
 - **Marking and growing aren't proved to be free of panics.** Their indexes and sums are checked at run time, and their claims are about the calls that return. Each of their loops is proved to end.
-- **`nearest_landing_where` is only proved for an `accept` that changes nothing and uses no ports,** and for the calls that return. That it only asks about clear columns is tested.
+- **`nearest_landing_where` is only proved for an `accept` that changes nothing and uses no ports,** and for the calls that return. An `accept` that keeps state is tested, and so is that it's only asked about clear columns in reach.
 - **These are only tested:** which cube is reported when several are met at once, the speed, and that a survey's empty and full space is never stored.
 
 The tests check the same promises by other means.
 - Small generated maps, with wires, are compared with a model that tries every cube (tests/model.tests), on segments that often graze an edge or a corner.
 - Towns with wide margins and wires, and very long or tall maps, are compared with a list of boxes that shares no code with the package (tests/boxes.tests). That includes landings far away, and points at the ends of their range.
 - Segments through a single corner are tried on the longest and the tallest maps that the estimates are used for.
+- Maps are built to fill the narrowest counters that growing uses (tests/limits.tests), and solids are marked in small pieces to check their memory (tests/memory.tests and airspace.tests).
 - Towns are also compared with the package as it was before it was tuned (tests/plain.tests), down to which cube is reported in a tie. So is the whole batch of deliveries, by digests of its answers.

@@ -210,7 +210,7 @@ spec fn Survey.has_near(self, at: Cell, margin: Margin, cause: Cause) -> Bool {
 
 // Blocks every cube that's within the margin of an occupied or unsurveyed one on all three axes.
 // Space outside the map is unsurveyed, so its edges, floor and ceiling get the margin too. The
-// work is shared among the cores.
+// work is shared among the cores, for the first 16 cubes of the margin.
 pub fn Survey.grow(self, margin: Margin) -> Airspace {
   claim result.frame == @frame
   claim every at: Cell {
