@@ -31,6 +31,8 @@ pub type TooLarge = frame.TooLarge
 // Why a cube is blocked. If both apply, it's an obstacle.
 pub type Cause = obstacle | unsurveyed
 
+type Kind = clear | ground | obstacle | unsurveyed
+
 // A length, in the same unit as a Point.
 pub type Distance = Int where it >= 0
 
@@ -43,10 +45,16 @@ pub fn Margin.all(cubes: Size) -> Margin { Margin { x: cubes, y: cubes, z: cubes
 // to 1 at its end, and is the nearest F64 to the exact one.
 pub data Obstruction { cube: Cube, cause: Cause, fraction: F64 }
 
-// What's known about a box of space, with no margin.
-pub type Survey { frame: Frame, occupied: Marks, unsurveyed: Marks }
+// What's known about a box of space, with no margin. The ground is what's in `occupied` and not in
+// `obstacles`. Those are the same until some ground is marked, so only one is kept until then.
+pub type Survey { frame: Frame, occupied: Marks, obstacles: Marks?, unsurveyed: Marks }
   claim @occupied.is_valid(), @unsurveyed.is_valid()
   claim covers(@occupied.table(), @frame), covers(@unsurveyed.table(), @frame)
+  claim if @obstacles is some(obstacles) {
+    obstacles.is_valid() and covers(obstacles.table(), @frame) and every at: Cell {
+      if obstacles.holds(at) { @occupied.holds(at) }
+    }
+  }
 
   // Nothing outside the map is ever marked as occupied or surveyed.
   claim every at: Cell {
@@ -77,6 +85,15 @@ spec fn Survey.cause_at(self, at: Cell) -> Cause? {
   if @occupied.holds(at) { :obstacle } else if @unsurveyed.holds(at) { :unsurveyed } else { none }
 }
 
+// Says the same, but tells the ground from the other occupied cubes.
+spec fn Survey.kind_at(self, at: Cell) -> Kind {
+  match @cause_at(at) {
+    none => :clear
+    some(:unsurveyed) => :unsurveyed
+    some(:obstacle) => if (@obstacles else @occupied).holds(at) { :obstacle } else { :ground }
+  }
+}
+
 // Starts a map in which nothing has been surveyed, so all of it is blocked.
 pub fn Survey.new(extent: Extent, cube_side: CubeSide) -> Survey fails TooLarge {
   // A map is only refused for its length, or for the number of bricks in it and its shell.
@@ -103,6 +120,7 @@ pub fn Survey.new(extent: Extent, cube_side: CubeSide) -> Survey fails TooLarge 
   Survey {
     frame: layout,
     occupied: Marks.filled(size, volume.empty),
+    obstacles: none,
     unsurveyed: Marks.filled(size, volume.full),
   }
 }
@@ -121,7 +139,9 @@ pub fn Survey.cube_at(self, point: Point) -> Cube {
 // Whatever lies outside the map stays unsurveyed.
 pub fn Survey.mark_surveyed(edit self, corner: Cube, opposite: Cube) {
   claim terminates
-  claim identical(@occupied, old @occupied), @frame == old @frame
+  claim identical(@occupied, old @occupied),
+    identical(@obstacles, old @obstacles),
+    @frame == old @frame
   claim every at: Cell {
     was = (old self).cause_at(at)
     is_surveyed = @frame.is_in_map(at) and is_in_box(at, corner, opposite)
@@ -131,6 +151,22 @@ pub fn Survey.mark_surveyed(edit self, corner: Cube, opposite: Cube) {
   @unsurveyed.remove_region(@frame.region_of(corner, opposite))
 }
 
+// Records a box of ground, at any height. It's occupied like any obstacle, but a descent may end on
+// it. A cube that's also marked as occupied or touched by a wire, before or after, isn't ground.
+// The box is taken as for `mark_occupied`.
+pub fn Survey.mark_ground(edit self, corner: Cube, opposite: Cube) {
+  claim terminates
+  claim @frame == old @frame
+  claim every at: Cell {
+    was = (old self).kind_at(at)
+    is_marked = @frame.is_in_map(at) and is_in_box(at, corner, opposite)
+    @kind_at(at) == if is_marked and was != :obstacle { :ground } else { was }
+  }
+
+  if @obstacles is none { @obstacles = @occupied }
+  @occupied.add_region(@frame.region_of(corner, opposite))
+}
+
 // Records an obstacle that fills a box. Both corners are included, and may come in any order. A
 // part that lies outside the map is left out, since that's blocked already.
 pub inline fn Survey.mark_occupied(edit self, corner: Cube, opposite: Cube) {
@@ -138,15 +174,20 @@ pub inline fn Survey.mark_occupied(edit self, corner: Cube, opposite: Cube) {
   claim @frame == old @frame
   claim every at: Cell {
     is_marked = @frame.is_in_map(at) and is_in_box(at, corner, opposite)
-    @cause_at(at) == if is_marked { :obstacle } else { (old self).cause_at(at) }
+    @kind_at(at) == if is_marked { :obstacle } else { (old self).kind_at(at) }
   }
 
   // Lidar returns come by the million, so a single cube takes a short cut.
   if corner != opposite {
-    @occupied.add_region(@frame.region_of(corner, opposite))
+    region = @frame.region_of(corner, opposite)
+    @occupied.add_region(region)
+    if edit @obstacles is some(obstacles) { obstacles.add_region(region) }
   } else if @frame.position_of(corner) is some(at) {
     proof brick.bit_is_one_cube(at.cell())
     @occupied.add_to_brick(at.ancestor(1), brick.bit_of(at))
+    if edit @obstacles is some(obstacles) {
+      obstacles.add_to_brick(at.ancestor(1), brick.bit_of(at))
+    }
   }
 }
 
@@ -157,7 +198,7 @@ pub fn Survey.mark_wire(edit self, from: Point, to: Point) {
   claim @frame == old @frame
   claim every at: Cell {
     is_marked = @frame.is_in_map(at) and Flight.of(@frame, from, to).touches(at)
-    @cause_at(at) == if is_marked { :obstacle } else { (old self).cause_at(at) }
+    @kind_at(at) == if is_marked { :obstacle } else { (old self).kind_at(at) }
   }
 
   path = Segment(@frame, from, to)
@@ -167,7 +208,9 @@ pub fn Survey.mark_wire(edit self, from: Point, to: Point) {
     path.flight().contact_is_reached(path.flight().entry(at))
   }
 
-  wire.draw(edit @occupied, Segment { ..path, bounds: path.bounds.within(@frame.inside_shell()) })
+  in_map = Segment { ..path, bounds: path.bounds.within(@frame.inside_shell()) }
+  wire.draw(edit @occupied, in_map)
+  if edit @obstacles is some(obstacles) { wire.draw(edit obstacles, in_map) }
 }
 
 // Returns why a cube is blocked, or none if it's clear.

@@ -63,3 +63,24 @@ test "empty and full space takes only its entry in the table, however it's marke
     expect ids.all(id => id == inside or id == outside)
   }
 }
+
+test "ground is told from what's occupied, in whatever order they're marked" {
+  var survey = Survey.new(Extent { x: 9, y: 9, z: 9 }, 10)
+  (first, last) = (Cube { x: 0, y: 0, z: 0 }, Cube { x: 8, y: 0, z: 0 })
+  turn_of_ground = each(0..4)
+  for turn in 0..4 {
+    if turn == turn_of_ground { survey.mark_ground(last, first) }
+    match turn {
+      0 => survey.mark_occupied(first, first)
+      1 => survey.mark_occupied(Cube { ..first, x: 2 }, Cube { ..first, x: 3 })
+      2 => survey.mark_wire(Point { x: 52, y: 5, z: 5 }, Point { x: 58, y: 5, z: 5 })
+      else => survey.mark_surveyed(first, last)
+    }
+  }
+
+  obstacles = survey.obstacles else panic("ground was marked")
+  for x in 0..9 {
+    expect survey.blocked_by(Cube { ..first, x }) == :obstacle
+    expect obstacles.has(Xyz { x: x + 1, y: 1, z: 1 }) == [0, 2, 3, 5].has(x)
+  }
+}

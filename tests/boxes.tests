@@ -10,7 +10,7 @@ import ./worlds { any_world }
 pub type Boxes { map: Model, obstacles: List<Block>, blocked: List<Block> }
 
 pub fn Boxes.new(map: Model, margin: Margin) -> Boxes {
-  obstacles = map.occupied.filter_map(block => part_in(block, map.whole()))
+  obstacles = (map.occupied + map.ground).filter_map(block => part_in(block, map.whole()))
 
   // One layer around the map stands for everything outside it.
   var unsurveyed: List<Block> = [widened(map.whole(), Margin.all(1))]

@@ -7,7 +7,13 @@ import airspace { Cause, Cube, Extent, Margin, Point }
 pub data Block { corner: Cube, opposite: Cube }
 
 // A wire is in `occupied` as the single cubes that it touches.
-pub data Model { extent: Extent, side: Int, surveyed: List<Block> = [], occupied: List<Block> = [] }
+pub data Model {
+  extent: Extent,
+  side: Int,
+  surveyed: List<Block> = [],
+  occupied: List<Block> = [],
+  ground: List<Block> = [],
+}
 
 pub fn cube(x: Int, y: Int, z: Int) -> Cube { Cube { x, y, z } }
 
@@ -72,6 +78,7 @@ pub fn Model.mark_wire(edit self, from: Point, to: Point) {
 pub fn Model.blocked_by(self, at: Cube) -> Cause? {
   if not @is_in_map(at) { return :unsurveyed }
   if @occupied.any(block => block.has(at)) { return :obstacle }
+  if @ground.any(block => block.has(at)) { return :obstacle }
   if @surveyed.any(block => block.has(at)) { none } else { :unsurveyed }
 }
 

@@ -55,12 +55,17 @@ fn World.mark_occupied(edit self, block: Block) {
   @model.occupied.push(block)
 }
 
+fn World.mark_ground(edit self, block: Block) {
+  @survey.mark_ground(block.corner, block.opposite)
+  @model.ground.push(block)
+}
+
 fn World.mark_wire(edit self, from: Point, to: Point) {
   @survey.mark_wire(from, to)
   @model.mark_wire(from, to)
 }
 
-// Obstacles, wires and surveyed boxes are marked in a mixed order.
+// Obstacles, ground, wires and surveyed boxes are marked in a mixed order.
 pub fn any_world(edit rng: Rng) -> World {
   extent = any_extent(edit rng)
   largest_side = 500_000_000 / max(extent.x, max(extent.y, extent.z))
@@ -68,6 +73,7 @@ pub fn any_world(edit rng: Rng) -> World {
   var world = World { survey: Survey.new(extent, side), model: Model { extent, side } }
   for _ in 0..rng.below(16) {
     world.mark_occupied(any_small_block(edit rng, extent))
+    if rng.chance(0.3) { world.mark_ground(any_small_block(edit rng, extent)) }
     if rng.chance(0.1) {
       (from, to) = any_segment(edit rng, world.model)
       world.mark_wire(from, to)
