@@ -7,6 +7,7 @@ part core/proofs/airspace
 import ./core/brick
 import ./core/contact { Contact, Flight }
 import ./core/course { Gauge }
+import ./core/descent
 import ./core/frame { Frame }
 import ./core/grid
 import ./core/growth
@@ -14,6 +15,7 @@ import ./core/landing
 import ./core/marks { Marks }
 import ./core/pyramid { Pyramid }
 import ./core/segment { Segment }
+import ./core/strata { Kind, Sets, Strata }
 import ./core/sweep
 import ./core/tower
 import ./core/volume
@@ -26,15 +28,17 @@ pub type Cube = frame.Cube
 pub type CubeSide = frame.CubeSide
 pub type Extent = frame.Extent
 pub type Point = frame.Point
+pub type Refusal = descent.Refusal
 pub type TooLarge = frame.TooLarge
 
 // Why a cube is blocked. If both apply, it's an obstacle.
 pub type Cause = obstacle | unsurveyed
 
-type Kind = clear | ground | obstacle | unsurveyed
-
 // A length, in the same unit as a Point.
 pub type Distance = Int where it >= 0
+
+// How many cubes of unevenness a drone can stand on.
+pub type Step = Int where it >= 0
 
 // How far to keep away along each axis, in cubes.
 pub data Margin { x: Size, y: Size, z: Size }
@@ -222,7 +226,8 @@ pub fn Survey.blocked_by(self, cube: Cube) -> Cause? {
 }
 
 // A survey with its margin added, which is what flights are checked against. It never changes.
-pub type Airspace { frame: Frame, blocked: Pyramid }
+// A descent ends inside the ground's margin, so it reads `found`, which is the survey without one.
+pub type Airspace { frame: Frame, blocked: Pyramid, found: Strata, margin: Xyz }
   claim @blocked.suits(@frame)
 
   // The shell is blocked, and the parent words and the skyline agree with the bricks.
@@ -292,7 +297,8 @@ pub fn Survey.grow(self, margin: Margin) -> Airspace {
     if node.is_in(blocked.size.cell()) { blocked.is_valid_at(node) }
   }
 
-  Airspace { frame: @frame, blocked }
+  sets = Sets { occupied: @occupied, obstacles: @obstacles else @occupied, unsurveyed: @unsurveyed }
+  Airspace { frame: @frame, blocked, found: Strata(@frame, sets), margin: reach }
 }
 
 // Returns why a cube is blocked, or none if it's clear. A cube in a margin has the cause of what
@@ -435,4 +441,14 @@ pub fn Airspace.nearest_landing_where(
 
   proof @landings_are_descents(from, down_to, reach)
   landing.nearest(@blocked, @frame, from, down_to, reach, accept)
+}
+
+// Checks a descent straight down from a point, or a take-off up to it, and returns the touchdown.
+//
+// The drone's pad is the columns that its point touches, and those within the margin of them. A
+// column's surface is the first cube that the survey blocks, from the margin above the drone down.
+// All of the pad's surfaces have to be ground, no higher than the drone, and within `step` cubes of
+// each other. The touchdown is on the highest of those that are under the point itself.
+pub fn Airspace.check_descent(self, from: Point, step: Step) -> Point fails Refusal {
+  descent.check(@found, @margin, from, step)
 }

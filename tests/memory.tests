@@ -1,6 +1,6 @@
 // A survey's memory has to follow the surfaces in its map, and not the space that they enclose.
 
-import airspace { Extent, Survey }
+import airspace { Extent, Margin, Survey }
 import bytes
 import ./model { cube }
 
@@ -18,4 +18,19 @@ test "a solid that's marked a cube at a time only takes memory for the face that
 
   // The face is in one node, which has 512 bytes of bricks.
   expect memory_of(survey) - when_new <= 1024
+}
+
+fn memory_with_ground(depth: Int) -> (Int, Int) {
+  var survey = Survey.new(Extent { x: 500, y: 500, z: 1000 }, 10)
+  survey.mark_surveyed(cube(0, 0, 0), cube(499, 499, 999))
+  survey.mark_ground(cube(0, 0, 0), cube(499, 499, depth))
+  map = survey.grow(Margin.all(1))
+  (memory_of(survey), bytes.memory_size(map) else panic("it's plain data"))
+}
+
+// The map has 64,512 nodes, and a bit for each cube would take 512 bytes for each of them.
+test "ground takes no memory for its inside, before or after growing" {
+  (survey, map) = memory_with_ground(each(2, 900))
+  expect survey <= 16 * 64_512
+  expect map <= 4 * 64_512
 }

@@ -1,7 +1,7 @@
 // A plain version of the package, written from the spec. It keeps a list of boxes where the package
 // has bits, and calls none of the package's code.
 
-import airspace { Cause, Cube, Extent, Margin, Point }
+import airspace { Cause, Cube, Extent, Margin, Point, Refusal }
 
 // Both corners are included.
 pub data Block { corner: Cube, opposite: Cube }
@@ -96,6 +96,44 @@ pub fn Model.blocked_near(self, at: Cube, margin: Margin) -> Cause? {
   }
 
   cause
+}
+
+pub type Outcome = touchdown(Point) | refused(Refusal)
+
+// Returns the first cube that's blocked, from this one down.
+fn Model.surface_under(self, start: Cube) -> Cube {
+  var at = start
+  while @blocked_by(at) is none { at.z -= 1 }
+  at
+}
+
+fn Model.is_obstacle(self, at: Cube) -> Bool {
+  @is_in_map(at) and @occupied.any(block => block.has(at))
+}
+
+// Returns the cubes along one axis that a coordinate touches.
+fn Model.touched(self, n: Int) -> (Int, Int) { ((n - 1).floor_div(@side), n.floor_div(@side)) }
+
+// Looks down every column of the pad, a cube at a time.
+pub fn Model.descent(self, from: Point, margin: Margin, step: Int) -> Outcome {
+  (xs, ys) = (@touched(from.x), @touched(from.y))
+  top = from.z.floor_div(@side) + margin.z
+  own = cubes_between(cube(xs.0, ys.0, top), cube(xs.1, ys.1, top))
+  pad = cubes_between(
+    cube(xs.0 - margin.x, ys.0 - margin.y, top),
+    cube(xs.1 + margin.x, ys.1 + margin.y, top),
+  )
+
+  surfaces = pad.map(start => @surface_under(start))
+  if surfaces.any(at => @is_obstacle(at)) { return :refused(:obstacle) }
+  if surfaces.any(at => @blocked_by(at) == :unsurveyed) { return :refused(:unsurveyed) }
+  if surfaces.any(at => (at.z + 1) * @side > from.z) { return :refused(:too_low) }
+
+  layers = surfaces.map(at => at.z).sorted()
+  if layers[layers.size - 1] - layers[0] > step { return :refused(:uneven) }
+
+  highest = own.map(start => @surface_under(start).z).max() else panic("a point touches a column")
+  :touchdown(Point { ..from, z: (highest + 1) * @side })
 }
 
 // A share of the way along a segment. `whole` is positive.

@@ -92,6 +92,63 @@ pub fn any_world(edit rng: Rng) -> World {
   world
 }
 
+// Returns a map that's mostly ground, with terraces, pits, decks, obstacles and unsurveyed holes.
+// It's several tiles wide and up to three nodes high, and is marked in any order.
+pub fn any_landscape(edit rng: Rng) -> World {
+  var counts = [from_to(edit rng, 1, 50), from_to(edit rng, 12, 36)]
+  if rng.chance(0.2) { counts = [from_to(edit rng, 100, 150), 9] }
+  rng.shuffle(edit counts)
+  extent = Extent { x: counts[0], y: counts[1], z: from_to(edit rng, 8, 36) }
+  largest_side = 500_000_000 / max(extent.x, max(extent.y, extent.z))
+  side = [2, 3, 10, 1000, largest_side][rng.below(5)]
+
+  // The survey may miss a row, and may not see under the ground.
+  level = rng.below(extent.z / 2)
+  (gap, floor) = (rng.below(3 * extent.y), [0, level + 1][rng.below(2)])
+  var marks: List<(Str, Block)> = [
+    ("surveyed", Block { corner: cube(0, -1, floor), opposite: cube(999, gap - 1, 99) }),
+    ("surveyed", Block { corner: cube(0, gap + 1, floor), opposite: cube(999, 999, 99) }),
+    (
+      "ground",
+      Block { corner: cube(0, 0, level), opposite: cube(extent.x - rng.below(4), 999, level) },
+    ),
+  ]
+
+  for _ in 0..rng.below(10) {
+    (corner, opposite) = (any_cube(edit rng, extent), any_cube(edit rng, extent))
+    top = if rng.chance(0.7) { level + rng.below(4) } else { corner.z }
+    bottom = top - rng.below(3)
+    marks.push(
+      (
+        "ground",
+        Block { corner: Cube { ..corner, z: top }, opposite: Cube { ..opposite, z: bottom } },
+      )
+    )
+  }
+
+  for _ in 0..rng.below(10) {
+    marks.push((["ground", "occupied", "wire"][rng.below(3)], any_small_block(edit rng, extent)))
+  }
+
+  rng.shuffle(edit marks)
+  var world = World { survey: Survey.new(extent, side), model: Model { extent, side } }
+  for (what, block) in marks {
+    match what {
+      "surveyed" => world.mark_surveyed(block)
+      "ground" => world.mark_ground(block)
+      "occupied" => world.mark_occupied(block)
+      else => world.mark_wire(world.corner_of(block.corner), world.corner_of(block.opposite))
+    }
+  }
+
+  world
+}
+
+fn World.corner_of(self, at: Cube) -> Point {
+  on_axis = [at.x, at.y, at.z].map(n => (n * @model.side).clamp(-500_000_000, 500_000_000))
+  point(on_axis[0], on_axis[1], on_axis[2])
+}
+
 // Favors faces, centers and their neighbors, so that segments often graze an edge or a corner.
 fn any_coordinate(edit rng: Rng, count: Int, side: Int) -> Int {
   if rng.chance(0.02) { return from_to(edit rng, -500_000_000, 500_000_000) }

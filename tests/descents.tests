@@ -1,0 +1,141 @@
+import airspace { Airspace, Extent, Margin, Point, Refusal, Survey }
+import random { Rng }
+import ./model { Outcome, cube, point }
+import ./worlds { any_landscape, any_point, any_world }
+
+pub const drone = Point { x: 10_500, y: 10_500, z: 15_000 }
+
+fn blank() -> Survey { Survey.new(Extent { x: 20, y: 20, z: 20 }, 1000) }
+
+fn Survey.add_lawn(edit self) {
+  @mark_ground(cube(0, 0, 0), cube(19, 19, 0))
+  @mark_surveyed(cube(0, 0, 0), cube(19, 19, 19))
+}
+
+pub fn lawn() -> Survey {
+  var survey = blank()
+  survey.add_lawn()
+  survey
+}
+
+pub fn treetop() -> Airspace {
+  var survey = lawn()
+  survey.mark_occupied(cube(9, 9, 5), cube(11, 11, 7))
+  survey.grow(Margin.all(1))
+}
+
+pub fn terrace() -> Airspace {
+  var survey = lawn()
+  survey.mark_ground(cube(11, 0, 0), cube(19, 19, 2))
+  survey.grow(Margin.all(1))
+}
+
+// The only ground is layer 5, and nothing is surveyed under a layer.
+pub fn surface_scan(lowest: Int) -> Survey {
+  var survey = blank()
+  survey.mark_ground(cube(0, 0, 5), cube(19, 19, 5))
+  survey.mark_surveyed(cube(0, 0, lowest), cube(19, 19, 19))
+  survey
+}
+
+pub fn outcome_of(map: Airspace, from: Point, step: Int) -> Outcome {
+  touchdown = map.check_descent(from, step) catch refusal { return :refused(refusal) }
+  :touchdown(touchdown)
+}
+
+pub fn any_step(edit rng: Rng) -> Int { [0, 0, 1, 2, 3, 10, Int.max_value()][rng.below(7)] }
+
+test "a descent to level ground goes through the ground's margin" {
+  expect lawn().grow(Margin.all(each(1, 3))).check_descent(drone, 0) == point(10_500, 10_500, 1000)
+}
+
+test "the ground still obstructs a segment, and a later mark doesn't change a grown map" {
+  var survey = lawn()
+  map = survey.grow(Margin.all(1))
+  if each(false, true) { survey.mark_occupied(cube(10, 10, 5), cube(10, 10, 5)) }
+
+  touchdown = map.check_descent(drone, 0)
+  expect touchdown == point(10_500, 10_500, 1000)
+  expect map.first_obstruction(drone, touchdown) is some(hit)
+    and hit.cube == cube(10, 10, 1)
+    and hit.cause == :obstacle
+}
+
+test "a descent starts between the ground and the ceiling's margin, and away from the sides" {
+  map = lawn().grow(Margin.all(1))
+  expect map.check_descent(Point { ..drone, z: 999 }, 0) fails :too_low
+  expect map.check_descent(Point { ..drone, z: each(1000, 18_999) }, 0).z == 1000
+  expect map.check_descent(Point { ..drone, z: 19_000 }, 0) fails :unsurveyed
+  expect map.check_descent(Point { ..drone, x: 500 }, 0) fails :unsurveyed
+}
+
+test "a treetop refuses a descent, unless the drone is under its margin" {
+  map = treetop()
+  expect map.check_descent(drone, 0) fails :obstacle
+  expect map.check_descent(Point { ..drone, z: 3999 }, 0) == point(10_500, 10_500, 1000)
+  expect map.check_descent(Point { ..drone, z: 4000 }, 0) fails :obstacle
+}
+
+test "a terrace needs a step as high as it is" {
+  map = terrace()
+  expect map.check_descent(drone, 1) fails :uneven
+  expect map.check_descent(drone, 2) == point(10_500, 10_500, 1000)
+  expect map.check_descent(Point { ..drone, x: 11_000 }, 2) == point(11_000, 10_500, 3000)
+  expect map.check_descent(Point { ..drone, z: 2500 }, 0) fails :too_low
+}
+
+test "something in the grass isn't ground, whichever is marked first" {
+  var survey = blank()
+  is_ground_first = each(false, true)
+  if is_ground_first { survey.add_lawn() }
+  if each(false, true) {
+    survey.mark_occupied(cube(12, 10, 0), cube(12, 10, 0))
+  } else {
+    survey.mark_wire(point(12_200, 10_500, 500), point(12_800, 10_500, 500))
+  }
+
+  if not is_ground_first { survey.add_lawn() }
+
+  map = survey.grow(Margin.all(1))
+  expect map.check_descent(Point { ..drone, x: 10_999 }, 0) == point(10_999, 10_500, 1000)
+  expect map.check_descent(Point { ..drone, x: 11_000 }, 0) fails :obstacle
+}
+
+test "what's under the surface needn't be surveyed, but what's over it has to be" {
+  expect surface_scan(6).grow(Margin.all(1)).check_descent(drone, 0) == point(10_500, 10_500, 6000)
+
+  var survey = surface_scan(7)
+  expect survey.grow(Margin.all(1)).check_descent(drone, 0) fails :unsurveyed
+  survey.mark_occupied(cube(11, 11, 6), cube(11, 11, 6))
+  expect survey.grow(Margin.all(1)).check_descent(drone, 0) fails :obstacle
+}
+
+test "a pad that's wider than the map is refused for an obstacle anywhere in it" {
+  margin = Margin { x: 1 << 56, y: 1 << 56, z: 0 }
+  from = Point { ..drone, x: each(-500_000_000, 10_500, 500_000_000) }
+  var survey = lawn()
+  expect survey.grow(margin).check_descent(from, 0) fails :unsurveyed
+  survey.mark_occupied(cube(19, 19, 3), cube(19, 19, 3))
+  expect survey.grow(margin).check_descent(from, 0) fails :obstacle
+  expect survey.grow(Margin.all(1 << 56)).check_descent(from, 0) fails :unsurveyed
+}
+
+test "a refusal says what's wrong" {
+  expect Refusal.all.map(refusal => "{refusal}") == [
+    "there's an obstacle in the way down",
+    "part of the way down hasn't been surveyed",
+    "some of the ground is above the drone",
+    "the ground is too uneven",
+  ]
+}
+
+test "a descent agrees with looking down every column" (seed: u64) {
+  var rng = random.new(seed)
+  world = if rng.chance(0.8) { any_landscape(edit rng) } else { any_world(edit rng) }
+  margin = Margin { x: rng.below(4), y: rng.below(4), z: rng.below(4) }
+  map = world.survey.grow(margin)
+  for _ in 0..100 {
+    (from, step) = (any_point(edit rng, world.model), any_step(edit rng))
+    expect outcome_of(map, from, step) == world.model.descent(from, margin, step)
+  }
+}
