@@ -15,6 +15,7 @@ import ./core/landing
 import ./core/marks { Marks }
 import ./core/pyramid { Pyramid }
 import ./core/segment { Segment }
+import ./core/shafts
 import ./core/strata { Kind, Sets, Strata }
 import ./core/sweep
 import ./core/tower
@@ -231,7 +232,7 @@ pub type Airspace { frame: Frame, blocked: Pyramid, found: Strata, margin: Xyz }
   claim @blocked.suits(@frame)
 
   // The shell is blocked, and the parent words and the skyline agree with the bricks.
-  claim @blocked.is_sound(@frame), landing.can_search(@blocked, @frame)
+  claim @blocked.is_sound(@frame), shafts.can_search(@blocked, @frame)
 
 spec fn Airspace.cause_at(self, at: Cell) -> Cause? {
   if not @is_blocked(at) { return none }
@@ -440,7 +441,8 @@ pub fn Airspace.nearest_landing_where(
   }
 
   proof @landings_are_descents(from, down_to, reach)
-  landing.nearest(@blocked, @frame, from, down_to, reach, accept)
+  sites = try shafts.between(@blocked, @frame, from.z, down_to)
+  landing.nearest(sites, @frame, from, down_to, reach, accept)
 }
 
 // Checks a descent straight down from a point, or a take-off up to it, and returns the touchdown.

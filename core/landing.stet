@@ -1,18 +1,51 @@
-// Finds the nearest column of cubes that's clear between two heights.
+// Finds the nearest column of cubes that a drone can land in.
 //
 // A tile answers for its 256 columns at once. Tiles are tried in square rings around the drone,
 // until a whole ring is further away than the best column so far.
 
-part proofs/columns, proofs/landing
+part proofs/landing
 
 import masks
-import ./brick { Brick, has }
+import ./brick { has }
 import ./frame { Coordinate, Frame, Point, max_coordinate }
 import ./grid
-import ./patch { Patch, Storey }
-import ./pyramid { Pyramid }
-import ./terrain { Columns, Shaft, most_relief }
+import ./terrain { Column, Columns }
 import ./xyz { Cell, Xyz }
+
+// The columns that a search may choose from.
+pub trait Sites {
+  spec has(self, column: Column) -> Bool
+  spec is_valid(self) -> Bool
+  spec size(self) -> Xyz
+
+  // Returns how many nodes the grid has along each axis.
+  node_counts(self) -> Xyz
+    claim result == @size()
+
+  columns_in(self, x: Int, y: Int) -> Columns
+    proved require @is_valid(), 0 <= x < @size().x, 0 <= y < @size().y
+    claim every column: Column {
+      if column.is_in(x, y) {
+        terrain.has_column(result, column.x, column.y) == @has(column)
+      }
+    }
+
+  // These say that a tile, or a block of four by four, has none. They may always answer false.
+  rules_out_tile(self, x: Int, y: Int) -> Bool
+    proved require @is_valid(), 0 <= x < @size().x, 0 <= y < @size().y
+    claim every column: Column {
+      if result and column.is_in(x, y) { not @has(column) }
+    }
+
+  rules_out_block(self, x: Int, y: Int) -> Bool
+    proved require @is_valid(), 0 <= 4 * x < @size().x, 0 <= 4 * y < @size().y
+    claim every column: Column {
+      if result and column.is_under(x, y, 64) { not @has(column) }
+    }
+
+  prefetch(self, x: Int, y: Int)
+    proved require @is_valid(), 0 <= x < @size().x, 0 <= y < @size().y
+}
 
 // No two points are this far apart over the ground, and its square fits in an Int.
 const past_every_point = 3 * max_coordinate
@@ -30,21 +63,13 @@ inline fn Spot.beats(self, other: Spot) -> Bool {
 
 // `corner` is the middle of the grid's first column, measured from the drone, and `home` is the
 // tile that the search starts from.
-data Search {
-  from: Point,
-  down_to: Coordinate,
-  lowest: Int,
-  highest: Int,
-  side: Int,
-  corner: Xyz,
-  home: Xyz,
-}
+data Search { from: Point, down_to: Coordinate, side: Int, corner: Xyz, home: Xyz }
 
 // A grid of tiles or of blocks, which are `width` cubes wide, and the one in the middle of the
 // rings.
 data Rings { home: Xyz, size: Xyz, width: Int }
 
-// A tile that may have a clear column, and the least squared distance that one could be at.
+// A tile that may have a site, and the least squared distance that one could be at.
 data Tile { x: Int, y: Int, distance: Int }
 
 // Reading a tile's relief usually misses the cache, so several are asked for before one is read.
@@ -52,25 +77,21 @@ data Queue { tiles: [Tile; 8] = [Tile { x: 0, y: 0, distance: 0 }; 8], count: In
 
 // Returns the point at the height `down_to` in the middle of the best column.
 pub simd fn nearest(
-  blocked: Pyramid,
+  sites: any Sites,
   layout: Frame,
   from: Point,
   down_to: Coordinate,
   reach: Int,
   accept: fn(Point) -> Bool,
 ) -> Point? {
-  proved require can_search(blocked, layout), reach >= 0
+  proved require can_search(sites, layout), reach >= 0
   spec descent = Descent { layout, from, down_to, reach }
-  claim if result is some(spot) { descent.ends_at(blocked, spot) and is_accepted(spot, accept) }
+  claim if result is some(spot) { descent.ends_at(sites, spot) and is_accepted(spot, accept) }
   claim every spot: Point {
-    if descent.ends_at(blocked, spot) and is_accepted(spot, accept) {
+    if descent.ends_at(sites, spot) and is_accepted(spot, accept) {
       result is some(found) and not is_nearer(from, spot, found)
     }
   }
-
-  proof descent.needs_a_layer(blocked)
-  (lowest, highest) = layout.layers_touched(from.z, down_to)
-  if lowest > highest { return none }  // The whole descent is above or below the map.
 
   side = layout.side
   corner = Xyz { x: side / 2 - side - from.x, y: side / 2 - side - from.y, z: 0 }
@@ -79,7 +100,7 @@ pub simd fn nearest(
   center = layout.nearest_in_map(from)
   position = layout.cube_in_grid(center)
   home = position.ancestor(2)
-  search = Search { from, down_to, lowest, highest, side, corner, home }
+  search = Search { from, down_to, side, corner, home }
   to_map = square(from.x - center.x) + square(from.y - center.y)
 
   var best = Spot {
@@ -90,48 +111,48 @@ pub simd fn nearest(
 
   spec limit = best
   proof {
-    unfold can_search(blocked, layout)
-    search.is_descent(blocked, descent, limit)
+    unfold can_search(sites, layout)
+    search.is_descent(sites, descent, limit)
   }
 
   var queue = Queue {}
-  tiles = Rings { home, size: blocked.size, width: 16 }
+  tiles = Rings { home, size: sites.node_counts(), width: 16 }
   for ring in 0..=min(near_rings, last_ring(home, tiles.size)) {
     invariant queue.count == 0,
-      search.improves(blocked, best, limit, accept),
-      search.has_tried(blocked, tiles, ring, best, accept)
+      search.improves(sites, best, limit, accept),
+      search.has_tried(sites, tiles, ring, best, accept)
 
-    proof if ring > 0 { search.span_is_short(blocked, tiles.gap(ring, position)) }
+    proof if ring > 0 { search.span_is_short(sites, tiles.gap(ring, position)) }
     if ring > 0 and to_map + square(tiles.gap_to(ring, position) * side) > best.distance {
       proof {
-        search.ring_is_far(blocked, layout, tiles, ring, position, center)
-        search.best_is_nearest(blocked, descent, best, limit, accept)
+        search.ring_is_far(sites, layout, tiles, ring, position, center)
+        search.best_is_nearest(sites, descent, best, limit, accept)
       }
 
       return search.landing_at(best)
     }
 
-    search.try_ring(blocked, tiles, ring, edit queue, edit best, accept)
+    search.try_ring(sites, tiles, ring, edit queue, edit best, accept)
   }
 
   // Further out the rings are of blocks of four by four tiles, which are often blocked as a whole.
   blocks = Rings { home: home.ancestor(1), size: grid.size_for(tiles.size), width: 64 }
   for ring in 0..=last_ring(blocks.home, blocks.size) {
     invariant queue.count == 0,
-      search.improves(blocked, best, limit, accept),
-      search.has_tried(blocked, blocks, ring, best, accept)
-    invariant search.has_tried(blocked, tiles, near_rings + 1, best, accept)
+      search.improves(sites, best, limit, accept),
+      search.has_tried(sites, blocks, ring, best, accept)
+    invariant search.has_tried(sites, tiles, near_rings + 1, best, accept)
 
-    proof if ring > 0 { search.span_is_short(blocked, blocks.gap(ring, position)) }
+    proof if ring > 0 { search.span_is_short(sites, blocks.gap(ring, position)) }
     if ring > 0 and to_map + square(blocks.gap_to(ring, position) * side) > best.distance {
-      proof search.ring_is_far(blocked, layout, blocks, ring, position, center)
+      proof search.ring_is_far(sites, layout, blocks, ring, position, center)
       break
     }
 
-    search.try_ring(blocked, blocks, ring, edit queue, edit best, accept)
+    search.try_ring(sites, blocks, ring, edit queue, edit best, accept)
   }
 
-  proof search.best_is_nearest(blocked, descent, best, limit, accept)
+  proof search.best_is_nearest(sites, descent, best, limit, accept)
   search.landing_at(best)
 }
 
@@ -188,77 +209,74 @@ inline fn Search.landing_at(self, best: Spot) -> Point? {
 // Adds a tile to the queue, if it may have a better column.
 inline fn Search.offer(
   self,
-  blocked: Pyramid,
+  sites: any Sites,
   x: Int,
   y: Int,
   edit queue: Queue,
   edit best: Spot,
   accept: fn(Point) -> Bool,
 ) {
-  proved require 0 <= x < blocked.size.x, 0 <= y < blocked.size.y
-  proved require @suits(blocked),
-    @are_tiles(blocked, queue.tiles, queue.count),
+  proved require 0 <= x < sites.size().x, 0 <= y < sites.size().y
+  proved require @suits(sites),
+    @are_tiles(sites, queue.tiles, queue.count),
     0 <= queue.count < 8,
     best.distance >= 0
   spec start = Progress { queue: old queue, best: old best }
-  claim @follows(blocked, Progress { queue, best }, start, accept)
+  claim @follows(sites, Progress { queue, best }, start, accept)
   claim every column: Column {
-    if column.is_in(x, y) {
-      @is_settled(blocked, column, Progress { queue, best }, accept)
-    }
+    if column.is_in(x, y) { @is_settled(sites, column, Progress { queue, best }, accept) }
   }
 
-  proof @ground_is_right(blocked, x, y)
+  proof @corner_is_near(sites, 16 * x, 16 * y)
   distance = @distance_to(x, y, 16)
-  if distance > best.distance or blocked.ground_at(x, y).blocks_all(@lowest, @highest) { return }
+  if distance > best.distance or sites.rules_out_tile(x, y) { return }
 
-  blocked.prefetch_relief(x, y)
+  sites.prefetch(x, y)
   queue.tiles[queue.count] = Tile { x, y, distance }
   queue.count += 1
-  if queue.count == queue.tiles.size { @try_tiles(blocked, edit queue, edit best, accept) }
+  if queue.count == queue.tiles.size { @try_tiles(sites, edit queue, edit best, accept) }
 }
 
 // Does that for a tile, or for those of a block's that aren't near home.
 inline fn Search.offer_square(
   self,
-  blocked: Pyramid,
+  sites: any Sites,
   rings: Rings,
   at: Xyz,
   edit queue: Queue,
   edit best: Spot,
   accept: fn(Point) -> Bool,
 ) {
-  proved require rings.cover(blocked), 0 <= at.x < rings.size.x, 0 <= at.y < rings.size.y
-  proved require @suits(blocked),
-    @are_tiles(blocked, queue.tiles, queue.count),
+  proved require rings.cover(sites), 0 <= at.x < rings.size.x, 0 <= at.y < rings.size.y
+  proved require @suits(sites),
+    @are_tiles(sites, queue.tiles, queue.count),
     0 <= queue.count < 8,
     best.distance >= 0
   spec start = Progress { queue: old queue, best: old best }
-  claim @follows(blocked, Progress { queue, best }, start, accept)
+  claim @follows(sites, Progress { queue, best }, start, accept)
   claim every column: Column {
-    if column.is_under(at.x, at.y, rings.width) and @is_due(blocked, rings, column) {
-      @is_settled(blocked, column, Progress { queue, best }, accept)
+    if column.is_under(at.x, at.y, rings.width) and @is_due(sites, rings, column) {
+      @is_settled(sites, column, Progress { queue, best }, accept)
     }
   }
 
   if rings.width == 16 {
-    return @offer(blocked, at.x, at.y, edit queue, edit best, accept)
+    return @offer(sites, at.x, at.y, edit queue, edit best, accept)
   }
 
-  proof @ground_is_right(blocked, at.x, at.y)
-
-  if blocked.coarse_ground_at(at.x, at.y).blocks_all(@lowest, @highest) { return }
+  proof @corner_is_near(sites, 64 * at.x, 64 * at.y)
+  if sites.rules_out_block(at.x, at.y) { return }
   if @distance_to(at.x, at.y, 64) > best.distance { return }
-  for y in 4 * at.y..min(4 * at.y + 4, blocked.size.y) {
-    invariant @follows(blocked, Progress { queue, best }, start, accept),
-      @has_offered_tiles(blocked, rings, at, 4 * at.x, y, Progress { queue, best }, accept)
+  for y in 4 * at.y..min(4 * at.y + 4, sites.node_counts().y) {
+    invariant @follows(sites, Progress { queue, best }, start, accept),
+      @has_offered_tiles(sites, rings, at, 4 * at.x, y, Progress { queue, best }, accept)
 
-    for x in 4 * at.x..min(4 * at.x + 4, blocked.size.x) {
-      invariant @follows(blocked, Progress { queue, best }, start, accept),
-        @has_offered_tiles(blocked, rings, at, x, y, Progress { queue, best }, accept)
+    for x in 4 * at.x..min(4 * at.x + 4, sites.node_counts().x) {
+      invariant @follows(sites, Progress { queue, best }, start, accept),
+        @has_offered_tiles(sites, rings, at, x, y, Progress { queue, best }, accept)
 
       if max((x - @home.x).abs(), (y - @home.y).abs()) > near_rings {
-        @offer(blocked, x, y, edit queue, edit best, accept)
+        @offer(sites, x, y, edit queue, edit best, accept)
       }
     }
   }
@@ -267,79 +285,79 @@ inline fn Search.offer_square(
 // Tries the squares that are `ring` from home along x or y, and no further along the other.
 inline fn Search.try_ring(
   self,
-  blocked: Pyramid,
+  sites: any Sites,
   rings: Rings,
   ring: Int,
   edit queue: Queue,
   edit best: Spot,
   accept: fn(Point) -> Bool,
 ) {
-  proved require @suits(blocked),
-    rings.cover(blocked),
+  proved require @suits(sites),
+    rings.cover(sites),
     0 <= ring <= max_coordinate,
     queue.count == 0,
     best.distance >= 0
   proved require rings.home.cell().is_in(rings.size.cell())
-  claim queue.count == 0, @improves(blocked, best, old best, accept)
+  claim queue.count == 0, @improves(sites, best, old best, accept)
   claim every column: Column {
-    if @is_due(blocked, rings, column) and rings.ring_of(column) == ring {
-      @is_beaten(blocked, column, best, accept)
+    if @is_due(sites, rings, column) and rings.ring_of(column) == ring {
+      @is_beaten(sites, column, best, accept)
     }
   }
 
   spec start = Progress { queue, best }
   (home, size) = (rings.home, rings.size)
   for _side, y in [home.y - ring, home.y + ring][..if ring == 0 { 1 } else { 2 }] {
-    invariant @follows(blocked, Progress { queue, best }, start, accept),
-      @has_offered(blocked, rings, ring, _side, 0, Progress { queue, best }, accept)
+    invariant @follows(sites, Progress { queue, best }, start, accept),
+      @has_offered(sites, rings, ring, _side, 0, Progress { queue, best }, accept)
 
     if not 0 <= y < size.y { continue }
     for x in max(home.x - ring, 0)..min(home.x + ring + 1, size.x) {
-      invariant @follows(blocked, Progress { queue, best }, start, accept),
-        @has_offered(blocked, rings, ring, _side, x, Progress { queue, best }, accept)
+      invariant @follows(sites, Progress { queue, best }, start, accept),
+        @has_offered(sites, rings, ring, _side, x, Progress { queue, best }, accept)
 
-      @offer_square(blocked, rings, Xyz { x, y, z: 0 }, edit queue, edit best, accept)
+      @offer_square(sites, rings, Xyz { x, y, z: 0 }, edit queue, edit best, accept)
     }
   }
 
   for _side, x in [home.x - ring, home.x + ring] {
-    invariant @follows(blocked, Progress { queue, best }, start, accept),
-      @has_offered(blocked, rings, ring, 2 + _side, 0, Progress { queue, best }, accept)
+    invariant @follows(sites, Progress { queue, best }, start, accept),
+      @has_offered(sites, rings, ring, 2 + _side, 0, Progress { queue, best }, accept)
 
     if not 0 <= x < size.x { continue }
     for y in max(home.y - ring + 1, 0)..min(home.y + ring, size.y) {
-      invariant @follows(blocked, Progress { queue, best }, start, accept),
-        @has_offered(blocked, rings, ring, 2 + _side, y, Progress { queue, best }, accept)
+      invariant @follows(sites, Progress { queue, best }, start, accept),
+        @has_offered(sites, rings, ring, 2 + _side, y, Progress { queue, best }, accept)
 
-      @offer_square(blocked, rings, Xyz { x, y, z: 0 }, edit queue, edit best, accept)
+      @offer_square(sites, rings, Xyz { x, y, z: 0 }, edit queue, edit best, accept)
     }
   }
 
-  @try_tiles(blocked, edit queue, edit best, accept)
+  @try_tiles(sites, edit queue, edit best, accept)
 }
 
 // Empties the queue from the nearest tile on, and updates the best column.
 simd fn Search.try_tiles(
   self,
-  blocked: Pyramid,
+  sites: any Sites,
   edit queue: Queue,
   edit best: Spot,
   accept: fn(Point) -> Bool,
 ) {
-  proved require @suits(blocked),
-    @are_tiles(blocked, queue.tiles, queue.count),
+  proved require @suits(sites),
+    @are_tiles(sites, queue.tiles, queue.count),
     0 <= queue.count <= 8,
     best.distance >= 0
   spec start = Progress { queue: old queue, best: old best }
-  claim @follows(blocked, Progress { queue, best }, start, accept)
+  claim @follows(sites, Progress { queue, best }, start, accept)
   claim queue.count == 0
 
   edit tiles = queue.tiles[..replace(edit queue.count, 0)]
   for left in reverse 0..tiles.size {
-    invariant @improves(blocked, best, start.best, accept), @are_tiles(blocked, tiles, left)
+    invariant @improves(sites, best, start.best, accept), @are_tiles(sites, tiles, left)
     invariant every column: Column {
       if is_among(column, start.queue.tiles, start.queue.count) {
-        @is_beaten(blocked, column, best, accept) or is_among(column, tiles, left)
+        @is_beaten(sites, column, best, accept) or is_among(column, tiles, left)
       }
     }
 
@@ -356,12 +374,12 @@ simd fn Search.try_tiles(
     if tile.distance > best.distance { break }
 
     tiles[next] = tiles[left]
-    best = @try_tile(blocked, tile, best, accept)
+    best = @try_tile(sites, tile, best, accept)
   }
 
   prove every column: Column {
-    if @is_settled(blocked, column, start, accept) {
-      @is_settled(blocked, column, Progress { queue, best }, accept)
+    if @is_settled(sites, column, start, accept) {
+      @is_settled(sites, column, Progress { queue, best }, accept)
     }
   }
 }
@@ -369,25 +387,25 @@ simd fn Search.try_tiles(
 // Returns the best column so far, after offering those of a tile that could beat it.
 inline fn Search.try_tile(
   self,
-  blocked: Pyramid,
+  sites: any Sites,
   tile: Tile,
   best: Spot,
   accept: fn(Point) -> Bool,
 ) -> Spot {
-  proved require @suits(blocked), @is_tile(blocked, tile), best.distance >= 0
-  claim @improves(blocked, result, best, accept)
+  proved require @suits(sites), @is_tile(sites, tile), best.distance >= 0
+  claim @improves(sites, result, best, accept)
   claim every column: Column {
-    if column.is_in(tile.x, tile.y) { @is_beaten(blocked, column, result, accept) }
+    if column.is_in(tile.x, tile.y) { @is_beaten(sites, column, result, accept) }
   }
 
-  proof @corner_is_near(blocked, 16 * tile.x, 16 * tile.y)
+  proof @corner_is_near(sites, 16 * tile.x, 16 * tile.y)
 
-  columns = clear_columns(blocked, tile.x, tile.y, @lowest, @highest)
+  columns = sites.columns_in(tile.x, tile.y)
   first_x = @corner.x + 16 * tile.x * @side
   first_y = @corner.y + 16 * tile.y * @side
   prove every place in 0..256 {
     if has_place(columns, place) {
-      @is_clear(blocked, tile.column_at(place))
+      sites.has(tile.column_at(place))
         and @rank_of(tile.column_at(place)) == rank_at(first_x, first_y, @side, place)
     }
   } by {
@@ -396,7 +414,7 @@ inline fn Search.try_tile(
 
   found = @best_of(columns, first_x, first_y, best, accept)
   prove every column: Column {
-    if column.is_in(tile.x, tile.y) { @is_beaten(blocked, column, found, accept) }
+    if column.is_in(tile.x, tile.y) { @is_beaten(sites, column, found, accept) }
   } by {
     @column_has_place(columns, tile, column)
   }
@@ -669,104 +687,4 @@ inline fn nearest_in_row(row: u64, before: u64, first_x: Int, side: Int) -> Int 
 
   is_left = (left >= 0) & ((right == 64) | (2 * first_x + (left + right) * side >= 0))
   if is_left { left } else { right }
-}
-
-// Returns the columns of a tile that are clear in these layers of cubes.
-inline fn clear_columns(blocked: Pyramid, x: Int, y: Int, lowest: Int, highest: Int) -> Columns {
-  spec stretch = Stretch { x, y, lowest, highest }
-  proved require stretch.is_in(blocked), blocked.has_terrain()
-  claim stretch.is_exact(blocked, result)
-  claim never panics
-
-  proof blocked.node_is_stored(stretch.node_at(0))
-
-  prove every bit in 0..64 { has(u64.max_value(), bit) } by bits
-  ground = blocked.ground_at(x, y)
-  sky = blocked.sky.at(x, y)
-  if sky.holds(lowest, highest) { return [u64.max_value(); 4] }
-
-  rise = lowest - Int(ground.base)
-  if 0 <= rise < most_relief and ground.eaves <= highest < sky.ceiling {
-    return terrain.up_to(blocked.relief_at(x, y), rise)
-  }
-
-  clear_in_bricks(blocked, x, y, lowest, highest)
-}
-
-// Does the same for any layers. It only reads the bricks that their parents say hold something.
-simd fn clear_in_bricks(blocked: Pyramid, x: Int, y: Int, lowest: Int, highest: Int) -> Columns {
-  spec stretch = Stretch { x, y, lowest, highest }
-  proved require stretch.is_in(blocked)
-  claim stretch.is_exact(blocked, result)
-  claim never panics
-
-  var held: Storey = [0; 16], filled_stacks: u64 = 0
-  proof stretch.starts_blank(blocked)
-  for z in (lowest >> 4)..=(highest >> 4) { blocked.prefetch(Xyz { x, y, z }) }
-  for z in reverse (lowest >> 4)..=(highest >> 4) {
-    // Whatever has been noted is blocked, and whatever is blocked above has been noted.
-    invariant stretch.has_filled(blocked, filled_stacks)
-    invariant stretch.is_noted(blocked, held, filled_stacks, z + 1, 0),
-      every k in 0..16 { stretch.has_held(blocked, k, held[k]) }
-
-    node = Xyz { x, y, z }
-    id = blocked.id_of(node)
-    proof if id == patch.empty { stretch.empty_node_is_clear(blocked, z) }
-    if id == patch.empty { continue }
-
-    records = blocked.patch_of(node)
-    in_range = brick.between(:z, (lowest >> 2) - 4 * z, (highest >> 2) - 4 * z)
-    full = records.full_bricks(id) & in_range
-    proof stretch.full_bricks_fill(blocked, records, z, full)
-
-    filled_stacks |= brick.shadow(full)
-    if filled_stacks == brick.bottom_layer { return [0; 4] }
-
-    var bricks = records.held_bricks(id) & in_range & ~brick.extruded(filled_stacks, :z)
-    proof stretch.node_has_cubes(blocked, records, z)
-
-    while bricks != 0 {
-      invariant stretch.is_noted(blocked, held, filled_stacks, z, bricks),
-        every k in 0..16 { stretch.has_held(blocked, k, held[k]) }
-      decreases bricks
-
-      proof brick.bits_after_lowest(bricks)
-      bit = bricks.trailing_zeros()
-      bricks &= bricks - 1
-      bottom = 16 * z + 4 * (bit >> 4)
-      layers = brick.between(:z, lowest - bottom, highest - bottom)
-      proof stretch.brick_is_held(blocked, records, z, bit, held[bit & 15], layers)
-      held[bit & 15] |= records.brick(id, bit) & layers
-    }
-  }
-
-  columns = unshadowed(held, filled_stacks)
-  prove every column: Column {
-    if column.is_in(x, y) {
-      terrain.has_column(columns, column.x, column.y) == stretch.is_clear(blocked, column)
-    }
-  } by {
-    stretch.notes_are_exact(blocked, held, filled_stacks, column)
-  }
-
-  columns
-}
-
-// Returns the columns that have none of these cubes, and aren't in a filled stack of bricks.
-inline fn unshadowed(held: Storey, filled_stacks: u64) -> Columns {
-  claim every column: Column {
-    terrain.has_column(result, column.x, column.y)
-      == not (has(filled_stacks, column.stack()) or column.is_hit(held[column.stack()]))
-  }
-
-  var clear: Storey = [0; 16]
-  for k in 0..16 {
-    invariant every i in 0..k { is_unshadowed(clear[i], held[i], has(filled_stacks, i)) }
-
-    clear[k] = if (filled_stacks >> k) & 1 == 1 { 0 } else { ~brick.shadow(held[k]) }
-  }
-
-  columns = terrain.columns_in(clear, 0)
-
-  columns
 }

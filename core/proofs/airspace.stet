@@ -111,7 +111,9 @@ proof fn distances_agree(from: Point, spot: Point) {
 proof fn Airspace.landings_are_descents(self, from: Point, down_to: Coordinate, reach: Int) {
   spec way_down = landing.Descent { layout: @frame, from, down_to, reach }
   claim every spot: Point {
-    @is_landing(from, down_to, reach, spot) == way_down.ends_at(@blocked, spot)
+    @is_landing(from, down_to, reach, spot)
+      == (way_down.may_end_at(spot)
+        and shafts.is_clear_between(@blocked, @frame, from.z, down_to, way_down.column_of(spot)))
   } by {
     distances_agree(from, spot)
   }

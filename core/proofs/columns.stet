@@ -1,24 +1,6 @@
 // Why a tile's clear columns are just those that have no blocked cube in the layers.
 
-part of landing
-
-// A column of the grid.
-pub spec data Column { x: Int, y: Int }
-
-spec fn Column.is_in(self, x: Int, y: Int) -> Bool { @x >> 4 == x and @y >> 4 == y }
-
-// These are its brick in a slice, and its square in a layer of that brick.
-spec fn Column.stack(self) -> Int { @x.floor_mod(16) / 4 + 4 * (@y.floor_mod(16) / 4) }
-
-spec fn Column.square(self) -> Int { @x.floor_mod(4) + 4 * @y.floor_mod(4) }
-
-spec fn Column.is_hit(self, cubes: Brick) -> Bool {
-  square = @square()
-  has(cubes, square)
-    or has(cubes, square + 16)
-    or has(cubes, square + 32)
-    or has(cubes, square + 48)
-}
+part of shafts
 
 // The layers of one tile that a search asks about.
 spec data Stretch { x: Int, y: Int, lowest: Int, highest: Int }
@@ -220,6 +202,38 @@ spec fn is_unshadowed(clear: Brick, held: Brick, is_filled: Bool) -> Bool {
   every column: Column {
     has(clear, column.square()) == not (is_filled or column.is_hit(held))
   }
+}
+
+proof fn layers_are_shaft(blocked: Pyramid, layout: Frame, a: Int, b: Int, column: Column) {
+  require can_search(blocked, layout)
+
+  spec shaft = Shaft {
+    x: column.x,
+    y: column.y,
+    lowest: layout.first_touched(a, b),
+    highest: layout.last_touched(a, b, layout.extent.z),
+  }
+
+  spec is_open = is_clear_between(blocked, layout, a, b, column)
+  claim is_open == (blocked.has_shaft(shaft) and blocked.is_clear(shaft))
+  claim if is_open { layout.is_in_map(Cell { x: column.x, y: column.y, z: 1 }) }
+
+  spec (first, last) = (min(a, b).ceil_div(layout.side), max(a, b).floor_div(layout.side) + 1)
+  prove every z: Int { layout.is_between(z, a, b) == (first <= z <= last) } by {
+    layer_is_between(z, min(a, b), max(a, b), layout.side)
+  }
+
+  prove layout.is_between(first, a, b), layout.is_between(last, a, b)
+  prove if blocked.has_shaft(shaft) and blocked.is_clear(shaft) {
+    layout.is_in_map(Cell { x: column.x, y: column.y, z: shaft.lowest })
+      and layout.is_in_map(Cell { x: column.x, y: column.y, z: shaft.highest })
+  }
+}
+
+proof fn layer_is_between(z: Int, low: Int, high: Int, side: Int) {
+  require side > 0
+  claim ((z - 1) * side <= high) == (z <= high.floor_div(side) + 1),
+    (low <= z * side) == (low.ceil_div(side) <= z)
 }
 
 // Says whether the nodes hold the map and its shell, and whatever else they hold is blocked.

@@ -135,49 +135,42 @@ spec fn Search.accepts(self, rank: Rank, accept: fn(Point) -> Bool) -> Bool {
     and is_accepted(Point { x: @from.x + rank.x, y: @from.y + rank.y, z: @down_to }, accept)
 }
 
-spec fn Search.is_clear(self, blocked: Pyramid, column: Column) -> Bool {
-  shaft = Shaft { x: column.x, y: column.y, lowest: @lowest, highest: @highest }
-  blocked.has_shaft(shaft) and blocked.is_clear(shaft)
+spec fn Search.is_open(self, sites: any Sites, column: Column, accept: fn(Point) -> Bool) -> Bool {
+  sites.has(column) and @accepts(@rank_of(column), accept)
 }
 
-spec fn Search.is_open(self, blocked: Pyramid, column: Column, accept: fn(Point) -> Bool) -> Bool {
-  @is_clear(blocked, column) and @accepts(@rank_of(column), accept)
-}
-
-spec fn Search.suits(self, blocked: Pyramid) -> Bool {
+spec fn Search.suits(self, sites: any Sites) -> Bool {
   opaque
 
-  @has_corner(16 * blocked.size.x - 16, 16 * blocked.size.y - 16)
-    and @home.cell().is_in(blocked.size.cell())
-    and 0 <= @lowest <= @highest < 16 * blocked.size.z
-    and blocked.has_terrain()
-    and blocked.is_whole()
+  @has_corner(16 * sites.size().x - 16, 16 * sites.size().y - 16)
+    and @home.cell().is_in(sites.size().cell())
+    and sites.is_valid()
     and every column: Column {
-      if @is_clear(blocked, column) { @can_reach(@rank_of(column)) }
+      if sites.has(column) { @can_reach(@rank_of(column)) }
     }
 }
 
 spec fn Search.is_beaten(
   self,
-  blocked: Pyramid,
+  sites: any Sites,
   column: Column,
   best: Spot,
   accept: fn(Point) -> Bool,
 ) -> Bool {
-  not (@is_open(blocked, column, accept) and @rank_of(column).beats(best.rank()))
+  not (@is_open(sites, column, accept) and @rank_of(column).beats(best.rank()))
 }
 
 // Says whether the best is what it was, or an open column that beats that.
 spec fn Search.improves(
   self,
-  blocked: Pyramid,
+  sites: any Sites,
   best: Spot,
   was: Spot,
   accept: fn(Point) -> Bool,
 ) -> Bool {
   best == was
     or best.rank().beats(was.rank()) and any column: Column {
-      @is_open(blocked, column, accept) and @rank_of(column) == best.rank()
+      @is_open(sites, column, accept) and @rank_of(column) == best.rank()
     }
 }
 
@@ -185,14 +178,14 @@ spec fn is_among(column: Column, tiles: [Tile], count: Int) -> Bool {
   any i in 0..min(count, tiles.size) { column.is_in(tiles[i].x, tiles[i].y) }
 }
 
-spec fn Search.is_tile(self, blocked: Pyramid, tile: Tile) -> Bool {
-  0 <= tile.x < blocked.size.x and 0 <= tile.y < blocked.size.y and every column: Column {
+spec fn Search.is_tile(self, sites: any Sites, tile: Tile) -> Bool {
+  0 <= tile.x < sites.size().x and 0 <= tile.y < sites.size().y and every column: Column {
     if column.is_in(tile.x, tile.y) { tile.distance <= @rank_of(column).distance }
   }
 }
 
-spec fn Search.are_tiles(self, blocked: Pyramid, tiles: [Tile], count: Int) -> Bool {
-  every i in 0..min(count, tiles.size) { @is_tile(blocked, tiles[i]) }
+spec fn Search.are_tiles(self, sites: any Sites, tiles: [Tile], count: Int) -> Bool {
+  every i in 0..min(count, tiles.size) { @is_tile(sites, tiles[i]) }
 }
 
 // How far a search has got.
@@ -200,31 +193,28 @@ spec data Progress { queue: Queue, best: Spot }
 
 spec fn Search.is_settled(
   self,
-  blocked: Pyramid,
+  sites: any Sites,
   column: Column,
   now: Progress,
   accept: fn(Point) -> Bool,
 ) -> Bool {
-  @is_beaten(blocked, column, now.best, accept)
-    or is_among(column, now.queue.tiles, now.queue.count)
+  @is_beaten(sites, column, now.best, accept) or is_among(column, now.queue.tiles, now.queue.count)
 }
 
 spec fn Search.follows(
   self,
-  blocked: Pyramid,
+  sites: any Sites,
   now: Progress,
   was: Progress,
   accept: fn(Point) -> Bool,
 ) -> Bool {
-  @improves(blocked, now.best, was.best, accept)
+  @improves(sites, now.best, was.best, accept)
     and 0 <= now.queue.count < 8
-    and @are_tiles(blocked, now.queue.tiles, now.queue.count)
+    and @are_tiles(sites, now.queue.tiles, now.queue.count)
     and every column: Column {
-      if @is_settled(blocked, column, was, accept) { @is_settled(blocked, column, now, accept) }
+      if @is_settled(sites, column, was, accept) { @is_settled(sites, column, now, accept) }
     }
 }
-
-spec fn Column.place(self) -> Int { @x.floor_mod(16) + 16 * @y.floor_mod(16) }
 
 spec fn Tile.column_at(self, place: Int) -> Column {
   Column { x: 16 * @x + place % 16, y: 16 * @y + place / 16 }
@@ -255,10 +245,6 @@ proof fn gap_is_least(corner: Int, square: Int, width: Int, side: Int, column: I
   offsets_keep_order(corner, column, width * square + width - 1, side)
 }
 
-spec fn Column.is_under(self, x: Int, y: Int, width: Int) -> Bool {
-  if width == 16 { @is_in(x, y) } else { @x >> 6 == x and @y >> 6 == y }
-}
-
 spec fn Rings.square_of(self, column: Column) -> Column {
   if @width == 16 {
     Column { x: column.x >> 4, y: column.y >> 4 }
@@ -273,15 +259,15 @@ spec fn Rings.ring_of(self, column: Column) -> Int {
 }
 
 // The rings of blocks leave out the tiles that came first.
-spec fn Search.is_due(self, blocked: Pyramid, rings: Rings, column: Column) -> Bool {
-  @is_clear(blocked, column)
+spec fn Search.is_due(self, sites: any Sites, rings: Rings, column: Column) -> Bool {
+  sites.has(column)
     and (rings.width == 16
       or max(((column.x >> 4) - @home.x).abs(), ((column.y >> 4) - @home.y).abs()) > near_rings)
 }
 
-spec fn Rings.cover(self, blocked: Pyramid) -> Bool {
-  if @width == 16 { return @size == blocked.size }
-  @width == 64 and @size.x == blocked.size.x.ceil_div(4) and @size.y == blocked.size.y.ceil_div(4)
+spec fn Rings.cover(self, sites: any Sites) -> Bool {
+  if @width == 16 { return @size == sites.size() }
+  @width == 64 and @size.x == sites.size().x.ceil_div(4) and @size.y == sites.size().y.ceil_div(4)
 }
 
 // Says whether a column's square is one of the first of a ring. Its two rows come first, and then
@@ -304,7 +290,7 @@ spec fn Rings.is_offered(self, column: Column, ring: Int, sides: Int, next: Int)
 
 spec fn Search.has_offered(
   self,
-  blocked: Pyramid,
+  sites: any Sites,
   rings: Rings,
   ring: Int,
   sides: Int,
@@ -313,30 +299,30 @@ spec fn Search.has_offered(
   accept: fn(Point) -> Bool,
 ) -> Bool {
   every column: Column {
-    if @is_due(blocked, rings, column) and rings.is_offered(column, ring, sides, next) {
-      @is_settled(blocked, column, now, accept)
+    if @is_due(sites, rings, column) and rings.is_offered(column, ring, sides, next) {
+      @is_settled(sites, column, now, accept)
     }
   }
 }
 
 spec fn Search.has_tried(
   self,
-  blocked: Pyramid,
+  sites: any Sites,
   rings: Rings,
   ring: Int,
   best: Spot,
   accept: fn(Point) -> Bool,
 ) -> Bool {
   every column: Column {
-    if @is_due(blocked, rings, column) and rings.ring_of(column) < ring {
-      @is_beaten(blocked, column, best, accept)
+    if @is_due(sites, rings, column) and rings.ring_of(column) < ring {
+      @is_beaten(sites, column, best, accept)
     }
   }
 }
 
 spec fn Search.has_offered_tiles(
   self,
-  blocked: Pyramid,
+  sites: any Sites,
   rings: Rings,
   block: Xyz,
   x: Int,
@@ -346,22 +332,8 @@ spec fn Search.has_offered_tiles(
 ) -> Bool {
   every column: Column {
     is_done = column.y >> 4 < y or column.y >> 4 == y and column.x >> 4 < x
-    if is_done and column.is_under(block.x, block.y, 64) and @is_due(blocked, rings, column) {
-      @is_settled(blocked, column, now, accept)
-    }
-  }
-}
-
-proof fn Search.ground_is_right(self, blocked: Pyramid, x: Int, y: Int) {
-  require @suits(blocked)
-  claim @side > 0
-  claim every column: Column {
-    if @is_clear(blocked, column) {
-      shaft = Shaft { x: column.x, y: column.y, lowest: @lowest, highest: @highest }
-      not (column.is_in(x, y) and blocked.ground_of(x, y) is some(ground) and ground.covers(shaft))
-        and not (column.is_under(x, y, 64)
-          and blocked.coarse_ground_of(x, y) is some(coarse)
-          and coarse.covers(shaft))
+    if is_done and column.is_under(block.x, block.y, 64) and @is_due(sites, rings, column) {
+      @is_settled(sites, column, now, accept)
     }
   }
 }
@@ -373,6 +345,21 @@ spec fn Search.can_reach_all(self, columns: Columns, first_x: Int, first_y: Int)
     and every place in 0..256 {
       if has_place(columns, place) { @can_reach(rank_at(first_x, first_y, @side, place)) }
     }
+}
+
+// Says whether a point is at the right height, in the middle of a column in reach.
+pub spec fn Descent.may_end_at(self, spot: Point) -> Bool {
+  opaque
+
+  side = @layout.side
+  spot.x.floor_mod(side) == side / 2
+    and spot.y.floor_mod(side) == side / 2
+    and spot.z == @down_to
+    and distance_between(@from, spot) <= squared(@reach)
+}
+
+pub spec fn Descent.ends_at(self, sites: any Sites, spot: Point) -> Bool {
+  @may_end_at(spot) and sites.has(@column_of(spot))
 }
 
 spec fn Search.is_one_of(
@@ -454,74 +441,8 @@ pub spec fn is_nearer(from: Point, spot: Point, other: Point) -> Bool {
   rank_of(spot.x - from.x, spot.y - from.y).beats(rank_of(other.x - from.x, other.y - from.y))
 }
 
-pub spec fn Descent.is_clear_in(self, blocked: Pyramid, column: Column) -> Bool {
-  opaque
-
-  every z: Int {
-    cube = Cell { x: column.x, y: column.y, z }
-    if @layout.is_between(z, @from.z, @down_to) {
-      @layout.is_in_map(cube) and not blocked.blocks(cube)
-    }
-  }
-}
-
 pub spec fn Descent.column_of(self, spot: Point) -> Column {
   Column { x: spot.x.floor_div(@layout.side) + 1, y: spot.y.floor_div(@layout.side) + 1 }
-}
-
-pub spec fn Descent.ends_at(self, blocked: Pyramid, spot: Point) -> Bool {
-  opaque
-
-  side = @layout.side
-  spot.x.floor_mod(side) == side / 2
-    and spot.y.floor_mod(side) == side / 2
-    and spot.z == @down_to
-    and distance_between(@from, spot) <= squared(@reach)
-    and @is_clear_in(blocked, @column_of(spot))
-}
-
-spec fn Descent.lowest(self) -> Int { @layout.first_touched(@from.z, @down_to) }
-
-spec fn Descent.highest(self) -> Int { @layout.last_touched(@from.z, @down_to, @layout.extent.z) }
-
-proof fn Descent.clear_is_in_map(self, blocked: Pyramid, column: Column) {
-  require can_search(blocked, @layout)
-
-  spec shaft = Shaft { x: column.x, y: column.y, lowest: @lowest(), highest: @highest() }
-  claim @is_clear_in(blocked, column) == (blocked.has_shaft(shaft) and blocked.is_clear(shaft))
-  claim if @is_clear_in(blocked, column) {
-    @layout.is_in_map(Cell { x: column.x, y: column.y, z: 1 })
-  }
-
-  spec (side, top) = (@layout.side, @layout.extent.z + 1)
-  spec (first, last) =
-    (min(@from.z, @down_to).ceil_div(side), max(@from.z, @down_to).floor_div(side) + 1)
-  prove every z: Int {
-    @layout.is_between(z, @from.z, @down_to) == (first <= z <= last)
-  } by {
-    layer_is_between(z, min(@from.z, @down_to), max(@from.z, @down_to), side)
-  }
-
-  prove @layout.is_between(first, @from.z, @down_to), @layout.is_between(last, @from.z, @down_to)
-  prove if blocked.has_shaft(shaft) and blocked.is_clear(shaft) {
-    @layout.is_in_map(Cell { x: column.x, y: column.y, z: shaft.lowest })
-      and @layout.is_in_map(Cell { x: column.x, y: column.y, z: shaft.highest })
-  }
-}
-
-proof fn layer_is_between(z: Int, low: Int, high: Int, side: Int) {
-  require side > 0
-  claim ((z - 1) * side <= high) == (z <= high.floor_div(side) + 1),
-    (low <= z * side) == (low.ceil_div(side) <= z)
-}
-
-proof fn Descent.needs_a_layer(self, blocked: Pyramid) {
-  require can_search(blocked, @layout)
-  claim every spot: Point {
-    if @ends_at(blocked, spot) { @lowest() <= @highest() }
-  } by {
-    @clear_is_in_map(blocked, @column_of(spot))
-  }
 }
 
 spec fn Search.is_on(self, layout: Frame) -> Bool {
@@ -533,9 +454,6 @@ spec fn Search.is_for(self, descent: Descent, limit: Spot) -> Bool {
   @is_on(descent.layout)
     and @from == descent.from
     and @down_to == descent.down_to
-    and @lowest == descent.lowest()
-    and @highest == descent.highest()
-    and @lowest <= @highest
     and descent.reach >= 0
     and limit.rank() == Rank {
       distance: squared(min(descent.reach, past_every_point)),
@@ -544,9 +462,20 @@ spec fn Search.is_for(self, descent: Descent, limit: Spot) -> Bool {
     }
 }
 
-spec fn Search.is_in_map(self, blocked: Pyramid, layout: Frame) -> Bool {
+// Says whether the nodes are those that hold the map and its shell, and every site is in the map.
+pub spec fn can_search(sites: any Sites, layout: Frame) -> Bool {
+  opaque
+
+  extent = layout.extent
+  sites.size().cell()
+      == Cell { x: (extent.x + 17) / 16, y: (extent.y + 17) / 16, z: (extent.z + 17) / 16 }
+    and sites.is_valid()
+    and are_in_map(sites, layout)
+}
+
+spec fn are_in_map(sites: any Sites, layout: Frame) -> Bool {
   every column: Column {
-    if @is_clear(blocked, column) { layout.is_in_map(Cell { x: column.x, y: column.y, z: 1 }) }
+    if sites.has(column) { layout.is_in_map(Cell { x: column.x, y: column.y, z: 1 }) }
   }
 }
 
@@ -574,24 +503,23 @@ proof fn Search.column_has_middle(self, layout: Frame, column: Column) {
   squares_keep_order(rank.y, 2 * max_coordinate)
 }
 
-proof fn Search.is_descent(self, blocked: Pyramid, descent: Descent, limit: Spot) {
+proof fn Search.is_descent(self, sites: any Sites, descent: Descent, limit: Spot) {
   require @is_for(descent, limit),
-    can_search(blocked, descent.layout),
-    @home.cell().is_in(blocked.size.cell())
-  claim @suits(blocked), @is_in_map(blocked, descent.layout)
+    can_search(sites, descent.layout),
+    @home.cell().is_in(sites.size().cell())
+  claim @suits(sites), are_in_map(sites, descent.layout)
 
   prove every column: Column {
-    if @is_clear(blocked, column) {
+    if sites.has(column) {
       @can_reach(@rank_of(column))
         and descent.layout.is_in_map(Cell { x: column.x, y: column.y, z: 1 })
     }
   } by {
-    descent.clear_is_in_map(blocked, column)
     @column_has_middle(descent.layout, column)
   }
 
-  last_tile_is_near(descent.layout.extent.x, 16 * blocked.size.x - 16, @side)
-  last_tile_is_near(descent.layout.extent.y, 16 * blocked.size.y - 16, @side)
+  last_tile_is_near(descent.layout.extent.x, 16 * sites.size().x - 16, @side)
+  last_tile_is_near(descent.layout.extent.y, 16 * sites.size().y - 16, @side)
 }
 
 proof fn last_tile_is_near(count: Int, corner: Int, side: Int) {
@@ -631,7 +559,7 @@ proof fn axis_is_far(from: Int, column: Int, count: Int, side: Int, gap: Int) {
 
 proof fn Search.ring_is_far(
   self,
-  blocked: Pyramid,
+  sites: any Sites,
   layout: Frame,
   rings: Rings,
   ring: Int,
@@ -639,7 +567,7 @@ proof fn Search.ring_is_far(
   center: Point,
 ) {
   require @is_on(layout),
-    @is_in_map(blocked, layout),
+    are_in_map(sites, layout),
     ring > 0,
     rings.width == 16 or rings.width == 64
   require center.x == @from.x.clamp(0, layout.extent.x * @side - 1),
@@ -649,7 +577,7 @@ proof fn Search.ring_is_far(
 
   spec gap = rings.gap(ring, position)
   claim every column: Column {
-    if @is_clear(blocked, column) and rings.ring_of(column) >= ring {
+    if sites.has(column) and rings.ring_of(column) >= ring {
       squared(@from.x - center.x) + squared(@from.y - center.y) + squared(gap * @side)
         <= @rank_of(column).distance
     }
@@ -672,48 +600,43 @@ proof fn Search.point_has_column(self, descent: Descent, spot: Point) {
 
 proof fn Search.best_is_nearest(
   self,
-  blocked: Pyramid,
+  sites: any Sites,
   descent: Descent,
   best: Spot,
   limit: Spot,
   accept: fn(Point) -> Bool,
 ) {
-  require @is_for(descent, limit), can_search(blocked, descent.layout)
+  require @is_for(descent, limit), can_search(sites, descent.layout)
 
-  spec is_done = @improves(blocked, best, limit, accept)
-    and every column: Column { @is_beaten(blocked, column, best, accept) }
+  spec is_done = @improves(sites, best, limit, accept)
+    and every column: Column { @is_beaten(sites, column, best, accept) }
   claim if is_done and best != limit {
     @accepts(best.rank(), accept)
       and best.rank() == rank_of(best.x, best.y)
-      and descent.ends_at(blocked, Point { x: @from.x + best.x, y: @from.y + best.y, z: @down_to })
+      and descent.ends_at(sites, Point { x: @from.x + best.x, y: @from.y + best.y, z: @down_to })
   }
 
   claim every spot: Point {
-    if is_done and descent.ends_at(blocked, spot) and is_accepted(spot, accept) {
+    if is_done and descent.ends_at(sites, spot) and is_accepted(spot, accept) {
       best != limit and not rank_of(spot.x - @from.x, spot.y - @from.y).beats(best.rank())
     }
   } by {
-    unfold descent.ends_at(blocked, spot)
+    unfold descent.may_end_at(spot)
     spec column = descent.column_of(spot)
-    descent.clear_is_in_map(blocked, column)
     @column_has_middle(descent.layout, column)
     @point_has_column(descent, spot)
-    prove @is_open(blocked, column, accept), @is_beaten(blocked, column, best, accept)
+    prove @is_open(sites, column, accept), @is_beaten(sites, column, best, accept)
   }
 
   squares_keep_order(min(descent.reach, past_every_point), descent.reach)
   prove every column: Column {
-    if @is_open(blocked, column, accept)
+    if @is_open(sites, column, accept)
         and @rank_of(column) == best.rank()
         and best.rank().beats(limit.rank()) {
-      best.rank() == rank_of(best.x, best.y) and descent.ends_at(blocked, Point {
-        x: @from.x + best.x,
-        y: @from.y + best.y,
-        z: @down_to,
-      })
+      best.rank() == rank_of(best.x, best.y)
+        and descent.ends_at(sites, Point { x: @from.x + best.x, y: @from.y + best.y, z: @down_to })
     }
   } by {
-    descent.clear_is_in_map(blocked, column)
     @column_has_middle(descent.layout, column)
   }
 }
@@ -733,15 +656,15 @@ spec fn Search.has_corner(self, x: Int, y: Int) -> Bool {
     and 0 <= y * @side <= max_coordinate + @side
 }
 
-proof fn Search.corner_is_near(self, blocked: Pyramid, x: Int, y: Int) {
-  require @suits(blocked), 0 <= x <= 16 * blocked.size.x - 16, 0 <= y <= 16 * blocked.size.y - 16
+proof fn Search.corner_is_near(self, sites: any Sites, x: Int, y: Int) {
+  require @suits(sites), 0 <= x <= 16 * sites.size().x - 16, 0 <= y <= 16 * sites.size().y - 16
   claim @has_corner(x, y),
-    max(blocked.size.x, blocked.size.y) <= max_coordinate,
-    @home.cell().is_in(blocked.size.cell())
-  claim blocked.is_whole(), blocked.has_terrain()
+    max(sites.size().x, sites.size().y) <= max_coordinate,
+    @home.cell().is_in(sites.size().cell())
+  claim sites.is_valid()
 }
 
-proof fn Search.span_is_short(self, blocked: Pyramid, cubes: Int) {
-  require @suits(blocked), 0 <= cubes <= 16 * max(blocked.size.x, blocked.size.y) - 16
+proof fn Search.span_is_short(self, sites: any Sites, cubes: Int) {
+  require @suits(sites), 0 <= cubes <= 16 * max(sites.size().x, sites.size().y) - 16
   claim 0 <= cubes * @side <= 2 * max_coordinate
 }
