@@ -13,6 +13,7 @@ import ./core/grid
 import ./core/growth
 import ./core/landing
 import ./core/marks { Marks }
+import ./core/pads
 import ./core/pyramid { Pyramid }
 import ./core/segment { Segment }
 import ./core/shafts
@@ -453,4 +454,33 @@ pub fn Airspace.nearest_landing_where(
 // each other. The touchdown is on the highest of those that are under the point itself.
 pub fn Airspace.check_descent(self, from: Point, step: Step) -> Point fails Refusal {
   descent.check(@found, @margin, from, step)
+}
+
+// Finds the nearest column whose middle allows a descent from the drone's height, and returns its
+// touchdown. Distances, the reach and ties are as for `nearest_landing`, and the way to the column
+// isn't checked.
+pub fn Airspace.nearest_touchdown(
+  self,
+  from: Point,
+  step: Step,
+  reach: Distance = Int.max_value(),
+) -> Point? {
+  @nearest_touchdown_where(from, step, reach, _ => true)
+}
+
+// Does the same among the touchdowns that `accept` allows. It's only asked about allowed ones in
+// reach, in no set order.
+pub fn Airspace.nearest_touchdown_where(
+  self,
+  from: Point,
+  step: Step,
+  reach: Distance,
+  accept: fn(Point) -> Bool,
+) -> Point? {
+  sites = try pads.under(@found, @margin, from.z, step)
+  start = try landing.nearest(sites, @frame, from, from.z, reach, above => {
+    accept(descent.touchdown_under(@found, @margin, above))
+  })
+
+  descent.touchdown_under(@found, @margin, start)
 }

@@ -52,3 +52,9 @@ pub fn check(found: Strata, margin: Xyz, from: Point, step: Int) -> Point fails 
   // The grid starts one cube under the map, so this is the top face.
   Point { ..from, z: underfoot * side }
 }
+
+// Returns the touchdown under a point in the middle of a column, given that a descent is allowed.
+pub inline fn touchdown_under(found: Strata, margin: Xyz, from: Point) -> Point {
+  at = found.layout.cube_in_grid(from)
+  Point { ..from, z: found.surface_under(at.x, at.y, at.z + margin.z).z * found.layout.side }
+}

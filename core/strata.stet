@@ -134,3 +134,45 @@ pub inline fn Strata.surface_under(self, x: Int, y: Int, top: Int) -> Surface {
 
   Surface { z, kind: :unsurveyed }
 }
+
+// Returns the columns of a tile whose surface under `top` is ground, between two layers.
+pub inline fn Strata.ground_between(
+  self,
+  x: Int,
+  y: Int,
+  top: Int,
+  lowest: Int,
+  highest: Int,
+) -> Columns {
+  var ground: Columns = [0; 4], hidden: Columns = [0; 4], z = top
+  for slab in @profile_at(x, y) {
+    if z < lowest { break }
+    if slab.floor > z { continue }
+
+    (occupied, barred) = (slab.layer.occupied, slab.layer.barred)
+    for k in 0..4 {
+      if z <= highest { ground[k] |= occupied[k] & ~barred[k] & ~hidden[k] }
+      hidden[k] |= occupied[k] | barred[k]
+    }
+
+    z = slab.floor - 1
+  }
+
+  ground
+}
+
+// Returns the highest layer under `ceiling` at which a tile may have a surface of ground, or 0.
+pub inline fn Strata.ground_under(self, x: Int, y: Int, top: Int, ceiling: Int) -> Int {
+  var z = top
+  for slab in @profile_at(x, y) {
+    if slab.floor > z { continue }
+    if z < ceiling
+        and not terrain.is_empty(terrain.without(slab.layer.occupied, slab.layer.barred)) {
+      return z
+    }
+
+    z = slab.floor - 1
+  }
+
+  0
+}

@@ -11,6 +11,18 @@ import ./xyz { Cell }
 // A set of a tile's columns. The column at (x, y) is bit x + 16 * (y % 4) of word y / 4.
 pub type Columns = [u64; 4]
 
+pub inline fn is_empty(columns: Columns) -> Bool {
+  columns[0] | columns[1] | columns[2] | columns[3] == 0
+}
+
+pub inline fn both(a: Columns, b: Columns) -> Columns {
+  [a[0] & b[0], a[1] & b[1], a[2] & b[2], a[3] & b[3]]
+}
+
+pub inline fn without(a: Columns, b: Columns) -> Columns {
+  [a[0] & ~b[0], a[1] & ~b[1], a[2] & ~b[2], a[3] & ~b[3]]
+}
+
 // `base` is the lowest top. No cube above `eaves` and under the sky overhangs a clear one, so from
 // there up every column is blocked as far as its top. `relief` is an index into the tower's list.
 pub data Ground { eaves: u16, base: u16, relief: u8 }
