@@ -37,13 +37,14 @@ fn report_time(name: Str, time: Duration) -> Duration {
 
 fn mark(city: Town, edit rng: Rng, edit marking: Tally) -> Survey {
   strips = city.strips(edit rng)
-  boxes = city.plots() + city.buildings(edit rng)
+  (plots, buildings) = (city.plots(), city.buildings(edit rng))
   wires = List.filled_by(city.block_count() * 15 / 8, _ => city.wire(edit rng))
 
   start = Clock.monotonic()
   var survey = Survey.new(Extent { x: city.size, y: city.size, z: town.height }, cube_side)
   for strip in strips { survey.mark_surveyed(strip.corner, strip.opposite) }
-  for box in boxes { survey.mark_occupied(box.corner, box.opposite) }
+  for plot in plots { survey.mark_ground(plot.corner, plot.opposite) }
+  for box in buildings { survey.mark_occupied(box.corner, box.opposite) }
   for wire in wires { survey.mark_wire(wire.from, wire.to) }
   marking.time += Clock.monotonic() - start
 
@@ -72,7 +73,7 @@ fn check_legs(map: Airspace, legs: [Leg], edit tally: Tally) {
   for leg in legs { tally.count(map.is_clear(leg.from, leg.to)) }
 }
 
-data Drone { at: Point, down_to: Int }
+data Drone { at: Point, down_to: Int, step: Int }
 
 fn Tally.count_landing(edit self, spot: Point?) {
   @count(spot is not none, if spot is some(at) { at.x + (at.y << 24) } else { 0 })
@@ -92,6 +93,35 @@ fn land_in_sight(map: Airspace, drones: [Drone], edit tally: Tally) {
   }
 }
 
+fn Tally.count_touchdown(edit self, spot: Point?) {
+  @count(spot is not none, if spot is some(at) { at.x + (at.y << 23) + (at.z << 46) } else { 0 })
+}
+
+fn descend(map: Airspace, drones: [Drone], edit tally: Tally) {
+  for drone in drones {
+    touchdown = map.check_descent(drone.at, drone.step) catch refusal {
+      tally.count(false, Int(refusal))
+      continue
+    }
+
+    tally.count_touchdown(touchdown)
+  }
+}
+
+fn touch_down(map: Airspace, drones: [Drone], edit tally: Tally) {
+  for drone in drones {
+    tally.count_touchdown(map.nearest_touchdown(drone.at, drone.step, 100 * meter))
+  }
+}
+
+fn touch_down_in_sight(map: Airspace, drones: [Drone], edit tally: Tally) {
+  for drone in drones {
+    tally.count_touchdown(map.nearest_touchdown_where(drone.at, drone.step, 100 * meter, spot => {
+      map.is_clear(drone.at, Point { ..spot, z: drone.at.z })
+    }))
+  }
+}
+
 // Grows the survey, asks the map about the routes, and returns how long all of that took.
 fn fly(city: Town, survey: Survey, margin: Margin, routes: Int, edit rng: Rng) -> Duration {
   start = Clock.monotonic()
@@ -99,19 +129,25 @@ fn fly(city: Town, survey: Survey, margin: Margin, routes: Int, edit rng: Rng) -
   growing = Clock.monotonic() - start
 
   var firsts = Tally {}, checks = Tally {}, landings = Tally {}, sighted = Tally {}
+  var descents = Tally {}, touchdowns = Tally {}, sighted_touchdowns = Tally {}
   var legs = List<Leg>()
   for _ in 0..routes / routes_at_a_time {
     legs.clear()
     for _ in 0..routes_at_a_time { city.add_route(edit rng, edit legs) }
     drones = List.filled_by(routes_at_a_time, route => {
       at = legs[20 * route + rng.below(20)].any_point(edit rng)
-      Drone { at, down_to: city.ground_under(at) + margin.z * cube_side + 250 }
+      Drone { at, down_to: city.ground_under(at) + margin.z * cube_side + 250, step: route % 3 }
     })
 
     firsts.timed((edit tally) => find_obstructions(map, legs[..legs.size / 2], edit tally))
     checks.timed((edit tally) => check_legs(map, legs[legs.size / 2..], edit tally))
     landings.timed((edit tally) => land(map, drones[drones.size / 10..], edit tally))
     sighted.timed((edit tally) => land_in_sight(map, drones[..drones.size / 10], edit tally))
+    descents.timed((edit tally) => descend(map, drones, edit tally))
+    touchdowns.timed((edit tally) => touch_down(map, drones[..drones.size / 10], edit tally))
+    sighted_touchdowns.timed((edit tally) => {
+      touch_down_in_sight(map, drones[..drones.size / 50], edit tally)
+    })
   }
 
   report_time("growing", growing)
@@ -119,6 +155,9 @@ fn fly(city: Town, survey: Survey, margin: Margin, routes: Int, edit rng: Rng) -
     + checks.report("checks", "clear")
     + landings.report("landings", "found")
     + sighted.report("landings in sight", "found")
+    + descents.report("descents", "allowed")
+    + touchdowns.report("touchdowns", "found")
+    + sighted_touchdowns.report("touchdowns in sight", "found")
 }
 
 fn main() -> u8 {
