@@ -19,6 +19,7 @@ import ./core/segment { Segment }
 import ./core/shafts
 import ./core/strata { Kind, Sets, Strata }
 import ./core/sweep
+import ./core/terrain { Column }
 import ./core/tower
 import ./core/volume
 import ./core/wire
@@ -231,6 +232,7 @@ pub fn Survey.blocked_by(self, cube: Cube) -> Cause? {
 // A descent ends inside the ground's margin, so it reads `found`, which is the survey without one.
 pub type Airspace { frame: Frame, blocked: Pyramid, found: Strata, margin: Xyz }
   claim @blocked.suits(@frame)
+  claim @found.layout == @frame, @margin.is_margin()
 
   // The shell is blocked, and the parent words and the skyline agree with the bricks.
   claim @blocked.is_sound(@frame), shafts.can_search(@blocked, @frame)
@@ -263,6 +265,8 @@ spec fn Survey.has_near(self, at: Cell, margin: Margin, cause: Cause) -> Bool {
 // work is shared among the cores, for the first 16 cubes of the margin.
 pub fn Survey.grow(self, margin: Margin) -> Airspace {
   claim result.frame == @frame
+  claim result.margin.cell() == Cell { x: margin.x, y: margin.y, z: margin.z }
+  claim every at: Cell { result.found.kind_at(at) == @kind_at(at) }
   claim every at: Cell {
     result.cause_at(at)
       == if not @frame.is_in_map(at) {
@@ -446,6 +450,67 @@ pub fn Airspace.nearest_landing_where(
   landing.nearest(sites, @frame, from, down_to, reach, accept)
 }
 
+// Says whether a point is in a column, or on a face or an edge of it.
+spec fn Airspace.is_own(self, from: Point, column: Column) -> Bool {
+  @frame.is_between(column.x, from.x, from.x) and @frame.is_between(column.y, from.y, from.y)
+}
+
+spec fn Airspace.is_in_pad(self, from: Point, column: Column) -> Bool {
+  opaque
+
+  any own: Column {
+    @is_own(from, own)
+      and (column.x - own.x).abs() <= @margin.x
+      and (column.y - own.y).abs() <= @margin.y
+  }
+}
+
+// Returns the first cube of a column that isn't clear, from the margin above a point down. A cube's
+// position times the side is the height of its top face.
+spec fn Airspace.surface_of(self, from: Point, column: Column) -> Cell {
+  column.at(@found.surface_of(column, @start_of(from).z + @margin.z))
+}
+
+spec fn Airspace.pad_finds(self, from: Point, kind: Kind) -> Bool {
+  any column: Column {
+    @is_in_pad(from, column) and @found.kind_at(@surface_of(from, column)) == kind
+  }
+}
+
+spec fn Airspace.refusal(self, from: Point, step: Int) -> Refusal? {
+  opaque
+
+  is_too_low = any column: Column {
+    @is_in_pad(from, column) and @surface_of(from, column).z * @frame.side > from.z
+  }
+
+  is_uneven = any high: Column {
+    any low: Column {
+      @is_in_pad(from, high)
+        and @is_in_pad(from, low)
+        and @surface_of(from, high).z - @surface_of(from, low).z > step
+    }
+  }
+
+  if @pad_finds(from, :obstacle) { return :obstacle }
+  if @pad_finds(from, :unsurveyed) { return :unsurveyed }
+  if is_too_low { :too_low } else if is_uneven { :uneven } else { none }
+}
+
+// Says whether a spot is straight under a point, on the highest surface of its own columns.
+spec fn Airspace.rests_at(self, from: Point, spot: Point) -> Bool {
+  opaque
+
+  spot.x == from.x
+    and spot.y == from.y
+    and (any own: Column {
+      @is_own(from, own) and @surface_of(from, own).z * @frame.side == spot.z
+    })
+    and every own: Column {
+      if @is_own(from, own) { @surface_of(from, own).z * @frame.side <= spot.z }
+    }
+}
+
 // Checks a descent straight down from a point, or a take-off up to it, and returns the touchdown.
 //
 // The drone's pad is the columns that its point touches, and those within the margin of them. A
@@ -453,7 +518,34 @@ pub fn Airspace.nearest_landing_where(
 // All of the pad's surfaces have to be ground, no higher than the drone, and within `step` cubes of
 // each other. The touchdown is on the highest of those that are under the point itself.
 pub fn Airspace.check_descent(self, from: Point, step: Step) -> Point fails Refusal {
-  descent.check(@found, @margin, from, step)
+  claim match @refusal(from, step) {
+    some(:obstacle) => fails :obstacle
+    some(:unsurveyed) => fails :unsurveyed
+    some(:too_low) => fails :too_low
+    some(:uneven) => fails :uneven
+    none => succeeds and @rests_at(from, result)
+  }
+
+  claim terminates
+  claim never panics
+
+  proof @pads_agree(from, step)
+  touchdown = descent.check(@found, @margin, from, step)
+  proof @highest_is_rest(from, touchdown)
+  touchdown
+}
+
+// Says whether a spot is in the middle of a column in reach, and is where a descent that's allowed
+// ends if it starts there at the drone's height.
+spec fn Airspace.is_touchdown(self, from: Point, step: Int, reach: Int, spot: Point) -> Bool {
+  opaque
+
+  (side, start) = (@frame.side, Point { ..spot, z: from.z })
+  spot.x.floor_mod(side) == side / 2
+    and spot.y.floor_mod(side) == side / 2
+    and ground_distance(from, spot) <= reach * reach
+    and @refusal(start, step) is none
+    and @rests_at(start, spot)
 }
 
 // Finds the nearest column whose middle allows a descent from the drone's height, and returns its
@@ -465,6 +557,16 @@ pub fn Airspace.nearest_touchdown(
   step: Step,
   reach: Distance = Int.max_value(),
 ) -> Point? {
+  claim if result is some(found) { @is_touchdown(from, step, reach, found) }
+  claim every spot: Point {
+    if @is_touchdown(from, step, reach, spot) {
+      result is some(found) and not is_better(from, spot, found)
+    }
+  }
+
+  claim terminates
+  claim never panics
+
   @nearest_touchdown_where(from, step, reach, _ => true)
 }
 
@@ -477,10 +579,24 @@ pub fn Airspace.nearest_touchdown_where(
   reach: Distance,
   accept: fn(Point) -> Bool,
 ) -> Point? {
+  claim if result is some(found) {
+    @is_touchdown(from, step, reach, found) and landing.is_accepted(found, accept)
+  }
+
+  claim every spot: Point {
+    if @is_touchdown(from, step, reach, spot) and landing.is_accepted(spot, accept) {
+      result is some(found) and not is_better(from, spot, found)
+    }
+  }
+
+  proof @touchdowns_are_pads(from, step, reach)
   sites = try pads.under(@found, @margin, from.z, step)
+  headroom = Size(@margin.z)
   start = try landing.nearest(sites, @frame, from, from.z, reach, above => {
-    accept(descent.touchdown_under(@found, @margin, above))
+    descent.ground_under(@found, headroom, above) is some(spot) and accept(spot)
   })
 
-  descent.touchdown_under(@found, @margin, start)
+  touchdown = descent.ground_under(@found, headroom, start)
+  proof @start_has_touchdown(from, step, reach, start, touchdown)
+  touchdown
 }

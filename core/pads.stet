@@ -4,27 +4,66 @@
 // drone and one step deep. For a band, that's settled for a tile's 256 pads at once, by spreading
 // the columns that aren't in it by the margin.
 
+part proofs/pads
+
 import masks
-import ./frame { Coordinate }
+import ./brick
+import ./descent { Pad }
+import ./frame { Coordinate, max_coordinate }
 import ./landing { Sites }
 import ./strata { Strata }
-import ./terrain { Column, Columns }
+import ./terrain { Column, Columns, both, is_empty, without }
 import ./xyz { Cell, Region, Xyz }
 
 // `layer` holds the drone, and the surfaces are looked for from `top` down.
 pub type Pads { found: read Strata, margin: Xyz, layer: Int, top: Int, step: Int }
 
+pub spec fn pad_around(found: Strata, margin: Xyz, column: Column, top: Int) -> Pad {
+  Pad {
+    found,
+    first: Column { x: column.x - margin.x, y: column.y - margin.y },
+    last: Column { x: column.x + margin.x, y: column.y + margin.y },
+    top,
+  }
+}
+
 // Returns none if the margin above the drone is outside the map.
 pub inline fn under(found: Strata, margin: Xyz, height: Coordinate, step: Int) -> Pads? {
+  proved require margin.is_margin(), step >= 0
+  spec at = height.floor_div(found.layout.side) + 1
+  claim if result is some(sites) { landing.can_search(sites, found.layout) }
+  claim every column: Column {
+    (pad_around(found, margin, column, at + margin.z).refusal(at, step) is none)
+      == (result is some(sites) and sites.has(column))
+  }
+
+  claim never panics
+
   layer = height.floor_div(found.layout.side) + 1
   top = layer + margin.z
-  if top > found.layout.extent.z { none } else { Pads { found, margin, layer, top, step } }
+  prove every column: Column {
+    if top > found.layout.extent.z { pad_around(found, margin, column, top).finds(:unsurveyed) }
+  } by {
+    unfold found.kind_at(column.at(top))
+    prove pad_around(found, margin, column, top).has(column)
+  }
+
+  if top > found.layout.extent.z { return none }
+
+  sites = Pads { found, margin, layer, top, step }
+  prove every column: Column {
+    if sites.allows(column) { sites.is_inside(column) }
+  } by {
+    sites.allowed_is_possible(column)
+  }
+
+  sites
 }
 
 pub Pads is Sites {
-  spec fn has(self, column: Column) -> Bool { true }
+  spec fn has(self, column: Column) -> Bool { @allows(column) }
 
-  spec fn is_valid(self) -> Bool { true }
+  spec fn is_valid(self) -> Bool { @is_ready() }
 
   spec fn size(self) -> Xyz { @found.size }
 
@@ -40,23 +79,86 @@ pub Pads is Sites {
 }
 
 simd fn Pads.allowed_in(self, x: Int, y: Int) -> Columns {
+  proved require @is_tile(x, y)
+  claim every column: Column {
+    if column.is_in(x, y) { column.is_one_of(result) == @allows(column) }
+  }
+
+  claim never panics
+  claim terminates
+
   // One band of all the layers under the drone rules out everything but unevenness.
   own = @found.ground_between(x, y, @top, 1, @layer - 1)
-  possible = @in_band(x, y, terrain.both(own, @inside_map(x, y)), 1, @layer - 1)
+  possible = @in_band(x, y, both(own, @inside_map(x, y)), 1, @layer - 1)
+  prove every column: Column {
+    if column.is_in(x, y) and @allows(column) {
+      column.is_one_of(possible) and @fits(column, 1, @layer - 1)
+    }
+  } by {
+    @allowed_is_possible(column)
+  }
 
   // Each band then starts at the next layer down that may be the highest of a pad.
   var uneven = possible, ceiling = @layer
-  while not terrain.is_empty(uneven) {
-    ceiling = @ground_near(x, y, ceiling)
-    if ceiling == 0 { break }
-    uneven = terrain.without(uneven, @in_band(x, y, uneven, ceiling - @step, ceiling))
+  while not is_empty(uneven) {
+    invariant ceiling <= @layer, @are_inside(uneven, x, y)
+    invariant every column: Column {
+      if column.is_in(x, y) and column.is_one_of(possible) {
+        if column.is_one_of(uneven) {
+          not @allows(column) or @fits(column, 1, ceiling - 1)
+        } else {
+          @allows(column)
+        }
+      }
+    }
+
+    decreases ceiling
+
+    next = @ground_near(x, y, ceiling)
+    prove every column: Column {
+      if column.is_in(x, y)
+          and column.is_one_of(uneven)
+          and column.is_one_of(possible)
+          and @allows(column) {
+        @fits(column, 1, next) and next > 0
+      }
+    } by {
+      unfold @fits(column, 1, next)
+      prove @is_near(column, column)
+    }
+
+    if next == 0 { break }
+
+    even = @in_band(x, y, uneven, next - @step, next)
+    prove every column: Column {
+      if column.is_in(x, y) and column.is_one_of(even) { @allows(column) }
+    } by {
+      @band_is_allowed(column, next)
+    }
+
+    prove every column: Column {
+      if @allows(column) and @fits(column, 1, next) {
+        @fits(column, next - @step, next) or @fits(column, 1, next - 1)
+      }
+    } by {
+      @band_has_its_pads(column, next)
+    }
+
+    (uneven, ceiling) = (without(uneven, even), next)
   }
 
-  terrain.without(possible, uneven)
+  without(possible, uneven)
 }
 
 // Returns the columns of a tile whose pads are wholly in the map.
 inline fn Pads.inside_map(self, x: Int, y: Int) -> Columns {
+  proved require @is_tile(x, y)
+  claim every column: Column {
+    if column.is_in(x, y) { column.is_one_of(result) == @is_inside(column) }
+  }
+
+  claim never panics
+
   extent = @found.layout.extent
   xs = span(1 + @margin.x - 16 * x, extent.x - @margin.x - 16 * x)
   ys = span(1 + @margin.y - 16 * y, extent.y - @margin.y - 16 * y)
@@ -70,6 +172,20 @@ inline fn Pads.inside_map(self, x: Int, y: Int) -> Columns {
 
 // Returns the tiles that the pads of a tile's columns reach.
 inline fn Pads.tiles_near(self, x: Int, y: Int) -> Region {
+  proved require @is_tile(x, y)
+  claim 0 <= result.low.x <= x <= result.high.x < @found.size.x
+  claim 0 <= result.low.y <= y <= result.high.y < @found.size.y
+  claim every column: Column {
+    if column.is_in(x, y) and @is_inside(column) {
+      result.low.x <= (column.x - @margin.x) >> 4
+        and (column.x + @margin.x) >> 4 <= result.high.x
+        and result.low.y <= (column.y - @margin.y) >> 4
+        and (column.y + @margin.y) >> 4 <= result.high.y
+    }
+  }
+
+  claim never panics
+
   (across, along) = (@margin.x.ceil_div(16), @margin.y.ceil_div(16))
   Region {
     low: Xyz { x: max(x - across, 0), y: max(y - along, 0), z: 0 },
@@ -79,10 +195,24 @@ inline fn Pads.tiles_near(self, x: Int, y: Int) -> Region {
 
 // Returns the highest layer under `ceiling` at which a tile's pads may have ground, or 0.
 inline fn Pads.ground_near(self, x: Int, y: Int, ceiling: Int) -> Int {
+  proved require @is_tile(x, y)
+  claim result == 0 or 0 < result < ceiling
+  claim every column: Column {
+    if column.is_in(x, y) and @is_inside(column) and @fits(column, 1, ceiling - 1) {
+      @fits(column, 1, result)
+    }
+  }
+
+  claim never panics
+
   near = @tiles_near(x, y)
   var highest = 0
   for other_y in near.low.y..near.high.y + 1 {
+    invariant @is_highest(highest, near, Column { x: near.low.x, y: other_y }, ceiling)
+
     for other_x in near.low.x..near.high.x + 1 {
+      invariant @is_highest(highest, near, Column { x: other_x, y: other_y }, ceiling)
+
       highest = max(highest, @found.ground_under(other_x, other_y, @top, ceiling))
     }
   }
@@ -92,26 +222,80 @@ inline fn Pads.ground_near(self, x: Int, y: Int, ceiling: Int) -> Int {
 
 // Returns those of a tile's columns whose pads only have ground between two layers.
 simd fn Pads.in_band(self, x: Int, y: Int, among: Columns, lowest: Int, highest: Int) -> Columns {
+  proved require @is_tile(x, y), @are_inside(among, x, y)
+  claim every column: Column {
+    if column.is_in(x, y) {
+      column.is_one_of(result) == (column.is_one_of(among) and @fits(column, lowest, highest))
+    }
+  }
+
+  claim never panics
+
   near = @tiles_near(x, y)
   var left = among
   for other_y in near.low.y..near.high.y + 1 {
-    if terrain.is_empty(left) { break }
-
-    // For each x of the tile, this has the rows in which something spoils a pad there.
-    var spoiled: Rows = [0; 16]
-    for other_x in near.low.x..near.high.x + 1 {
-      ground = @found.ground_between(other_x, other_y, @top, lowest, highest)
-      rest = terrain.without([u64.max_value(); 4], ground)
-      if terrain.is_empty(rest) { continue }
-
-      reached = spread(rows_of(rest), 16 * (other_x - x), @margin.x)
-      for k in 0..16 { spoiled[k] |= reached[k] }
+    invariant every column: Column {
+      if column.is_in(x, y) {
+        column.is_one_of(left)
+          == (column.is_one_of(among) and @fits_before(column, lowest, highest, other_y))
+      }
     }
 
-    left = terrain.without(left, columns_of(spread(spoiled, 16 * (other_y - y), @margin.y)))
+    if is_empty(left) { break }
+
+    rows = @spoiled_rows(x, near, other_y, lowest, highest)
+    spoiled = columns_of(spread(rows, 16 * (other_y - y), @margin.y))
+    prove every column: Column {
+      if column.is_in(x, y)
+          and @is_inside(column)
+          and @fits_before(column, lowest, highest, other_y) {
+        column.is_one_of(spoiled) != @fits_before(column, lowest, highest, other_y + 1)
+      }
+    } by {
+      @rows_spoil_pad(column, rows, other_y, near, lowest, highest)
+    }
+
+    left = without(left, spoiled)
   }
 
   left
+}
+
+// For each x of a tile, this returns the rows of a row of tiles in which a column within the margin
+// of it isn't ground between two layers.
+inline fn Pads.spoiled_rows(self, x: Int, near: Region, y: Int, lowest: Int, highest: Int) -> Rows {
+  proved require @is_tile(x, y), 0 <= near.low.x <= near.high.x < @found.size.x
+  claim @are_spoiled(result, x, y, near.low.x, lowest, highest, near.high.x + 1)
+  claim never panics
+
+  var spoiled: Rows = [0; 16]
+  for other_x in near.low.x..near.high.x + 1 {
+    invariant @are_spoiled(spoiled, x, y, near.low.x, lowest, highest, other_x)
+
+    ground = @found.ground_between(other_x, y, @top, lowest, highest)
+    rest = without([u64.max_value(); 4], ground)
+    prove every column: Column { column.is_one_of(rest) != column.is_one_of(ground) } by {
+      prove column.is_one_of([u64.max_value(); 4])
+    }
+
+    if is_empty(rest) { continue }
+
+    rows = rows_of(rest)
+    reached = spread(rows, 16 * (other_x - x), @margin.x)
+    prove every at: Column {
+      if at.is_in(x, y) and @is_inside_row(at) {
+        @is_spoiled(at, lowest, highest, other_x + 1)
+          == (@is_spoiled(at, lowest, highest, other_x)
+            or row_has(reached, at.x - 16 * x, at.y - 16 * y))
+      }
+    } by {
+      @tile_spoils_row(at, rows, other_x, lowest, highest)
+    }
+
+    spoiled = joined(spoiled, reached)
+  }
+
+  spoiled
 }
 
 // A square of 16 by 16 bits.
@@ -120,9 +304,31 @@ type Rows = [u16; 16]
 // Moves each row's bits by an offset, and grows them by a reach. The square comes out with its rows
 // and columns exchanged, so a second call does the other axis and turns it back.
 inline fn spread(rows: Rows, offset: Int, reach: Int) -> Rows {
+  proved require offset.abs() <= 16 * max_coordinate, 0 <= reach <= 1 << 56
+  claim every i in 0..16 {
+    every k in 0..16 {
+      row_has(result, i, k) == has_between(rows[k], i - offset - reach, i - offset + reach)
+    }
+  }
+
+  claim never panics
+
   var reached: Rows = [0; 16]
   for i in 0..16 {
+    invariant every done in 0..i {
+      every k in 0..16 {
+        row_has(reached, done, k)
+          == has_between(rows[k], done - offset - reach, done - offset + reach)
+      }
+    }
+
     sources = span(i - offset - reach, i - offset + reach)
+    prove every k in 0..16 {
+      (rows[k] & sources != 0) == has_between(rows[k], i - offset - reach, i - offset + reach)
+    } by {
+      rows_meet(rows[k], sources)
+    }
+
     reached[i] = masks.bitmask_x16(k => rows[k] & sources != 0)
   }
 
@@ -130,18 +336,44 @@ inline fn spread(rows: Rows, offset: Int, reach: Int) -> Rows {
 }
 
 // Returns the bits of a row from low to high. Those may lie past its ends.
-inline fn span(low: Int, high: Int) -> u16 { bits_below(high + 1) & ~bits_below(low) }
+inline fn span(low: Int, high: Int) -> u16 {
+  claim every bit in 0..16 { has_bit(result, bit) == (low <= bit <= high) }
 
-inline fn bits_below(limit: Int) -> u16 { u16((1 << limit.clamp(0, 16)) - 1) }
+  bits_below(high + 1) & ~bits_below(low)
+}
+
+inline fn bits_below(limit: Int) -> u16 {
+  claim every bit in 0..16 { has_bit(result, bit) == (bit < limit) } by bits
+
+  u16((1 << limit.clamp(0, 16)) - 1)
+}
+
+inline fn joined(a: Rows, b: Rows) -> Rows {
+  claim every row in 0..16 {
+    every bit in 0..16 {
+      row_has(result, row, bit) == (row_has(a, row, bit) or row_has(b, row, bit))
+    }
+  }
+
+  var rows = a
+  for k in 0..16 { rows[k] |= b[k] }
+  rows
+}
 
 inline fn rows_of(columns: Columns) -> Rows {
+  claim are_rows_of(result, columns)
+
   var rows: Rows = [0; 16]
   for y in 0..16 { rows[y] = u16.wrap(columns[y >> 2] >> (16 * (y & 3))) }
+  proof bits_are_columns(rows, columns)
   rows
 }
 
 inline fn columns_of(rows: Rows) -> Columns {
+  claim are_rows_of(rows, result)
+
   var columns: Columns = [0; 4]
   for y in 0..16 { columns[y >> 2] |= u64(rows[y]) << (16 * (y & 3)) }
+  proof bits_are_columns(rows, columns)
   columns
 }

@@ -3,14 +3,16 @@
 // A tile's profile is its layers from the top of the map down. Equal layers in a row make one slab,
 // so a profile only grows where there's a surface.
 
+part proofs/strata
+
 import parallel
-import ./brick { Brick }
-import ./frame { Frame }
+import ./brick { has }
+import ./frame { Count, Frame }
 import ./marks { Marks }
 import ./patch { Storey }
-import ./terrain { Columns }
+import ./terrain { Column, Columns, either, is_empty, without }
 import ./volume { Cubes, Node, NodeId }
-import ./xyz { Xyz }
+import ./xyz { Cell, Xyz }
 
 pub type Kind = clear | ground | obstacle | unsurveyed
 
@@ -19,7 +21,7 @@ pub type Kind = clear | ground | obstacle | unsurveyed
 pub data Layer { occupied: Columns, barred: Columns }
 
 // A slab reaches from its floor up to the slab before it, or to the top of the map.
-pub data Slab { floor: Int, layer: Layer }
+pub data Slab { floor: Count, layer: Layer }
 
 // The size counts nodes. `tiles` has the index of each tile's profile, a row along x at a time.
 pub type Strata {
@@ -28,30 +30,90 @@ pub type Strata {
   tiles: List<u32>,
   profiles: List<List<Slab>>,
 }
+  claim @size == size_of(@layout), has_profiles(@tiles, @size, @profiles.size)
+
+pub spec fn size_of(layout: Frame) -> Xyz {
+  extent = layout.extent
+  Xyz { x: (extent.x + 17) / 16, y: (extent.y + 17) / 16, z: (extent.z + 17) / 16 }
+}
+
+pub spec fn Strata.kind_at(self, cube: Cell) -> Kind {
+  opaque
+
+  if not @layout.is_in_map(cube) { return :unsurveyed }
+  kind_in(@profile_of(cube.x >> 4, cube.y >> 4), cube)
+}
 
 // A survey's three sets of cubes. The obstacles are the occupied cubes that aren't ground.
 pub data Sets { occupied: read Marks, obstacles: read Marks, unsurveyed: read Marks }
+
+pub spec fn Sets.are_valid(self) -> Bool {
+  @occupied.is_valid()
+    and @obstacles.is_valid()
+    and @unsurveyed.is_valid()
+    and @obstacles.table().size == @occupied.table().size
+    and @unsurveyed.table().size == @occupied.table().size
+}
+
+pub spec fn Sets.kind_at(self, cube: Cell) -> Kind {
+  is_unsurveyed = @unsurveyed.holds(cube) and not @occupied.holds(cube)
+  kind_of(@occupied.holds(cube), @obstacles.holds(cube) or is_unsurveyed)
+}
 
 // A node's id in each of those.
 data Ids { occupied: NodeId, obstacles: NodeId, unsurveyed: NodeId }
 
 // Tiles that have the same nodes share a profile, as they do over level ground.
 pub fn Strata.new(layout: Frame, sets: Sets) -> Strata {
+  proved require sets.are_valid(), sets.occupied.table().size == size_of(layout)
+  claim result.layout == layout
+  claim every cube: Cell {
+    result.kind_at(cube) == if layout.is_in_map(cube) { sets.kind_at(cube) } else { :unsurveyed }
+  }
+
   size = sets.occupied.entries().size
   var tiles = List<u32>(), stacks = Map<List<Ids>, Bool>(), stack = List<Ids>()
   tiles.reserve_exact(size.x * size.y)
   for tile in 0..size.x * size.y {
+    invariant tiles.size == tile, every key in stacks.keys() { key.size == size.z }
+    invariant every i in 0..tile {
+      tiles[i] < stacks.size and sets.is_stack(stacks.keys()[tiles[i]], i)
+    }
+
     stack.clear()
-    for z in 0..size.z { stack.push(sets.ids_at(tile + size.x * size.y * z)) }
+    for z in 0..size.z {
+      invariant stack.size == z, sets.is_stack(stack, tile)
+
+      stack.push(sets.ids_at(tile + size.x * size.y * z))
+    }
+
     tiles.push(u32(stacks.position_or_insert(stack, true)))
   }
 
   height = layout.extent.z
   profiles = parallel.filled_by(stacks.size, i => sets.profile_of(stacks.key_at(i), height))
-  Strata { layout, size, tiles, profiles }
+  prove every i in 0..stacks.size { sets.is_profile(profiles[i], stacks.keys()[i], 1, height) }
+  built = Strata { layout, size, tiles, profiles }
+  prove every cube: Cell {
+    if layout.is_in_map(cube) { built.kind_at(cube) == sets.kind_at(cube) }
+  } by {
+    sets.node_has_cube(cube)
+    spec tile = (cube.x >> 4) + size.x * (cube.y >> 4)
+    prove built.profile_of(cube.x >> 4, cube.y >> 4) == built.profiles[built.tiles[tile]]
+    prove sets.is_profile(
+      built.profiles[built.tiles[tile]],
+      stacks.keys()[built.tiles[tile]],
+      1,
+      height,
+    )
+  }
+
+  built
 }
 
 inline fn Sets.ids_at(self, index: Int) -> Ids {
+  claim result == @ids_in(index)
+
   Ids {
     occupied: @occupied.entries().ids[index],
     obstacles: @obstacles.entries().ids[index],
@@ -61,16 +123,33 @@ inline fn Sets.ids_at(self, index: Int) -> Ids {
 
 // Returns the profile of a stack of nodes, without the shell's layers.
 simd fn Sets.profile_of(self, stack: [Ids], height: Int) -> List<Slab> {
+  proved require @are_valid(), 0 < height < 16 * stack.size
+  claim @is_profile(result, stack, 1, height)
+  claim terminates
+
   var profile = List<Slab>()
   for z, ids in reverse stack {
+    invariant @is_profile(profile, stack, max(min(16 * z, height + 1), 1), height)
+
     (lowest, highest) = (max(16 * z, 1), min(16 * z + 15, height))
     if lowest > highest { continue }
 
     // A node that's empty or full in each set has the same layer all the way up.
     is_uniform = max(ids.occupied, max(ids.obstacles, ids.unsurveyed)) <= volume.full
+    last = if is_uniform { lowest } else { highest }
     (occupied, barred) = @read_nodes(ids)
-    for floor in reverse lowest..(if is_uniform { lowest } else { highest }) + 1 {
+    for floor in reverse lowest..last + 1 {
+      invariant @is_profile(profile, stack, if floor > last { highest + 1 } else { floor }, height)
+
       layer = Layer { occupied: layer_of(occupied, floor), barred: layer_of(barred, floor) }
+      prove every cube: Cell {
+        if cube.z == floor or is_uniform { layer.kind_in(cube.x, cube.y) == @kind_in(ids, cube) }
+      } by {
+        if is_uniform {
+          @uniform_node_has_one_kind(ids, cube, Cell { ..cube, z: floor })
+        }
+      }
+
       add_slab(edit profile, Slab { floor, layer })
     }
   }
@@ -81,6 +160,10 @@ simd fn Sets.profile_of(self, stack: [Ids], height: Int) -> List<Slab> {
 
 // Returns a node's occupied cubes, and its barred ones.
 inline fn Sets.read_nodes(self, ids: Ids) -> (Node, Node) {
+  claim every cube: Cell {
+    kind_of(node_has(result.0, cube), node_has(result.1, cube)) == @kind_in(ids, cube)
+  }
+
   var occupied: Node = [0; 64], barred: Node = [0; 64], unsurveyed: Node = [0; 64]
   @occupied.read_node(ids.occupied, edit occupied)
   @obstacles.read_node(ids.obstacles, edit barred)
@@ -91,12 +174,32 @@ inline fn Sets.read_nodes(self, ids: Ids) -> (Node, Node) {
 
 // Returns the columns in which a node has its cube at a height on the grid.
 inline fn layer_of(node: Node, z: Int) -> Columns {
+  claim every cube: Cell {
+    if cube.z == z {
+      terrain.has_column(result, cube.x, cube.y) == node_has(node, cube)
+    }
+  }
+
   var bricks: Storey = [0; 16]
   for k in 0..16 { bricks[k] = node[16 * ((z >> 2) & 3) + k] }
   terrain.columns_in(bricks, z & 3)
 }
 
 inline fn add_slab(edit profile: List<Slab>, slab: Slab) {
+  proved require ends_at(profile, slab.floor + 1)
+  claim profile.size > 0,
+    profile[profile.size - 1].floor == slab.floor,
+    ends_at(profile, slab.floor)
+  claim every cube: Cell {
+    if not are_above(old profile, (old profile).size, cube.z) {
+      kind_in(profile, cube) == kind_in(old profile, cube)
+    } else if cube.z >= slab.floor {
+      kind_in(profile, cube) == slab.layer.kind_in(cube.x, cube.y)
+    } else {
+      true
+    }
+  }
+
   if edit profile.last() is some(last) and last.layer == slab.layer {
     last.floor = slab.floor
   } else {
@@ -104,23 +207,71 @@ inline fn add_slab(edit profile: List<Slab>, slab: Slab) {
   }
 }
 
-pub inline fn Strata.profile_at(self, x: Int, y: Int) -> [Slab] {
+inline fn Strata.profile_at(self, x: Int, y: Int) -> [Slab] {
+  proved require 0 <= x < @size.x, 0 <= y < @size.y
+  claim result == @profile_of(x, y)
+  claim never panics
+
   @profiles[@tiles[x + @size.x * y]]
 }
 
 inline fn has_column(columns: Columns, x: Int, y: Int) -> Bool {
+  claim result == terrain.has_column(columns, x, y)
+
   (columns[(y >> 2) & 3] >> ((x & 15) + 16 * (y & 3))) & 1 == 1
+}
+
+// Returns the first layer in which a column isn't clear, from `top` down.
+pub spec fn Strata.surface_of(self, column: Column, top: Int) -> Int {
+  opaque
+
+  decreases top
+  claim result <= top, @kind_at(column.at(result)) != :clear
+  claim @kind_at(column.at(result)) == :unsurveyed or @layout.is_in_map(column.at(result))
+  claim every cube: Cell {
+    if cube.x == column.x and cube.y == column.y and result < cube.z <= top {
+      @kind_at(cube) == :clear
+    }
+  }
+
+  if @kind_at(column.at(top)) == :clear { @surface_of(column, top - 1) } else { top }
+}
+
+pub spec fn Strata.kind_under(self, column: Column, top: Int) -> Kind {
+  @kind_at(column.at(@surface_of(column, top)))
+}
+
+// Says whether a column is in a tile, and in the map.
+pub spec fn Strata.is_over(self, column: Column, x: Int, y: Int) -> Bool {
+  column.is_in(x, y) and @layout.is_in_map(column.at(1))
+}
+
+pub spec fn Strata.has_ground(self, column: Column, top: Int, lowest: Int, highest: Int) -> Bool {
+  @kind_under(column, top) == :ground and lowest <= @surface_of(column, top) <= highest
 }
 
 // A cube that isn't clear, by its layer on the grid.
 pub data Surface { z: Int, kind: Kind }
 
-// Returns the first cube that isn't clear in a column of the map, from the layer `top` down.
+// Returns the first cube that isn't clear in a column, from the layer `top` down.
 pub inline fn Strata.surface_under(self, x: Int, y: Int, top: Int) -> Surface {
-  if top > @layout.extent.z { return Surface { z: top, kind: :unsurveyed } }
+  spec column = Column { x, y }
+  claim result.z == @surface_of(column, top), result.kind == @kind_under(column, top)
+  claim if result.kind == :ground { 1 <= result.z <= @layout.extent.z }
+  claim never panics
+
+  extent = @layout.extent
+  if not (1 <= x <= extent.x and 1 <= y <= extent.y and top <= extent.z) {
+    return Surface { z: top, kind: :unsurveyed }
+  }
 
   var z = top
-  for slab in @profile_at(x >> 4, y >> 4) {
+  profile = @profile_at(x >> 4, y >> 4)
+  for _done, slab in profile {
+    invariant @surface_of(column, top) <= z <= top, are_above(profile, _done, z)
+
+    proof @slab_is_next(x >> 4, y >> 4, _done, z)
+    prove if slab.floor <= z { @kind_at(column.at(z)) == slab.layer.kind_in(x, y) }
     if slab.floor > z { continue }
 
     is_barred = has_column(slab.layer.barred, x, y)
@@ -128,10 +279,12 @@ pub inline fn Strata.surface_under(self, x: Int, y: Int, top: Int) -> Surface {
       return Surface { z, kind: if is_barred { :obstacle } else { :ground } }
     }
 
-    if is_barred { break }
+    if is_barred { return Surface { z, kind: :unsurveyed } }
     z = slab.floor - 1
   }
 
+  proof @slab_is_next(x >> 4, y >> 4, profile.size, z)
+  prove @kind_at(column.at(z)) == :unsurveyed
   Surface { z, kind: :unsurveyed }
 }
 
@@ -144,35 +297,69 @@ pub inline fn Strata.ground_between(
   lowest: Int,
   highest: Int,
 ) -> Columns {
-  var ground: Columns = [0; 4], hidden: Columns = [0; 4], z = top
-  for slab in @profile_at(x, y) {
-    if z < lowest { break }
-    if slab.floor > z { continue }
+  proved require 0 <= x < @size.x, 0 <= y < @size.y, top <= @layout.extent.z
+  claim every column: Column {
+    if @is_over(column, x, y) {
+      column.is_one_of(result) == @has_ground(column, top, lowest, highest)
+    }
+  }
 
-    (occupied, barred) = (slab.layer.occupied, slab.layer.barred)
-    for k in 0..4 {
-      if z <= highest { ground[k] |= occupied[k] & ~barred[k] & ~hidden[k] }
-      hidden[k] |= occupied[k] | barred[k]
+  claim never panics
+
+  var ground: Columns = [0; 4], hidden: Columns = [0; 4], z = top
+  profile = @profile_at(x, y)
+  proof no_column_is_in_nothing()
+  for _done, slab in profile {
+    invariant z <= top, are_above(profile, _done, z)
+    invariant every column: Column {
+      if @is_over(column, x, y) {
+        column.is_one_of(hidden) == (@surface_of(column, top) > z)
+          and column.is_one_of(ground) == @has_ground(column, top, max(lowest, z + 1), highest)
+      }
     }
 
+    if z < lowest { return ground }
+    if slab.floor > z { continue }
+
+    proof @slab_has_surfaces(x, y, top, _done, z)
+    (occupied, barred) = (slab.layer.occupied, slab.layer.barred)
+    if z <= highest {
+      ground = either(ground, without(without(occupied, barred), hidden))
+    }
+
+    hidden = either(hidden, either(occupied, barred))
     z = slab.floor - 1
   }
 
+  proof @slab_has_surfaces(x, y, top, profile.size, z)
   ground
 }
 
 // Returns the highest layer under `ceiling` at which a tile may have a surface of ground, or 0.
 pub inline fn Strata.ground_under(self, x: Int, y: Int, top: Int, ceiling: Int) -> Int {
+  proved require 0 <= x < @size.x, 0 <= y < @size.y, top <= @layout.extent.z
+  claim result == 0 or 0 < result < ceiling
+  claim every column: Column {
+    if @is_over(column, x, y) { not @has_ground(column, top, result + 1, ceiling - 1) }
+  }
+
+  claim never panics
+
   var z = top
-  for slab in @profile_at(x, y) {
-    if slab.floor > z { continue }
-    if z < ceiling
-        and not terrain.is_empty(terrain.without(slab.layer.occupied, slab.layer.barred)) {
-      return z
+  profile = @profile_at(x, y)
+  for _done, slab in profile {
+    invariant z <= top, are_above(profile, _done, z)
+    invariant every column: Column {
+      if @is_over(column, x, y) { not @has_ground(column, top, z + 1, ceiling - 1) }
     }
 
+    if slab.floor > z { continue }
+
+    proof @slab_has_surfaces(x, y, top, _done, z)
+    if z < ceiling and not is_empty(without(slab.layer.occupied, slab.layer.barred)) { return z }
     z = slab.floor - 1
   }
 
+  proof @slab_has_surfaces(x, y, top, profile.size, z)
   0
 }

@@ -223,6 +223,11 @@ pub spec fn Cell.moved(self, axis: Axis, distance: Int) -> Cell {
   }
 }
 
+// Says whether each part is a Size.
+pub spec fn Xyz.is_margin(self) -> Bool {
+  0 <= min(@x, min(@y, @z)) and max(@x, max(@y, @z)) <= 1 << 56
+}
+
 pub spec fn Cell.is_within(self, margin: Xyz, other: Cell) -> Bool {
   (@x - other.x).abs() <= margin.x
     and (@y - other.y).abs() <= margin.y

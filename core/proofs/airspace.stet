@@ -124,3 +124,167 @@ proof fn Airspace.landings_are_descents(self, from: Point, down_to: Coordinate, 
     }
   }
 }
+
+proof fn touched_are_a_range(n: Int, side: Int, position: Int) {
+  require side > 0
+  claim ((position - 1) * side <= n <= position * side)
+    == (n.ceil_div(side) <= position <= n.floor_div(side) + 1)
+  claim (position * side > n) == (position > n.floor_div(side))
+  claim n.ceil_div(side) <= n.floor_div(side) + 1
+}
+
+spec fn Airspace.feet_of(self, from: Point) -> descent.Pad {
+  descent.pad_under(@found, Xyz { x: 0, y: 0, z: @margin.z }, from)
+}
+
+proof fn Airspace.pad_is_a_box(self, from: Point) {
+  spec (pad, feet) = (descent.pad_under(@found, @margin, from), @feet_of(from))
+  claim every column: Column { @is_own(from, column) == feet.has(column) }
+  claim every column: Column { @is_in_pad(from, column) == pad.has(column) }
+
+  touched_are_a_range(from.x, @frame.side, 0)
+  touched_are_a_range(from.y, @frame.side, 0)
+  prove every column: Column { @is_own(from, column) == feet.has(column) } by {
+    touched_are_a_range(from.x, @frame.side, column.x)
+    touched_are_a_range(from.y, @frame.side, column.y)
+  }
+
+  prove every column: Column {
+    if pad.has(column) { @is_in_pad(from, column) }
+  } by {
+    spec own = Column {
+      x: column.x.clamp(feet.first.x, feet.last.x),
+      y: column.y.clamp(feet.first.y, feet.last.y),
+    }
+
+    prove @is_own(from, own)
+  }
+}
+
+proof fn Airspace.pads_agree(self, from: Point, step: Int) {
+  spec pad = descent.pad_under(@found, @margin, from)
+  claim @refusal(from, step) == pad.refusal(@start_of(from).z, step)
+
+  @pad_is_a_box(from)
+  prove every column: Column {
+    (@surface_of(from, column).z * @frame.side > from.z)
+      == (@surface_of(from, column).z >= @start_of(from).z)
+  } by {
+    touched_are_a_range(from.z, @frame.side, @surface_of(from, column).z)
+  }
+
+  prove @pad_finds(from, :obstacle) == pad.finds(:obstacle),
+    @pad_finds(from, :unsurveyed) == pad.finds(:unsurveyed)
+}
+
+proof fn Airspace.highest_is_rest(self, from: Point, spot: Point) {
+  spec (feet, surface) = (@feet_of(from), spot.z / @frame.side)
+
+  require spot.x == from.x, spot.y == from.y, spot.z == surface * @frame.side
+  require feet.reaches(surface), feet.is_under(surface + 1)
+
+  claim @rests_at(from, spot)
+
+  @pad_is_a_box(from)
+}
+
+proof fn middle_touches_one(n: Int, side: Int) {
+  require side >= 2, n.floor_mod(side) == side / 2
+  claim n.ceil_div(side) == n.floor_div(side) + 1
+}
+
+proof fn Airspace.middle_has_one_column(self, start: Point, step: Int) {
+  spec (side, at) = (@frame.side, @start_of(start))
+
+  require start.x.floor_mod(side) == side / 2, start.y.floor_mod(side) == side / 2
+
+  spec column = Column { x: at.x, y: at.y }
+  spec pad = pads.pad_around(@found, @margin, column, at.z + @margin.z)
+  claim @refusal(start, step) == pad.refusal(at.z, step)
+  claim every spot: Point {
+    @rests_at(start, spot)
+      == (spot.x == start.x and spot.y == start.y and spot.z == @surface_of(start, column).z * side)
+  }
+
+  claim if @refusal(start, step) is none {
+    @frame.contains(start) and @found.kind_at(@surface_of(start, column)) == :ground
+  }
+
+  middle_touches_one(start.x, side)
+  middle_touches_one(start.y, side)
+  @pads_agree(start, step)
+  @pad_is_a_box(start)
+  @hazards_come_first(start, start)
+  prove @is_own(start, column), pad.has(column)
+  prove if @refusal(start, step) is none {
+    @found.kind_at(@surface_of(start, column)) == :ground and @frame.is_in_map(at)
+  } by {
+    prove not pad.finds(:obstacle), not pad.finds(:unsurveyed), pad.is_under(at.z)
+    unfold @found.kind_at(column.at(at.z + @margin.z))
+  }
+}
+
+// Says whether the search may stop over a point, as the pads and the search put it.
+spec fn Airspace.is_start(self, from: Point, step: Int, reach: Int, start: Point) -> Bool {
+  way_down = landing.Descent { layout: @frame, from, down_to: from.z, reach }
+  layer = @start_of(from).z
+  way_down.may_end_at(start)
+    and pads.pad_around(@found, @margin, way_down.column_of(start), layer + @margin.z)
+        .refusal(layer, step)
+      is none
+}
+
+proof fn Airspace.start_has_touchdown(
+  self,
+  from: Point,
+  step: Int,
+  reach: Int,
+  start: Point,
+  spot: Point?,
+) {
+  require @is_start(from, step, reach, start),
+    descent.is_ground_under(@found, Size(@margin.z), start, spot)
+  claim spot is some(found)
+    and @is_touchdown(from, step, reach, found)
+    and found.x == start.x
+    and found.y == start.y
+
+  unfold landing.Descent { layout: @frame, from, down_to: from.z, reach }.may_end_at(start)
+  unfold descent.is_ground_under(@found, Size(@margin.z), start, spot)
+  distances_agree(from, start)
+  @middle_has_one_column(start, step)
+  prove spot is some(found) and Point { ..found, z: from.z } == start and @rests_at(start, found)
+}
+
+proof fn Airspace.touchdown_has_start(self, from: Point, step: Int, reach: Int, spot: Point) {
+  require @is_touchdown(from, step, reach, spot)
+
+  spec start = Point { ..spot, z: from.z }
+  claim @is_start(from, step, reach, start)
+  claim every other: Point? {
+    if descent.is_ground_under(@found, Size(@margin.z), start, other) { other == spot }
+  }
+
+  unfold @is_touchdown(from, step, reach, spot)
+  distances_agree(from, start)
+  @middle_has_one_column(start, step)
+}
+
+proof fn Airspace.touchdowns_are_pads(self, from: Point, step: Int, reach: Int) {
+  claim every spot: Point {
+    if @is_touchdown(from, step, reach, spot) {
+      start = Point { ..spot, z: from.z }
+      @is_start(from, step, reach, start)
+        and descent.ground_under(@found, Size(@margin.z), start) == spot
+    }
+  } by {
+    @touchdown_has_start(from, step, reach, spot)
+  }
+
+  claim every spot: Point {
+    every other: Point {
+      is_better(from, spot, other)
+        == landing.is_nearer(from, Point { ..spot, z: from.z }, Point { ..other, z: from.z })
+    }
+  }
+}

@@ -374,6 +374,8 @@ pub spec data Shaft { x: Int, y: Int, lowest: Int, highest: Int }
 // A column of the grid.
 pub spec data Column { x: Int, y: Int }
 
+pub spec fn Column.at(self, z: Int) -> Cell { Cell { x: @x, y: @y, z } }
+
 pub spec fn Column.is_in(self, x: Int, y: Int) -> Bool { @x >> 4 == x and @y >> 4 == y }
 
 pub spec fn Column.is_under(self, x: Int, y: Int, width: Int) -> Bool {
@@ -398,6 +400,12 @@ pub spec fn Column.is_hit(self, cubes: Brick) -> Bool {
 
 pub spec fn has_column(columns: Columns, x: Int, y: Int) -> Bool {
   has(columns[y.floor_mod(16) / 4], x.floor_mod(16) + 16 * y.floor_mod(4))
+}
+
+pub spec fn Column.is_one_of(self, columns: Columns) -> Bool {
+  opaque
+
+  has_column(columns, @x, @y)
 }
 
 pub spec fn rise_of(relief: Relief, x: Int, y: Int) -> Int {
