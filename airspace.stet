@@ -155,6 +155,10 @@ pub fn Survey.mark_surveyed(edit self, corner: Cube, opposite: Cube) {
     @cause_at(at) == if is_surveyed and was == :unsurveyed { none } else { was }
   }
 
+  claim every at: Cell {
+    if (old self).cause_at(at) == :obstacle { @kind_at(at) == (old self).kind_at(at) }
+  }
+
   @unsurveyed.remove_region(@frame.region_of(corner, opposite))
 }
 
@@ -511,6 +515,30 @@ spec fn Airspace.rests_at(self, from: Point, spot: Point) -> Bool {
     }
 }
 
+spec fn Airspace.is_on_ground(self, spot: Point) -> Bool {
+  any cube: Cell {
+    @found.kind_at(cube) == :ground
+      and @frame.touches_box(cube, spot, spot)
+      and cube.z * @frame.side == spot.z
+  }
+}
+
+// Says whether each obstacle or unsurveyed cube that's within the margin of the way down is buried
+// under ground.
+spec fn Airspace.keeps_margin(self, from: Point, to: Point) -> Bool {
+  every passed: Cell {
+    every hazard: Cell {
+      kind = @found.kind_at(hazard)
+      is_near = @frame.touches_box(passed, from, to) and passed.is_within(@margin, hazard)
+      if is_near and (kind == :obstacle or kind == :unsurveyed) {
+        column = Column { x: hazard.x, y: hazard.y }
+        cover = @surface_of(from, column)
+        @is_in_pad(from, column) and @found.kind_at(cover) == :ground and hazard.z < cover.z
+      }
+    }
+  }
+}
+
 // Checks a descent straight down from a point, or a take-off up to it, and returns the touchdown.
 //
 // The drone's pad is the columns that its point touches, and those within the margin of them. A
@@ -526,12 +554,22 @@ pub fn Airspace.check_descent(self, from: Point, step: Step) -> Point fails Refu
     none => succeeds and @rests_at(from, result)
   }
 
+  // Whatever the rule is, it never sends a drone up, leaves it in mid-air or takes it near a
+  // hazard.
+  claim if succeeds {
+    result.z <= from.z and @is_on_ground(result) and @keeps_margin(from, result)
+  }
+
   claim terminates
   claim never panics
 
   proof @pads_agree(from, step)
   touchdown = descent.check(@found, @margin, from, step)
-  proof @highest_is_rest(from, touchdown)
+  proof {
+    @highest_is_rest(from, touchdown)
+    @allowed_is_safe(from, step, touchdown)
+  }
+
   touchdown
 }
 

@@ -188,6 +188,35 @@ proof fn Airspace.highest_is_rest(self, from: Point, spot: Point) {
   @pad_is_a_box(from)
 }
 
+proof fn Airspace.allowed_is_safe(self, from: Point, step: Int, spot: Point) {
+  require @refusal(from, step) is none, @rests_at(from, spot)
+  claim spot.z <= from.z, @is_on_ground(spot), @keeps_margin(from, spot)
+
+  unfold @refusal(from, step)
+  unfold @rests_at(from, spot)
+  @pad_is_a_box(from)
+  prove every column: Column {
+    if @is_in_pad(from, column) { @found.kind_at(@surface_of(from, column)) == :ground }
+  }
+
+  prove every own: Column {
+    if @is_own(from, own) and @surface_of(from, own).z * @frame.side == spot.z {
+      spot.z <= from.z and @is_on_ground(spot)
+    }
+  } by {
+    prove @is_in_pad(from, own), @frame.touches_box(@surface_of(from, own), spot, spot)
+  }
+
+  prove spot.z <= from.z
+  prove every passed: Cell {
+    if @frame.touches_box(passed, from, spot) {
+      @is_own(from, Column { x: passed.x, y: passed.y }) and passed.z <= @start_of(from).z
+    }
+  } by {
+    touched_are_a_range(from.z, @frame.side, passed.z - 1)
+  }
+}
+
 proof fn middle_touches_one(n: Int, side: Int) {
   require side >= 2, n.floor_mod(side) == side / 2
   claim n.ceil_div(side) == n.floor_div(side) + 1
