@@ -1,5 +1,5 @@
 # airspace
-An obstacle map for checking a delivery drone's flight segments. Each four-by-four-by-four brick of cubes is one 64-bit word, and parent words say which bricks hold anything. You mark what a survey found, grow it by a safety margin, and then ask for a segment's first obstruction or the nearest clear landing column.
+An obstacle map for checking a delivery drone's flight segments. Each four-by-four-by-four brick of cubes is one 64-bit word, and parent words say which bricks hold anything. You mark what a survey found, grow it by a safety margin, and then ask for a segment's first obstruction, the nearest clear landing column, or a touchdown on the ground.
 
 Add it to a program with `stet add PATH/TO/THIS/FOLDER drones/airspace`.
 
@@ -27,13 +27,56 @@ fn main() {
 }
 ```
 
+If you mark the ground, you can check a whole delivery, from take-off to a touchdown on a hill.
+
+```stet
+import drones/airspace { Airspace, Cube, Extent, Margin, Point, Survey }
+
+// Returns where the parcel is set down, or none if the flight can't be made.
+fn deliver(map: Airspace, depot: Point, door: Point) -> Point? {
+  // A take-off is checked as a descent, which has to end where the drone is standing.
+  above_depot = Point { ..depot, z: 40_000 }
+  lift_off = map.check_descent(above_depot, step: 0) catch _ { return none }
+  if lift_off != depot { return none }
+
+  above_door = Point { ..door, z: 40_000 }
+  if not map.is_clear(above_depot, above_door) { return none }
+
+  // The search doesn't check the last leg, so this does.
+  map.nearest_touchdown_where(above_door, step: 1, reach: 20_000, spot => {
+    map.is_clear(above_door, Point { ..spot, z: above_door.z })
+  })
+}
+
+fn main() {
+  var survey = Survey.new(Extent { x: 200, y: 200, z: 60 }, cube_side: 1000)
+  survey.mark_surveyed(Cube { x: 0, y: 0, z: 0 }, Cube { x: 199, y: 199, z: 59 })
+  survey.mark_ground(Cube { x: 0, y: 0, z: 0 }, Cube { x: 199, y: 199, z: 0 })
+
+  // A hill rises a meter in every five, and there's a tree by the door.
+  for z in 1..=15 {
+    survey.mark_ground(Cube { x: 100 + 5 * z, y: 0, z }, Cube { x: 199, y: 199, z })
+  }
+
+  survey.mark_occupied(Cube { x: 158, y: 95, z: 14 }, Cube { x: 166, y: 105, z: 22 })
+  map = survey.grow(Margin.all(2))
+
+  depot = Point { x: 20_500, y: 100_500, z: 1000 }
+  door = Point { x: 160_500, y: 100_500, z: 13_000 }
+  if deliver(map, depot, door) is some(spot) {
+    Console.print("down at x = {spot.x}, z = {spot.z}")  // down at x = 155500, z = 12000
+  }
+}
+```
+
 demo/main.stet is a longer example, which also draws its map. Build it with `stet build demo/main.stet -o tmp/demo`, and run `tmp/demo`.
 
 | Call | What it does |
 |-|-|
 | `Survey.new(extent, cube_side)` | Starts a map that's all unsurveyed. |
-| `survey.mark_surveyed(corner, opposite)` | Records that a box of cubes was surveyed. It never erases an obstacle. |
+| `survey.mark_surveyed(corner, opposite)` | Records that a box of cubes was surveyed. It never erases an obstacle or ground. |
 | `survey.mark_occupied(corner, opposite)` | Records a box of occupied cubes. |
+| `survey.mark_ground(corner, opposite)` | Records a box of ground, at any height. It's occupied like any obstacle, but a descent may end on it. |
 | `survey.mark_wire(from, to)` | Occupies every cube that a segment touches. |
 | `survey.cube_at(point)` | Returns the cube that holds a point. |
 | `survey.grow(margin)` | Returns an `Airspace`, which never changes. The margin is in cubes, and may differ on each axis. It uses all the cores for the first 16 cubes of that. |
@@ -41,6 +84,9 @@ demo/main.stet is a longer example, which also draws its map. Build it with `ste
 | `map.is_clear(from, to)` | Says whether there's no obstruction. |
 | `map.nearest_landing(from, down_to, reach)` | Returns the foot of the nearest column that's clear from the drone's height to `down_to`, or none. It doesn't check the way there. |
 | `map.nearest_landing_where(from, down_to, reach, accept)` | Does the same among the columns that you accept, such as those that the drone can fly to. |
+| `map.check_descent(from, step)` | Returns the touchdown straight under a point, or fails with a `Refusal`. It also checks a take-off up to that point. |
+| `map.nearest_touchdown(from, step, reach)` | Returns the touchdown of the nearest column whose middle allows a descent from the drone's height, or none. It doesn't check the way there. |
+| `map.nearest_touchdown_where(from, step, reach, accept)` | Does the same among the touchdowns that you accept. |
 | `survey.blocked_by(cube)`, `map.blocked_by(cube)` | Returns `:obstacle`, `:unsurveyed` or none. |
 
 - **Points are whole numbers** in a unit that you choose, so no rounding can turn a touch into a miss. The map's lowest corner is the origin, and z is up.
@@ -48,45 +94,70 @@ demo/main.stet is a longer example, which also draws its map. Build it with `ste
 - **Everything outside the map is unsurveyed,** and unsurveyed space gets the margin too. That includes the map's sides, floor and ceiling.
 - **Coordinates go up to ±500,000,000,** which is 500 km in millimeters. A larger one panics, so pass numbers from outside through `Coordinate.of`. A map that reaches further fails with `TooLarge`.
 
+## Descents
+The ground's own margin blocks the last meters of any segment, so a descent has a check of its own.
+
+- **A cube that's also marked as occupied, or that a wire touches, isn't ground,** whichever came first.
+- **The drone's pad** is the one, two or four columns that its point touches, and every column within the margin of them on x and y.
+- **A column's surface** is the first cube that the survey blocks, looking down from the drone's layer plus the margin on z. What's under it doesn't count, and needn't be surveyed.
+- **The step** is how many cubes of unevenness the drone can stand on.
+
+A descent is refused for the first of these that applies. Otherwise it touches down on the highest surface of the columns that the point touches.
+
+| Refusal | When |
+|-|-|
+| `:obstacle` | A surface is occupied, and isn't ground. |
+| `:unsurveyed` | A surface is unsurveyed, or outside the map. |
+| `:too_low` | A surface's top is above the drone. |
+| `:uneven` | The highest and lowest surfaces differ by more than the step. |
+
 ## Speed and memory
-bench/deliveries times a batch of deliveries over a generated town of 2 km by 2 km by 150 m, in half-meter cubes. Build it with `stet build bench/deliveries/main.stet -o tmp/deliveries`, and run `tmp/deliveries`. These are rough figures for a shared Xeon server, where runs differ by a fifth. Growing uses its four cores, and everything else uses one.
+bench/deliveries times a batch of deliveries over a generated town of 2 km by 2 km by 150 m, in half-meter cubes, with its terrain marked as ground. Build it with `stet build bench/deliveries/main.stet -o tmp/deliveries`, and run `tmp/deliveries`. These are rough figures for a shared Xeon server, where runs differ by a fifth. Growing uses its four cores, and everything else uses one.
 
 | Job | Time |
 |-|-|
-| Marking 41,600 boxes, 3,000 wires and 5 million single cubes | 0.2 s |
+| Marking 41,600 boxes, 3,000 wires and 5 million single cubes | 0.1 s |
 | Growing 4.8 billion cubes, twice | 0.15 s, or 0.4 s on one core |
-| 5 million first obstructions | 1.5 s |
-| 5 million checks | 1.4 s |
-| 450,000 landing columns | 0.6 s |
-| 50,000 landing columns in sight of the drone | 0.5 s |
-| All of it | 4.3 s, and a peak of 58 MB |
+| 5 million first obstructions | 0.8 s |
+| 5 million checks | 0.7 s |
+| 450,000 landing columns | 0.3 s |
+| 50,000 landing columns in sight of the drone | 0.3 s |
+| 500,000 descents | 0.85 s, or 600,000 a second |
+| 50,000 touchdowns within 100 m | 1.7 s, or 29,000 a second |
+| 10,000 touchdowns within 100 m and in sight of the drone | 0.95 s, or 10,000 a second |
+| All of it | 5.8 s, and a peak of 113 MB |
 
 bench/main.stet times single kinds of call on a simpler town. There a search of the whole map, when no column is clear, takes 0.2 ms, and it grows with the map's area, so give a `reach`.
 
-- **Memory follows the surfaces in a map.** Empty and full space takes 8 bytes for each 4,096 cubes in a `Survey`, and about 2 in an `Airspace`. That town's survey takes about 25 MB, and each grown map 18 MB. A map that's larger than the machine's memory stops the program.
-- **A margin of over 16 cubes costs more.** The rest of it is grown on one core, in unpacked copies of the whole map. On that town, growing then takes up to 0.5 s, and the peak is 140 to 230 MB.
+- **Memory follows the surfaces in a map.** Empty and full space takes 8 bytes for each 4,096 cubes in a `Survey`, and about 2 in an `Airspace`. Once a survey has ground, that's 12, and it keeps its obstacles twice. That town's survey takes about 37 MB, and each grown map 48 MB, of which 30 MB is for descents. A map that's larger than the machine's memory stops the program.
+- **A margin of over 16 cubes costs more.** The rest of it is grown on one core, in unpacked copies of the whole map. On that town, growing then takes up to 0.35 s, and the peak is 160 to 215 MB.
 - **Mark nearby cubes together,** as a scan gives them. Cubes that are scattered over the whole map take about ten times as long each.
 - **Segments are quickest under one open sky.** For each 16 by 16 columns, the map keeps the tallest band of heights that's clear, and only reads bricks outside it. A segment that leaves the map doesn't use that, and nor does a map of over 32,766 cubes on a side or 4,094 high. Those get the same answers from the parent words alone.
 - **`nearest_landing_where` may ask about every clear column in reach,** if it accepts none.
+- **A descent reads every column of its pad,** so its time grows with the square of the margin. The town's pads are 13 and 21 columns wide.
+- **A search for a touchdown takes longer the further it goes,** so give a `reach`. With 100 m, one in the town's wood that finds nothing takes 0.25 ms, and one whose `accept` refuses everything about 1 ms. With none, a drone that's under all of the ground takes 10 ms.
 
 ## What's proved and what's tested
-The claims are on the calls in airspace.stet, and the longer arguments are in core/proofs/. These are proved for every map, margin and point, through all the shortcuts: the shared nodes, the packed records, the parent words, the band of open sky, the estimates in floats and the heights of columns.
+The claims are on the calls in airspace.stet, and the longer arguments are in core/proofs/. These are proved for every map, margin and point, through all the shortcuts: the shared nodes, the packed records, the parent words, the band of open sky, the estimates in floats, the heights of columns and the layers that a descent reads.
 
 - **Starting.** `Survey.new` refuses a map just if it reaches past 500,000,000, or if it has over 2^45 bricks, counting a layer of cubes around it. A new survey is all unsurveyed, and `cube_at` returns the cube that holds a point.
-- **Marking.** Each mark changes just the cubes of the map that are in its box, or that its wire touches. Recording a surveyed box never erases an obstacle, and everything outside the map stays unsurveyed.
-- **Growing.** A cube of the map is an obstacle just if an occupied cube is within the margin on all three axes. Otherwise it's unsurveyed just if an unsurveyed cube is, and that includes the space outside the map. Otherwise it's clear. `blocked_by` gives those answers.
+- **Marking.** Each mark changes just the cubes of the map that are in its box, or that its wire touches. Recording a surveyed box never erases an obstacle or ground. A cube that's marked as occupied or touched by a wire is an obstacle whatever it was, and marking ground never changes one. Everything outside the map stays unsurveyed.
+- **Growing.** A cube of the map is an obstacle just if an occupied cube is within the margin on all three axes. Otherwise it's unsurveyed just if an unsurveyed cube is, and that includes the space outside the map. Otherwise it's clear. Ground counts as occupied, and `blocked_by` gives those answers. For descents, the grown map has the margin, and every cube just as the survey had it.
 - **Segments.** `is_clear` is true just if the segment touches no blocked cube, even at a corner. Otherwise `first_obstruction` reports a blocked cube that it touches, with its cause and where it first does, and no blocked cube is touched sooner.
 - **Landings.** The point that's returned is in the middle of a column that's in reach, and clear between the two heights. No such column is nearer, a tie goes to the lowest y and then x, and none is returned only if there is none. `nearest_landing_where` does the same among the points that `accept` allows.
-- **A query always answers.** `is_clear`, `first_obstruction` and `nearest_landing` always end, and they and an `Airspace`'s `blocked_by` never panic. The one exception is running out of stack, in a recursion that the first two take at most 15 calls deep. `stet add` still counts their guards and loops, since it doesn't use the claims.
+- **Descents.** `check_descent` gives just the refusal or the touchdown that's described above. One that's allowed ends on top of a cube of ground, no higher than it started. Any obstacle or unsurveyed cube within the margin of the way down is under one of the pad's surfaces, which are all ground.
+- **Touchdowns.** The point that `nearest_touchdown` returns is where an allowed descent ends, from the drone's height in the middle of a column in reach. No such column is nearer, a tie goes to the lowest y and then x, and none is returned only if there is none. `nearest_touchdown_where` does the same among the touchdowns that `accept` allows.
+- **A query always answers.** `is_clear`, `first_obstruction`, `nearest_landing`, `check_descent` and `nearest_touchdown` always end, and they and an `Airspace`'s `blocked_by` never panic. The one exception is running out of stack, in a recursion that the first two take at most 15 calls deep. `stet add` still counts their guards and loops, since it doesn't use the claims.
 
 The proofs stop here:
 - **Marking and growing aren't proved to be free of panics.** Their indexes and sums are checked at run time, and their claims are about the calls that return. Each of their loops is proved to end.
-- **`nearest_landing_where` is only proved for an `accept` that changes nothing and uses no ports,** and for the calls that return. An `accept` that keeps state is tested, and so is that it's only asked about clear columns in reach.
-- **These are only tested:** which cube is reported when several are met at once, the speed, and that a survey's empty and full space is never stored.
+- **`nearest_landing_where` and `nearest_touchdown_where` are only proved for an `accept` that changes nothing and uses no ports,** and for the calls that return. An `accept` that keeps state is tested, and so is that it's only asked about clear columns, or allowed touchdowns, in reach.
+- **These are only tested:** which cube is reported when several are met at once, the speed, and that a survey's empty and full space, and the inside of the ground, are never stored.
 
 The tests check the same promises by other means.
 - Small generated maps, with wires, are compared with a model that tries every cube (tests/model.tests), on segments that often graze an edge or a corner.
+- On generated landscapes, descents and touchdowns are compared with that model, which looks down each column a cube at a time. With wide margins, the search is compared with checking a descent in every column.
 - Towns with wide margins and wires, and very long or tall maps, are compared with a list of boxes that shares no code with the package (tests/boxes.tests). That includes landings far away, and points at the ends of their range.
 - Segments through a single corner are tried on the longest and the tallest maps that the estimates are used for.
 - Maps are built to fill the narrowest counters that growing uses (tests/limits.tests), and solids are marked in small pieces to check their memory (tests/memory.tests and airspace.tests).
-- Towns are also compared with the package as it was before it was tuned (tests/plain.tests), down to which cube is reported in a tie. So is the whole batch of deliveries, by digests of its answers.
+- Towns are also compared with the package as it was before it was tuned (tests/plain.tests), down to which cube is reported in a tie. So is the whole batch of deliveries, by digests of its answers, apart from descents and touchdowns, whose digests only show a change.
