@@ -305,6 +305,9 @@ inline fn Search.try_ring(
     }
   }
 
+  // The rings stop at the grid's sides, and so do the sites.
+  proof @corner_is_near(sites, 0, 0)
+
   spec start = Progress { queue, best }
   (home, size) = (rings.home, rings.size)
   for _side, y in [home.y - ring, home.y + ring][..if ring == 0 { 1 } else { 2 }] {

@@ -63,11 +63,7 @@ pub inline fn under(found: Strata, margin: Xyz, height: Coordinate, step: Int) -
 pub Pads is Sites {
   spec fn has(self, column: Column) -> Bool { @allows(column) }
 
-  spec fn is_valid(self) -> Bool {
-    opaque
-
-    @is_ready()
-  }
+  spec fn is_valid(self) -> Bool { @is_ready() }
 
   spec fn size(self) -> Xyz { @found.size }
 

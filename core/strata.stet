@@ -30,7 +30,8 @@ pub type Strata {
   tiles: List<u32>,
   profiles: List<List<Slab>>,
 }
-  claim @size == size_of(@layout), has_profiles(@tiles, @size, @profiles.size)
+  claim @size == size_of(@layout), @tiles.size == @size.x * @size.y
+  claim every id in @tiles { id < @profiles.size }
 
 pub spec fn size_of(layout: Frame) -> Xyz {
   extent = layout.extent

@@ -139,12 +139,21 @@ spec fn Search.is_open(self, sites: any Sites, column: Column, accept: fn(Point)
   sites.has(column) and @accepts(@rank_of(column), accept)
 }
 
+spec fn are_in_tiles(sites: any Sites) -> Bool {
+  every column: Column {
+    if sites.has(column) {
+      0 <= column.x >> 4 < sites.size().x and 0 <= column.y >> 4 < sites.size().y
+    }
+  }
+}
+
 spec fn Search.suits(self, sites: any Sites) -> Bool {
   opaque
 
   @has_corner(16 * sites.size().x - 16, 16 * sites.size().y - 16)
     and @home.cell().is_in(sites.size().cell())
     and sites.is_valid()
+    and are_in_tiles(sites)
     and every column: Column {
       if sites.has(column) { @can_reach(@rank_of(column)) }
     }
@@ -661,7 +670,7 @@ proof fn Search.corner_is_near(self, sites: any Sites, x: Int, y: Int) {
   claim @has_corner(x, y),
     max(sites.size().x, sites.size().y) <= max_coordinate,
     @home.cell().is_in(sites.size().cell())
-  claim sites.is_valid()
+  claim sites.is_valid(), are_in_tiles(sites)
 }
 
 proof fn Search.span_is_short(self, sites: any Sites, cubes: Int) {

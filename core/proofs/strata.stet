@@ -21,13 +21,6 @@ spec fn kind_in(profile: [Slab], cube: Cell) -> Kind {
   slab.layer.kind_in(cube.x, cube.y)
 }
 
-// It's opaque so that it doesn't slow the proofs of a search, which never needs it.
-spec fn has_profiles(tiles: [u32], size: Xyz, count: Int) -> Bool {
-  opaque
-
-  tiles.size == size.x * size.y and every id in tiles { id < count }
-}
-
 spec fn Strata.profile_of(self, x: Int, y: Int) -> [Slab] {
   opaque
 
