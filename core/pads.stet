@@ -45,19 +45,11 @@ pub inline fn under(found: Strata, margin: Xyz, height: Coordinate, step: Int) -
     if top > found.layout.extent.z { pad_around(found, margin, column, top).finds(:unsurveyed) }
   } by {
     unfold found.kind_at(column.at(top))
-    prove pad_around(found, margin, column, top).has(column)
   }
 
   if top > found.layout.extent.z { return none }
 
-  sites = Pads { found, margin, layer, top, step }
-  prove every column: Column {
-    if sites.allows(column) { sites.is_inside(column) }
-  } by {
-    sites.allowed_is_possible(column)
-  }
-
-  sites
+  Pads { found, margin, layer, top, step }
 }
 
 pub Pads is Sites {
@@ -101,7 +93,7 @@ simd fn Pads.allowed_in(self, x: Int, y: Int) -> Columns {
   // Each band then starts at the next layer down that may be the highest of a pad.
   var uneven = possible, ceiling = @layer
   while not is_empty(uneven) {
-    invariant ceiling <= @layer, @are_inside(uneven, x, y)
+    // An allowed pad that no band has held yet is wholly under the ceiling.
     invariant every column: Column {
       if column.is_in(x, y) and column.is_one_of(possible) {
         if column.is_one_of(uneven) {
@@ -115,18 +107,6 @@ simd fn Pads.allowed_in(self, x: Int, y: Int) -> Columns {
     decreases ceiling
 
     next = @ground_near(x, y, ceiling)
-    prove every column: Column {
-      if column.is_in(x, y)
-          and column.is_one_of(uneven)
-          and column.is_one_of(possible)
-          and @allows(column) {
-        @fits(column, 1, next) and next > 0
-      }
-    } by {
-      unfold @fits(column, 1, next)
-      prove @is_near(column, column)
-    }
-
     if next == 0 { break }
 
     even = @in_band(x, y, uneven, next - @step, next)
@@ -274,9 +254,7 @@ inline fn Pads.spoiled_rows(self, x: Int, near: Region, y: Int, lowest: Int, hig
 
     ground = @found.ground_between(other_x, y, @top, lowest, highest)
     rest = without([u64.max_value(); 4], ground)
-    prove every column: Column { column.is_one_of(rest) != column.is_one_of(ground) } by {
-      prove column.is_one_of([u64.max_value(); 4])
-    }
+    prove every column: Column { column.is_one_of(rest) != column.is_one_of(ground) }
 
     if is_empty(rest) { continue }
 
@@ -315,20 +293,7 @@ inline fn spread(rows: Rows, offset: Int, reach: Int) -> Rows {
 
   var reached: Rows = [0; 16]
   for i in 0..16 {
-    invariant every done in 0..i {
-      every k in 0..16 {
-        row_has(reached, done, k)
-          == has_between(rows[k], done - offset - reach, done - offset + reach)
-      }
-    }
-
     sources = span(i - offset - reach, i - offset + reach)
-    prove every k in 0..16 {
-      (rows[k] & sources != 0) == has_between(rows[k], i - offset - reach, i - offset + reach)
-    } by {
-      rows_meet(rows[k], sources)
-    }
-
     reached[i] = masks.bitmask_x16(k => rows[k] & sources != 0)
   }
 

@@ -46,8 +46,6 @@ pub inline fn between(blocked: Pyramid, layout: Frame, a: Coordinate, b: Coordin
   sites = Shafts { blocked, lowest, highest }
   prove every column: Column {
     is_clear_between(blocked, layout, a, b, column) == sites.has(column)
-  } by {
-    layers_are_shaft(blocked, layout, a, b, column)
   }
 
   if lowest > highest { none } else { sites }

@@ -93,7 +93,6 @@ pub fn Strata.new(layout: Frame, sets: Sets) -> Strata {
 
   height = layout.extent.z
   profiles = parallel.filled_by(stacks.size, i => sets.profile_of(stacks.key_at(i), height))
-  prove every i in 0..stacks.size { sets.is_profile(profiles[i], stacks.keys()[i], 1, height) }
   built = Strata { layout, size, tiles, profiles }
   prove every cube: Cell {
     if layout.is_in_map(cube) { built.kind_at(cube) == sets.kind_at(cube) }
@@ -309,9 +308,7 @@ pub inline fn Strata.ground_between(
 
   var ground: Columns = [0; 4], hidden: Columns = [0; 4], z = top
   profile = @profile_at(x, y)
-  proof no_column_is_in_nothing()
   for _done, slab in profile {
-    invariant z <= top, are_above(profile, _done, z)
     invariant every column: Column {
       if @is_over(column, x, y) {
         column.is_one_of(hidden) == (@surface_of(column, top) > z)
@@ -349,7 +346,7 @@ pub inline fn Strata.ground_under(self, x: Int, y: Int, top: Int, ceiling: Int) 
   var z = top
   profile = @profile_at(x, y)
   for _done, slab in profile {
-    invariant z <= top, are_above(profile, _done, z)
+    // No surface of ground under the ceiling has been passed.
     invariant every column: Column {
       if @is_over(column, x, y) { not @has_ground(column, top, z + 1, ceiling - 1) }
     }

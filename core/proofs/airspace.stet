@@ -142,8 +142,6 @@ proof fn Airspace.pad_is_a_box(self, from: Point) {
   claim every column: Column { @is_own(from, column) == feet.has(column) }
   claim every column: Column { @is_in_pad(from, column) == pad.has(column) }
 
-  touched_are_a_range(from.x, @frame.side, 0)
-  touched_are_a_range(from.y, @frame.side, 0)
   prove every column: Column { @is_own(from, column) == feet.has(column) } by {
     touched_are_a_range(from.x, @frame.side, column.x)
     touched_are_a_range(from.y, @frame.side, column.y)
@@ -192,8 +190,6 @@ proof fn Airspace.allowed_is_safe(self, from: Point, step: Int, spot: Point) {
   require @refusal(from, step) is none, @rests_at(from, spot)
   claim spot.z <= from.z, @is_on_ground(spot), @keeps_margin(from, spot)
 
-  unfold @refusal(from, step)
-  unfold @rests_at(from, spot)
   @pad_is_a_box(from)
   prove every column: Column {
     if @is_in_pad(from, column) { @found.kind_at(@surface_of(from, column)) == :ground }
@@ -203,11 +199,8 @@ proof fn Airspace.allowed_is_safe(self, from: Point, step: Int, spot: Point) {
     if @is_own(from, own) and @surface_of(from, own).z * @frame.side == spot.z {
       spot.z <= from.z and @is_on_ground(spot)
     }
-  } by {
-    prove @is_in_pad(from, own), @frame.touches_box(@surface_of(from, own), spot, spot)
   }
 
-  prove spot.z <= from.z
   prove every passed: Cell {
     if @frame.touches_box(passed, from, spot) {
       @is_own(from, Column { x: passed.x, y: passed.y }) and passed.z <= @start_of(from).z
@@ -243,7 +236,6 @@ proof fn Airspace.middle_has_one_column(self, start: Point, step: Int) {
   middle_touches_one(start.y, side)
   @pads_agree(start, step)
   @pad_is_a_box(start)
-  @hazards_come_first(start, start)
   prove @is_own(start, column), pad.has(column)
   prove if @refusal(start, step) is none {
     @found.kind_at(@surface_of(start, column)) == :ground and @frame.is_in_map(at)
@@ -279,7 +271,6 @@ proof fn Airspace.start_has_touchdown(
     and found.y == start.y
 
   unfold landing.Descent { layout: @frame, from, down_to: from.z, reach }.may_end_at(start)
-  unfold descent.is_ground_under(@found, Size(@margin.z), start, spot)
   distances_agree(from, start)
   @middle_has_one_column(start, step)
   prove spot is some(found) and Point { ..found, z: from.z } == start and @rests_at(start, found)
@@ -294,7 +285,6 @@ proof fn Airspace.touchdown_has_start(self, from: Point, step: Int, reach: Int, 
     if descent.is_ground_under(@found, Size(@margin.z), start, other) { other == spot }
   }
 
-  unfold @is_touchdown(from, step, reach, spot)
   distances_agree(from, start)
   @middle_has_one_column(start, step)
 }

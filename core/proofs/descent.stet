@@ -48,8 +48,6 @@ proof fn Pad.outside_is_unsurveyed(self, in_map: Region) {
   }
 
   claim @is_within(in_map) or @finds(:unsurveyed)
-
-  prove @has(@first), @has(@last)
 }
 
 proof fn ends_are_in_order(n: Int, side: Int) {

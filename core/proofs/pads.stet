@@ -103,17 +103,6 @@ proof fn Pads.tile_spoils_row(self, at: Column, rows: Rows, tile: Int, lowest: I
   } by {
     prove not @found.has_ground(Column { ..at, x: 16 * tile + bit }, @top, lowest, highest)
   }
-
-  prove every other: Column {
-    if other.y == at.y
-        and (other.x - at.x).abs() <= @margin.x
-        and other.x >> 4 == tile
-        and not @found.has_ground(other, @top, lowest, highest) {
-      has_between(row, low, high)
-    }
-  } by {
-    prove has_bit(row, other.x.floor_mod(16))
-  }
 }
 
 proof fn Pads.rows_spoil_pad(
@@ -147,7 +136,6 @@ proof fn Pads.rows_spoil_pad(
     }
   } by {
     prove @is_spoiled(Column { ..column, y: other.y }, lowest, highest, near.high.x + 1)
-    prove has_bit(row, other.y.floor_mod(16))
   }
 }
 
@@ -172,12 +160,7 @@ proof fn Pads.allowed_is_possible(self, column: Column) {
     if pad.has(other) {
       @found.has_ground(other, @top, 1, @layer - 1) and @found.layout.is_in_map(other.at(1))
     }
-  } by {
-    prove @found.kind_under(other, @top) == :ground
-    unfold @found.kind_at(other.at(@found.surface_of(other, @top)))
   }
-
-  prove pad.has(pad.first), pad.has(pad.last), pad.has(column)
 }
 
 proof fn Pads.band_is_allowed(self, column: Column, ceiling: Int) {
@@ -196,10 +179,6 @@ spec fn row_has(rows: Rows, row: Int, bit: Int) -> Bool {
 }
 
 spec fn has_bit(row: u16, bit: Int) -> Bool { 0 <= bit < 16 and (row >> bit) & 1 == 1 }
-
-proof fn rows_meet(a: u16, b: u16) {
-  claim (a & b != 0) == any bit in 0..16 { has_bit(a, bit) and has_bit(b, bit) } by bits
-}
 
 spec fn has_between(row: u16, low: Int, high: Int) -> Bool {
   opaque

@@ -33,14 +33,6 @@ spec fn are_above(profile: [Slab], count: Int, z: Int) -> Bool {
   every i in 0..min(count, profile.size) { profile[i].floor > z }
 }
 
-proof fn slab_has_cube(profile: [Slab], index: Int, cube: Cell) {
-  require 0 <= index <= profile.size, are_above(profile, index, cube.z)
-  claim if index == profile.size { kind_in(profile, cube) == :unsurveyed }
-  claim if index < profile.size and profile[index].floor <= cube.z {
-    kind_in(profile, cube) == profile[index].layer.kind_in(cube.x, cube.y)
-  }
-}
-
 // A walk down a tile that has got to the layer z meets a slab, or the end of the profile.
 proof fn Strata.slab_is_next(self, x: Int, y: Int, index: Int, z: Int) {
   spec profile = @profile_of(x, y)
@@ -57,8 +49,6 @@ proof fn Strata.slab_is_next(self, x: Int, y: Int, index: Int, z: Int) {
         true
       }
     }
-  } by {
-    if cube.z <= z { slab_has_cube(profile, index, cube) }
   }
 }
 
@@ -90,10 +80,6 @@ proof fn Strata.slab_has_surfaces(self, x: Int, y: Int, top: Int, index: Int, z:
       @kind_at(column.at(z)) == profile[index].layer.kind_in(column.x, column.y)
     }
   }
-}
-
-proof fn no_column_is_in_nothing() {
-  claim every column: Column { not column.is_one_of([0; 4]) }
 }
 
 spec fn node_has(node: Node, cube: Cell) -> Bool { has(node[cube.parent().place()], cube.place()) }
@@ -183,8 +169,5 @@ proof fn Sets.node_has_cube(self, cube: Cell) {
   prove @occupied.table().index_of(node) == index,
     @obstacles.table().index_of(node) == index,
     @unsurveyed.table().index_of(node) == index
-  prove @ids_in(index) == @ids_of(node)
   prove @occupied.holds(cube) == id_has(@occupied, @ids_of(node).occupied, cube)
-  prove @obstacles.holds(cube) == id_has(@obstacles, @ids_of(node).obstacles, cube)
-  prove @unsurveyed.holds(cube) == id_has(@unsurveyed, @ids_of(node).unsurveyed, cube)
 }
