@@ -1,7 +1,7 @@
 # Notes
 
 ## Open questions about the spec
-There are none.
+- **Should two scans that meet inside a cube clear it between them?** The ticket doesn't say what becomes of a cube that a surveyed box only partly covers. By rule 2 it stays unsurveyed, and a survey doesn't remember parts of cubes, since a box would then cost more by points than by cubes. So scans that meet off the grid leave a blocked seam, one cube thick, unless they overlap by a cube's side.
 
 ## Rules that must always hold
 1. A segment that touches a blocked cube, even at one corner, is never called clear.
@@ -13,9 +13,13 @@ There are none.
 7. An allowed descent ends on ground, and stays outside the margin of every obstacle and unsurveyed cube, except those under its pad's surfaces.
 8. The search for a touchdown returns one that the descent check allows, no allowed column is nearer, and it returns none only if there is none.
 9. Marking ground never turns an obstacle into a place to land, in whatever order things are marked.
+10. A segment that touches an occupied box, as it was measured, is never called clear.
+11. Marks by points and marks by cubes can be mixed, and their order never changes the map.
 
 ## Other rules
-- A box's two corners are both included, and may come in any order.
+- A box's two corners are both included, and may come in any order. They may be cubes or points, but ground's are always cubes.
+- An occupied box that's given by points occupies every cube that it touches, even at a corner, or from outside the map. It may have no thickness. Its cubes aren't ground.
+- A surveyed box that's given by points surveys just the cubes that are wholly inside it, so one that's thinner than a cube surveys nothing.
 - The part of a box or a wire that's outside the map is left out. It's blocked anyway, as `:unsurveyed`.
 - A cube that's near both an obstacle and unsurveyed space is reported as `:obstacle`.
 - A segment that starts outside the map is obstructed at its start, by the cube that holds that point.
