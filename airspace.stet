@@ -202,6 +202,23 @@ pub inline fn Survey.mark_occupied(edit self, corner: Cube, opposite: Cube) {
   }
 }
 
+// Records an obstacle that fills the box between two points, which are opposite corners in any
+// order. It occupies every cube that it touches, even at a corner, so it may have no thickness. A
+// part that lies outside the map is left out.
+pub inline fn Survey.mark_occupied_by_points(edit self, corner: Point, opposite: Point) {
+  claim terminates
+  claim @frame == old @frame
+  claim every at: Cell {
+    is_marked = @frame.is_in_map(at) and @frame.touches_box(at, corner, opposite)
+    @kind_at(at) == if is_marked { :obstacle } else { (old self).kind_at(at) }
+  }
+
+  cubes = @frame.region_touched(corner, opposite)
+  if not cubes.is_empty() {
+    @mark_occupied(frame.cube_of(cubes.low), frame.cube_of(cubes.high))
+  }
+}
+
 // Records a straight wire, which occupies every cube that it touches, even at a corner. A part
 // that lies outside the map is left out.
 pub fn Survey.mark_wire(edit self, from: Point, to: Point) {

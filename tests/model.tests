@@ -6,7 +6,8 @@ import airspace { Cause, Cube, Extent, Margin, Point, Refusal }
 // Both corners are included.
 pub data Block { corner: Cube, opposite: Cube }
 
-// A wire is in `occupied` as the single cubes that it touches.
+// A wire is in `occupied` as the single cubes that it touches. A box that's given by points is kept
+// as its cubes.
 pub data Model {
   extent: Extent,
   side: Int,
@@ -49,6 +50,31 @@ pub fn Model.is_in_map(self, at: Cube) -> Bool {
 
 pub fn Model.whole(self) -> Block {
   Block { corner: cube(0, 0, 0), opposite: cube(@extent.x - 1, @extent.y - 1, @extent.z - 1) }
+}
+
+// Tries each of the map's layers along each axis. `is_taken` is given where a layer's two faces
+// are, and then the box's.
+fn Model.block_where(
+  self,
+  a: Point,
+  b: Point,
+  is_taken: fn((Int, Int), (Int, Int)) -> Bool,
+) -> Block? {
+  axes: [(Int, Int, Int); 3] = [(a.x, b.x, @extent.x), (a.y, b.y, @extent.y), (a.z, b.z, @extent.z)]
+  taken = axes.map(((from, to, count)) => {
+    faces = (min(from, to), max(from, to))
+    List.filled_by(count, n => n).filter(n => is_taken((n * @side, (n + 1) * @side), faces))
+  })
+
+  Block {
+    corner: cube(try taken[0].first(), try taken[1].first(), try taken[2].first()),
+    opposite: cube(try taken[0].last(), try taken[1].last(), try taken[2].last()),
+  }
+}
+
+pub fn Model.mark_occupied_by_points(edit self, corner: Point, opposite: Point) {
+  touched = @block_where(corner, opposite, (layer, box) => layer.0 <= box.1 and box.0 <= layer.1)
+  if touched is some(block) { @occupied.push(block) }
 }
 
 pub fn Model.mark_wire(edit self, from: Point, to: Point) {

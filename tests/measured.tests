@@ -1,0 +1,88 @@
+// Boxes that are given by their measured corners, as points.
+
+import airspace { Cube, Extent, Margin, Obstruction, Point, Survey }
+import random
+import ./model { Block, Model, cube, point }
+import ./worlds { any_segment, any_world, open_sky }
+
+fn cubes_of_field() -> List<Cube> {
+  field = Model { extent: Extent { x: 20, y: 20, z: 20 }, side: 1000 }
+  field.cubes().filter(at => field.is_in_map(at))
+}
+
+fn cubes_from(corner: Cube, opposite: Cube) -> List<Cube> {
+  cubes_of_field().filter(at => Block { corner, opposite }.has(at))
+}
+
+fn field() -> Survey { open_sky(20, 20, 20, 1000) }
+
+fn field_with(corner: Point, opposite: Point) -> Survey {
+  var survey = field()
+  survey.mark_occupied_by_points(corner, opposite)
+  survey
+}
+
+fn obstacles_in(survey: Survey, margin: Int = 0) -> List<Cube> {
+  map = survey.grow(Margin.all(margin))
+  cubes_of_field().filter(at => map.blocked_by(at) == :obstacle)
+}
+
+test "a shed occupies the cubes that it touches, and obstructs a flight" {
+  survey = field_with(point(7800, 5200, 2400), point(5200, 6900, 0))
+  expect obstacles_in(survey) == cubes_from(cube(5, 5, 0), cube(7, 6, 2))
+
+  (margin, x, fraction) = each((0, 5, 0.25), (1, 4, 0.15))
+  map = survey.grow(Margin.all(margin))
+  expect map.first_obstruction(point(2500, 5500, 1500), point(12_500, 5500, 1500))
+    == Obstruction { cube: cube(x, 5, 1), cause: :obstacle, fraction }
+}
+
+test "a box that ends on a cube's faces occupies its neighbors too" {
+  expect obstacles_in(field_with(point(5000, 5000, 5000), point(6000, 6000, 6000)))
+    == cubes_from(cube(4, 4, 4), cube(6, 6, 6))
+  expect obstacles_in(field_with(point(5001, 5001, 5001), point(5999, 5999, 5999)))
+    == [cube(5, 5, 5)]
+}
+
+test "an occupied box may be a net, or a single point" {
+  expect obstacles_in(field_with(point(8000, 2500, 500), point(8000, 4500, 1500)))
+    == cubes_from(cube(7, 2, 0), cube(8, 4, 1))
+
+  (middle, corner) = (point(5500, 5500, 5500), point(5000, 5000, 5000))
+  expect obstacles_in(field_with(middle, middle)) == [cube(5, 5, 5)]
+  expect obstacles_in(field_with(corner, corner)) == cubes_from(cube(4, 4, 4), cube(5, 5, 5))
+}
+
+test "a box next door only counts if it touches the map" {
+  far = point(-3000, 5200, 5200)
+  expect obstacles_in(field_with(far, point(0, 5800, 5800))) == [cube(0, 5, 5)]
+  expect obstacles_in(field_with(far, point(-1, 5800, 5800)), each(0, 1)).is_empty()
+
+  beyond = point(500_000_000, 5200, 5200)
+  expect obstacles_in(field_with(beyond, point(20_000, 5800, 5800))) == [cube(19, 5, 5)]
+  expect obstacles_in(field_with(beyond, point(each(20_001, 30_000), 5800, 5800)), 1).is_empty()
+}
+
+test "a crate on the lawn is no place to land, whichever is marked first" {
+  var survey = field()
+  is_lawn_first = each(true, false)
+  if is_lawn_first { survey.mark_ground(cube(0, 0, 0), cube(19, 19, 0)) }
+  survey.mark_occupied_by_points(point(10_200, 10_200, 1000), point(10_800, 10_800, 1600))
+  if not is_lawn_first { survey.mark_ground(cube(0, 0, 0), cube(19, 19, 0)) }
+
+  (map, drone) = (survey.grow(Margin.all(0)), point(10_500, 10_500, 15_000))
+  expect map.check_descent(drone, 0) fails :obstacle
+  expect map.nearest_touchdown(drone, 0) == point(10_500, 9500, 1000)
+}
+
+test "boxes by points agree with the model on every cube" (seed: u64) {
+  var rng = random.new(seed)
+  world = any_world(edit rng)
+  for _ in 0..4 {
+    var survey = copy world.survey, expected = copy world.model
+    (corner, opposite) = any_segment(edit rng, expected)
+    survey.mark_occupied_by_points(corner, opposite)
+    expected.mark_occupied_by_points(corner, opposite)
+    for at in expected.cubes() { expect survey.blocked_by(at) == expected.blocked_by(at) }
+  }
+}
