@@ -162,6 +162,21 @@ pub fn Survey.mark_surveyed(edit self, corner: Cube, opposite: Cube) {
   @unsurveyed.remove_region(@frame.region_of(corner, opposite))
 }
 
+// Records that the space between two points has been surveyed. They're opposite corners, in any
+// order. Only the cubes that are wholly inside count, since anything might be in the rest of one
+// that's partly covered. So two scans that meet inside a cube have to overlap by a cube's side.
+pub fn Survey.mark_surveyed_by_points(edit self, corner: Point, opposite: Point) {
+  claim terminates
+  claim @frame == old @frame
+  claim every at: Cell {
+    was = (old self).kind_at(at)
+    is_surveyed = @frame.is_in_map(at) and @frame.is_inside_box(at, corner, opposite)
+    @kind_at(at) == if is_surveyed and was == :unsurveyed { :clear } else { was }
+  }
+
+  @unsurveyed.remove_region(@frame.region_covered(corner, opposite))
+}
+
 // Records a box of ground, at any height. It's occupied like any obstacle, but a descent may end on
 // it. A cube that's also marked as occupied or touched by a wire, before or after, isn't ground.
 // The box is taken as for `mark_occupied`.

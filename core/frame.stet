@@ -273,6 +273,29 @@ inline fn Frame.touched(self, a: Coordinate, b: Coordinate, count: Count) -> (In
   (max(min(a, b).ceil_div(@side), 0), min(max(a, b).floor_div(@side), count) + 1)
 }
 
+// Says whether all of a cube is in the box between two points, whose faces it may share.
+pub spec fn Frame.is_inside_box(self, cell: Cell, a: Point, b: Point) -> Bool {
+  min(a.x, b.x) <= (cell.x - 1) * @side
+    and cell.x * @side <= max(a.x, b.x)
+    and min(a.y, b.y) <= (cell.y - 1) * @side
+    and cell.y * @side <= max(a.y, b.y)
+    and min(a.z, b.z) <= (cell.z - 1) * @side
+    and cell.z * @side <= max(a.z, b.z)
+}
+
+// Returns the cubes of the map that are wholly inside the box between two points.
+pub fn Frame.region_covered(self, a: Point, b: Point) -> Region {
+  x = @covered(a.x, b.x, @extent.x)
+  y = @covered(a.y, b.y, @extent.y)
+  z = @covered(a.z, b.z, @extent.z)
+  Region { low: Xyz { x: x.0, y: y.0, z: z.0 }, high: Xyz { x: x.1, y: y.1, z: z.1 } }
+}
+
+// Returns the first and last grid positions in the map that are covered along one axis.
+inline fn Frame.covered(self, a: Coordinate, b: Coordinate, count: Count) -> (Int, Int) {
+  (max(min(a, b).ceil_div(@side), 0) + 1, min(max(a, b).floor_div(@side), count))
+}
+
 // Returns the nearest point that the map holds.
 pub fn Frame.nearest_in_map(self, point: Point) -> Point {
   Point {

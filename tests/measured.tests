@@ -3,7 +3,10 @@
 import airspace { Cube, Extent, Margin, Obstruction, Point, Survey }
 import random
 import ./model { Block, Model, cube, point }
-import ./worlds { any_segment, any_world, open_sky }
+import ./worlds { any_segment, any_world }
+
+const origin = Point { x: 0, y: 0, z: 0 }
+const far_corner = Point { x: 20_000, y: 20_000, z: 20_000 }
 
 fn cubes_of_field() -> List<Cube> {
   field = Model { extent: Extent { x: 20, y: 20, z: 20 }, side: 1000 }
@@ -14,7 +17,15 @@ fn cubes_from(corner: Cube, opposite: Cube) -> List<Cube> {
   cubes_of_field().filter(at => Block { corner, opposite }.has(at))
 }
 
-fn field() -> Survey { open_sky(20, 20, 20, 1000) }
+fn blank() -> Survey { Survey.new(Extent { x: 20, y: 20, z: 20 }, 1000) }
+
+fn scan(corner: Point, opposite: Point) -> Survey {
+  var survey = blank()
+  survey.mark_surveyed_by_points(corner, opposite)
+  survey
+}
+
+fn field() -> Survey { scan(origin, far_corner) }
 
 fn field_with(corner: Point, opposite: Point) -> Survey {
   var survey = field()
@@ -27,8 +38,45 @@ fn obstacles_in(survey: Survey, margin: Int = 0) -> List<Cube> {
   cubes_of_field().filter(at => map.blocked_by(at) == :obstacle)
 }
 
-test "a shed occupies the cubes that it touches, and obstructs a flight" {
-  survey = field_with(point(7800, 5200, 2400), point(5200, 6900, 0))
+fn clear_in(survey: Survey) -> List<Cube> {
+  map = survey.grow(Margin.all(0))
+  cubes_of_field().filter(at => map.blocked_by(at) is none)
+}
+
+test "a scan of the whole map, or more, clears every cube of it and none outside" {
+  far = 500_000_000
+  (corner, opposite) = each((origin, far_corner), (point(far, -far, far), point(-far, far, -far)))
+  survey = scan(corner, opposite)
+  expect clear_in(survey).size == 8000
+
+  map = survey.grow(Margin.all(0))
+  expect map.is_clear(point(500, 500, 500), point(19_500, 19_500, 19_500))
+  expect not map.is_clear(point(500, 500, 500), point(each(0, 20_000), 500, 500))
+}
+
+test "a cube that a scan only partly covers stays unsurveyed" {
+  expect clear_in(scan(point(5000, 5001, 4999), point(8000, 7999, 8001)))
+    == cubes_from(cube(5, 6, 5), cube(7, 6, 7))
+}
+
+test "a scan that covers no whole cube of the map clears nothing" {
+  (from, to) = each((5000, 5000), (5200, 5800), (5001, 6999), (-3000, 999), (19_001, 30_000))
+  expect clear_in(scan(Point { ..origin, x: from }, Point { ..far_corner, x: to })).is_empty()
+}
+
+test "two scans leave a seam unless one of them covers the cubes where they meet" {
+  (end, start, seam) = each((10_000, 10_000, 0), (10_400, 10_400, 400), (11_400, 10_400, 0))
+  var survey = scan(origin, Point { ..far_corner, x: end })
+  survey.mark_surveyed_by_points(Point { ..origin, x: start }, far_corner)
+  expect clear_in(survey).size == 8000 - seam
+}
+
+test "a shed occupies the cubes that it touches, before or after the scan" {
+  var survey = blank()
+  is_scan_first = each(true, false)
+  if is_scan_first { survey.mark_surveyed_by_points(origin, far_corner) }
+  survey.mark_occupied_by_points(point(7800, 5200, 2400), point(5200, 6900, 0))
+  if not is_scan_first { survey.mark_surveyed_by_points(origin, far_corner) }
   expect obstacles_in(survey) == cubes_from(cube(5, 5, 0), cube(7, 6, 2))
 
   (margin, x, fraction) = each((0, 5, 0.25), (1, 4, 0.15))
@@ -78,11 +126,17 @@ test "a crate on the lawn is no place to land, whichever is marked first" {
 test "boxes by points agree with the model on every cube" (seed: u64) {
   var rng = random.new(seed)
   world = any_world(edit rng)
-  for _ in 0..4 {
+  for is_scan in [true, false, true, false] {
     var survey = copy world.survey, expected = copy world.model
     (corner, opposite) = any_segment(edit rng, expected)
-    survey.mark_occupied_by_points(corner, opposite)
-    expected.mark_occupied_by_points(corner, opposite)
+    if is_scan {
+      survey.mark_surveyed_by_points(corner, opposite)
+      expected.mark_surveyed_by_points(corner, opposite)
+    } else {
+      survey.mark_occupied_by_points(corner, opposite)
+      expected.mark_occupied_by_points(corner, opposite)
+    }
+
     for at in expected.cubes() { expect survey.blocked_by(at) == expected.blocked_by(at) }
   }
 }

@@ -77,6 +77,11 @@ pub fn Model.mark_occupied_by_points(edit self, corner: Point, opposite: Point) 
   if touched is some(block) { @occupied.push(block) }
 }
 
+pub fn Model.mark_surveyed_by_points(edit self, corner: Point, opposite: Point) {
+  covered = @block_where(corner, opposite, (layer, box) => box.0 <= layer.0 and layer.1 <= box.1)
+  if covered is some(block) { @surveyed.push(block) }
+}
+
 pub fn Model.mark_wire(edit self, from: Point, to: Point) {
   // A box that the wire touches is halved until it's a single cube.
   var boxes: List<Block> = [@whole()]
