@@ -2,8 +2,9 @@
 
 import airspace { Cube, Extent, Margin, Obstruction, Point, Survey }
 import random
-import ./model { Block, Model, cube, point }
-import ./worlds { any_segment, any_world }
+import ./descents { outcome_of }
+import ./model { Block, Model, cube, first_touch_of_box, point }
+import ./worlds { any_point, any_segment, any_small_margin, any_world }
 
 const origin = Point { x: 0, y: 0, z: 0 }
 const far_corner = Point { x: 20_000, y: 20_000, z: 20_000 }
@@ -138,5 +139,70 @@ test "boxes by points agree with the model on every cube" (seed: u64) {
     }
 
     for at in expected.cubes() { expect survey.blocked_by(at) == expected.blocked_by(at) }
+  }
+}
+
+// This goes by the box's own faces, and not by the cubes that the model would give it.
+test "a segment that touches a box as it was measured is never clear" (seed: u64) {
+  var rng = random.new(seed)
+  space = any_world(edit rng).model
+  (corner, opposite) = any_segment(edit rng, space)
+  var survey = Survey.new(space.extent, space.side)
+  survey.mark_occupied_by_points(corner, opposite)
+  survey.mark_surveyed_by_points(origin, point(500_000_000, 500_000_000, 500_000_000))
+
+  map = survey.grow(any_small_margin(edit rng))
+  for _ in 0..100 {
+    (from, end) = any_segment(edit rng, space)
+    to = [end, end, corner, Point { ..corner, z: opposite.z }][rng.below(4)]
+    if first_touch_of_box(from, to, corner, opposite) is not none {
+      expect not map.is_clear(from, to)
+      expect map.first_obstruction(from, to) is not none
+    }
+  }
+}
+
+type Call = surveyed_by_points | occupied_by_points | surveyed | occupied | ground
+
+// The model gets the marks in one order, and the survey in another.
+test "marks by points and by cubes make the same map in any order" (seed: u64) {
+  var rng = random.new(seed)
+  var expected = Model { extent: Extent { x: 18, y: 5, z: 6 }, side: [2, 3, 1000][rng.below(3)] }
+  var survey = Survey.new(expected.extent, expected.side)
+  var marks = List<(Call, (Point, Point))>()
+  if rng.chance(0.5) { marks.push((:surveyed_by_points, (origin, far_corner))) }
+  for _ in 0..rng.below(12) {
+    marks.push((Call.all[rng.below(5)], any_segment(edit rng, expected)))
+  }
+
+  for (call, (a, b)) in marks {
+    block = Block { corner: survey.cube_at(a), opposite: survey.cube_at(b) }
+    match call {
+      :surveyed_by_points => expected.mark_surveyed_by_points(a, b)
+      :occupied_by_points => expected.mark_occupied_by_points(a, b)
+      :surveyed => expected.surveyed.push(block)
+      :occupied => expected.occupied.push(block)
+      :ground => expected.ground.push(block)
+    }
+  }
+
+  rng.shuffle(edit marks)
+  for (call, (a, b)) in marks {
+    (corner, opposite) = (survey.cube_at(a), survey.cube_at(b))
+    match call {
+      :surveyed_by_points => survey.mark_surveyed_by_points(a, b)
+      :occupied_by_points => survey.mark_occupied_by_points(a, b)
+      :surveyed => survey.mark_surveyed(corner, opposite)
+      :occupied => survey.mark_occupied(corner, opposite)
+      :ground => survey.mark_ground(corner, opposite)
+    }
+  }
+
+  // A descent from the top of a cube tells whether it's ground.
+  (map, side) = (survey.grow(Margin.all(0)), expected.side)
+  for at in expected.cubes() {
+    top = point(at.x * side + 1, at.y * side + 1, (at.z + 1) * side)
+    expect map.blocked_by(at) == expected.blocked_by(at)
+    expect outcome_of(map, top, 0) == expected.descent(top, Margin.all(0), 0)
   }
 }

@@ -2,7 +2,7 @@
 
 import airspace { Extent, Margin, Survey }
 import bytes
-import ./model { cube }
+import ./model { cube, point }
 
 fn memory_of(survey: Survey) -> Int { bytes.memory_size(survey) else panic("it's plain data") }
 
@@ -33,4 +33,13 @@ test "ground takes no memory for its inside, before or after growing" {
   (survey, map) = memory_with_ground(each(2, 900))
   expect survey <= 16 * 64_512
   expect map <= 4 * 64_512
+}
+
+test "a box takes the same memory by points as by cubes" {
+  var by_cubes = Survey.new(Extent { x: 500, y: 500, z: 200 }, 10), by_points = copy by_cubes
+  by_cubes.mark_surveyed(cube(3, 3, 3), cube(489, 489, 189))
+  by_points.mark_surveyed_by_points(point(25, 25, 25), point(4905, 4905, 1905))
+  by_cubes.mark_occupied(cube(20, 20, 0), cube(400, 300, 100))
+  by_points.mark_occupied_by_points(point(205, 205, -50), point(4005, 3005, 1005))
+  expect memory_of(by_points) == memory_of(by_cubes)
 }

@@ -179,19 +179,30 @@ pub fn first_touch(from: Point, to: Point, at: Cube, side: Int) -> Time? {
   first_touch_of_block(from, to, Block { corner: at, opposite: at }, side)
 }
 
-// Cuts the segment down to the part that's between each pair of faces, which isn't how the package
-// decides.
 pub fn first_touch_of_block(from: Point, to: Point, block: Block, side: Int) -> Time? {
-  var enters = Time { part: 0, whole: 1 }, leaves = Time { part: 1, whole: 1 }
-  axes: [(Int, Int, Int, Int); 3] = [
-    (from.x, to.x, block.corner.x, block.opposite.x),
-    (from.y, to.y, block.corner.y, block.opposite.y),
-    (from.z, to.z, block.corner.z, block.opposite.z),
-  ]
+  (a, b) = (block.corner, block.opposite)
+  first_touch_between([
+    (from.x, to.x, min(a.x, b.x) * side, (max(a.x, b.x) + 1) * side),
+    (from.y, to.y, min(a.y, b.y) * side, (max(a.y, b.y) + 1) * side),
+    (from.z, to.z, min(a.z, b.z) * side, (max(a.z, b.z) + 1) * side),
+  ])
+}
 
+// Does the same for the box between two points.
+pub fn first_touch_of_box(from: Point, to: Point, a: Point, b: Point) -> Time? {
+  first_touch_between([
+    (from.x, to.x, a.x, b.x),
+    (from.y, to.y, a.y, b.y),
+    (from.z, to.z, a.z, b.z),
+  ])
+}
+
+// Cuts the segment down to the part that's between each pair of faces, which isn't how the package
+// decides. Each axis has the segment's two ends, and then the two faces.
+fn first_touch_between(axes: [(Int, Int, Int, Int); 3]) -> Time? {
+  var enters = Time { part: 0, whole: 1 }, leaves = Time { part: 1, whole: 1 }
   for (start, end, a, b) in axes {
-    low = min(a, b) * side
-    high = (max(a, b) + 1) * side
+    (low, high) = (min(a, b), max(a, b))
     if start == end {
       if low <= start <= high { continue }
       return none
