@@ -229,6 +229,10 @@ pub inline fn Survey.mark_occupied_by_points(edit self, corner: Point, opposite:
   }
 
   cubes = @frame.region_touched(corner, opposite)
+  prove every at: Cell { cubes.has(at) == @frame.touches_box(at, corner, opposite) } by {
+    @frame.box_is_exact(cubes, corner, opposite, at)
+  }
+
   if not cubes.is_empty() {
     @mark_occupied(frame.cube_of(cubes.low), frame.cube_of(cubes.high))
   }

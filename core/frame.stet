@@ -285,6 +285,8 @@ pub spec fn Frame.is_inside_box(self, cell: Cell, a: Point, b: Point) -> Bool {
 
 // Returns the cubes of the map that are wholly inside the box between two points.
 pub fn Frame.region_covered(self, a: Point, b: Point) -> Region {
+  claim every cell: Cell { result.has(cell) == (@is_in_map(cell) and @is_inside_box(cell, a, b)) }
+
   x = @covered(a.x, b.x, @extent.x)
   y = @covered(a.y, b.y, @extent.y)
   z = @covered(a.z, b.z, @extent.z)
@@ -293,6 +295,11 @@ pub fn Frame.region_covered(self, a: Point, b: Point) -> Region {
 
 // Returns the first and last grid positions in the map that are covered along one axis.
 inline fn Frame.covered(self, a: Coordinate, b: Coordinate, count: Count) -> (Int, Int) {
+  claim every layer: Int {
+    (result.0 <= layer <= result.1)
+      == (1 <= layer <= count and min(a, b) <= (layer - 1) * @side and layer * @side <= max(a, b))
+  }
+
   (max(min(a, b).ceil_div(@side), 0) + 1, min(max(a, b).floor_div(@side), count))
 }
 
