@@ -2,7 +2,7 @@
 
 pub module
 
-part core/proofs/airspace
+part core/proofs/airspace, core/proofs/laws
 
 import ./core/brick
 import ./core/contact { Contact, Flight }

@@ -285,7 +285,9 @@ pub spec fn Frame.is_inside_box(self, cell: Cell, a: Point, b: Point) -> Bool {
 
 // Returns the cubes of the map that are wholly inside the box between two points.
 pub fn Frame.region_covered(self, a: Point, b: Point) -> Region {
-  claim every cell: Cell { result.has(cell) == (@is_in_map(cell) and @is_inside_box(cell, a, b)) }
+  claim every cell: Cell {
+    result.has(cell) == (@is_in_map(cell) and @is_inside_box(cell, a, b))
+  }
 
   x = @covered(a.x, b.x, @extent.x)
   y = @covered(a.y, b.y, @extent.y)
