@@ -87,6 +87,12 @@ spec fn is_in_cube(point: Point, cube: Cube, side: Int) -> Bool {
     and cube.z * side <= point.z < (cube.z + 1) * side
 }
 
+spec fn is_between(point: Point, a: Point, b: Point) -> Bool {
+  min(a.x, b.x) <= point.x <= max(a.x, b.x)
+    and min(a.y, b.y) <= point.y <= max(a.y, b.y)
+    and min(a.z, b.z) <= point.z <= max(a.z, b.z)
+}
+
 spec fn Survey.cause_at(self, at: Cell) -> Cause? {
   if not @frame.is_in_map(at) { return :unsurveyed }
   if @occupied.holds(at) { :obstacle } else if @unsurveyed.holds(at) { :unsurveyed } else { none }
@@ -172,6 +178,16 @@ pub fn Survey.mark_surveyed_by_points(edit self, corner: Point, opposite: Point)
     was = (old self).kind_at(at)
     is_surveyed = @frame.is_in_map(at) and @frame.is_inside_box(at, corner, opposite)
     @kind_at(at) == if is_surveyed and was == :unsurveyed { :clear } else { was }
+  }
+
+  // However the box is rounded, no point outside it becomes clear.
+  claim every point: Point {
+    every cube: Cube {
+      at = position_of(cube)
+      if is_in_cube(point, cube, @frame.side) and @cause_at(at) != (old self).cause_at(at) {
+        is_between(point, corner, opposite)
+      }
+    }
   }
 
   @unsurveyed.remove_region(@frame.region_covered(corner, opposite))

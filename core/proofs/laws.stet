@@ -92,3 +92,81 @@ internal fn grow_in_two_orders(
   prove every at: Cell { first.cause_at(at) == second.cause_at(at) }
   (first.grow(margin), second.grow(margin))
 }
+
+// Says whether the point that's `part / whole` of the way from one coordinate to another is between
+// two faces, or on one.
+spec fn passes_between(from: Int, to: Int, a: Int, b: Int, part: Int, whole: Int) -> Bool {
+  min(a, b) * whole <= from * whole + part * (to - from) <= max(a, b) * whole
+}
+
+// Returns the layer of the grid that holds that point.
+spec fn layer_passed(from: Int, to: Int, side: Int, part: Int, whole: Int) -> Int {
+  opaque
+
+  if side * whole > 0 {
+    (from * whole + part * (to - from)).floor_div(side * whole) + 1
+  } else {
+    0
+  }
+}
+
+proof fn passed_layer_is_touched(
+  layout: Frame,
+  from: Int,
+  to: Int,
+  a: Int,
+  b: Int,
+  part: Int,
+  whole: Int,
+) {
+  require whole > 0, passes_between(from, to, a, b, part, whole)
+
+  spec (side, layer) = (layout.side, layer_passed(from, to, layout.side, part, whole))
+  claim contact.is_in_layer(from + side, to - from, side, layer, part, whole)
+  claim layout.is_between(layer, a, b)
+
+  prove (layer - 1) * side * whole <= from * whole + part * (to - from) <= layer * side * whole
+}
+
+// A segment that has a point in an occupied box, or on a face, an edge or a corner of it, is never
+// clear. That holds wherever the box is, and whatever is marked before or after it.
+internal fn fly_into_box(
+  start: Survey,
+  marks: [Mark],
+  margin: Margin,
+  corner: Point,
+  opposite: Point,
+  from: Point,
+  to: Point,
+  part: Int,
+  whole: Int,
+) -> (Bool, Obstruction?) {
+  proved require marks.has(:occupied_by_points(corner, opposite)),
+    contact.is_on_segment(part, whole)
+  proved require passes_between(from.x, to.x, corner.x, opposite.x, part, whole),
+    passes_between(from.y, to.y, corner.y, opposite.y, part, whole),
+    passes_between(from.z, to.z, corner.z, opposite.z, part, whole)
+  claim not result.0, result.1 is not none
+
+  spec (layout, side) = (start.frame, start.frame.side)
+  spec cube = Cell {
+    x: layer_passed(from.x, to.x, side, part, whole),
+    y: layer_passed(from.y, to.y, side, part, whole),
+    z: layer_passed(from.z, to.z, side, part, whole),
+  }
+
+  proof {
+    passed_layer_is_touched(layout, from.x, to.x, corner.x, opposite.x, part, whole)
+    passed_layer_is_touched(layout, from.y, to.y, corner.y, opposite.y, part, whole)
+    passed_layer_is_touched(layout, from.z, to.z, corner.z, opposite.z, part, whole)
+  }
+
+  survey = start.after(marks)
+  prove if layout.is_in_map(cube) { survey.kind_at(cube) == :obstacle } by {
+    prove Mark.occupied_by_points(corner, opposite).kind_at(layout, cube) == :obstacle
+  }
+
+  map = survey.grow(margin)
+  prove map.obstructs(from, to, Contact { cube, part, whole })
+  (map.is_clear(from, to), map.first_obstruction(from, to))
+}
