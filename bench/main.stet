@@ -75,6 +75,51 @@ fn time_segments(edit rng: Rng, map: Airspace, size: Int, length: Int, lowest: I
   })
 }
 
+// Returns the nanoseconds that each of `count` marks takes, in the best of five new surveys.
+inline fn time_marks(count: Int, mark: fn(edit Survey, Int)) -> Int {
+  var best = 1h
+  for _ in 0..5 {
+    var survey = Survey.new(Extent { x: 2000, y: 100, z: height }, meter)
+    start = Clock.monotonic()
+    for i in 0..count { mark(edit survey, i) }
+    best = min(best, Clock.monotonic() - start)
+  }
+
+  best.micros() * 1000 / count
+}
+
+// Returns a point that's some way past a cube's lowest corner, on each axis.
+fn past(cube: Cube, way: Int) -> Point {
+  Point { x: cube.x * meter + way, y: cube.y * meter + way, z: cube.z * meter + way }
+}
+
+// Marks the same boxes by cubes and by points, with nearby ones together.
+fn time_boxes(edit rng: Rng, width: Int) {
+  count = 20_000
+  cubes = List.filled_by(count, i => {
+    low = Cube { x: i / 100 + rng.below(12), y: 50 + rng.below(12), z: rng.below(20) }
+    (low, Cube { x: low.x + width - 1, y: low.y + width - 1, z: low.z + width - 1 })
+  })
+
+  solids = cubes.map(((low, high)) => (past(low, 1), past(high, meter - 1)))
+  scans = cubes.map(((low, high)) => (past(low, -1), past(high, meter + 1)))
+  compare(
+    "{width} m occupied boxes",
+    time_marks(count, (edit survey, i) => survey.mark_occupied(cubes[i].0, cubes[i].1)),
+    time_marks(count, (edit survey, i) => survey.mark_occupied_by_points(solids[i].0, solids[i].1)),
+  )
+
+  compare(
+    "{width} m surveyed boxes",
+    time_marks(count, (edit survey, i) => survey.mark_surveyed(cubes[i].0, cubes[i].1)),
+    time_marks(count, (edit survey, i) => survey.mark_surveyed_by_points(scans[i].0, scans[i].1)),
+  )
+}
+
+fn compare(name: Str, by_cubes: Int, by_points: Int) {
+  Console.print("{name.pad_end(30)} {"{by_cubes}".pad_start(9)} ns by cubes, {by_points} by points")
+}
+
 fn main() -> u8 {
   size = Env.args().first().map(arg => arg.to_int() else 0) else 2000
   if not 100 <= size <= 100_000 {
@@ -102,5 +147,7 @@ fn main() -> u8 {
 
   // The ground blocks every column at this height, so each of these searches the whole map.
   time("hopeless landings", 100, "found", i => map.nearest_landing(drones[i], 500) is not none)
+
+  for width in [1, 3, 20] { time_boxes(edit rng, width) }
   0
 }
