@@ -84,3 +84,20 @@ test "ground is told from what's occupied, in whatever order they're marked" {
     expect obstacles.has(Xyz { x: x + 1, y: 1, z: 1 }) == [0, 2, 3, 5].has(x)
   }
 }
+
+// Nothing else calls the laws, and they'd say nothing if no call could meet their conditions.
+test "the laws about marks apply to a net across a surveyed room" {
+  (start, margin) = (Survey.new(Extent { x: 9, y: 9, z: 9 }, 10), Margin.all(0))
+  (corner, opposite) = (Point { x: 45, y: 0, z: 0 }, Point { x: 45, y: 90, z: 90 })
+  marks: List<Mark> = [
+    :occupied_by_points(corner, opposite),
+    :surveyed_by_points(Point { ..corner, x: 0 }, Point { ..opposite, x: 90 }),
+  ]
+
+  (from, to) = (Point { x: 5, y: 5, z: 5 }, Point { x: 85, y: 5, z: 5 })
+  (is_clear, hit) = fly_into_box(start, marks, margin, corner, opposite, from, to, 1, 2)
+  expect not is_clear and hit?.cube == Cube { x: 4, y: 0, z: 0 }
+
+  (first, second) = grow_in_two_orders(start, marks, marks.reversed(), margin)
+  expect first.first_obstruction(from, to) == hit and second.first_obstruction(from, to) == hit
+}
