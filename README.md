@@ -4,13 +4,17 @@ An obstacle map for checking a delivery drone's flight segments. Each four-by-fo
 Add it to a program with `stet add PATH/TO/THIS/FOLDER drones/airspace`.
 
 ```stet
-import drones/airspace { Cube, Extent, Margin, Point, Survey }
+import drones/airspace { Extent, Margin, Point, Survey }
 
 fn main() {
   // 200 m by 200 m by 60 m, in cubes of 1000 mm. It's all blocked until it's surveyed.
   var survey = Survey.new(Extent { x: 200, y: 200, z: 60 }, cube_side: 1000)
-  survey.mark_surveyed(Cube { x: 0, y: 0, z: 0 }, Cube { x: 199, y: 199, z: 59 })
-  survey.mark_occupied(Cube { x: 90, y: 40, z: 0 }, Cube { x: 110, y: 60, z: 25 })
+  origin = Point { x: 0, y: 0, z: 0 }
+  survey.mark_surveyed_by_points(origin, Point { x: 200_000, y: 200_000, z: 60_000 })
+
+  // The scan found a building and a wire.
+  corner = Point { x: 90_200, y: 40_300, z: 0 }
+  survey.mark_occupied_by_points(corner, Point { x: 110_800, y: 60_700, z: 25_400 })
   survey.mark_wire(Point { x: 50_500, y: 0, z: 9500 }, Point { x: 50_500, y: 200_000, z: 9500 })
   map = survey.grow(Margin.all(2))
 
@@ -75,8 +79,10 @@ demo/main.stet is a longer example, which also draws its map. Build it with `ste
 |-|-|
 | `Survey.new(extent, cube_side)` | Starts a map that's all unsurveyed. |
 | `survey.mark_surveyed(corner, opposite)` | Records that a box of cubes was surveyed. It never erases an obstacle or ground. |
+| `survey.mark_surveyed_by_points(corner, opposite)` | Does the same for the cubes that are wholly inside the box between two points. |
 | `survey.mark_occupied(corner, opposite)` | Records a box of occupied cubes. |
-| `survey.mark_ground(corner, opposite)` | Records a box of ground, at any height. It's occupied like any obstacle, but a descent may end on it. |
+| `survey.mark_occupied_by_points(corner, opposite)` | Occupies every cube that the box between two points touches. It may be flat, or a single point. |
+| `survey.mark_ground(corner, opposite)` | Records a box of ground, in cubes, at any height. It's occupied like any obstacle, but a descent may end on it. |
 | `survey.mark_wire(from, to)` | Occupies every cube that a segment touches. |
 | `survey.cube_at(point)` | Returns the cube that holds a point. |
 | `survey.grow(margin)` | Returns an `Airspace`, which never changes. The margin is in cubes, and may differ on each axis. It uses all the cores for the first 16 cubes of that. |
@@ -91,6 +97,7 @@ demo/main.stet is a longer example, which also draws its map. Build it with `ste
 
 - **Points are whole numbers** in a unit that you choose, so no rounding can turn a touch into a miss. The map's lowest corner is the origin, and z is up.
 - **Touching counts.** A cube includes its faces, edges and corners, and a segment includes its ends.
+- **A cube that a scan only partly covers stays unsurveyed,** since anything might be in the rest of it. Parts from different scans don't add up, so have them meet on a cube's face, or overlap by a cube's side. Otherwise they may leave a blocked seam.
 - **Everything outside the map is unsurveyed,** and unsurveyed space gets the margin too. That includes the map's sides, floor and ceiling.
 - **Coordinates go up to ±500,000,000,** which is 500 km in millimeters. A larger one panics, so pass numbers from outside through `Coordinate.of`. A map that reaches further fails with `TooLarge`.
 
@@ -132,16 +139,19 @@ bench/main.stet times single kinds of call on a simpler town. There a search of 
 - **Memory follows the surfaces in a map.** Empty and full space takes 8 bytes for each 4,096 cubes in a `Survey`, and about 2 in an `Airspace`. Once a survey has ground, that's 12, and it keeps its obstacles twice. That town's survey takes about 37 MB, and each grown map 48 MB, of which 30 MB is for descents. A map that's larger than the machine's memory stops the program.
 - **A margin of over 16 cubes costs more.** The rest of it is grown on one core, in unpacked copies of the whole map. On that town, growing then takes up to 0.35 s, and the peak is 160 to 215 MB.
 - **Mark nearby cubes together,** as a scan gives them. Cubes that are scattered over the whole map take about ten times as long each.
+- **A box takes the same memory by points as by cubes,** and 5 to 10 ns more to convert its corners, which is about what `cube_at` takes. That only shows on the smallest: one occupied cube takes 14 ns by points, and 7 ns by cubes.
 - **Segments are quickest under one open sky.** For each 16 by 16 columns, the map keeps the tallest band of heights that's clear, and only reads bricks outside it. A segment that leaves the map doesn't use that, and nor does a map of over 32,766 cubes on a side or 4,094 high. Those get the same answers from the parent words alone.
 - **`nearest_landing_where` may ask about every clear column in reach,** if it accepts none.
 - **A descent reads every column of its pad,** so its time grows with the square of the margin. The town's pads are 13 and 21 columns wide.
 - **A search for a touchdown takes longer the further it goes,** so give a `reach`. With 100 m, one in the town's wood that finds nothing takes 0.25 ms, and one whose `accept` refuses everything about 1 ms. With none, a drone that's under all of the ground takes 10 ms.
 
 ## What's proved and what's tested
-The claims are on the calls in airspace.stet, and the longer arguments are in core/proofs/. These are proved for every map, margin and point, through all the shortcuts: the shared nodes, the packed records, the parent words, the band of open sky, the estimates in floats, the heights of columns and the layers that a descent reads.
+The claims are on the calls in airspace.stet, and the longer arguments are in core/proofs/, where laws.stet has the claims about several calls. These are proved for every map, margin and point, through all the shortcuts: the shared nodes, the packed records, the parent words, the band of open sky, the estimates in floats, the heights of columns and the layers that a descent reads.
 
 - **Starting.** `Survey.new` refuses a map just if it reaches past 500,000,000, or if it has over 2^45 bricks, counting a layer of cubes around it. A new survey is all unsurveyed, and `cube_at` returns the cube that holds a point.
-- **Marking.** Each mark changes just the cubes of the map that are in its box, or that its wire touches. Recording a surveyed box never erases an obstacle or ground. A cube that's marked as occupied or touched by a wire is an obstacle whatever it was, and marking ground never changes one. Everything outside the map stays unsurveyed.
+- **Marking.** Each mark changes just the cubes of the map that are in its box, or that its wire touches. By points, an occupied box has the cubes that it touches, and a surveyed box those that are wholly inside it, so it clears no point outside it. Recording a surveyed box never erases an obstacle or ground. A cube that's marked as occupied or touched by a wire is an obstacle whatever it was, and marking ground never changes one. Everything outside the map stays unsurveyed.
+- **Order.** The same marks, by points or by cubes and in any order, give a grown map whose every cube is the same, both for flights and for descents.
+- **Measured boxes.** If a segment touches an occupied box as it was measured, `is_clear` is false and `first_obstruction` reports a cube, whatever else is marked before or after it.
 - **Growing.** A cube of the map is an obstacle just if an occupied cube is within the margin on all three axes. Otherwise it's unsurveyed just if an unsurveyed cube is, and that includes the space outside the map. Otherwise it's clear. Ground counts as occupied, and `blocked_by` gives those answers. For descents, the grown map has the margin, and every cube just as the survey had it.
 - **Segments.** `is_clear` is true just if the segment touches no blocked cube, even at a corner. Otherwise `first_obstruction` reports a blocked cube that it touches, with its cause and where it first does, and no blocked cube is touched sooner.
 - **Landings.** The point that's returned is in the middle of a column that's in reach, and clear between the two heights. No such column is nearer, a tie goes to the lowest y and then x, and none is returned only if there is none. `nearest_landing_where` does the same among the points that `accept` allows.
@@ -156,6 +166,7 @@ The proofs stop here:
 
 The tests check the same promises by other means.
 - Small generated maps, with wires, are compared with a model that tries every cube (tests/model.tests), on segments that often graze an edge or a corner.
+- Boxes by points are compared with that model, mixed with boxes by cubes in any order, and segments are tried against their measured faces (tests/measured.tests). Their time and memory are compared with those of the same boxes by cubes.
 - On generated landscapes, descents and touchdowns are compared with that model, which looks down each column a cube at a time. With wide margins, the search is compared with checking a descent in every column.
 - Towns with wide margins and wires, and very long or tall maps, are compared with a list of boxes that shares no code with the package (tests/boxes.tests). That includes landings far away, and points at the ends of their range.
 - Segments through a single corner are tried on the longest and the tallest maps that the estimates are used for.
