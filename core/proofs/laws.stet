@@ -67,6 +67,7 @@ fn Survey.after(self, marks: [Mark]) -> Survey {
 
   var survey = self
   for done, mark in marks {
+    // A mark only ever raises a cube's kind, so each has the highest that it's been given so far.
     invariant survey.frame == @frame, every at: Cell { survey.is_highest(at, self, marks[..done]) }
 
     survey.mark(mark)
@@ -124,8 +125,6 @@ proof fn passed_layer_is_touched(
   spec (side, layer) = (layout.side, layer_passed(from, to, layout.side, part, whole))
   claim contact.is_in_layer(from + side, to - from, side, layer, part, whole)
   claim layout.is_between(layer, a, b)
-
-  prove (layer - 1) * side * whole <= from * whole + part * (to - from) <= layer * side * whole
 }
 
 // A segment that has a point in an occupied box, or on a face, an edge or a corner of it, is never
