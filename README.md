@@ -90,7 +90,7 @@ demo/main.stet is a longer example, which also draws its map. Build it with `ste
 | `map.is_clear(from, to)` | Says whether there's no obstruction. |
 | `map.nearest_landing(from, down_to, reach)` | Returns the foot of the nearest column that's clear from the drone's height to `down_to`, or none. It doesn't check the way there. |
 | `map.nearest_landing_where(from, down_to, reach, accept)` | Does the same among the columns that you accept, such as those that the drone can fly to. |
-| `map.check_descent(from, step)` | Returns the touchdown straight under a point, or fails with a `Refusal`. It also checks a take-off up to that point. |
+| `map.check_descent(from, step)` | Returns the touchdown straight under a point, or fails with a `Refusal`. To check a take-off up to that point, also see that the touchdown is where the drone stands, and not on ground above it. |
 | `map.nearest_touchdown(from, step, reach)` | Returns the touchdown of the nearest column whose middle allows a descent from the drone's height, or none. It doesn't check the way there. |
 | `map.nearest_touchdown_where(from, step, reach, accept)` | Does the same among the touchdowns that you accept. |
 | `survey.blocked_by(cube)`, `map.blocked_by(cube)` | Returns `:obstacle`, `:unsurveyed` or none. |
@@ -146,23 +146,27 @@ bench/main.stet times single kinds of call on a simpler town. There a search of 
 - **A search for a touchdown takes longer the further it goes,** so give a `reach`. With 100 m, one in the town's wood that finds nothing takes 0.25 ms, and one whose `accept` refuses everything about 1 ms. With none, a drone that's under all of the ground takes 10 ms.
 
 ## What's proved and what's tested
-The claims are on the calls in airspace.stet, and the longer arguments are in core/proofs/, where laws.stet has the claims about several calls. These are proved for every map, margin and point, through all the shortcuts: the shared nodes, the packed records, the parent words, the band of open sky, the estimates in floats, the heights of columns and the layers that a descent reads.
+These rules are proved for every map, margin and point, about the code that really runs. The claims are on the calls in airspace.stet, and those about several calls are in core/proofs/laws.stet.
 
-- **Starting.** `Survey.new` refuses a map just if it reaches past 500,000,000, or if it has over 2^45 bricks, counting a layer of cubes around it. A new survey is all unsurveyed, and `cube_at` returns the cube that holds a point.
-- **Marking.** Each mark changes just the cubes of the map that are in its box, or that its wire touches. By points, an occupied box has the cubes that it touches, and a surveyed box those that are wholly inside it, so it clears no point outside it. Recording a surveyed box never erases an obstacle or ground. A cube that's marked as occupied or touched by a wire is an obstacle whatever it was, and marking ground never changes one. Everything outside the map stays unsurveyed.
-- **Order.** The same marks, by points or by cubes and in any order, give a grown map whose every cube is the same, both for flights and for descents.
-- **Measured boxes.** If a segment touches an occupied box as it was measured, `is_clear` is false and `first_obstruction` reports a cube, whatever else is marked before or after it.
-- **Growing.** A cube of the map is an obstacle just if an occupied cube is within the margin on all three axes. Otherwise it's unsurveyed just if an unsurveyed cube is, and that includes the space outside the map. Otherwise it's clear. Ground counts as occupied, and `blocked_by` gives those answers. For descents, the grown map has the margin, and every cube just as the survey had it.
-- **Segments.** `is_clear` is true just if the segment touches no blocked cube, even at a corner. Otherwise `first_obstruction` reports a blocked cube that it touches, with its cause and where it first does, and no blocked cube is touched sooner.
-- **Landings.** The point that's returned is in the middle of a column that's in reach, and clear between the two heights. No such column is nearer, a tie goes to the lowest y and then x, and none is returned only if there is none. `nearest_landing_where` does the same among the points that `accept` allows.
-- **Descents.** `check_descent` gives just the refusal or the touchdown that's described above. One that's allowed ends on top of a cube of ground, no higher than it started. Any obstacle or unsurveyed cube within the margin of the way down is under one of the pad's surfaces, which are all ground.
-- **Touchdowns.** The point that `nearest_touchdown` returns is where an allowed descent ends, from the drone's height in the middle of a column in reach. No such column is nearer, a tie goes to the lowest y and then x, and none is returned only if there is none. `nearest_touchdown_where` does the same among the touchdowns that `accept` allows.
-- **A query always answers.** `is_clear`, `first_obstruction`, `nearest_landing`, `check_descent` and `nearest_touchdown` always end, and they and an `Airspace`'s `blocked_by` never panic. The one exception is running out of stack, in a recursion that the first two take at most 15 calls deep. `stet add` still counts their guards and loops, since it doesn't use the claims.
+- **Starting.** `Survey.new` refuses a map that reaches past 500,000,000, or that has over 2^45 bricks, counting a layer of cubes around it. It refuses no other. A new survey is all unsurveyed, and `cube_at` returns the cube that holds a point.
+- **Marking.** Each mark applies to the map's cubes that are in its box, or that its wire touches, and to no others. Recording a surveyed box never erases an obstacle or ground. A cube that's marked as occupied or touched by a wire becomes an obstacle, and marking ground never changes that. Everything outside the map stays unsurveyed.
+- **Boxes by points.** A surveyed box applies to the cubes that are wholly inside it, so it clears no point outside it. An occupied box occupies every cube of the map that it touches. A segment that touches the occupied box, as it was measured, is never called clear, whatever is marked before or after.
+- **Order.** The same marks in any order give a grown map whose every cube is the same, both for flights and for descents. They may mix points and cubes.
+- **Growing.** A cube of the map is an obstacle if an occupied cube, which may be ground, is within the margin on all three axes. Otherwise it's unsurveyed if unsurveyed space, or the outside of the map, is that near. Otherwise it's clear. `blocked_by` gives those answers.
+- **Segments.** `is_clear` is true exactly when the segment touches no blocked cube, even at a corner. If it does touch one, `first_obstruction` reports such a cube, with its cause and where the segment first meets it, and no blocked cube is met sooner.
+- **Descents.** `check_descent` gives exactly the refusal or the touchdown that's described above, from the cubes as the survey had them. An allowed descent ends on top of a cube of ground, no higher than it started. It keeps the margin from every obstacle and unsurveyed cube, except those under its pad's surfaces. Those needn't be buried: with a step of 2 or more, it may pass right beside an obstacle that's under a ledge of ground.
+- **Searches.** `nearest_landing` returns a point in the middle of a column that's in reach, and clear between the two heights. `nearest_touchdown` returns where an allowed descent ends, if it starts at the drone's height in the middle of a column in reach. For both, no such column is nearer, a tie goes to the lowest y and then x, and none is returned only if there is none. Their `_where` forms do the same among the points that `accept` allows.
+- **A query always answers.** `is_clear`, `first_obstruction`, `nearest_landing`, `check_descent` and `nearest_touchdown` always end. They and `map.blocked_by` never panic, unless one of the first two runs out of stack.
 
 The proofs stop here:
-- **Marking and growing aren't proved to be free of panics.** Their indexes and sums are checked at run time, and their claims are about the calls that return. Each of their loops is proved to end.
-- **`nearest_landing_where` and `nearest_touchdown_where` are only proved for an `accept` that changes nothing and uses no ports,** and for the calls that return. An `accept` that keeps state is tested, and so is that it's only asked about clear columns, or allowed touchdowns, in reach.
-- **These are only tested:** which cube is reported when several are met at once, the speed, and that a survey's empty and full space, and the inside of the ground, are never stored.
+- **The other calls aren't proved to be free of panics.** Those are `Survey.new`, marking, growing, `survey.blocked_by` and the two `_where` searches. Their indexes and sums are checked at run time, and the rules above hold whenever they return.
+- **A map that `Survey.new` doesn't refuse may still be too large for the machine's memory,** which stops the program.
+- **The `_where` searches are only proved for an `accept` that changes nothing and does no input or output.**
+- **These are only tested:**
+  - A search with an `accept` that keeps state.
+  - That `accept` is only asked about clear columns, or allowed touchdowns, in reach.
+  - Which cube is reported when a segment meets several at once.
+  - Speed and memory, including that a survey's empty and full space, and the inside of the ground, are never stored.
 
 The tests check the same promises by other means.
 - Small generated maps, with wires, are compared with a model that tries every cube (tests/model.tests), on segments that often graze an edge or a corner.
