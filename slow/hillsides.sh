@@ -1,6 +1,7 @@
 #!/bin/sh
-# Does what test/hillside.sh does, and then turns the hillside, and changes its slope and margin.
+# Turns the full-size hillside, and changes its slope and its margin. Then it generates more hills.
 set -e
 mkdir -p tmp
 stet build bench/hillside/main.stet -o tmp/hillsides-test
-tmp/hillsides-test all
+tmp/hillsides-test others
+for seed in 2 3 4; do tmp/hillsides-test generated $seed; done

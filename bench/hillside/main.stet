@@ -1,27 +1,28 @@
-// hillside [all]
+// hillside steep | others | generated SEED
 //
-// Times searches for a touchdown over a hillside that's 1 km square, in 10 cm cubes, and exits with
-// 1 if one is wrong or slow. It needs about 4.5 GB. With `all`, it tries other hillsides too.
+// Times searches for a touchdown, and exits with 1 if one is wrong or slow. The steep hillside and
+// the others are 1 km square, in 10 cm cubes, and need about 4.5 GB. The generated ones are
+// smaller.
 
 import airspace { Airspace, Cube, Extent, Margin, Point, Survey }
+import random
 import tasks
+import ./hills
 
 const extent = Extent { x: 10_000, y: 10_000, z: 6500 }
 const drone = Point { x: 500_000, y: 500_000, z: 600_000 }
 const field = Point { x: 499_950, y: 40_650, z: 100 }
 const no_reach = Int.max_value()
 
-// A search is stopped after this much of the processor's time, which leaves room for a slow one.
-const time_limit = 8s
-
-type Report { failures: Int = 0 }
+// A search is stopped after `time_limit` of the processor's time.
+type Report { time_limit: Duration, failures: Int = 0 }
 
 fn print_time(name: Str, time: Duration) { Console.print("{"{time.ms()}".pad_start(6)} ms {name}") }
 
 fn Report.time(edit self, name: Str, expected: Point?, search: fn() -> Point?) {
   start = Clock.monotonic()
   verdict = {
-    found = tasks.isolated(limits: tasks.Limits { cpu: :total(time_limit) }, () => search())
+    found = tasks.isolated(limits: tasks.Limits { cpu: :total(@time_limit) }, () => search())
     if found == expected { "" } else { ": WRONG" }
   } catch tasks.StopReport(_) {
     ": STOPPED"
@@ -97,15 +98,36 @@ fn Report.search_other_hillsides(edit self) {
   @search_field("a shelf with a stone on its corner", survey, 100, field)
 }
 
+// The caller refuses every touchdown, so each search has to go over the whole map.
+fn Report.search_generated_hills(edit self, seed: Int) {
+  var rng = random.new(seed)
+  for _ in 0..24 {
+    hill = hills.any_hill(edit rng)
+    Console.print("{hill}")
+    map = hill.survey(edit rng).grow(hill.margin)
+    for flight in hill.flights(edit rng) {
+      @time("{flight}", none, () => {
+        map.nearest_touchdown_where(flight.from, flight.step, no_reach, spot => spot.z == 0)
+      })
+    }
+  }
+}
+
 fn main() -> u8 {
-  is_all = Env.args() is [word] and word == "all"
-  if not is_all and not Env.args().is_empty() {
-    Log.line("usage: hillside [all]")
-    return 2
+  // The limits leave room for a slow processor. A generated hill has a 25th of the columns.
+  var report = Report { time_limit: 8s }
+  match Env.args() {
+    ["steep"] => report.search_steep_hillside()
+    ["others"] => report.search_other_hillsides()
+    ["generated", word] if word.to_int() is some(seed) => {
+      report.time_limit = 800ms
+      report.search_generated_hills(seed)
+    }
+    else => {
+      Log.line("usage: hillside steep | others | generated SEED")
+      return 2
+    }
   }
 
-  var report = Report {}
-  report.search_steep_hillside()
-  if is_all { report.search_other_hillsides() }
   u8(Int(report.failures > 0))
 }
