@@ -14,16 +14,25 @@ import ./xyz { Cell, Xyz }
 
 // The columns that a search may choose from.
 pub trait Sites {
+  // What a search remembers from one tile to the next.
+  type Memo: Owned
+
   spec has(self, column: Column) -> Bool
   spec is_valid(self) -> Bool
   spec size(self) -> Xyz
+  spec agrees_with(self, memo: Self.Memo) -> Bool
+
+  new_memo(self) -> Self.Memo
+    proved require @is_valid()
+    claim @agrees_with(result)
 
   // Returns how many nodes the grid has along each axis.
   node_counts(self) -> Xyz
     claim result == @size()
 
-  columns_in(self, x: Int, y: Int) -> Columns
-    proved require @is_valid(), 0 <= x < @size().x, 0 <= y < @size().y
+  columns_in(self, x: Int, y: Int, edit memo: Self.Memo) -> Columns
+    proved require @is_valid(), @agrees_with(memo), 0 <= x < @size().x, 0 <= y < @size().y
+    claim @agrees_with(memo)
     claim every column: Column {
       if column.is_in(x, y) {
         terrain.has_column(result, column.x, column.y) == @has(column)
@@ -115,7 +124,7 @@ pub simd fn nearest(
     search.is_descent(sites, descent, limit)
   }
 
-  var queue = Queue {}
+  var queue = Queue {}, memo = sites.new_memo()
   tiles = Rings { home, size: sites.node_counts(), width: 16 }
   for ring in 0..=min(near_rings, last_ring(home, tiles.size)) {
     invariant queue.count == 0,
@@ -132,7 +141,7 @@ pub simd fn nearest(
       return search.landing_at(best)
     }
 
-    search.try_ring(sites, tiles, ring, edit queue, edit best, accept)
+    search.try_ring(sites, tiles, ring, edit queue, edit memo, edit best, accept)
   }
 
   // Further out the rings are of blocks of four by four tiles, which are often blocked as a whole.
@@ -149,7 +158,7 @@ pub simd fn nearest(
       break
     }
 
-    search.try_ring(sites, blocks, ring, edit queue, edit best, accept)
+    search.try_ring(sites, blocks, ring, edit queue, edit memo, edit best, accept)
   }
 
   proof search.best_is_nearest(sites, descent, best, limit, accept)
@@ -207,12 +216,13 @@ inline fn Search.landing_at(self, best: Spot) -> Point? {
 }
 
 // Adds a tile to the queue, if it may have a better column.
-inline fn Search.offer(
+inline fn Search.offer<S: Sites>(
   self,
-  sites: any Sites,
+  sites: S,
   x: Int,
   y: Int,
   edit queue: Queue,
+  edit memo: S.Memo,
   edit best: Spot,
   accept: fn(Point) -> Bool,
 ) {
@@ -234,16 +244,17 @@ inline fn Search.offer(
   sites.prefetch(x, y)
   queue.tiles[queue.count] = Tile { x, y, distance }
   queue.count += 1
-  if queue.count == queue.tiles.size { @try_tiles(sites, edit queue, edit best, accept) }
+  if queue.count == queue.tiles.size { @try_tiles(sites, edit queue, edit memo, edit best, accept) }
 }
 
 // Does that for a tile, or for those of a block's that aren't near home.
-inline fn Search.offer_square(
+inline fn Search.offer_square<S: Sites>(
   self,
-  sites: any Sites,
+  sites: S,
   rings: Rings,
   at: Xyz,
   edit queue: Queue,
+  edit memo: S.Memo,
   edit best: Spot,
   accept: fn(Point) -> Bool,
 ) {
@@ -261,7 +272,7 @@ inline fn Search.offer_square(
   }
 
   if rings.width == 16 {
-    return @offer(sites, at.x, at.y, edit queue, edit best, accept)
+    return @offer(sites, at.x, at.y, edit queue, edit memo, edit best, accept)
   }
 
   proof @corner_is_near(sites, 64 * at.x, 64 * at.y)
@@ -276,19 +287,20 @@ inline fn Search.offer_square(
         @has_offered_tiles(sites, rings, at, x, y, Progress { queue, best }, accept)
 
       if max((x - @home.x).abs(), (y - @home.y).abs()) > near_rings {
-        @offer(sites, x, y, edit queue, edit best, accept)
+        @offer(sites, x, y, edit queue, edit memo, edit best, accept)
       }
     }
   }
 }
 
 // Tries the squares that are `ring` from home along x or y, and no further along the other.
-inline fn Search.try_ring(
+inline fn Search.try_ring<S: Sites>(
   self,
-  sites: any Sites,
+  sites: S,
   rings: Rings,
   ring: Int,
   edit queue: Queue,
+  edit memo: S.Memo,
   edit best: Spot,
   accept: fn(Point) -> Bool,
 ) {
@@ -319,7 +331,7 @@ inline fn Search.try_ring(
       invariant @follows(sites, Progress { queue, best }, start, accept),
         @has_offered(sites, rings, ring, _side, x, Progress { queue, best }, accept)
 
-      @offer_square(sites, rings, Xyz { x, y, z: 0 }, edit queue, edit best, accept)
+      @offer_square(sites, rings, Xyz { x, y, z: 0 }, edit queue, edit memo, edit best, accept)
     }
   }
 
@@ -332,18 +344,19 @@ inline fn Search.try_ring(
       invariant @follows(sites, Progress { queue, best }, start, accept),
         @has_offered(sites, rings, ring, 2 + _side, y, Progress { queue, best }, accept)
 
-      @offer_square(sites, rings, Xyz { x, y, z: 0 }, edit queue, edit best, accept)
+      @offer_square(sites, rings, Xyz { x, y, z: 0 }, edit queue, edit memo, edit best, accept)
     }
   }
 
-  @try_tiles(sites, edit queue, edit best, accept)
+  @try_tiles(sites, edit queue, edit memo, edit best, accept)
 }
 
 // Empties the queue from the nearest tile on, and updates the best column.
-simd fn Search.try_tiles(
+simd fn Search.try_tiles<S: Sites>(
   self,
-  sites: any Sites,
+  sites: S,
   edit queue: Queue,
+  edit memo: S.Memo,
   edit best: Spot,
   accept: fn(Point) -> Bool,
 ) {
@@ -377,7 +390,7 @@ simd fn Search.try_tiles(
     if tile.distance > best.distance { break }
 
     tiles[next] = tiles[left]
-    best = @try_tile(sites, tile, best, accept)
+    best = @try_tile(sites, tile, edit memo, best, accept)
   }
 
   prove every column: Column {
@@ -388,10 +401,11 @@ simd fn Search.try_tiles(
 }
 
 // Returns the best column so far, after offering those of a tile that could beat it.
-inline fn Search.try_tile(
+inline fn Search.try_tile<S: Sites>(
   self,
-  sites: any Sites,
+  sites: S,
   tile: Tile,
+  edit memo: S.Memo,
   best: Spot,
   accept: fn(Point) -> Bool,
 ) -> Spot {
@@ -403,7 +417,7 @@ inline fn Search.try_tile(
 
   proof @corner_is_near(sites, 16 * tile.x, 16 * tile.y)
 
-  columns = sites.columns_in(tile.x, tile.y)
+  columns = sites.columns_in(tile.x, tile.y, edit memo)
   first_x = @corner.x + 16 * tile.x * @side
   first_y = @corner.y + 16 * tile.y * @side
   prove every place in 0..256 {

@@ -3,12 +3,17 @@
 // A pad is allowed just if all its surfaces are ground in one band of layers, which is under the
 // drone and one step deep. For a band, that's settled for a tile's 256 pads at once, by spreading
 // the columns that aren't in it by the margin.
+//
+// That's quickest for narrow pads on gentle ground. But each band reads every tile that the pads
+// reach, and steep ground has many bands. So a search only has so much credit for bands, and when
+// that runs out it settles a whole district of tiles from the heights of their surfaces.
 
 part proofs/pads
 
 import masks
 import ./brick
 import ./descent { Pad }
+import ./district { District, Levels }
 import ./frame { Coordinate, max_coordinate }
 import ./landing { Sites }
 import ./strata { Strata }
@@ -52,16 +57,33 @@ pub inline fn under(found: Strata, margin: Xyz, height: Coordinate, step: Int) -
   Pads { found, margin, layer, top, step }
 }
 
+// `ahead` has the allowed columns of the tiles that were settled with a district, until they're
+// asked for. `credit` is how many more tiles the bands may read.
+pub type Memo { ahead: Settled, credit: Size }
+
+type Settled = Map<(Int, Int), Columns>
+
+// Settling a tile with its district takes about as long as reading this many for a band.
+const reads_per_tile = 64
+
 pub Pads is Sites {
+  Memo = Memo
+
   spec fn has(self, column: Column) -> Bool { @allows(column) }
 
   spec fn is_valid(self) -> Bool { @is_ready() }
 
   spec fn size(self) -> Xyz { @found.size }
 
+  spec fn agrees_with(self, memo: Memo) -> Bool { true }
+
+  inline fn new_memo(self) -> Memo { Memo { ahead: Map(), credit: @most_credit() } }
+
   inline fn node_counts(self) -> Xyz { @found.size }
 
-  inline fn columns_in(self, x: Int, y: Int) -> Columns { @allowed_in(x, y) }
+  inline fn columns_in(self, x: Int, y: Int, edit memo: Memo) -> Columns {
+    @allowed_in(x, y, edit memo)
+  }
 
   inline fn rules_out_tile(self, _x: Int, _y: Int) -> Bool { false }
 
@@ -70,18 +92,72 @@ pub Pads is Sites {
   inline fn prefetch(self, _x: Int, _y: Int) {}
 }
 
-simd fn Pads.allowed_in(self, x: Int, y: Int) -> Columns {
+inline fn Pads.allowed_in(self, x: Int, y: Int, edit memo: Memo) -> Columns {
+  if memo.ahead.swap_remove((x, y)) is some(columns) { return columns }
+
+  memo.credit = min(memo.credit + reads_per_tile, @most_credit())
+  if @by_bands(x, y, edit memo.credit) is some(columns) { return columns }
+
+  @settle(@district_of(x, y), edit memo.ahead)
+  memo.ahead.swap_remove((x, y)) else panic("a tile is in its own district")
+}
+
+// The bands may take as long as one district would, so a short search never waits for one.
+inline fn Pads.most_credit(self) -> Size {
+  reads_per_tile * district_side(@margin.x) * district_side(@margin.y)
+}
+
+// A district is about two pads wide, so that the margin around it doesn't take most of the work.
+// The most tiles that it may have limit its memory.
+inline fn district_side(margin: Int) -> Int { margin.ceil_div(4).clamp(8, 64) }
+
+inline fn Pads.district_of(self, x: Int, y: Int) -> Region {
+  (width, depth) = (district_side(@margin.x), district_side(@margin.y))
+  low = Xyz { x: x - x % width, y: y - y % depth, z: 0 }
+  end = Xyz { x: min(low.x + width, @found.size.x), y: min(low.y + depth, @found.size.y), z: 0 }
+  Region { low, high: Xyz { x: end.x - 1, y: end.y - 1, z: 0 } }
+}
+
+// Adds the allowed columns of each of a district's tiles.
+simd fn Pads.settle(self, tiles: Region, edit settled: Settled) {
+  surfaces = District(@found, @margin, @top, tiles)
+  for y in tiles.low.y..tiles.high.y + 1 {
+    pads = surfaces.pads_in_row(y)
+    for x in tiles.low.x..tiles.high.x + 1 {
+      first = 16 * (x - tiles.low.x)
+      settled[(x, y)] = both(@by_levels(pads[first..first + 16]), @inside_map(x, y))
+    }
+  }
+}
+
+// Returns the columns of a tile whose pads are even and under the drone, from their levels at each
+// x.
+inline fn Pads.by_levels(self, pads: [Levels]) -> Columns {
+  require pads.size == 16
+
+  var even: Rows = [0; 16]
+  for i in 0..16 {
+    (lowest, highest) = (pads[i].lowest, pads[i].highest)
+    even[i] = masks.bitmask_x16(k => (highest[k] < @layer) & (Int(highest[k]) - lowest[k] <= @step))
+  }
+
+  columns_of(spread(even, 0, 0))
+}
+
+// Returns the allowed columns of a tile, or none if the credit runs out.
+simd fn Pads.by_bands(self, x: Int, y: Int, edit credit: Size) -> Columns? {
   proved require @is_tile(x, y)
   claim every column: Column {
-    if column.is_in(x, y) { column.is_one_of(result) == @allows(column) }
+    if result is some(columns) and column.is_in(x, y) {
+      column.is_one_of(columns) == @allows(column)
+    }
   }
 
   claim never panics
   claim terminates
 
   // One band of all the layers under the drone rules out everything but unevenness.
-  own = @found.ground_between(x, y, @top, 1, @layer - 1)
-  possible = @in_band(x, y, both(own, @inside_map(x, y)), 1, @layer - 1)
+  possible = @in_band(x, y, @inside_map(x, y), 1, @layer - 1, edit credit)
   prove every column: Column {
     if column.is_in(x, y) and @allows(column) {
       column.is_one_of(possible) and @fits(column, 1, @layer - 1)
@@ -92,7 +168,7 @@ simd fn Pads.allowed_in(self, x: Int, y: Int) -> Columns {
 
   // Each band then starts at the next layer down that may be the highest of a pad.
   var uneven = possible, ceiling = @layer
-  while not is_empty(uneven) {
+  while credit > 0 and not is_empty(uneven) {
     // An allowed pad that no band has held yet is wholly under the ceiling.
     invariant every column: Column {
       if column.is_in(x, y) and column.is_one_of(possible) {
@@ -106,10 +182,10 @@ simd fn Pads.allowed_in(self, x: Int, y: Int) -> Columns {
 
     decreases ceiling
 
-    next = @ground_near(x, y, ceiling)
+    next = @ground_near(x, y, ceiling, edit credit)
     if next == 0 { break }
 
-    even = @in_band(x, y, uneven, next - @step, next)
+    even = @in_band(x, y, uneven, next - @step, next, edit credit)
     prove every column: Column {
       if column.is_in(x, y) and column.is_one_of(even) { @allows(column) }
     } by {
@@ -127,7 +203,7 @@ simd fn Pads.allowed_in(self, x: Int, y: Int) -> Columns {
     (uneven, ceiling) = (without(uneven, even), next)
   }
 
-  without(possible, uneven)
+  if credit > 0 { without(possible, uneven) } else { none }
 }
 
 // Returns the columns of a tile whose pads are wholly in the map.
@@ -174,7 +250,7 @@ inline fn Pads.tiles_near(self, x: Int, y: Int) -> Region {
 }
 
 // Returns the highest layer under `ceiling` at which a tile's pads may have ground, or 0.
-inline fn Pads.ground_near(self, x: Int, y: Int, ceiling: Int) -> Int {
+inline fn Pads.ground_near(self, x: Int, y: Int, ceiling: Int, edit credit: Size) -> Int {
   proved require @is_tile(x, y)
   claim result == 0 or 0 < result < ceiling
   claim every column: Column {
@@ -190,6 +266,7 @@ inline fn Pads.ground_near(self, x: Int, y: Int, ceiling: Int) -> Int {
   for other_y in near.low.y..near.high.y + 1 {
     invariant @is_highest(highest, near, Column { x: near.low.x, y: other_y }, ceiling)
 
+    credit = max(credit - near.size().x, 0)
     for other_x in near.low.x..near.high.x + 1 {
       invariant @is_highest(highest, near, Column { x: other_x, y: other_y }, ceiling)
 
@@ -201,7 +278,15 @@ inline fn Pads.ground_near(self, x: Int, y: Int, ceiling: Int) -> Int {
 }
 
 // Returns those of a tile's columns whose pads only have ground between two layers.
-simd fn Pads.in_band(self, x: Int, y: Int, among: Columns, lowest: Int, highest: Int) -> Columns {
+simd fn Pads.in_band(
+  self,
+  x: Int,
+  y: Int,
+  among: Columns,
+  lowest: Int,
+  highest: Int,
+  edit credit: Size,
+) -> Columns {
   proved require @is_tile(x, y), @are_inside(among, x, y)
   claim every column: Column {
     if column.is_in(x, y) {
@@ -211,18 +296,21 @@ simd fn Pads.in_band(self, x: Int, y: Int, among: Columns, lowest: Int, highest:
 
   claim never panics
 
+  // A column's own surface often rules it out, before any other tile is read.
   near = @tiles_near(x, y)
-  var left = among
+  own = both(among, @found.ground_between(x, y, @top, lowest, highest))
+  var left = own
   for other_y in near.low.y..near.high.y + 1 {
     invariant every column: Column {
       if column.is_in(x, y) {
         column.is_one_of(left)
-          == (column.is_one_of(among) and @fits_before(column, lowest, highest, other_y))
+          == (column.is_one_of(own) and @fits_before(column, lowest, highest, other_y))
       }
     }
 
     if is_empty(left) { break }
 
+    credit = max(credit - near.size().x, 0)
     rows = @spoiled_rows(x, near, other_y, lowest, highest)
     spoiled = columns_of(spread(rows, 16 * (other_y - y), @margin.y))
     prove every column: Column {

@@ -51,7 +51,12 @@ pub inline fn between(blocked: Pyramid, layout: Frame, a: Coordinate, b: Coordin
   if lowest > highest { none } else { sites }
 }
 
+// Each tile is settled by itself, so there's nothing to remember.
+pub data NoMemo {}
+
 pub Shafts is Sites {
+  Memo = NoMemo
+
   spec fn has(self, column: Column) -> Bool {
     shaft = Shaft { x: column.x, y: column.y, lowest: @lowest, highest: @highest }
     @blocked.has_shaft(shaft) and @blocked.is_clear(shaft)
@@ -65,9 +70,13 @@ pub Shafts is Sites {
 
   spec fn size(self) -> Xyz { @blocked.size }
 
+  spec fn agrees_with(self, _memo: NoMemo) -> Bool { true }
+
+  inline fn new_memo(self) -> NoMemo { NoMemo {} }
+
   inline fn node_counts(self) -> Xyz { @blocked.size }
 
-  inline fn columns_in(self, x: Int, y: Int) -> Columns {
+  inline fn columns_in(self, x: Int, y: Int, edit _memo: NoMemo) -> Columns {
     clear_columns(@blocked, x, y, @lowest, @highest)
   }
 

@@ -361,3 +361,37 @@ pub inline fn Strata.ground_under(self, x: Int, y: Int, top: Int, ceiling: Int) 
   proof @slab_has_surfaces(x, y, top, profile.size, z)
   0
 }
+
+// The layers of a tile's surfaces, by each column's place in a set.
+pub type Heights = [i32; 256]
+
+// This stands for a surface that isn't ground, and is above every drone.
+pub const not_ground = i32.max_value()
+
+// Returns the heights of a tile's surfaces under `top`. The tile may be outside the map.
+pub simd fn Strata.heights_in(self, x: Int, y: Int, top: Int) -> Heights {
+  var heights: Heights = [not_ground; 256]
+  if not (0 <= x < @size.x and 0 <= y < @size.y) { return heights }
+
+  var hidden: Columns = [0; 4], z = top
+  for slab in @profile_at(x, y) {
+    if slab.floor > z { continue }
+
+    (occupied, barred) = (slab.layer.occupied, slab.layer.barred)
+    set_heights(edit heights, without(without(occupied, barred), hidden), i32(z))
+    hidden = either(hidden, either(occupied, barred))
+    z = slab.floor - 1
+  }
+
+  heights
+}
+
+inline fn set_heights(edit heights: Heights, columns: Columns, height: i32) {
+  for word in 0..4 {
+    var rest = columns[word]
+    while rest != 0 {
+      heights[64 * word + rest.trailing_zeros()] = height
+      rest &= rest - 1
+    }
+  }
+}
