@@ -128,6 +128,7 @@ pub simd fn nearest(
   tiles = Rings { home, size: sites.node_counts(), width: 16 }
   for ring in 0..=min(near_rings, last_ring(home, tiles.size)) {
     invariant queue.count == 0,
+      sites.agrees_with(memo),
       search.improves(sites, best, limit, accept),
       search.has_tried(sites, tiles, ring, best, accept)
 
@@ -148,6 +149,7 @@ pub simd fn nearest(
   blocks = Rings { home: home.ancestor(1), size: grid.size_for(tiles.size), width: 64 }
   for ring in 0..=last_ring(blocks.home, blocks.size) {
     invariant queue.count == 0,
+      sites.agrees_with(memo),
       search.improves(sites, best, limit, accept),
       search.has_tried(sites, blocks, ring, best, accept)
     invariant search.has_tried(sites, tiles, near_rings + 1, best, accept)
@@ -228,11 +230,12 @@ inline fn Search.offer<S: Sites>(
 ) {
   proved require 0 <= x < sites.size().x, 0 <= y < sites.size().y
   proved require @suits(sites),
+    sites.agrees_with(memo),
     @are_tiles(sites, queue.tiles, queue.count),
     0 <= queue.count < 8,
     best.distance >= 0
   spec start = Progress { queue: old queue, best: old best }
-  claim @follows(sites, Progress { queue, best }, start, accept)
+  claim @follows(sites, Progress { queue, best }, start, accept), sites.agrees_with(memo)
   claim every column: Column {
     if column.is_in(x, y) { @is_settled(sites, column, Progress { queue, best }, accept) }
   }
@@ -260,11 +263,12 @@ inline fn Search.offer_square<S: Sites>(
 ) {
   proved require rings.cover(sites), 0 <= at.x < rings.size.x, 0 <= at.y < rings.size.y
   proved require @suits(sites),
+    sites.agrees_with(memo),
     @are_tiles(sites, queue.tiles, queue.count),
     0 <= queue.count < 8,
     best.distance >= 0
   spec start = Progress { queue: old queue, best: old best }
-  claim @follows(sites, Progress { queue, best }, start, accept)
+  claim @follows(sites, Progress { queue, best }, start, accept), sites.agrees_with(memo)
   claim every column: Column {
     if column.is_under(at.x, at.y, rings.width) and @is_due(sites, rings, column) {
       @is_settled(sites, column, Progress { queue, best }, accept)
@@ -280,10 +284,12 @@ inline fn Search.offer_square<S: Sites>(
   if @distance_to(at.x, at.y, 64) > best.distance { return }
   for y in 4 * at.y..min(4 * at.y + 4, sites.node_counts().y) {
     invariant @follows(sites, Progress { queue, best }, start, accept),
+      sites.agrees_with(memo),
       @has_offered_tiles(sites, rings, at, 4 * at.x, y, Progress { queue, best }, accept)
 
     for x in 4 * at.x..min(4 * at.x + 4, sites.node_counts().x) {
       invariant @follows(sites, Progress { queue, best }, start, accept),
+        sites.agrees_with(memo),
         @has_offered_tiles(sites, rings, at, x, y, Progress { queue, best }, accept)
 
       if max((x - @home.x).abs(), (y - @home.y).abs()) > near_rings {
@@ -305,12 +311,13 @@ inline fn Search.try_ring<S: Sites>(
   accept: fn(Point) -> Bool,
 ) {
   proved require @suits(sites),
+    sites.agrees_with(memo),
     rings.cover(sites),
     0 <= ring <= max_coordinate,
     queue.count == 0,
     best.distance >= 0
   proved require rings.home.cell().is_in(rings.size.cell())
-  claim queue.count == 0, @improves(sites, best, old best, accept)
+  claim queue.count == 0, @improves(sites, best, old best, accept), sites.agrees_with(memo)
   claim every column: Column {
     if @is_due(sites, rings, column) and rings.ring_of(column) == ring {
       @is_beaten(sites, column, best, accept)
@@ -324,11 +331,13 @@ inline fn Search.try_ring<S: Sites>(
   (home, size) = (rings.home, rings.size)
   for _side, y in [home.y - ring, home.y + ring][..if ring == 0 { 1 } else { 2 }] {
     invariant @follows(sites, Progress { queue, best }, start, accept),
+      sites.agrees_with(memo),
       @has_offered(sites, rings, ring, _side, 0, Progress { queue, best }, accept)
 
     if not 0 <= y < size.y { continue }
     for x in max(home.x - ring, 0)..min(home.x + ring + 1, size.x) {
       invariant @follows(sites, Progress { queue, best }, start, accept),
+        sites.agrees_with(memo),
         @has_offered(sites, rings, ring, _side, x, Progress { queue, best }, accept)
 
       @offer_square(sites, rings, Xyz { x, y, z: 0 }, edit queue, edit memo, edit best, accept)
@@ -337,11 +346,13 @@ inline fn Search.try_ring<S: Sites>(
 
   for _side, x in [home.x - ring, home.x + ring] {
     invariant @follows(sites, Progress { queue, best }, start, accept),
+      sites.agrees_with(memo),
       @has_offered(sites, rings, ring, 2 + _side, 0, Progress { queue, best }, accept)
 
     if not 0 <= x < size.x { continue }
     for y in max(home.y - ring + 1, 0)..min(home.y + ring, size.y) {
       invariant @follows(sites, Progress { queue, best }, start, accept),
+        sites.agrees_with(memo),
         @has_offered(sites, rings, ring, 2 + _side, y, Progress { queue, best }, accept)
 
       @offer_square(sites, rings, Xyz { x, y, z: 0 }, edit queue, edit memo, edit best, accept)
@@ -361,16 +372,18 @@ simd fn Search.try_tiles<S: Sites>(
   accept: fn(Point) -> Bool,
 ) {
   proved require @suits(sites),
+    sites.agrees_with(memo),
     @are_tiles(sites, queue.tiles, queue.count),
     0 <= queue.count <= 8,
     best.distance >= 0
   spec start = Progress { queue: old queue, best: old best }
-  claim @follows(sites, Progress { queue, best }, start, accept)
+  claim @follows(sites, Progress { queue, best }, start, accept), sites.agrees_with(memo)
   claim queue.count == 0
 
   edit tiles = queue.tiles[..replace(edit queue.count, 0)]
   for left in reverse 0..tiles.size {
     invariant @improves(sites, best, start.best, accept), @are_tiles(sites, tiles, left)
+    invariant sites.agrees_with(memo)
     invariant every column: Column {
       if is_among(column, start.queue.tiles, start.queue.count) {
         @is_beaten(sites, column, best, accept) or is_among(column, tiles, left)
@@ -409,8 +422,8 @@ inline fn Search.try_tile<S: Sites>(
   best: Spot,
   accept: fn(Point) -> Bool,
 ) -> Spot {
-  proved require @suits(sites), @is_tile(sites, tile), best.distance >= 0
-  claim @improves(sites, result, best, accept)
+  proved require @suits(sites), sites.agrees_with(memo), @is_tile(sites, tile), best.distance >= 0
+  claim @improves(sites, result, best, accept), sites.agrees_with(memo)
   claim every column: Column {
     if column.is_in(tile.x, tile.y) { @is_beaten(sites, column, result, accept) }
   }

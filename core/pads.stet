@@ -13,7 +13,7 @@ part proofs/pads
 import masks
 import ./brick
 import ./descent { Pad }
-import ./district { District, Levels }
+import ./district { Band, District, Levels }
 import ./frame { Coordinate, max_coordinate }
 import ./landing { Sites }
 import ./strata { Strata }
@@ -75,7 +75,7 @@ pub Pads is Sites {
 
   spec fn size(self) -> Xyz { @found.size }
 
-  spec fn agrees_with(self, memo: Memo) -> Bool { true }
+  spec fn agrees_with(self, memo: Memo) -> Bool { @are_exact(memo.ahead) }
 
   inline fn new_memo(self) -> Memo { Memo { ahead: Map(), credit: @most_credit() } }
 
@@ -93,12 +93,18 @@ pub Pads is Sites {
 }
 
 inline fn Pads.allowed_in(self, x: Int, y: Int, edit memo: Memo) -> Columns {
+  proved require @is_tile(x, y), @are_exact(memo.ahead)
+  claim @is_exact(result, x, y), @are_exact(memo.ahead)
+  claim never panics
+  claim terminates
+
   if memo.ahead.swap_remove((x, y)) is some(columns) { return columns }
 
   memo.credit = min(memo.credit + reads_per_tile, @most_credit())
   if @by_bands(x, y, edit memo.credit) is some(columns) { return columns }
 
   @settle(@district_of(x, y), edit memo.ahead)
+  prove memo.ahead.has((x, y))
   memo.ahead.swap_remove((x, y)) else panic("a tile is in its own district")
 }
 
@@ -107,11 +113,22 @@ inline fn Pads.most_credit(self) -> Size {
   reads_per_tile * district_side(@margin.x) * district_side(@margin.y)
 }
 
+inline fn spend(edit credit: Size, reads: Int) {
+  proved require reads >= 0
+
+  credit = max(credit - reads, 0)
+}
+
 // A district is about two pads wide, so that the margin around it doesn't take most of the work.
 // The most tiles that it may have limit its memory.
 inline fn district_side(margin: Int) -> Int { margin.ceil_div(4).clamp(8, 64) }
 
 inline fn Pads.district_of(self, x: Int, y: Int) -> Region {
+  proved require @is_tile(x, y)
+  claim 0 <= result.low.x <= x <= result.high.x < @found.size.x
+  claim 0 <= result.low.y <= y <= result.high.y < @found.size.y
+  claim never panics
+
   (width, depth) = (district_side(@margin.x), district_side(@margin.y))
   low = Xyz { x: x - x % width, y: y - y % depth, z: 0 }
   end = Xyz { x: min(low.x + width, @found.size.x), y: min(low.y + depth, @found.size.y), z: 0 }
@@ -120,12 +137,31 @@ inline fn Pads.district_of(self, x: Int, y: Int) -> Region {
 
 // Adds the allowed columns of each of a district's tiles.
 simd fn Pads.settle(self, tiles: Region, edit settled: Settled) {
-  surfaces = District(@found, @margin, @top, tiles)
+  proved require @is_tile(tiles.low.x, tiles.low.y), @is_tile(tiles.high.x, tiles.high.y)
+  proved require tiles.low.x <= tiles.high.x, tiles.low.y <= tiles.high.y, @are_exact(settled)
+  claim @are_exact(settled), has_tiles(settled, tiles, tiles.low.x, tiles.high.y + 1)
+  claim never panics
+  claim terminates
+
+  area = District { found: @found, margin: @margin, top: @top, tiles }
+  strips = area.strips()
   for y in tiles.low.y..tiles.high.y + 1 {
-    pads = surfaces.pads_in_row(y)
+    invariant @are_exact(settled), has_tiles(settled, tiles, tiles.low.x, y)
+
+    pads = area.pads_in_row(strips, y)
     for x in tiles.low.x..tiles.high.x + 1 {
+      invariant @are_exact(settled), has_tiles(settled, tiles, x, y)
+
       first = 16 * (x - tiles.low.x)
-      settled[(x, y)] = both(@by_levels(pads[first..first + 16]), @inside_map(x, y))
+      columns = both(@by_levels(pads[first..first + 16]), @inside_map(x, y))
+      prove every column: Column {
+        if column.is_in(x, y) { column.is_one_of(columns) == @allows(column) }
+      } by {
+        @levels_settle_pad(pads[column.x - 16 * tiles.low.x], column.y - 16 * y, column)
+      }
+
+      prove @is_exact(columns, x, y)
+      settled[(x, y)] = columns
     }
   }
 }
@@ -134,9 +170,18 @@ simd fn Pads.settle(self, tiles: Region, edit settled: Settled) {
 // x.
 inline fn Pads.by_levels(self, pads: [Levels]) -> Columns {
   require pads.size == 16
+  claim every column: Column {
+    column.is_one_of(result) == @is_even(pads[column.x.floor_mod(16)], column.y.floor_mod(16))
+  }
+
+  claim never panics
 
   var even: Rows = [0; 16]
   for i in 0..16 {
+    invariant every j in 0..i {
+      every k in 0..16 { has_bit(even[j], k) == @is_even(pads[j], k) }
+    }
+
     (lowest, highest) = (pads[i].lowest, pads[i].highest)
     even[i] = masks.bitmask_x16(k => (highest[k] < @layer) & (Int(highest[k]) - lowest[k] <= @step))
   }
@@ -147,12 +192,7 @@ inline fn Pads.by_levels(self, pads: [Levels]) -> Columns {
 // Returns the allowed columns of a tile, or none if the credit runs out.
 simd fn Pads.by_bands(self, x: Int, y: Int, edit credit: Size) -> Columns? {
   proved require @is_tile(x, y)
-  claim every column: Column {
-    if result is some(columns) and column.is_in(x, y) {
-      column.is_one_of(columns) == @allows(column)
-    }
-  }
-
+  claim if result is some(columns) { @is_exact(columns, x, y) }
   claim never panics
   claim terminates
 
@@ -180,9 +220,16 @@ simd fn Pads.by_bands(self, x: Int, y: Int, edit credit: Size) -> Columns? {
       }
     }
 
+    invariant ceiling <= @layer
     decreases ceiling
 
     next = @ground_near(x, y, ceiling, edit credit)
+    prove every column: Column {
+      if @allows(column) { not @fits(column, 1, 0) }
+    } by {
+      prove @is_near(column, column)
+    }
+
     if next == 0 { break }
 
     even = @in_band(x, y, uneven, next - @step, next, edit credit)
@@ -266,7 +313,7 @@ inline fn Pads.ground_near(self, x: Int, y: Int, ceiling: Int, edit credit: Size
   for other_y in near.low.y..near.high.y + 1 {
     invariant @is_highest(highest, near, Column { x: near.low.x, y: other_y }, ceiling)
 
-    credit = max(credit - near.size().x, 0)
+    spend(edit credit, near.size().x)
     for other_x in near.low.x..near.high.x + 1 {
       invariant @is_highest(highest, near, Column { x: other_x, y: other_y }, ceiling)
 
@@ -298,7 +345,16 @@ simd fn Pads.in_band(
 
   // A column's own surface often rules it out, before any other tile is read.
   near = @tiles_near(x, y)
+  spend(edit credit, 1)
   own = both(among, @found.ground_between(x, y, @top, lowest, highest))
+  prove every column: Column {
+    if column.is_in(x, y) and column.is_one_of(among) and @fits(column, lowest, highest) {
+      column.is_one_of(own)
+    }
+  } by {
+    prove @is_near(column, column), @found.has_ground(column, @top, lowest, highest)
+  }
+
   var left = own
   for other_y in near.low.y..near.high.y + 1 {
     invariant every column: Column {
@@ -310,7 +366,7 @@ simd fn Pads.in_band(
 
     if is_empty(left) { break }
 
-    credit = max(credit - near.size().x, 0)
+    spend(edit credit, near.size().x)
     rows = @spoiled_rows(x, near, other_y, lowest, highest)
     spoiled = columns_of(spread(rows, 16 * (other_y - y), @margin.y))
     prove every column: Column {

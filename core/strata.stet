@@ -368,28 +368,70 @@ pub type Heights = [i32; 256]
 // This stands for a surface that isn't ground, and is above every drone.
 pub const not_ground = i32.max_value()
 
+pub spec fn Strata.height_of(self, column: Column, top: Int) -> Int {
+  if @kind_under(column, top) == :ground { @surface_of(column, top) } else { not_ground }
+}
+
 // Returns the heights of a tile's surfaces under `top`. The tile may be outside the map.
 pub simd fn Strata.heights_in(self, x: Int, y: Int, top: Int) -> Heights {
+  proved require top <= @layout.extent.z
+  claim every column: Column {
+    if @is_over(column, x, y) { result[column.place()] == @height_of(column, top) }
+  }
+
+  claim never panics
+
   var heights: Heights = [not_ground; 256]
   if not (0 <= x < @size.x and 0 <= y < @size.y) { return heights }
 
   var hidden: Columns = [0; 4], z = top
-  for slab in @profile_at(x, y) {
+  profile = @profile_at(x, y)
+  for _done, slab in profile {
+    invariant z <= top, are_above(profile, _done, z)
+    invariant every column: Column {
+      if @is_over(column, x, y) {
+        is_hidden = @surface_of(column, top) > z
+        column.is_one_of(hidden) == is_hidden
+          and heights[column.place()]
+            == if is_hidden { @height_of(column, top) } else { not_ground }
+      }
+    }
+
     if slab.floor > z { continue }
 
+    proof @slab_has_surfaces(x, y, top, _done, z)
     (occupied, barred) = (slab.layer.occupied, slab.layer.barred)
     set_heights(edit heights, without(without(occupied, barred), hidden), i32(z))
     hidden = either(hidden, either(occupied, barred))
     z = slab.floor - 1
   }
 
+  proof @slab_has_surfaces(x, y, top, profile.size, z)
   heights
 }
 
 inline fn set_heights(edit heights: Heights, columns: Columns, height: i32) {
+  claim every column: Column {
+    place = column.place()
+    heights[place] == if column.is_one_of(columns) { height } else { (old heights)[place] }
+  }
+
+  claim never panics
+
   for word in 0..4 {
+    invariant are_set(heights, old heights, columns, height, word, 0)
+
     var rest = columns[word]
     while rest != 0 {
+      invariant are_set(heights, old heights, columns, height, word + 1, rest),
+        brick.is_part(rest, columns[word])
+      decreases rest
+
+      proof {
+        brick.bits_after_lowest(rest)
+        brick.bits_of_part(rest, columns[word])
+      }
+
       heights[64 * word + rest.trailing_zeros()] = height
       rest &= rest - 1
     }

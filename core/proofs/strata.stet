@@ -171,3 +171,20 @@ proof fn Sets.node_has_cube(self, cube: Cell) {
     @unsurveyed.table().index_of(node) == index
   prove @occupied.holds(cube) == id_has(@occupied, @ids_of(node).occupied, cube)
 }
+
+// Says whether the columns in the first words of a set have a new height, apart from the last
+// word's that are left.
+spec fn are_set(
+  heights: Heights,
+  was: Heights,
+  columns: Columns,
+  height: Int,
+  words: Int,
+  left: u64,
+) -> Bool {
+  every place in 0..256 {
+    is_done = place < 64 * words and not has(left, place - 64 * (words - 1))
+    heights[place]
+      == if is_done and has(columns[place / 64], place % 64) { height } else { was[place] }
+  }
+}
