@@ -29,11 +29,6 @@ pub fn District.strips(self) -> List<Line> {
   near = @tiles.widened(@margin.x.ceil_div(16), @margin.y.ceil_div(16))
   var strips = List<Line>()
   for x in near.low.x..near.high.x + 1 {
-    invariant strips.size == x - near.low.x
-    invariant every i in 0..strips.size {
-      is_strip(strips[i], @found, @top, near.low.x + i, near.low.y, near.high.y, 2 * @margin.y + 1)
-    }
-
     strips.push(strip_of(@found, @top, x, near.low.y, near.high.y, 2 * @margin.y + 1))
   }
 
@@ -55,15 +50,11 @@ simd fn strip_of(found: Strata, top: Int, x: Int, first_y: Int, last_y: Int, len
 
     heights = found.heights_in(x, y, top)
     for row in 0..16 {
-      invariant line.size == 16 * (y - first_y) + row,
-        are_rows(line, found, top, x, 16 * first_y, 1)
-
       levels = levels_of(heights, row)
       prove every k in 0..16 {
         levels.describes(k, box_at(found, top, 16 * x + k, 16 * y + row, 1, 1))
       } by {
         spec column = Column { x: 16 * x + k, y: 16 * y + row }
-        prove column.is_in(x, y), column.place() == 16 * row + k
         levels.has_one_column(k, found, top, column)
       }
 
@@ -117,7 +108,6 @@ pub simd fn District.pads_in_row(self, strips: [Line], y: Int) -> Line {
       }
     } by {
       spec box = box_at(@found, @top, left + 16 * _done + i, front + k, 1, length)
-      prove strip[first + k].describes(i, box)
       square[i].has_same_box(k, strip[first + k], i, box)
     }
 
@@ -126,7 +116,6 @@ pub simd fn District.pads_in_row(self, strips: [Line], y: Int) -> Line {
 
   line.remove_range(0, skipped_x)
   spec narrow = line
-  prove are_columns(narrow, @found, @top, left + skipped_x, front, 1, length)
   slide(edit line, 2 * @margin.x + 1)
   prove every i in 0..line.size {
     every k in 0..16 {
@@ -161,15 +150,14 @@ simd fn slide(edit line: Line, count: Int) {
   claim never panics
 
   var length = 1
-  proof runs_start_single(line)
   while length < count {
-    invariant 1 <= length <= count, line.size == (old line).size - length + 1
+    // Each box is `length` of the first ones together.
     invariant every i in 0..line.size { line[i].is_run(old line, i, length) }
+    invariant 1 <= length <= count, line.size == (old line).size - length + 1
     decreases count - length
 
     shift = min(length, count - length)
     for i in 0..line.size - shift {
-      invariant line.size == (old line).size - length + 1
       invariant every j in 0..line.size {
         line[j].is_run(old line, j, if j < i { length + shift } else { length })
       }
@@ -213,17 +201,7 @@ inline fn turned(square: [Levels]) -> [Levels; 16] {
 
   var other = [Levels { lowest: [0; 16], highest: [0; 16] }; 16]
   for i in 0..16 {
-    invariant every j in 0..i {
-      every k in 0..16 { other[j].is_same(k, square[k], j) }
-    }
-
     for k in 0..16 {
-      invariant every j in 0..i {
-        every m in 0..16 { other[j].is_same(m, square[m], j) }
-      }
-
-      invariant every m in 0..k { other[i].is_same(m, square[m], i) }
-
       other[i].lowest[k] = square[k].lowest[i]
       other[i].highest[k] = square[k].highest[i]
     }

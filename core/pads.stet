@@ -104,7 +104,6 @@ inline fn Pads.allowed_in(self, x: Int, y: Int, edit memo: Memo) -> Columns {
   if @by_bands(x, y, edit memo.credit) is some(columns) { return columns }
 
   @settle(@district_of(x, y), edit memo.ahead)
-  prove memo.ahead.has((x, y))
   memo.ahead.swap_remove((x, y)) else panic("a tile is in its own district")
 }
 
@@ -146,12 +145,8 @@ simd fn Pads.settle(self, tiles: Region, edit settled: Settled) {
   area = District { found: @found, margin: @margin, top: @top, tiles }
   strips = area.strips()
   for y in tiles.low.y..tiles.high.y + 1 {
-    invariant @are_exact(settled), has_tiles(settled, tiles, tiles.low.x, y)
-
     pads = area.pads_in_row(strips, y)
     for x in tiles.low.x..tiles.high.x + 1 {
-      invariant @are_exact(settled), has_tiles(settled, tiles, x, y)
-
       first = 16 * (x - tiles.low.x)
       columns = both(@by_levels(pads[first..first + 16]), @inside_map(x, y))
       prove every column: Column {
@@ -160,7 +155,6 @@ simd fn Pads.settle(self, tiles: Region, edit settled: Settled) {
         @levels_settle_pad(pads[column.x - 16 * tiles.low.x], column.y - 16 * y, column)
       }
 
-      prove @is_exact(columns, x, y)
       settled[(x, y)] = columns
     }
   }
@@ -226,8 +220,6 @@ simd fn Pads.by_bands(self, x: Int, y: Int, edit credit: Size) -> Columns? {
     next = @ground_near(x, y, ceiling, edit credit)
     prove every column: Column {
       if @allows(column) { not @fits(column, 1, 0) }
-    } by {
-      prove @is_near(column, column)
     }
 
     if next == 0 { break }

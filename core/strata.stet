@@ -387,7 +387,6 @@ pub simd fn Strata.heights_in(self, x: Int, y: Int, top: Int) -> Heights {
   var hidden: Columns = [0; 4], z = top
   profile = @profile_at(x, y)
   for _done, slab in profile {
-    invariant z <= top, are_above(profile, _done, z)
     invariant every column: Column {
       if @is_over(column, x, y) {
         is_hidden = @surface_of(column, top) > z
@@ -419,19 +418,13 @@ inline fn set_heights(edit heights: Heights, columns: Columns, height: i32) {
   claim never panics
 
   for word in 0..4 {
-    invariant are_set(heights, old heights, columns, height, word, 0)
-
     var rest = columns[word]
     while rest != 0 {
       invariant are_set(heights, old heights, columns, height, word + 1, rest),
         brick.is_part(rest, columns[word])
       decreases rest
 
-      proof {
-        brick.bits_after_lowest(rest)
-        brick.bits_of_part(rest, columns[word])
-      }
-
+      proof brick.bits_after_lowest(rest)
       heights[64 * word + rest.trailing_zeros()] = height
       rest &= rest - 1
     }

@@ -124,10 +124,6 @@ spec fn Levels.is_run(self, line: [Levels], first: Int, count: Int) -> Bool {
   }
 }
 
-proof fn runs_start_single(line: [Levels]) {
-  claim every i in 0..line.size { line[i].is_run(line, i, 1) }
-}
-
 proof fn Levels.has_both_runs(
   self,
   a: Levels,
@@ -140,31 +136,17 @@ proof fn Levels.has_both_runs(
   require @is_join(a, b), 0 <= shift <= count
   require a.is_run(line, first, count), b.is_run(line, first + shift, count)
   claim @is_run(line, first, count + shift)
-
-  prove every k in 0..16 {
-    every band: Band {
-      @fit(k, band) == all_fit(line, first, count + shift, k, band)
-    }
-  } by {
-    prove @fit(k, band) == (a.fit(k, band) and b.fit(k, band))
-    prove all_fit(line, first, count + shift, k, band)
-      == (all_fit(line, first, count, k, band) and all_fit(line, first + shift, count, k, band))
-  }
 }
 
 proof fn Levels.has_one_column(self, k: Int, found: Strata, top: Int, column: Column) {
   require 0 <= k < 16, @lowest[k] == @highest[k]
   require if found.layout.is_in_map(column.at(1)) { @lowest[k] == found.height_of(column, top) }
   claim @describes(k, box_at(found, top, column.x, column.y, 1, 1))
-
-  prove box_at(found, top, column.x, column.y, 1, 1).has(column)
 }
 
 proof fn Levels.has_same_box(self, k: Int, other: Levels, i: Int, box: Pad) {
   require @is_same(k, other, i), other.describes(i, box)
   claim @describes(k, box)
-
-  prove every band: Band { @fit(k, band) == other.fit(i, band) }
 }
 
 proof fn Levels.has_run_along_y(
@@ -187,10 +169,6 @@ proof fn Levels.has_run_along_y(
   prove every band: Band {
     if is_in_map(box) { all_fit(line, first, count, k, band) == lies_in(box, band) }
   } by {
-    prove every j in first..first + count {
-      line[j].fit(k, band) == lies_in(box_at(found, top, x, y + j, 1, 1), band)
-    }
-
     prove every column: Column {
       if box.has(column) and all_fit(line, first, count, k, band) {
         band.lowest <= found.height_of(column, top) <= band.highest

@@ -232,8 +232,6 @@ spec fn Pads.is_even(self, levels: Levels, k: Int) -> Bool {
 proof fn Pads.band_holds_ground(self, column: Column, band: Band) {
   require @is_ready(), band.highest < @layer
   claim district.lies_in(@pad_of(column), band) == @fits(column, band.lowest, band.highest)
-
-  prove every other: Column { @pad_of(column).has(other) == @is_near(column, other) }
 }
 
 proof fn Pads.levels_settle_pad(self, levels: Levels, k: Int, column: Column) {
@@ -244,7 +242,6 @@ proof fn Pads.levels_settle_pad(self, levels: Levels, k: Int, column: Column) {
   spec (pad, band) = (@pad_of(column), Band { lowest: highest - @step, highest })
   if @is_inside(column) and @is_even(levels, k) {
     prove levels.fit(k, band), district.lies_in(pad, band)
-    @band_holds_ground(column, band)
     @band_is_allowed(column, highest)
   }
 
