@@ -4,7 +4,12 @@ An obstacle map for checking a delivery drone's flight segments. Each four-by-fo
 Add it to a program with `stet add PATH/TO/THIS/FOLDER drones/airspace`.
 
 ```stet
-import drones/airspace { Extent, Margin, Point, Survey }
+import drones/airspace { Airspace, Extent, Margin, Point, Survey }
+
+fn find_landing(map: Airspace, drone: Point) -> Point? {
+  // The floor's margin is 2 m deep, so the column has to stop above that.
+  map.nearest_landing(drone, down_to: 2500, reach: 100_000)
+}
 
 fn main() {
   // 200 m by 200 m by 60 m, in cubes of 1000 mm. It's all blocked until it's surveyed.
@@ -23,9 +28,8 @@ fn main() {
     Console.print("{hit.cause} at x = {hit.cube.x}")  // obstacle at x = 88
   }
 
-  // The floor's margin is 2 m deep, so the column has to stop above that.
   above_roof = Point { x: 105_500, y: 50_500, z: 40_000 }
-  if map.nearest_landing(above_roof, down_to: 2500, reach: 100_000) is some(spot) {
+  if find_landing(map, above_roof) is some(spot) {
     Console.print("land at x = {spot.x}")  // land at x = 113500
   }
 }

@@ -1,5 +1,6 @@
 #!/bin/sh
-# Runs each example in README.md, which has to print what the comments on its prints say.
+# Runs each example in README.md, which has to print what the comments on its prints say. People
+# copy them, so they also have to pass the tests in test/readme/, on other maps.
 set -e
 mkdir -p tmp
 for n in 1 2; do
@@ -8,3 +9,6 @@ for n in 1 2; do
   stet run tmp/readme_$n.stet > tmp/readme_$n.txt
   sed -n 's|.*Console.print(.*)  // ||p' tmp/readme_$n.stet | diff - tmp/readme_$n.txt
 done
+
+cp test/readme/1.txt tmp/readme_1.tests
+stet test tmp/readme_1.tests
