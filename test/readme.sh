@@ -8,7 +8,6 @@ for n in 1 2; do
     sed 's|drones/airspace|../airspace|' > tmp/readme_$n.stet
   stet run tmp/readme_$n.stet > tmp/readme_$n.txt
   sed -n 's|.*Console.print(.*)  // ||p' tmp/readme_$n.stet | diff - tmp/readme_$n.txt
+  cp test/readme/$n.txt tmp/readme_$n.tests
+  stet test tmp/readme_$n.tests
 done
-
-cp test/readme/1.txt tmp/readme_1.tests
-stet test tmp/readme_1.tests

@@ -180,3 +180,30 @@ pub fn any_small_margin(edit rng: Rng) -> Margin {
   if rng.chance(0.5) { return Margin.all(0) }
   Margin { x: rng.below(2), y: rng.below(2), z: rng.below(2) }
 }
+
+// Returns 30 m by 30 m by 50 m of level ground, in meter cubes, with buildings and decks. Wires
+// cross it at about one height.
+pub fn any_street(edit rng: Rng, wire_height: Int) -> Survey {
+  var survey = open_sky(30, 30, 50, side: 1000)
+  survey.mark_ground(cube(0, 0, 0), cube(29, 29, 0))
+  for _ in 0..rng.below(5) {
+    corner = cube(rng.below(25), rng.below(25), from_to(edit rng, 3, 20))
+    opposite = cube(corner.x + rng.below(20), corner.y + rng.below(20), corner.z)
+    if rng.chance(0.5) {
+      survey.mark_ground(corner, opposite)
+    } else {
+      survey.mark_occupied(corner, Cube { ..opposite, z: 1 })
+    }
+  }
+
+  for _ in 0..rng.below(4) {
+    (a, b, z) = (rng.below(30_000), rng.below(30_000), wire_height + from_to(edit rng, -2000, 2000))
+    if rng.chance(0.5) {
+      survey.mark_wire(point(a, 0, z), point(b, 30_000, z))
+    } else {
+      survey.mark_wire(point(0, a, z), point(30_000, b, z))
+    }
+  }
+
+  survey
+}

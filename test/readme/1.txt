@@ -1,6 +1,8 @@
 // Tests of README.md's first example, which test/readme.sh puts beside it.
 
+import random
 import ../airspace { Cube }
+import ../tests/worlds { any_street }
 
 test "the example doesn't choose a column that's behind a wire" {
   var survey = Survey.new(Extent { x: 20, y: 20, z: 20 }, 1000)
@@ -13,4 +15,19 @@ test "the example doesn't choose a column that's behind a wire" {
   drone = Point { x: 5500, y: 10_500, z: 10_500 }
   expect map.nearest_landing(drone, 2500) == Point { x: 12_500, y: 10_500, z: 2500 }
   expect find_landing(map, drone) is none
+}
+
+test "the example chooses the nearest column that the drone can fly to and down" (seed: u64) {
+  var rng = random.new(seed)
+  map = any_street(edit rng, wire_height: 25_000).grow(Margin.all(1))
+  drone = Point { x: rng.below(30_000), y: rng.below(30_000), z: 25_000 }
+  columns =
+    List.filled_by(900, i => Point { x: i % 30 * 1000 + 500, y: i / 30 * 1000 + 500, z: 2500 })
+  safe = columns.filter(spot => {
+    above = Point { ..spot, z: drone.z }
+    map.is_clear(drone, above) and map.is_clear(above, spot)
+  })
+
+  expect find_landing(map, drone)
+    == safe.min_by(spot => (spot.x - drone.x).pow(2) + (spot.y - drone.y).pow(2))
 }
