@@ -6,9 +6,13 @@ Add it to a program with `stet add PATH/TO/THIS/FOLDER drones/airspace`.
 ```stet
 import drones/airspace { Airspace, Extent, Margin, Point, Survey }
 
+// Returns the nearest landing column that the drone can fly straight to.
 fn find_landing(map: Airspace, drone: Point) -> Point? {
   // The floor's margin is 2 m deep, so the column has to stop above that.
-  map.nearest_landing(drone, down_to: 2500, reach: 100_000)
+  map.nearest_landing_where(drone, down_to: 2500, reach: 100_000, spot => {
+    // The search doesn't check the way to a column, so this does.
+    map.is_clear(drone, Point { ..spot, z: drone.z })
+  })
 }
 
 fn main() {
