@@ -120,6 +120,14 @@ test "a pad that's wider than the map is refused for an obstacle anywhere in it"
   expect survey.grow(Margin.all(1 << 56)).check_descent(from, 0) fails :unsurveyed
 }
 
+test "a take-off from under a deck isn't where the descent touches down" {
+  var survey = lawn()
+  survey.mark_ground(cube(5, 5, 8), cube(15, 15, 8))
+  (under_deck, on_deck) = (point(10_500, 10_500, 1000), point(10_500, 10_500, 9000))
+  touchdown = survey.grow(Margin.all(1)).check_descent(drone, 0)
+  expect touchdown == on_deck and touchdown != under_deck
+}
+
 test "a refusal says what's wrong" {
   expect Refusal.all.map(refusal => "{refusal}") == [
     "there's an obstacle in the way down",
