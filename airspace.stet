@@ -591,7 +591,10 @@ spec fn Airspace.keeps_margin(self, from: Point, to: Point) -> Bool {
   }
 }
 
-// Checks a descent straight down from a point, or a take-off up to it, and returns the touchdown.
+// Checks a descent straight down from a point, and returns the touchdown.
+//
+// A take-off up to that point is only allowed if this succeeds, and the touchdown is also where the
+// drone stands. Under a deck it succeeds too, with a touchdown on top of the deck.
 //
 // The drone's pad is the columns that its point touches, and those within the margin of them. A
 // column's surface is the first cube that the survey blocks, from the margin above the drone down.
