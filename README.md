@@ -145,8 +145,9 @@ bench/deliveries times a batch of deliveries over a generated town of 2 km by 2 
 bench/main.stet times single kinds of call on a simpler town. There a search of the whole map, when no column is clear, takes 0.2 ms, and it grows with the map's area, so give a `reach`.
 
 - **Memory follows the surfaces in a map.** Empty and full space takes 8 bytes for each 4,096 cubes in a `Survey`, and about 2 in an `Airspace`. Once a survey has ground, that's 12, and it keeps its obstacles twice. That town's survey takes about 37 MB, and each grown map 48 MB, of which 30 MB is for descents. A map that's larger than the machine's memory stops the program.
-- **A margin of over 16 cubes costs more.** The rest of it is grown on one core, in unpacked copies of the whole map. On that town, growing then takes up to 0.35 s, and the peak is 160 to 215 MB.
+- **A margin of over 16 cubes costs more.** The rest of it is grown on one core, in unpacked copies of the whole map. On that town, growing then takes 0.2 to 1 s, and the peak is 150 to 320 MB. Wide, low margins take the most: 40, 40 and 10 cubes peak at about 300 MB, and 40 on every axis at 215 MB.
 - **Mark nearby cubes together,** as a scan gives them. Cubes that are scattered over the whole map take about ten times as long each.
+- **Long, thin strips are quicker to mark along x than along y.** The hillside below is 10,000 strips of ground. They take 4 to 10 s along x, and 12 to 70 s with x and y exchanged, depending on the machine.
 - **A box takes the same memory by points as by cubes,** and 5 to 10 ns more to convert its corners, which is about what `cube_at` takes. That only shows on the smallest: one occupied cube takes 14 ns by points, and 7 ns by cubes.
 - **Segments are quickest under one open sky.** For each 16 by 16 columns, the map keeps the tallest band of heights that's clear, and only reads bricks outside it. A segment that leaves the map doesn't use that, and nor does a map of over 32,766 cubes on a side or 4,094 high. Those get the same answers from the parent words alone.
 - **`nearest_landing_where` may ask about every clear column in reach,** if it accepts none.
