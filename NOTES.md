@@ -1,7 +1,7 @@
 # Notes
 
 ## Open questions about the spec
-- **Should two scans that meet inside a cube clear it between them?** The ticket doesn't say what becomes of a cube that a surveyed box only partly covers. By rule 2 it stays unsurveyed, and a survey doesn't remember parts of cubes, since a box would then cost more by points than by cubes. So scans that meet off the grid leave a blocked seam, one cube thick, unless they overlap by a cube's side.
+None.
 
 ## Rules that must always hold
 1. A segment that touches a blocked cube, even at one corner, is never called clear.
@@ -15,6 +15,7 @@
 9. Marking ground never turns an obstacle into a place to land, in whatever order things are marked.
 10. A segment that touches an occupied box, as it was measured, is never called clear.
 11. Marks by points and marks by cubes can be mixed, and their order never changes the map.
+12. On a map of 10,000 by 10,000 columns, a search for a touchdown answers in seconds, however steep the ground is.
 
 ## Other rules
 - A box's two corners are both included, and may come in any order. They may be cubes or points, but ground's are always cubes.

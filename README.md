@@ -154,6 +154,13 @@ bench/main.stet times single kinds of call on a simpler town. There a search of 
 - **A descent reads every column of its pad,** so its time grows with the square of the margin. The town's pads are 13 and 21 columns wide.
 - **A search for a touchdown takes longer the further it goes,** so give a `reach`. With 100 m, one in the town's wood that finds nothing takes 0.25 ms, and one whose `accept` refuses everything about 1 ms. With none, a drone that's under all of the ground takes 10 ms.
 
+bench/hillside times searches for a touchdown over a hillside of 1 km by 1 km, in 10 cm cubes, with a slope of 60% and a margin of 10 m. The map takes about 4.5 GB. Finding its level field, 460 m away, takes about 1 s with or without a reach, and finding nothing within 100 m takes 0.06 s.
+
+- **The time follows the number of columns that are nearer than the answer,** or in reach if there's none. That's about 10 ns a column on the hillside, and less for narrow pads on gentle ground.
+- **Steep ground and wide margins add little.** Searching all of its 100 million columns takes under 2 s whichever way the hill faces, and 3.5 s on a slope of 240%. Margins of over 256 cubes add more: it takes 7 s with 1,000, and 10 s with 2,500.
+- **Each touchdown that `accept` is asked about adds about 20 ns** to its own time, or 50 ns on that steeper slope. With a step that allows the whole hillside, refusing all of it takes 3.5 s.
+- **A long search takes memory while it runs,** which is a few megabytes on the hillside, and up to about 100 MB with the widest margins.
+
 ## What's proved and what's tested
 These rules are proved for every map, margin and point, about the code that really runs. The claims are on the calls in airspace.stet, and those about several calls are in core/proofs/laws.stet.
 
@@ -175,12 +182,14 @@ The proofs stop here:
   - A search with an `accept` that keeps state.
   - That `accept` is only asked about clear columns, or allowed touchdowns, in reach.
   - Which cube is reported when a segment meets several at once.
-  - Speed and memory, including that a survey's empty and full space, and the inside of the ground, are never stored.
+  - Speed and memory, including that a survey's empty and full space, and the inside of the ground, are never stored. So a search is proved to end, but that it takes seconds at most is only tested.
 
 The tests check the same promises by other means.
 - Small generated maps, with wires, are compared with a model that tries every cube (tests/model.tests), on segments that often graze an edge or a corner.
 - Boxes by points are compared with that model, mixed with boxes by cubes in any order, and segments are tried against their measured faces (tests/measured.tests). Their time and memory are compared with those of the same boxes by cubes.
 - On generated landscapes, descents and touchdowns are compared with that model, which looks down each column a cube at a time. With wide margins, the search is compared with checking a descent in every column.
+- On steep, rough hills, every touchdown that a search offers is compared with a plain list of heights (tests/hills.tests). Searches are timed on the hillside at its full size, and on generated hills of any direction, slope and margin (test/hillside.sh). slow/hillsides.sh tries more of both, and takes a few minutes.
+- The two examples above are run on generated streets, where the drone has to be able to fly to what they choose (test/readme.sh).
 - Towns with wide margins and wires, and very long or tall maps, are compared with a list of boxes that shares no code with the package (tests/boxes.tests). That includes landings far away, and points at the ends of their range.
 - Segments through a single corner are tried on the longest and the tallest maps that the estimates are used for.
 - Maps are built to fill the narrowest counters that growing uses (tests/limits.tests), and solids are marked in small pieces to check their memory (tests/memory.tests and airspace.tests).

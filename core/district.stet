@@ -1,7 +1,7 @@
 // Finds the lowest and the highest surface of every pad in a district, which is a box of tiles.
 //
 // A window as long as a pad slides along y, and then one as wide as a pad slides along x over the
-// results. So neighboring pads share their work, and the ground's steepness doesn't add to it.
+// results. So neighboring pads share their work, and steep ground adds little to it.
 
 part proofs/district
 

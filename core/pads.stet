@@ -160,8 +160,7 @@ simd fn Pads.settle(self, tiles: Region, edit settled: Settled) {
   }
 }
 
-// Returns the columns of a tile whose pads are even and under the drone, from their levels at each
-// x.
+// Returns the columns of a tile whose pads are even and under the drone. `pads` goes along x.
 inline fn Pads.by_levels(self, pads: [Levels]) -> Columns {
   require pads.size == 16
   claim every column: Column {
@@ -180,6 +179,7 @@ inline fn Pads.by_levels(self, pads: [Levels]) -> Columns {
     even[i] = masks.bitmask_x16(k => (highest[k] < @layer) & (Int(highest[k]) - lowest[k] <= @step))
   }
 
+  // Spreading by nothing just exchanges the rows and the columns.
   columns_of(spread(even, 0, 0))
 }
 
