@@ -120,7 +120,7 @@ fn main() -> u8 {
     ["steep"] => report.search_steep_hillside()
     ["others"] => report.search_other_hillsides()
     ["generated", word] if word.to_int() is some(seed) => {
-      report.time_limit = 800ms
+      report.time_limit = 1500ms
       report.search_generated_hills(seed)
     }
     else => {
