@@ -3,8 +3,8 @@
 
 import airspace { Cause, Cube, Margin, Point }
 import random
+import ./maps/worlds { any_world }
 import ./model { Block, Model, Time, cube, first_touch_of_block, point }
-import ./worlds { any_world }
 
 // Each box has its lowest corner first.
 pub type Boxes { map: Model, obstacles: List<Block>, blocked: List<Block> }

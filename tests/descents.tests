@@ -1,49 +1,9 @@
-import airspace { Airspace, Extent, Margin, Point, Refusal, Survey }
-import random { Rng }
-import ./model { Outcome, cube, point }
-import ./worlds { any_landscape, any_point, any_world }
-
-pub const drone = Point { x: 10_500, y: 10_500, z: 15_000 }
-
-fn blank() -> Survey { Survey.new(Extent { x: 20, y: 20, z: 20 }, 1000) }
-
-fn Survey.add_lawn(edit self) {
-  @mark_ground(cube(0, 0, 0), cube(19, 19, 0))
-  @mark_surveyed(cube(0, 0, 0), cube(19, 19, 19))
-}
-
-pub fn lawn() -> Survey {
-  var survey = blank()
-  survey.add_lawn()
-  survey
-}
-
-pub fn treetop() -> Airspace {
-  var survey = lawn()
-  survey.mark_occupied(cube(9, 9, 5), cube(11, 11, 7))
-  survey.grow(Margin.all(1))
-}
-
-pub fn terrace() -> Airspace {
-  var survey = lawn()
-  survey.mark_ground(cube(11, 0, 0), cube(19, 19, 2))
-  survey.grow(Margin.all(1))
-}
-
-// The only ground is layer 5, and nothing is surveyed under a layer.
-pub fn surface_scan(lowest: Int) -> Survey {
-  var survey = blank()
-  survey.mark_ground(cube(0, 0, 5), cube(19, 19, 5))
-  survey.mark_surveyed(cube(0, 0, lowest), cube(19, 19, 19))
-  survey
-}
-
-pub fn outcome_of(map: Airspace, from: Point, step: Int) -> Outcome {
-  touchdown = map.check_descent(from, step) catch refusal { return :refused(refusal) }
-  :touchdown(touchdown)
-}
-
-pub fn any_step(edit rng: Rng) -> Int { [0, 0, 1, 2, 3, 10, Int.max_value()][rng.below(7)] }
+import airspace { Margin, Point, Refusal }
+import random
+import ./checks { outcome_of }
+import ./maps/lawns { add_lawn, blank, drone, lawn, surface_scan, terrace, treetop }
+import ./maps/worlds { any_landscape, any_point, any_step, any_world }
+import ./model { cube, point }
 
 test "a descent to level ground goes through the ground's margin" {
   expect lawn().grow(Margin.all(each(1, 3))).check_descent(drone, 0) == point(10_500, 10_500, 1000)
@@ -87,14 +47,14 @@ test "a terrace needs a step as high as it is" {
 test "something in the grass isn't ground, whichever is marked first" {
   var survey = blank()
   is_ground_first = each(false, true)
-  if is_ground_first { survey.add_lawn() }
+  if is_ground_first { add_lawn(edit survey) }
   if each(false, true) {
     survey.mark_occupied(cube(12, 10, 0), cube(12, 10, 0))
   } else {
     survey.mark_wire(point(12_200, 10_500, 500), point(12_800, 10_500, 500))
   }
 
-  if not is_ground_first { survey.add_lawn() }
+  if not is_ground_first { add_lawn(edit survey) }
 
   map = survey.grow(Margin.all(1))
   expect map.check_descent(Point { ..drone, x: 10_999 }, 0) == point(10_999, 10_500, 1000)

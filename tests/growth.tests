@@ -1,7 +1,7 @@
 import airspace { Extent, Margin, Survey }
 import random
+import ./maps/worlds { any_world, open_sky }
 import ./model { cube }
-import ./worlds { any_world, open_sky }
 
 test "one cube grows into a box, wherever it is in its brick" {
   at = cube(each(4..8), each(4..8), each(4..8))

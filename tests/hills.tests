@@ -3,8 +3,8 @@
 
 import airspace { Margin, Point, Survey }
 import random { Rng }
+import ./maps/worlds { open_sky }
 import ./model { cube, point }
-import ./worlds { open_sky }
 
 const side = 10
 

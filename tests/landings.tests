@@ -1,7 +1,7 @@
 import airspace { Airspace, Margin, Point }
 import random
+import ./maps/worlds { any_point, any_small_margin, any_world, open_sky }
 import ./model { Model, cube, point }
-import ./worlds { any_point, any_small_margin, any_world, open_sky }
 
 // A roof covers the whole map at layer 3, but for these holes.
 fn roof_with_holes(count: Int, holes: [(Int, Int)]) -> Airspace {

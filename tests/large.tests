@@ -3,8 +3,8 @@
 
 import airspace { Margin }
 import random { Rng }
+import ./maps/worlds { from_to, open_sky }
 import ./model { Block, cube, first_touch_of_block, point }
-import ./worlds { from_to, open_sky }
 
 test "long segments over a large map agree with a list of boxes" {
   var rng = random.new(7)

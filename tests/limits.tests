@@ -2,8 +2,8 @@
 
 import airspace { Extent, Margin, Survey }
 import random
+import ./maps/worlds { open_sky }
 import ./model { cube, point }
-import ./worlds { open_sky }
 
 // With its shell, the map is one patch of 16 by 16 by 8 nodes. Every brick is partly blocked for
 // both causes, and at random, so that hardly any is like its neighbor and no record is shared.

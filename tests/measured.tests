@@ -2,9 +2,10 @@
 
 import airspace { Cube, Extent, Margin, Obstruction, Point, Survey }
 import random
-import ./descents { outcome_of }
+import ./checks { outcome_of }
+import ./maps/lawns { blank }
+import ./maps/worlds { any_point, any_segment, any_small_margin, any_world }
 import ./model { Block, Model, cube, first_touch_of_box, point }
-import ./worlds { any_point, any_segment, any_small_margin, any_world }
 
 const origin = Point { x: 0, y: 0, z: 0 }
 const far_corner = Point { x: 20_000, y: 20_000, z: 20_000 }
@@ -17,8 +18,6 @@ fn cubes_of_field() -> List<Cube> {
 fn cubes_from(corner: Cube, opposite: Cube) -> List<Cube> {
   cubes_of_field().filter(at => Block { corner, opposite }.has(at))
 }
-
-fn blank() -> Survey { Survey.new(Extent { x: 20, y: 20, z: 20 }, 1000) }
 
 fn scan(corner: Point, opposite: Point) -> Survey {
   var survey = blank()

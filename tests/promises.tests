@@ -4,8 +4,8 @@
 import airspace { Airspace, Extent, Margin, Point }
 import random { Rng }
 import ./boxes { Boxes }
+import ./maps/towns { Town, any_margin, any_town, is_favored, near, very_long_town }
 import ./model { cube, first_touch, point }
-import ./towns { Town, any_margin, any_town, is_favored, near, very_long_town }
 
 fn check_segment(map: Airspace, boxes: Boxes, side: Int, from: Point, to: Point) {
   earliest = boxes.first_touch(from, to)

@@ -1,7 +1,7 @@
 import airspace { Airspace, Cube, Margin, Obstruction, Point }
 import random
+import ./maps/worlds { any_segment, any_small_margin, any_world, open_sky }
 import ./model { Time, cube, first_touch, point }
-import ./worlds { any_segment, any_small_margin, any_world, open_sky }
 
 fn sky_with(obstacles: [Cube], count: Int, side: Int = 10) -> Airspace {
   var survey = open_sky(count, count, count, side)

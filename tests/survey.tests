@@ -1,8 +1,8 @@
 import airspace { Extent, Survey, TooLarge }
 import random
+import ./maps/worlds { any_world, open_sky }
 import ./model { cube }
 import ./plain { PlainSurvey }
-import ./worlds { any_world, open_sky }
 
 test "a new map is blocked until it's surveyed" {
   var survey = Survey.new(Extent { x: 9, y: 9, z: 9 }, 10)

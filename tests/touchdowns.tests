@@ -1,8 +1,9 @@
 import airspace { Airspace, Margin, Point }
 import random { Rng }
-import ./descents { any_step, drone, lawn, outcome_of, surface_scan, terrace, treetop }
+import ./checks { outcome_of }
+import ./maps/lawns { drone, lawn, surface_scan, terrace, treetop }
+import ./maps/worlds { any_landscape, any_point, any_step, open_sky }
 import ./model { Model, Outcome, cube, point }
-import ./worlds { any_landscape, any_point, open_sky }
 
 test "a drone over level ground touches down where it is, whatever is marked later" {
   var survey = lawn()

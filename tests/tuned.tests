@@ -3,8 +3,8 @@
 
 import airspace { Extent, Margin, Point }
 import random
+import ./maps/towns { Town, any_margin, any_town, is_favored, near, very_long_town }
 import ./model { cube, point }
-import ./towns { Town, any_margin, any_town, is_favored, near, very_long_town }
 
 test "cubes are blocked as they were before tuning" (seed: u64) {
   var rng = random.new(seed)

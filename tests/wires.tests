@@ -1,7 +1,7 @@
 import airspace { Cube, Extent, Margin, Point }
 import random
+import ./maps/worlds { any_segment, any_world, open_sky }
 import ./model { Model, cube, first_touch, point }
-import ./worlds { any_segment, any_world, open_sky }
 
 fn cubes_of_wire(empty: Model, from: Point, to: Point) -> List<Cube> {
   var survey = open_sky(empty.extent.x, empty.extent.y, empty.extent.z, empty.side)

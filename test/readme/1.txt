@@ -2,7 +2,7 @@
 
 import random
 import ../airspace { Cube }
-import ../tests/worlds { any_street }
+import ../tests/maps/worlds { any_street }
 
 test "the example doesn't choose a column that's behind a wire" {
   var survey = Survey.new(Extent { x: 20, y: 20, z: 20 }, 1000)

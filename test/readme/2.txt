@@ -1,7 +1,7 @@
 // Tests of README.md's second example, which test/readme.sh puts beside it.
 
 import random
-import ../tests/worlds { any_street }
+import ../tests/maps/worlds { any_street }
 
 test "the example only delivers if the drone can fly every leg" (seed: u64) {
   var rng = random.new(seed)

@@ -2,8 +2,8 @@
 
 import airspace { Cube, Extent, Margin, Point, Survey }
 import random { Rng }
-import ./model { Block, Model, cube, point }
-import ./plain { PlainSurvey }
+import ../model { Block, Model, cube, point }
+import ../plain { PlainSurvey }
 import ./worlds { from_to }
 
 // The same things are marked in the package, in its untuned version and in the model.

@@ -2,7 +2,7 @@
 
 import airspace { Cube, Extent, Margin, Point, Survey }
 import random { Rng }
-import ./model { Block, Model, cube, point }
+import ../model { Block, Model, cube, point }
 
 pub data World { survey: Survey, model: Model }
 
@@ -180,6 +180,8 @@ pub fn any_small_margin(edit rng: Rng) -> Margin {
   if rng.chance(0.5) { return Margin.all(0) }
   Margin { x: rng.below(2), y: rng.below(2), z: rng.below(2) }
 }
+
+pub fn any_step(edit rng: Rng) -> Int { [0, 0, 1, 2, 3, 10, Int.max_value()][rng.below(7)] }
 
 // Returns 30 m by 30 m by 50 m of level ground, in meter cubes, with buildings and decks. Wires
 // cross it at about one height.
