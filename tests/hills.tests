@@ -3,6 +3,7 @@
 
 import airspace { Margin, Point, Survey }
 import random { Rng }
+import ./checks { nearest_to }
 import ./maps/worlds { open_sky }
 import ./model { cube, point }
 
@@ -90,7 +91,6 @@ test "on a steep hill, a search offers each allowed touchdown once and finds the
     })
 
     expect found is none and asked.sorted_by(spot => (spot.y, spot.x)) == allowed
-    expect map.nearest_touchdown(from, step)
-      == allowed.min_by(spot => (spot.x - from.x).pow(2) + (spot.y - from.y).pow(2))
+    expect map.nearest_touchdown(from, step) == nearest_to(from, allowed)
   }
 }

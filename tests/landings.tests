@@ -1,5 +1,6 @@
 import airspace { Airspace, Margin, Point }
 import random
+import ./checks { in_reach, nearest_to }
 import ./maps/worlds { any_point, any_small_margin, any_world, open_sky }
 import ./model { Model, cube, point }
 
@@ -94,8 +95,6 @@ fn clear_spots(plain: Model, margin: Margin, top: Int, down_to: Int) -> List<Poi
   spots
 }
 
-fn distance_squared(a: Point, b: Point) -> Int { (a.x - b.x).pow(2) + (a.y - b.y).pow(2) }
-
 test "the nearest landing agrees with trying every column" (seed: u64) {
   var rng = random.new(seed)
   world = any_world(edit rng)
@@ -107,18 +106,15 @@ test "the nearest landing agrees with trying every column" (seed: u64) {
     spots = clear_spots(world.model, margin, top, down_to)
     for _ in 0..10 {
       from = Point { ..any_point(edit rng, world.model), z: top }
-      nearest = spots.min_by(spot => distance_squared(from, spot))
       found = map.nearest_landing(from, down_to)
-      expect found == nearest
+      expect found == nearest_to(from, spots)
       if found is some(spot) { expect map.is_clear(point(spot.x, spot.y, top), spot) }
 
       // Refusing most columns makes the search go further out.
       reach = rng.below(12 * world.model.side)
       allowed = spots.filter(_ => rng.chance(0.05))
       expect map.nearest_landing_where(from, down_to, reach, spot => allowed.has(spot))
-        == allowed
-          .filter(spot => distance_squared(from, spot) <= reach * reach)
-          .min_by(spot => distance_squared(from, spot))
+        == nearest_to(from, in_reach(from, reach, allowed))
     }
   }
 }

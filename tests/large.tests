@@ -3,7 +3,7 @@
 
 import airspace { Margin }
 import random { Rng }
-import ./maps/worlds { from_to, open_sky }
+import ./maps/worlds { open_sky }
 import ./model { Block, cube, first_touch_of_block, point }
 
 test "long segments over a large map agree with a list of boxes" {
@@ -34,9 +34,9 @@ test "long segments over a large map agree with a list of boxes" {
   map = survey.grow(Margin { x: 2, y: 5, z: 1 })
   var clear_count = 0
   for _ in 0..3000 {
-    from = point(from_to(edit rng, 0, 4400), from_to(edit rng, 0, 1200), from_to(edit rng, 0, 280))
-    height = if rng.chance(0.5) { from.z } else { from_to(edit rng, 0, 280) }
-    to = point(from_to(edit rng, 0, 4400), from_to(edit rng, 0, 1200), height)
+    from = point(rng.between(0, 4400), rng.between(0, 1200), rng.between(0, 280))
+    height = if rng.chance(0.5) { from.z } else { rng.between(0, 280) }
+    to = point(rng.between(0, 4400), rng.between(0, 1200), height)
     earliest = grown
       .filter_map(block => first_touch_of_block(from, to, block, side))
       .map(time => F64(time.part) / F64(time.whole))

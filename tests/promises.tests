@@ -4,22 +4,13 @@
 import airspace { Airspace, Extent, Margin, Point }
 import random { Rng }
 import ./boxes { Boxes }
+import ./checks { Refuser, check_segment, in_reach, nearest_to }
 import ./maps/towns { Town, any_margin, any_town, is_favored, near, very_long_town }
-import ./model { cube, first_touch, point }
+import ./model { cube, point }
 
-fn check_segment(map: Airspace, boxes: Boxes, side: Int, from: Point, to: Point) {
-  earliest = boxes.first_touch(from, to)
-  found = map.first_obstruction(from, to)
-  expect map.is_clear(from, to) == (earliest is none)
-  expect (found is none) == (earliest is none)
-  if found is some(obstruction) and earliest is some(best) {
-    expect boxes.blocked_by(obstruction.cube) == obstruction.cause
-    expect first_touch(from, to, obstruction.cube, side) is some(time) and not best.is_before(time)
-    expect obstruction.fraction == F64(best.part) / F64(best.whole)
-  }
+fn check_flight(map: Airspace, boxes: Boxes, side: Int, from: Point, to: Point) {
+  check_segment(map, side, from, to, boxes.first_touch(from, to), at => boxes.blocked_by(at))
 }
-
-fn distance_squared(a: Point, b: Point) -> Int { (a.x - b.x).pow(2) + (a.y - b.y).pow(2) }
 
 fn check_landing(
   map: Airspace,
@@ -29,17 +20,14 @@ fn check_landing(
   down_to: Int,
   edit rng: Rng,
 ) {
-  expect map.nearest_landing(from, down_to) == spots.min_by(spot => distance_squared(from, spot))
+  expect map.nearest_landing(from, down_to) == nearest_to(from, spots)
 
   // Refusing most columns makes the search go further out.
   reach = min(rng.below([20, 300][rng.below(2)] * side), 2_000_000_000)
   rarity = [2, 31, 997][rng.below(3)]
+  favored = spots.filter(spot => is_favored(spot, side, rarity))
   expect map.nearest_landing_where(from, down_to, reach, spot => is_favored(spot, side, rarity))
-    == spots
-      .filter(
-        spot => is_favored(spot, side, rarity) and distance_squared(from, spot) <= reach * reach
-      )
-      .min_by(spot => distance_squared(from, spot))
+    == nearest_to(from, in_reach(from, reach, favored))
 }
 
 test "a town's margins are exact, around wires too" (seed: u64) {
@@ -72,7 +60,7 @@ test "a segment over a town is stopped by the first box that it touches" (seed: 
   boxes = Boxes(town.model, margin)
   for _ in 0..300 {
     (from, to) = town.any_segment(edit rng)
-    check_segment(map, boxes, town.side, from, to)
+    check_flight(map, boxes, town.side, from, to)
   }
 }
 
@@ -94,8 +82,6 @@ test "a landing in a town is the nearest column that no box is in" (seed: u64) {
   }
 }
 
-// The proofs only cover an `accept` that changes nothing. This one refuses the first columns that
-// it's asked about, so the answer has to be the nearest of the rest.
 test "an accept that keeps state is only asked about clear columns in reach" (seed: u64) {
   var rng = random.new(seed)
   town = any_town(edit rng)
@@ -104,21 +90,11 @@ test "an accept that keeps state is only asked about clear columns in reach" (se
   from = town.point_on(edit rng, town.any_cube(edit rng))
   down_to = town.point_on(edit rng, town.any_cube(edit rng)).z
   reach = rng.below(60 * town.side)
-  in_reach = Boxes(town.model, margin)
-    .clear_spots(from.z, down_to)
-    .filter(spot => distance_squared(from, spot) <= reach * reach)
+  spots = Boxes(town.model, margin).clear_spots(from.z, down_to)
 
-  refusals = [0, 1, 300, 100_000][rng.below(4)]
-  var asked = List<Point>()
-  found = map.nearest_landing_where(from, down_to, reach, spot => {
-    asked.push(spot)
-    asked.size > refusals
-  })
-
-  expect Set.of(in_reach).has_all(Set.of(asked))
-  refused = Set.of(asked.first_items(refusals))
-  expect found
-    == in_reach.filter(spot => not refused.has(spot)).min_by(spot => distance_squared(from, spot))
+  var caller = Refuser { refusals: [0, 1, 300, 100_000][rng.below(4)] }
+  found = map.nearest_landing_where(from, down_to, reach, spot => caller.accept(spot))
+  caller.check_search(from, in_reach(from, reach, spots), found)
 }
 
 // Under a roof with few holes, the search has to go through rings of blocks in every direction.
@@ -149,7 +125,7 @@ test "a very long or tall map keeps the promises" {
   boxes = Boxes(town.model, margin)
   for round in 0..200 {
     (from, to) = town.any_segment(edit rng)
-    check_segment(map, boxes, town.side, from, to)
+    check_flight(map, boxes, town.side, from, to)
     if round % 20 == 0 {
       check_landing(map, boxes.clear_spots(from.z, to.z), town.side, from, to.z, edit rng)
     }
@@ -186,7 +162,7 @@ test "points at the ends of the map and of their range get the right answers" (s
       point(on_axis[0], on_axis[1], on_axis[2])
     }) else panic("there are two")
 
-    check_segment(map, boxes, side, from, to)
+    check_flight(map, boxes, side, from, to)
     if round % 20 == 0 {
       check_landing(map, boxes.clear_spots(from.z, to.z), side, from, to.z, edit rng)
     }

@@ -1,5 +1,6 @@
 import airspace { Airspace, Cube, Margin, Obstruction, Point }
 import random
+import ./checks { check_segment }
 import ./maps/worlds { any_segment, any_small_margin, any_world, open_sky }
 import ./model { Time, cube, first_touch, point }
 
@@ -91,15 +92,7 @@ test "the first obstruction agrees with trying every blocked cube" (seed: u64) {
       earliest = time
     }
 
-    found = map.first_obstruction(from, to)
-    expect map.is_clear(from, to) == (earliest is none)
-    expect (found is none) == (earliest is none)
-    if found is some(obstruction) and earliest is some(best) {
-      expect world.model.blocked_near(obstruction.cube, margin) == obstruction.cause
-      expect first_touch(from, to, obstruction.cube, side) is some(time)
-        and not best.is_before(time)
-      expect obstruction.fraction == F64(best.part) / F64(best.whole)
-    }
+    check_segment(map, side, from, to, earliest, at => world.model.blocked_near(at, margin))
   }
 }
 

@@ -1,6 +1,6 @@
 import airspace { Airspace, Margin, Point }
 import random { Rng }
-import ./checks { outcome_of }
+import ./checks { Refuser, in_reach, nearest_to, outcome_of }
 import ./maps/lawns { drone, lawn, surface_scan, terrace, treetop }
 import ./maps/worlds { any_landscape, any_point, any_step, open_sky }
 import ./model { Model, Outcome, cube, point }
@@ -61,8 +61,6 @@ test "a search finds the only pad of a large map, from any corner" {
     == point(3205, 2335, 210)
 }
 
-fn distance_squared(a: Point, b: Point) -> Int { (a.x - b.x).pow(2) + (a.y - b.y).pow(2) }
-
 // Returns the touchdown of each column that has one, by y and then by x.
 fn touchdowns(plain: Model, height: Int, descend: fn(Point) -> Outcome) -> List<Point> {
   side = plain.side
@@ -78,22 +76,12 @@ fn touchdowns(plain: Model, height: Int, descend: fn(Point) -> Outcome) -> List<
 }
 
 fn check_search(map: Airspace, spots: [Point], side: Int, from: Point, step: Int, edit rng: Rng) {
-  expect map.nearest_touchdown(from, step) == spots.min_by(spot => distance_squared(from, spot))
+  expect map.nearest_touchdown(from, step) == nearest_to(from, spots)
 
-  // This `accept` keeps state. It refuses the first touchdowns that it's asked about, or all.
   reach = min(rng.below(40 * side), 2_000_000_000)
-  in_reach = spots.filter(spot => distance_squared(from, spot) <= reach * reach)
-  refusals = [0, 1, 50, 100_000][rng.below(4)]
-  var asked = List<Point>()
-  found = map.nearest_touchdown_where(from, step, reach, spot => {
-    asked.push(spot)
-    asked.size > refusals
-  })
-
-  expect Set.of(in_reach).has_all(Set.of(asked))
-  refused = Set.of(asked.first_items(refusals))
-  expect found
-    == in_reach.filter(spot => not refused.has(spot)).min_by(spot => distance_squared(from, spot))
+  var caller = Refuser { refusals: [0, 1, 50, 100_000][rng.below(4)] }
+  found = map.nearest_touchdown_where(from, step, reach, spot => caller.accept(spot))
+  caller.check_search(from, in_reach(from, reach, spots), found)
 }
 
 test "the nearest touchdown agrees with the model's descent in every column" (seed: u64) {

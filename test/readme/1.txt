@@ -2,6 +2,7 @@
 
 import random
 import ../airspace { Cube }
+import ../tests/checks { nearest_to }
 import ../tests/maps/worlds { any_street }
 
 test "the example doesn't choose a column that's behind a wire" {
@@ -28,6 +29,5 @@ test "the example chooses the nearest column that the drone can fly to and down"
     map.is_clear(drone, above) and map.is_clear(above, spot)
   })
 
-  expect find_landing(map, drone)
-    == safe.min_by(spot => (spot.x - drone.x).pow(2) + (spot.y - drone.y).pow(2))
+  expect find_landing(map, drone) == nearest_to(drone, safe)
 }

@@ -4,7 +4,6 @@ import airspace { Cube, Extent, Margin, Point, Survey }
 import random { Rng }
 import ../model { Block, Model, cube, point }
 import ../plain { PlainSurvey }
-import ./worlds { from_to }
 
 // The same things are marked in the package, in its untuned version and in the model.
 pub data Town { extent: Extent, side: Int, tuned: Survey, plain: PlainSurvey, model: Model }
@@ -116,10 +115,8 @@ fn Town.add_obstacle(edit self, edit rng: Rng) {
 
 // Some towns are long on one axis, so that they cross the faces of the largest units of storage.
 pub fn any_town(edit rng: Rng) -> Town {
-  var counts = [from_to(edit rng, 30, 90), from_to(edit rng, 30, 90), from_to(edit rng, 20, 70)]
-  if rng.chance(0.4) {
-    counts = [from_to(edit rng, 250, 600), from_to(edit rng, 10, 40), 30]
-  }
+  var counts = [rng.between(30, 90), rng.between(30, 90), rng.between(20, 70)]
+  if rng.chance(0.4) { counts = [rng.between(250, 600), rng.between(10, 40), 30] }
 
   rng.shuffle(edit counts)
   largest_side = 500_000_000 / max(counts[0], max(counts[1], counts[2]))

@@ -13,33 +13,26 @@ pub fn open_sky(x: Int, y: Int, z: Int, side: Int = 10) -> Survey {
   survey
 }
 
-// Returns a number from low to high, including both.
-pub fn from_to(edit rng: Rng, low: Int, high: Int) -> Int { low + rng.below(high - low + 1) }
-
 // Some maps are long on one axis, so that they have three or four levels of words.
 fn any_extent(edit rng: Rng) -> Extent {
-  var counts = [from_to(edit rng, 1, 18), from_to(edit rng, 4, 18), from_to(edit rng, 4, 12)]
-  if rng.chance(0.3) { counts = [from_to(edit rng, 55, 75), 7, 5] }
+  var counts = [rng.between(1, 18), rng.between(4, 18), rng.between(4, 12)]
+  if rng.chance(0.3) { counts = [rng.between(55, 75), 7, 5] }
   rng.shuffle(edit counts)
   Extent { x: counts[0], y: counts[1], z: counts[2] }
 }
 
 // The cube may be a little outside the map.
 fn any_cube(edit rng: Rng, extent: Extent) -> Cube {
-  cube(
-    from_to(edit rng, -1, extent.x),
-    from_to(edit rng, -1, extent.y),
-    from_to(edit rng, -1, extent.z),
-  )
+  cube(rng.between(-1, extent.x), rng.between(-1, extent.y), rng.between(-1, extent.z))
 }
 
 fn any_small_block(edit rng: Rng, extent: Extent) -> Block {
   corner = any_cube(edit rng, extent)
   reach = rng.below(3)
   opposite = cube(
-    corner.x + from_to(edit rng, -reach, reach),
-    corner.y + from_to(edit rng, -reach, reach),
-    corner.z + from_to(edit rng, -reach, reach),
+    corner.x + rng.between(-reach, reach),
+    corner.y + rng.between(-reach, reach),
+    corner.z + rng.between(-reach, reach),
   )
 
   Block { corner, opposite }
@@ -95,10 +88,10 @@ pub fn any_world(edit rng: Rng) -> World {
 // Returns a map that's mostly ground, with terraces, pits, decks, obstacles and unsurveyed holes.
 // It's several tiles wide and up to three nodes high, and is marked in any order.
 pub fn any_landscape(edit rng: Rng) -> World {
-  var counts = [from_to(edit rng, 1, 50), from_to(edit rng, 12, 36)]
-  if rng.chance(0.2) { counts = [from_to(edit rng, 100, 150), 9] }
+  var counts = [rng.between(1, 50), rng.between(12, 36)]
+  if rng.chance(0.2) { counts = [rng.between(100, 150), 9] }
   rng.shuffle(edit counts)
-  extent = Extent { x: counts[0], y: counts[1], z: from_to(edit rng, 8, 36) }
+  extent = Extent { x: counts[0], y: counts[1], z: rng.between(8, 36) }
   largest_side = 500_000_000 / max(extent.x, max(extent.y, extent.z))
   side = [2, 3, 10, 1000, largest_side][rng.below(5)]
 
@@ -151,7 +144,7 @@ fn World.corner_of(self, at: Cube) -> Point {
 
 // Favors faces, centers and their neighbors, so that segments often graze an edge or a corner.
 fn any_coordinate(edit rng: Rng, count: Int, side: Int) -> Int {
-  if rng.chance(0.02) { return from_to(edit rng, -500_000_000, 500_000_000) }
+  if rng.chance(0.02) { return rng.between(-500_000_000, 500_000_000) }
 
   in_cube = [0, 0, 0, side / 2, side / 2, 1, side - 1, side, rng.below(side)][rng.below(9)]
   rng.below(count) * side + in_cube
@@ -189,7 +182,7 @@ pub fn any_street(edit rng: Rng, wire_height: Int) -> Survey {
   var survey = open_sky(30, 30, 50, side: 1000)
   survey.mark_ground(cube(0, 0, 0), cube(29, 29, 0))
   for _ in 0..rng.below(5) {
-    corner = cube(rng.below(25), rng.below(25), from_to(edit rng, 3, 20))
+    corner = cube(rng.below(25), rng.below(25), rng.between(3, 20))
     opposite = cube(corner.x + rng.below(20), corner.y + rng.below(20), corner.z)
     if rng.chance(0.5) {
       survey.mark_ground(corner, opposite)
@@ -199,7 +192,7 @@ pub fn any_street(edit rng: Rng, wire_height: Int) -> Survey {
   }
 
   for _ in 0..rng.below(4) {
-    (a, b, z) = (rng.below(30_000), rng.below(30_000), wire_height + from_to(edit rng, -2000, 2000))
+    (a, b, z) = (rng.below(30_000), rng.below(30_000), wire_height + rng.between(-2000, 2000))
     if rng.chance(0.5) {
       survey.mark_wire(point(a, 0, z), point(b, 30_000, z))
     } else {
