@@ -1,7 +1,7 @@
 import airspace { Margin, Point, Refusal }
 import random
 import ./checks { outcome_of }
-import ./maps/lawns { add_lawn, blank, drone, lawn, surface_scan, terrace, treetop }
+import ./maps/lawns { add_lawn, blank, deck, drone, lawn, surface_scan, terrace, treetop }
 import ./maps/worlds { any_landscape, any_point, any_step, any_world }
 import ./model { cube, point }
 
@@ -44,6 +44,24 @@ test "a terrace needs a step as high as it is" {
   expect map.check_descent(Point { ..drone, z: 2500 }, 0) fails :too_low
 }
 
+test "over the corner of four columns, a descent ends on the highest" {
+  var survey = lawn()
+  survey.mark_ground(cube(11, 11, 1), cube(11, 11, 2))
+  (map, over_corner) = (survey.grow(Margin.all(0)), point(11_000, 11_000, 15_000))
+  expect map.check_descent(over_corner, 2) == point(11_000, 11_000, 3000)
+  expect map.check_descent(over_corner, 1) fails :uneven
+  expect map.check_descent(Point { ..over_corner, y: 10_999 }, 0) == point(11_000, 10_999, 1000)
+}
+
+test "an obstacle under a ledge doesn't count, if the step allows the ledge" {
+  var survey = lawn()
+  survey.mark_ground(cube(11, 0, 2), cube(19, 19, 2))
+  survey.mark_occupied(cube(11, 10, 1), cube(11, 10, 1))
+  (map, from) = (survey.grow(Margin.all(2)), Point { ..drone, x: 10_999 })
+  expect map.check_descent(from, 2) == point(10_999, 10_500, 1000)
+  expect map.check_descent(from, 1) fails :uneven
+}
+
 test "something in the grass isn't ground, whichever is marked first" {
   var survey = blank()
   is_ground_first = each(false, true)
@@ -81,10 +99,8 @@ test "a pad that's wider than the map is refused for an obstacle anywhere in it"
 }
 
 test "a take-off from under a deck isn't where the descent touches down" {
-  var survey = lawn()
-  survey.mark_ground(cube(5, 5, 8), cube(15, 15, 8))
   (under_deck, on_deck) = (point(10_500, 10_500, 1000), point(10_500, 10_500, 9000))
-  touchdown = survey.grow(Margin.all(1)).check_descent(drone, 0)
+  touchdown = deck().check_descent(drone, 0)
   expect touchdown == on_deck and touchdown != under_deck
 }
 

@@ -1,6 +1,7 @@
 import airspace { Airspace, Margin, Point }
 import random
 import ./checks { in_reach, nearest_to }
+import ./maps/lawns { treetop }
 import ./maps/worlds { any_point, any_small_margin, any_world, open_sky }
 import ./model { Model, cube, point }
 
@@ -35,6 +36,12 @@ test "only what's between the two heights matters" {
   expect map.nearest_landing(point(45, 45, 29), 5) == point(45, 45, 5)
   expect map.nearest_landing(point(45, 45, 65), 40) is none
   expect map.nearest_landing(point(45, 45, 30), 5) is none
+}
+
+test "a column is checked upward if `down_to` is above the drone" {
+  (map, drone) = (treetop(), point(10_500, 10_500, 2500))
+  expect map.nearest_landing(drone, 3999) == point(10_500, 10_500, 3999)
+  expect map.nearest_landing(drone, 4000) == point(10_500, 7500, 4000)
 }
 
 test "a column in a later ring wins if it's nearer" {

@@ -1,7 +1,7 @@
 import airspace { Airspace, Margin, Point }
 import random { Rng }
 import ./checks { Refuser, in_reach, nearest_to, outcome_of }
-import ./maps/lawns { drone, lawn, surface_scan, terrace, treetop }
+import ./maps/lawns { deck, drone, lawn, surface_scan, terrace, treetop }
 import ./maps/worlds { any_landscape, any_point, any_step, open_sky }
 import ./model { Model, Outcome, cube, point }
 
@@ -29,6 +29,21 @@ test "a search keeps away from both sides of a terrace's edge" {
   map = terrace()
   expect map.nearest_touchdown(drone, 0) == point(9500, 10_500, 1000)
   expect map.nearest_touchdown(Point { ..drone, x: 11_500 }, 0) == point(12_500, 10_500, 3000)
+}
+
+test "a search goes under a deck, around it or onto it, by the drone's height" {
+  map = deck()
+  expect map.nearest_touchdown(Point { ..drone, z: 6999 }, 0) == point(10_500, 10_500, 1000)
+  expect map.nearest_touchdown(Point { ..drone, z: 7000 }, 0) == point(10_500, 3500, 1000)
+  expect map.nearest_touchdown(Point { ..drone, z: 9000 }, 0) == point(10_500, 10_500, 9000)
+}
+
+test "with an odd side, both searches round a column's middle down" {
+  var survey = open_sky(20, 20, 20, side: 3)
+  survey.mark_ground(cube(0, 0, 0), cube(19, 19, 0))
+  (map, from) = (survey.grow(Margin.all(0)), point(12, 11, 40))
+  expect map.nearest_touchdown(from, 0) == point(13, 10, 3)
+  expect map.nearest_landing(from, 4) == point(13, 10, 4)
 }
 
 test "there's no touchdown under unsurveyed space" {

@@ -1,5 +1,6 @@
 import airspace { Cube, Extent, Margin, Point }
 import random
+import ./maps/lawns { drone, lawn }
 import ./maps/worlds { any_segment, any_world, open_sky }
 import ./model { Model, cube, first_touch, point }
 
@@ -20,6 +21,14 @@ test "a wire through a corner occupies all eight cubes that meet there" {
 test "a wire that just misses an edge leaves the cube behind it" {
   expect cubes_of_wire(room(8, 10), point(25, 25, 5), point(36, 35, 5))
     == [cube(2, 2, 0), cube(3, 2, 0), cube(3, 3, 0)]
+}
+
+test "a wire of no length on the lawn spoils both columns that it touches" {
+  var survey = lawn()
+  survey.mark_wire(point(10_000, 10_500, 1000), point(10_000, 10_500, 1000))
+  map = survey.grow(Margin.all(0))
+  expect map.check_descent(Point { ..drone, x: each(9500, 10_500) }, 0) fails :obstacle
+  expect map.nearest_touchdown(drone, 0) == point(10_500, 9500, 1000)
 }
 
 test "wires between the farthest points don't overflow" {

@@ -1,4 +1,4 @@
-// Fixed maps of 20 by 20 by 20 cubes of side 1000, and a drone over the middle of them.
+// Fixed maps of 20 by 20 by 20 cubes of side 1000, and a drone over their middle.
 
 import airspace { Airspace, Extent, Margin, Point, Survey }
 import ../model { cube }
@@ -27,6 +27,12 @@ pub fn treetop() -> Airspace {
 pub fn terrace() -> Airspace {
   var survey = lawn()
   survey.mark_ground(cube(11, 0, 0), cube(19, 19, 2))
+  survey.grow(Margin.all(1))
+}
+
+pub fn deck() -> Airspace {
+  var survey = lawn()
+  survey.mark_ground(cube(5, 5, 8), cube(15, 15, 8))
   survey.grow(Margin.all(1))
 }
 
