@@ -188,7 +188,7 @@ The tests check the same promises by other means.
 - Small generated maps, with wires, are compared with a model that tries every cube (tests/model.tests), on segments that often graze an edge or a corner.
 - Boxes by points are compared with that model, mixed with boxes by cubes in any order, and segments are tried against their measured faces (tests/measured.tests). Their time and memory are compared with those of the same boxes by cubes.
 - On generated landscapes, descents and touchdowns are compared with that model, which looks down each column a cube at a time. With wide margins, the search is compared with checking a descent in every column.
-- On steep, rough hills, every touchdown that a search offers is compared with a plain list of heights (tests/hills.tests). Searches are timed on the hillside at its full size (test/hillside.sh), and on generated hills of any direction, slope and margin (test/hills.sh). slow/hillsides.sh tries more of both, and takes a few minutes.
+- On steep, rough hills, every touchdown that a search offers is compared with a plain list of heights (tests/hills.tests). Searches are timed on the hillside at its full size (test/full_size_hillside.sh), and on generated hills of any direction, slope and margin (test/generated_hills.sh). slow/more_hills.sh tries more of both, and takes a few minutes.
 - The two examples above are run on generated streets, where the drone has to be able to fly to what they choose (test/readme.sh).
 - Towns with wide margins and wires, and very long or tall maps, are compared with a list of boxes that shares no code with the package (tests/boxes.tests). That includes landings far away, and points at the ends of their range.
 - Segments through a single corner are tried on the longest and the tallest maps that the estimates are used for.

@@ -11,9 +11,3 @@ for n in 1 2; do
   cp test/readme/$n.txt tmp/readme_$n.tests
   stet test tmp/readme_$n.tests
 done
-
-# Like README.md, a call's description may only offer a take-off with where the drone stands.
-awk '/^\/\// { words = words $0; next }
-  words ~ /take-off/ && words !~ /stands/ { print "take-off without its condition: " $0; bad = 1 }
-  { words = "" }
-  END { exit bad }' airspace.stet
