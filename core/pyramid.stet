@@ -13,13 +13,13 @@ import ./grid { Grid }
 import ./growth
 import ./patch { Patch, RecordId }
 import ./skyline { Blocks, Skyline }
-import ./terrain { Ground, Relief, Shaft }
+import ./terrain { Outline, Relief, Shaft }
 import ./tower { Tower, tower_of }
 import ./volume { Cubes }
 import ./xyz { Cell, Region, Xyz }
 
 // The size counts nodes. `ids` has each node's record in its patch, in the order of a Grid, and
-// `upper` has the levels from 2 up. Each tile has a ground, and each tower a list of reliefs.
+// `upper` has the levels from 2 up. Each tile has an outline, and each tower a list of reliefs.
 pub type Pyramid {
   pub readonly size: Xyz,
   ids: List<RecordId>,
@@ -29,8 +29,8 @@ pub type Pyramid {
   pub readonly gauge: Gauge?,
   pub readonly sky: Skyline,
   pub readonly coarse_sky: Blocks,
-  grounds: List<Ground>,
-  coarse_grounds: List<Ground>,
+  outlines: List<Outline>,
+  coarse_outlines: List<Outline>,
   reliefs: List<List<Relief>>,
 }
 
@@ -53,12 +53,12 @@ pub fn Pyramid.new(size: Xyz, gauge: Gauge?, take towers: List<Tower>) -> Pyrami
   var ids = List.filled(size.x * size.y * size.z, patch.empty), patches = List<Patch>()
   var top = Grid.filled(grid.size_for(size), 0)
   var skies = List.filled(size.x * size.y, u32(0))
-  var grounds = List.filled(size.x * size.y, Ground { eaves: 0, base: 0, relief: 0 })
+  var outlines = List.filled(size.x * size.y, Outline { eaves: 0, base: 0, relief: 0 })
   var reliefs = List<List<Relief>>()
   for _done, each_tower in take towers {
     invariant ids.size == size.x * size.y * size.z,
       skies.size == size.x * size.y,
-      grounds.size == size.x * size.y
+      outlines.size == size.x * size.y
     invariant top.size == grid.size_for(size),
       top.is_whole(),
       patches.size == size.z.ceil_div(8) * _done
@@ -69,7 +69,7 @@ pub fn Pyramid.new(size: Xyz, gauge: Gauge?, take towers: List<Tower>) -> Pyrami
           and has_id(ids, top, size, from, node)
           and has_patch(patches, size, from, node)
           and has_tile(skies, size, from.window, from.skies, node)
-          and has_tile(grounds, size, from.window, from.grounds, node)
+          and has_tile(outlines, size, from.window, from.outlines, node)
       }
     }
 
@@ -79,7 +79,7 @@ pub fn Pyramid.new(size: Xyz, gauge: Gauge?, take towers: List<Tower>) -> Pyrami
     proof window_has_its_nodes(window, size)
     copy_ids(edit ids, edit top, size, each_tower)
     copy_tiles(edit skies, size, window, each_tower.skies)
-    copy_tiles(edit grounds, size, window, each_tower.grounds)
+    copy_tiles(edit outlines, size, window, each_tower.outlines)
     reliefs.push(take each_tower.reliefs)
     patches.append(take each_tower.patches)
     prove every node: Cell {
@@ -89,7 +89,7 @@ pub fn Pyramid.new(size: Xyz, gauge: Gauge?, take towers: List<Tower>) -> Pyrami
     }
   }
 
-  prove grounds.size / size.x == size.y
+  prove outlines.size / size.x == size.y
   sky = Skyline { width: size.x, squares: skies }
   coarse_sky = Blocks(sky)
   spec first = top
@@ -102,8 +102,8 @@ pub fn Pyramid.new(size: Xyz, gauge: Gauge?, take towers: List<Tower>) -> Pyrami
     gauge,
     sky,
     coarse_sky,
-    coarse_grounds: terrain.coarser(size.x, grounds),
-    grounds,
+    coarse_outlines: terrain.coarser(size.x, outlines),
+    outlines,
     reliefs,
   }
 
@@ -130,7 +130,7 @@ pub fn Pyramid.new(size: Xyz, gauge: Gauge?, take towers: List<Tower>) -> Pyrami
     spec node = Cell { x: shaft.x >> 4, y: shaft.y >> 4, z: 0 }
     node_has_a_tower(node, size)
     prove node.is_in(size.cell()),
-      terrain.is_merged(built.coarse_grounds, built.grounds, size.x, node)
+      terrain.is_merged(built.coarse_outlines, built.outlines, size.x, node)
     built.terrain_is_exact(all, shaft)
   }
 
@@ -266,22 +266,22 @@ pub inline fn Pyramid.prefetch(self, node: Xyz) {
   @patch_of(node).prefetch(@id_of(node))
 }
 
-pub inline fn Pyramid.ground_at(self, x: Int, y: Int) -> Ground {
+pub inline fn Pyramid.outline_at(self, x: Int, y: Int) -> Outline {
   proved require @has_node(Cell { x, y, z: 0 }), @has_terrain()
-  claim result == @ground_of(x, y)
+  claim result == @outline_of(x, y)
   claim never panics
 
   proof @tile_is_stored(x, y)
-  @grounds[x + @size.x * y]
+  @outlines[x + @size.x * y]
 }
 
-pub inline fn Pyramid.coarse_ground_at(self, x: Int, y: Int) -> Ground {
+pub inline fn Pyramid.coarse_outline_at(self, x: Int, y: Int) -> Outline {
   proved require @has_node(Cell { x: 4 * x, y: 4 * y, z: 0 }), @has_terrain()
-  claim result == @coarse_ground_of(x, y)
+  claim result == @coarse_outline_of(x, y)
   claim never panics
 
   proof @tile_is_stored(4 * x, 4 * y)
-  @coarse_grounds[x + @coarse_sky.width * y]
+  @coarse_outlines[x + @coarse_sky.width * y]
 }
 
 pub inline fn Pyramid.relief_at(self, x: Int, y: Int) -> read Relief {
@@ -290,7 +290,7 @@ pub inline fn Pyramid.relief_at(self, x: Int, y: Int) -> read Relief {
   claim never panics
 
   proof @tile_is_stored(x, y)
-  @reliefs[(x >> 4) + @patch_counts.x * (y >> 4)][@ground_at(x, y).relief]
+  @reliefs[(x >> 4) + @patch_counts.x * (y >> 4)][@outline_at(x, y).relief]
 }
 
 pub inline fn Pyramid.prefetch_relief(self, x: Int, y: Int) {
@@ -298,7 +298,7 @@ pub inline fn Pyramid.prefetch_relief(self, x: Int, y: Int) {
   claim never panics
 
   proof @tile_is_stored(x, y)
-  @reliefs[(x >> 4) + @patch_counts.x * (y >> 4)].prefetch(@ground_at(x, y).relief)
+  @reliefs[(x >> 4) + @patch_counts.x * (y >> 4)].prefetch(@outline_at(x, y).relief)
 }
 
 // Level 0 has the bricks, and there's always a level 1 and a level 2.
@@ -416,16 +416,16 @@ pub spec fn Pyramid.is_sound(self, layout: Frame) -> Bool {
   }
 }
 
-pub spec fn Pyramid.ground_of(self, x: Int, y: Int) -> Ground? { @grounds.get(x + @size.x * y) }
+pub spec fn Pyramid.outline_of(self, x: Int, y: Int) -> Outline? { @outlines.get(x + @size.x * y) }
 
-pub spec fn Pyramid.coarse_ground_of(self, x: Int, y: Int) -> Ground? {
-  @coarse_grounds.get(x + @coarse_sky.width * y)
+pub spec fn Pyramid.coarse_outline_of(self, x: Int, y: Int) -> Outline? {
+  @coarse_outlines.get(x + @coarse_sky.width * y)
 }
 
 pub spec fn Pyramid.relief_of(self, x: Int, y: Int) -> Relief? {
-  ground = @ground_of(x, y) else return none
+  outline = @outline_of(x, y) else return none
   reliefs = @reliefs.get((x >> 4) + @patch_counts.x * (y >> 4)) else return none
-  reliefs.get(ground.relief)
+  reliefs.get(outline.relief)
 }
 
 pub spec fn Pyramid.has_shaft(self, shaft: Shaft) -> Bool {
@@ -440,14 +440,14 @@ pub spec fn Pyramid.is_clear(self, shaft: Shaft) -> Bool {
   every z in shaft.lowest..=shaft.highest { not @blocks(Cell { x: shaft.x, y: shaft.y, z }) }
 }
 
-// Says whether the sky, the ground and the relief are all right about a shaft.
+// Says whether the sky, the outline and the relief are all right about a shaft.
 pub spec fn Pyramid.tells(self, shaft: Shaft) -> Bool {
   (x, y, is_clear) = (shaft.x >> 4, shaft.y >> 4, @is_clear(shaft))
   sky = @sky.squares.get(x + @sky.width * y) else return false
-  ground = @ground_of(x, y) else return false
-  coarse = @coarse_ground_of(x >> 2, y >> 2) else return false
+  outline = @outline_of(x, y) else return false
+  coarse = @coarse_outline_of(x >> 2, y >> 2) else return false
   relief = @relief_of(x, y) else return false
-  ground.tells(relief, sky >> 16, shaft, is_clear)
+  outline.tells(relief, sky >> 16, shaft, is_clear)
     and (if coarse.covers(shaft) { not is_clear })
     and (if shaft.lowest >= sky & 0xffff and shaft.highest < sky >> 16 { is_clear })
 }

@@ -1,6 +1,6 @@
 // The columns of a grown map that are clear between two heights, as sites for a landing.
 
-part proofs/columns
+part proofs/shafts
 
 import ./brick { Brick, has }
 import ./frame { Coordinate, Frame }
@@ -81,11 +81,11 @@ pub Shafts is Sites {
   }
 
   inline fn rules_out_tile(self, x: Int, y: Int) -> Bool {
-    @blocked.ground_at(x, y).blocks_all(@lowest, @highest)
+    @blocked.outline_at(x, y).blocks_all(@lowest, @highest)
   }
 
   inline fn rules_out_block(self, x: Int, y: Int) -> Bool {
-    @blocked.coarse_ground_at(x, y).blocks_all(@lowest, @highest)
+    @blocked.coarse_outline_at(x, y).blocks_all(@lowest, @highest)
   }
 
   inline fn prefetch(self, x: Int, y: Int) { @blocked.prefetch_relief(x, y) }
@@ -101,12 +101,12 @@ inline fn clear_columns(blocked: Pyramid, x: Int, y: Int, lowest: Int, highest: 
   proof blocked.node_is_stored(stretch.node_at(0))
 
   prove every bit in 0..64 { has(u64.max_value(), bit) } by bits
-  ground = blocked.ground_at(x, y)
+  outline = blocked.outline_at(x, y)
   sky = blocked.sky.at(x, y)
   if sky.holds(lowest, highest) { return [u64.max_value(); 4] }
 
-  rise = lowest - Int(ground.base)
-  if 0 <= rise < most_relief and ground.eaves <= highest < sky.ceiling {
+  rise = lowest - Int(outline.base)
+  if 0 <= rise < most_relief and outline.eaves <= highest < sky.ceiling {
     return terrain.up_to(blocked.relief_at(x, y), rise)
   }
 

@@ -43,9 +43,11 @@ pub inline fn without(a: Columns, b: Columns) -> Columns {
   [a[0] & ~b[0], a[1] & ~b[1], a[2] & ~b[2], a[3] & ~b[3]]
 }
 
+// Sums up the blocked cubes under a tile's sky, whatever blocks them.
+//
 // `base` is the lowest top. No cube above `eaves` and under the sky overhangs a clear one, so from
 // there up every column is blocked as far as its top. `relief` is an index into the tower's list.
-pub data Ground { eaves: u16, base: u16, relief: u8 }
+pub data Outline { eaves: u16, base: u16, relief: u8 }
 
 // How far each column's top is above the base, up to `most_relief`, with a set for each bit of
 // that.
@@ -53,25 +55,25 @@ pub type Relief = [Columns; 4]
 
 pub const most_relief = 15
 
-// Says whether every column has a blocked cube in these layers, if the ground alone shows it.
-pub inline fn Ground.blocks_all(self, lowest: Int, highest: Int) -> Bool {
+// Says whether every column has a blocked cube in these layers, if the outline alone shows it.
+pub inline fn Outline.blocks_all(self, lowest: Int, highest: Int) -> Bool {
   (lowest < @base) & (highest >= @eaves)
 }
 
 // Returns what each four by four tiles have in common, which is only good for `blocks_all`.
-pub fn coarser(width: Size, grounds: [Ground]) -> List<Ground> {
-  claim are_merged(result, grounds, width, Cell { x: 0, y: grounds.size / max(width, 1), z: 0 })
+pub fn coarser(width: Size, outlines: [Outline]) -> List<Outline> {
+  claim are_merged(result, outlines, width, Cell { x: 0, y: outlines.size / max(width, 1), z: 0 })
 
-  depth = grounds.size / width
-  solid = Ground { eaves: 0, base: u16.max_value(), relief: 0 }
+  depth = outlines.size / width
+  solid = Outline { eaves: 0, base: u16.max_value(), relief: 0 }
   var blocks = List.filled(width.ceil_div(4) * depth.ceil_div(4), solid)
   for y in 0..depth {
-    for x, ground in grounds.chunk(y, width) {
-      invariant are_merged(blocks, grounds, width, Cell { x, y, z: 0 })
+    for x, outline in outlines.chunk(y, width) {
+      invariant are_merged(blocks, outlines, width, Cell { x, y, z: 0 })
 
       edit block = blocks[x / 4 + width.ceil_div(4) * (y / 4)]
-      block.eaves = max(block.eaves, ground.eaves)
-      block.base = min(block.base, ground.base)
+      block.eaves = max(block.eaves, outline.eaves)
+      block.base = min(block.base, outline.base)
     }
   }
 

@@ -8,18 +8,18 @@ import ./grid
 import ./growth { is_near, longest_step }
 import ./patch { Patch, RecordId, Stack }
 import ./skyline { Sky }
-import ./terrain { Ground, Relief }
+import ./terrain { Outline, Relief }
 import ./volume { Cubes, Volume }
 import ./xyz { Cell, Region, Xyz }
 
 // `ids` has the record of each node in the window, in the order of a Grid. The patches go upward,
-// and the skies and grounds go along x and then y.
+// and the skies and outlines go along x and then y.
 pub data Tower {
   window: Region,
   ids: List<RecordId>,
   patches: List<Patch>,
   skies: List<u32>,
-  grounds: List<Ground>,
+  outlines: List<Outline>,
   reliefs: List<Relief>,
 }
 
@@ -224,12 +224,12 @@ simd fn Tower.new(
 
   prove ids.size == size.z * tiles, tiles == tiles_in(window), patches.size == size.z.ceil_div(8)
   proof stacks_are_valid(patches, ids, window, occupied, unsurveyed, step)
-  var skies = List<u32>(), grounds = List<Ground>(), reliefs = Map<Relief, u8>()
+  var skies = List<u32>(), outlines = List<Outline>(), reliefs = Map<Relief, u8>()
   for tile in 0..tiles {
-    invariant skies.size == tile, grounds.size == tile
+    invariant skies.size == tile, outlines.size == tile
     invariant every i in 0..reliefs.size { reliefs.entry_list()[i].value == i }
     invariant every i in 0..tile {
-      has_outline(stack_in(patches, ids, window, i), skies[i], grounds[i], reliefs.keys())
+      has_outline(stack_in(patches, ids, window, i), skies[i], outlines[i], reliefs.keys())
     }
 
     stack = Stack { patches, ids: ids[tile..], stride: tiles, height: size.z }
@@ -238,13 +238,13 @@ simd fn Tower.new(
     (eaves, base, relief) = terrain.measure(stack, sky.floor)
     skies.push(sky.packed())
     next = u8(reliefs.size)
-    grounds.push(Ground {
+    outlines.push(Outline {
       eaves: u16(eaves),
       base: u16(base),
       relief: reliefs.get_or_insert(relief, next),
     })
   }
 
-  built = Tower { window, ids, patches, skies, grounds, reliefs: reliefs.keys() }
+  built = Tower { window, ids, patches, skies, outlines, reliefs: reliefs.keys() }
   built
 }

@@ -214,15 +214,15 @@ proof fn Pyramid.terrain_is_exact(self, towers: [Tower], shaft: Shaft) {
     @coarse_sky.width == @size.x.ceil_div(4),
     @patch_counts.x == @size.x.ceil_div(16)
   require has_tile(@sky.squares, @size, towers[number].window, towers[number].skies, node)
-  require has_tile(@grounds, @size, towers[number].window, towers[number].grounds, node)
+  require has_tile(@outlines, @size, towers[number].window, towers[number].outlines, node)
   require @reliefs[number] == towers[number].reliefs,
-    terrain.is_merged(@coarse_grounds, @grounds, @size.x, node)
+    terrain.is_merged(@coarse_outlines, @outlines, @size.x, node)
 
   claim @tells(shaft)
 
   spec from = towers[number]
   spec tile = tower.tile_in(from.window, node)
-  spec (stack, sky, ground) = (from.stack_at(tile), from.skies[tile], from.grounds[tile])
+  spec (stack, sky, outline) = (from.stack_at(tile), from.skies[tile], from.outlines[tile])
   prove every z in shaft.lowest..=shaft.highest {
     @blocks(Cell { x: shaft.x, y: shaft.y, z }) == stack.blocks(Cell { x: shaft.x, y: shaft.y, z })
   } by {
@@ -232,8 +232,8 @@ proof fn Pyramid.terrain_is_exact(self, towers: [Tower], shaft: Shaft) {
   }
 
   unfold grid.index_of(node, Xyz { ..@size, z: 1 })
-  ground.is_exact(
-    from.reliefs[ground.relief],
+  outline.is_exact(
+    from.reliefs[outline.relief],
     stack,
     sky & 0xffff,
     sky >> 16,
@@ -343,8 +343,8 @@ pub proof fn Pyramid.skies_have_shape(self) {
 
 proof fn Pyramid.tile_is_stored(self, x: Int, y: Int) {
   require @has_node(Cell { x, y, z: 0 }), @has_terrain()
-  claim @ground_of(x, y) is not none,
-    @coarse_ground_of(x >> 2, y >> 2) is not none,
+  claim @outline_of(x, y) is not none,
+    @coarse_outline_of(x >> 2, y >> 2) is not none,
     @relief_of(x, y) is not none
   claim @patch_counts.x >= 0
 

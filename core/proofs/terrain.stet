@@ -1,4 +1,4 @@
-// Why a tile's ground and relief say just what its bricks would.
+// Why a tile's outline and relief say just what its bricks would.
 //
 // Here a column goes by its brick in a slice, and then by its square in a layer of that brick.
 
@@ -412,12 +412,18 @@ pub spec fn rise_of(relief: Relief, x: Int, y: Int) -> Int {
   count_in(relief, y.floor_mod(16) / 4, x.floor_mod(16) + 16 * y.floor_mod(4))
 }
 
-pub spec fn Ground.covers(self, shaft: Shaft) -> Bool {
+pub spec fn Outline.covers(self, shaft: Shaft) -> Bool {
   shaft.lowest < @base and shaft.highest >= @eaves
 }
 
-// Says whether the ground and the relief are right about a shaft, wherever they have an answer.
-pub spec fn Ground.tells(self, relief: Relief, ceiling: Int, shaft: Shaft, is_clear: Bool) -> Bool {
+// Says whether the outline and the relief are right about a shaft, wherever they have an answer.
+pub spec fn Outline.tells(
+  self,
+  relief: Relief,
+  ceiling: Int,
+  shaft: Shaft,
+  is_clear: Bool,
+) -> Bool {
   rise = shaft.lowest - @base
   if @covers(shaft) { return not is_clear }
   if 0 <= rise < most_relief and @eaves <= shaft.highest < ceiling {
@@ -425,7 +431,7 @@ pub spec fn Ground.tells(self, relief: Relief, ceiling: Int, shaft: Shaft, is_cl
   }
 }
 
-pub proof fn Ground.is_exact(
+pub proof fn Outline.is_exact(
   self,
   relief: Relief,
   stack: Stack,
@@ -464,18 +470,18 @@ pub proof fn Ground.is_exact(
   }
 }
 
-pub spec fn is_merged(blocks: [Ground], grounds: [Ground], width: Int, tile: Cell) -> Bool {
+pub spec fn is_merged(blocks: [Outline], outlines: [Outline], width: Int, tile: Cell) -> Bool {
   (block, own) = ((tile.x >> 2) + width.ceil_div(4) * (tile.y >> 2), tile.x + width * tile.y)
   0 <= block < blocks.size
-    and 0 <= own < grounds.size
-    and blocks[block].eaves >= grounds[own].eaves
-    and blocks[block].base <= grounds[own].base
+    and 0 <= own < outlines.size
+    and blocks[block].eaves >= outlines[own].eaves
+    and blocks[block].base <= outlines[own].base
 }
 
-pub spec fn are_merged(blocks: [Ground], grounds: [Ground], width: Int, next: Cell) -> Bool {
+pub spec fn are_merged(blocks: [Outline], outlines: [Outline], width: Int, next: Cell) -> Bool {
   every tile: Cell {
     if 0 <= tile.x < width and tile.y >= 0 and tile.z == 0 and tile.is_before(next) {
-      is_merged(blocks, grounds, width, tile)
+      is_merged(blocks, outlines, width, tile)
     }
   }
 }

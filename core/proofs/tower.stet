@@ -60,13 +60,19 @@ pub spec fn stack_in(patches: [Patch], ids: [RecordId], window: Region, tile: In
 
 pub spec fn Tower.stack_at(self, tile: Int) -> Stack { stack_in(@patches, @ids, @window, tile) }
 
-pub spec fn has_outline(stack: Stack, sky: u32, ground: Ground, reliefs: [Relief]) -> Bool {
+pub spec fn has_outline(stack: Stack, sky: u32, outline: Outline, reliefs: [Relief]) -> Bool {
   skyline.is_over(stack, sky)
-    and ground.relief < reliefs.size
-    and terrain.is_measured(stack, sky & 0xffff, ground.eaves, ground.base, reliefs[ground.relief])
+    and outline.relief < reliefs.size
+    and terrain.is_measured(
+      stack,
+      sky & 0xffff,
+      outline.eaves,
+      outline.base,
+      reliefs[outline.relief],
+    )
 }
 
-// Says whether a tower is one of those over a table, and knows its sky and its ground.
+// Says whether a tower is one of those over a table, and knows its sky and its outline.
 pub spec fn Tower.is_valid(self, size: Xyz) -> Bool {
   tiles = tiles_in(@window)
   is_window(@window, size)
@@ -74,9 +80,9 @@ pub spec fn Tower.is_valid(self, size: Xyz) -> Bool {
     and @ids.size == size.z * tiles
     and @patches.size == size.z.ceil_div(8)
     and @skies.size == tiles
-    and @grounds.size == tiles
+    and @outlines.size == tiles
     and every tile in 0..tiles {
-      has_outline(@stack_at(tile), @skies[tile], @grounds[tile], @reliefs)
+      has_outline(@stack_at(tile), @skies[tile], @outlines[tile], @reliefs)
     }
 }
 
