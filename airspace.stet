@@ -87,7 +87,7 @@ spec fn is_in_cube(point: Point, cube: Cube, side: Int) -> Bool {
     and cube.z * side <= point.z < (cube.z + 1) * side
 }
 
-spec fn is_between(point: Point, a: Point, b: Point) -> Bool {
+spec fn is_in_measured_box(point: Point, a: Point, b: Point) -> Bool {
   min(a.x, b.x) <= point.x <= max(a.x, b.x)
     and min(a.y, b.y) <= point.y <= max(a.y, b.y)
     and min(a.z, b.z) <= point.z <= max(a.z, b.z)
@@ -185,7 +185,7 @@ pub fn Survey.mark_surveyed_by_points(edit self, corner: Point, opposite: Point)
     every cube: Cube {
       at = position_of(cube)
       if is_in_cube(point, cube, @frame.side) and @cause_at(at) != (old self).cause_at(at) {
-        is_between(point, corner, opposite)
+        is_in_measured_box(point, corner, opposite)
       }
     }
   }
@@ -453,7 +453,7 @@ spec fn Airspace.is_landing(self, from: Point, down_to: Int, reach: Int, spot: P
     and spot.z == down_to
     and ground_distance(from, spot) <= reach * reach
     and every z: Int {
-      if @frame.is_between(z, from.z, down_to) { not @is_blocked(Cell { ..@start_of(spot), z }) }
+      if @frame.layer_touches(z, from.z, down_to) { not @is_blocked(Cell { ..@start_of(spot), z }) }
     }
 }
 
@@ -501,14 +501,14 @@ pub fn Airspace.nearest_landing_where(
     }
   }
 
-  proof @landings_are_descents(from, down_to, reach)
+  proof @landings_fit_query(from, down_to, reach)
   sites = try shafts.between(@blocked, @frame, from.z, down_to)
   landing.nearest(sites, @frame, from, down_to, reach, accept)
 }
 
 // Says whether a point is in a column, or on a face or an edge of it.
 spec fn Airspace.is_own(self, from: Point, column: Column) -> Bool {
-  @frame.is_between(column.x, from.x, from.x) and @frame.is_between(column.y, from.y, from.y)
+  @frame.layer_touches(column.x, from.x, from.x) and @frame.layer_touches(column.y, from.y, from.y)
 }
 
 spec fn Airspace.is_in_pad(self, from: Point, column: Column) -> Bool {
@@ -686,10 +686,10 @@ pub fn Airspace.nearest_touchdown_where(
   sites = try pads.under(@found, @margin, from.z, step)
   headroom = Size(@margin.z)
   start = try landing.nearest(sites, @frame, from, from.z, reach, above => {
-    descent.ground_under(@found, headroom, above) is some(spot) and accept(spot)
+    descent.touchdown_under(@found, headroom, above) is some(spot) and accept(spot)
   })
 
-  touchdown = descent.ground_under(@found, headroom, start)
+  touchdown = descent.touchdown_under(@found, headroom, start)
   proof @start_has_touchdown(from, step, reach, start, touchdown)
   touchdown
 }

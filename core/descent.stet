@@ -150,7 +150,7 @@ pub fn check(found: Strata, margin: Xyz, from: Point, step: Int) -> Point fails 
   Point { ..from, z: underfoot * side }
 }
 
-pub spec fn is_ground_under(found: Strata, headroom: Size, middle: Point, spot: Point?) -> Bool {
+pub spec fn is_touchdown_under(found: Strata, headroom: Size, middle: Point, spot: Point?) -> Bool {
   opaque
 
   side = found.layout.side
@@ -167,8 +167,8 @@ pub spec fn is_ground_under(found: Strata, headroom: Size, middle: Point, spot: 
 }
 
 // Returns the touchdown under the middle of a column if its surface is ground, whatever is around.
-pub fn ground_under(found: Strata, headroom: Size, middle: Point) -> Point? {
-  claim is_ground_under(found, headroom, middle, result)
+pub fn touchdown_under(found: Strata, headroom: Size, middle: Point) -> Point? {
+  claim is_touchdown_under(found, headroom, middle, result)
   claim never panics
   claim terminates
 

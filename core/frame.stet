@@ -184,15 +184,15 @@ pub spec fn Frame.is_in_map(self, cell: Cell) -> Bool {
 }
 
 // Says whether a layer of the grid touches the stretch between two coordinates.
-pub spec fn Frame.is_between(self, layer: Int, a: Int, b: Int) -> Bool {
+pub spec fn Frame.layer_touches(self, layer: Int, a: Int, b: Int) -> Bool {
   (layer - 1) * @side <= max(a, b) and min(a, b) <= layer * @side
 }
 
 pub spec fn Frame.touches_box(self, cell: Cell, a: Point, b: Point) -> Bool {
   @is_in_grid(cell)
-    and @is_between(cell.x, a.x, b.x)
-    and @is_between(cell.y, a.y, b.y)
-    and @is_between(cell.z, a.z, b.z)
+    and @layer_touches(cell.x, a.x, b.x)
+    and @layer_touches(cell.y, a.y, b.y)
+    and @layer_touches(cell.z, a.z, b.z)
 }
 
 pub spec fn Frame.first_touched(self, a: Int, b: Int) -> Int { max(min(a, b).ceil_div(@side), 0) }
@@ -203,7 +203,7 @@ pub spec fn Frame.last_touched(self, a: Int, b: Int, count: Int) -> Int {
 
 proof fn Frame.ends_are_exact(self, layer: Int, a: Int, b: Int, count: Int) {
   claim (@first_touched(a, b) <= layer <= @last_touched(a, b, count))
-    == (0 <= layer <= count + 1 and @is_between(layer, a, b))
+    == (0 <= layer <= count + 1 and @layer_touches(layer, a, b))
 }
 
 pub spec fn Frame.is_box(self, region: Region, a: Point, b: Point) -> Bool {

@@ -94,10 +94,10 @@ pub simd fn nearest(
   accept: fn(Point) -> Bool,
 ) -> Point? {
   proved require can_search(sites, layout), reach >= 0
-  spec descent = Descent { layout, from, down_to, reach }
-  claim if result is some(spot) { descent.ends_at(sites, spot) and is_accepted(spot, accept) }
+  spec query = Query { layout, from, down_to, reach }
+  claim if result is some(spot) { query.is_met_by(sites, spot) and is_accepted(spot, accept) }
   claim every spot: Point {
-    if descent.ends_at(sites, spot) and is_accepted(spot, accept) {
+    if query.is_met_by(sites, spot) and is_accepted(spot, accept) {
       result is some(found) and not is_nearer(from, spot, found)
     }
   }
@@ -121,7 +121,7 @@ pub simd fn nearest(
   spec limit = best
   proof {
     unfold can_search(sites, layout)
-    search.is_descent(sites, descent, limit)
+    search.sites_are_in_range(sites, query, limit)
   }
 
   var queue = Queue {}, memo = sites.new_memo()
@@ -136,7 +136,7 @@ pub simd fn nearest(
     if ring > 0 and to_map + square(tiles.gap_to(ring, position) * side) > best.distance {
       proof {
         search.ring_is_far(sites, layout, tiles, ring, position, center)
-        search.best_is_nearest(sites, descent, best, limit, accept)
+        search.best_is_nearest(sites, query, best, limit, accept)
       }
 
       return search.landing_at(best)
@@ -163,7 +163,7 @@ pub simd fn nearest(
     search.try_ring(sites, blocks, ring, edit queue, edit memo, edit best, accept)
   }
 
-  proof search.best_is_nearest(sites, descent, best, limit, accept)
+  proof search.best_is_nearest(sites, query, best, limit, accept)
   search.landing_at(best)
 }
 

@@ -309,7 +309,7 @@ inline fn Pads.ground_near(self, x: Int, y: Int, ceiling: Int, edit credit: Size
     for other_x in near.low.x..near.high.x + 1 {
       invariant @is_highest(highest, near, Column { x: other_x, y: other_y }, ceiling)
 
-      highest = max(highest, @found.ground_under(other_x, other_y, @top, ceiling))
+      highest = max(highest, @found.next_ground_layer(other_x, other_y, @top, ceiling))
     }
   }
 

@@ -23,7 +23,7 @@ pub spec fn is_clear_between(
 
   every z: Int {
     cube = Cell { x: column.x, y: column.y, z }
-    if layout.is_between(z, a, b) { layout.is_in_map(cube) and not blocked.blocks(cube) }
+    if layout.layer_touches(z, a, b) { layout.is_in_map(cube) and not blocked.blocks(cube) }
   }
 }
 

@@ -334,7 +334,7 @@ pub inline fn Strata.ground_between(
 }
 
 // Returns the highest layer under `ceiling` at which a tile may have a surface of ground, or 0.
-pub inline fn Strata.ground_under(self, x: Int, y: Int, top: Int, ceiling: Int) -> Int {
+pub inline fn Strata.next_ground_layer(self, x: Int, y: Int, top: Int, ceiling: Int) -> Int {
   proved require 0 <= x < @size.x, 0 <= y < @size.y, top <= @layout.extent.z
   claim result == 0 or 0 < result < ceiling
   claim every column: Column {

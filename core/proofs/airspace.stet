@@ -108,12 +108,12 @@ proof fn distances_agree(from: Point, spot: Point) {
   claim landing.distance_between(from, spot) == ground_distance(from, spot)
 }
 
-proof fn Airspace.landings_are_descents(self, from: Point, down_to: Coordinate, reach: Int) {
-  spec way_down = landing.Descent { layout: @frame, from, down_to, reach }
+proof fn Airspace.landings_fit_query(self, from: Point, down_to: Coordinate, reach: Int) {
+  spec query = landing.Query { layout: @frame, from, down_to, reach }
   claim every spot: Point {
     @is_landing(from, down_to, reach, spot)
-      == (way_down.may_end_at(spot)
-        and shafts.is_clear_between(@blocked, @frame, from.z, down_to, way_down.column_of(spot)))
+      == (query.admits(spot)
+        and shafts.is_clear_between(@blocked, @frame, from.z, down_to, query.column_of(spot)))
   } by {
     distances_agree(from, spot)
   }
@@ -247,10 +247,10 @@ proof fn Airspace.middle_has_one_column(self, start: Point, step: Int) {
 
 // Says whether the search may stop over a point, as the pads and the search put it.
 spec fn Airspace.is_start(self, from: Point, step: Int, reach: Int, start: Point) -> Bool {
-  way_down = landing.Descent { layout: @frame, from, down_to: from.z, reach }
+  query = landing.Query { layout: @frame, from, down_to: from.z, reach }
   layer = @start_of(from).z
-  way_down.may_end_at(start)
-    and pads.pad_around(@found, @margin, way_down.column_of(start), layer + @margin.z)
+  query.admits(start)
+    and pads.pad_around(@found, @margin, query.column_of(start), layer + @margin.z)
         .refusal(layer, step)
       is none
 }
@@ -264,13 +264,13 @@ proof fn Airspace.start_has_touchdown(
   spot: Point?,
 ) {
   require @is_start(from, step, reach, start),
-    descent.is_ground_under(@found, Size(@margin.z), start, spot)
+    descent.is_touchdown_under(@found, Size(@margin.z), start, spot)
   claim spot is some(found)
     and @is_touchdown(from, step, reach, found)
     and found.x == start.x
     and found.y == start.y
 
-  unfold landing.Descent { layout: @frame, from, down_to: from.z, reach }.may_end_at(start)
+  unfold landing.Query { layout: @frame, from, down_to: from.z, reach }.admits(start)
   distances_agree(from, start)
   @middle_has_one_column(start, step)
   prove spot is some(found) and Point { ..found, z: from.z } == start and @rests_at(start, found)
@@ -282,7 +282,7 @@ proof fn Airspace.touchdown_has_start(self, from: Point, step: Int, reach: Int, 
   spec start = Point { ..spot, z: from.z }
   claim @is_start(from, step, reach, start)
   claim every other: Point? {
-    if descent.is_ground_under(@found, Size(@margin.z), start, other) { other == spot }
+    if descent.is_touchdown_under(@found, Size(@margin.z), start, other) { other == spot }
   }
 
   distances_agree(from, start)
@@ -294,7 +294,7 @@ proof fn Airspace.touchdowns_are_pads(self, from: Point, step: Int, reach: Int) 
     if @is_touchdown(from, step, reach, spot) {
       start = Point { ..spot, z: from.z }
       @is_start(from, step, reach, start)
-        and descent.ground_under(@found, Size(@margin.z), start) == spot
+        and descent.touchdown_under(@found, Size(@margin.z), start) == spot
     }
   } by {
     @touchdown_has_start(from, step, reach, spot)

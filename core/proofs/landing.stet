@@ -357,7 +357,7 @@ spec fn Search.can_reach_all(self, columns: Columns, first_x: Int, first_y: Int)
 }
 
 // Says whether a point is at the right height, in the middle of a column in reach.
-pub spec fn Descent.may_end_at(self, spot: Point) -> Bool {
+pub spec fn Query.admits(self, spot: Point) -> Bool {
   opaque
 
   side = @layout.side
@@ -367,8 +367,8 @@ pub spec fn Descent.may_end_at(self, spot: Point) -> Bool {
     and distance_between(@from, spot) <= squared(@reach)
 }
 
-pub spec fn Descent.ends_at(self, sites: any Sites, spot: Point) -> Bool {
-  @may_end_at(spot) and sites.has(@column_of(spot))
+pub spec fn Query.is_met_by(self, sites: any Sites, spot: Point) -> Bool {
+  @admits(spot) and sites.has(@column_of(spot))
 }
 
 spec fn Search.is_one_of(
@@ -440,7 +440,7 @@ proof fn set_has_a_place(columns: Columns) {
 }
 
 // What a search is for, in the caller's terms.
-pub spec data Descent { layout: Frame, from: Point, down_to: Coordinate, reach: Int }
+pub spec data Query { layout: Frame, from: Point, down_to: Coordinate, reach: Int }
 
 pub spec fn distance_between(from: Point, spot: Point) -> Int {
   squared(spot.x - from.x) + squared(spot.y - from.y)
@@ -450,7 +450,7 @@ pub spec fn is_nearer(from: Point, spot: Point, other: Point) -> Bool {
   rank_of(spot.x - from.x, spot.y - from.y).beats(rank_of(other.x - from.x, other.y - from.y))
 }
 
-pub spec fn Descent.column_of(self, spot: Point) -> Column {
+pub spec fn Query.column_of(self, spot: Point) -> Column {
   Column { x: spot.x.floor_div(@layout.side) + 1, y: spot.y.floor_div(@layout.side) + 1 }
 }
 
@@ -459,13 +459,13 @@ spec fn Search.is_on(self, layout: Frame) -> Bool {
   @side == layout.side and @corner.x == middle - @from.x and @corner.y == middle - @from.y
 }
 
-spec fn Search.is_for(self, descent: Descent, limit: Spot) -> Bool {
-  @is_on(descent.layout)
-    and @from == descent.from
-    and @down_to == descent.down_to
-    and descent.reach >= 0
+spec fn Search.is_for(self, query: Query, limit: Spot) -> Bool {
+  @is_on(query.layout)
+    and @from == query.from
+    and @down_to == query.down_to
+    and query.reach >= 0
     and limit.rank() == Rank {
-      distance: squared(min(descent.reach, past_every_point)),
+      distance: squared(min(query.reach, past_every_point)),
       y: Int.max_value(),
       x: Int.max_value(),
     }
@@ -512,23 +512,23 @@ proof fn Search.column_has_middle(self, layout: Frame, column: Column) {
   squares_keep_order(rank.y, 2 * max_coordinate)
 }
 
-proof fn Search.is_descent(self, sites: any Sites, descent: Descent, limit: Spot) {
-  require @is_for(descent, limit),
-    can_search(sites, descent.layout),
+proof fn Search.sites_are_in_range(self, sites: any Sites, query: Query, limit: Spot) {
+  require @is_for(query, limit),
+    can_search(sites, query.layout),
     @home.cell().is_in(sites.size().cell())
-  claim @suits(sites), are_in_map(sites, descent.layout)
+  claim @suits(sites), are_in_map(sites, query.layout)
 
   prove every column: Column {
     if sites.has(column) {
       @can_reach(@rank_of(column))
-        and descent.layout.is_in_map(Cell { x: column.x, y: column.y, z: 1 })
+        and query.layout.is_in_map(Cell { x: column.x, y: column.y, z: 1 })
     }
   } by {
-    @column_has_middle(descent.layout, column)
+    @column_has_middle(query.layout, column)
   }
 
-  last_tile_is_near(descent.layout.extent.x, 16 * sites.size().x - 16, @side)
-  last_tile_is_near(descent.layout.extent.y, 16 * sites.size().y - 16, @side)
+  last_tile_is_near(query.layout.extent.x, 16 * sites.size().x - 16, @side)
+  last_tile_is_near(query.layout.extent.y, 16 * sites.size().y - 16, @side)
 }
 
 proof fn last_tile_is_near(count: Int, corner: Int, side: Int) {
@@ -596,12 +596,12 @@ proof fn Search.ring_is_far(
   }
 }
 
-proof fn Search.point_has_column(self, descent: Descent, spot: Point) {
-  require @is_on(descent.layout),
+proof fn Search.point_has_column(self, query: Query, spot: Point) {
+  require @is_on(query.layout),
     spot.x.floor_mod(@side) == @side / 2,
     spot.y.floor_mod(@side) == @side / 2
 
-  spec column = descent.column_of(spot)
+  spec column = query.column_of(spot)
   claim @rank_of(column) == rank_of(spot.x - @from.x, spot.y - @from.y)
 
   unfold @rank_of(column)
@@ -610,43 +610,43 @@ proof fn Search.point_has_column(self, descent: Descent, spot: Point) {
 proof fn Search.best_is_nearest(
   self,
   sites: any Sites,
-  descent: Descent,
+  query: Query,
   best: Spot,
   limit: Spot,
   accept: fn(Point) -> Bool,
 ) {
-  require @is_for(descent, limit), can_search(sites, descent.layout)
+  require @is_for(query, limit), can_search(sites, query.layout)
 
   spec is_done = @improves(sites, best, limit, accept)
     and every column: Column { @is_beaten(sites, column, best, accept) }
   claim if is_done and best != limit {
     @accepts(best.rank(), accept)
       and best.rank() == rank_of(best.x, best.y)
-      and descent.ends_at(sites, Point { x: @from.x + best.x, y: @from.y + best.y, z: @down_to })
+      and query.is_met_by(sites, Point { x: @from.x + best.x, y: @from.y + best.y, z: @down_to })
   }
 
   claim every spot: Point {
-    if is_done and descent.ends_at(sites, spot) and is_accepted(spot, accept) {
+    if is_done and query.is_met_by(sites, spot) and is_accepted(spot, accept) {
       best != limit and not rank_of(spot.x - @from.x, spot.y - @from.y).beats(best.rank())
     }
   } by {
-    unfold descent.may_end_at(spot)
-    spec column = descent.column_of(spot)
-    @column_has_middle(descent.layout, column)
-    @point_has_column(descent, spot)
+    unfold query.admits(spot)
+    spec column = query.column_of(spot)
+    @column_has_middle(query.layout, column)
+    @point_has_column(query, spot)
     prove @is_open(sites, column, accept), @is_beaten(sites, column, best, accept)
   }
 
-  squares_keep_order(min(descent.reach, past_every_point), descent.reach)
+  squares_keep_order(min(query.reach, past_every_point), query.reach)
   prove every column: Column {
     if @is_open(sites, column, accept)
         and @rank_of(column) == best.rank()
         and best.rank().beats(limit.rank()) {
       best.rank() == rank_of(best.x, best.y)
-        and descent.ends_at(sites, Point { x: @from.x + best.x, y: @from.y + best.y, z: @down_to })
+        and query.is_met_by(sites, Point { x: @from.x + best.x, y: @from.y + best.y, z: @down_to })
     }
   } by {
-    @column_has_middle(descent.layout, column)
+    @column_has_middle(query.layout, column)
   }
 }
 

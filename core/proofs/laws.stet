@@ -124,7 +124,7 @@ proof fn passed_layer_is_touched(
 
   spec (side, layer) = (layout.side, layer_passed(from, to, layout.side, part, whole))
   claim contact.is_in_layer(from + side, to - from, side, layer, part, whole)
-  claim layout.is_between(layer, a, b)
+  claim layout.layer_touches(layer, a, b)
 }
 
 // A segment that has a point in an occupied box, or on a face, an edge or a corner of it, is never

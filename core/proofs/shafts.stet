@@ -219,18 +219,18 @@ proof fn layers_are_shaft(blocked: Pyramid, layout: Frame, a: Int, b: Int, colum
   claim if is_open { layout.is_in_map(Cell { x: column.x, y: column.y, z: 1 }) }
 
   spec (first, last) = (min(a, b).ceil_div(layout.side), max(a, b).floor_div(layout.side) + 1)
-  prove every z: Int { layout.is_between(z, a, b) == (first <= z <= last) } by {
-    layer_is_between(z, min(a, b), max(a, b), layout.side)
+  prove every z: Int { layout.layer_touches(z, a, b) == (first <= z <= last) } by {
+    touched_layers_are_a_range(z, min(a, b), max(a, b), layout.side)
   }
 
-  prove layout.is_between(first, a, b), layout.is_between(last, a, b)
+  prove layout.layer_touches(first, a, b), layout.layer_touches(last, a, b)
   prove if blocked.has_shaft(shaft) and blocked.is_clear(shaft) {
     layout.is_in_map(Cell { x: column.x, y: column.y, z: shaft.lowest })
       and layout.is_in_map(Cell { x: column.x, y: column.y, z: shaft.highest })
   }
 }
 
-proof fn layer_is_between(z: Int, low: Int, high: Int, side: Int) {
+proof fn touched_layers_are_a_range(z: Int, low: Int, high: Int, side: Int) {
   require side > 0
   claim ((z - 1) * side <= high) == (z <= high.floor_div(side) + 1),
     (low <= z * side) == (low.ceil_div(side) <= z)
