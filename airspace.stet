@@ -5,6 +5,7 @@ pub module
 part core/proofs/airspace, core/proofs/laws
 
 import ./core/brick
+import ./core/columns { Column }
 import ./core/contact { Contact, Flight }
 import ./core/course { Gauge }
 import ./core/descent
@@ -19,7 +20,6 @@ import ./core/segment { Segment }
 import ./core/shafts
 import ./core/strata { Kind, Sets, Strata }
 import ./core/sweep
-import ./core/terrain { Column }
 import ./core/tower
 import ./core/volume
 import ./core/wire

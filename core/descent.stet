@@ -2,9 +2,9 @@
 
 part proofs/descent
 
+import ./columns { Column }
 import ./frame { Point }
 import ./strata { Kind, Strata }
-import ./terrain { Column }
 import ./xyz { Cell, Region, Xyz }
 
 // Why a descent isn't allowed. If several apply, it's the first of them.

@@ -5,10 +5,10 @@
 
 part proofs/district
 
+import ./columns { Column }
 import ./descent { Pad }
 import ./frame { max_coordinate }
 import ./strata { Heights, Strata }
-import ./terrain { Column }
 import ./xyz { Region, Xyz }
 
 // The lowest and the highest surface in each of sixteen boxes of columns, which lie side by side.

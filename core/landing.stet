@@ -7,9 +7,9 @@ part proofs/landing
 
 import masks
 import ./brick { has }
+import ./columns { Column, Columns, has_column, is_empty }
 import ./frame { Coordinate, Frame, Point, max_coordinate }
 import ./grid
-import ./terrain { Column, Columns }
 import ./xyz { Cell, Xyz }
 
 // The columns that a search may choose from.
@@ -34,9 +34,7 @@ pub trait Sites {
     proved require @is_valid(), @agrees_with(memo), 0 <= x < @size().x, 0 <= y < @size().y
     claim @agrees_with(memo)
     claim every column: Column {
-      if column.is_in(x, y) {
-        terrain.has_column(result, column.x, column.y) == @has(column)
-      }
+      if column.is_in(x, y) { has_column(result, column.x, column.y) == @has(column) }
     }
 
   // These say that a tile, or a block of four by four, has none. They may always answer false.
@@ -634,7 +632,7 @@ inline fn nearest_of(columns: Columns, first_x: Int, first_y: Int, side: Int) ->
 
   claim never panics
 
-  if columns[0] | columns[1] | columns[2] | columns[3] == 0 { return none }
+  if is_empty(columns) { return none }
 
   var before: u64 = 0
   for x in 0..16 {

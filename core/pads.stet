@@ -12,12 +12,12 @@ part proofs/pads
 
 import masks
 import ./brick
+import ./columns { Column, Columns, both, is_empty, without }
 import ./descent { Pad }
 import ./district { Band, District, Levels }
 import ./frame { Coordinate, max_coordinate }
 import ./landing { Sites }
 import ./strata { Strata }
-import ./terrain { Column, Columns, both, is_empty, without }
 import ./xyz { Cell, Region, Xyz }
 
 // `layer` holds the drone, and the surfaces are looked for from `top` down.

@@ -3,11 +3,12 @@
 part proofs/shafts
 
 import ./brick { Brick, has }
+import ./columns { Column, Columns, has_column }
 import ./frame { Coordinate, Frame }
 import ./landing { Sites }
 import ./patch { Patch, Storey }
 import ./pyramid { Pyramid }
-import ./terrain { Column, Columns, Shaft, most_relief }
+import ./terrain { Shaft, most_relief }
 import ./xyz { Cell, Xyz }
 
 pub type Shafts { blocked: read Pyramid, lowest: Int, highest: Int }
@@ -163,7 +164,7 @@ simd fn clear_in_bricks(blocked: Pyramid, x: Int, y: Int, lowest: Int, highest: 
   columns = unshadowed(held, filled_stacks)
   prove every column: Column {
     if column.is_in(x, y) {
-      terrain.has_column(columns, column.x, column.y) == stretch.is_clear(blocked, column)
+      has_column(columns, column.x, column.y) == stretch.is_clear(blocked, column)
     }
   } by {
     stretch.notes_are_exact(blocked, held, filled_stacks, column)
@@ -175,7 +176,7 @@ simd fn clear_in_bricks(blocked: Pyramid, x: Int, y: Int, lowest: Int, highest: 
 // Returns the columns that have none of these cubes, and aren't in a filled stack of bricks.
 inline fn unshadowed(held: Storey, filled_stacks: u64) -> Columns {
   claim every column: Column {
-    terrain.has_column(result, column.x, column.y)
+    has_column(result, column.x, column.y)
       == not (has(filled_stacks, column.stack()) or column.is_hit(held[column.stack()]))
   }
 

@@ -7,10 +7,11 @@ part proofs/strata
 
 import parallel
 import ./brick { has }
+import ./columns { Column, Columns, contains, either, has_column, is_empty, without }
 import ./frame { Count, Frame }
 import ./marks { Marks }
 import ./patch { Storey }
-import ./terrain { Column, Columns, either, is_empty, without }
+import ./terrain
 import ./volume { Cubes, Node, NodeId }
 import ./xyz { Cell, Xyz }
 
@@ -175,9 +176,7 @@ inline fn Sets.read_nodes(self, ids: Ids) -> (Node, Node) {
 // Returns the columns in which a node has its cube at a height on the grid.
 inline fn layer_of(node: Node, z: Int) -> Columns {
   claim every cube: Cell {
-    if cube.z == z {
-      terrain.has_column(result, cube.x, cube.y) == node_has(node, cube)
-    }
+    if cube.z == z { has_column(result, cube.x, cube.y) == node_has(node, cube) }
   }
 
   var bricks: Storey = [0; 16]
@@ -213,12 +212,6 @@ inline fn Strata.profile_at(self, x: Int, y: Int) -> [Slab] {
   claim never panics
 
   @profiles[@tiles[x + @size.x * y]]
-}
-
-inline fn has_column(columns: Columns, x: Int, y: Int) -> Bool {
-  claim result == terrain.has_column(columns, x, y)
-
-  (columns[(y >> 2) & 3] >> ((x & 15) + 16 * (y & 3))) & 1 == 1
 }
 
 // Returns the first layer in which a column isn't clear, from `top` down.
@@ -274,8 +267,8 @@ pub inline fn Strata.surface_under(self, x: Int, y: Int, top: Int) -> Surface {
     prove if slab.floor <= z { @kind_at(column.at(z)) == slab.layer.kind_in(x, y) }
     if slab.floor > z { continue }
 
-    is_barred = has_column(slab.layer.barred, x, y)
-    if has_column(slab.layer.occupied, x, y) {
+    is_barred = contains(slab.layer.barred, x, y)
+    if contains(slab.layer.occupied, x, y) {
       return Surface { z, kind: if is_barred { :obstacle } else { :ground } }
     }
 

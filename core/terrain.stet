@@ -4,44 +4,10 @@
 part proofs/terrain
 
 import ./brick { Brick, has }
+import ./columns { Columns }
 import ./patch { Storey, Stack }
 import ./skyline
 import ./xyz { Cell }
-
-// A set of a tile's columns. The column at (x, y) is bit x + 16 * (y % 4) of word y / 4.
-pub type Columns = [u64; 4]
-
-pub inline fn is_empty(columns: Columns) -> Bool {
-  claim if result {
-    every column: Column { not column.is_one_of(columns) }
-  }
-
-  columns[0] | columns[1] | columns[2] | columns[3] == 0
-}
-
-pub inline fn both(a: Columns, b: Columns) -> Columns {
-  claim every column: Column {
-    column.is_one_of(result) == (column.is_one_of(a) and column.is_one_of(b))
-  }
-
-  [a[0] & b[0], a[1] & b[1], a[2] & b[2], a[3] & b[3]]
-}
-
-pub inline fn either(a: Columns, b: Columns) -> Columns {
-  claim every column: Column {
-    column.is_one_of(result) == (column.is_one_of(a) or column.is_one_of(b))
-  }
-
-  [a[0] | b[0], a[1] | b[1], a[2] | b[2], a[3] | b[3]]
-}
-
-pub inline fn without(a: Columns, b: Columns) -> Columns {
-  claim every column: Column {
-    column.is_one_of(result) == (column.is_one_of(a) and not column.is_one_of(b))
-  }
-
-  [a[0] & ~b[0], a[1] & ~b[1], a[2] & ~b[2], a[3] & ~b[3]]
-}
 
 // Sums up the blocked cubes under a tile's sky, whatever blocks them.
 //

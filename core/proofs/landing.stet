@@ -234,7 +234,7 @@ proof fn Search.column_has_place(self, columns: Columns, tile: Tile, column: Col
 
   spec (first_x, first_y) = (@corner.x + 16 * tile.x * @side, @corner.y + 16 * tile.y * @side)
   claim @rank_of(column) == rank_at(first_x, first_y, @side, column.place())
-  claim terrain.has_column(columns, column.x, column.y) == has_place(columns, column.place())
+  claim has_column(columns, column.x, column.y) == has_place(columns, column.place())
 
   offsets_add_up(@corner.x, tile.x, column.x.floor_mod(16), @side)
   offsets_add_up(@corner.y, tile.y, column.y.floor_mod(16), @side)

@@ -25,7 +25,7 @@ spec fn Stretch.has_blocked(self, blocked: Pyramid, cube: Cell) -> Bool {
 spec fn Stretch.is_exact(self, blocked: Pyramid, columns: Columns) -> Bool {
   every column: Column {
     if column.is_in(@x, @y) {
-      terrain.has_column(columns, column.x, column.y) == @is_clear(blocked, column)
+      has_column(columns, column.x, column.y) == @is_clear(blocked, column)
     }
   }
 }

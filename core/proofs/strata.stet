@@ -3,7 +3,7 @@
 part of strata
 
 spec fn Layer.kind_in(self, x: Int, y: Int) -> Kind {
-  kind_of(terrain.has_column(@occupied, x, y), terrain.has_column(@barred, x, y))
+  kind_of(has_column(@occupied, x, y), has_column(@barred, x, y))
 }
 
 spec fn kind_of(is_occupied: Bool, is_barred: Bool) -> Kind {

@@ -371,43 +371,6 @@ pub spec fn is_measured(stack: Stack, floor: Int, eaves: Int, base: Int, relief:
 // Part of a column, by its place on the grid.
 pub spec data Shaft { x: Int, y: Int, lowest: Int, highest: Int }
 
-// A column of the grid.
-pub spec data Column { x: Int, y: Int }
-
-pub spec fn Column.at(self, z: Int) -> Cell { Cell { x: @x, y: @y, z } }
-
-pub spec fn Column.is_in(self, x: Int, y: Int) -> Bool { @x >> 4 == x and @y >> 4 == y }
-
-pub spec fn Column.is_under(self, x: Int, y: Int, width: Int) -> Bool {
-  if width == 16 { @is_in(x, y) } else { @x >> 6 == x and @y >> 6 == y }
-}
-
-// Returns its place in a set of a tile's columns.
-pub spec fn Column.place(self) -> Int { @x.floor_mod(16) + 16 * @y.floor_mod(16) }
-
-// These are its brick in a slice, and its square in a layer of that brick.
-pub spec fn Column.stack(self) -> Int { @x.floor_mod(16) / 4 + 4 * (@y.floor_mod(16) / 4) }
-
-pub spec fn Column.square(self) -> Int { @x.floor_mod(4) + 4 * @y.floor_mod(4) }
-
-pub spec fn Column.is_hit(self, cubes: Brick) -> Bool {
-  square = @square()
-  has(cubes, square)
-    or has(cubes, square + 16)
-    or has(cubes, square + 32)
-    or has(cubes, square + 48)
-}
-
-pub spec fn has_column(columns: Columns, x: Int, y: Int) -> Bool {
-  has(columns[y.floor_mod(16) / 4], x.floor_mod(16) + 16 * y.floor_mod(4))
-}
-
-pub spec fn Column.is_one_of(self, columns: Columns) -> Bool {
-  opaque
-
-  has_column(columns, @x, @y)
-}
-
 pub spec fn rise_of(relief: Relief, x: Int, y: Int) -> Int {
   count_in(relief, y.floor_mod(16) / 4, x.floor_mod(16) + 16 * y.floor_mod(4))
 }
