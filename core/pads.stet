@@ -12,7 +12,10 @@ part proofs/pads
 
 import masks
 import ./brick
-import ./columns { Column, Columns, both, is_empty, without }
+import ./columns {
+  Column, Columns, Rows, both, columns_of, has_between, has_bit, is_empty, joined, row_has, rows_of,
+  span, spread, transposed, without,
+}
 import ./descent { Pad }
 import ./district { Band, District, Levels }
 import ./frame { Coordinate, max_coordinate }
@@ -179,8 +182,7 @@ inline fn Pads.by_levels(self, pads: [Levels]) -> Columns {
     even[i] = masks.bitmask_x16(k => (highest[k] < @layer) & (Int(highest[k]) - lowest[k] <= @step))
   }
 
-  // Spreading by nothing just exchanges the rows and the columns.
-  columns_of(spread(even, 0, 0))
+  columns_of(transposed(even))
 }
 
 // Returns the allowed columns of a tile, or none if the credit runs out.
@@ -410,71 +412,4 @@ inline fn Pads.spoiled_rows(self, x: Int, near: Region, y: Int, lowest: Int, hig
   }
 
   spoiled
-}
-
-// A square of 16 by 16 bits.
-type Rows = [u16; 16]
-
-// Moves each row's bits by an offset, and grows them by a reach. The square comes out with its rows
-// and columns exchanged, so a second call does the other axis and turns it back.
-inline fn spread(rows: Rows, offset: Int, reach: Int) -> Rows {
-  proved require offset.abs() <= 16 * max_coordinate, 0 <= reach <= 1 << 56
-  claim every i in 0..16 {
-    every k in 0..16 {
-      row_has(result, i, k) == has_between(rows[k], i - offset - reach, i - offset + reach)
-    }
-  }
-
-  claim never panics
-
-  var reached: Rows = [0; 16]
-  for i in 0..16 {
-    sources = span(i - offset - reach, i - offset + reach)
-    reached[i] = masks.bitmask_x16(k => rows[k] & sources != 0)
-  }
-
-  reached
-}
-
-// Returns the bits of a row from low to high. Those may lie past its ends.
-inline fn span(low: Int, high: Int) -> u16 {
-  claim every bit in 0..16 { has_bit(result, bit) == (low <= bit <= high) }
-
-  bits_below(high + 1) & ~bits_below(low)
-}
-
-inline fn bits_below(limit: Int) -> u16 {
-  claim every bit in 0..16 { has_bit(result, bit) == (bit < limit) } by bits
-
-  u16((1 << limit.clamp(0, 16)) - 1)
-}
-
-inline fn joined(a: Rows, b: Rows) -> Rows {
-  claim every row in 0..16 {
-    every bit in 0..16 {
-      row_has(result, row, bit) == (row_has(a, row, bit) or row_has(b, row, bit))
-    }
-  }
-
-  var rows = a
-  for k in 0..16 { rows[k] |= b[k] }
-  rows
-}
-
-inline fn rows_of(columns: Columns) -> Rows {
-  claim are_rows_of(result, columns)
-
-  var rows: Rows = [0; 16]
-  for y in 0..16 { rows[y] = u16.wrap(columns[y >> 2] >> (16 * (y & 3))) }
-  proof bits_are_columns(rows, columns)
-  rows
-}
-
-inline fn columns_of(rows: Rows) -> Columns {
-  claim are_rows_of(rows, result)
-
-  var columns: Columns = [0; 4]
-  for y in 0..16 { columns[y >> 2] |= u64(rows[y]) << (16 * (y & 3)) }
-  proof bits_are_columns(rows, columns)
-  columns
 }

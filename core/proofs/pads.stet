@@ -174,35 +174,6 @@ proof fn Pads.band_has_its_pads(self, column: Column, ceiling: Int) {
   claim @fits(column, ceiling - @step, ceiling) or @fits(column, 1, ceiling - 1)
 }
 
-spec fn row_has(rows: Rows, row: Int, bit: Int) -> Bool {
-  0 <= row < 16 and has_bit(rows[row], bit)
-}
-
-spec fn has_bit(row: u16, bit: Int) -> Bool { 0 <= bit < 16 and (row >> bit) & 1 == 1 }
-
-spec fn has_between(row: u16, low: Int, high: Int) -> Bool {
-  opaque
-
-  any bit in 0..16 { low <= bit <= high and has_bit(row, bit) }
-}
-
-spec fn are_rows_of(rows: Rows, columns: Columns) -> Bool {
-  every column: Column {
-    column.is_one_of(columns) == row_has(rows, column.y.floor_mod(16), column.x.floor_mod(16))
-  }
-}
-
-proof fn bits_are_columns(rows: Rows, columns: Columns) {
-  require every y in 0..16 { rows[y] == (columns[y / 4] >> (16 * (y % 4))) & 0xffff }
-  claim are_rows_of(rows, columns)
-
-  prove every y in 0..16 {
-    every x in 0..16 {
-      has_bit(rows[y], x) == brick.has(columns[y / 4], x + 16 * (y % 4))
-    }
-  }
-}
-
 spec fn Pads.is_exact(self, columns: Columns, x: Int, y: Int) -> Bool {
   opaque
 
