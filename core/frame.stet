@@ -76,6 +76,12 @@ pub fn Frame.grid_size(self) -> Xyz {
   grid.size_for(Xyz { x: @extent.x + 2, y: @extent.y + 2, z: @extent.z + 2 })
 }
 
+// Returns how many nodes they take. A node is 16 cubes on a side, so this adds 2 for the shell and
+// 15 to round up.
+pub spec fn Frame.node_counts(self) -> Xyz {
+  Xyz { x: (@extent.x + 17) / 16, y: (@extent.y + 17) / 16, z: (@extent.z + 17) / 16 }
+}
+
 // Returns the positions of the map's own cubes.
 pub fn Frame.inside_shell(self) -> Region {
   Region { low: Xyz { x: 1, y: 1, z: 1 }, high: Xyz { x: @extent.x, y: @extent.y, z: @extent.z } }

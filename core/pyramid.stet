@@ -400,11 +400,7 @@ pub proof fn Pyramid.words_are_in_patch(self, node: Cell, records: Patch) {
 }
 
 pub spec fn Pyramid.suits(self, layout: Frame) -> Bool {
-  extent = layout.extent
-  @is_whole()
-    and @size.cell()
-      == Cell { x: (extent.x + 17) / 16, y: (extent.y + 17) / 16, z: (extent.z + 17) / 16 }
-    and if @gauge is some(gauge) { gauge.suits(layout) }
+  @is_whole() and @size == layout.node_counts() and if @gauge is some(gauge) { gauge.suits(layout) }
 }
 
 // Says whether the shell is blocked, and no shortcut passes over a cube of the grid that is.

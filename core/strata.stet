@@ -31,13 +31,8 @@ pub type Strata {
   tiles: List<u32>,
   profiles: List<List<Slab>>,
 }
-  claim @size == size_of(@layout), @tiles.size == @size.x * @size.y
+  claim @size == @layout.node_counts(), @tiles.size == @size.x * @size.y
   claim every id in @tiles { id < @profiles.size }
-
-pub spec fn size_of(layout: Frame) -> Xyz {
-  extent = layout.extent
-  Xyz { x: (extent.x + 17) / 16, y: (extent.y + 17) / 16, z: (extent.z + 17) / 16 }
-}
 
 pub spec fn Strata.kind_at(self, cube: Cell) -> Kind {
   opaque
@@ -67,7 +62,7 @@ data Ids { occupied: NodeId, obstacles: NodeId, unsurveyed: NodeId }
 
 // Tiles that have the same nodes share a profile, as they do over level ground.
 pub fn Strata.new(layout: Frame, sets: Sets) -> Strata {
-  proved require sets.are_valid(), sets.occupied.table().size == size_of(layout)
+  proved require sets.are_valid(), sets.occupied.table().size == layout.node_counts()
   claim result.layout == layout
   claim every cube: Cell {
     result.kind_at(cube) == if layout.is_in_map(cube) { sets.kind_at(cube) } else { :unsurveyed }

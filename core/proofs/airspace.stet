@@ -4,10 +4,7 @@ part of airspace
 
 // Says whether a table has just the nodes that it takes to hold a map and its shell.
 spec fn covers(table: volume.Table, layout: Frame) -> Bool {
-  extent = layout.extent
-  table.origin == xyz.zero
-    and table.size.cell()
-      == Cell { x: (extent.x + 17) / 16, y: (extent.y + 17) / 16, z: (extent.z + 17) / 16 }
+  table.origin == xyz.zero and table.size == layout.node_counts()
 }
 
 spec fn Airspace.start_of(self, from: Point) -> Cell {

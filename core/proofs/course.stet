@@ -483,9 +483,9 @@ pub proof fn course_stays_over(gauge: Gauge, layout: Frame, from: Point, to: Poi
 
   spec way = Course(gauge, layout, from, to)
   spec (side, extent) = (layout.side, layout.extent)
-  spec (width, depth) = ((extent.x + 17) / 16, (extent.y + 17) / 16)
+  spec (width, depth) = (layout.node_counts().x, layout.node_counts().y)
   claim way.stays_over(width, depth, 4), way.stays_over(width.ceil_div(4), depth.ceil_div(4), 6)
-  claim way.top_layer >> 4 < (extent.z + 17) / 16
+  claim way.top_layer >> 4 < layout.node_counts().z
 
   spec trip = Trip {
     side,

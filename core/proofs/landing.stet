@@ -475,11 +475,7 @@ spec fn Search.is_for(self, query: Query, limit: Spot) -> Bool {
 pub spec fn can_search(sites: any Sites, layout: Frame) -> Bool {
   opaque
 
-  extent = layout.extent
-  sites.size().cell()
-      == Cell { x: (extent.x + 17) / 16, y: (extent.y + 17) / 16, z: (extent.z + 17) / 16 }
-    and sites.is_valid()
-    and are_in_map(sites, layout)
+  sites.size() == layout.node_counts() and sites.is_valid() and are_in_map(sites, layout)
 }
 
 spec fn are_in_map(sites: any Sites, layout: Frame) -> Bool {

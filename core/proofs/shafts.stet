@@ -240,8 +240,8 @@ proof fn touched_layers_are_a_range(z: Int, low: Int, high: Int, side: Int) {
 pub spec fn can_search(blocked: Pyramid, layout: Frame) -> Bool {
   opaque
 
-  (size, extent) = (blocked.size.cell(), layout.extent)
-  size == Cell { x: (extent.x + 17) / 16, y: (extent.y + 17) / 16, z: (extent.z + 17) / 16 }
+  size = blocked.size.cell()
+  blocked.size == layout.node_counts()
     and blocked.has_terrain()
     and blocked.is_whole()
     and every cube: Cell {
