@@ -20,6 +20,7 @@ import ./core/segment { Segment }
 import ./core/shafts
 import ./core/strata { Kind, Sets, Strata }
 import ./core/sweep
+import ./core/touchdowns
 import ./core/tower
 import ./core/volume
 import ./core/wire
@@ -683,7 +684,7 @@ pub fn Airspace.nearest_touchdown_where(
   }
 
   proof @touchdowns_are_pads(from, step, reach)
-  sites = try pads.under(@found, @margin, from.z, step)
+  sites = try touchdowns.under(@found, @margin, from.z, step)
   headroom = Size(@margin.z)
   start = try landing.nearest(sites, @frame, from, from.z, reach, above => {
     descent.touchdown_under(@found, headroom, above) is some(spot) and accept(spot)

@@ -1,12 +1,8 @@
-// The columns whose middle allows a descent from one height, as sites for a landing.
+// The pads under a drone at one height, one around the middle of each column.
 //
 // A pad is allowed just if all its surfaces are ground in one band of layers, which is under the
 // drone and one step deep. For a band, that's settled for a tile's 256 pads at once, by spreading
 // the columns that aren't in it by the margin.
-//
-// That's quickest for narrow pads on gentle ground. But each band reads every tile that the pads
-// reach, and steep ground has many bands. So a search only has so much credit for bands, and when
-// that runs out it settles a whole district of tiles from the heights of their surfaces.
 
 part proofs/pads
 
@@ -24,7 +20,7 @@ import ./strata { Strata }
 import ./xyz { Cell, Region, Xyz }
 
 // `layer` holds the drone, and the surfaces are looked for from `top` down.
-pub type Pads { found: read Strata, margin: Xyz, layer: Int, top: Int, step: Int }
+pub data Pads { found: read Strata, margin: Xyz, layer: Int, top: Int, step: Int }
 
 pub spec fn pad_around(found: Strata, margin: Xyz, column: Column, top: Int) -> Pad {
   Pad {
@@ -35,85 +31,7 @@ pub spec fn pad_around(found: Strata, margin: Xyz, column: Column, top: Int) -> 
   }
 }
 
-// Returns none if the margin above the drone is outside the map.
-pub inline fn under(found: Strata, margin: Xyz, height: Coordinate, step: Int) -> Pads? {
-  proved require margin.is_margin(), step >= 0
-  spec at = height.floor_div(found.layout.side) + 1
-  claim if result is some(sites) { landing.can_search(sites, found.layout) }
-  claim every column: Column {
-    (pad_around(found, margin, column, at + margin.z).refusal(at, step) is none)
-      == (result is some(sites) and sites.has(column))
-  }
-
-  claim never panics
-
-  layer = height.floor_div(found.layout.side) + 1
-  top = layer + margin.z
-  prove every column: Column {
-    if top > found.layout.extent.z { pad_around(found, margin, column, top).finds(:unsurveyed) }
-  } by {
-    unfold found.kind_at(column.at(top))
-  }
-
-  if top > found.layout.extent.z { return none }
-
-  Pads { found, margin, layer, top, step }
-}
-
-// `ahead` has the allowed columns of the tiles that were settled with a district, until they're
-// asked for. `credit` is how many more tiles the bands may read.
-pub type Memo { ahead: Settled, credit: Size }
-
-type Settled = Map<(Int, Int), Columns>
-
-// Settling a tile with its district takes about as long as reading this many for a band.
-const reads_per_tile = 64
-
-pub Pads is Sites {
-  Memo = Memo
-
-  spec fn has(self, column: Column) -> Bool { @allows(column) }
-
-  spec fn is_valid(self) -> Bool { @is_ready() }
-
-  spec fn size(self) -> Xyz { @found.size }
-
-  spec fn agrees_with(self, memo: Memo) -> Bool { @are_exact(memo.ahead) }
-
-  inline fn new_memo(self) -> Memo { Memo { ahead: Map(), credit: @most_credit() } }
-
-  inline fn node_counts(self) -> Xyz { @found.size }
-
-  inline fn columns_in(self, x: Int, y: Int, edit memo: Memo) -> Columns {
-    @allowed_in(x, y, edit memo)
-  }
-
-  inline fn rules_out_tile(self, _x: Int, _y: Int) -> Bool { false }
-
-  inline fn rules_out_block(self, _x: Int, _y: Int) -> Bool { false }
-
-  inline fn prefetch(self, _x: Int, _y: Int) {}
-}
-
-inline fn Pads.allowed_in(self, x: Int, y: Int, edit memo: Memo) -> Columns {
-  proved require @is_tile(x, y), @are_exact(memo.ahead)
-  claim @is_exact(result, x, y), @are_exact(memo.ahead)
-  claim never panics
-  claim terminates
-
-  if memo.ahead.swap_remove((x, y)) is some(columns) { return columns }
-
-  memo.credit = min(memo.credit + reads_per_tile, @most_credit())
-  if @by_bands(x, y, edit memo.credit) is some(columns) { return columns }
-
-  @settle(@district_of(x, y), edit memo.ahead)
-  memo.ahead.swap_remove((x, y)) else panic("a tile is in its own district")
-}
-
-// The bands may take as long as one district would, so a short search never waits for one.
-inline fn Pads.most_credit(self) -> Size {
-  reads_per_tile * district_side(@margin.x) * district_side(@margin.y)
-}
+pub type Settled = Map<(Int, Int), Columns>
 
 inline fn spend(edit credit: Size, reads: Int) {
   proved require reads >= 0
@@ -123,9 +41,9 @@ inline fn spend(edit credit: Size, reads: Int) {
 
 // A district is about two pads wide, so that the margin around it doesn't take most of the work.
 // The most tiles that it may have limit its memory.
-inline fn district_side(margin: Int) -> Int { margin.ceil_div(4).clamp(8, 64) }
+pub inline fn district_side(margin: Int) -> Int { margin.ceil_div(4).clamp(8, 64) }
 
-inline fn Pads.district_of(self, x: Int, y: Int) -> Region {
+pub inline fn Pads.district_of(self, x: Int, y: Int) -> Region {
   proved require @is_tile(x, y)
   claim 0 <= result.low.x <= x <= result.high.x < @found.size.x
   claim 0 <= result.low.y <= y <= result.high.y < @found.size.y
@@ -138,7 +56,7 @@ inline fn Pads.district_of(self, x: Int, y: Int) -> Region {
 }
 
 // Adds the allowed columns of each of a district's tiles.
-simd fn Pads.settle(self, tiles: Region, edit settled: Settled) {
+pub simd fn Pads.settle(self, tiles: Region, edit settled: Settled) {
   proved require @is_tile(tiles.low.x, tiles.low.y), @is_tile(tiles.high.x, tiles.high.y)
   proved require tiles.low.x <= tiles.high.x, tiles.low.y <= tiles.high.y, @are_exact(settled)
   claim @are_exact(settled), has_tiles(settled, tiles, tiles.low.x, tiles.high.y + 1)
@@ -186,7 +104,7 @@ inline fn Pads.by_levels(self, pads: [Levels]) -> Columns {
 }
 
 // Returns the allowed columns of a tile, or none if the credit runs out.
-simd fn Pads.by_bands(self, x: Int, y: Int, edit credit: Size) -> Columns? {
+pub simd fn Pads.by_bands(self, x: Int, y: Int, edit credit: Size) -> Columns? {
   proved require @is_tile(x, y)
   claim if result is some(columns) { @is_exact(columns, x, y) }
   claim never panics

@@ -4,7 +4,7 @@ part of pads
 
 spec fn Pads.pad_of(self, column: Column) -> Pad { pad_around(@found, @margin, column, @top) }
 
-spec fn Pads.allows(self, column: Column) -> Bool {
+pub spec fn Pads.allows(self, column: Column) -> Bool {
   opaque
 
   @pad_of(column).refusal(@layer, @step) is none
@@ -19,11 +19,11 @@ spec fn Pads.is_inside(self, column: Column) -> Bool {
   @margin.x < column.x <= extent.x - @margin.x and @margin.y < column.y <= extent.y - @margin.y
 }
 
-spec fn Pads.is_tile(self, x: Int, y: Int) -> Bool {
+pub spec fn Pads.is_tile(self, x: Int, y: Int) -> Bool {
   @is_ready() and 0 <= x < @found.size.x and 0 <= y < @found.size.y
 }
 
-spec fn Pads.is_ready(self) -> Bool {
+pub spec fn Pads.is_ready(self) -> Bool {
   @margin.is_margin() and @step >= 0 and -max_coordinate <= @layer <= @top <= @found.layout.extent.z
 }
 
@@ -174,7 +174,7 @@ proof fn Pads.band_has_its_pads(self, column: Column, ceiling: Int) {
   claim @fits(column, ceiling - @step, ceiling) or @fits(column, 1, ceiling - 1)
 }
 
-spec fn Pads.is_exact(self, columns: Columns, x: Int, y: Int) -> Bool {
+pub spec fn Pads.is_exact(self, columns: Columns, x: Int, y: Int) -> Bool {
   opaque
 
   every column: Column {
@@ -182,7 +182,7 @@ spec fn Pads.is_exact(self, columns: Columns, x: Int, y: Int) -> Bool {
   }
 }
 
-spec fn Pads.are_exact(self, settled: Settled) -> Bool {
+pub spec fn Pads.are_exact(self, settled: Settled) -> Bool {
   every tile, columns in settled { @is_exact(columns, tile.0, tile.1) }
 }
 
