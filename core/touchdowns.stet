@@ -5,6 +5,7 @@
 // many bands. So a search only has so much credit for bands, and when that runs out it settles a
 // whole district of tiles from the heights of their surfaces.
 
+import ./bands
 import ./columns { Column, Columns }
 import ./frame { Coordinate }
 import ./landing { Sites }
@@ -81,7 +82,7 @@ inline fn Touchdowns.allowed_in(self, x: Int, y: Int, edit memo: Memo) -> Column
   if memo.ahead.swap_remove((x, y)) is some(columns) { return columns }
 
   memo.credit = min(memo.credit + reads_per_tile, @most_credit())
-  if @pads.by_bands(x, y, edit memo.credit) is some(columns) { return columns }
+  if bands.allowed_in(@pads, x, y, edit memo.credit) is some(columns) { return columns }
 
   @pads.settle(@pads.district_of(x, y), edit memo.ahead)
   memo.ahead.swap_remove((x, y)) else panic("a tile is in its own district")
