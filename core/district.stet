@@ -1,27 +1,105 @@
-// Finds the lowest and the highest surface of every pad in a district, which is a box of tiles.
+// Finds the allowed pads of a district, which is a box of tiles, from the lowest and the highest
+// surface of each.
 //
 // A window as long as a pad slides along y, and then one as wide as a pad slides along x over the
 // results. So neighboring pads share their work, and steep ground adds little to it.
 
 part proofs/district
 
-import ./columns { Column }
+import masks
+import ./columns { Column, Columns, Rows, both, columns_of, has_bit, transposed }
 import ./descent { Pad }
 import ./frame { max_coordinate }
+import ./pads { Pads }
 import ./strata { Heights, Strata }
 import ./xyz { Region, Xyz }
 
 // The lowest and the highest surface in each of sixteen boxes of columns, which lie side by side.
-pub data Levels { lowest: [i32; 16], highest: [i32; 16] }
+data Levels { lowest: [i32; 16], highest: [i32; 16] }
 
 // A box of tiles, and the layer that its surfaces are looked for from.
-pub data District { found: read Strata, margin: Xyz, top: Int, tiles: Region }
+data District { found: read Strata, margin: Xyz, top: Int, tiles: Region }
 
 // The levels of a line of boxes, each one column on from the one before.
-pub type Line = List<Levels>
+type Line = List<Levels>
+
+// The allowed columns of some tiles, by each tile's x and y.
+pub type Settled = Map<(Int, Int), Columns>
+
+// A district is about two pads wide, so that the margin around it doesn't take most of the work.
+// The most tiles that it may have limit its memory.
+pub inline fn side_for(margin: Int) -> Int { margin.ceil_div(4).clamp(8, 64) }
+
+// Returns the tiles of the district that a tile is in.
+pub inline fn around(pads: Pads, x: Int, y: Int) -> Region {
+  proved require pads.is_tile(x, y)
+  claim 0 <= result.low.x <= x <= result.high.x < pads.found.size.x
+  claim 0 <= result.low.y <= y <= result.high.y < pads.found.size.y
+  claim never panics
+
+  (width, depth) = (side_for(pads.margin.x), side_for(pads.margin.y))
+  low = Xyz { x: x - x % width, y: y - y % depth, z: 0 }
+  end = Xyz {
+    x: min(low.x + width, pads.found.size.x),
+    y: min(low.y + depth, pads.found.size.y),
+    z: 0,
+  }
+
+  Region { low, high: Xyz { x: end.x - 1, y: end.y - 1, z: 0 } }
+}
+
+// Adds the allowed columns of each of a district's tiles.
+pub simd fn settle(pads: Pads, tiles: Region, edit settled: Settled) {
+  proved require pads.is_tile(tiles.low.x, tiles.low.y), pads.is_tile(tiles.high.x, tiles.high.y)
+  proved require tiles.low.x <= tiles.high.x, tiles.low.y <= tiles.high.y, are_exact(pads, settled)
+  claim are_exact(pads, settled), has_tiles(settled, tiles, tiles.low.x, tiles.high.y + 1)
+  claim never panics
+  claim terminates
+
+  area = District { found: pads.found, margin: pads.margin, top: pads.top, tiles }
+  strips = area.strips()
+  for y in tiles.low.y..tiles.high.y + 1 {
+    row = area.pads_in_row(strips, y)
+    for x in tiles.low.x..tiles.high.x + 1 {
+      first = 16 * (x - tiles.low.x)
+      columns = both(even_columns(pads, row[first..first + 16]), pads.inside_map(x, y))
+      prove every column: Column {
+        if column.is_in(x, y) { column.is_one_of(columns) == pads.allows(column) }
+      } by {
+        levels_settle_pad(pads, row[column.x - 16 * tiles.low.x], column.y - 16 * y, column)
+      }
+
+      settled[(x, y)] = columns
+    }
+  }
+}
+
+// Returns the columns of a tile whose pads are even and under the drone. `levels` goes along x.
+inline fn even_columns(pads: Pads, levels: [Levels]) -> Columns {
+  require levels.size == 16
+  claim every column: Column {
+    column.is_one_of(result)
+      == is_even(pads, levels[column.x.floor_mod(16)], column.y.floor_mod(16))
+  }
+
+  claim never panics
+
+  var even: Rows = [0; 16]
+  for i in 0..16 {
+    invariant every j in 0..i {
+      every k in 0..16 { has_bit(even[j], k) == is_even(pads, levels[j], k) }
+    }
+
+    (lowest, highest) = (levels[i].lowest, levels[i].highest)
+    even[i] =
+      masks.bitmask_x16(k => (highest[k] < pads.layer) & (Int(highest[k]) - lowest[k] <= pads.step))
+  }
+
+  columns_of(transposed(even))
+}
 
 // Slides the window along y. This returns a strip for each x of the tiles that the pads reach.
-pub fn District.strips(self) -> List<Line> {
+fn District.strips(self) -> List<Line> {
   proved require @is_valid()
   claim @has_strips(result)
   claim never panics
@@ -78,7 +156,7 @@ simd fn strip_of(found: Strata, top: Int, x: Int, first_y: Int, last_y: Int, len
 
 // Slides the window along x. This returns the levels of the pads in a row of tiles, for each x from
 // the district's first.
-pub simd fn District.pads_in_row(self, strips: [Line], y: Int) -> Line {
+simd fn District.pads_in_row(self, strips: [Line], y: Int) -> Line {
   proved require @is_valid(), @has_strips(strips), @tiles.low.y <= y <= @tiles.high.y
   claim result.size >= 16 * (@tiles.high.x - @tiles.low.x + 1)
   claim are_columns(

@@ -7,9 +7,10 @@
 
 import ./bands
 import ./columns { Column, Columns }
+import ./district { Settled }
 import ./frame { Coordinate }
 import ./landing { Sites }
-import ./pads { Pads, Settled, district_side, pad_around }
+import ./pads { Pads, pad_around }
 import ./strata { Strata }
 import ./xyz { Xyz }
 
@@ -56,7 +57,7 @@ pub Touchdowns is Sites {
 
   spec fn size(self) -> Xyz { @pads.found.size }
 
-  spec fn agrees_with(self, memo: Memo) -> Bool { @pads.are_exact(memo.ahead) }
+  spec fn agrees_with(self, memo: Memo) -> Bool { district.are_exact(@pads, memo.ahead) }
 
   inline fn new_memo(self) -> Memo { Memo { ahead: Map(), credit: @most_credit() } }
 
@@ -74,8 +75,8 @@ pub Touchdowns is Sites {
 }
 
 inline fn Touchdowns.allowed_in(self, x: Int, y: Int, edit memo: Memo) -> Columns {
-  proved require @pads.is_tile(x, y), @pads.are_exact(memo.ahead)
-  claim @pads.is_exact(result, x, y), @pads.are_exact(memo.ahead)
+  proved require @pads.is_tile(x, y), district.are_exact(@pads, memo.ahead)
+  claim @pads.is_exact(result, x, y), district.are_exact(@pads, memo.ahead)
   claim never panics
   claim terminates
 
@@ -84,11 +85,11 @@ inline fn Touchdowns.allowed_in(self, x: Int, y: Int, edit memo: Memo) -> Column
   memo.credit = min(memo.credit + reads_per_tile, @most_credit())
   if bands.allowed_in(@pads, x, y, edit memo.credit) is some(columns) { return columns }
 
-  @pads.settle(@pads.district_of(x, y), edit memo.ahead)
+  district.settle(@pads, district.around(@pads, x, y), edit memo.ahead)
   memo.ahead.swap_remove((x, y)) else panic("a tile is in its own district")
 }
 
 // The bands may take as long as one district would, so a short search never waits for one.
 inline fn Touchdowns.most_credit(self) -> Size {
-  reads_per_tile * district_side(@pads.margin.x) * district_side(@pads.margin.y)
+  reads_per_tile * district.side_for(@pads.margin.x) * district.side_for(@pads.margin.y)
 }

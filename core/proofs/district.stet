@@ -1,18 +1,19 @@
-// Why the windows find just the lowest and the highest surface of each pad.
+// Why the windows find just the lowest and the highest surface of each pad, and why those say
+// whether it's allowed.
 //
 // Levels describe a box of columns if they fit in the same bands of layers as its surfaces do.
 
 part of district
 
-pub spec data Band { lowest: Int, highest: Int }
+spec data Band { lowest: Int, highest: Int }
 
-pub spec fn Levels.fit(self, k: Int, band: Band) -> Bool {
+spec fn Levels.fit(self, k: Int, band: Band) -> Bool {
   opaque
 
   0 <= k < 16 and band.lowest <= @lowest[k] and @highest[k] <= band.highest
 }
 
-pub spec fn lies_in(box: Pad, band: Band) -> Bool {
+spec fn lies_in(box: Pad, band: Band) -> Bool {
   opaque
 
   every column: Column {
@@ -22,17 +23,17 @@ pub spec fn lies_in(box: Pad, band: Band) -> Bool {
   }
 }
 
-pub spec fn is_in_map(box: Pad) -> Bool {
+spec fn is_in_map(box: Pad) -> Bool {
   box.found.layout.is_in_map(box.first.at(1)) and box.found.layout.is_in_map(box.last.at(1))
 }
 
-pub spec fn Levels.describes(self, k: Int, box: Pad) -> Bool {
+spec fn Levels.describes(self, k: Int, box: Pad) -> Bool {
   opaque
 
   not is_in_map(box) or every band: Band { @fit(k, band) == lies_in(box, band) }
 }
 
-pub spec fn box_at(found: Strata, top: Int, x: Int, y: Int, width: Int, length: Int) -> Pad {
+spec fn box_at(found: Strata, top: Int, x: Int, y: Int, width: Int, length: Int) -> Pad {
   Pad { found, first: Column { x, y }, last: Column { x: x + width - 1, y: y + length - 1 }, top }
 }
 
@@ -46,7 +47,7 @@ spec fn are_rows(line: [Levels], found: Strata, top: Int, x: Int, first: Int, le
 }
 
 // Says whether a line goes along x from a column.
-pub spec fn are_columns(
+spec fn are_columns(
   line: [Levels],
   found: Strata,
   top: Int,
@@ -77,7 +78,7 @@ spec fn is_strip(
     and are_rows(line, found, top, x, 16 * first_y, length)
 }
 
-pub spec fn District.is_valid(self) -> Bool {
+spec fn District.is_valid(self) -> Bool {
   @margin.is_margin()
     and @top <= @found.layout.extent.z
     and 0 <= @tiles.low.x <= @tiles.high.x <= max_coordinate
@@ -88,7 +89,7 @@ spec fn District.first_tile(self) -> Column {
   Column { x: @tiles.low.x - @margin.x.ceil_div(16), y: @tiles.low.y - @margin.y.ceil_div(16) }
 }
 
-pub spec fn District.has_strips(self, strips: [Line]) -> Bool {
+spec fn District.has_strips(self, strips: [Line]) -> Bool {
   first = @first_tile()
   last_y = @tiles.high.y + @margin.y.ceil_div(16)
   strips.size == @tiles.high.x + @margin.x.ceil_div(16) - first.x + 1
@@ -214,5 +215,59 @@ proof fn Levels.has_run_along_x(
       prove line[column.x - x].fit(k, band),
         lies_in(box_at(found, top, column.x, y, 1, length), band)
     }
+  }
+}
+
+pub spec fn are_exact(pads: Pads, settled: Settled) -> Bool {
+  every tile, columns in settled { pads.is_exact(columns, tile.0, tile.1) }
+}
+
+// Says whether a district's tiles are there, up to one of them.
+spec fn has_tiles(settled: Settled, tiles: Region, x: Int, y: Int) -> Bool {
+  every tile: (Int, Int) {
+    is_done = tile.1 < y or tile.1 == y and tile.0 < x
+    if tiles.low.x <= tile.0 <= tiles.high.x and tiles.low.y <= tile.1 and is_done {
+      settled.has(tile)
+    }
+  }
+}
+
+spec fn is_even(pads: Pads, levels: Levels, k: Int) -> Bool {
+  0 <= k < 16
+    and levels.highest[k] < pads.layer
+    and levels.highest[k] - levels.lowest[k] <= pads.step
+}
+
+proof fn band_holds_ground(pads: Pads, column: Column, band: Band) {
+  require pads.is_ready(), band.highest < pads.layer
+  claim lies_in(pads.pad_of(column), band) == pads.fits(column, band.lowest, band.highest)
+}
+
+proof fn levels_settle_pad(pads: Pads, levels: Levels, k: Int, column: Column) {
+  require pads.is_ready(), 0 <= k < 16, levels.describes(k, pads.pad_of(column))
+  claim pads.allows(column) == (pads.is_inside(column) and is_even(pads, levels, k))
+
+  spec highest = Int(levels.highest[k])
+  spec (pad, band) = (pads.pad_of(column), Band { lowest: highest - pads.step, highest })
+  if pads.is_inside(column) and is_even(pads, levels, k) {
+    prove levels.fit(k, band), lies_in(pad, band)
+    pads.band_is_allowed(column, highest)
+  }
+
+  // No band that ends under the highest level holds the pad, so the one that ends there does.
+  if pads.allows(column) {
+    pads.allowed_is_possible(column)
+    spec (all, up_to, lower) = (
+      Band { lowest: 1, highest: pads.layer - 1 },
+      Band { lowest: 1, highest },
+      Band { lowest: 1, highest: highest - 1 },
+    )
+    band_holds_ground(pads, column, all)
+    prove levels.fit(k, all), highest < pads.layer, levels.fit(k, up_to), not levels.fit(k, lower)
+    band_holds_ground(pads, column, up_to)
+    band_holds_ground(pads, column, lower)
+    band_holds_ground(pads, column, band)
+    pads.band_has_its_pads(column, highest)
+    prove levels.fit(k, band)
   }
 }

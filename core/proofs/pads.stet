@@ -2,7 +2,7 @@
 
 part of pads
 
-spec fn Pads.pad_of(self, column: Column) -> Pad { pad_around(@found, @margin, column, @top) }
+pub spec fn Pads.pad_of(self, column: Column) -> Pad { pad_around(@found, @margin, column, @top) }
 
 pub spec fn Pads.allows(self, column: Column) -> Bool {
   opaque
@@ -65,57 +65,5 @@ pub spec fn Pads.is_exact(self, columns: Columns, x: Int, y: Int) -> Bool {
 
   every column: Column {
     if column.is_in(x, y) { column.is_one_of(columns) == @allows(column) }
-  }
-}
-
-pub spec fn Pads.are_exact(self, settled: Settled) -> Bool {
-  every tile, columns in settled { @is_exact(columns, tile.0, tile.1) }
-}
-
-// Says whether a district's tiles are there, up to one of them.
-spec fn has_tiles(settled: Settled, tiles: Region, x: Int, y: Int) -> Bool {
-  every tile: (Int, Int) {
-    is_done = tile.1 < y or tile.1 == y and tile.0 < x
-    if tiles.low.x <= tile.0 <= tiles.high.x and tiles.low.y <= tile.1 and is_done {
-      settled.has(tile)
-    }
-  }
-}
-
-spec fn Pads.is_even(self, levels: Levels, k: Int) -> Bool {
-  0 <= k < 16 and levels.highest[k] < @layer and levels.highest[k] - levels.lowest[k] <= @step
-}
-
-proof fn Pads.band_holds_ground(self, column: Column, band: Band) {
-  require @is_ready(), band.highest < @layer
-  claim district.lies_in(@pad_of(column), band) == @fits(column, band.lowest, band.highest)
-}
-
-proof fn Pads.levels_settle_pad(self, levels: Levels, k: Int, column: Column) {
-  require @is_ready(), 0 <= k < 16, levels.describes(k, @pad_of(column))
-  claim @allows(column) == (@is_inside(column) and @is_even(levels, k))
-
-  spec highest = Int(levels.highest[k])
-  spec (pad, band) = (@pad_of(column), Band { lowest: highest - @step, highest })
-  if @is_inside(column) and @is_even(levels, k) {
-    prove levels.fit(k, band), district.lies_in(pad, band)
-    @band_is_allowed(column, highest)
-  }
-
-  // No band that ends under the highest level holds the pad, so the one that ends there does.
-  if @allows(column) {
-    @allowed_is_possible(column)
-    spec (all, up_to, lower) = (
-      Band { lowest: 1, highest: @layer - 1 },
-      Band { lowest: 1, highest },
-      Band { lowest: 1, highest: highest - 1 },
-    )
-    @band_holds_ground(column, all)
-    prove levels.fit(k, all), highest < @layer, levels.fit(k, up_to), not levels.fit(k, lower)
-    @band_holds_ground(column, up_to)
-    @band_holds_ground(column, lower)
-    @band_holds_ground(column, band)
-    @band_has_its_pads(column, highest)
-    prove levels.fit(k, band)
   }
 }
