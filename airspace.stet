@@ -4,7 +4,6 @@ pub module
 
 part core/proofs/airspace, core/proofs/laws
 
-import ./core/brick
 import ./core/columns { Column }
 import ./core/contact { Contact, Flight }
 import ./core/course { Gauge }
@@ -18,12 +17,12 @@ import ./core/pads
 import ./core/pyramid { Pyramid }
 import ./core/segment { Segment }
 import ./core/shafts
+import ./core/solids { Solids }
 import ./core/strata { Kind, Sets, Strata }
 import ./core/sweep
 import ./core/touchdowns
 import ./core/tower
 import ./core/volume
-import ./core/wire
 import ./core/xyz { Cell, Xyz }
 
 pub type Coordinate = frame.Coordinate
@@ -53,21 +52,16 @@ pub fn Margin.all(cubes: Size) -> Margin { Margin { x: cubes, y: cubes, z: cubes
 // to 1 at its end, and is the nearest F64 to the exact one.
 pub data Obstruction { cube: Cube, cause: Cause, fraction: F64 }
 
-// What's known about a box of space, with no margin. The ground is what's in `occupied` and not in
-// `obstacles`. Those are the same until some ground is marked, so only one is kept until then.
-pub type Survey { frame: Frame, occupied: Marks, obstacles: Marks?, unsurveyed: Marks }
-  claim @occupied.is_valid(), @unsurveyed.is_valid()
-  claim covers(@occupied.table(), @frame), covers(@unsurveyed.table(), @frame)
-  claim if @obstacles is some(obstacles) {
-    obstacles.is_valid() and covers(obstacles.table(), @frame) and every at: Cell {
-      if obstacles.holds(at) { @occupied.holds(at) }
-    }
-  }
+// What's known about a box of space, with no margin.
+pub type Survey { frame: Frame, solids: Solids, unsurveyed: Marks }
+  claim @unsurveyed.is_valid()
+  claim covers(@solids.occupied.table(), @frame), covers(@unsurveyed.table(), @frame)
 
   // Nothing outside the map is ever marked as occupied or surveyed.
   claim every at: Cell {
     if not @frame.is_in_map(at) {
-      not @occupied.holds(at) and @unsurveyed.holds(at) == @unsurveyed.table().has(at.ancestor(2))
+      not @solids.occupied.holds(at)
+        and @unsurveyed.holds(at) == @unsurveyed.table().has(at.ancestor(2))
     }
   }
 
@@ -96,7 +90,13 @@ spec fn is_in_measured_box(point: Point, a: Point, b: Point) -> Bool {
 
 spec fn Survey.cause_at(self, at: Cell) -> Cause? {
   if not @frame.is_in_map(at) { return :unsurveyed }
-  if @occupied.holds(at) { :obstacle } else if @unsurveyed.holds(at) { :unsurveyed } else { none }
+  if @solids.occupied.holds(at) {
+    :obstacle
+  } else if @unsurveyed.holds(at) {
+    :unsurveyed
+  } else {
+    none
+  }
 }
 
 // Says the same, but tells the ground from the other occupied cubes.
@@ -104,7 +104,7 @@ spec fn Survey.kind_at(self, at: Cell) -> Kind {
   match @cause_at(at) {
     none => :clear
     some(:unsurveyed) => :unsurveyed
-    some(:obstacle) => if (@obstacles else @occupied).holds(at) { :obstacle } else { :ground }
+    some(:obstacle) => if @solids.obstacles().holds(at) { :obstacle } else { :ground }
   }
 }
 
@@ -131,12 +131,7 @@ pub fn Survey.new(extent: Extent, cube_side: CubeSide) -> Survey fails TooLarge 
 
   layout = Frame.new(extent, cube_side)
   size = grid.size_for(layout.grid_size())
-  Survey {
-    frame: layout,
-    occupied: Marks.filled(size, volume.empty),
-    obstacles: none,
-    unsurveyed: Marks.filled(size, volume.full),
-  }
+  Survey { frame: layout, solids: Solids(size), unsurveyed: Marks.filled(size, volume.full) }
 }
 
 // Returns the cube that holds a point, such as a lidar return. For a point on a face, that's the
@@ -153,9 +148,7 @@ pub fn Survey.cube_at(self, point: Point) -> Cube {
 // Whatever lies outside the map stays unsurveyed.
 pub fn Survey.mark_surveyed(edit self, corner: Cube, opposite: Cube) {
   claim terminates
-  claim identical(@occupied, old @occupied),
-    identical(@obstacles, old @obstacles),
-    @frame == old @frame
+  claim identical(@solids, old @solids), @frame == old @frame
   claim every at: Cell {
     was = (old self).cause_at(at)
     is_surveyed = @frame.is_in_map(at) and is_in_box(at, corner, opposite)
@@ -206,8 +199,7 @@ pub fn Survey.mark_ground(edit self, corner: Cube, opposite: Cube) {
     @kind_at(at) == if is_marked and was != :obstacle { :ground } else { was }
   }
 
-  if @obstacles is none { @obstacles = @occupied }
-  @occupied.add_region(@frame.region_of(corner, opposite))
+  @solids.add_ground(@frame.region_of(corner, opposite))
 }
 
 // Records an obstacle that fills a box. Both corners are included, and may come in any order. A
@@ -222,15 +214,9 @@ pub inline fn Survey.mark_occupied(edit self, corner: Cube, opposite: Cube) {
 
   // Lidar returns come by the million, so a single cube takes a short cut.
   if corner != opposite {
-    region = @frame.region_of(corner, opposite)
-    @occupied.add_region(region)
-    if edit @obstacles is some(obstacles) { obstacles.add_region(region) }
+    @solids.add_obstacle(:box(@frame.region_of(corner, opposite)))
   } else if @frame.position_of(corner) is some(at) {
-    proof brick.bit_is_one_cube(at.cell())
-    @occupied.add_to_brick(at.ancestor(1), brick.bit_of(at))
-    if edit @obstacles is some(obstacles) {
-      obstacles.add_to_brick(at.ancestor(1), brick.bit_of(at))
-    }
+    @solids.add_obstacle(:cube(at))
   }
 }
 
@@ -273,8 +259,7 @@ pub fn Survey.mark_wire(edit self, from: Point, to: Point) {
   }
 
   in_map = Segment { ..path, bounds: path.bounds.within(@frame.inside_shell()) }
-  wire.draw(edit @occupied, in_map)
-  if edit @obstacles is some(obstacles) { wire.draw(edit obstacles, in_map) }
+  @solids.add_obstacle(:wire(in_map))
 }
 
 // Returns why a cube is blocked, or none if it's clear.
@@ -282,7 +267,13 @@ pub fn Survey.blocked_by(self, cube: Cube) -> Cause? {
   claim result == @cause_at(position_of(cube))
 
   at = @frame.position_of(cube) else return :unsurveyed
-  if @occupied.has(at) { :obstacle } else if @unsurveyed.has(at) { :unsurveyed } else { none }
+  if @solids.occupied.has(at) {
+    :obstacle
+  } else if @unsurveyed.has(at) {
+    :unsurveyed
+  } else {
+    none
+  }
 }
 
 // A survey with its margin added, which is what flights are checked against. It never changes.
@@ -341,18 +332,18 @@ pub fn Survey.grow(self, margin: Margin) -> Airspace {
 
   // Both sets are grown in the same way.
   proof {
-    @occupied.has_uniform_nodes()
+    @solids.occupied.has_uniform_nodes()
     @unsurveyed.has_uniform_nodes()
   }
 
-  towers = tower.grown(@occupied, @unsurveyed, reach)
+  towers = tower.grown(@solids.occupied, @unsurveyed, reach)
   spec all = towers
 
-  blocked = Pyramid(@occupied.entries().size, Gauge.of(@frame), towers)
+  blocked = Pyramid(@solids.occupied.entries().size, Gauge.of(@frame), towers)
   prove every at: Cell {
     if at.ancestor(2).is_in(blocked.size.cell()) { @is_grown_at(blocked, margin, at) }
   } by {
-    blocked.is_grown_at(all, @occupied, @unsurveyed, reach, at)
+    blocked.is_grown_at(all, @solids.occupied, @unsurveyed, reach, at)
     @sets_have_causes(at, margin, reach)
   }
 
@@ -360,7 +351,12 @@ pub fn Survey.grow(self, margin: Margin) -> Airspace {
     if node.is_in(blocked.size.cell()) { blocked.is_valid_at(node) }
   }
 
-  sets = Sets { occupied: @occupied, obstacles: @obstacles else @occupied, unsurveyed: @unsurveyed }
+  sets = Sets {
+    occupied: @solids.occupied,
+    obstacles: @solids.obstacles(),
+    unsurveyed: @unsurveyed,
+  }
+
   Airspace { frame: @frame, blocked, found: Strata(@frame, sets), margin: reach }
 }
 

@@ -1,6 +1,7 @@
 // These look inside a survey. The tests that only use the public calls are in tests/.
 
 import random { Rng }
+import ./core/brick
 
 // Returns the ids of the nodes whose cubes are all in the set, or all out of it.
 fn uniform_ids(cubes: Marks) -> List<volume.NodeId> {
@@ -55,7 +56,7 @@ test "empty and full space takes only its entry in the table, however it's marke
 
   // Two nodes are wholly in the map, and the last along each axis are wholly outside it.
   for (cubes, inside, outside) in [
-    (survey.occupied, volume.full, volume.empty),
+    (survey.solids.occupied, volume.full, volume.empty),
     (survey.unsurveyed, volume.empty, volume.full),
   ] {
     ids = uniform_ids(cubes)
@@ -78,7 +79,7 @@ test "ground is told from what's occupied, in whatever order they're marked" {
     }
   }
 
-  obstacles = survey.obstacles else panic("ground was marked")
+  obstacles = survey.solids.obstacles()
   for x in 0..9 {
     expect survey.blocked_by(Cube { ..first, x }) == :obstacle
     expect obstacles.has(Xyz { x: x + 1, y: 1, z: 1 }) == [0, 2, 3, 5].has(x)

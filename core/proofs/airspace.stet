@@ -66,11 +66,11 @@ spec fn Survey.is_grown_at(self, blocked: Pyramid, margin: Margin, at: Cell) -> 
 // All of space outside the map is unsurveyed, but the set only has as much of it as its nodes hold.
 // That's enough, since the shell is nearer.
 proof fn Survey.sets_have_causes(self, at: Cell, margin: Margin, reach: Xyz) {
-  require @occupied.table().has(at.ancestor(2)),
+  require @solids.occupied.table().has(at.ancestor(2)),
     reach.cell() == Cell { x: margin.x, y: margin.y, z: margin.z }
 
   spec (is_known, is_unknown) =
-    (growth.is_near(@occupied, at, reach), growth.is_near(@unsurveyed, at, reach))
+    (growth.is_near(@solids.occupied, at, reach), growth.is_near(@unsurveyed, at, reach))
   claim is_known == @has_near(at, margin, :obstacle)
   claim if @frame.is_in_map(at) and not is_known {
     is_unknown == @has_near(at, margin, :unsurveyed)
@@ -79,7 +79,7 @@ proof fn Survey.sets_have_causes(self, at: Cell, margin: Margin, reach: Xyz) {
   claim @frame.is_in_map(at) or is_unknown
 
   prove every other: Cell {
-    @occupied.holds(other) == volume.holds(@occupied, other, :z)
+    @solids.occupied.holds(other) == volume.holds(@solids.occupied, other, :z)
       and @unsurveyed.holds(other) == volume.holds(@unsurveyed, other, :z)
   }
 
