@@ -82,6 +82,10 @@ data Tile { x: Int, y: Int, distance: Int }
 // Reading a tile's relief usually misses the cache, so several are asked for before one is read.
 data Queue { tiles: [Tile; 8] = [Tile { x: 0, y: 0, distance: 0 }; 8], count: Int = 0 }
 
+// What a search changes as it goes: the tiles that wait to be tried, what the sites remember, and
+// the best column so far.
+data Progress<Memo: Owned> { queue: Queue, memo: Memo, best: Spot }
+
 // Returns the point at the height `down_to` in the middle of the best column.
 pub simd fn nearest(
   sites: any Sites,
@@ -110,59 +114,58 @@ pub simd fn nearest(
   search = Search { from, down_to, side, corner, home }
   to_map = square(from.x - center.x) + square(from.y - center.y)
 
-  var best = Spot {
+  limit = Spot {
     distance: square(min(reach, past_every_point)),
     y: Int.max_value(),
     x: Int.max_value(),
   }
 
-  spec limit = best
   proof {
     unfold can_search(sites, layout)
     search.sites_are_in_range(sites, query, limit)
   }
 
-  var queue = Queue {}, memo = sites.new_memo()
+  var progress = Progress { queue: Queue {}, memo: sites.new_memo(), best: limit }
   tiles = Rings { home, size: sites.node_counts(), width: 16 }
   for ring in 0..=min(near_rings, last_ring(home, tiles.size)) {
-    invariant queue.count == 0,
-      sites.agrees_with(memo),
-      search.improves(sites, best, limit, accept),
-      search.has_tried(sites, tiles, ring, best, accept)
+    invariant progress.queue.count == 0,
+      sites.agrees_with(progress.memo),
+      search.improves(sites, progress.best, limit, accept),
+      search.has_tried(sites, tiles, ring, progress.best, accept)
 
     proof if ring > 0 { search.span_is_short(sites, tiles.gap(ring, position)) }
-    if ring > 0 and to_map + square(tiles.gap_to(ring, position) * side) > best.distance {
+    if ring > 0 and to_map + square(tiles.gap_to(ring, position) * side) > progress.best.distance {
       proof {
         search.ring_is_far(sites, layout, tiles, ring, position, center)
-        search.best_is_nearest(sites, query, best, limit, accept)
+        search.best_is_nearest(sites, query, progress.best, limit, accept)
       }
 
-      return search.landing_at(best)
+      return search.landing_at(progress.best)
     }
 
-    search.try_ring(sites, tiles, ring, edit queue, edit memo, edit best, accept)
+    search.try_ring(sites, tiles, ring, edit progress, accept)
   }
 
   // Further out the rings are of blocks of four by four tiles, which are often blocked as a whole.
   blocks = Rings { home: home.ancestor(1), size: grid.size_for(tiles.size), width: 64 }
   for ring in 0..=last_ring(blocks.home, blocks.size) {
-    invariant queue.count == 0,
-      sites.agrees_with(memo),
-      search.improves(sites, best, limit, accept),
-      search.has_tried(sites, blocks, ring, best, accept)
-    invariant search.has_tried(sites, tiles, near_rings + 1, best, accept)
+    invariant progress.queue.count == 0,
+      sites.agrees_with(progress.memo),
+      search.improves(sites, progress.best, limit, accept),
+      search.has_tried(sites, blocks, ring, progress.best, accept)
+    invariant search.has_tried(sites, tiles, near_rings + 1, progress.best, accept)
 
     proof if ring > 0 { search.span_is_short(sites, blocks.gap(ring, position)) }
-    if ring > 0 and to_map + square(blocks.gap_to(ring, position) * side) > best.distance {
+    if ring > 0 and to_map + square(blocks.gap_to(ring, position) * side) > progress.best.distance {
       proof search.ring_is_far(sites, layout, blocks, ring, position, center)
       break
     }
 
-    search.try_ring(sites, blocks, ring, edit queue, edit memo, edit best, accept)
+    search.try_ring(sites, blocks, ring, edit progress, accept)
   }
 
-  proof search.best_is_nearest(sites, query, best, limit, accept)
-  search.landing_at(best)
+  proof search.best_is_nearest(sites, query, progress.best, limit, accept)
+  search.landing_at(progress.best)
 }
 
 // Most searches end within this many rings of tiles.
@@ -221,31 +224,24 @@ inline fn Search.offer<S: Sites>(
   sites: S,
   x: Int,
   y: Int,
-  edit queue: Queue,
-  edit memo: S.Memo,
-  edit best: Spot,
+  edit progress: Progress<S.Memo>,
   accept: fn(Point) -> Bool,
 ) {
   proved require 0 <= x < sites.size().x, 0 <= y < sites.size().y
-  proved require @suits(sites),
-    sites.agrees_with(memo),
-    @are_tiles(sites, queue.tiles, queue.count),
-    0 <= queue.count < 8,
-    best.distance >= 0
-  spec start = Progress { queue: old queue, best: old best }
-  claim @follows(sites, Progress { queue, best }, start, accept), sites.agrees_with(memo)
+  proved require @can_go_on(sites, progress), progress.queue.count < 8
+  claim @follows(sites, progress, old progress, accept)
   claim every column: Column {
-    if column.is_in(x, y) { @is_settled(sites, column, Progress { queue, best }, accept) }
+    if column.is_in(x, y) { @is_settled(sites, column, progress, accept) }
   }
 
   proof @corner_is_near(sites, 16 * x, 16 * y)
   distance = @distance_to(x, y, 16)
-  if distance > best.distance or sites.rules_out_tile(x, y) { return }
+  if distance > progress.best.distance or sites.rules_out_tile(x, y) { return }
 
   sites.prefetch(x, y)
-  queue.tiles[queue.count] = Tile { x, y, distance }
-  queue.count += 1
-  if queue.count == queue.tiles.size { @try_tiles(sites, edit queue, edit memo, edit best, accept) }
+  progress.queue.tiles[progress.queue.count] = Tile { x, y, distance }
+  progress.queue.count += 1
+  if progress.queue.count == progress.queue.tiles.size { @try_tiles(sites, edit progress, accept) }
 }
 
 // Does that for a tile, or for those of a block's that aren't near home.
@@ -254,44 +250,33 @@ inline fn Search.offer_square<S: Sites>(
   sites: S,
   rings: Rings,
   at: Xyz,
-  edit queue: Queue,
-  edit memo: S.Memo,
-  edit best: Spot,
+  edit progress: Progress<S.Memo>,
   accept: fn(Point) -> Bool,
 ) {
   proved require rings.cover(sites), 0 <= at.x < rings.size.x, 0 <= at.y < rings.size.y
-  proved require @suits(sites),
-    sites.agrees_with(memo),
-    @are_tiles(sites, queue.tiles, queue.count),
-    0 <= queue.count < 8,
-    best.distance >= 0
-  spec start = Progress { queue: old queue, best: old best }
-  claim @follows(sites, Progress { queue, best }, start, accept), sites.agrees_with(memo)
+  proved require @can_go_on(sites, progress), progress.queue.count < 8
+  claim @follows(sites, progress, old progress, accept)
   claim every column: Column {
     if column.is_under(at.x, at.y, rings.width) and @is_due(sites, rings, column) {
-      @is_settled(sites, column, Progress { queue, best }, accept)
+      @is_settled(sites, column, progress, accept)
     }
   }
 
-  if rings.width == 16 {
-    return @offer(sites, at.x, at.y, edit queue, edit memo, edit best, accept)
-  }
+  if rings.width == 16 { return @offer(sites, at.x, at.y, edit progress, accept) }
 
   proof @corner_is_near(sites, 64 * at.x, 64 * at.y)
   if sites.rules_out_block(at.x, at.y) { return }
-  if @distance_to(at.x, at.y, 64) > best.distance { return }
+  if @distance_to(at.x, at.y, 64) > progress.best.distance { return }
   for y in 4 * at.y..min(4 * at.y + 4, sites.node_counts().y) {
-    invariant @follows(sites, Progress { queue, best }, start, accept),
-      sites.agrees_with(memo),
-      @has_offered_tiles(sites, rings, at, 4 * at.x, y, Progress { queue, best }, accept)
+    invariant @follows(sites, progress, old progress, accept),
+      @has_offered_tiles(sites, rings, at, 4 * at.x, y, progress, accept)
 
     for x in 4 * at.x..min(4 * at.x + 4, sites.node_counts().x) {
-      invariant @follows(sites, Progress { queue, best }, start, accept),
-        sites.agrees_with(memo),
-        @has_offered_tiles(sites, rings, at, x, y, Progress { queue, best }, accept)
+      invariant @follows(sites, progress, old progress, accept),
+        @has_offered_tiles(sites, rings, at, x, y, progress, accept)
 
       if max((x - @home.x).abs(), (y - @home.y).abs()) > near_rings {
-        @offer(sites, x, y, edit queue, edit memo, edit best, accept)
+        @offer(sites, x, y, edit progress, accept)
       }
     }
   }
@@ -303,88 +288,71 @@ inline fn Search.try_ring<S: Sites>(
   sites: S,
   rings: Rings,
   ring: Int,
-  edit queue: Queue,
-  edit memo: S.Memo,
-  edit best: Spot,
+  edit progress: Progress<S.Memo>,
   accept: fn(Point) -> Bool,
 ) {
-  proved require @suits(sites),
-    sites.agrees_with(memo),
-    rings.cover(sites),
+  proved require @can_go_on(sites, progress), progress.queue.count == 0
+  proved require rings.cover(sites),
     0 <= ring <= max_coordinate,
-    queue.count == 0,
-    best.distance >= 0
-  proved require rings.home.cell().is_in(rings.size.cell())
-  claim queue.count == 0, @improves(sites, best, old best, accept), sites.agrees_with(memo)
+    rings.home.cell().is_in(rings.size.cell())
+  claim @follows(sites, progress, old progress, accept), progress.queue.count == 0
   claim every column: Column {
     if @is_due(sites, rings, column) and rings.ring_of(column) == ring {
-      @is_beaten(sites, column, best, accept)
+      @is_beaten(sites, column, progress.best, accept)
     }
   }
 
   // The rings stop at the grid's sides, and so do the sites.
   proof @corner_is_near(sites, 0, 0)
 
-  spec start = Progress { queue, best }
   (home, size) = (rings.home, rings.size)
   for _side, y in [home.y - ring, home.y + ring][..if ring == 0 { 1 } else { 2 }] {
-    invariant @follows(sites, Progress { queue, best }, start, accept),
-      sites.agrees_with(memo),
-      @has_offered(sites, rings, ring, _side, 0, Progress { queue, best }, accept)
+    invariant @follows(sites, progress, old progress, accept),
+      @has_offered(sites, rings, ring, _side, 0, progress, accept)
 
     if not 0 <= y < size.y { continue }
     for x in max(home.x - ring, 0)..min(home.x + ring + 1, size.x) {
-      invariant @follows(sites, Progress { queue, best }, start, accept),
-        sites.agrees_with(memo),
-        @has_offered(sites, rings, ring, _side, x, Progress { queue, best }, accept)
+      invariant @follows(sites, progress, old progress, accept),
+        @has_offered(sites, rings, ring, _side, x, progress, accept)
 
-      @offer_square(sites, rings, Xyz { x, y, z: 0 }, edit queue, edit memo, edit best, accept)
+      @offer_square(sites, rings, Xyz { x, y, z: 0 }, edit progress, accept)
     }
   }
 
   for _side, x in [home.x - ring, home.x + ring] {
-    invariant @follows(sites, Progress { queue, best }, start, accept),
-      sites.agrees_with(memo),
-      @has_offered(sites, rings, ring, 2 + _side, 0, Progress { queue, best }, accept)
+    invariant @follows(sites, progress, old progress, accept),
+      @has_offered(sites, rings, ring, 2 + _side, 0, progress, accept)
 
     if not 0 <= x < size.x { continue }
     for y in max(home.y - ring + 1, 0)..min(home.y + ring, size.y) {
-      invariant @follows(sites, Progress { queue, best }, start, accept),
-        sites.agrees_with(memo),
-        @has_offered(sites, rings, ring, 2 + _side, y, Progress { queue, best }, accept)
+      invariant @follows(sites, progress, old progress, accept),
+        @has_offered(sites, rings, ring, 2 + _side, y, progress, accept)
 
-      @offer_square(sites, rings, Xyz { x, y, z: 0 }, edit queue, edit memo, edit best, accept)
+      @offer_square(sites, rings, Xyz { x, y, z: 0 }, edit progress, accept)
     }
   }
 
-  @try_tiles(sites, edit queue, edit memo, edit best, accept)
+  @try_tiles(sites, edit progress, accept)
 }
 
 // Empties the queue from the nearest tile on, and updates the best column.
 simd fn Search.try_tiles<S: Sites>(
   self,
   sites: S,
-  edit queue: Queue,
-  edit memo: S.Memo,
-  edit best: Spot,
+  edit progress: Progress<S.Memo>,
   accept: fn(Point) -> Bool,
 ) {
-  proved require @suits(sites),
-    sites.agrees_with(memo),
-    @are_tiles(sites, queue.tiles, queue.count),
-    0 <= queue.count <= 8,
-    best.distance >= 0
-  spec start = Progress { queue: old queue, best: old best }
-  claim @follows(sites, Progress { queue, best }, start, accept), sites.agrees_with(memo)
-  claim queue.count == 0
+  proved require @can_go_on(sites, progress)
+  claim @follows(sites, progress, old progress, accept), progress.queue.count == 0
 
-  edit tiles = queue.tiles[..replace(edit queue.count, 0)]
+  edit tiles = progress.queue.tiles[..replace(edit progress.queue.count, 0)]
   for left in reverse 0..tiles.size {
-    invariant @improves(sites, best, start.best, accept), @are_tiles(sites, tiles, left)
-    invariant sites.agrees_with(memo)
+    invariant @improves(sites, progress.best, (old progress).best, accept),
+      @are_tiles(sites, tiles, left)
+    invariant sites.agrees_with(progress.memo)
     invariant every column: Column {
-      if is_among(column, start.queue.tiles, start.queue.count) {
-        @is_beaten(sites, column, best, accept) or is_among(column, tiles, left)
+      if is_among(column, (old progress).queue.tiles, (old progress).queue.count) {
+        @is_beaten(sites, column, progress.best, accept) or is_among(column, tiles, left)
       }
     }
 
@@ -398,15 +366,15 @@ simd fn Search.try_tiles<S: Sites>(
     }
 
     tile = tiles[next]
-    if tile.distance > best.distance { break }
+    if tile.distance > progress.best.distance { break }
 
     tiles[next] = tiles[left]
-    best = @try_tile(sites, tile, edit memo, best, accept)
+    progress.best = @try_tile(sites, tile, edit progress.memo, progress.best, accept)
   }
 
   prove every column: Column {
-    if @is_settled(sites, column, start, accept) {
-      @is_settled(sites, column, Progress { queue, best }, accept)
+    if @is_settled(sites, column, old progress, accept) {
+      @is_settled(sites, column, progress, accept)
     }
   }
 }

@@ -197,29 +197,36 @@ spec fn Search.are_tiles(self, sites: any Sites, tiles: [Tile], count: Int) -> B
   every i in 0..min(count, tiles.size) { @is_tile(sites, tiles[i]) }
 }
 
-// How far a search has got.
-spec data Progress { queue: Queue, best: Spot }
+// Says whether the queue, the memo and the best column are as each step of a search needs them.
+spec fn Search.can_go_on<S: Sites>(self, sites: S, now: Progress<S.Memo>) -> Bool {
+  @suits(sites)
+    and sites.agrees_with(now.memo)
+    and @are_tiles(sites, now.queue.tiles, now.queue.count)
+    and 0 <= now.queue.count <= 8
+    and now.best.distance >= 0
+}
 
-spec fn Search.is_settled(
+spec fn Search.is_settled<S: Sites>(
   self,
-  sites: any Sites,
+  sites: S,
   column: Column,
-  now: Progress,
+  now: Progress<S.Memo>,
   accept: fn(Point) -> Bool,
 ) -> Bool {
   @is_beaten(sites, column, now.best, accept) or is_among(column, now.queue.tiles, now.queue.count)
 }
 
-spec fn Search.follows(
+// Says whether a search can take another tile, and has lost nothing since an earlier point.
+spec fn Search.follows<S: Sites>(
   self,
-  sites: any Sites,
-  now: Progress,
-  was: Progress,
+  sites: S,
+  now: Progress<S.Memo>,
+  was: Progress<S.Memo>,
   accept: fn(Point) -> Bool,
 ) -> Bool {
   @improves(sites, now.best, was.best, accept)
-    and 0 <= now.queue.count < 8
-    and @are_tiles(sites, now.queue.tiles, now.queue.count)
+    and @can_go_on(sites, now)
+    and now.queue.count < 8
     and every column: Column {
       if @is_settled(sites, column, was, accept) { @is_settled(sites, column, now, accept) }
     }
@@ -297,14 +304,14 @@ spec fn Rings.is_offered(self, column: Column, ring: Int, sides: Int, next: Int)
     and (side < sides or side == sides and (if side < 2 { at.x } else { at.y }) < next)
 }
 
-spec fn Search.has_offered(
+spec fn Search.has_offered<S: Sites>(
   self,
-  sites: any Sites,
+  sites: S,
   rings: Rings,
   ring: Int,
   sides: Int,
   next: Int,
-  now: Progress,
+  now: Progress<S.Memo>,
   accept: fn(Point) -> Bool,
 ) -> Bool {
   every column: Column {
@@ -329,14 +336,14 @@ spec fn Search.has_tried(
   }
 }
 
-spec fn Search.has_offered_tiles(
+spec fn Search.has_offered_tiles<S: Sites>(
   self,
-  sites: any Sites,
+  sites: S,
   rings: Rings,
   block: Xyz,
   x: Int,
   y: Int,
-  now: Progress,
+  now: Progress<S.Memo>,
   accept: fn(Point) -> Bool,
 ) -> Bool {
   every column: Column {
