@@ -682,7 +682,12 @@ pub fn Airspace.nearest_touchdown_where(
   proof @touchdowns_are_pads(from, step, reach)
   sites = try touchdowns.under(@found, @margin, from.z, step)
   headroom = Size(@margin.z)
-  start = try landing.nearest(sites, @frame, from, from.z, reach, above => {
+
+  // The search only chooses a column, and gives every point one height. A touchdown's height
+  // differs from column to column, so this asks for the point where the descent would start, and
+  // looks down from there. It does so for `accept`, and again for the column that wins, which may
+  // not be the last one that was asked about.
+  start = try landing.nearest(sites, @frame, from, height: from.z, reach, above => {
     descent.touchdown_under(@found, headroom, above) is some(spot) and accept(spot)
   })
 

@@ -70,7 +70,7 @@ inline fn Spot.beats(self, other: Spot) -> Bool {
 
 // `corner` is the middle of the grid's first column, measured from the drone, and `home` is the
 // tile that the search starts from.
-data Search { from: Point, down_to: Coordinate, side: Int, corner: Xyz, home: Xyz }
+data Search { from: Point, height: Coordinate, side: Int, corner: Xyz, home: Xyz }
 
 // A grid of tiles or of blocks, which are `width` cubes wide, and the one in the middle of the
 // rings.
@@ -86,17 +86,18 @@ data Queue { tiles: [Tile; 8] = [Tile { x: 0, y: 0, distance: 0 }; 8], count: In
 // the best column so far.
 data Progress<Memo: Owned> { queue: Queue, memo: Memo, best: Spot }
 
-// Returns the point at the height `down_to` in the middle of the best column.
+// Returns the middle of the best column. That point, and each one that `accept` is asked about, has
+// `height` as its z. The height has no part in the choice, since the sites already allow for it.
 pub simd fn nearest(
   sites: any Sites,
   layout: Frame,
   from: Point,
-  down_to: Coordinate,
+  height: Coordinate,
   reach: Int,
   accept: fn(Point) -> Bool,
 ) -> Point? {
   proved require can_search(sites, layout), reach >= 0
-  spec query = Query { layout, from, down_to, reach }
+  spec query = Query { layout, from, height, reach }
   claim if result is some(spot) { query.is_met_by(sites, spot) and is_accepted(spot, accept) }
   claim every spot: Point {
     if query.is_met_by(sites, spot) and is_accepted(spot, accept) {
@@ -111,7 +112,7 @@ pub simd fn nearest(
   center = layout.nearest_in_map(from)
   position = layout.cube_in_grid(center)
   home = position.ancestor(2)
-  search = Search { from, down_to, side, corner, home }
+  search = Search { from, height, side, corner, home }
   to_map = square(from.x - center.x) + square(from.y - center.y)
 
   limit = Spot {
@@ -211,7 +212,7 @@ inline fn Search.distance_to(self, x: Int, y: Int, width: Int) -> Int {
 }
 
 inline fn Search.point_of(self, spot: Spot) -> Point {
-  Point { x: @from.x + spot.x, y: @from.y + spot.y, z: @down_to }
+  Point { x: @from.x + spot.x, y: @from.y + spot.y, z: @height }
 }
 
 inline fn Search.landing_at(self, best: Spot) -> Point? {
@@ -489,7 +490,7 @@ simd fn Search.try_columns(
       near = @within(best.distance, xs, rows)
       proof brick.bits_of_both(rest, near)
       rest &= near
-      accepted = first_accepted(edit rest, xs, rows, @down_to, accept)
+      accepted = first_accepted(edit rest, xs, rows, @height, accept)
       bit = accepted else break
       x = xs[bit & 15] - @from.x
       y = rows[bit >> 4] - @from.y

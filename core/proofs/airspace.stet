@@ -106,7 +106,7 @@ proof fn distances_agree(from: Point, spot: Point) {
 }
 
 proof fn Airspace.landings_fit_query(self, from: Point, down_to: Coordinate, reach: Int) {
-  spec query = landing.Query { layout: @frame, from, down_to, reach }
+  spec query = landing.Query { layout: @frame, from, height: down_to, reach }
   claim every spot: Point {
     @is_landing(from, down_to, reach, spot)
       == (query.admits(spot)
@@ -244,7 +244,7 @@ proof fn Airspace.middle_has_one_column(self, start: Point, step: Int) {
 
 // Says whether the search may stop over a point, as the pads and the search put it.
 spec fn Airspace.is_start(self, from: Point, step: Int, reach: Int, start: Point) -> Bool {
-  query = landing.Query { layout: @frame, from, down_to: from.z, reach }
+  query = landing.Query { layout: @frame, from, height: from.z, reach }
   layer = @start_of(from).z
   query.admits(start)
     and pads.pad_around(@found, @margin, query.column_of(start), layer + @margin.z)
@@ -267,7 +267,7 @@ proof fn Airspace.start_has_touchdown(
     and found.x == start.x
     and found.y == start.y
 
-  unfold landing.Query { layout: @frame, from, down_to: from.z, reach }.admits(start)
+  unfold landing.Query { layout: @frame, from, height: from.z, reach }.admits(start)
   distances_agree(from, start)
   @middle_has_one_column(start, step)
   prove spot is some(found) and Point { ..found, z: from.z } == start and @rests_at(start, found)

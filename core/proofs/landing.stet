@@ -132,7 +132,7 @@ pub spec fn is_accepted(spot: Point, accept: fn(Point) -> Bool) -> Bool {
 
 spec fn Search.accepts(self, rank: Rank, accept: fn(Point) -> Bool) -> Bool {
   @can_reach(rank)
-    and is_accepted(Point { x: @from.x + rank.x, y: @from.y + rank.y, z: @down_to }, accept)
+    and is_accepted(Point { x: @from.x + rank.x, y: @from.y + rank.y, z: @height }, accept)
 }
 
 spec fn Search.is_open(self, sites: any Sites, column: Column, accept: fn(Point) -> Bool) -> Bool {
@@ -370,7 +370,7 @@ pub spec fn Query.admits(self, spot: Point) -> Bool {
   side = @layout.side
   spot.x.floor_mod(side) == side / 2
     and spot.y.floor_mod(side) == side / 2
-    and spot.z == @down_to
+    and spot.z == @height
     and distance_between(@from, spot) <= squared(@reach)
 }
 
@@ -447,7 +447,7 @@ proof fn set_has_a_place(columns: Columns) {
 }
 
 // What a search is for, in the caller's terms.
-pub spec data Query { layout: Frame, from: Point, down_to: Coordinate, reach: Int }
+pub spec data Query { layout: Frame, from: Point, height: Coordinate, reach: Int }
 
 pub spec fn distance_between(from: Point, spot: Point) -> Int {
   squared(spot.x - from.x) + squared(spot.y - from.y)
@@ -469,7 +469,7 @@ spec fn Search.is_on(self, layout: Frame) -> Bool {
 spec fn Search.is_for(self, query: Query, limit: Spot) -> Bool {
   @is_on(query.layout)
     and @from == query.from
-    and @down_to == query.down_to
+    and @height == query.height
     and query.reach >= 0
     and limit.rank() == Rank {
       distance: squared(min(query.reach, past_every_point)),
@@ -625,7 +625,7 @@ proof fn Search.best_is_nearest(
   claim if is_done and best != limit {
     @accepts(best.rank(), accept)
       and best.rank() == rank_of(best.x, best.y)
-      and query.is_met_by(sites, Point { x: @from.x + best.x, y: @from.y + best.y, z: @down_to })
+      and query.is_met_by(sites, Point { x: @from.x + best.x, y: @from.y + best.y, z: @height })
   }
 
   claim every spot: Point {
@@ -646,7 +646,7 @@ proof fn Search.best_is_nearest(
         and @rank_of(column) == best.rank()
         and best.rank().beats(limit.rank()) {
       best.rank() == rank_of(best.x, best.y)
-        and query.is_met_by(sites, Point { x: @from.x + best.x, y: @from.y + best.y, z: @down_to })
+        and query.is_met_by(sites, Point { x: @from.x + best.x, y: @from.y + best.y, z: @height })
     }
   } by {
     @column_has_middle(query.layout, column)
