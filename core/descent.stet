@@ -5,7 +5,7 @@ part proofs/descent
 import ./columns { Column }
 import ./frame { Point }
 import ./strata { Kind, Strata }
-import ./xyz { Cell, Region, Xyz }
+import ./xyz { Region, Xyz }
 
 // Why a descent isn't allowed. If several apply, it's the first of them.
 pub type Refusal = obstacle | unsurveyed | too_low | uneven

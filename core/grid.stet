@@ -172,17 +172,6 @@ pub spec fn are_levels(levels: [Grid], size: Xyz) -> Bool {
   }
 }
 
-// Says whether an index is in a box, and so is each sum on the way to it.
-pub proof fn index_is_in_range(at: Cell, size: Cell) {
-  require at.is_in(size)
-  claim 0
-    <= size.y * at.z
-    <= at.y + size.y * at.z
-    <= size.x * (at.y + size.y * at.z)
-    <= at.index_in(size)
-    < size.x * size.y * size.z
-}
-
 // Says whether each bit of the first level has its ancestors' bits set in all the levels.
 pub spec fn leads_down(levels: [Grid], first: Grid) -> Bool {
   every child: Cell {

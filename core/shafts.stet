@@ -187,7 +187,5 @@ inline fn unshadowed(held: Storey, filled_stacks: u64) -> Columns {
     clear[k] = if (filled_stacks >> k) & 1 == 1 { 0 } else { ~brick.shadow(held[k]) }
   }
 
-  columns = terrain.columns_in(clear, 0)
-
-  columns
+  terrain.columns_in(clear, 0)
 }

@@ -3,7 +3,7 @@
 import ./brick
 import ./marks { Marks }
 import ./segment { Segment }
-import ./volume { Cubes }
+import ./volume
 import ./wire
 import ./xyz { Cell, Region, Xyz }
 

@@ -4,9 +4,7 @@ part proofs/store
 
 import masks
 import ./brick { Brick, has }
-import ./ranks {
-  is_rest, next_bit_has_next_rank, rank, rank_grows, ranks_after_insert, ranks_are_in_order,
-}
+import ./ranks { is_rest, next_bit_has_next_rank, rank, ranks_after_insert, ranks_are_in_order }
 import ./volume { Node, NodeId }
 
 // `full` has a bit for each full brick, and `stored` for each that's kept in the run from `start`.

@@ -12,7 +12,7 @@ import ./frame { Count, Frame }
 import ./marks { Marks }
 import ./patch { Storey }
 import ./terrain
-import ./volume { Cubes, Node, NodeId }
+import ./volume { Node, NodeId }
 import ./xyz { Cell, Xyz }
 
 pub type Kind = clear | ground | obstacle | unsurveyed

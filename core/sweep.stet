@@ -12,7 +12,7 @@ import ./frame { Frame, Point }
 import ./pyramid { Pyramid }
 import ./segment { Segment }
 import ./walk { Hit, is_in_slab_by, is_stop, leads }
-import ./xyz { Cell, Xyz, is_past }
+import ./xyz { Cell, Xyz }
 
 // If a cube is touched, it's a first one unless the segment is in several layers. A segment that
 // isn't suited to the skyline has to be walked from the top of the pyramid.

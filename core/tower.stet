@@ -245,6 +245,5 @@ simd fn Tower.new(
     })
   }
 
-  built = Tower { window, ids, patches, skies, outlines, reliefs: reliefs.keys() }
-  built
+  Tower { window, ids, patches, skies, outlines, reliefs: reliefs.keys() }
 }

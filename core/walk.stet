@@ -7,7 +7,7 @@
 part proofs/walk
 
 import ./brick { Brick, has }
-import ./contact { Contact, Flight }
+import ./contact { Contact }
 import ./pyramid { Pyramid }
 import ./segment { Fraction, Segment }
 import ./xyz { Cell, Region, Xyz, is_past }

@@ -174,11 +174,6 @@ pub spec fn Cell.is_in(self, size: Cell) -> Bool {
   0 <= @x < size.x and 0 <= @y < size.y and 0 <= @z < size.z
 }
 
-pub proof fn pairs_differ(x: Int, y: Int, other_x: Int, other_y: Int, width: Int) {
-  require 0 <= x < width, 0 <= other_x < width
-  claim (x + width * y < other_x + width * other_y) == (y < other_y or y == other_y and x < other_x)
-}
-
 pub proof fn Cell.indexes_are_in_order(self, other: Cell, size: Cell) {
   require @is_in(size)
   claim 0 <= @index_in(size) < size.x * size.y * size.z

@@ -4,7 +4,7 @@ import airspace { Cube, Extent, Margin, Obstruction, Point, Survey }
 import random
 import ./checks { outcome_of }
 import ./maps/lawns { blank }
-import ./maps/worlds { any_point, any_segment, any_small_margin, any_world }
+import ./maps/worlds { any_segment, any_small_margin, any_world }
 import ./model { Block, Model, cube, first_touch_of_box, point }
 
 const origin = Point { x: 0, y: 0, z: 0 }

@@ -1,4 +1,4 @@
-import airspace { Airspace, Cube, Margin, Obstruction, Point }
+import airspace { Airspace, Cube, Margin, Obstruction }
 import random
 import ./checks { check_segment }
 import ./maps/worlds { any_segment, any_small_margin, any_world, open_sky }

@@ -379,18 +379,3 @@ pub proof fn exit_is_in_shell(layout: Frame, from: Point, to: Point, touch: Cont
   layer_is_in_grid(start.y, delta.y, side, extent.y, last)
   layer_is_in_grid(start.z, delta.z, side, extent.z, last)
 }
-
-// A segment meets the cube that holds its start at once.
-pub proof fn Flight.start_is_touched(self, cube: Cell) {
-  require @side > 0
-  require cube == Cell {
-    x: @start.x.floor_div(@side),
-    y: @start.y.floor_div(@side),
-    z: @start.z.floor_div(@side),
-  }
-
-  claim @entry(cube) == Contact { cube, part: 0, whole: 1 }, @touches(cube)
-  claim every touch: Contact {
-    if @makes(touch) { @entry(cube).is_no_later_than(touch) }
-  }
-}

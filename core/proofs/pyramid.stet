@@ -326,14 +326,6 @@ proof fn Pyramid.word_is_stored(self, level: Int, at: Cell) {
   @level_has_size(level)
 }
 
-pub proof fn Pyramid.top_holds_all(self) {
-  require @has_shape()
-  claim 3 <= @level_count() <= 19,
-    @last_cube().ancestor(@level_count()) == Cell { x: 0, y: 0, z: 0 }
-
-  @level_has_size(@level_count() - 1)
-}
-
 pub proof fn Pyramid.skies_have_shape(self) {
   require @has_shape()
   claim grid.is_small(@size), @sky.has_shape(@size.cell()), @sky.squares.size / @size.x == @size.y
