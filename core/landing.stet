@@ -346,14 +346,14 @@ simd fn Search.try_tiles<S: Sites>(
   proved require @can_go_on(sites, progress)
   claim @follows(sites, progress, old progress, accept), progress.queue.count == 0
 
+  var best = progress.best
   edit tiles = progress.queue.tiles[..replace(edit progress.queue.count, 0)]
   for left in reverse 0..tiles.size {
-    invariant @improves(sites, progress.best, (old progress).best, accept),
-      @are_tiles(sites, tiles, left)
+    invariant @improves(sites, best, progress.best, accept), @are_tiles(sites, tiles, left)
     invariant sites.agrees_with(progress.memo)
     invariant every column: Column {
       if is_among(column, (old progress).queue.tiles, (old progress).queue.count) {
-        @is_beaten(sites, column, progress.best, accept) or is_among(column, tiles, left)
+        @is_beaten(sites, column, best, accept) or is_among(column, tiles, left)
       }
     }
 
@@ -367,12 +367,13 @@ simd fn Search.try_tiles<S: Sites>(
     }
 
     tile = tiles[next]
-    if tile.distance > progress.best.distance { break }
+    if tile.distance > best.distance { break }
 
     tiles[next] = tiles[left]
-    progress.best = @try_tile(sites, tile, edit progress.memo, progress.best, accept)
+    best = @try_tile(sites, tile, edit progress.memo, best, accept)
   }
 
+  progress.best = best
   prove every column: Column {
     if @is_settled(sites, column, old progress, accept) {
       @is_settled(sites, column, progress, accept)
