@@ -53,7 +53,7 @@ pub fn Margin.all(cubes: Size) -> Margin { Margin { x: cubes, y: cubes, z: cubes
 pub data Obstruction { cube: Cube, cause: Cause, fraction: F64 }
 
 // What's known about a box of space, with no margin.
-pub type Survey { frame: Frame, solids: Solids, unsurveyed: Marks }
+pub type Survey { solids: Solids, frame: Frame, unsurveyed: Marks }
   claim @unsurveyed.is_valid()
   claim covers(@solids.occupied.table(), @frame), covers(@unsurveyed.table(), @frame)
 
@@ -131,7 +131,7 @@ pub fn Survey.new(extent: Extent, cube_side: CubeSide) -> Survey fails TooLarge 
 
   layout = Frame.new(extent, cube_side)
   size = grid.size_for(layout.grid_size())
-  Survey { frame: layout, solids: Solids(size), unsurveyed: Marks.filled(size, volume.full) }
+  Survey { solids: Solids(size), frame: layout, unsurveyed: Marks.filled(size, volume.full) }
 }
 
 // Returns the cube that holds a point, such as a lidar return. For a point on a face, that's the
