@@ -1,7 +1,18 @@
 # airspace
-An obstacle map for checking a delivery drone's flight segments. Each four-by-four-by-four brick of cubes is one 64-bit word, and parent words say which bricks hold anything. You mark what a survey found, grow it by a safety margin, and then ask for a segment's first obstruction, the nearest clear landing column, or a touchdown on the ground.
+This Stet package checks a delivery drone's route against the trees, wires and buildings that a survey found. You mark those on a map of cubes, and grow them by a safety margin. Then you can ask whether a straight flight is clear, what it would hit first, and where the drone can land.
 
-Add it to a program with `stet add PATH/TO/THIS/FOLDER drones/airspace`.
+Its answers are proved to be right for every map, so a flight that touches an obstacle or unsurveyed space, even at a corner, is never called clear. Its speed and memory are only tested. [What's proved and what's tested](#whats-proved-and-whats-tested) says where the proofs stop.
+
+## Checking a flight
+Start a program, and add this package to it.
+
+```sh
+stet new flight tool empty
+cd flight
+stet add PATH/TO/THIS/FOLDER drones/airspace
+```
+
+Replace src/main.stet with this example. It maps a building and a wire, checks a flight that heads for the building, and finds a place to land beside it.
 
 ```stet
 import drones/airspace { Airspace, Extent, Margin, Point, Survey }
@@ -39,7 +50,15 @@ fn main() {
 }
 ```
 
-If you mark the ground, you can check a whole delivery, from take-off to a touchdown on a hill.
+Run it with `stet run`, and it prints two lines.
+
+```text
+obstacle at x = 88
+land at x = 113500
+```
+
+## Checking a delivery
+If you mark the ground, you can check a whole delivery, from take-off to a touchdown on a hill. This example runs in the same way.
 
 ```stet
 import drones/airspace { Airspace, Cube, Extent, Margin, Point, Survey }
@@ -81,8 +100,9 @@ fn main() {
 }
 ```
 
-demo/main.stet is a longer example, which also draws its map. Build it with `stet build demo/main.stet -o tmp/demo`, and run `tmp/demo`.
+demo/main.stet is a longer example, which also draws its map. Run it from this folder with `stet run demo/main.stet`.
 
+## The calls
 | Call | What it does |
 |-|-|
 | `Survey.new(extent, cube_side)` | Starts a map that's all unsurveyed. |
@@ -103,11 +123,13 @@ demo/main.stet is a longer example, which also draws its map. Build it with `ste
 | `map.nearest_touchdown_where(from, step, reach, accept)` | Does the same among the touchdowns that you accept. |
 | `survey.blocked_by(cube)`, `map.blocked_by(cube)` | Returns `:obstacle`, `:unsurveyed` or none. |
 
+## Rules and limits
 - **Points are whole numbers** in a unit that you choose, so no rounding can turn a touch into a miss. The map's lowest corner is the origin, and z is up.
 - **Touching counts.** A cube includes its faces, edges and corners, and a segment includes its ends.
 - **A cube that a scan only partly covers stays unsurveyed,** since anything might be in the rest of it. Parts from different scans don't add up, so have them meet on a cube's face, or overlap by a cube's side. Otherwise they may leave a blocked seam.
-- **Everything outside the map is unsurveyed,** and unsurveyed space gets the margin too. That includes the map's sides, floor and ceiling.
+- **Everything outside the map is unsurveyed,** and unsurveyed space gets the margin too. That includes the map's sides, floor and ceiling. The part of a box or a wire that's outside the map is left out.
 - **Coordinates go up to ±500,000,000,** which is 500 km in millimeters. A larger one panics, so pass numbers from outside through `Coordinate.of`. A map that reaches further fails with `TooLarge`.
+- **A map that's too large for the machine's memory isn't refused,** and stops the program.
 
 ## Descents
 The ground's own margin blocks the last meters of any segment, so a descent has a check of its own.
@@ -116,6 +138,7 @@ The ground's own margin blocks the last meters of any segment, so a descent has 
 - **The drone's pad** is the one, two or four columns that its point touches, and every column within the margin of them on x and y.
 - **A column's surface** is the first cube that the survey blocks, looking down from the drone's layer plus the margin on z. What's under it doesn't count, and needn't be surveyed.
 - **The step** is how many cubes of unevenness the drone can stand on.
+- **A ledge can hide an obstacle.** With a step of 2 or more, a descent may pass right beside one that's under a ledge of ground, through open air.
 
 A descent is refused for the first of these that applies. Otherwise it touches down on the highest surface of the columns that the point touches.
 
@@ -125,41 +148,6 @@ A descent is refused for the first of these that applies. Otherwise it touches d
 | `:unsurveyed` | A surface is unsurveyed, or outside the map. |
 | `:too_low` | A surface's top is above the drone. |
 | `:uneven` | The highest and lowest surfaces differ by more than the step. |
-
-## Speed and memory
-bench/deliveries times a batch of deliveries over a generated town of 2 km by 2 km by 150 m, in half-meter cubes, with its terrain marked as ground. Build it with `stet build bench/deliveries/main.stet -o tmp/deliveries`, and run `tmp/deliveries`. These are rough figures for a shared Xeon server, where runs differ by a fifth. Growing uses its four cores, and everything else uses one.
-
-| Job | Time |
-|-|-|
-| Marking 41,600 boxes, 3,000 wires and 5 million single cubes | 0.1 s |
-| Growing 4.8 billion cubes, twice | 0.15 s, or 0.4 s on one core |
-| 5 million first obstructions | 0.8 s |
-| 5 million checks | 0.7 s |
-| 450,000 landing columns | 0.3 s |
-| 50,000 landing columns in sight of the drone | 0.3 s |
-| 500,000 descents | 0.85 s, or 600,000 a second |
-| 50,000 touchdowns within 100 m | 1.7 s, or 29,000 a second |
-| 10,000 touchdowns within 100 m and in sight of the drone | 0.95 s, or 10,000 a second |
-| All of it | 5.8 s, and a peak of 113 MB |
-
-bench/main.stet times single kinds of call on a simpler town. There a search of the whole map, when no column is clear, takes 0.2 ms, and it grows with the map's area, so give a `reach`.
-
-- **Memory follows the surfaces in a map.** Empty and full space takes 8 bytes for each 4,096 cubes in a `Survey`, and about 2 in an `Airspace`. Once a survey has ground, that's 12, and it keeps its obstacles twice. That town's survey takes about 37 MB, and each grown map 48 MB, of which 30 MB is for descents. A map that's larger than the machine's memory stops the program.
-- **A margin of over 16 cubes costs more.** The rest of it is grown on one core, in unpacked copies of the whole map. On that town, growing then takes 0.2 to 1 s, and the peak is 150 to 320 MB. Wide, low margins take the most: 40, 40 and 10 cubes peak at about 300 MB, and 40 on every axis at 215 MB.
-- **Mark nearby cubes together,** as a scan gives them. Cubes that are scattered over the whole map take about ten times as long each.
-- **Long, thin strips are quicker to mark along x than along y.** The hillside below is 10,000 strips of ground. They take 4 to 10 s along x, and 12 to 70 s with x and y exchanged, depending on the machine.
-- **A box takes the same memory by points as by cubes,** and 5 to 10 ns more to convert its corners, which is about what `cube_at` takes. That only shows on the smallest: one occupied cube takes 14 ns by points, and 7 ns by cubes.
-- **Segments are quickest under one open sky.** For each 16 by 16 columns, the map keeps the tallest band of heights that's clear, and only reads bricks outside it. A segment that leaves the map doesn't use that, and nor does a map of over 32,766 cubes on a side or 4,094 high. Those get the same answers from the parent words alone.
-- **`nearest_landing_where` may ask about every clear column in reach,** if it accepts none.
-- **A descent reads every column of its pad,** so its time grows with the square of the margin. The town's pads are 13 and 21 columns wide.
-- **A search for a touchdown takes longer the further it goes,** so give a `reach`. With 100 m, one in the town's wood that finds nothing takes 0.25 ms, and one whose `accept` refuses everything about 1 ms. With none, a drone that's under all of the ground takes 10 ms.
-
-bench/hillside times searches for a touchdown over a hillside of 1 km by 1 km, in 10 cm cubes, with a slope of 60% and a margin of 10 m. The map takes about 4.5 GB. Finding its level field, 460 m away, takes about 1 s with or without a reach, and finding nothing within 100 m takes 0.06 s.
-
-- **The time follows the number of columns that are nearer than the answer,** or in reach if there's none. That's about 10 ns a column on the hillside, and less for narrow pads on gentle ground.
-- **Steep ground and wide margins add little.** Searching all of its 100 million columns takes under 2 s whichever way the hill faces, and 3.5 s on a slope of 240%. Margins of over 256 cubes add more: it takes 7 s with 1,000, and 10 s with 2,500.
-- **Each touchdown that `accept` is asked about adds about 20 ns** to its own time, or 50 ns on that steeper slope. With a step that allows the whole hillside, refusing all of it takes 3.5 s.
-- **A long search takes memory while it runs,** which is a few megabytes on the hillside, and up to about 100 MB with the widest margins.
 
 ## What's proved and what's tested
 These rules are proved for every map, margin and point, about the code that really runs. The claims are on the calls in airspace.stet, and those about several calls are in core/proofs/laws.stet.
@@ -194,3 +182,54 @@ The tests check the same promises by other means.
 - Segments through a single corner are tried on the longest and the tallest maps that the estimates are used for.
 - Maps are built to fill the narrowest counters that growing uses (tests/limits.tests), and solids are marked in small pieces to check their memory (tests/memory.tests and airspace.tests).
 - Towns are also compared with the package as it was before it was tuned (tests/plain.tests), down to which cube is reported in a tie. So is the whole batch of deliveries, by digests of its answers, apart from descents and touchdowns, whose digests only show a change.
+
+## Speed and memory
+The map keeps each four-by-four-by-four brick of cubes in one 64-bit word, and parent words say which bricks hold anything. So a check takes a few masks, and skips empty space.
+
+bench/deliveries times a batch of deliveries over a generated town of 2 km by 2 km by 150 m, in half-meter cubes, with its terrain marked as ground. Build it with `stet build bench/deliveries/main.stet -o tmp/deliveries`, and run `tmp/deliveries`. These are rough figures for a shared Xeon server, where runs differ by a fifth. Growing uses its four cores, and everything else uses one.
+
+| Job | Time |
+|-|-|
+| Marking 41,600 boxes, 3,000 wires and 5 million single cubes | 0.1 s |
+| Growing 4.8 billion cubes, twice | 0.15 s, or 0.4 s on one core |
+| 5 million first obstructions | 0.8 s |
+| 5 million checks | 0.7 s |
+| 450,000 landing columns | 0.3 s |
+| 50,000 landing columns in sight of the drone | 0.3 s |
+| 500,000 descents | 0.85 s, or 600,000 a second |
+| 50,000 touchdowns within 100 m | 1.7 s, or 29,000 a second |
+| 10,000 touchdowns within 100 m and in sight of the drone | 0.95 s, or 10,000 a second |
+| All of it | 5.8 s, and a peak of 113 MB |
+
+bench/main.stet times single kinds of call on a simpler town. There a search of the whole map, when no column is clear, takes 0.2 ms, and it grows with the map's area, so give a `reach`.
+
+- **Memory follows the surfaces in a map.** Empty and full space takes 8 bytes for each 4,096 cubes in a `Survey`, and about 2 in an `Airspace`. Once a survey has ground, that's 12, and it keeps its obstacles twice. That town's survey takes about 37 MB, and each grown map 48 MB, of which 30 MB is for descents.
+- **A margin of over 16 cubes costs more.** The rest of it is grown on one core, in unpacked copies of the whole map. On that town, growing then takes 0.2 to 1 s, and the peak is 150 to 320 MB. Wide, low margins take the most: 40, 40 and 10 cubes peak at about 300 MB, and 40 on every axis at 215 MB.
+- **Mark nearby cubes together,** as a scan gives them. Cubes that are scattered over the whole map take about ten times as long each.
+- **Long, thin strips are quicker to mark along x than along y.** The hillside below is 10,000 strips of ground. They take 4 to 10 s along x, and 12 to 70 s with x and y exchanged, depending on the machine.
+- **A box takes the same memory by points as by cubes,** and 5 to 10 ns more to convert its corners, which is about what `cube_at` takes. That only shows on the smallest: one occupied cube takes 14 ns by points, and 7 ns by cubes.
+- **Segments are quickest under one open sky.** For each 16 by 16 columns, the map keeps the tallest band of heights that's clear, and only reads bricks outside it. A segment that leaves the map doesn't use that, and nor does a map of over 32,766 cubes on a side or 4,094 high. Those get the same answers from the parent words alone.
+- **`nearest_landing_where` may ask about every clear column in reach,** if it accepts none.
+- **A descent reads every column of its pad,** so its time grows with the square of the margin. The town's pads are 13 and 21 columns wide.
+- **A search for a touchdown takes longer the further it goes,** so give a `reach`. With 100 m, one in the town's wood that finds nothing takes 0.25 ms, and one whose `accept` refuses everything about 1 ms. With none, a drone that's under all of the ground takes 10 ms.
+
+bench/hillside times searches for a touchdown over a hillside of 1 km by 1 km, in 10 cm cubes, with a slope of 60% and a margin of 10 m. The map takes about 4.5 GB. Finding its level field, 460 m away, takes about 1 s with or without a reach, and finding nothing within 100 m takes 0.06 s.
+
+- **The time follows the number of columns that are nearer than the answer,** or in reach if there's none. That's about 10 ns a column on the hillside, and less for narrow pads on gentle ground.
+- **Steep ground and wide margins add little.** Searching all of its 100 million columns takes under 2 s whichever way the hill faces, and 3.5 s on a slope of 240%. Margins of over 256 cubes add more: it takes 7 s with 1,000, and 10 s with 2,500.
+- **Each touchdown that `accept` is asked about adds about 20 ns** to its own time, or 50 ns on that steeper slope. With a step that allows the whole hillside, refusing all of it takes 3.5 s.
+- **A long search takes memory while it runs,** which is a few megabytes on the hillside, and up to about 100 MB with the widest margins.
+
+## Working on the package
+`stet test` runs the tests. A change has to pass `stet prove --thorough`, and then `stet test --thorough --scripts`, which needs about 4.5 GB. NOTES.md lists the rules that it has to keep.
+
+| Where | What's there |
+|-|-|
+| airspace.stet | It has the public calls, with their claims. |
+| core/ | It has the private modules, and each begins by saying what it's for. Their longer proofs are in core/proofs/, under the same names. |
+| tests/ | It has the tests that are written in Stet, with a file for each topic. They share the maps in tests/maps/ and the helpers in tests/checks.tests. The few that look inside a survey are in airspace.tests. |
+| tests/model.tests, tests/boxes.tests and tests/plain.tests | These are the three slow versions that the package is compared with. Keep them apart from its code and from each other, so that one slip can't change both sides of a test. |
+| test/ | It has the shell scripts, since that's where `stet test --scripts` looks for them. They time optimized builds, run this page's examples and check the calls' comments. |
+| slow/ | It has a script that takes too long to run on every change. |
+| bench/ and demo/ | They have the benchmarks and the longer example. |
+| proofs/found/ | `stet prove` keeps the proofs that took a long search here. |
