@@ -1,7 +1,7 @@
 # airspace
 This Stet package checks a delivery drone's route against the trees, wires and buildings that a survey found. You mark those on a map of cubes, and grow them by a safety margin. Then you can ask whether a straight flight is clear, what it would hit first, and where the drone can land.
 
-Its answers are proved to be right for every map, so a flight that touches an obstacle or unsurveyed space, even at a corner, is never called clear. Its speed and memory are only tested. [What's proved and what's tested](#whats-proved-and-whats-tested) says where the proofs stop.
+It's proved, for every map, that a flight that touches an obstacle or unsurveyed space, even at a corner, is never called clear. It's also proved that the margin is exact, and that a search finds the nearest place to land. Speed, memory and a few details are only tested, and [a section below](#whats-proved-and-whats-tested) says where the proofs stop.
 
 ## Checking a flight
 Start a program, and add this package to it.
